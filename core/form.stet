@@ -11,6 +11,8 @@ pub const resting: Code = 1  // The hand takes no part in this phase.
 pub const ended: Code = 4    // The sign has fewer phases than this.
 
 pub fn mirrored(code: Code) -> Code {
+  claim result == if code % 4 == 2 { code + 1 } else if code % 4 == 3 { code - 1 } else { code }
+
   if (code & 2) != 0 { code ^ 1 } else { code }
 }
 
@@ -43,6 +45,14 @@ pub fn Tally.is_closer_than(self, other: Tally) -> Bool {
 
 // Compares two signs whichever way round brings them closer.
 pub fn distance(a: Form, b: Form) -> Tally {
+  spec image = b.mirror_image()
+
+  claim is_plain_count(result, a, b) or is_plain_count(result, a, image)
+  claim result.differences == min(plain_differences(a, b), plain_differences(a, image))
+  claim if plain_differences(a, b) == plain_differences(a, image) {
+    result.gaps == min(plain_gaps(a, b), plain_gaps(a, image))
+  }
+
   straight = tally(a, b, false)
   swapped = tally(a, b, true)
   if swapped.is_closer_than(straight) { swapped } else { straight }
@@ -50,6 +60,8 @@ pub fn distance(a: Form, b: Form) -> Tally {
 
 // Compares a with b, or with b's mirror image.
 pub fn tally(a: Form, b: Form, is_mirrored: Bool) -> Tally {
+  claim is_plain_count(result, a, if is_mirrored { b.mirror_image() } else { b })
+
   right = tally_part(a.right, if is_mirrored { b.left[..] } else { b.right[..] }, is_mirrored)
   left = tally_part(a.left, if is_mirrored { b.right[..] } else { b.left[..] }, is_mirrored)
   face = tally_part(a.face, b.face, is_mirrored)
@@ -61,8 +73,15 @@ pub fn tally(a: Form, b: Form, is_mirrored: Bool) -> Tally {
 }
 
 fn tally_part(a: [Code], b: [Code], is_mirrored: Bool) -> Tally {
+  spec seen = if is_mirrored { b.map(code => mirrored(code)) } else { b }
+
+  claim result.differences == differences_in(a, seen) and result.gaps == gaps_in(a, seen)
+
   var differences: Size = 0, gaps: Size = 0
   for at in 0..max(a.size, b.size) {
+    invariant differences == range_list(0, at).count(i => differ_at(a, seen, i))
+    invariant gaps == range_list(0, at).count(i => lacks(a, i) or lacks(seen, i))
+
     ours = code_at(a, at)
     theirs = if is_mirrored { mirrored(code_at(b, at)) } else { code_at(b, at) }
     differences += Int(is_difference(ours, theirs))
@@ -71,3 +90,31 @@ fn tally_part(a: [Code], b: [Code], is_mirrored: Bool) -> Tally {
 
   Tally { differences, gaps }
 }
+
+// The plain comparison, which only the claims use.
+
+pub spec fn is_plain_count(counted: Tally, a: Form, b: Form) -> Bool {
+  counted.differences == plain_differences(a, b) and counted.gaps == plain_gaps(a, b)
+}
+
+pub spec fn plain_differences(a: Form, b: Form) -> Int {
+  differences_in(a.right, b.right) + differences_in(a.left, b.left) + differences_in(a.face, b.face)
+}
+
+pub spec fn plain_gaps(a: Form, b: Form) -> Int {
+  gaps_in(a.right, b.right) + gaps_in(a.left, b.left) + gaps_in(a.face, b.face)
+}
+
+pub spec fn differences_in(a: [Code], b: [Code]) -> Int {
+  range_list(0, max(a.size, b.size)).count(i => differ_at(a, b, i))
+}
+
+pub spec fn gaps_in(a: [Code], b: [Code]) -> Int {
+  range_list(0, max(a.size, b.size)).count(i => lacks(a, i) or lacks(b, i))
+}
+
+pub spec fn differ_at(a: [Code], b: [Code], at: Int) -> Bool {
+  not lacks(a, at) and not lacks(b, at) and (a.get(at) else ended) != (b.get(at) else ended)
+}
+
+pub spec fn lacks(codes: [Code], at: Int) -> Bool { codes.get(at) == unrecorded }
