@@ -10,6 +10,20 @@ pub const unrecorded: Code = 0
 pub const resting: Code = 1  // The hand takes no part in this phase.
 pub const ended: Code = 4    // The sign has fewer phases than this.
 
+// The number for a feature's nth code that looks the same in a mirror.
+pub fn unsided_code(n: Size) -> Code {
+  claim result > ended and mirrored(result) == result
+
+  u32(8 + 4 * n)
+}
+
+// The number for the first code in a feature's nth mirror pair.
+pub fn sided_code(n: Size) -> Code {
+  claim result > ended and mirrored(result) == result + 1
+
+  u32(10 + 4 * n)
+}
+
 pub fn mirrored(code: Code) -> Code {
   claim result == if code % 4 == 2 { code + 1 } else if code % 4 == 3 { code - 1 } else { code }
 

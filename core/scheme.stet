@@ -1,0 +1,140 @@
+// The teachers' own features and codes, and how a sign that's written in them becomes numbers.
+import unicode
+import ./form { Code, Form }
+
+// Something that's recorded about a hand or the face, such as "handshape".
+pub data Feature {
+  name: Text,
+  codes: List<Text>,
+  // More codes, in pairs that trade places when the other hand is dominant, such as
+  // ("left cheek", "right cheek").
+  mirror_pairs: List<(Text, Text)> = [],
+}
+
+// Pairs of a feature's name and its code. A feature that's left out is unrecorded.
+pub type Codes = List<(Text, Text)>
+
+// To say that a hand is resting is to record something about it, and `:active([])` records nothing.
+pub type Hand = active(Codes) | resting
+
+// One stretch of a sign. Right and left are the signer's own.
+pub data Phase { right: Hand = :active([]), left: Hand = :active([]), face: Codes = [] }
+
+pub table Part | label: Str {
+  right_hand   | "right hand"
+  left_hand    | "left hand"
+  face         | "face"
+}
+
+pub type SchemeError = repeated_feature(Text) | paired_twice(feature: Text, code: Text)
+
+SchemeError is Shown {
+  fn text(self) -> Text {
+    match self {
+      :repeated_feature(name) => "two features are named \"{name}\""
+      :paired_twice(feature, code) => "{feature} has \"{code}\" in its mirror pairs twice"
+    }
+  }
+}
+
+// Phases are counted from 0, though the message counts them from 1.
+pub data CodingError { phase: Size, part: Part, feature: Text, problem: CodingProblem }
+pub type CodingProblem = unknown_feature | unknown_code(Text) | two_codes
+
+CodingError is Shown {
+  fn text(self) -> Text {
+    what = match @problem {
+      :unknown_feature => "there's no feature named \"{@feature}\""
+      :unknown_code(code) => "\"{code}\" isn't a code for {@feature}"
+      :two_codes => "{@feature} has two different codes"
+    }
+
+    "phase {@phase + 1}, {@part.label}: {what}"
+  }
+}
+
+// The features of a hand and of the face, and the codes that each may have. Any other code is
+// refused, since a misspelled one would be counted as a difference.
+pub type Scheme { hand: Section, face: Section }
+
+pub fn Scheme.new(hand: [Feature], face: [Feature] = []) -> Scheme fails SchemeError {
+  Scheme { hand: Section.new(hand), face: Section.new(face) }
+}
+
+pub fn encode(scheme: Scheme, phases: [Phase]) -> Form fails CodingError {
+  var right = List<Code>(), left = List<Code>(), face = List<Code>()
+  for at, phase in phases {
+    scheme.hand.add_hand(edit right, phase.right, at, :right_hand)
+    scheme.hand.add_hand(edit left, phase.left, at, :left_hand)
+    scheme.face.add_codes(edit face, phase.face, at, :face)
+  }
+
+  Form { right, left, face }
+}
+
+// The features of one part of the body, and each one's position by its name.
+type Section { features: List<Vocabulary>, positions: Map<Text, Size> }
+
+fn Section.new(features: [Feature]) -> Section {
+  var positions = Map<Text, Size>()
+  for at, feature in features {
+    name = unicode.nfc(feature.name)
+    if positions.has(name) { fail SchemeError.repeated_feature(feature.name) }
+    positions[name] = at
+  }
+
+  Section { features: features.map(feature => Vocabulary.new(feature)), positions }
+}
+
+fn Section.add_hand(self, edit out: List<Code>, hand: Hand, phase: Size, part: Part) {
+  match hand {
+    :active(codes) => @add_codes(edit out, codes, phase, part)
+    :resting => out.grow_by(@features.size, form.resting)
+  }
+}
+
+fn Section.add_codes(self, edit out: List<Code>, codes: Codes, phase: Size, part: Part) {
+  start = out.size
+  out.grow_by(@features.size, form.unrecorded)
+  for (feature, name) in codes {
+    at = look_up(@positions, feature)
+      else fail CodingError { phase, part, feature, problem: :unknown_feature }
+    code = look_up(@features[at].numbers, name)
+      else fail CodingError { phase, part, feature, problem: :unknown_code(name) }
+
+    if form.is_difference(out[start + at], code) {
+      fail CodingError { phase, part, feature, problem: :two_codes }
+    }
+
+    out[start + at] = code
+  }
+}
+
+// One feature's codes.
+type Vocabulary { numbers: Map<Text, Code> }
+
+fn Vocabulary.new(feature: Feature) -> Vocabulary {
+  var numbers = Map<Text, Code>()
+  for at, (one, other) in feature.mirror_pairs {
+    code = form.sided_code(at)
+    for (name, number) in [(one[..], code), (other[..], form.mirrored(code))] {
+      key = unicode.nfc(name)
+      if numbers.has(key) { fail SchemeError.paired_twice(feature.name, name) }
+      numbers[key] = number
+    }
+  }
+
+  // A code that's listed again, or is in a pair too, keeps its first number.
+  for at, name in feature.codes {
+    _ = numbers.get_or_insert(unicode.nfc(name), form.unsided_code(at))
+  }
+
+  Vocabulary { numbers }
+}
+
+// Keys are in NFC, since keyboards differ in whether "ã" is one character or two. Case is kept,
+// because notations such as Stokoe's rely on it.
+fn look_up<T: Plain>(numbers: Map<Text, T>, name: Str) -> T? {
+  if numbers.get(name) is some(number) { return number }
+  try numbers.get(unicode.nfc(name))
+}
