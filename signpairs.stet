@@ -1,3 +1,103 @@
 // Finds the signs in a sign language dictionary that learners could confuse.
+//
+// Describe your features and codes in a `Scheme`, and give it to `Dictionary.new` with a list of
+// signs. Every call then refers to a sign by its position in that list.
 
 pub module
+
+import unicode
+import ./core/form { Form }
+import ./core/scheme as coding
+
+pub type Scheme = coding.Scheme
+pub type SchemeError = coding.SchemeError
+pub type Feature = coding.Feature
+pub type Phase = coding.Phase
+pub type Hand = coding.Hand
+pub type Codes = coding.Codes
+pub type Part = coding.Part
+pub type Value = coding.Value
+pub type Difference = coding.Difference
+pub type CodingError = coding.CodingError
+pub type CodingProblem = coding.CodingProblem
+
+// One way to sign an entry. Signs with the same entry are each other's variants, even if its name
+// was typed in another case or with spaces around it. The region is only a label.
+pub data Sign { entry: Text, region: Text = "", phases: List<Phase> }
+
+pub data SignError { position: Size, entry: Text, problem: SignProblem }
+pub type SignProblem = blank_entry | no_phases | miscoded(CodingError)
+
+SignError is Shown {
+  fn text(self) -> Text {
+    match @problem {
+      :blank_entry => "the sign at position {@position} has no entry"
+      :no_phases => "{@entry}, at position {@position}, has no phases"
+      :miscoded(error) => "{@entry}, at position {@position}, {error}"
+    }
+  }
+}
+
+pub type Dictionary {
+  pub readonly signs: List<Sign>,
+  scheme: Scheme,
+  forms: List<Form>,
+  entries: List<Size>,  // Two signs have the same number here if they're variants of one entry.
+}
+  claim @forms.size == @signs.size and @entries.size == @signs.size
+
+pub fn Dictionary.new(take scheme: Scheme, take signs: List<Sign>) -> Dictionary fails SignError {
+  var forms = List<Form>(), entries = List<Size>(), numbers = Map<Text, Size>()
+  for position, sign in signs {
+    forms.push(encode_sign(scheme, sign, position))
+    entries.push(numbers.get_or_insert(unicode.name_key(sign.entry), numbers.size))
+  }
+
+  Dictionary { signs, scheme, forms, entries }
+}
+
+fn encode_sign(scheme: Scheme, sign: Sign, position: Size) -> Form {
+  entry = sign.entry[..]
+
+  // Signs without a name would all be taken for variants of each other.
+  if unicode.trim(entry).is_empty() { fail SignError { position, entry, problem: :blank_entry } }
+  if sign.phases.is_empty() { fail SignError { position, entry, problem: :no_phases } }
+  coding.encode(scheme, sign.phases) catch error {
+    fail SignError { position, entry, problem: :miscoded(error) }
+  }
+}
+
+pub fn Dictionary.are_variants(self, first: Size, second: Size) -> Bool {
+  require first < @signs.size, second < @signs.size
+
+  @entries[first] == @entries[second]
+}
+
+pub data Comparison {
+  differences: List<Difference>,
+  // How many features are unrecorded in one sign or both. Any of them may be a difference too.
+  gaps: Size,
+  // Whether the second sign was taken with its other hand dominant. If so, the differences give
+  // the codes of its mirror image.
+  is_mirrored: Bool,
+}
+
+// Compares two signs, with whichever dominant hand leaves the fewest differences, and then the
+// fewest gaps.
+pub fn Dictionary.compare(self, first: Size, second: Size) -> Comparison {
+  require first < @signs.size, second < @signs.size
+
+  claim result.differences.size == form.distance(@forms[first], @forms[second]).differences
+  claim result.gaps == form.distance(@forms[first], @forms[second]).gaps
+
+  a = @forms[first]
+  b = @forms[second]
+  is_mirrored = form.is_closer_mirrored(a, b)
+  differences = if is_mirrored {
+    coding.differences(@scheme, a, b.mirror_image())
+  } else {
+    coding.differences(@scheme, a, b)
+  }
+
+  Comparison { differences, gaps: form.distance(a, b).gaps, is_mirrored }
+}

@@ -72,8 +72,15 @@ pub fn distance(a: Form, b: Form) -> Tally {
   if swapped.is_closer_than(straight) { swapped } else { straight }
 }
 
+// Whether `distance` counted against b's mirror image.
+pub fn is_closer_mirrored(a: Form, b: Form) -> Bool {
+  claim is_plain_count(distance(a, b), a, if result { b.mirror_image() } else { b })
+
+  tally(a, b, true).is_closer_than(tally(a, b, false))
+}
+
 // Compares a with b, or with b's mirror image.
-pub fn tally(a: Form, b: Form, is_mirrored: Bool) -> Tally {
+fn tally(a: Form, b: Form, is_mirrored: Bool) -> Tally {
   claim is_plain_count(result, a, if is_mirrored { b.mirror_image() } else { b })
 
   right = tally_part(a.right, if is_mirrored { b.left[..] } else { b.right[..] }, is_mirrored)

@@ -72,6 +72,23 @@ pub fn encode(scheme: Scheme, phases: [Phase]) -> Form fails CodingError {
   Form { right, left, face }
 }
 
+// What a sign has for one feature. It has `ended` in each phase after its last.
+pub type Value = code(Text) | resting | ended
+
+// A feature that's recorded for both of two signs, and isn't the same. Phases are counted from 0.
+pub data Difference { phase: Size, part: Part, feature: Text, first: Value, second: Value }
+
+// Lists what differs between two forms that this scheme encoded, in the teachers' words.
+pub fn differences(scheme: Scheme, a: Form, b: Form) -> List<Difference> {
+  claim result.size == form.plain_differences(a, b)
+
+  var found = List<Difference>()
+  scheme.hand.add_differences(edit found, a.right, b.right, :right_hand)
+  scheme.hand.add_differences(edit found, a.left, b.left, :left_hand)
+  scheme.face.add_differences(edit found, a.face, b.face, :face)
+  found
+}
+
 // The features of one part of the body, and each one's position by its name.
 type Section { features: List<Vocabulary>, positions: Map<Text, Size> }
 
@@ -110,26 +127,58 @@ fn Section.add_codes(self, edit out: List<Code>, codes: Codes, phase: Size, part
   }
 }
 
+fn Section.add_differences(self, edit out: List<Difference>, a: [Code], b: [Code], part: Part) {
+  claim out.size == old out.size + form.differences_in(a, b)
+
+  for at in 0..max(a.size, b.size) {
+    invariant out.size == old out.size + range_list(0, at).count(i => form.differ_at(a, b, i))
+
+    first = form.code_at(a, at)
+    second = form.code_at(b, at)
+    if not form.is_difference(first, second) { continue }
+
+    feature = @features[at % @features.size]
+    out.push(Difference {
+      phase: at / @features.size,
+      part,
+      feature: feature.name,
+      first: feature.value(first),
+      second: feature.value(second),
+    })
+  }
+}
+
 // One feature's codes.
-type Vocabulary { numbers: Map<Text, Code> }
+type Vocabulary { name: Text, numbers: Map<Text, Code>, spellings: Map<Code, Text> }
 
 fn Vocabulary.new(feature: Feature) -> Vocabulary {
-  var numbers = Map<Text, Code>()
+  var vocabulary = Vocabulary { name: feature.name, numbers: Map(), spellings: Map() }
   for at, (one, other) in feature.mirror_pairs {
     code = form.sided_code(at)
     for (name, number) in [(one[..], code), (other[..], form.mirrored(code))] {
-      key = unicode.nfc(name)
-      if numbers.has(key) { fail SchemeError.paired_twice(feature.name, name) }
-      numbers[key] = number
+      if not vocabulary.add(name, number) { fail SchemeError.paired_twice(feature.name, name) }
     }
   }
 
   // A code that's listed again, or is in a pair too, keeps its first number.
-  for at, name in feature.codes {
-    _ = numbers.get_or_insert(unicode.nfc(name), form.unsided_code(at))
-  }
+  for at, name in feature.codes { _ = vocabulary.add(name, form.unsided_code(at)) }
 
-  Vocabulary { numbers }
+  vocabulary
+}
+
+// Returns false if the name already has a number.
+fn Vocabulary.add(edit self, name: Str, code: Code) -> Bool {
+  key = unicode.nfc(name)
+  if @numbers.has(key) { return false }
+  @numbers[key] = code
+  @spellings[code] = name
+  true
+}
+
+fn Vocabulary.value(self, code: Code) -> Value {
+  if code == form.resting { return :resting }
+  if code == form.ended { return :ended }
+  :code(@spellings.get(code) else panic("a recorded code comes from this scheme"))
 }
 
 // Keys are in NFC, since keyboards differ in whether "ã" is one character or two. Case is kept,

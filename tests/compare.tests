@@ -1,0 +1,68 @@
+import random
+import signpairs { Comparison, Difference, Phase, Sign, SignError }
+import ./plain
+import ./samples { dictionary_of, hand, one_handed, phase }
+
+test "a difference is given in the teachers' words" {
+  dictionary = dictionary_of([one_handed("ONE", "A", "chin"), one_handed("TWO", "B", "chin")])
+  shape = Difference {
+    phase: 0,
+    part: :right_hand,
+    feature: "shape",
+    first: :code("A"),
+    second: :code("B"),
+  }
+
+  expect dictionary.compare(0, 1)
+    == Comparison { differences: [shape], gaps: 0, is_mirrored: false }
+}
+
+test "a left-handed sign is compared as its mirror image" {
+  dictionary = dictionary_of([
+    Sign { entry: "ONE", phases: [phase(hand("A", "right ear"), head: "tilted right")] },
+    Sign { entry: "TWO", phases: [phase(:resting, hand("A", "left ear"), "tilted left")] },
+  ])
+
+  expect dictionary.compare(0, 1) == Comparison { differences: [], gaps: 0, is_mirrored: true }
+}
+
+test "a sign with nothing recorded agrees with nothing, not even itself" {
+  dictionary =
+    dictionary_of([Sign { entry: "ONE", phases: [Phase {}] }, one_handed("TWO", "A", "chin")])
+  expect plain.counts(dictionary.compare(0, each(0, 1))) == (0, 5)
+}
+
+test "every comparison is the plain one, with either hand dominant" (seed: u32) {
+  var rng = random.new(seed)
+  signs = samples.random_signs(edit rng, 10)
+  dictionary = dictionary_of(
+    signs + signs.map(sign => Sign { ..sign, phases: plain.left_handed(sign.phases) })
+  )
+  for i, a in signs {
+    for j, b in signs {
+      expected = plain.compare(a.phases, b.phases)
+      expect dictionary.compare(i, j) == expected
+      expect plain.counts(dictionary.compare(i, signs.size + j)) == plain.counts(expected)
+      expect plain.counts(dictionary.compare(signs.size + i, j)) == plain.counts(expected)
+    }
+  }
+}
+
+test "an entry's variants are grouped however its name was typed" {
+  names = ["MÃE", " mãe\u{a0}", "MA\u{303}E", "MAE"]
+  dictionary = dictionary_of(names.map(name => one_handed(name, "A", "chin")))
+  expect dictionary.are_variants(0, 1) and dictionary.are_variants(0, 2)
+  expect not dictionary.are_variants(0, 3)
+}
+
+fn refusal(take sign: Sign) -> Text {
+  _ = dictionary_of([one_handed("ONE", "A", "chin"), sign]) catch SignError(e) { return "{e}" }
+  "accepted"
+}
+
+test "a bad sign is refused, with where to find the mistake" {
+  expect refusal(one_handed(" ", "A", "chin")) == "the sign at position 1 has no entry"
+  expect refusal(Sign { entry: "TWO", phases: [] }) == "TWO, at position 1, has no phases"
+  expect refusal(one_handed("TWO", "A", "chn"))
+    == `TWO, at position 1, phase 1, right hand: "chn" isn't a code for place`
+}

@@ -1,0 +1,75 @@
+// The plain comparison that the package has to agree with. It works on the teachers' own words, as
+// they would by hand, and calls nothing of the package's.
+import signpairs { Codes, Comparison, Difference, Hand, Part, Phase, Value }
+
+pub fn left_handed(phases: [Phase]) -> List<Phase> {
+  phases.map(phase => Phase {
+    right: other_hand(phase.left),
+    left: other_hand(phase.right),
+    face: other_side(phase.face),
+  })
+}
+
+fn other_hand(hand: Hand) -> Hand {
+  if hand is :active(codes) { :active(other_side(codes)) } else { :resting }
+}
+
+fn other_side(codes: Codes) -> Codes {
+  codes.map(((feature, code)) => {
+    (
+      feature,
+      if code.contains("left") {
+        code.replace("left", "right")
+      } else {
+        code.replace("right", "left")
+      },
+    )
+  })
+}
+
+pub fn features_of(part: Part) -> List<Text> {
+  if part is :face { ["head"] } else { ["shape", "place"] }
+}
+
+// Returns none if the feature is unrecorded.
+pub fn value(phases: [Phase], at: Size, part: Part, feature: Str) -> Value? {
+  phase = phases.get(at) else return :ended
+  if part is :face { return code_for(phase.face, feature) }
+  hand = if part is :right_hand { phase.right } else { phase.left }
+  if hand is :active(codes) { code_for(codes, feature) } else { :resting }
+}
+
+fn code_for(codes: Codes, feature: Str) -> Value? {
+  (_, code) = try codes.first_where(((name, _)) => name == feature)
+  :code(code)
+}
+
+pub fn compare(a: [Phase], b: [Phase]) -> Comparison {
+  straight = compare_as_written(a, b)
+  mirrored = Comparison { ..compare_as_written(a, left_handed(b)), is_mirrored: true }
+  if counts(mirrored) < counts(straight) { mirrored } else { straight }
+}
+
+pub fn counts(comparison: Comparison) -> (Int, Int) {
+  (comparison.differences.size, comparison.gaps)
+}
+
+fn compare_as_written(a: [Phase], b: [Phase]) -> Comparison {
+  var differences = List<Difference>(), gaps: Size = 0
+  for part in Part.all {
+    for phase in 0..max(a.size, b.size) {
+      for feature in features_of(part) {
+        if value(a, phase, part, feature) is some(first)
+            and value(b, phase, part, feature) is some(second) {
+          if first != second {
+            differences.push(Difference { phase, part, feature, first, second })
+          }
+        } else {
+          gaps += 1
+        }
+      }
+    }
+  }
+
+  Comparison { differences, gaps, is_mirrored: false }
+}

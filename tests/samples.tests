@@ -1,0 +1,72 @@
+// A small scheme, and signs that are written in it, by hand or at random.
+import random
+import signpairs { Codes, Dictionary, Feature, Hand, Phase, Scheme, Sign }
+
+pub fn hand_features() -> List<Feature> {
+  [
+    Feature { name: "shape", codes: ["A", "B", "C"] },
+    Feature { name: "place", codes: ["chin", "chest"], mirror_pairs: [("left ear", "right ear")] },
+  ]
+}
+
+pub fn face_features() -> List<Feature> {
+  [Feature { name: "head", codes: ["level"], mirror_pairs: [("tilted left", "tilted right")] }]
+}
+
+pub fn dictionary_of(take signs: List<Sign>) -> Dictionary {
+  Dictionary.new(Scheme.new(hand_features(), face_features()), signs)
+}
+
+// A code of "?" is left unrecorded.
+pub fn hand(shape: Str, place: Str) -> Hand {
+  codes: Codes = [("shape", shape), ("place", place)]
+  :active(codes.filter(((_, code)) => code != "?"))
+}
+
+pub fn phase(take right: Hand, take left: Hand = :resting, head: Str = "level") -> Phase {
+  Phase { right, left, face: [("head", head)] }
+}
+
+pub fn one_handed(entry: Str, shape: Str, place: Str) -> Sign {
+  Sign { entry, phases: [phase(hand(shape, place))] }
+}
+
+// There are so few codes and entries that near misses, homonyms and variants are all common.
+pub fn random_signs(edit rng: random.Rng, count: Size) -> List<Sign> {
+  gap_chance = [0.0, 0.03, 0.3][rng.below(3)]
+  var signs = List<Sign>()
+  for _ in 0..count {
+    // Long signs would seldom be near each other by chance, so some begin as an earlier one does.
+    var phases = List<Phase>()
+    if rng.chance(0.3) and rng.choice(signs) is some(earlier) {
+      phases = earlier.phases.first_items(1 + rng.below(2)).map(each => each)
+    }
+
+    if phases.is_empty() or rng.chance(0.8) { phases.push(random_phase(edit rng, gap_chance)) }
+    signs.push(Sign { entry: "entry {rng.below(count)}", phases })
+  }
+
+  signs
+}
+
+pub fn random_phase(edit rng: random.Rng, gap_chance: F64) -> Phase {
+  right = random_hand(edit rng, gap_chance)
+  left = random_hand(edit rng, gap_chance)
+  Phase { right, left, face: random_codes(edit rng, face_features(), gap_chance) }
+}
+
+fn random_hand(edit rng: random.Rng, gap_chance: F64) -> Hand {
+  if rng.chance(0.4) { return :resting }
+  :active(random_codes(edit rng, hand_features(), gap_chance))
+}
+
+fn random_codes(edit rng: random.Rng, features: [Feature], gap_chance: F64) -> Codes {
+  var codes: Codes = []
+  for feature in features {
+    var all = feature.codes
+    for (one, other) in feature.mirror_pairs { all.extend([one, other]) }
+    if not rng.chance(gap_chance) { codes.push((feature.name, all[rng.below(all.size)])) }
+  }
+
+  codes
+}
