@@ -1,0 +1,172 @@
+// The vector code, which compares one sign with 512 others at a time.
+//
+// The signs are kept in tiles of 512. For each place in a form and each code, a tile has a row with
+// a bit for each sign, which is set if the sign has some other code recorded there. To compare a
+// sign with a tile, pick the row for each of its codes, and see which bits are set in two or more.
+// That takes a load and two bit operations for each code, and an unrecorded code picks no row.
+//
+// The sieve never drops a sign that's near. It may keep a few that aren't, so callers count
+// exactly.
+import masks
+import parallel
+import ./form { Code, Form }
+
+const tile_size = 512
+
+// A bit for each sign in a tile.
+type Row = [u64; 8]
+
+const no_signs: Row = [0; 8]
+const all_signs: Row = [u64.max_value(); 8]
+
+// Every tile begins with those two rows, which serve the places that no sign is long enough to
+// have.
+const nobody_differs: u32 = 0
+const everybody_differs: u32 = 1
+
+// Says which row each code picks at one place. A column's rows are together, and the first is for
+// any code that no sign has there.
+type Column { first_row: u32, end_row: u32, rows: List<u32> }
+
+// The same in every tile.
+type Layout { right: List<Column>, left: List<Column>, face: List<Column>, row_count: u32 }
+
+type Tile { rows: List<Row>, present: Row }
+
+// The rows that one code picks, for a sign as it's written and for its mirror image.
+type Step { straight: u32, mirrored: u32 }
+
+pub type Sieve { layout: Layout, tiles: List<Tile> }
+
+pub fn Sieve.new(forms: [Form]) -> Sieve {
+  layout = Layout.new(forms)
+  tiles = parallel.map(forms.chunks(tile_size).list(), chunk => Tile.new(layout, chunk))
+  Sieve { layout, tiles }
+}
+
+// Returns, in order, the positions of the signs that may have at most one difference from this one.
+pub fn Sieve.near(self, sign: Form) -> List<Size> {
+  steps = @layout.steps(sign)
+  var found = List<Size>()
+  for at, tile in @tiles {
+    each_lane(sift_one(tile, steps), lane => found.push(at * tile_size + lane))
+  }
+
+  found
+}
+
+simd fn sift_one(tile: Tile, steps: [Step]) -> Row { sift(tile.rows, steps, tile.present) }
+
+// Returns those of `among` that differ in at most one step, one way round or the other.
+inline fn sift(rows: [Row], steps: [Step], among: Row) -> Row {
+  var once = no_signs, twice = no_signs, once_mirrored = no_signs, twice_mirrored = no_signs
+  for step in steps {
+    straight = rows[step.straight]
+    mirrored = rows[step.mirrored]
+    for k in 0..8 {
+      twice[k] |= once[k] & straight[k]
+      once[k] |= straight[k]
+      twice_mirrored[k] |= once_mirrored[k] & mirrored[k]
+      once_mirrored[k] |= mirrored[k]
+    }
+  }
+
+  var near = no_signs
+  for k in 0..8 { near[k] = among[k] & ~(twice[k] & twice_mirrored[k]) }
+  near
+}
+
+inline fn each_lane(row: Row, visit: fn(Size)) {
+  for k in 0..8 {
+    var word = row[k]
+    for _ in 0..word.count_ones() {
+      visit(64 * k + masks.first_set_bit(word))
+      word = masks.clear_first_set_bit(word)
+    }
+  }
+}
+
+fn add_lane(edit row: Row, lane: Size) { row[lane / 64] |= u64(1) << (lane % 64) }
+
+fn Layout.new(forms: [Form]) -> Layout {
+  var row_count = everybody_differs + 1
+  right = new_columns(forms.map(sign => sign.right[..]), edit row_count)
+  left = new_columns(forms.map(sign => sign.left[..]), edit row_count)
+  face = new_columns(forms.map(sign => sign.face[..]), edit row_count)
+  Layout { right, left, face, row_count }
+}
+
+// Gives a row to each code that some sign has, at each place in one part of the body.
+fn new_columns(signs: [[Code]], edit row_count: u32) -> List<Column> {
+  var columns = List<Column>()
+  for at in 0..(signs.map(codes => codes.size).max() else 0) {
+    first_row = row_count
+    row_count += 1
+    var rows = List<u32>()
+    for codes in signs {
+      code = form.code_at(codes, at)
+      if code >= rows.size { rows.grow_to(Int(code) + 1, first_row) }
+      if code != form.unrecorded and rows[code] == first_row {
+        rows[code] = row_count
+        row_count += 1
+      }
+    }
+
+    columns.push(Column { first_row, end_row: row_count, rows })
+  }
+
+  columns
+}
+
+fn Layout.steps(self, sign: Form) -> List<Step> {
+  var steps = List<Step>()
+  add_steps(edit steps, sign.right, @right, @left)
+  add_steps(edit steps, sign.left, @left, @right)
+  add_steps(edit steps, sign.face, @face, @face)
+  steps
+}
+
+// This goes just one place past the sign's end, which is enough to drop nearly every longer sign.
+// So one very long sign doesn't slow down all the others.
+fn add_steps(edit steps: List<Step>, codes: [Code], same_side: [Column], other_side: [Column]) {
+  for at in 0..=codes.size {
+    code = form.code_at(codes, at)
+    if code == form.unrecorded { continue }
+    steps.push(Step {
+      straight: row_for(same_side, at, code),
+      mirrored: row_for(other_side, at, form.mirrored(code)),
+    })
+  }
+}
+
+fn row_for(columns: [Column], at: Size, code: Code) -> u32 {
+  if columns.get(at) is some(column) { return column.rows.get(code) else column.first_row }
+  if code == form.ended { nobody_differs } else { everybody_differs }
+}
+
+fn Tile.new(layout: Layout, forms: [Form]) -> Tile {
+  var rows = List.filled(layout.row_count, no_signs), present = no_signs
+  rows[everybody_differs] = all_signs
+  fill_rows(edit rows, layout.right, forms.map(sign => sign.right[..]))
+  fill_rows(edit rows, layout.left, forms.map(sign => sign.left[..]))
+  fill_rows(edit rows, layout.face, forms.map(sign => sign.face[..]))
+  for lane in 0..forms.size { add_lane(edit present, lane) }
+  Tile { rows, present }
+}
+
+fn fill_rows(edit rows: [Row], columns: [Column], signs: [[Code]]) {
+  for at, column in columns {
+    // First each code's row gets the signs that have the code, and then it's turned inside out.
+    var recorded = no_signs
+    for lane, codes in signs {
+      code = form.code_at(codes, at)
+      if code == form.unrecorded { continue }
+      add_lane(edit recorded, lane)
+      add_lane(edit rows[column.rows[code]], lane)
+    }
+
+    for edit row in rows[column.first_row..column.end_row] {
+      for k in 0..8 { row[k] ^= recorded[k] }
+    }
+  }
+}
