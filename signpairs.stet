@@ -5,9 +5,13 @@
 
 pub module
 
+part pairs
+
+import parallel
 import unicode
 import ./core/form { Form }
 import ./core/scheme as coding
+import ./core/sieve { Sieve }
 
 pub type Scheme = coding.Scheme
 pub type SchemeError = coding.SchemeError
@@ -43,6 +47,7 @@ pub type Dictionary {
   scheme: Scheme,
   forms: List<Form>,
   entries: List<Size>,  // Two signs have the same number here if they're variants of one entry.
+  sieve: Sieve,
 }
   claim @forms.size == @signs.size and @entries.size == @signs.size
 
@@ -53,7 +58,7 @@ pub fn Dictionary.new(take scheme: Scheme, take signs: List<Sign>) -> Dictionary
     entries.push(numbers.get_or_insert(unicode.name_key(sign.entry), numbers.size))
   }
 
-  Dictionary { signs, scheme, forms, entries }
+  Dictionary { sieve: Sieve.new(forms), signs, scheme, forms, entries }
 }
 
 fn encode_sign(scheme: Scheme, sign: Sign, position: Size) -> Form {

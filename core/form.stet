@@ -42,6 +42,10 @@ pub fn Form.mirror_image(self) -> Form {
   }
 }
 
+pub fn Form.is_complete(self) -> Bool {
+  not @right.has(unrecorded) and not @left.has(unrecorded) and not @face.has(unrecorded)
+}
+
 pub fn code_at(codes: [Code], at: Size) -> Code {
   if at < codes.size { codes[at] } else { ended }
 }

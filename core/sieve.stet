@@ -31,17 +31,26 @@ type Column { first_row: u32, end_row: u32, rows: List<u32> }
 // The same in every tile.
 type Layout { right: List<Column>, left: List<Column>, face: List<Column>, row_count: u32 }
 
-type Tile { rows: List<Row>, present: Row }
+// `complete` has the signs that have no unrecorded code.
+type Tile { rows: List<Row>, present: Row, complete: Row }
 
 // The rows that one code picks, for a sign as it's written and for its mirror image.
 type Step { straight: u32, mirrored: u32 }
 
-pub type Sieve { layout: Layout, tiles: List<Tile> }
+// A complete sign, ready to be compared with tiles.
+type Probe { position: Size, steps: List<Step> }
+
+pub type Sieve { layout: Layout, tiles: List<Tile>, probes: List<Probe> }
 
 pub fn Sieve.new(forms: [Form]) -> Sieve {
   layout = Layout.new(forms)
   tiles = parallel.map(forms.chunks(tile_size).list(), chunk => Tile.new(layout, chunk))
-  Sieve { layout, tiles }
+  var probes = List<Probe>()
+  for position, sign in forms {
+    if sign.is_complete() { probes.push(Probe { position, steps: layout.steps(sign) }) }
+  }
+
+  Sieve { layout, tiles, probes }
 }
 
 // Returns, in order, the positions of the signs that may have at most one difference from this one.
@@ -50,6 +59,29 @@ pub fn Sieve.near(self, sign: Form) -> List<Size> {
   var found = List<Size>()
   for at, tile in @tiles {
     each_lane(sift_one(tile, steps), lane => found.push(at * tile_size + lane))
+  }
+
+  found
+}
+
+pub fn Sieve.tile_count(self) -> Size { @tiles.size }
+
+// Returns, in order, the pairs of complete signs that may have at most one difference, and whose
+// earlier sign is in this tile. The tile stays in the cache while the later signs stream past it.
+pub fn Sieve.near_pairs(self, tile: Size) -> List<(Size, Size)> {
+  start = tile * tile_size
+  later = @probes[@probes.partition_point(probe => probe.position <= start)..]
+  var found = sift_many(@tiles[tile], start, later)
+  found.sort_by_int(pair => pair.0)
+  found
+}
+
+simd fn sift_many(tile: Tile, start: Size, probes: [Probe]) -> List<(Size, Size)> {
+  var found = List<(Size, Size)>()
+  for probe in probes {
+    each_lane(sift(tile.rows, probe.steps, tile.complete), lane => {
+      if start + lane < probe.position { found.push((start + lane, probe.position)) }
+    })
   }
 
   found
@@ -145,13 +177,19 @@ fn row_for(columns: [Column], at: Size, code: Code) -> u32 {
 }
 
 fn Tile.new(layout: Layout, forms: [Form]) -> Tile {
-  var rows = List.filled(layout.row_count, no_signs), present = no_signs
+  var rows = List.filled(layout.row_count, no_signs)
   rows[everybody_differs] = all_signs
   fill_rows(edit rows, layout.right, forms.map(sign => sign.right[..]))
   fill_rows(edit rows, layout.left, forms.map(sign => sign.left[..]))
   fill_rows(edit rows, layout.face, forms.map(sign => sign.face[..]))
-  for lane in 0..forms.size { add_lane(edit present, lane) }
-  Tile { rows, present }
+
+  var present = no_signs, complete = no_signs
+  for lane, sign in forms {
+    add_lane(edit present, lane)
+    if sign.is_complete() { add_lane(edit complete, lane) }
+  }
+
+  Tile { rows, present, complete }
 }
 
 fn fill_rows(edit rows: [Row], columns: [Column], signs: [[Code]]) {

@@ -67,3 +67,19 @@ test "a code that no sign has differs from all but the unrecorded" {
   ]
   expect Sieve.new(forms).near(Form { right: [4000, 4000], left: [8, 8], face: [] }) == [1]
 }
+
+test "each near pair of complete signs comes once and in order, within a tile or across two" {
+  var rng = random.new(2)
+  forms = random_forms(edit rng, 1100, 1)
+  var expected = List<(Size, Size)>()
+  for first, a in forms {
+    if not a.is_complete() { continue }
+    for second in first + 1..forms.size {
+      counted = form.distance(a, forms[second])
+      if counted.differences <= 1 and counted.gaps == 0 { expected.push((first, second)) }
+    }
+  }
+
+  sieve = Sieve.new(forms)
+  expect List.filled_by(sieve.tile_count(), tile => sieve.near_pairs(tile)).flatten() == expected
+}

@@ -1,6 +1,6 @@
 // The plain comparison that the package has to agree with. It works on the teachers' own words, as
 // they would by hand, and calls nothing of the package's.
-import signpairs { Codes, Comparison, Difference, Hand, Part, Phase, Value }
+import signpairs { Codes, Comparison, Difference, Hand, Neighbors, Pair, Part, Phase, Sign, Value }
 
 pub fn left_handed(phases: [Phase]) -> List<Phase> {
   phases.map(phase => Phase {
@@ -72,4 +72,20 @@ fn compare_as_written(a: [Phase], b: [Phase]) -> Comparison {
   }
 
   Comparison { differences, gaps, is_mirrored: false }
+}
+
+pub fn neighbors(signs: [Sign], first: Size) -> Neighbors {
+  var found = Neighbors {}
+  for second, other in signs {
+    if other.entry == signs[first].entry { continue }
+    Comparison { differences, gaps, is_mirrored } = compare(signs[first].phases, other.phases)
+    match (differences.size, gaps) {
+      (0, 0) => found.homonyms.push(second)
+      (1, 0) => found.pairs.push(Pair { first, second, difference: differences[0], is_mirrored })
+      (0 | 1, _) => found.undecided.push(second)
+      else => {}
+    }
+  }
+
+  found
 }

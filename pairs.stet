@@ -1,0 +1,90 @@
+// Signs that have a single difference. The sieve proposes them, and an exact count decides.
+part of signpairs
+
+// Two signs of different entries, both recorded in full, that differ in just one feature.
+pub data Pair {
+  first: Size,
+  second: Size,
+  difference: Difference,
+  is_mirrored: Bool,  // As in a Comparison.
+}
+
+// Returns every pair once, in order, with its earlier sign first. This uses all the cores.
+pub fn Dictionary.pairs(self) -> List<Pair> {
+  claim every pair in result { @is_pair(pair.first, pair.second) }
+
+  parallel.filled_by(@sieve.tile_count(), tile => @pairs_from(tile)).flatten()
+}
+
+fn Dictionary.pairs_from(self, tile: Size) -> List<Pair> {
+  claim every pair in result { @is_pair(pair.first, pair.second) }
+
+  @sieve.near_pairs(tile).filter_map(((first, second)) => @pair(first, second))
+}
+
+// The signs of other entries that could be confused with one sign. Each list is in order.
+pub data Neighbors {
+  // These have the sign as their `first`.
+  pairs: List<Pair> = [],
+  // Recorded in full, with no difference.
+  homonyms: List<Size> = [],
+  // At most one difference in what's recorded, but a gap leaves room for more.
+  undecided: List<Size> = [],
+}
+
+pub fn Dictionary.neighbors(self, sign: Size) -> Neighbors {
+  require sign < @signs.size
+
+  claim every pair in result.pairs { pair.first == sign and @is_pair(sign, pair.second) }
+  claim every other in result.homonyms { @are_apart_by(sign, other, 0) }
+
+  var pairs = List<Pair>(), homonyms = List<Size>(), undecided = List<Size>()
+  for other in @sieve.near(@forms[sign]) {
+    match @relation(sign, other) {
+      :pair => pairs.push(@describe_pair(sign, other))
+      :homonym => homonyms.push(other)
+      :undecided => undecided.push(other)
+      :variant | :distant => {}
+    }
+  }
+
+  Neighbors { pairs, homonyms, undecided }
+}
+
+type Relation = variant | distant | undecided | pair | homonym
+
+fn Dictionary.relation(self, first: Size, second: Size) -> Relation {
+  require first < @signs.size, second < @signs.size
+
+  claim (result is :pair) == @is_pair(first, second)
+  claim (result is :homonym) == @are_apart_by(first, second, 0)
+
+  if @are_variants(first, second) { return :variant }
+  counted = form.distance(@forms[first], @forms[second])
+  if counted.differences > 1 { return :distant }
+  if counted.gaps > 0 { return :undecided }
+  if counted.differences == 1 { :pair } else { :homonym }
+}
+
+fn Dictionary.pair(self, first: Size, second: Size) -> Pair? {
+  if @relation(first, second) is :pair { @describe_pair(first, second) } else { none }
+}
+
+fn Dictionary.describe_pair(self, first: Size, second: Size) -> Pair {
+  claim result.first == first and result.second == second
+
+  Comparison { differences, is_mirrored, .. } = @compare(first, second)
+  Pair { first, second, difference: differences[0], is_mirrored }
+}
+
+spec fn Dictionary.is_pair(self, first: Size, second: Size) -> Bool {
+  @are_apart_by(first, second, 1)
+}
+
+// Whether two signs are of different entries, and have this many differences and no gaps.
+spec fn Dictionary.are_apart_by(self, first: Size, second: Size, differences: Size) -> Bool {
+  first < @signs.size
+    and second < @signs.size
+    and @entries[first] != @entries[second]
+    and form.distance(@forms[first], @forms[second]) == form.Tally { differences, gaps: 0 }
+}

@@ -1,0 +1,62 @@
+import random
+import signpairs { Neighbors, Pair, Sign }
+import ./plain
+import ./samples { dictionary_of, hand, one_handed, phase }
+
+fn positions(pairs: [Pair]) -> List<(Size, Size)> { pairs.map(pair => (pair.first, pair.second)) }
+
+test "an empty dictionary has no pairs" { expect dictionary_of([]).pairs() == [] }
+
+test "only a single, certain difference between two entries makes a pair" {
+  dictionary = dictionary_of([
+    one_handed("ONE", "A", "chin"),
+    one_handed("PAIR", "B", "chin"),
+    one_handed("ONE", "C", "chin"),
+    one_handed("HOMONYM", "A", "chin"),
+    one_handed("DISTANT", "B", "chest"),
+    one_handed("UNDECIDED", "B", "?"),
+  ])
+
+  near = dictionary.neighbors(0)
+  expect positions(near.pairs) == [(0, 1)] and near.homonyms == [3] and near.undecided == [5]
+  expect positions(dictionary.pairs()) == [(0, 1), (1, 2), (1, 3), (1, 4), (2, 3)]
+}
+
+test "a feature that neither sign has recorded doesn't make them a pair" {
+  dictionary = dictionary_of([one_handed("ONE", "A", "?"), one_handed("TWO", "B", "?")])
+  expect dictionary.pairs() == [] and dictionary.neighbors(0) == Neighbors { undecided: [1] }
+}
+
+test "signs that have one difference as written, and none in a mirror, aren't a pair" {
+  both = hand("A", "chin")
+  dictionary = dictionary_of(["tilted left", "tilted right"].map(head => {
+    Sign { entry: head, phases: [phase(both, both, head)] }
+  }))
+
+  expect dictionary.pairs() == [] and dictionary.neighbors(0) == Neighbors { homonyms: [1] }
+}
+
+test "pairs and neighbors are the plain ones" (seed: u32) {
+  var rng = random.new(seed)
+  signs = samples.random_signs(edit rng, 30)
+  dictionary = dictionary_of(signs)
+  var pairs = List<Pair>()
+  for sign in 0..signs.size {
+    expected = plain.neighbors(signs, sign)
+    expect dictionary.neighbors(sign) == expected
+    pairs.append(expected.pairs.filter(pair => pair.second > sign))
+  }
+
+  expect dictionary.pairs() == pairs
+}
+
+test "the pairs are the same whichever signs were recorded left-handed" (seed: u32) {
+  var rng = random.new(seed)
+  var signs = samples.random_signs(edit rng, 60)
+  expected = positions(dictionary_of(signs).pairs())
+  for edit sign in signs {
+    if rng.chance(0.5) { sign.phases = plain.left_handed(sign.phases) }
+  }
+
+  expect positions(dictionary_of(signs).pairs()) == expected
+}
