@@ -5,9 +5,10 @@
 
 pub module
 
-part pairs
+part exercises, pairs
 
 import parallel
+import random
 import unicode
 import ./core/form { Form }
 import ./core/scheme as coding
@@ -47,9 +48,11 @@ pub type Dictionary {
   scheme: Scheme,
   forms: List<Form>,
   entries: List<Size>,  // Two signs have the same number here if they're variants of one entry.
+  variants: List<List<Size>>,  // The signs of each entry, by that number.
   sieve: Sieve,
 }
   claim @forms.size == @signs.size and @entries.size == @signs.size
+  claim every sign, entry in @entries { entry < @variants.size and @variants[entry].has(sign) }
 
 pub fn Dictionary.new(take scheme: Scheme, take signs: List<Sign>) -> Dictionary fails SignError {
   var forms = List<Form>(), entries = List<Size>(), numbers = Map<Text, Size>()
@@ -58,7 +61,16 @@ pub fn Dictionary.new(take scheme: Scheme, take signs: List<Sign>) -> Dictionary
     entries.push(numbers.get_or_insert(unicode.name_key(sign.entry), numbers.size))
   }
 
-  Dictionary { sieve: Sieve.new(forms), signs, scheme, forms, entries }
+  variants = signs_by_entry(entries, numbers.size)
+  Dictionary { sieve: Sieve.new(forms), signs, scheme, forms, entries, variants }
+}
+
+fn signs_by_entry(entries: [Size], entry_count: Size) -> List<List<Size>> {
+  claim every sign, entry in entries { entry < result.size and result[entry].has(sign) }
+
+  var variants = List.filled(entry_count, List<Size>())
+  for sign, entry in entries { variants[entry].push(sign) }
+  variants
 }
 
 fn encode_sign(scheme: Scheme, sign: Sign, position: Size) -> Form {

@@ -89,3 +89,8 @@ pub fn neighbors(signs: [Sign], first: Size) -> Neighbors {
 
   found
 }
+
+// Whether anyone, in any region, might sign this entry with these phases.
+pub fn could_mean(signs: [Sign], phases: [Phase], entry: Str) -> Bool {
+  signs.any(sign => sign.entry == entry and compare(phases, sign.phases).differences.is_empty())
+}

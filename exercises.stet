@@ -1,0 +1,107 @@
+// Contrast exercises, which ask a learner to pick a sign from among its nearest neighbors.
+part of signpairs
+
+// It's fair either way: show the answer's entry and offer the choices' signs, or show the answer's
+// sign and offer the choices' entries.
+pub data Exercise {
+  answer: Size,
+  // The answer and the wrong answers, in a random order.
+  choices: List<Size>,
+  // How each wrong answer differs. The answer is each pair's `first`.
+  contrasts: List<Pair>,
+}
+
+pub type ChoiceCount = Int where it >= 2
+
+// Builds an exercise whose wrong answers each differ from the answer in one feature. It has fewer
+// than `max_choices` if the fair ones run out, and is none if there aren't any.
+pub fn Dictionary.exercise(
+  self,
+  answer: Size,
+  seed: u64,
+  max_choices: ChoiceCount = 4,
+) -> Exercise? {
+  require answer < @signs.size
+
+  claim if result is some(exercise) { @is_fair_exercise(exercise, answer, max_choices) }
+
+  @exercise_on(answer, _ => true, seed, max_choices)
+}
+
+// The same, for a lesson on some differences only, such as `it => it.feature == "handshape"`.
+pub fn Dictionary.exercise_on(
+  self,
+  answer: Size,
+  is_wanted: fn(Difference) -> Bool,
+  seed: u64,
+  max_choices: ChoiceCount = 4,
+) -> Exercise? {
+  require answer < @signs.size
+
+  claim if result is some(exercise) { @is_fair_exercise(exercise, answer, max_choices) }
+
+  // Each answer has its own stream, so that one seed can serve a whole lesson.
+  var rng = random.stream(seed, answer)
+  var candidates = @sieve.near(@forms[answer])
+  rng.shuffle(edit candidates)
+
+  var choices: List<Size> = [answer], contrasts = List<Pair>()
+  for other in candidates {
+    invariant @are_fair_choices(choices, answer) and choices.size <= max_choices
+
+    if choices.size == max_choices { break }
+    pair = @pair(answer, other) else continue
+    if is_wanted(pair.difference) and choices.all(chosen => @can_offer_together(chosen, other)) {
+      choices.push(other)
+      contrasts.push(pair)
+    }
+  }
+
+  if choices.size == 1 { return none }
+  rng.shuffle(edit choices)
+  Exercise { answer, choices, contrasts }
+}
+
+// It isn't enough that two signs are of different entries. One region's sign for an entry may be
+// another region's sign for something else, and a learner from there would be right to choose it.
+fn Dictionary.can_offer_together(self, a: Size, b: Size) -> Bool {
+  claim if result { @is_wrong_for(a, b) and @is_wrong_for(b, a) }
+
+  not @are_variants(a, b)
+    and @differs_from_entry(a, @entries[b])
+    and @differs_from_entry(b, @entries[a])
+}
+
+// A gap doesn't count, since the two could be the same there.
+fn Dictionary.differs_from_entry(self, sign: Size, entry: Size) -> Bool {
+  @variants[entry].all(variant => form.distance(@forms[sign], @forms[variant]).differences > 0)
+}
+
+spec fn Dictionary.is_fair_exercise(
+  self,
+  exercise: Exercise,
+  answer: Size,
+  max_choices: Int,
+) -> Bool {
+  exercise.answer == answer
+    and 2 <= exercise.choices.size <= max_choices
+    and @are_fair_choices(exercise.choices, answer)
+}
+
+spec fn Dictionary.are_fair_choices(self, choices: [Size], answer: Size) -> Bool {
+  choices.has(answer)
+    and (every choice in choices { choice == answer or @is_pair(answer, choice) })
+    and every a in choices {
+      every b in choices { a == b or @is_wrong_for(a, b) }
+    }
+}
+
+// Whether a sign has a recorded difference from every way to sign another's entry.
+spec fn Dictionary.is_wrong_for(self, sign: Size, other: Size) -> Bool {
+  sign < @signs.size
+    and other < @signs.size
+    and @entries[sign] != @entries[other]
+    and every variant, entry in @entries {
+      if entry == @entries[other] { form.distance(@forms[sign], @forms[variant]).differences > 0 }
+    }
+}
