@@ -5,7 +5,7 @@
 
 pub module
 
-part exercises, pairs
+part exercises, lookup, pairs
 
 import parallel
 import random
@@ -49,6 +49,7 @@ pub type Dictionary {
   forms: List<Form>,
   entries: List<Size>,  // Two signs have the same number here if they're variants of one entry.
   variants: List<List<Size>>,  // The signs of each entry, by that number.
+  max_phases: Size,
   sieve: Sieve,
 }
   claim @forms.size == @signs.size and @entries.size == @signs.size
@@ -62,7 +63,8 @@ pub fn Dictionary.new(take scheme: Scheme, take signs: List<Sign>) -> Dictionary
   }
 
   variants = signs_by_entry(entries, numbers.size)
-  Dictionary { sieve: Sieve.new(forms), signs, scheme, forms, entries, variants }
+  max_phases = signs.map(sign => sign.phases.size).max() else 0
+  Dictionary { sieve: Sieve.new(forms), signs, scheme, forms, entries, variants, max_phases }
 }
 
 fn signs_by_entry(entries: [Size], entry_count: Size) -> List<List<Size>> {

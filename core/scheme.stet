@@ -72,6 +72,15 @@ pub fn encode(scheme: Scheme, phases: [Phase]) -> Form fails CodingError {
   Form { right, left, face }
 }
 
+// Returns the phases of a form from `start` on, and at most `count` of them.
+pub fn stretch(scheme: Scheme, whole: Form, start: Size, count: Size) -> Form {
+  Form {
+    right: scheme.hand.stretch(whole.right, start, count),
+    left: scheme.hand.stretch(whole.left, start, count),
+    face: scheme.face.stretch(whole.face, start, count),
+  }
+}
+
 // What a sign has for one feature. It has `ended` in each phase after its last.
 pub type Value = code(Text) | resting | ended
 
@@ -125,6 +134,10 @@ fn Section.add_codes(self, edit out: List<Code>, codes: Codes, phase: Size, part
 
     out[start + at] = code
   }
+}
+
+fn Section.stretch(self, codes: [Code], start: Size, count: Size) -> [Code] {
+  codes[start * @features.size..].first_items(count * @features.size)
 }
 
 fn Section.add_differences(self, edit out: List<Difference>, a: [Code], b: [Code], part: Part) {

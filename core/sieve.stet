@@ -40,6 +40,11 @@ type Step { straight: u32, mirrored: u32 }
 // A complete sign, ready to be compared with tiles.
 type Probe { position: Size, steps: List<Step> }
 
+// How much of a sign a form stands for.
+type Extent = whole | beginning
+
+pub type Tolerance = no_difference | one_difference
+
 pub type Sieve { layout: Layout, tiles: List<Tile>, probes: List<Probe> }
 
 pub fn Sieve.new(forms: [Form]) -> Sieve {
@@ -47,7 +52,9 @@ pub fn Sieve.new(forms: [Form]) -> Sieve {
   tiles = parallel.map(forms.chunks(tile_size).list(), chunk => Tile.new(layout, chunk))
   var probes = List<Probe>()
   for position, sign in forms {
-    if sign.is_complete() { probes.push(Probe { position, steps: layout.steps(sign) }) }
+    if sign.is_complete() {
+      probes.push(Probe { position, steps: layout.steps(sign, :whole) })
+    }
   }
 
   Sieve { layout, tiles, probes }
@@ -55,10 +62,24 @@ pub fn Sieve.new(forms: [Form]) -> Sieve {
 
 // Returns, in order, the positions of the signs that may have at most one difference from this one.
 pub fn Sieve.near(self, sign: Form) -> List<Size> {
-  steps = @layout.steps(sign)
+  @near_any([@layout.steps(sign, :whole)], :one_difference)
+}
+
+// The same for any of several descriptions, which say nothing of the phases after their last.
+pub fn Sieve.fitting(self, descriptions: [Form], tolerance: Tolerance) -> List<Size> {
+  @near_any(descriptions.map(description => @layout.steps(description, :beginning)), tolerance)
+}
+
+simd fn Sieve.near_any(self, searches: [List<Step>], tolerance: Tolerance) -> List<Size> {
   var found = List<Size>()
   for at, tile in @tiles {
-    each_lane(sift_one(tile, steps), lane => found.push(at * tile_size + lane))
+    var near_any = no_signs
+    for steps in searches {
+      near = sift(tile.rows, steps, tile.present, tolerance)
+      for k in 0..8 { near_any[k] |= near[k] }
+    }
+
+    each_lane(near_any, lane => found.push(at * tile_size + lane))
   }
 
   found
@@ -79,7 +100,7 @@ pub fn Sieve.near_pairs(self, tile: Size) -> List<(Size, Size)> {
 simd fn sift_many(tile: Tile, start: Size, probes: [Probe]) -> List<(Size, Size)> {
   var found = List<(Size, Size)>()
   for probe in probes {
-    each_lane(sift(tile.rows, probe.steps, tile.complete), lane => {
+    each_lane(sift(tile.rows, probe.steps, tile.complete, :one_difference), lane => {
       if start + lane < probe.position { found.push((start + lane, probe.position)) }
     })
   }
@@ -87,11 +108,11 @@ simd fn sift_many(tile: Tile, start: Size, probes: [Probe]) -> List<(Size, Size)
   found
 }
 
-simd fn sift_one(tile: Tile, steps: [Step]) -> Row { sift(tile.rows, steps, tile.present) }
-
-// Returns those of `among` that differ in at most one step, one way round or the other.
-inline fn sift(rows: [Row], steps: [Step], among: Row) -> Row {
-  var once = no_signs, twice = no_signs, once_mirrored = no_signs, twice_mirrored = no_signs
+// Returns those of `among` that are within the tolerance, one way round or the other.
+inline fn sift(rows: [Row], steps: [Step], among: Row, tolerance: Tolerance) -> Row {
+  // To allow no difference, start as if every sign already had one.
+  head_start = if tolerance is :no_difference { all_signs } else { no_signs }
+  var once = head_start, twice = no_signs, once_mirrored = head_start, twice_mirrored = no_signs
   for step in steps {
     straight = rows[step.straight]
     mirrored = rows[step.mirrored]
@@ -150,18 +171,24 @@ fn new_columns(signs: [[Code]], edit row_count: u32) -> List<Column> {
   columns
 }
 
-fn Layout.steps(self, sign: Form) -> List<Step> {
+fn Layout.steps(self, sign: Form, extent: Extent) -> List<Step> {
   var steps = List<Step>()
-  add_steps(edit steps, sign.right, @right, @left)
-  add_steps(edit steps, sign.left, @left, @right)
-  add_steps(edit steps, sign.face, @face, @face)
+  add_steps(edit steps, sign.right, extent, @right, @left)
+  add_steps(edit steps, sign.left, extent, @left, @right)
+  add_steps(edit steps, sign.face, extent, @face, @face)
   steps
 }
 
-// This goes just one place past the sign's end, which is enough to drop nearly every longer sign.
-// So one very long sign doesn't slow down all the others.
-fn add_steps(edit steps: List<Step>, codes: [Code], same_side: [Column], other_side: [Column]) {
-  for at in 0..=codes.size {
+// This goes just one place past a whole sign's end, which is enough to drop nearly every longer
+// sign. So one very long sign doesn't slow down all the others.
+fn add_steps(
+  edit steps: List<Step>,
+  codes: [Code],
+  extent: Extent,
+  same_side: [Column],
+  other_side: [Column],
+) {
+  for at in 0..codes.size + Int(extent is :whole) {
     code = form.code_at(codes, at)
     if code == form.unrecorded { continue }
     steps.push(Step {

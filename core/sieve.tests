@@ -83,3 +83,14 @@ test "each near pair of complete signs comes once and in order, within a tile or
   sieve = Sieve.new(forms)
   expect List.filled_by(sieve.tile_count(), tile => sieve.near_pairs(tile)).flatten() == expected
 }
+
+test "a description is held to its tolerance, and says nothing of later phases" {
+  forms = [
+    Form { right: [8, 12], left: [form.resting, form.resting], face: [] },
+    Form { right: [12], left: [form.resting], face: [] },
+  ]
+
+  description = Form { right: [8], left: [form.resting], face: [] }
+  expect Sieve.new(forms).fitting([description], :no_difference) == [0]
+  expect Sieve.new(forms).fitting([description], :one_difference) == [0, 1]
+}

@@ -1,6 +1,8 @@
 // The plain comparison that the package has to agree with. It works on the teachers' own words, as
 // they would by hand, and calls nothing of the package's.
-import signpairs { Codes, Comparison, Difference, Hand, Neighbors, Pair, Part, Phase, Sign, Value }
+import signpairs {
+  Codes, Comparison, Difference, Hand, Match, Neighbors, Pair, Part, Phase, Sign, Value,
+}
 
 pub fn left_handed(phases: [Phase]) -> List<Phase> {
   phases.map(phase => Phase {
@@ -93,4 +95,39 @@ pub fn neighbors(signs: [Sign], first: Size) -> Neighbors {
 // Whether anyone, in any region, might sign this entry with these phases.
 pub fn could_mean(signs: [Sign], phases: [Phase], entry: Str) -> Bool {
   signs.any(sign => sign.entry == entry and compare(phases, sign.phases).differences.is_empty())
+}
+
+pub fn find(signs: [Sign], description: [Phase], max_mistakes: Int) -> List<Match> {
+  var found = List<Match>()
+  for position, sign in signs {
+    var fits = List<Match>()
+    for start in 0..=sign.phases.size {
+      if start > 0 and start + description.size > sign.phases.size { continue }
+      fits.push(fit(position, sign.phases[start..], description))
+      fits.push(fit(position, left_handed(sign.phases[start..]), description))
+    }
+
+    fits.sort_by(each => (each.mistakes, each.unconfirmed))
+    if fits[0].mistakes <= max_mistakes { found.push(fits[0]) }
+  }
+
+  found.sorted_by(each => (-each.confirmed, each.mistakes, each.sign))
+}
+
+fn fit(sign: Size, phases: [Phase], description: [Phase]) -> Match {
+  var counted = Match { sign, confirmed: 0, unconfirmed: 0, mistakes: 0 }
+  for phase in 0..description.size {
+    for part in Part.all {
+      for feature in features_of(part) {
+        described = value(description, phase, part, feature) else continue
+        match value(phases, phase, part, feature) {
+          none => counted.unconfirmed += 1
+          some(recorded) if recorded == described => counted.confirmed += 1
+          else => counted.mistakes += 1
+        }
+      }
+    }
+  }
+
+  counted
 }

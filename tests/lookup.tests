@@ -1,0 +1,86 @@
+import random
+import signpairs { Codes, CodingError, Dictionary, Hand, Match, Phase, Sign }
+import ./plain
+import ./samples { dictionary_of, hand, one_handed, phase }
+
+fn sample() -> Dictionary {
+  dictionary_of([
+    one_handed("UNSURE", "A", "?"),
+    one_handed("CLOSE", "A", "chest"),
+    Sign { entry: "LATER", phases: [phase(hand("C", "chest")), phase(hand("A", "right ear"))] },
+    one_handed("FAR", "B", "chin"),
+    Sign { entry: "BLANK", phases: [Phase {}] },
+  ])
+}
+
+fn seen(shape: Str, place: Str) -> Phase { Phase { right: hand(shape, place) } }
+
+fn found(description: [Phase], allow_mistake: Bool = false) -> List<Size> {
+  sample().find(description, allow_mistake).map(each => each.sign)
+}
+
+test "what's unrecorded neither confirms a sign nor rules it out" {
+  expect sample().find([seen("A", "right ear")]) == [
+    Match { sign: 2, confirmed: 2, unconfirmed: 0, mistakes: 0 },
+    Match { sign: 0, confirmed: 1, unconfirmed: 1, mistakes: 0 },
+    Match { sign: 4, confirmed: 0, unconfirmed: 2, mistakes: 0 },
+  ]
+}
+
+test "a learner may have watched a left-handed signer" {
+  expect found([Phase { left: hand("A", "left ear") }]) == [2, 0, 4]
+}
+
+test "a sign that mostly fits ranks above one that confirms nothing" {
+  expect found([seen("A", "right ear")], allow_mistake: true) == [2, 0, 1, 4]
+}
+
+test "phases have to be in the sign's order" {
+  expect found([seen("C", "?"), seen("A", "?")]) == [2]
+  expect found([seen("A", "?"), seen("C", "?")]) == []
+}
+
+test "a description that says nothing fits every sign, and confirms nothing" {
+  matches = sample().find(List.filled(each(0, 1, 5), Phase {}))
+  expect matches.size == 5 and matches.all(each => each.confirmed == 0)
+  expect dictionary_of([]).find([seen("A", "chin")]) == []
+}
+
+test "a misspelled code is refused, and not just unmatched" {
+  expect found([seen("A", "chn")]) fails CodingError { phase: 0, problem: :unknown_code("chn"), .. }
+}
+
+test "matches are the plain ones" (seed: u32, allow_mistake: Bool) {
+  var rng = random.new(seed)
+  signs = samples.random_signs(edit rng, 30)
+  dictionary = dictionary_of(signs)
+  var description = List<Phase>()
+  for _ in 0..4 {
+    description.push(samples.random_phase(edit rng, 0.6))
+    expect dictionary.find(description, allow_mistake)
+      == plain.find(signs, description, Int(allow_mistake))
+  }
+}
+
+fn half_remembered(edit rng: random.Rng, whole: Hand) -> Hand {
+  if rng.chance(0.3) { return :active([]) }
+  :active(codes) = whole else return :resting
+  kept: Codes = rng.sample(codes, 1)
+  :active(kept)
+}
+
+test "a true description of any stretch of a sign finds it" (seed: u32) {
+  var rng = random.new(seed)
+  signs = samples.random_signs(edit rng, 30)
+  dictionary = dictionary_of(signs)
+  for position, sign in signs {
+    var description = copy sign.phases[rng.below(sign.phases.size)..].first_items(1 + rng.below(3))
+    for edit each in description {
+      each.right = half_remembered(edit rng, each.right)
+      each.left = half_remembered(edit rng, each.left)
+    }
+
+    if rng.chance(0.5) { description = plain.left_handed(description) }
+    expect dictionary.find(description).any(each => each.sign == position and each.unconfirmed == 0)
+  }
+}
