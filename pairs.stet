@@ -41,7 +41,7 @@ pub fn Dictionary.neighbors(self, sign: Size) -> Neighbors {
   var pairs = List<Pair>(), homonyms = List<Size>(), undecided = List<Size>()
   for other in @sieve.near(@forms[sign]) {
     match @relation(sign, other) {
-      :pair => pairs.push(@describe_pair(sign, other))
+      :pair(is_mirrored) => pairs.push(@describe_pair(sign, other, is_mirrored))
       :homonym => homonyms.push(other)
       :undecided => undecided.push(other)
       :variant | :distant => {}
@@ -51,30 +51,32 @@ pub fn Dictionary.neighbors(self, sign: Size) -> Neighbors {
   Neighbors { pairs, homonyms, undecided }
 }
 
-type Relation = variant | distant | undecided | pair | homonym
+type Relation = variant | distant | undecided | pair(is_mirrored: Bool) | homonym
 
 fn Dictionary.relation(self, first: Size, second: Size) -> Relation {
   require first < @signs.size, second < @signs.size
 
-  claim (result is :pair) == @is_pair(first, second)
+  claim (result is :pair(_)) == @is_pair(first, second)
   claim (result is :homonym) == @are_apart_by(first, second, 0)
 
   if @are_variants(first, second) { return :variant }
-  counted = form.distance(@forms[first], @forms[second])
+  (counted, is_mirrored) = form.align(@forms[first], @forms[second])
   if counted.differences > 1 { return :distant }
   if counted.gaps > 0 { return :undecided }
-  if counted.differences == 1 { :pair } else { :homonym }
+  if counted.differences == 1 { :pair(is_mirrored) } else { :homonym }
 }
 
 fn Dictionary.pair(self, first: Size, second: Size) -> Pair? {
-  if @relation(first, second) is :pair { @describe_pair(first, second) } else { none }
+  :pair(is_mirrored) = @relation(first, second) else return none
+  @describe_pair(first, second, is_mirrored)
 }
 
-fn Dictionary.describe_pair(self, first: Size, second: Size) -> Pair {
+fn Dictionary.describe_pair(self, first: Size, second: Size, is_mirrored: Bool) -> Pair {
   claim result.first == first and result.second == second
 
-  Comparison { differences, is_mirrored, .. } = @compare(first, second)
-  Pair { first, second, difference: differences[0], is_mirrored }
+  var differences = @differences(first, second, is_mirrored)
+  difference = differences.pop() else panic("a pair has a difference")
+  Pair { first, second, difference, is_mirrored }
 }
 
 spec fn Dictionary.is_pair(self, first: Size, second: Size) -> Bool {

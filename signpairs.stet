@@ -109,14 +109,18 @@ pub fn Dictionary.compare(self, first: Size, second: Size) -> Comparison {
   claim result.differences.size == form.distance(@forms[first], @forms[second]).differences
   claim result.gaps == form.distance(@forms[first], @forms[second]).gaps
 
-  a = @forms[first]
-  b = @forms[second]
-  is_mirrored = form.is_closer_mirrored(a, b)
-  differences = if is_mirrored {
-    coding.differences(@scheme, a, b.mirror_image())
-  } else {
-    coding.differences(@scheme, a, b)
+  (counted, is_mirrored) = form.align(@forms[first], @forms[second])
+  Comparison {
+    differences: @differences(first, second, is_mirrored),
+    gaps: counted.gaps,
+    is_mirrored,
   }
+}
 
-  Comparison { differences, gaps: form.distance(a, b).gaps, is_mirrored }
+fn Dictionary.differences(self, first: Size, second: Size, is_mirrored: Bool) -> List<Difference> {
+  if is_mirrored {
+    coding.differences(@scheme, @forms[first], @forms[second].mirror_image())
+  } else {
+    coding.differences(@scheme, @forms[first], @forms[second])
+  }
 }

@@ -75,16 +75,16 @@ pub fn distance(a: Form, b: Form) -> Tally {
     result.gaps == min(plain_gaps(a, b), plain_gaps(a, image))
   }
 
-  straight = tally(a, b, false)
-  swapped = tally(a, b, true)
-  if swapped.is_closer_than(straight) { swapped } else { straight }
+  align(a, b).0
 }
 
-// Whether `distance` counted against b's mirror image.
-pub fn is_closer_mirrored(a: Form, b: Form) -> Bool {
-  claim is_plain_count(distance(a, b), a, if result { b.mirror_image() } else { b })
+// Returns the distance, and whether it was counted against b's mirror image.
+pub fn align(a: Form, b: Form) -> (Tally, Bool) {
+  claim is_plain_count(result.0, a, if result.1 { b.mirror_image() } else { b })
 
-  tally(a, b, true).is_closer_than(tally(a, b, false))
+  straight = tally(a, b, false)
+  swapped = tally(a, b, true)
+  if swapped.is_closer_than(straight) { (swapped, true) } else { (straight, false) }
 }
 
 // Compares a with b, or with b's mirror image.

@@ -130,6 +130,11 @@ inline fn sift(rows: [Row], steps: [Step], among: Row, tolerance: Tolerance) -> 
 }
 
 inline fn each_lane(row: Row, visit: fn(Size)) {
+  // Most rows are empty.
+  var any_word = u64(0)
+  for k in 0..8 { any_word |= row[k] }
+  if any_word == 0 { return }
+
   for k in 0..8 {
     var word = row[k]
     for _ in 0..word.count_ones() {
