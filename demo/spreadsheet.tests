@@ -1,0 +1,17 @@
+const header = "entry,phase,right place,left place,face brows\n"
+
+test "later phases join the sign above" {
+  phases: List<Phase> = [
+    Phase { right: :active([("place", "chin")]), left: :resting },
+    Phase { face: [("brows", "up")] },
+  ]
+
+  expect read_signs("{header}ONE,1,chin,-,\nONE,2,,,up\n") == [Sign { entry: "ONE", phases }]
+}
+
+test "a phase that's out of order isn't given to the wrong sign" {
+  expect read_signs("{header}ONE,2,,,\n") fails BadRow { line: 2 }
+  expect read_signs("{header}ONE,1,,,\n{each("TWO,2", "ONE,3", "ONE,x")},,,\n") fails BadRow {
+    line: 3,
+  }
+}
