@@ -71,3 +71,11 @@ test "a scheme that could be read in two ways is refused" {
     Feature { ..place, mirror_pairs: [("a", "b"), ("b", "c")] },
   ]) fails :paired_twice("place", "b")
 }
+
+test "each refusal says what to mend" {
+  expect "{SchemeError.repeated_feature("place")}" == `two features are named "place"`
+  expect "{SchemeError.paired_twice("place", "b")}" == `place has "b" in its mirror pairs twice`
+
+  error = CodingError { phase: 0, part: :left_hand, feature: "place", problem: :two_codes }
+  expect "{error}" == "phase 1, left hand: place has two different codes"
+}
