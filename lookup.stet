@@ -25,10 +25,7 @@ pub fn Dictionary.find(self, description: [Phase], allow_mistake: Bool = false) 
   described = wanted.count(code => code != form.unrecorded)
   left_out = wanted.count(code => code == form.unrecorded)
   var matches = List<Match>()
-  for sign in @sieve.fitting(
-    placings,
-    if allow_mistake { :one_difference } else { :no_difference },
-  ) {
+  for sign in @sieve.fitting(placings, if allow_mistake { :at_most_one } else { :no_difference }) {
     fit = @best_fit(sign, wanted, description.size)
     if fit.differences > Int(allow_mistake) { continue }
 

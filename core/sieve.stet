@@ -43,7 +43,8 @@ type Probe { position: Size, steps: List<Step> }
 // How much of a sign a form stands for.
 type Extent = whole | beginning
 
-pub type Tolerance = no_difference | one_difference
+// How many differences a sign may have, to be kept.
+pub type Tolerance = no_difference | at_most_one | exactly_one
 
 pub type Sieve { layout: Layout, tiles: List<Tile>, probes: List<Probe> }
 
@@ -62,7 +63,7 @@ pub fn Sieve.new(forms: [Form]) -> Sieve {
 
 // Returns, in order, the positions of the signs that may have at most one difference from this one.
 pub fn Sieve.near(self, sign: Form) -> List<Size> {
-  @near_any([@layout.steps(sign, :whole)], :one_difference)
+  @near_any([@layout.steps(sign, :whole)], :at_most_one)
 }
 
 // The same for any of several descriptions, which say nothing of the phases after their last.
@@ -87,7 +88,7 @@ simd fn Sieve.near_any(self, searches: [List<Step>], tolerance: Tolerance) -> Li
 
 pub fn Sieve.tile_count(self) -> Size { @tiles.size }
 
-// Returns, in order, the pairs of complete signs that may have at most one difference, and whose
+// Returns, in order, the pairs of complete signs that may have exactly one difference, and whose
 // earlier sign is in this tile. The tile stays in the cache while the later signs stream past it.
 pub fn Sieve.near_pairs(self, tile: Size) -> List<(Size, Size)> {
   start = tile * tile_size
@@ -100,7 +101,7 @@ pub fn Sieve.near_pairs(self, tile: Size) -> List<(Size, Size)> {
 simd fn sift_many(tile: Tile, start: Size, probes: [Probe]) -> List<(Size, Size)> {
   var found = List<(Size, Size)>()
   for probe in probes {
-    each_lane(sift(tile.rows, probe.steps, tile.complete, :one_difference), lane => {
+    each_lane(sift(tile.rows, probe.steps, tile.complete, :exactly_one), lane => {
       if start + lane < probe.position { found.push((start + lane, probe.position)) }
     })
   }
@@ -126,6 +127,10 @@ inline fn sift(rows: [Row], steps: [Step], among: Row, tolerance: Tolerance) -> 
 
   var near = no_signs
   for k in 0..8 { near[k] = among[k] & ~(twice[k] & twice_mirrored[k]) }
+  if tolerance is :exactly_one {
+    for k in 0..8 { near[k] &= once[k] & once_mirrored[k] }
+  }
+
   near
 }
 
@@ -185,7 +190,8 @@ fn Layout.steps(self, sign: Form, extent: Extent) -> List<Step> {
 }
 
 // This goes just one place past a whole sign's end, which is enough to drop nearly every longer
-// sign. So one very long sign doesn't slow down all the others.
+// sign, and to see a difference from every longer one that's complete. So one very long sign
+// doesn't slow down all the others.
 fn add_steps(
   edit steps: List<Step>,
   codes: [Code],

@@ -76,7 +76,7 @@ test "each near pair of complete signs comes once and in order, within a tile or
     if not a.is_complete() { continue }
     for second in first + 1..forms.size {
       counted = form.distance(a, forms[second])
-      if counted.differences <= 1 and counted.gaps == 0 { expected.push((first, second)) }
+      if counted.differences == 1 and counted.gaps == 0 { expected.push((first, second)) }
     }
   }
 
@@ -92,5 +92,10 @@ test "a description is held to its tolerance, and says nothing of later phases" 
 
   description = Form { right: [8], left: [form.resting], face: [] }
   expect Sieve.new(forms).fitting([description], :no_difference) == [0]
-  expect Sieve.new(forms).fitting([description], :one_difference) == [0, 1]
+  expect Sieve.new(forms).fitting([description], :at_most_one) == [0, 1]
+}
+
+test "a crowd of homonyms gives no pairs to count" {
+  forms = List.filled(600, Form { right: [8, 10], left: [form.resting, form.resting], face: [] })
+  expect Sieve.new(forms + forms.map(sign => sign.mirror_image())).near_pairs(0) == []
 }
