@@ -11,3 +11,17 @@
 4. A sign made left-handed is the same sign.
 5. A learner is never marked wrong for choosing another region's way to sign the same entry, even if that's also how some other entry is signed.
 6. A learner whose description is right, however little it says, finds the sign.
+
+## Other rules
+- When both ways round have as many differences, the one with fewer gaps counts, and then the one that isn't mirrored.
+- A phase that only one of two signs has is a difference in each of its recorded features. Phases are lined up from the first, so signs that differ by a phase at the start aren't near each other.
+- A resting hand differs from an active one in each recorded feature.
+- A mirrored comparison names the first sign's hand, and gives the second sign's code as its mirror image has it.
+- Variants of one entry are never each other's pairs, homonyms or undecided neighbors.
+- Two signs are a pair even if one of them looks like a variant of the other. Only exercises leave those out.
+- A variant with so little recorded that it could be any sign leaves its entry with no exercises.
+- Two wrong answers in an exercise are never of one entry, and never look alike.
+- An entry's name ignores case, spaces around it and how an accent was typed. Accents themselves count. Features and codes ignore only how an accent was typed.
+- A sign with a blank entry or no phases is refused, and so is a feature that's given two different codes in one place. One bad sign refuses the whole dictionary.
+- A description's phases have to be consecutive, but can begin at any phase of a sign. `find` lists each variant separately.
+- `find` ranks by how many features are confirmed, then by mistakes, and then by position. A description that says nothing fits every sign.
