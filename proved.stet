@@ -19,7 +19,6 @@ pub proof fn handedness_is_ignored(a: Form, b: Form) {
   claim distance(a.mirror_image(), b) == distance(a, b)
 
   mirroring_twice_changes_nothing(a)
-  mirroring_twice_changes_nothing(b)
   order_is_ignored(a, b)
   order_is_ignored(a.mirror_image(), b)
 }
@@ -39,6 +38,7 @@ pub proof fn order_is_ignored(a: Form, b: Form) {
 pub proof fn an_unrecorded_code_always_leaves_a_gap(a: Form, b: Form) {
   claim (distance(a, b).gaps == 0) == (is_recorded(a) and is_recorded(b))
 
+  // It holds of each part of the body, whichever way round the signs are compared.
   gaps_are_unrecorded_codes(a.right, b.right)
   gaps_are_unrecorded_codes(a.left, b.left)
   gaps_are_unrecorded_codes(a.face, b.face)
@@ -62,20 +62,12 @@ proof fn mirroring_twice_changes_nothing(sign: Form) {
 
 proof fn mirroring_records_nothing(codes: [Code]) {
   claim image(codes).has(unrecorded) == codes.has(unrecorded)
-
-  prove every at in 0..codes.size {
-    (image(codes)[at] == unrecorded) == (codes[at] == unrecorded)
-  }
 }
 
 proof fn nothing_differs_from_itself(codes: [Code]) { claim differences_in(codes, codes) == 0 }
 
 proof fn parts_can_trade_places(a: [Code], b: [Code]) {
   claim differences_in(a, b) == differences_in(b, a) and gaps_in(a, b) == gaps_in(b, a)
-
-  spec places = range_list(0, max(a.size, b.size))
-  count_same(places, i => differ_at(a, b, i), i => differ_at(b, a, i))
-  count_same(places, i => lacks(a, i) or lacks(b, i), i => lacks(b, i) or lacks(a, i))
 }
 
 proof fn either_part_can_be_mirrored(a: [Code], b: [Code]) {
@@ -89,10 +81,4 @@ proof fn either_part_can_be_mirrored(a: [Code], b: [Code]) {
 
 proof fn gaps_are_unrecorded_codes(a: [Code], b: [Code]) {
   claim (gaps_in(a, b) == 0) == (not a.has(unrecorded) and not b.has(unrecorded))
-
-  spec places = range_list(0, max(a.size, b.size))
-  count_range(places, i => lacks(a, i) or lacks(b, i))
-  prove if gaps_in(a, b) == 0 {
-    every i in 0..places.size { not lacks(a, places[i]) and not lacks(b, places[i]) }
-  }
 }
