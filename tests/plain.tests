@@ -1,8 +1,12 @@
 // The plain comparison that the package has to agree with. It works on the teachers' own words, as
 // they would by hand, and calls nothing of the package's.
+import random
 import signpairs {
-  Codes, Comparison, Difference, Hand, Match, Neighbors, Pair, Part, Phase, Sign, Value,
+  Codes, Comparison, Difference, Exercise, Hand, Match, Neighbors, Pair, Part, Phase, Sign, Value,
 }
+
+// The names of a scheme's features.
+pub data Names { hand: List<Text> = ["shape", "place"], face: List<Text> = ["head"] }
 
 pub fn left_handed(phases: [Phase]) -> List<Phase> {
   phases.map(phase => Phase {
@@ -29,8 +33,8 @@ fn other_side(codes: Codes) -> Codes {
   })
 }
 
-pub fn features_of(part: Part) -> List<Text> {
-  if part is :face { ["head"] } else { ["shape", "place"] }
+fn Names.of(self, part: Part) -> [Text] {
+  if part is :face { @face[..] } else { @hand[..] }
 }
 
 // Returns none if the feature is unrecorded.
@@ -46,9 +50,9 @@ fn code_for(codes: Codes, feature: Str) -> Value? {
   :code(code)
 }
 
-pub fn compare(a: [Phase], b: [Phase]) -> Comparison {
-  straight = compare_as_written(a, b)
-  mirrored = Comparison { ..compare_as_written(a, left_handed(b)), is_mirrored: true }
+pub fn compare(a: [Phase], b: [Phase], names: Names = Names {}) -> Comparison {
+  straight = compare_as_written(a, b, names)
+  mirrored = Comparison { ..compare_as_written(a, left_handed(b), names), is_mirrored: true }
   if counts(mirrored) < counts(straight) { mirrored } else { straight }
 }
 
@@ -56,11 +60,11 @@ pub fn counts(comparison: Comparison) -> (Int, Int) {
   (comparison.differences.size, comparison.gaps)
 }
 
-fn compare_as_written(a: [Phase], b: [Phase]) -> Comparison {
+fn compare_as_written(a: [Phase], b: [Phase], names: Names) -> Comparison {
   var differences = List<Difference>(), gaps: Size = 0
   for part in Part.all {
     for phase in 0..max(a.size, b.size) {
-      for feature in features_of(part) {
+      for feature in names.of(part) {
         if value(a, phase, part, feature) is some(first)
             and value(b, phase, part, feature) is some(second) {
           if first != second {
@@ -76,11 +80,12 @@ fn compare_as_written(a: [Phase], b: [Phase]) -> Comparison {
   Comparison { differences, gaps, is_mirrored: false }
 }
 
-pub fn neighbors(signs: [Sign], first: Size) -> Neighbors {
+pub fn neighbors(signs: [Sign], first: Size, names: Names = Names {}) -> Neighbors {
   var found = Neighbors {}
   for second, other in signs {
     if other.entry == signs[first].entry { continue }
-    Comparison { differences, gaps, is_mirrored } = compare(signs[first].phases, other.phases)
+    Comparison { differences, gaps, is_mirrored } =
+      compare(signs[first].phases, other.phases, names)
     match (differences.size, gaps) {
       (0, 0) => found.homonyms.push(second)
       (1, 0) => found.pairs.push(Pair { first, second, difference: differences[0], is_mirrored })
@@ -93,18 +98,74 @@ pub fn neighbors(signs: [Sign], first: Size) -> Neighbors {
 }
 
 // Whether anyone, in any region, might sign this entry with these phases.
-pub fn could_mean(signs: [Sign], phases: [Phase], entry: Str) -> Bool {
-  signs.any(sign => sign.entry == entry and compare(phases, sign.phases).differences.is_empty())
+pub fn could_mean(signs: [Sign], phases: [Phase], entry: Str, names: Names = Names {}) -> Bool {
+  signs.any(
+    sign => sign.entry == entry and compare(phases, sign.phases, names).differences.is_empty()
+  )
 }
 
-pub fn find(signs: [Sign], description: [Phase], max_mistakes: Int) -> List<Match> {
+// Teachers print their lessons by seed, so a seed has to keep giving the exercise that it did.
+pub fn exercise(
+  signs: [Sign],
+  answer: Size,
+  is_wanted: fn(Difference) -> Bool,
+  seed: u64,
+  max_choices: Int,
+  names: Names = Names {},
+) -> Exercise? {
+  var drawn = List<Size>()
+  for other, sign in signs {
+    ways = [sign.phases, left_handed(sign.phases)]
+    if ways.any(way => is_drawn(signs[answer].phases, way, names)) { drawn.push(other) }
+  }
+
+  var rng = random.stream(seed, answer)
+  rng.shuffle(edit drawn)
+
+  pairs = neighbors(signs, answer, names).pairs
+  var choices: List<Size> = [answer], contrasts = List<Pair>()
+  for other in drawn {
+    pair = pairs.first_where(each => each.second == other) else continue
+    is_fair = choices.all(chosen => {
+      not could_mean(signs, signs[chosen].phases, signs[other].entry, names)
+        and not could_mean(signs, signs[other].phases, signs[chosen].entry, names)
+    })
+
+    if choices.size < max_choices and is_wanted(pair.difference) and is_fair {
+      choices.push(other)
+      contrasts.push(pair)
+    }
+  }
+
+  if contrasts.is_empty() { return none }
+  rng.shuffle(edit choices)
+  Exercise { answer, choices, contrasts }
+}
+
+// The shuffle is of the signs with at most one difference in the answer's phases, and in each
+// part's first feature after those.
+fn is_drawn(answer: [Phase], other: [Phase], names: Names) -> Bool {
+  counted = compare_as_written(answer, other, names).differences.count(each => {
+    each.phase < answer.size
+      or (each.phase == answer.size and each.feature == names.of(each.part)[0])
+  })
+
+  counted <= 1
+}
+
+pub fn find(
+  signs: [Sign],
+  description: [Phase],
+  max_mistakes: Int,
+  names: Names = Names {},
+) -> List<Match> {
   var found = List<Match>()
   for position, sign in signs {
     var fits = List<Match>()
     for start in 0..=sign.phases.size {
       if start > 0 and start + description.size > sign.phases.size { continue }
-      fits.push(fit(position, sign.phases[start..], description))
-      fits.push(fit(position, left_handed(sign.phases[start..]), description))
+      fits.push(fit(position, sign.phases[start..], description, names))
+      fits.push(fit(position, left_handed(sign.phases[start..]), description, names))
     }
 
     fits.sort_by(each => (each.mistakes, each.unconfirmed))
@@ -114,11 +175,11 @@ pub fn find(signs: [Sign], description: [Phase], max_mistakes: Int) -> List<Matc
   found.sorted_by(each => (-each.confirmed, each.mistakes, each.sign))
 }
 
-fn fit(sign: Size, phases: [Phase], description: [Phase]) -> Match {
+fn fit(sign: Size, phases: [Phase], description: [Phase], names: Names) -> Match {
   var counted = Match { sign, confirmed: 0, unconfirmed: 0, mistakes: 0 }
   for phase in 0..description.size {
     for part in Part.all {
-      for feature in features_of(part) {
+      for feature in names.of(part) {
         described = value(description, phase, part, feature) else continue
         match value(phases, phase, part, feature) {
           none => counted.unconfirmed += 1

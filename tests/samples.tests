@@ -32,7 +32,12 @@ pub fn one_handed(entry: Str, shape: Str, place: Str) -> Sign {
 }
 
 // There are so few codes and entries that near misses, homonyms and variants are all common.
-pub fn random_signs(edit rng: random.Rng, count: Size) -> List<Sign> {
+pub fn random_signs(
+  edit rng: random.Rng,
+  count: Size,
+  hands: [Feature] = hand_features(),
+  face: [Feature] = face_features(),
+) -> List<Sign> {
   gap_chance = [0.0, 0.03, 0.3][rng.below(3)]
   var signs = List<Sign>()
   for _ in 0..count {
@@ -42,22 +47,30 @@ pub fn random_signs(edit rng: random.Rng, count: Size) -> List<Sign> {
       phases = earlier.phases.first_items(1 + rng.below(2)).map(each => each)
     }
 
-    if phases.is_empty() or rng.chance(0.8) { phases.push(random_phase(edit rng, gap_chance)) }
+    if phases.is_empty() or rng.chance(0.8) {
+      phases.push(random_phase(edit rng, gap_chance, hands, face))
+    }
+
     signs.push(Sign { entry: "entry {rng.below(count)}", phases })
   }
 
   signs
 }
 
-pub fn random_phase(edit rng: random.Rng, gap_chance: F64) -> Phase {
-  right = random_hand(edit rng, gap_chance)
-  left = random_hand(edit rng, gap_chance)
-  Phase { right, left, face: random_codes(edit rng, face_features(), gap_chance) }
+pub fn random_phase(
+  edit rng: random.Rng,
+  gap_chance: F64,
+  hands: [Feature] = hand_features(),
+  face: [Feature] = face_features(),
+) -> Phase {
+  right = random_hand(edit rng, hands, gap_chance)
+  left = random_hand(edit rng, hands, gap_chance)
+  Phase { right, left, face: random_codes(edit rng, face, gap_chance) }
 }
 
-fn random_hand(edit rng: random.Rng, gap_chance: F64) -> Hand {
+fn random_hand(edit rng: random.Rng, features: [Feature], gap_chance: F64) -> Hand {
   if rng.chance(0.4) { return :resting }
-  :active(random_codes(edit rng, hand_features(), gap_chance))
+  :active(random_codes(edit rng, features, gap_chance))
 }
 
 fn random_codes(edit rng: random.Rng, features: [Feature], gap_chance: F64) -> Codes {

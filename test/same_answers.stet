@@ -1,0 +1,65 @@
+// Checks that a whole publishing run gives the answers that it did before the package was tuned.
+// It also does so for a dictionary with much left unrecorded, and for one that's full of homonyms.
+import random
+import signpairs { Dictionary, Sign }
+import ../bench/national
+
+fn main() {
+  check("national", national.signs(50_000), 0x0305_dade_2132_57c8)
+  check("half recorded", half_recorded(national.signs(6000)), 0xc60e_18e1_87cc_5849)
+  check("crowded", crowded(national.signs(9000)), 0x0865_64d4_0251_46fb)
+}
+
+fn check(name: Str, take signs: List<Sign>, expected: u64) {
+  descriptions = national.descriptions(signs, 400)
+  dictionary = Dictionary.new(national.scheme(), signs)
+  var digest = Digest {}
+  digest.add_text("{dictionary.pairs()}")
+  for sign in 0..dictionary.signs.size {
+    near = dictionary.neighbors(sign)
+    digest.add_text("{near.pairs}{near.homonyms.size}")
+    for other in near.homonyms + near.undecided { digest.add(other) }
+
+    if dictionary.exercise(sign, 7) is some(exercise) { digest.add_text("{exercise}") }
+    if dictionary.exercise_on(sign, it => it.feature == "locação", 8, 3) is some(exercise) {
+      digest.add_text("{exercise}")
+    }
+  }
+
+  for at, description in descriptions {
+    for found in dictionary.find(description, allow_mistake: at % 2 == 1) {
+      for n in [found.sign, found.confirmed, found.unconfirmed, found.mistakes] { digest.add(n) }
+    }
+  }
+
+  if digest.value != expected { panic("the {name} dictionary's answers have changed") }
+}
+
+fn half_recorded(take signs: List<Sign>) -> List<Sign> {
+  var rng = random.new(3), changed = signs
+  for edit sign in changed {
+    for edit phase in sign.phases {
+      if rng.chance(0.4) { phase.left = :active([]) }
+      if rng.chance(0.4) { phase.face = [] }
+      if edit phase.right is :active(codes) { codes.retain(_ => rng.chance(0.7)) }
+    }
+  }
+
+  changed
+}
+
+fn crowded(take signs: List<Sign>) -> List<Sign> {
+  var changed = signs
+  for at in 0..changed.size by 3 { changed[at].phases = changed[at % 2].phases }
+  changed
+}
+
+type Digest { value: u64 = 0 }
+
+fn Digest.add(edit self, n: Size) {
+  @value = (@value.rotate_left(23) ^ u64(n)) *% 0x9e37_79b9_7f4a_7c15
+}
+
+fn Digest.add_text(edit self, text: Str) {
+  for byte in text.bytes { @add(byte) }
+}
