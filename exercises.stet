@@ -42,7 +42,7 @@ pub fn Dictionary.exercise_on(
 
   // Each answer has its own stream, so that one seed can serve a whole lesson.
   var rng = random.stream(seed, answer)
-  var candidates = @sieve.near(@forms[answer])
+  var candidates = @sieve.near(@forms.form(answer))
   rng.shuffle(edit candidates)
 
   var choices: List<Size> = [answer], contrasts = List<Pair>()
@@ -74,7 +74,9 @@ fn Dictionary.can_offer_together(self, a: Size, b: Size) -> Bool {
 
 // A gap doesn't count, since the two could be the same there.
 fn Dictionary.differs_from_entry(self, sign: Size, entry: Size) -> Bool {
-  @variants[entry].all(variant => form.distance(@forms[sign], @forms[variant]).differences > 0)
+  @variants[entry].all(
+    variant => form.distance(@forms.form(sign), @forms.form(variant)).differences > 0
+  )
 }
 
 spec fn Dictionary.is_fair_exercise(
@@ -102,6 +104,8 @@ spec fn Dictionary.is_wrong_for(self, sign: Size, other: Size) -> Bool {
     and other < @signs.size
     and @entries[sign] != @entries[other]
     and every variant, entry in @entries {
-      if entry == @entries[other] { form.distance(@forms[sign], @forms[variant]).differences > 0 }
+      if entry == @entries[other] {
+        form.distance(@forms.form(sign), @forms.form(variant)).differences > 0
+      }
     }
 }

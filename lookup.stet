@@ -41,9 +41,9 @@ pub fn Dictionary.find(self, description: [Phase], allow_mistake: Bool = false) 
 
 // Compares a description with each stretch of a sign that it could be of.
 fn Dictionary.best_fit(self, sign: Size, wanted: Form, phase_count: Size) -> form.Tally {
-  var best = form.distance(wanted, coding.stretch(@scheme, @forms[sign], 0, phase_count))
+  var best = form.distance(wanted, coding.stretch(@scheme, @forms.form(sign), 0, phase_count))
   for start in 1..start_count(@signs[sign].phases.size, phase_count) {
-    fit = form.distance(wanted, coding.stretch(@scheme, @forms[sign], start, phase_count))
+    fit = form.distance(wanted, coding.stretch(@scheme, @forms.form(sign), start, phase_count))
     if fit.is_closer_than(best) { best = fit }
   }
 

@@ -39,7 +39,7 @@ pub fn Dictionary.neighbors(self, sign: Size) -> Neighbors {
   claim every other in result.homonyms { @are_apart_by(sign, other, 0) }
 
   var pairs = List<Pair>(), homonyms = List<Size>(), undecided = List<Size>()
-  for other in @sieve.near(@forms[sign]) {
+  for other in @sieve.near(@forms.form(sign)) {
     match @relation(sign, other) {
       :pair(is_mirrored) => pairs.push(@describe_pair(sign, other, is_mirrored))
       :homonym => homonyms.push(other)
@@ -60,7 +60,7 @@ fn Dictionary.relation(self, first: Size, second: Size) -> Relation {
   claim (result is :homonym) == @are_apart_by(first, second, 0)
 
   if @are_variants(first, second) { return :variant }
-  (counted, is_mirrored) = form.align(@forms[first], @forms[second])
+  (counted, is_mirrored) = form.align(@forms.form(first), @forms.form(second))
   if counted.differences > 1 { return :distant }
   if counted.gaps > 0 { return :undecided }
   if counted.differences == 1 { :pair(is_mirrored) } else { :homonym }
@@ -88,5 +88,6 @@ spec fn Dictionary.are_apart_by(self, first: Size, second: Size, differences: Si
   first < @signs.size
     and second < @signs.size
     and @entries[first] != @entries[second]
-    and form.distance(@forms[first], @forms[second]) == form.Tally { differences, gaps: 0 }
+    and form.distance(@forms.form(first), @forms.form(second))
+      == form.Tally { differences, gaps: 0 }
 }

@@ -10,7 +10,8 @@ part exercises, lookup, pairs
 import parallel
 import random
 import unicode
-import ./core/form { Form }
+import ./core/form { Code, Form }
+import ./core/forms { Forms }
 import ./core/scheme as coding
 import ./core/sieve { Sieve }
 
@@ -46,25 +47,46 @@ SignError is Shown {
 pub type Dictionary {
   pub readonly signs: List<Sign>,
   scheme: Scheme,
-  forms: List<Form>,
+  forms: Forms,
   entries: List<Size>,  // Two signs have the same number here if they're variants of one entry.
   variants: List<List<Size>>,  // The signs of each entry, by that number.
   max_phases: Size,
   sieve: Sieve,
 }
-  claim @forms.size == @signs.size and @entries.size == @signs.size
+  claim @entries.size == @signs.size
   claim every sign, entry in @entries { entry < @variants.size and @variants[entry].has(sign) }
 
 pub fn Dictionary.new(take scheme: Scheme, take signs: List<Sign>) -> Dictionary fails SignError {
-  var forms = List<Form>(), entries = List<Size>(), numbers = Map<Text, Size>()
-  for position, sign in signs {
-    forms.push(encode_sign(scheme, sign, position))
-    entries.push(numbers.get_or_insert(unicode.name_key(sign.entry), numbers.size))
+  forms = Forms.new(
+    coding.shape(scheme),
+    signs.map(sign => sign.phases.size),
+    (position, edit codes) => encode_sign(scheme, signs[position], position, edit codes),
+  )
+
+  (entries, entry_count) = number_entries(signs)
+  variants = signs_by_entry(entries, entry_count)
+  max_phases = signs.map(sign => sign.phases.size).max() else 0
+  sieve = Sieve.new(List.filled_by(signs.size, sign => forms.form(sign)))
+  Dictionary { sieve, signs, scheme, forms, entries, variants, max_phases }
+}
+
+// Returns each sign's entry, and how many there are.
+fn number_entries(signs: [Sign]) -> (List<Size>, Size) {
+  claim result.0.size == signs.size
+
+  // Variants are usually listed together, and then only the first needs a key.
+  keys: List<Text?> = parallel.filled_by(signs.size, at => {
+    if at > 0 and signs[at].entry == signs[at - 1].entry { return none }
+    unicode.name_key(signs[at].entry)
+  })
+
+  var entries = List<Size>(), numbers = Map<Text, Size>(), entry: Size = 0
+  for key in take keys {
+    if take key is some(name) { entry = numbers.get_or_insert(name, numbers.size) }
+    entries.push(entry)
   }
 
-  variants = signs_by_entry(entries, numbers.size)
-  max_phases = signs.map(sign => sign.phases.size).max() else 0
-  Dictionary { sieve: Sieve.new(forms), signs, scheme, forms, entries, variants, max_phases }
+  (entries, numbers.size)
 }
 
 fn signs_by_entry(entries: [Size], entry_count: Size) -> List<List<Size>> {
@@ -75,13 +97,13 @@ fn signs_by_entry(entries: [Size], entry_count: Size) -> List<List<Size>> {
   variants
 }
 
-fn encode_sign(scheme: Scheme, sign: Sign, position: Size) -> Form {
+fn encode_sign(scheme: Scheme, sign: Sign, position: Size, edit codes: [Code]) {
   entry = sign.entry[..]
 
   // Signs without a name would all be taken for variants of each other.
   if unicode.trim(entry).is_empty() { fail SignError { position, entry, problem: :blank_entry } }
   if sign.phases.is_empty() { fail SignError { position, entry, problem: :no_phases } }
-  coding.encode(scheme, sign.phases) catch error {
+  coding.encode_into(scheme, sign.phases, edit codes) catch error {
     fail SignError { position, entry, problem: :miscoded(error) }
   }
 }
@@ -106,10 +128,11 @@ pub data Comparison {
 pub fn Dictionary.compare(self, first: Size, second: Size) -> Comparison {
   require first < @signs.size, second < @signs.size
 
-  claim result.differences.size == form.distance(@forms[first], @forms[second]).differences
-  claim result.gaps == form.distance(@forms[first], @forms[second]).gaps
+  claim result.differences.size
+    == form.distance(@forms.form(first), @forms.form(second)).differences
+  claim result.gaps == form.distance(@forms.form(first), @forms.form(second)).gaps
 
-  (counted, is_mirrored) = form.align(@forms[first], @forms[second])
+  (counted, is_mirrored) = form.align(@forms.form(first), @forms.form(second))
   Comparison {
     differences: @differences(first, second, is_mirrored),
     gaps: counted.gaps,
@@ -119,8 +142,8 @@ pub fn Dictionary.compare(self, first: Size, second: Size) -> Comparison {
 
 fn Dictionary.differences(self, first: Size, second: Size, is_mirrored: Bool) -> List<Difference> {
   if is_mirrored {
-    coding.differences(@scheme, @forms[first], @forms[second].mirror_image())
+    coding.differences(@scheme, @forms.form(first), @forms.form(second).mirror_image())
   } else {
-    coding.differences(@scheme, @forms[first], @forms[second])
+    coding.differences(@scheme, @forms.form(first), @forms.form(second))
   }
 }

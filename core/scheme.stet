@@ -1,6 +1,7 @@
 // The teachers' own features and codes, and how a sign that's written in them becomes numbers.
 import unicode
 import ./form { Code, Form }
+import ./forms { Shape }
 
 // Something that's recorded about a hand or the face, such as "handshape".
 pub data Feature {
@@ -61,15 +62,25 @@ pub fn Scheme.new(hand: [Feature], face: [Feature] = []) -> Scheme fails SchemeE
   Scheme { hand: Section.new(hand), face: Section.new(face) }
 }
 
-pub fn encode(scheme: Scheme, phases: [Phase]) -> Form fails CodingError {
-  var right = List<Code>(), left = List<Code>(), face = List<Code>()
-  for at, phase in phases {
-    scheme.hand.add_hand(edit right, phase.right, at, :right_hand)
-    scheme.hand.add_hand(edit left, phase.left, at, :left_hand)
-    scheme.face.add_codes(edit face, phase.face, at, :face)
-  }
+pub fn shape(scheme: Scheme) -> Shape {
+  Shape { hand: scheme.hand.features.size, face: scheme.face.features.size }
+}
 
-  Form { right, left, face }
+pub fn encode(scheme: Scheme, phases: [Phase]) -> Form fails CodingError {
+  var codes = List.filled(phases.size * shape(scheme).width(), form.unrecorded)
+  encode_into(scheme, phases, edit codes)
+  shape(scheme).form(codes, phases.size)
+}
+
+// Writes the right hand's codes, then the left's and then the face's. They begin as unrecorded.
+pub fn encode_into(scheme: Scheme, phases: [Phase], edit out: [Code]) fails CodingError {
+  Shape { hand, face } = shape(scheme)
+  left_start = phases.size * hand
+  for at, phase in phases {
+    scheme.hand.write_hand(edit out.chunk(at, hand), phase.right, at, :right_hand)
+    scheme.hand.write_hand(edit out[left_start..].chunk(at, hand), phase.left, at, :left_hand)
+    scheme.face.write_codes(edit out[2 * left_start..].chunk(at, face), phase.face, at, :face)
+  }
 }
 
 // Returns the phases of a form from `start` on, and at most `count` of them.
@@ -112,28 +123,34 @@ fn Section.new(features: [Feature]) -> Section {
   Section { features: features.map(feature => Vocabulary.new(feature)), positions }
 }
 
-fn Section.add_hand(self, edit out: List<Code>, hand: Hand, phase: Size, part: Part) {
+fn Section.write_hand(self, edit out: [Code], hand: Hand, phase: Size, part: Part) {
   match hand {
-    :active(codes) => @add_codes(edit out, codes, phase, part)
-    :resting => out.grow_by(@features.size, form.resting)
+    :active(codes) => @write_codes(edit out, codes, phase, part)
+    :resting => out.fill(form.resting)
   }
 }
 
-fn Section.add_codes(self, edit out: List<Code>, codes: Codes, phase: Size, part: Part) {
-  start = out.size
-  out.grow_by(@features.size, form.unrecorded)
+fn Section.write_codes(self, edit out: [Code], codes: Codes, phase: Size, part: Part) {
+  var next: Size = 0
   for (feature, name) in codes {
-    at = look_up(@positions, feature)
+    at = @position(feature, next)
       else fail CodingError { phase, part, feature, problem: :unknown_feature }
     code = look_up(@features[at].numbers, name)
       else fail CodingError { phase, part, feature, problem: :unknown_code(name) }
 
-    if form.is_difference(out[start + at], code) {
+    if form.is_difference(out[at], code) {
       fail CodingError { phase, part, feature, problem: :two_codes }
     }
 
-    out[start + at] = code
+    out[at] = code
+    next = at + 1
   }
+}
+
+// Features are usually given in the scheme's order, so a guess saves looking the name up.
+fn Section.position(self, name: Str, guess: Size) -> Size? {
+  if guess < @features.size and @features[guess].name == name { return guess }
+  look_up(@positions, name)
 }
 
 fn Section.stretch(self, codes: [Code], start: Size, count: Size) -> [Code] {

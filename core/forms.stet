@@ -1,0 +1,58 @@
+// Every sign's codes, end to end in one list.
+import parallel
+import ./form { Code, Form }
+
+// How many features a hand has, and the face.
+pub data Shape { hand: Size, face: Size }
+
+// The number of codes in a phase.
+pub fn Shape.width(self) -> Size { 2 * @hand + @face }
+
+// A sign's codes are the right hand's, then the left's and then the face's.
+pub fn Shape.form(self, codes: [Code], phases: Size) -> Form {
+  hand = phases * @hand
+  Form { right: codes[..hand], left: codes[hand..2 * hand], face: codes[2 * hand..] }
+}
+
+// `starts` has the number of phases before each sign, and then the total.
+pub type Forms { pub readonly shape: Shape, codes: List<Code>, starts: List<Size> }
+
+const batch_size = 256
+
+// Has `write` fill in each sign's codes, on all the cores. It fails as the first such sign does.
+pub fn Forms.new<E>(
+  shape: Shape,
+  phase_counts: [Size],
+  write: pure fn(Size, edit [Code]) fails E,
+) -> Forms fails E {
+  var starts: List<Size> = [0]
+  starts.reserve_exact(phase_counts.size)
+  for at, count in phase_counts { starts.push(starts[at] + count) }
+
+  width = shape.width()
+  bounds = List.filled_by(phase_counts.size.ceil_div(batch_size) + 1, batch => {
+    starts[min(batch * batch_size, phase_counts.size)] * width
+  })
+
+  var codes = List.filled(starts[phase_counts.size] * width, form.unrecorded)
+  parallel.parts(edit codes, bounds, (batch, edit part) => {
+    var at = 0
+    for k, count in phase_counts.chunk_up_to(batch, batch_size) {
+      write(batch * batch_size + k, edit part[at..at + count * width])
+      at += count * width
+    }
+  })
+
+  Forms { shape, codes, starts }
+}
+
+pub fn Forms.size(self) -> Size { @starts.size - 1 }
+
+pub fn Forms.phase_count(self, sign: Size) -> Size { @starts[sign + 1] - @starts[sign] }
+
+pub fn Forms.codes_of(self, sign: Size) -> [Code] {
+  @codes[@starts[sign] * @shape.width()..@starts[sign + 1] * @shape.width()]
+}
+
+// Returns a copy.
+pub fn Forms.form(self, sign: Size) -> Form { @shape.form(@codes_of(sign), @phase_count(sign)) }
