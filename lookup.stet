@@ -17,40 +17,47 @@ pub data Match {
 // them. It can be of a signer with either hand dominant.
 pub fn Dictionary.find(self, description: [Phase], allow_mistake: Bool = false) -> List<Match>
     fails CodingError {
-  wanted = coding.encode(@scheme, description)
-  placings = List.filled_by(start_count(@max_phases, description.size), start => {
-    coding.encode(@scheme, List.filled(start, Phase {}) + description)
-  })
+  clues = Clues.new(@forms.shape, coding.encode(@scheme, description), description.size)
+  found = parallel.map(@blocks, each => fitting.fits(each, clues, allow_mistake))
 
-  described = wanted.count(code => code != form.unrecorded)
-  left_out = wanted.count(code => code == form.unrecorded)
-  var matches = List<Match>()
-  for sign in @sieve.fitting(placings, if allow_mistake { :at_most_one } else { :no_difference }) {
-    fit = @best_fit(sign, wanted, description.size)
-    if fit.differences > Int(allow_mistake) { continue }
-
-    // What the learner left out is a gap in every comparison.
-    unconfirmed = fit.gaps - left_out
-    confirmed = described - unconfirmed - fit.differences
-    matches.push(Match { sign, confirmed, unconfirmed, mistakes: fit.differences })
+  // The few signs that the vector code doesn't grade are counted one at a time.
+  var stragglers = List<Match>()
+  for fits in found {
+    for lane in fits.ungraded() {
+      sign = Int(fits.start) + lane
+      stragglers.push(match_of(sign, clues, clues.best_fit(@forms, sign)))
+    }
   }
 
-  matches.sort_by_int(found => 2 * (described - found.confirmed) + found.mistakes)
+  stragglers.sort_by_int(each => rank(each))
+
+  var matches = List<Match>(), rest = stragglers[..]
+  matches.reserve_exact(found.sum(fits => fits.size()))
+  for grade, tally in fitting.grades {
+    if tally.differences + tally.gaps > clues.size() { continue }
+    like = match_of(0, clues, tally)
+    better = rest.partition_point(each => rank(each) < rank(like))
+    matches.extend(rest[..better])
+    rest = rest[better..]
+    add_grade(edit matches, found, grade, like)
+  }
+
+  matches.extend(rest)
   matches
 }
 
-// Compares a description with each stretch of a sign that it could be of.
-fn Dictionary.best_fit(self, sign: Size, wanted: Form, phase_count: Size) -> form.Tally {
-  var best = form.distance(wanted, coding.stretch(@scheme, @forms.form(sign), 0, phase_count))
-  for start in 1..start_count(@signs[sign].phases.size, phase_count) {
-    fit = form.distance(wanted, coding.stretch(@scheme, @forms.form(sign), start, phase_count))
-    if fit.is_closer_than(best) { best = fit }
-  }
-
-  best
+fn match_of(sign: Size, clues: Clues, fit: form.Tally) -> Match {
+  confirmed = clues.size() - fit.gaps - fit.differences
+  Match { sign, confirmed, unconfirmed: fit.gaps, mistakes: fit.differences }
 }
 
-// A description that's longer than a sign is compared with it from their first phases.
-fn start_count(sign_phases: Size, described_phases: Size) -> Size {
-  max(sign_phases - described_phases, 0) + 1
+// Lower is better.
+fn rank(found: Match) -> Int { 2 * (found.unconfirmed + found.mistakes) + found.mistakes }
+
+simd fn add_grade(edit matches: List<Match>, found: [Fits], grade: Size, like: Match) {
+  simd512.enable()
+  for fits in found {
+    start = fits.start
+    for lane in fits.graded(grade) { matches.push(Match { ..like, sign: Int(start) + lane }) }
+  }
 }

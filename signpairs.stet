@@ -10,7 +10,10 @@ part exercises, lookup, pairs
 import parallel
 import random
 import unicode
-import ./core/form { Code, Form }
+import cpu/simd512
+import ./core/block { Block }
+import ./core/form { Code }
+import ./core/fitting { Clues, Fits }
 import ./core/forms { Forms }
 import ./core/scheme as coding
 import ./core/sieve { Sieve }
@@ -50,7 +53,7 @@ pub type Dictionary {
   forms: Forms,
   entries: List<Size>,  // Two signs have the same number here if they're variants of one entry.
   variants: List<List<Size>>,  // The signs of each entry, by that number.
-  max_phases: Size,
+  blocks: List<Block>,  // Every sign, in order.
   sieve: Sieve,
 }
   claim @entries.size == @signs.size
@@ -65,9 +68,9 @@ pub fn Dictionary.new(take scheme: Scheme, take signs: List<Sign>) -> Dictionary
 
   (entries, entry_count) = number_entries(signs)
   variants = signs_by_entry(entries, entry_count)
-  max_phases = signs.map(sign => sign.phases.size).max() else 0
+  blocks = block.blocks_of(forms, List.filled_by(signs.size, sign => u32(sign)))
   sieve = Sieve.new(List.filled_by(signs.size, sign => forms.form(sign)))
-  Dictionary { sieve, signs, scheme, forms, entries, variants, max_phases }
+  Dictionary { sieve, signs, scheme, forms, entries, variants, blocks }
 }
 
 // Returns each sign's entry, and how many there are.

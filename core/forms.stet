@@ -1,4 +1,7 @@
 // Every sign's codes, end to end in one list.
+//
+// A sign's codes go phase by phase. Each phase has the right hand's, then the left's and then the
+// face's. A code's index among its sign's is its *place*.
 import parallel
 import ./form { Code, Form }
 
@@ -8,10 +11,30 @@ pub data Shape { hand: Size, face: Size }
 // The number of codes in a phase.
 pub fn Shape.width(self) -> Size { 2 * @hand + @face }
 
-// A sign's codes are the right hand's, then the left's and then the face's.
-pub fn Shape.form(self, codes: [Code], phases: Size) -> Form {
-  hand = phases * @hand
-  Form { right: codes[..hand], left: codes[hand..2 * hand], face: codes[2 * hand..] }
+pub fn Shape.form(self, codes: [Code]) -> Form {
+  var right = List<Code>(), left = List<Code>(), face = List<Code>()
+  @each_phase(codes, phase => {
+    right.extend(phase[..@hand])
+    left.extend(phase[@hand..2 * @hand])
+    face.extend(phase[2 * @hand..])
+  })
+
+  Form { right, left, face }
+}
+
+// Replaces what's in `image` with the same sign, as made with the other hand dominant.
+pub fn Shape.mirror(self, codes: [Code], edit image: List<Code>) {
+  image.clear()
+  @each_phase(codes, phase => {
+    for code in phase[@hand..2 * @hand] { image.push(form.mirrored(code)) }
+    for code in phase[..@hand] { image.push(form.mirrored(code)) }
+    for code in phase[2 * @hand..] { image.push(form.mirrored(code)) }
+  })
+}
+
+inline fn Shape.each_phase(self, codes: [Code], visit: fn([Code])) {
+  if @width() == 0 { return }
+  for phase in codes.chunks(@width()) { visit(phase) }
 }
 
 // `starts` has the number of phases before each sign, and then the total.
@@ -55,4 +78,4 @@ pub fn Forms.codes_of(self, sign: Size) -> [Code] {
 }
 
 // Returns a copy.
-pub fn Forms.form(self, sign: Size) -> Form { @shape.form(@codes_of(sign), @phase_count(sign)) }
+pub fn Forms.form(self, sign: Size) -> Form { @shape.form(@codes_of(sign)) }

@@ -66,29 +66,20 @@ pub fn shape(scheme: Scheme) -> Shape {
   Shape { hand: scheme.hand.features.size, face: scheme.face.features.size }
 }
 
-pub fn encode(scheme: Scheme, phases: [Phase]) -> Form fails CodingError {
+pub fn encode(scheme: Scheme, phases: [Phase]) -> List<Code> fails CodingError {
   var codes = List.filled(phases.size * shape(scheme).width(), form.unrecorded)
   encode_into(scheme, phases, edit codes)
-  shape(scheme).form(codes, phases.size)
+  codes
 }
 
-// Writes the right hand's codes, then the left's and then the face's. They begin as unrecorded.
+// The codes in `out` have to begin as unrecorded.
 pub fn encode_into(scheme: Scheme, phases: [Phase], edit out: [Code]) fails CodingError {
-  Shape { hand, face } = shape(scheme)
-  left_start = phases.size * hand
+  hand = shape(scheme).hand
   for at, phase in phases {
-    scheme.hand.write_hand(edit out.chunk(at, hand), phase.right, at, :right_hand)
-    scheme.hand.write_hand(edit out[left_start..].chunk(at, hand), phase.left, at, :left_hand)
-    scheme.face.write_codes(edit out[2 * left_start..].chunk(at, face), phase.face, at, :face)
-  }
-}
-
-// Returns the phases of a form from `start` on, and at most `count` of them.
-pub fn stretch(scheme: Scheme, whole: Form, start: Size, count: Size) -> Form {
-  Form {
-    right: scheme.hand.stretch(whole.right, start, count),
-    left: scheme.hand.stretch(whole.left, start, count),
-    face: scheme.face.stretch(whole.face, start, count),
+    edit codes = out.chunk(at, shape(scheme).width())
+    scheme.hand.write_hand(edit codes[..hand], phase.right, at, :right_hand)
+    scheme.hand.write_hand(edit codes[hand..2 * hand], phase.left, at, :left_hand)
+    scheme.face.write_codes(edit codes[2 * hand..], phase.face, at, :face)
   }
 }
 
@@ -151,10 +142,6 @@ fn Section.write_codes(self, edit out: [Code], codes: Codes, phase: Size, part: 
 fn Section.position(self, name: Str, guess: Size) -> Size? {
   if guess < @features.size and @features[guess].name == name { return guess }
   look_up(@positions, name)
-}
-
-fn Section.stretch(self, codes: [Code], start: Size, count: Size) -> [Code] {
-  codes[start * @features.size..].first_items(count * @features.size)
 }
 
 fn Section.add_differences(self, edit out: List<Difference>, a: [Code], b: [Code], part: Part) {

@@ -12,10 +12,12 @@ fn sample() -> Scheme {
   )
 }
 
-fn right_hand(take codes: Codes) -> Form { encode(sample(), [Phase { right: :active(codes) }]) }
+fn form_of(phases: [Phase]) -> Form { shape(sample()).form(encode(sample(), phases)) }
+
+fn right_hand(take codes: Codes) -> Form { form_of([Phase { right: :active(codes) }]) }
 
 test "what's left out is unrecorded, and a resting hand isn't" {
-  coded = encode(sample(), [Phase { left: :resting }, Phase {}])
+  coded = form_of([Phase { left: :resting }, Phase {}])
   expect coded.right == [form.unrecorded; 4] and coded.face == [form.unrecorded; 2]
   expect coded.left == [form.resting, form.resting, form.unrecorded, form.unrecorded]
 }
@@ -34,7 +36,7 @@ test "case matters in a code, but not how an accent was typed" {
 
 test "a mirror changes only the codes that are paired" {
   expect right_hand([("handshape", "B"), ("movement", "leftward")]).mirror_image()
-    == encode(sample(), [Phase { left: :active([("handshape", "B"), ("movement", "rightward")]) }])
+    == form_of([Phase { left: :active([("handshape", "B"), ("movement", "rightward")]) }])
 }
 
 test "a feature can have hundreds of codes, and no two get the same number" {

@@ -66,11 +66,6 @@ pub fn Sieve.near(self, sign: Form) -> List<Size> {
   @near_any([@layout.steps(sign, :whole)], :at_most_one)
 }
 
-// The same for any of several descriptions, which say nothing of the phases after their last.
-pub fn Sieve.fitting(self, descriptions: [Form], tolerance: Tolerance) -> List<Size> {
-  @near_any(descriptions.map(description => @layout.steps(description, :beginning)), tolerance)
-}
-
 simd fn Sieve.near_any(self, searches: [List<Step>], tolerance: Tolerance) -> List<Size> {
   var found = List<Size>()
   for at, tile in @tiles {

@@ -84,17 +84,6 @@ test "each near pair of complete signs comes once and in order, within a tile or
   expect List.filled_by(sieve.tile_count(), tile => sieve.near_pairs(tile)).flatten() == expected
 }
 
-test "a description is held to its tolerance, and says nothing of later phases" {
-  forms = [
-    Form { right: [8, 12], left: [form.resting, form.resting], face: [] },
-    Form { right: [12], left: [form.resting], face: [] },
-  ]
-
-  description = Form { right: [8], left: [form.resting], face: [] }
-  expect Sieve.new(forms).fitting([description], :no_difference) == [0]
-  expect Sieve.new(forms).fitting([description], :at_most_one) == [0, 1]
-}
-
 test "a crowd of homonyms gives no pairs to count" {
   forms = List.filled(600, Form { right: [8, 10], left: [form.resting, form.resting], face: [] })
   expect Sieve.new(forms + forms.map(sign => sign.mirror_image())).near_pairs(0) == []

@@ -1,0 +1,27 @@
+// Signs as numbers, for testing the vector code.
+import random
+import ./form { Code }
+import ./forms { Forms, Shape }
+
+pub const small = Shape { hand: 2, face: 1 }
+
+// With few codes, many signs are near each other. Codes 10 and 11 are a mirror pair.
+const some_codes: [Code] = [form.unrecorded, form.resting, 8, 8, 10, 11, 12]
+
+pub fn random_codes(edit rng: random.Rng, phases: Size) -> List<Code> {
+  List.filled_by(phases * small.width(), _ => some_codes[rng.below(some_codes.size)])
+}
+
+pub fn random_forms(edit rng: random.Rng, count: Size, max_phases: Size) -> Forms {
+  forms_of(small, List.filled_by(count, _ => {
+    phases = 1 + rng.below(max_phases)
+    random_codes(edit rng, phases)
+  }))
+}
+
+pub fn forms_of(shape: Shape, signs: [List<Code>]) -> Forms {
+  phase_counts: List<Size> = signs.map(codes => codes.size / shape.width())
+  Forms.new(shape, phase_counts, (sign, edit codes) => codes.copy_from(signs[sign]))
+}
+
+pub fn every_sign(all: Forms) -> List<u32> { List.filled_by(all.size(), sign => u32(sign)) }
