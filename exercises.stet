@@ -42,7 +42,7 @@ pub fn Dictionary.exercise_on(
 
   // Each answer has its own stream, so that one seed can serve a whole lesson.
   var rng = random.stream(seed, answer)
-  var candidates = @sieve.near(@forms.form(answer))
+  var candidates = @near(answer, :near)
   rng.shuffle(edit candidates)
 
   var choices: List<Size> = [answer], contrasts = List<Pair>()

@@ -13,13 +13,21 @@ pub data Pair {
 pub fn Dictionary.pairs(self) -> List<Pair> {
   claim every pair in result { @is_pair(pair.first, pair.second) }
 
-  parallel.filled_by(@sieve.tile_count(), tile => @pairs_from(tile)).flatten()
+  parallel.filled_by(@signs.size, sign => @pairs_from(sign)).flatten()
 }
 
-fn Dictionary.pairs_from(self, tile: Size) -> List<Pair> {
+fn Dictionary.pairs_from(self, first: Size) -> List<Pair> {
   claim every pair in result { @is_pair(pair.first, pair.second) }
 
-  @sieve.near_pairs(tile).filter_map(((first, second)) => @pair(first, second))
+  if not @forms.is_complete(first) { return [] }
+  @near(first, :pairs)
+    .filter_map(second => if second > first { @pair(first, second) } else { none })
+}
+
+fn Dictionary.near(self, sign: Size, wanted: sieve.Wanted) -> List<Size> {
+  var search = Search.new()
+  search.run(@sieve, @forms, sign, wanted)
+  search.kept.map(member => member.sign)
 }
 
 // The signs of other entries that could be confused with one sign. Each list is in order.
@@ -39,7 +47,7 @@ pub fn Dictionary.neighbors(self, sign: Size) -> Neighbors {
   claim every other in result.homonyms { @are_apart_by(sign, other, 0) }
 
   var pairs = List<Pair>(), homonyms = List<Size>(), undecided = List<Size>()
-  for other in @sieve.near(@forms.form(sign)) {
+  for other in @near(sign, :near) {
     match @relation(sign, other) {
       :pair(is_mirrored) => pairs.push(@describe_pair(sign, other, is_mirrored))
       :homonym => homonyms.push(other)

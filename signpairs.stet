@@ -16,7 +16,7 @@ import ./core/form { Code }
 import ./core/fitting { Clues, Fits }
 import ./core/forms { Forms }
 import ./core/scheme as coding
-import ./core/sieve { Sieve }
+import ./core/sieve { Search, Sieve }
 
 pub type Scheme = coding.Scheme
 pub type SchemeError = coding.SchemeError
@@ -69,7 +69,7 @@ pub fn Dictionary.new(take scheme: Scheme, take signs: List<Sign>) -> Dictionary
   (entries, entry_count) = number_entries(signs)
   variants = signs_by_entry(entries, entry_count)
   blocks = block.blocks_of(forms, List.filled_by(signs.size, sign => u32(sign)))
-  sieve = Sieve.new(List.filled_by(signs.size, sign => forms.form(sign)))
+  sieve = Sieve.new(forms, entries)
   Dictionary { sieve, signs, scheme, forms, entries, variants, blocks }
 }
 

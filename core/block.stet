@@ -41,9 +41,9 @@ fn Block.new(all: Forms, signs: [u32], start: u32) -> Block {
   max_phases = signs.map(sign => all.phase_count(sign)).max() else 0
   width = all.shape.width()
 
-  // The first rows are those of `with_phases`.
-  var size: Size = (max_phases + 2) * tile_count
-  columns = new_columns(all, signs, max_phases * width, tile_count, edit size)
+  // The first rows are those of `with_phases`, `nobody` and `complete`.
+  var size: Size = (max_phases + 3) * tile_count
+  var columns = new_columns(all, signs, max_phases * width, tile_count, edit size)
 
   // First each code's row gets the signs that have the code.
   var tiles = List.filled(size, no_signs)
@@ -56,8 +56,15 @@ fn Block.new(all: Forms, signs: [u32], start: u32) -> Block {
     for place, code in codes { tiles[columns[place].rows[code] + tile][word] |= bit }
   })
 
-  for place, column in columns {
-    turn_inside_out(edit tiles, column, (place / width + 1) * tile_count, tile_count)
+  (nobody, complete) = ((max_phases + 1) * tile_count, (max_phases + 2) * tile_count)
+  tiles.copy_items(0, complete, tile_count)
+  for place, edit column in columns {
+    turn_inside_out(edit tiles, column, (place / width + 1) * tile_count, complete, tile_count)
+
+    // A code that every sign has, such as a resting hand's, needn't be compared.
+    for edit row in column.rows {
+      if tiles[row..][..tile_count].all(tile => lanes.is_empty(tile)) { row = u32(nobody) }
+    }
   }
 
   Block { start, tiles, tile_count, max_phases, columns }
@@ -108,8 +115,14 @@ pub fn is_kept_mirrored(shape: Shape, codes: [Code]) -> Bool {
 }
 
 // Turns the signs that have each code into those that have another. `long_enough` is the row of
-// those that have this place at all.
-simd fn turn_inside_out(edit tiles: [Tile], column: Column, long_enough: Size, tile_count: Size) {
+// those that have this place at all. Those with a gap here are taken out of the row `complete`.
+simd fn turn_inside_out(
+  edit tiles: [Tile],
+  column: Column,
+  long_enough: Size,
+  complete: Size,
+  tile_count: Size,
+) {
   gaps = Int(column.rows[form.unrecorded])
   for tile in 0..tile_count {
     var recorded = copy tiles[tile], ended = copy tiles[tile]
@@ -119,6 +132,7 @@ simd fn turn_inside_out(edit tiles: [Tile], column: Column, long_enough: Size, t
     }
 
     tiles[column.rows[form.ended] + tile] = ended
+    for k in 0..8 { tiles[complete + tile][k] &= recorded[k] }
     var row = column.first
     while row < column.end {
       if row != gaps {
@@ -137,6 +151,9 @@ pub fn Block.with_phases(self, count: Size) -> Size { min(count, @max_phases + 1
 pub fn Block.everybody(self) -> Size { @with_phases(0) }
 
 pub fn Block.nobody(self) -> Size { @with_phases(@max_phases + 1) }
+
+// The row of the signs that have no gaps.
+pub fn Block.complete(self) -> Size { @nobody() + @tile_count }
 
 // The row of the signs that have a recorded code at this place, other than this one.
 pub fn Block.differing(self, place: Size, code: Code) -> Size {

@@ -77,5 +77,7 @@ pub fn Forms.codes_of(self, sign: Size) -> [Code] {
   @codes[@starts[sign] * @shape.width()..@starts[sign + 1] * @shape.width()]
 }
 
+pub fn Forms.is_complete(self, sign: Size) -> Bool { not @codes_of(sign).has(form.unrecorded) }
+
 // Returns a copy.
 pub fn Forms.form(self, sign: Size) -> Form { @shape.form(@codes_of(sign)) }

@@ -7,7 +7,12 @@ pub const tile_size = 512
 pub type Tile = [u64; 8]
 
 pub const no_signs: Tile = [0; 8]
-pub const all_signs: Tile = [u64.max_value(); 8]
+
+pub inline fn is_empty(tile: Tile) -> Bool {
+  var any_word = u64(0)
+  for k in 0..8 { any_word |= tile[k] }
+  any_word == 0
+}
 
 // A sign's number in its block, which is the position of its bit.
 pub type Lane = u16

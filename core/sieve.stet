@@ -1,243 +1,218 @@
-// The vector code, which compares one sign with 512 others at a time.
+// The vector code that compares one sign with all the others, 512 at a time.
 //
-// The signs are kept in tiles of 512. For each place in a form and each code, a tile has a row with
-// a bit for each sign, which is set if the sign has some other code recorded there. To compare a
-// sign with a tile, pick the row for each of its codes, and see which bits are set in two or more.
-// That takes a load and two bit operations for each code, and an unrecorded code picks no row.
+// Two signs have several differences if they have different numbers of phases, or begin with
+// different numbers of hands, as long as enough of each is recorded. So the signs are divided into
+// families by those numbers, and a search passes over a family that can't have a sign that's near.
 //
-// The sieve never drops a sign that's near. It may keep a few that aren't, so callers count
-// exactly.
-import masks
+// The sieve never drops a sign that's near. It may keep a longer one that isn't, as it looks at
+// only one code for each part of the body past a sign's end. Exercises shuffle all that it keeps,
+// so a change to that would change the exercise that each seed gives.
 import parallel
-import ./form { Code, Form }
+import ./block { Block }
+import ./form { Code }
+import ./forms { Forms, Shape }
+import ./lanes { Lane, Tile }
 
-const tile_size = 512
+// A vague sign has too little recorded to rule any family out.
+type Kind = vague | clear(phases: Size, hands: Size)
 
-// A bit for each sign in a tile.
-type Row = [u64; 8]
+// What a caller needs to know about each sign that's kept.
+pub data Member { sign: u32, entry: u32, phase_count: u32, is_complete: Bool }
 
-const no_signs: Row = [0; 8]
-const all_signs: Row = [u64.max_value(); 8]
+// The members are in order, and the blocks have a bit for each.
+type Family { kind: Kind, members: List<Member>, blocks: List<Block> }
 
-// Every tile begins with those two rows, which serve the places that no sign is long enough to
-// have.
-const nobody_differs: u32 = 0
-const everybody_differs: u32 = 1
+pub type Sieve { families: List<Family> }
 
-// Says which row each code picks at one place. A column's rows are together, and the first is for
-// any code that no sign has there.
-type Column { first_row: u32, end_row: u32, rows: List<u32> }
+pub fn Sieve.new(all: Forms, entries: [Size]) -> Sieve {
+  kinds = parallel.filled_by(all.size(), sign => kind_of(all, sign))
+  var groups = Map<Kind, List<u32>>()
+  for sign, kind in kinds { groups.get_or_insert(kind, []).push(u32(sign)) }
 
-// The same in every tile.
-type Layout { right: List<Column>, left: List<Column>, face: List<Column>, row_count: u32 }
+  families = parallel.map(groups.entry_list(), group => Family {
+    kind: group.key,
+    members: group.value.map(sign => member(all, entries, sign)),
+    blocks: block.blocks_of(all, group.value),
+  })
 
-// `complete` has the signs that have no unrecorded code.
-type Tile { rows: List<Row>, present: Row, complete: Row }
+  Sieve { families }
+}
 
-// The rows that one code picks, for a sign as it's written and for its mirror image.
-type Step { straight: u32, mirrored: u32 }
+pub fn member(all: Forms, entries: [Size], sign: Size) -> Member {
+  Member {
+    sign: u32(sign),
+    entry: u32(entries[sign]),
+    phase_count: u32(all.phase_count(sign)),
+    is_complete: all.is_complete(sign),
+  }
+}
 
-// A complete sign, ready to be compared with tiles.
-type Probe { position: Size, steps: List<Step> }
-
-// How much of a sign a form stands for.
-type Extent = whole | beginning
-
-// How many differences a sign may have, to be kept.
-pub type Tolerance = no_difference | at_most_one | exactly_one
-
-pub type Sieve { layout: Layout, tiles: List<Tile>, probes: List<Probe> }
-
-pub fn Sieve.new(forms: [Form]) -> Sieve {
-  layout = Layout.new(forms)
-  tiles = parallel.map(forms.chunks(tile_size).list(), chunk => Tile.new(layout, chunk))
-  var probes = List<Probe>()
-  for position, sign in forms {
-    if sign.is_complete() {
-      probes.push(Probe { position, steps: layout.steps(sign, :whole) })
-    }
+fn kind_of(all: Forms, sign: Size) -> Kind {
+  shape = all.shape
+  codes = all.codes_of(sign)
+  for phase in 1..all.phase_count(sign) {
+    var recorded = 0
+    each_leading_place(shape, phase, place => { recorded += Int(codes[place] != form.unrecorded) })
+    if recorded < 2 { return :vague }
   }
 
-  Sieve { layout, tiles, probes }
-}
-
-// Returns, in order, the positions of the signs that may have at most one difference from this one.
-pub fn Sieve.near(self, sign: Form) -> List<Size> {
-  @near_any([@layout.steps(sign, :whole)], :at_most_one)
-}
-
-simd fn Sieve.near_any(self, searches: [List<Step>], tolerance: Tolerance) -> List<Size> {
-  var found = List<Size>()
-  for at, tile in @tiles {
-    var near_any = no_signs
-    for steps in searches {
-      near = sift(tile.rows, steps, tile.present, tolerance)
-      for k in 0..8 { near_any[k] |= near[k] }
-    }
-
-    each_lane(near_any, lane => found.push(at * tile_size + lane))
+  var hands: Size = 0
+  for side in 0..2 {
+    hand = codes.chunk(side, shape.hand)
+    if hand.size >= 2 and hand.all(code => code == form.resting) { continue }
+    if hand.count(code => code > form.resting) < 2 or hand[0] == form.resting { return :vague }
+    hands += 1
   }
 
-  found
+  :clear(all.phase_count(sign), hands)
 }
 
-pub fn Sieve.tile_count(self) -> Size { @tiles.size }
+// Visits the first place of each part of the body in a phase.
+inline fn each_leading_place(shape: Shape, phase: Size, visit: fn(Size)) {
+  start = phase * shape.width()
+  if shape.hand > 0 {
+    visit(start)
+    visit(start + shape.hand)
+  }
 
-// Returns, in order, the pairs of complete signs that may have exactly one difference, and whose
-// earlier sign is in this tile. The tile stays in the cache while the later signs stream past it.
-pub fn Sieve.near_pairs(self, tile: Size) -> List<(Size, Size)> {
-  start = tile * tile_size
-  later = @probes[@probes.partition_point(probe => probe.position <= start)..]
-  var found = sift_many(@tiles[tile], start, later)
-  found.sort_by_int(pair => pair.0)
-  found
+  if shape.face > 0 { visit(start + 2 * shape.hand) }
 }
 
-simd fn sift_many(tile: Tile, start: Size, probes: [Probe]) -> List<(Size, Size)> {
-  var found = List<(Size, Size)>()
-  for probe in probes {
-    each_lane(sift(tile.rows, probe.steps, tile.complete, :exactly_one), lane => {
-      if start + lane < probe.position { found.push((start + lane, probe.position)) }
+// Which signs to keep: all that may have at most one difference, or only the complete ones that
+// may have exactly one.
+pub type Wanted = near | pairs
+
+// What a search found. It's reused, so that a run of searches allocates little.
+pub type Search {
+  pub readonly kept: List<Member> = [],  // In order.
+  pub readonly image: List<Code> = [],   // The mirror image of the sign that was searched for.
+  steps: List<u32> = [],
+  bits: List<u64> = [],
+  lanes: List<Lane> = [],
+}
+
+pub fn Search.new() -> Search { Search {} }
+
+pub fn Search.run(edit self, sieve: Sieve, all: Forms, sign: Size, wanted: Wanted) {
+  codes = all.codes_of(sign)
+  kind = kind_of(all, sign)
+  all.shape.mirror(codes, edit @image)
+  @kept.clear()
+  var family_count = 0
+  for family in sieve.families {
+    if kind != family.kind and kind is not :vague and family.kind is not :vague { continue }
+
+    // One-handed signs are all kept right-handed, so only that way round can be near.
+    is_one_way = kind == family.kind and kind is :clear(_, 1)
+    is_turned = block.is_kept_mirrored(all.shape, codes)
+    before = @kept.size
+    for signs in family.blocks {
+      @steps.clear()
+      add_steps(
+        edit @steps,
+        signs,
+        all,
+        if is_turned { @image[..] } else { codes },
+        all.phase_count(sign),
+      )
+      second_way = @steps.size
+      if not is_one_way {
+        add_steps(
+          edit @steps,
+          signs,
+          all,
+          if is_turned { codes } else { @image[..] },
+          all.phase_count(sign),
+        )
+      }
+
+      count =
+        sift(signs, @steps[..second_way], @steps[second_way..], wanted, edit @bits, edit @lanes)
+      members = family.members[signs.start..]
+      for lane in @lanes[..count] { @kept.push(members[lane]) }
+    }
+
+    family_count += Int(@kept.size > before)
+  }
+
+  if family_count > 1 { @kept.sort_by_int(each => each.sign) }
+}
+
+// Few tiles have a sign left after this many codes.
+const first_steps = 8
+
+// Adds the row that each of a sign's codes picks, and pads them to `first_steps`.
+fn add_steps(edit steps: List<u32>, signs: Block, all: Forms, codes: [Code], phase_count: Size) {
+  start = steps.size
+  for place, code in codes {
+    if code == form.unrecorded { continue }
+    row = signs.differing(place, code)
+    if row != signs.nobody() { steps.push(u32(row)) }
+  }
+
+  if phase_count < signs.max_phases {
+    each_leading_place(all.shape, phase_count, place => {
+      steps.push(u32(signs.differing(place, form.ended)))
     })
   }
 
-  found
+  steps.grow_to(start + first_steps, u32(signs.nobody()))
 }
 
-// Returns those of `among` that are within the tolerance, one way round or the other.
-inline fn sift(rows: [Row], steps: [Step], among: Row, tolerance: Tolerance) -> Row {
-  // To allow no difference, start as if every sign already had one.
-  head_start = if tolerance is :no_difference { all_signs } else { no_signs }
-  var once = head_start, twice = no_signs, once_mirrored = head_start, twice_mirrored = no_signs
-  for step in steps {
-    straight = rows[step.straight]
-    mirrored = rows[step.mirrored]
-    for k in 0..8 {
-      twice[k] |= once[k] & straight[k]
-      once[k] |= straight[k]
-      twice_mirrored[k] |= once_mirrored[k] & mirrored[k]
-      once_mirrored[k] |= mirrored[k]
-    }
-  }
-
-  var near = no_signs
-  for k in 0..8 { near[k] = among[k] & ~(twice[k] & twice_mirrored[k]) }
-  if tolerance is :exactly_one {
-    for k in 0..8 { near[k] &= once[k] & once_mirrored[k] }
-  }
-
-  near
-}
-
-inline fn each_lane(row: Row, visit: fn(Size)) {
-  // Most rows are empty.
-  var any_word = u64(0)
-  for k in 0..8 { any_word |= row[k] }
-  if any_word == 0 { return }
-
-  for k in 0..8 {
-    var word = row[k]
-    for _ in 0..word.count_ones() {
-      visit(64 * k + masks.first_set_bit(word))
-      word = masks.clear_first_set_bit(word)
-    }
-  }
-}
-
-fn add_lane(edit row: Row, lane: Size) { row[lane / 64] |= u64(1) << (lane % 64) }
-
-fn Layout.new(forms: [Form]) -> Layout {
-  var row_count = everybody_differs + 1
-  right = new_columns(forms.map(sign => sign.right[..]), edit row_count)
-  left = new_columns(forms.map(sign => sign.left[..]), edit row_count)
-  face = new_columns(forms.map(sign => sign.face[..]), edit row_count)
-  Layout { right, left, face, row_count }
-}
-
-// Gives a row to each code that some sign has, at each place in one part of the body.
-fn new_columns(signs: [[Code]], edit row_count: u32) -> List<Column> {
-  var columns = List<Column>()
-  for at in 0..(signs.map(codes => codes.size).max() else 0) {
-    first_row = row_count
-    row_count += 1
-    var rows = List<u32>()
-    for codes in signs {
-      code = form.code_at(codes, at)
-      if code >= rows.size { rows.grow_to(Int(code) + 1, first_row) }
-      if code != form.unrecorded and rows[code] == first_row {
-        rows[code] = row_count
-        row_count += 1
+// Writes the lanes that are kept to the start of `found`, and returns how many there are. The
+// second way round has no steps if it isn't to be tried.
+simd fn sift(
+  signs: Block,
+  one_way: [u32],
+  other_way: [u32],
+  wanted: Wanted,
+  edit bits: List<u64>,
+  edit found: List<Lane>,
+) -> Size {
+  word_count = (8 * signs.tile_count).round_up(64)
+  bits.grow_to(word_count, 0)
+  bits[8 * signs.tile_count..word_count].fill(0)
+  found.grow_to(lanes.tile_size * signs.tile_count + lanes.slack, 0)
+  among = if wanted is :pairs { signs.complete() } else { signs.everybody() }
+  for tile in 0..signs.tile_count {
+    tiles = signs.tiles[tile..]
+    var (near, same) = compare(tiles, one_way, tiles[among])
+    if not other_way.is_empty() {
+      (also_near, also_same) = compare(tiles, other_way, tiles[among])
+      for k in 0..8 {
+        near[k] |= also_near[k]
+        same[k] |= also_same[k]
       }
     }
 
-    columns.push(Column { first_row, end_row: row_count, rows })
-  }
-
-  columns
-}
-
-fn Layout.steps(self, sign: Form, extent: Extent) -> List<Step> {
-  var steps = List<Step>()
-  add_steps(edit steps, sign.right, extent, @right, @left)
-  add_steps(edit steps, sign.left, extent, @left, @right)
-  add_steps(edit steps, sign.face, extent, @face, @face)
-  steps
-}
-
-// This goes just one place past a whole sign's end, which is enough to drop nearly every longer
-// sign, and to see a difference from every longer one that's complete. So one very long sign
-// doesn't slow down all the others.
-fn add_steps(
-  edit steps: List<Step>,
-  codes: [Code],
-  extent: Extent,
-  same_side: [Column],
-  other_side: [Column],
-) {
-  for at in 0..codes.size + Int(extent is :whole) {
-    code = form.code_at(codes, at)
-    if code == form.unrecorded { continue }
-    steps.push(Step {
-      straight: row_for(same_side, at, code),
-      mirrored: row_for(other_side, at, form.mirrored(code)),
-    })
-  }
-}
-
-fn row_for(columns: [Column], at: Size, code: Code) -> u32 {
-  if columns.get(at) is some(column) { return column.rows.get(code) else column.first_row }
-  if code == form.ended { nobody_differs } else { everybody_differs }
-}
-
-fn Tile.new(layout: Layout, forms: [Form]) -> Tile {
-  var rows = List.filled(layout.row_count, no_signs)
-  rows[everybody_differs] = all_signs
-  fill_rows(edit rows, layout.right, forms.map(sign => sign.right[..]))
-  fill_rows(edit rows, layout.left, forms.map(sign => sign.left[..]))
-  fill_rows(edit rows, layout.face, forms.map(sign => sign.face[..]))
-
-  var present = no_signs, complete = no_signs
-  for lane, sign in forms {
-    add_lane(edit present, lane)
-    if sign.is_complete() { add_lane(edit complete, lane) }
-  }
-
-  Tile { rows, present, complete }
-}
-
-fn fill_rows(edit rows: [Row], columns: [Column], signs: [[Code]]) {
-  for at, column in columns {
-    // First each code's row gets the signs that have the code, and then it's turned inside out.
-    var recorded = no_signs
-    for lane, codes in signs {
-      code = form.code_at(codes, at)
-      if code == form.unrecorded { continue }
-      add_lane(edit recorded, lane)
-      add_lane(edit rows[column.rows[code]], lane)
+    if wanted is :pairs {
+      for k in 0..8 { near[k] &= ~same[k] }
     }
 
-    for edit row in rows[column.first_row..column.end_row] {
-      for k in 0..8 { row[k] ^= recorded[k] }
-    }
+    edit words = bits[8 * tile..8 * tile + 8]
+    for k in 0..8 { words[k] = near[k] }
+  }
+
+  lanes.list(bits[..word_count], edit found, 0)
+}
+
+// Returns those of `among` that have at most one difference, and those that have none. `tiles`
+// begins at the tile to be compared.
+inline fn compare(tiles: [Tile], steps: [u32], among: Tile) -> (Tile, Tile) {
+  require steps.size >= first_steps
+
+  var near = among, same = among
+  for step in 0..first_steps { take_step(tiles[steps[step]], edit near, edit same) }
+  if steps.size > first_steps and not lanes.is_empty(near) {
+    for step in steps[first_steps..] { take_step(tiles[step], edit near, edit same) }
+  }
+
+  (near, same)
+}
+
+inline fn take_step(differing: Tile, edit near: Tile, edit same: Tile) {
+  for k in 0..8 {
+    near[k] &= same[k] | ~differing[k]
+    same[k] &= ~differing[k]
   }
 }

@@ -1,90 +1,76 @@
 import random
+import ./samples { forms_of, small }
 
-// With few codes, many signs are near each other. Codes 10 and 11 are a mirror pair.
-const some_codes: [Code] = [form.unrecorded, form.resting, 8, 8, 10, 11, 12]
+const rest = form.resting
 
-fn random_form(edit rng: random.Rng, phases: Size) -> Form {
-  right = random_codes(edit rng, 2 * phases)
-  left = random_codes(edit rng, 2 * phases)
-  Form { right, left, face: random_codes(edit rng, phases) }
-}
-
-fn random_codes(edit rng: random.Rng, count: Size) -> List<Code> {
-  var codes = List<Code>()
-  for _ in 0..count { codes.push(some_codes[rng.below(some_codes.size)]) }
-  codes
-}
-
-fn random_forms(edit rng: random.Rng, count: Size, max_phases: Size) -> List<Form> {
-  var forms = List<Form>()
-  for _ in 0..count {
-    phases = 1 + rng.below(max_phases)
-    forms.push(random_form(edit rng, phases))
+// Returns what the sieve keeps for each of the last few signs.
+fn kept(all: Forms, count: Size, wanted: Wanted = :near) -> List<List<Size>> {
+  sieve = Sieve.new(all, List.filled(all.size(), 0))
+  var search = Search {}, found = List<List<Size>>()
+  for sign in max(all.size() - count, 0)..all.size() {
+    search.run(sieve, all, sign, wanted)
+    found.push(search.kept.map(each => each.sign))
   }
 
-  forms
+  found
 }
 
-fn plain_near(forms: [Form], sign: Form) -> List<Size> {
-  var near = List<Size>()
-  for at, other in forms {
-    if form.distance(sign, other).differences <= 1 { near.push(at) }
-  }
+// The same, for the signs that a plain count accepts.
+fn counted(all: Forms, count: Size, is_kept: fn(form.Tally) -> Bool) -> List<List<Size>> {
+  signs = List.filled_by(all.size(), sign => all.form(sign))
+  signs.last_items(count).map(sign => {
+    var near = List<Size>()
+    for at, other in signs {
+      if is_kept(form.distance(sign, other)) { near.push(at) }
+    }
 
-  near
+    near
+  })
 }
 
 test "among signs of one length, it keeps exactly the near ones, at each edge of a word and a tile" {
   var rng = random.new(1)
-  forms = random_forms(edit rng, each(0, 1, 63, 64, 65, 511, 512, 513, 1100), 1)
-  sieve = Sieve.new(forms)
-  for sign in random_forms(edit rng, 10, 1) + forms.last_items(1) {
-    expect sieve.near(sign) == plain_near(forms, sign)
-  }
+  all = samples.random_forms(edit rng, each(0, 1, 63, 64, 65, 511, 512, 513, 1100), 1)
+  expect kept(all, 11) == counted(all, 11, tally => tally.differences <= 1)
 }
 
 test "it drops no near sign, whatever their lengths" (seed: u32) {
   var rng = random.new(seed)
-  forms = random_forms(edit rng, 80, 2)
-  sieve = Sieve.new(forms)
-  for sign in random_forms(edit rng, 10, 3) {
-    expect Set.of(sieve.near(sign)).has_all(Set.of(plain_near(forms, sign)))
-  }
+  all = samples.random_forms(edit rng, 90, 3)
+  expected = counted(all, 10, tally => tally.differences <= 1)
+  for at, found in kept(all, 10) { expect Set.of(found).has_all(Set.of(expected[at])) }
 }
 
 test "it drops a sign that's a phase longer or shorter" {
-  short = Form { right: [8], left: [form.resting], face: [] }
-  long = Form { right: [8, 8], left: [form.resting, form.resting], face: [] }
-  expect Sieve.new([short, long]).near(short) == [0]
-  expect Sieve.new([short, long]).near(long) == [1]
-  expect Sieve.new([short]).near(long) == []
+  all = forms_of(Shape { hand: 1, face: 0 }, [[8, rest], [8, rest, 8, rest]])
+  expect kept(all, 2) == [[0], [1]]
 }
 
-test "a code that no sign has differs from all but the unrecorded" {
-  forms = [
-    Form { right: [8, 8], left: [8, 8], face: [] },
-    Form { right: [8, 0], left: [8, 8], face: [] },
-  ]
-  expect Sieve.new(forms).near(Form { right: [4000, 4000], left: [8, 8], face: [] }) == [1]
+test "a code that no other sign has differs from all but the unrecorded" {
+  all = forms_of(Shape { hand: 2, face: 0 }, [[8, 8, 8, 8], [8, 0, 8, 8], [4000, 4000, 8, 8]])
+  expect kept(all, 1) == [[1, 2]]
 }
 
-test "each near pair of complete signs comes once and in order, within a tile or across two" {
+test "a sign that may have one hand or two is near both kinds" {
+  all = forms_of(small, [
+    [8, 8, rest, rest, 8],
+    [8, 8, 8, 8, 8],
+    [0, 8, 8, 8, 8],
+    [rest, rest, 8, 8, 8],
+  ])
+  expect kept(all, 4) == [[0, 2, 3], [1, 2], [0, 1, 2, 3], [0, 2, 3]]
+}
+
+test "each pair of complete signs comes once and in order, within a tile or across two" {
   var rng = random.new(2)
-  forms = random_forms(edit rng, 1100, 1)
-  var expected = List<(Size, Size)>()
-  for first, a in forms {
-    if not a.is_complete() { continue }
-    for second in first + 1..forms.size {
-      counted = form.distance(a, forms[second])
-      if counted.differences == 1 and counted.gaps == 0 { expected.push((first, second)) }
-    }
+  all = samples.random_forms(edit rng, 1100, 1)
+  expected = counted(all, 1100, tally => tally.differences == 1 and tally.gaps == 0)
+  for sign, found in kept(all, 1100, :pairs) {
+    if all.is_complete(sign) { expect found == expected[sign] }
   }
-
-  sieve = Sieve.new(forms)
-  expect List.filled_by(sieve.tile_count(), tile => sieve.near_pairs(tile)).flatten() == expected
 }
 
 test "a crowd of homonyms gives no pairs to count" {
-  forms = List.filled(600, Form { right: [8, 10], left: [form.resting, form.resting], face: [] })
-  expect Sieve.new(forms + forms.map(sign => sign.mirror_image())).near_pairs(0) == []
+  both_ways: List<List<Code>> = [[8, 10, rest, rest, 8], [rest, rest, 8, 11, 8]]
+  expect kept(forms_of(small, both_ways.repeat(600)), 1, :pairs) == [[]]
 }
