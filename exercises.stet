@@ -23,7 +23,7 @@ pub fn Dictionary.exercise(
 ) -> Exercise? {
   require answer < @signs.size
 
-  claim if result is some(exercise) { @is_fair_exercise(exercise, answer, max_choices) }
+  tested claim if result is some(exercise) { @is_fair_exercise(exercise, answer, max_choices) }
 
   @exercise_on(answer, _ => true, seed, max_choices)
 }
@@ -38,21 +38,23 @@ pub fn Dictionary.exercise_on(
 ) -> Exercise? {
   require answer < @signs.size
 
-  claim if result is some(exercise) { @is_fair_exercise(exercise, answer, max_choices) }
+  tested claim if result is some(exercise) { @is_fair_exercise(exercise, answer, max_choices) }
+
+  if not @forms.is_complete(answer) { return none }
 
   // Each answer has its own stream, so that one seed can serve a whole lesson.
   var rng = random.stream(seed, answer)
-  var candidates = @near(answer, :near)
-  rng.shuffle(edit candidates)
+  links =
+    @neighborhoods.of(@forms, @entries, answer, :near, found => shuffled_links(edit rng, found))
+  if links.is_empty() { return none }
 
   var choices: List<Size> = [answer], contrasts = List<Pair>()
-  for other in candidates {
-    invariant @are_fair_choices(choices, answer) and choices.size <= max_choices
-
+  for link in links {
     if choices.size == max_choices { break }
-    pair = @pair(answer, other) else continue
-    if is_wanted(pair.difference) and choices.all(chosen => @can_offer_together(chosen, other)) {
-      choices.push(other)
+    pair = @pair(answer, link)
+    if is_wanted(pair.difference)
+        and choices.all(chosen => @can_offer_together(chosen, link.other)) {
+      choices.push(link.other)
       contrasts.push(pair)
     }
   }
@@ -60,6 +62,24 @@ pub fn Dictionary.exercise_on(
   if choices.size == 1 { return none }
   rng.shuffle(edit choices)
   Exercise { answer, choices, contrasts }
+}
+
+// This shuffles every sign that the sieve kept, and not just the pairs, since a seed has to keep
+// giving the exercise that it always has.
+fn shuffled_links(edit rng: random.Rng, found: Near) -> List<Link> {
+  if found.links.is_empty() { return [] }
+
+  var drawn = List.filled(found.kept_count, u32(found.links.size))
+  for at, link in found.links { drawn[link.rank] = u32(at) }
+  rng.shuffle(edit drawn)
+
+  var links = List<Link>()
+  links.reserve_exact(found.links.size)
+  for at in drawn {
+    if at < found.links.size { links.push(found.links[at]) }
+  }
+
+  links
 }
 
 // It isn't enough that two signs are of different entries. One region's sign for an entry may be

@@ -1,4 +1,4 @@
-// Signs that have a single difference. The sieve proposes them, and an exact count decides.
+// Signs that have a single difference.
 part of signpairs
 
 // Two signs of different entries, both recorded in full, that differ in just one feature.
@@ -11,23 +11,23 @@ pub data Pair {
 
 // Returns every pair once, in order, with its earlier sign first. This uses all the cores.
 pub fn Dictionary.pairs(self) -> List<Pair> {
-  claim every pair in result { @is_pair(pair.first, pair.second) }
+  tested claim every pair in result { @is_pair(pair.first, pair.second) }
 
-  parallel.filled_by(@signs.size, sign => @pairs_from(sign)).flatten()
-}
+  batch_size = 256
+  links = parallel.filled_by(@signs.size.ceil_div(batch_size), batch => {
+    var later = List<(u32, Link)>()
+    for first in batch * batch_size..min((batch + 1) * batch_size, @signs.size) {
+      @neighborhoods.of(@forms, @entries, first, :pairs, found => {
+        for link in found.links[found.links.partition_point(each => each.other < first)..] {
+          later.push((u32(first), link))
+        }
+      })
+    }
 
-fn Dictionary.pairs_from(self, first: Size) -> List<Pair> {
-  claim every pair in result { @is_pair(pair.first, pair.second) }
+    later
+  })
 
-  if not @forms.is_complete(first) { return [] }
-  @near(first, :pairs)
-    .filter_map(second => if second > first { @pair(first, second) } else { none })
-}
-
-fn Dictionary.near(self, sign: Size, wanted: sieve.Wanted) -> List<Size> {
-  var search = Search.new()
-  search.run(@sieve, @forms, sign, wanted)
-  search.kept.map(member => member.sign)
+  parallel.map(links.flatten(), ((first, link)) => @pair(first, link))
 }
 
 // The signs of other entries that could be confused with one sign. Each list is in order.
@@ -43,48 +43,22 @@ pub data Neighbors {
 pub fn Dictionary.neighbors(self, sign: Size) -> Neighbors {
   require sign < @signs.size
 
-  claim every pair in result.pairs { pair.first == sign and @is_pair(sign, pair.second) }
-  claim every other in result.homonyms { @are_apart_by(sign, other, 0) }
+  tested claim every pair in result.pairs { pair.first == sign and @is_pair(sign, pair.second) }
+  tested claim every other in result.homonyms { @are_apart_by(sign, other, 0) }
 
-  var pairs = List<Pair>(), homonyms = List<Size>(), undecided = List<Size>()
-  for other in @near(sign, :near) {
-    match @relation(sign, other) {
-      :pair(is_mirrored) => pairs.push(@describe_pair(sign, other, is_mirrored))
-      :homonym => homonyms.push(other)
-      :undecided => undecided.push(other)
-      :variant | :distant => {}
-    }
-  }
-
-  Neighbors { pairs, homonyms, undecided }
+  @neighborhoods.of(@forms, @entries, sign, :near, found => Neighbors {
+    pairs: found.links.map(link => @pair(sign, link)),
+    homonyms: found.homonyms.map(other => other),
+    undecided: found.undecided.map(other => other),
+  })
 }
 
-type Relation = variant | distant | undecided | pair(is_mirrored: Bool) | homonym
+fn Dictionary.pair(self, first: Size, link: Link) -> Pair {
+  claim result.first == first and result.second == link.other
 
-fn Dictionary.relation(self, first: Size, second: Size) -> Relation {
-  require first < @signs.size, second < @signs.size
-
-  claim (result is :pair(_)) == @is_pair(first, second)
-  claim (result is :homonym) == @are_apart_by(first, second, 0)
-
-  if @are_variants(first, second) { return :variant }
-  (counted, is_mirrored) = form.align(@forms.form(first), @forms.form(second))
-  if counted.differences > 1 { return :distant }
-  if counted.gaps > 0 { return :undecided }
-  if counted.differences == 1 { :pair(is_mirrored) } else { :homonym }
-}
-
-fn Dictionary.pair(self, first: Size, second: Size) -> Pair? {
-  :pair(is_mirrored) = @relation(first, second) else return none
-  @describe_pair(first, second, is_mirrored)
-}
-
-fn Dictionary.describe_pair(self, first: Size, second: Size, is_mirrored: Bool) -> Pair {
-  claim result.first == first and result.second == second
-
-  var differences = @differences(first, second, is_mirrored)
-  difference = differences.pop() else panic("a pair has a difference")
-  Pair { first, second, difference, is_mirrored }
+  ours = form.code_at(@forms.codes_of(first), link.place)
+  difference = coding.difference_at(@scheme, link.place, ours, link.code)
+  Pair { first, second: link.other, difference, is_mirrored: link.is_mirrored }
 }
 
 spec fn Dictionary.is_pair(self, first: Size, second: Size) -> Bool {

@@ -15,8 +15,8 @@ import ./core/block { Block }
 import ./core/form { Code }
 import ./core/fitting { Clues, Fits }
 import ./core/forms { Forms }
+import ./core/near { Link, Near, Neighborhoods }
 import ./core/scheme as coding
-import ./core/sieve { Search, Sieve }
 
 pub type Scheme = coding.Scheme
 pub type SchemeError = coding.SchemeError
@@ -54,7 +54,7 @@ pub type Dictionary {
   entries: List<Size>,  // Two signs have the same number here if they're variants of one entry.
   variants: List<List<Size>>,  // The signs of each entry, by that number.
   blocks: List<Block>,  // Every sign, in order.
-  sieve: Sieve,
+  neighborhoods: Neighborhoods,
 }
   claim @entries.size == @signs.size
   claim every sign, entry in @entries { entry < @variants.size and @variants[entry].has(sign) }
@@ -69,8 +69,8 @@ pub fn Dictionary.new(take scheme: Scheme, take signs: List<Sign>) -> Dictionary
   (entries, entry_count) = number_entries(signs)
   variants = signs_by_entry(entries, entry_count)
   blocks = block.blocks_of(forms, List.filled_by(signs.size, sign => u32(sign)))
-  sieve = Sieve.new(forms, entries)
-  Dictionary { sieve, signs, scheme, forms, entries, variants, blocks }
+  neighborhoods = Neighborhoods.new(forms, entries)
+  Dictionary { signs, scheme, forms, entries, variants, blocks, neighborhoods }
 }
 
 // Returns each sign's entry, and how many there are.

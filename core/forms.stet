@@ -32,6 +32,12 @@ pub fn Shape.mirror(self, codes: [Code], edit image: List<Code>) {
   })
 }
 
+// Where a place's code is in the sign's mirror image.
+pub fn Shape.mirrored_place(self, place: Size) -> Size {
+  slot = place % @width()
+  if slot < @hand { place + @hand } else if slot < 2 * @hand { place - @hand } else { place }
+}
+
 inline fn Shape.each_phase(self, codes: [Code], visit: fn([Code])) {
   if @width() == 0 { return }
   for phase in codes.chunks(@width()) { visit(phase) }

@@ -100,6 +100,16 @@ pub fn differences(scheme: Scheme, a: Form, b: Form) -> List<Difference> {
   found
 }
 
+// Puts the difference at one place in the teachers' words.
+pub fn difference_at(scheme: Scheme, place: u32, first: Code, second: Code) -> Difference {
+  hand = shape(scheme).hand
+  width = u32(shape(scheme).width())
+  slot = Int(place % width)
+  part: Part = if slot < hand { :right_hand } else if slot < 2 * hand { :left_hand } else { :face }
+  features = if part is :face { scheme.face.features[..] } else { scheme.hand.features[..] }
+  features[slot - Int(part) * hand].difference(place / width, part, first, second)
+}
+
 // The features of one part of the body, and each one's position by its name.
 type Section { features: List<Vocabulary>, positions: Map<Text, Size> }
 
@@ -154,22 +164,15 @@ fn Section.add_differences(self, edit out: List<Difference>, a: [Code], b: [Code
     second = form.code_at(b, at)
     if not form.is_difference(first, second) { continue }
 
-    feature = @features[at % @features.size]
-    out.push(Difference {
-      phase: at / @features.size,
-      part,
-      feature: feature.name,
-      first: feature.value(first),
-      second: feature.value(second),
-    })
+    out.push(@features[at % @features.size].difference(at / @features.size, part, first, second))
   }
 }
 
-// One feature's codes.
-type Vocabulary { name: Text, numbers: Map<Text, Code>, spellings: Map<Code, Text> }
+// One feature's codes. `spellings` has each one's name, by its number.
+type Vocabulary { name: Text, numbers: Map<Text, Code>, spellings: List<Text> }
 
 fn Vocabulary.new(feature: Feature) -> Vocabulary {
-  var vocabulary = Vocabulary { name: feature.name, numbers: Map(), spellings: Map() }
+  var vocabulary = Vocabulary { name: feature.name, numbers: Map(), spellings: [] }
   for at, (one, other) in feature.mirror_pairs {
     code = form.sided_code(at)
     for (name, number) in [(one[..], code), (other[..], form.mirrored(code))] {
@@ -188,14 +191,19 @@ fn Vocabulary.add(edit self, name: Str, code: Code) -> Bool {
   key = unicode.nfc(name)
   if @numbers.has(key) { return false }
   @numbers[key] = code
+  @spellings.grow_to(Int(code) + 1, "")
   @spellings[code] = name
   true
+}
+
+fn Vocabulary.difference(self, phase: Size, part: Part, first: Code, second: Code) -> Difference {
+  Difference { phase, part, feature: @name, first: @value(first), second: @value(second) }
 }
 
 fn Vocabulary.value(self, code: Code) -> Value {
   if code == form.resting { return :resting }
   if code == form.ended { return :ended }
-  :code(@spellings.get(code) else panic("a recorded code comes from this scheme"))
+  :code(@spellings[code])
 }
 
 // Keys are in NFC, since keyboards differ in whether "ã" is one character or two. Case is kept,

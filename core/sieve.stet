@@ -38,6 +38,10 @@ pub fn Sieve.new(all: Forms, entries: [Size]) -> Sieve {
   Sieve { families }
 }
 
+pub fn Sieve.signs_by_family(self) -> List<u32> {
+  @families.flat_map(family => family.members.map(each => each.sign))
+}
+
 pub fn member(all: Forms, entries: [Size], sign: Size) -> Member {
   Member {
     sign: u32(sign),
@@ -86,6 +90,7 @@ pub type Wanted = near | pairs
 pub type Search {
   pub readonly kept: List<Member> = [],  // In order.
   pub readonly image: List<Code> = [],   // The mirror image of the sign that was searched for.
+  pub readonly work: Size = 0,           // The tiles compared and the signs kept, in all its runs.
   steps: List<u32> = [],
   bits: List<u64> = [],
   lanes: List<Lane> = [],
@@ -130,6 +135,7 @@ pub fn Search.run(edit self, sieve: Sieve, all: Forms, sign: Size, wanted: Wante
         sift(signs, @steps[..second_way], @steps[second_way..], wanted, edit @bits, edit @lanes)
       members = family.members[signs.start..]
       for lane in @lanes[..count] { @kept.push(members[lane]) }
+      @work += signs.tile_count + count
     }
 
     family_count += Int(@kept.size > before)

@@ -1,0 +1,164 @@
+// Each sign's neighbors. The sieve proposes them, and an exact count decides.
+//
+// They're worked out once, on all the cores, and kept on shelves. Neighbors can grow with the
+// square of the signs, so a shelf is only filled until it's had its share of time and memory. A
+// sign that's left off is searched for again whenever it's wanted.
+import parallel
+import ./form { Code }
+import ./forms { Forms }
+import ./sieve { Member, Search, Sieve, Wanted }
+
+// A sign's pair with another. They differ at `place`, where the other has `code`. If it's mirrored,
+// that's the code of its mirror image.
+pub data Link {
+  other: u32,
+  rank: u32,  // The other's position among all the signs that the sieve kept.
+  place: u32,
+  code: Code,
+  is_mirrored: Bool,
+}
+
+// One sign's neighbors of other entries. Each list is in order.
+pub data Near { links: [Link], homonyms: [u32], undecided: [u32], kept_count: Size }
+
+// The neighbors of a run of signs, end to end.
+type Shelf {
+  links: List<Link> = [],
+  homonyms: List<u32> = [],
+  undecided: List<u32> = [],
+  ends: List<Ends> = [],
+}
+
+// Where one sign's neighbors end in each of a shelf's lists.
+data Ends { links: u32 = 0, homonyms: u32 = 0, undecided: u32 = 0, kept_count: u32 = 0 }
+
+// Signs are shelved family by family, and `turns` has each one's position in that order.
+pub type Neighborhoods { sieve: Sieve, shelves: List<Shelf>, turns: List<u32> }
+
+const shelf_size = 128
+
+// How much a shelf may spend for each of its signs, in tiles compared and signs kept. A sign of a
+// national dictionary takes about a fifth of this.
+const usual_allowance = 400
+
+pub fn Neighborhoods.new(
+  all: Forms,
+  entries: [Size],
+  allowance: Size = usual_allowance,
+) -> Neighborhoods {
+  searched = Sieve.new(all, entries)
+  order = searched.signs_by_family()
+  shelves = parallel.map(order.chunks(shelf_size).list(), signs => {
+    var shelf = Shelf {}, search = Search.new()
+    shelf.ends.reserve_exact(signs.size)
+    for sign in signs {
+      if search.work >= allowance * shelf_size { break }
+      search.run(searched, all, sign, :near)
+      shelf.add(all, sieve.member(all, entries, sign), search.image, search.kept)
+    }
+
+    shelf.links.shrink_to_fit()
+    shelf.homonyms.shrink_to_fit()
+    shelf.undecided.shrink_to_fit()
+    shelf
+  })
+
+  var turns = List.filled(order.size, u32(0))
+  for turn, sign in order { turns[sign] = u32(turn) }
+  Neighborhoods { sieve: searched, shelves, turns }
+}
+
+// Calls `use` with a sign's neighbors. If only its pairs are wanted, the rest may be missing, and
+// the ranks mean nothing.
+pub inline fn Neighborhoods.of<R: Owned>(
+  self,
+  all: Forms,
+  entries: [Size],
+  sign: Size,
+  wanted: Wanted,
+  use: fn(Near) -> R,
+) -> R {
+  turn = Int(@turns[sign])
+  shelf = @shelves[turn / shelf_size]
+  if turn % shelf_size < shelf.ends.size { return use(shelf.near(turn % shelf_size)) }
+  searched = @search(all, entries, sign, wanted)
+  use(searched.near(0))
+}
+
+fn Neighborhoods.search(self, all: Forms, entries: [Size], sign: Size, wanted: Wanted) -> Shelf {
+  var shelf = Shelf {}, search = Search.new()
+  ours = sieve.member(all, entries, sign)
+  if ours.is_complete or wanted is :near { search.run(@sieve, all, sign, wanted) }
+  shelf.add(all, ours, search.image, search.kept)
+  shelf
+}
+
+fn Shelf.near(self, at: Size) -> Near {
+  start = if at == 0 { Ends {} } else { @ends[at - 1] }
+  end = @ends[at]
+  Near {
+    links: @links[start.links..end.links],
+    homonyms: @homonyms[start.homonyms..end.homonyms],
+    undecided: @undecided[start.undecided..end.undecided],
+    kept_count: end.kept_count,
+  }
+}
+
+// Sorts out the signs that the sieve kept for one sign, whose mirror image is `image`.
+simd fn Shelf.add(edit self, all: Forms, ours: Member, image: [Code], kept: [Member]) {
+  codes = all.codes_of(ours.sign)
+  for rank, other in kept {
+    if other.entry == ours.entry { continue }
+
+    // The sieve is exact for a sign that's no longer than ours.
+    has_gaps = not (ours.is_complete & other.is_complete)
+    if has_gaps & (other.phase_count <= ours.phase_count) {
+      @undecided.push(other.sign)
+      continue
+    }
+
+    theirs = all.codes_of(other.sign)
+    straight = differences(codes, theirs)
+    mirrored = differences(image, theirs)
+    count = min(straight.count, mirrored.count)
+    if count > 1 { continue }
+
+    if has_gaps {
+      @undecided.push(other.sign)
+    } else if count == 0 {
+      @homonyms.push(other.sign)
+    } else {
+      is_mirrored = straight.count > 1
+      place = if is_mirrored { mirrored.last } else { straight.last }
+      code = form.code_at(theirs, place)
+      @links.push(Link {
+        other: other.sign,
+        rank: u32(rank),
+        place: u32(if is_mirrored { all.shape.mirrored_place(place) } else { place }),
+        code: if is_mirrored { form.mirrored(code) } else { code },
+        is_mirrored,
+      })
+    }
+  }
+
+  @ends.push(Ends {
+    links: u32(@links.size),
+    homonyms: u32(@homonyms.size),
+    undecided: u32(@undecided.size),
+    kept_count: u32(kept.size),
+  })
+}
+
+// How many places two signs differ at, and the last of them.
+data Differences { count: Size, last: Size }
+
+inline fn differences(a: [Code], b: [Code]) -> Differences {
+  var count: Size = 0, last: Size = 0
+  for place in 0..max(a.size, b.size) {
+    differs = form.is_difference(form.code_at(a, place), form.code_at(b, place))
+    count += Int(differs)
+    last = if differs { place } else { last }
+  }
+
+  Differences { count, last }
+}
