@@ -45,7 +45,7 @@ pub fn Dictionary.exercise_on(
   // Each answer has its own stream, so that one seed can serve a whole lesson.
   var rng = random.stream(seed, answer)
   links =
-    @neighborhoods.of(@forms, @entries, answer, :near, found => shuffled_links(edit rng, found))
+    @neighborhoods.of(@forms, @entries.of, answer, :near, found => shuffled_links(edit rng, found))
   if links.is_empty() { return none }
 
   var choices: List<Size> = [answer], contrasts = List<Pair>()
@@ -85,18 +85,14 @@ fn shuffled_links(edit rng: random.Rng, found: Near) -> List<Link> {
 // It isn't enough that two signs are of different entries. One region's sign for an entry may be
 // another region's sign for something else, and a learner from there would be right to choose it.
 fn Dictionary.can_offer_together(self, a: Size, b: Size) -> Bool {
-  claim if result { @is_wrong_for(a, b) and @is_wrong_for(b, a) }
+  tested claim if result { @is_wrong_for(a, b) and @is_wrong_for(b, a) }
 
-  not @are_variants(a, b)
-    and @differs_from_entry(a, @entries[b])
-    and @differs_from_entry(b, @entries[a])
+  not @are_variants(a, b) and @differs_from_entry(a, b) and @differs_from_entry(b, a)
 }
 
 // A gap doesn't count, since the two could be the same there.
-fn Dictionary.differs_from_entry(self, sign: Size, entry: Size) -> Bool {
-  @variants[entry].all(
-    variant => form.distance(@forms.form(sign), @forms.form(variant)).differences > 0
-  )
+fn Dictionary.differs_from_entry(self, sign: Size, other: Size) -> Bool {
+  @entries.all_variants(other, variant => @forms.differ(sign, variant))
 }
 
 spec fn Dictionary.is_fair_exercise(
@@ -122,9 +118,9 @@ spec fn Dictionary.are_fair_choices(self, choices: [Size], answer: Size) -> Bool
 spec fn Dictionary.is_wrong_for(self, sign: Size, other: Size) -> Bool {
   sign < @signs.size
     and other < @signs.size
-    and @entries[sign] != @entries[other]
-    and every variant, entry in @entries {
-      if entry == @entries[other] {
+    and @entries.of[sign] != @entries.of[other]
+    and every variant, entry in @entries.of {
+      if entry == @entries.of[other] {
         form.distance(@forms.form(sign), @forms.form(variant)).differences > 0
       }
     }

@@ -17,7 +17,7 @@ pub fn Dictionary.pairs(self) -> List<Pair> {
   links = parallel.filled_by(@signs.size.ceil_div(batch_size), batch => {
     var later = List<(u32, Link)>()
     for first in batch * batch_size..min((batch + 1) * batch_size, @signs.size) {
-      @neighborhoods.of(@forms, @entries, first, :pairs, found => {
+      @neighborhoods.of(@forms, @entries.of, first, :pairs, found => {
         for link in found.links[found.links.partition_point(each => each.other < first)..] {
           later.push((u32(first), link))
         }
@@ -46,7 +46,7 @@ pub fn Dictionary.neighbors(self, sign: Size) -> Neighbors {
   tested claim every pair in result.pairs { pair.first == sign and @is_pair(sign, pair.second) }
   tested claim every other in result.homonyms { @are_apart_by(sign, other, 0) }
 
-  @neighborhoods.of(@forms, @entries, sign, :near, found => Neighbors {
+  @neighborhoods.of(@forms, @entries.of, sign, :near, found => Neighbors {
     pairs: found.links.map(link => @pair(sign, link)),
     homonyms: found.homonyms.map(other => other),
     undecided: found.undecided.map(other => other),
@@ -69,7 +69,7 @@ spec fn Dictionary.is_pair(self, first: Size, second: Size) -> Bool {
 spec fn Dictionary.are_apart_by(self, first: Size, second: Size, differences: Size) -> Bool {
   first < @signs.size
     and second < @signs.size
-    and @entries[first] != @entries[second]
+    and @entries.of[first] != @entries.of[second]
     and form.distance(@forms.form(first), @forms.form(second))
       == form.Tally { differences, gaps: 0 }
 }

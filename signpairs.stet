@@ -5,7 +5,7 @@
 
 pub module
 
-part exercises, lookup, pairs
+part entries, exercises, lookup, pairs
 
 import parallel
 import random
@@ -51,13 +51,10 @@ pub type Dictionary {
   pub readonly signs: List<Sign>,
   scheme: Scheme,
   forms: Forms,
-  entries: List<Size>,  // Two signs have the same number here if they're variants of one entry.
-  variants: List<List<Size>>,  // The signs of each entry, by that number.
+  entries: Entries,
   blocks: List<Block>,  // Every sign, in order.
   neighborhoods: Neighborhoods,
 }
-  claim @entries.size == @signs.size
-  claim every sign, entry in @entries { entry < @variants.size and @variants[entry].has(sign) }
 
 pub fn Dictionary.new(take scheme: Scheme, take signs: List<Sign>) -> Dictionary fails SignError {
   forms = Forms.new(
@@ -66,38 +63,10 @@ pub fn Dictionary.new(take scheme: Scheme, take signs: List<Sign>) -> Dictionary
     (position, edit codes) => encode_sign(scheme, signs[position], position, edit codes),
   )
 
-  (entries, entry_count) = number_entries(signs)
-  variants = signs_by_entry(entries, entry_count)
+  entries = Entries.new(signs)
   blocks = block.blocks_of(forms, List.filled_by(signs.size, sign => u32(sign)))
-  neighborhoods = Neighborhoods.new(forms, entries)
-  Dictionary { signs, scheme, forms, entries, variants, blocks, neighborhoods }
-}
-
-// Returns each sign's entry, and how many there are.
-fn number_entries(signs: [Sign]) -> (List<Size>, Size) {
-  claim result.0.size == signs.size
-
-  // Variants are usually listed together, and then only the first needs a key.
-  keys: List<Text?> = parallel.filled_by(signs.size, at => {
-    if at > 0 and signs[at].entry == signs[at - 1].entry { return none }
-    unicode.name_key(signs[at].entry)
-  })
-
-  var entries = List<Size>(), numbers = Map<Text, Size>(), entry: Size = 0
-  for key in take keys {
-    if take key is some(name) { entry = numbers.get_or_insert(name, numbers.size) }
-    entries.push(entry)
-  }
-
-  (entries, numbers.size)
-}
-
-fn signs_by_entry(entries: [Size], entry_count: Size) -> List<List<Size>> {
-  claim every sign, entry in entries { entry < result.size and result[entry].has(sign) }
-
-  var variants = List.filled(entry_count, List<Size>())
-  for sign, entry in entries { variants[entry].push(sign) }
-  variants
+  neighborhoods = Neighborhoods.new(forms, entries.of)
+  Dictionary { signs, scheme, forms, entries, blocks, neighborhoods }
 }
 
 fn encode_sign(scheme: Scheme, sign: Sign, position: Size, edit codes: [Code]) {
@@ -114,7 +83,7 @@ fn encode_sign(scheme: Scheme, sign: Sign, position: Size, edit codes: [Code]) {
 pub fn Dictionary.are_variants(self, first: Size, second: Size) -> Bool {
   require first < @signs.size, second < @signs.size
 
-  @entries[first] == @entries[second]
+  @entries.of[first] == @entries.of[second]
 }
 
 pub data Comparison {

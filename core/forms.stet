@@ -85,5 +85,34 @@ pub fn Forms.codes_of(self, sign: Size) -> [Code] {
 
 pub fn Forms.is_complete(self, sign: Size) -> Bool { not @codes_of(sign).has(form.unrecorded) }
 
+// Whether two signs have a recorded difference, whichever hand is dominant.
+pub fn Forms.differ(self, a: Size, b: Size) -> Bool {
+  // A sign that has ended differs from whatever the other has recorded.
+  (short, long) = if @phase_count(a) <= @phase_count(b) {
+    (@codes_of(a), @codes_of(b))
+  } else {
+    (@codes_of(b), @codes_of(a))
+  }
+
+  if long[short.size..].any(code => code != form.unrecorded) { return true }
+  differs_as_written(short, long) and @shape.differs_in_a_mirror(short, long)
+}
+
+inline fn differs_as_written(short: [Code], long: [Code]) -> Bool {
+  for place, code in short {
+    if form.is_difference(code, long[place]) { return true }
+  }
+
+  false
+}
+
+inline fn Shape.differs_in_a_mirror(self, short: [Code], long: [Code]) -> Bool {
+  for place, code in short {
+    if form.is_difference(form.mirrored(code), long[@mirrored_place(place)]) { return true }
+  }
+
+  false
+}
+
 // Returns a copy.
 pub fn Forms.form(self, sign: Size) -> Form { @shape.form(@codes_of(sign)) }

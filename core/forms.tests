@@ -15,3 +15,19 @@ test "of several signs that are refused, it's the first that's reported" {
     if sign % 300 == 299 { fail Refused { sign } }
   }) fails Refused { sign: 299 }
 }
+
+test "two signs differ exactly when a plain count finds a difference" (seed: u32) {
+  var rng = random.new(seed)
+  signs = List.filled_by(20, _ => {
+    phases = 1 + rng.below(2)
+    samples.random_codes(edit rng, phases)
+      .map(code => if rng.chance(0.5) { code } else { form.unrecorded })
+  })
+
+  all = samples.forms_of(small, signs)
+  for a in 0..all.size() {
+    for b in 0..all.size() {
+      expect all.differ(a, b) == (form.distance(all.form(a), all.form(b)).differences > 0)
+    }
+  }
+}

@@ -43,7 +43,7 @@ const usual_allowance = 400
 
 pub fn Neighborhoods.new(
   all: Forms,
-  entries: [Size],
+  entries: [u32],
   allowance: Size = usual_allowance,
 ) -> Neighborhoods {
   searched = Sieve.new(all, entries)
@@ -73,7 +73,7 @@ pub fn Neighborhoods.new(
 pub inline fn Neighborhoods.of<R: Owned>(
   self,
   all: Forms,
-  entries: [Size],
+  entries: [u32],
   sign: Size,
   wanted: Wanted,
   use: fn(Near) -> R,
@@ -85,7 +85,7 @@ pub inline fn Neighborhoods.of<R: Owned>(
   use(searched.near(0))
 }
 
-fn Neighborhoods.search(self, all: Forms, entries: [Size], sign: Size, wanted: Wanted) -> Shelf {
+fn Neighborhoods.search(self, all: Forms, entries: [u32], sign: Size, wanted: Wanted) -> Shelf {
   var shelf = Shelf {}, search = Search.new()
   ours = sieve.member(all, entries, sign)
   if ours.is_complete or wanted is :near { search.run(@sieve, all, sign, wanted) }

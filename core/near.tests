@@ -1,7 +1,7 @@
 import random
 import ./samples
 
-fn counted(all: Forms, entries: [Size], sign: Size, is_kept: fn(form.Tally) -> Bool) -> List<u32> {
+fn counted(all: Forms, entries: [u32], sign: Size, is_kept: fn(form.Tally) -> Bool) -> List<u32> {
   samples.every_sign(all).filter(other => {
     entries[other] != entries[sign] and is_kept(form.distance(all.form(sign), all.form(other)))
   })
@@ -10,7 +10,7 @@ fn counted(all: Forms, entries: [Size], sign: Size, is_kept: fn(form.Tally) -> B
 test "neighbors are those of a plain count, whether all, some or none are on a shelf" {
   var rng = random.new(1)
   all = samples.random_forms(edit rng, 300, 2)
-  entries: List<Size> = List.filled_by(all.size(), _ => rng.below(50))
+  entries = List.filled_by(all.size(), _ => u32(rng.below(50)))
   allowance = each(0, 5, usual_allowance)
   near = Neighborhoods.new(all, entries, allowance)
   shelved = near.shelves.sum(shelf => shelf.ends.size)

@@ -24,7 +24,7 @@ type Family { kind: Kind, members: List<Member>, blocks: List<Block> }
 
 pub type Sieve { families: List<Family> }
 
-pub fn Sieve.new(all: Forms, entries: [Size]) -> Sieve {
+pub fn Sieve.new(all: Forms, entries: [u32]) -> Sieve {
   kinds = parallel.filled_by(all.size(), sign => kind_of(all, sign))
   var groups = Map<Kind, List<u32>>()
   for sign, kind in kinds { groups.get_or_insert(kind, []).push(u32(sign)) }
@@ -42,10 +42,10 @@ pub fn Sieve.signs_by_family(self) -> List<u32> {
   @families.flat_map(family => family.members.map(each => each.sign))
 }
 
-pub fn member(all: Forms, entries: [Size], sign: Size) -> Member {
+pub fn member(all: Forms, entries: [u32], sign: Size) -> Member {
   Member {
     sign: u32(sign),
-    entry: u32(entries[sign]),
+    entry: entries[sign],
     phase_count: u32(all.phase_count(sign)),
     is_complete: all.is_complete(sign),
   }
