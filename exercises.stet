@@ -42,44 +42,48 @@ pub fn Dictionary.exercise_on(
 
   if not @forms.is_complete(answer) { return none }
 
-  // Each answer has its own stream, so that one seed can serve a whole lesson.
-  var rng = random.stream(seed, answer)
-  links =
-    @neighborhoods.of(@forms, @entries.of, answer, :near, found => shuffled_links(edit rng, found))
-  if links.is_empty() { return none }
+  @neighborhoods.of(@forms, @entries.of, answer, :near, found => {
+    if found.links.is_empty() { return none }
 
-  var choices: List<Size> = [answer], contrasts = List<Pair>()
-  for link in links {
-    if choices.size == max_choices { break }
-    pair = @pair(answer, link)
-    if is_wanted(pair.difference)
-        and choices.all(chosen => @can_offer_together(chosen, link.other)) {
-      choices.push(link.other)
-      contrasts.push(pair)
+    // Each answer has its own stream, so that one seed can serve a whole lesson.
+    var rng = random.stream(seed, answer)
+    var choices = List<Size>(), contrasts = List<Pair>()
+    choices.reserve_exact(min(max_choices, found.links.size + 1))
+    contrasts.reserve_exact(min(max_choices - 1, found.links.size))
+    choices.push(answer)
+    for at in shuffled_links(edit rng, found) {
+      if choices.size == max_choices { break }
+      pair = @pair(answer, found.links[at])
+      if is_wanted(pair.difference)
+          and choices.all(chosen => @can_offer_together(chosen, pair.second)) {
+        choices.push(pair.second)
+        contrasts.push(pair)
+      }
     }
-  }
 
-  if choices.size == 1 { return none }
-  rng.shuffle(edit choices)
-  Exercise { answer, choices, contrasts }
+    if choices.size == 1 { return none }
+    rng.shuffle(edit choices)
+    some(Exercise { answer, choices, contrasts })
+  })
 }
 
-// This shuffles every sign that the sieve kept, and not just the pairs, since a seed has to keep
-// giving the exercise that it always has.
-fn shuffled_links(edit rng: random.Rng, found: Near) -> List<Link> {
-  if found.links.is_empty() { return [] }
-
-  var drawn = List.filled(found.kept_count, u32(found.links.size))
+// Returns the links' indexes in a random order. This shuffles every sign that the sieve kept, and
+// not just the pairs, since a seed has to keep giving the exercise that it always has.
+fn shuffled_links(edit rng: random.Rng, found: Near) -> List<u32> {
+  not_a_pair = u32(found.links.size)
+  var drawn = List.filled(found.kept_count, not_a_pair)
   for at, link in found.links { drawn[link.rank] = u32(at) }
   rng.shuffle(edit drawn)
 
-  var links = List<Link>()
-  links.reserve_exact(found.links.size)
-  for at in drawn {
-    if at < found.links.size { links.push(found.links[at]) }
+  var count: Size = 0
+  for at in 0..drawn.size {
+    index = drawn[at]
+    drawn[count] = index
+    count += Int(index != not_a_pair)
   }
 
-  links
+  drawn.truncate(count)
+  drawn
 }
 
 // It isn't enough that two signs are of different entries. One region's sign for an entry may be

@@ -13,21 +13,35 @@ pub data Pair {
 pub fn Dictionary.pairs(self) -> List<Pair> {
   tested claim every pair in result { @is_pair(pair.first, pair.second) }
 
-  batch_size = 256
-  links = parallel.filled_by(@signs.size.ceil_div(batch_size), batch => {
-    var later = List<(u32, Link)>()
-    for first in batch * batch_size..min((batch + 1) * batch_size, @signs.size) {
-      @neighborhoods.of(@forms, @entries.of, first, :pairs, found => {
-        for link in found.links[found.links.partition_point(each => each.other < first)..] {
-          later.push((u32(first), link))
-        }
-      })
-    }
+  batches = parallel.filled_by(@signs.size.ceil_div(batch_size), batch => @later_links(batch))
+  var bounds: List<Int> = [0]
+  for at, links in batches { bounds.push(bounds[at] + links.size) }
 
-    later
+  // Filling one list in place takes half the memory of joining a list from each core.
+  nothing = Difference { phase: 0, part: :face, feature: "", first: :ended, second: :ended }
+  blank = Pair { first: 0, second: 0, difference: nothing, is_mirrored: false }
+  var pairs = List.filled(bounds[batches.size], blank)
+  parallel.parts(edit pairs, bounds, (batch, edit part) => {
+    for at, (first, link) in batches[batch] { part[at] = @pair(first, link) }
   })
 
-  parallel.map(links.flatten(), ((first, link)) => @pair(first, link))
+  pairs
+}
+
+const batch_size = 256
+
+// Each sign of a batch, with each of its links to a later sign.
+fn Dictionary.later_links(self, batch: Size) -> List<(u32, Link)> {
+  var later = List<(u32, Link)>()
+  for first in batch * batch_size..min((batch + 1) * batch_size, @signs.size) {
+    @neighborhoods.of(@forms, @entries.of, first, :pairs, found => {
+      for link in found.links[found.links.partition_point(each => each.other < first)..] {
+        later.push((u32(first), link))
+      }
+    })
+  }
+
+  later
 }
 
 // The signs of other entries that could be confused with one sign. Each list is in order.

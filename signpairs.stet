@@ -55,6 +55,9 @@ pub type Dictionary {
   blocks: List<Block>,  // Every sign, in order.
   neighborhoods: Neighborhoods,
 }
+  // Its tables are of its own signs.
+  tested claim @forms.size() == @signs.size and identical(@entries, Entries.new(@signs))
+  tested claim identical(@neighborhoods, Neighborhoods.new(@forms, @entries.of))
 
 pub fn Dictionary.new(take scheme: Scheme, take signs: List<Sign>) -> Dictionary fails SignError {
   forms = Forms.new(

@@ -44,7 +44,7 @@ inline fn Shape.each_phase(self, codes: [Code], visit: fn([Code])) {
 }
 
 // `starts` has the number of phases before each sign, and then the total.
-pub type Forms { pub readonly shape: Shape, codes: List<Code>, starts: List<Size> }
+pub type Forms { pub readonly shape: Shape, width: u32, codes: List<Code>, starts: List<u32> }
 
 const batch_size = 256
 
@@ -54,16 +54,16 @@ pub fn Forms.new<E>(
   phase_counts: [Size],
   write: pure fn(Size, edit [Code]) fails E,
 ) -> Forms fails E {
-  var starts: List<Size> = [0]
+  var starts: List<u32> = [0]
   starts.reserve_exact(phase_counts.size)
-  for at, count in phase_counts { starts.push(starts[at] + count) }
+  for at, count in phase_counts { starts.push(starts[at] + u32(count)) }
 
   width = shape.width()
   bounds = List.filled_by(phase_counts.size.ceil_div(batch_size) + 1, batch => {
-    starts[min(batch * batch_size, phase_counts.size)] * width
+    Int(starts[min(batch * batch_size, phase_counts.size)]) * width
   })
 
-  var codes = List.filled(starts[phase_counts.size] * width, form.unrecorded)
+  var codes = List.filled(Int(starts[phase_counts.size]) * width, form.unrecorded)
   parallel.parts(edit codes, bounds, (batch, edit part) => {
     var at = 0
     for k, count in phase_counts.chunk_up_to(batch, batch_size) {
@@ -72,16 +72,27 @@ pub fn Forms.new<E>(
     }
   })
 
-  Forms { shape, codes, starts }
+  Forms { shape, width: u32(width), codes, starts }
 }
 
 pub fn Forms.size(self) -> Size { @starts.size - 1 }
 
-pub fn Forms.phase_count(self, sign: Size) -> Size { @starts[sign + 1] - @starts[sign] }
+pub fn Forms.phase_count(self, sign: Size) -> Size { @span(sign).count }
 
-pub fn Forms.codes_of(self, sign: Size) -> [Code] {
-  @codes[@starts[sign] * @shape.width()..@starts[sign + 1] * @shape.width()]
+// Where a sign's phases are, among everyone's.
+pub data Span { start: u32, count: u32 }
+
+pub fn Forms.span(self, sign: Size) -> Span {
+  Span { start: @starts[sign], count: @starts[sign + 1] - @starts[sign] }
 }
+
+pub fn Forms.codes_in(self, phases: Span) -> [Code] {
+  @codes[Int(phases.start) * @width..][..Int(phases.count) * @width]
+}
+
+pub fn Forms.prefetch(self, phases: Span) { @codes.prefetch(Int(phases.start) * @width) }
+
+pub fn Forms.codes_of(self, sign: Size) -> [Code] { @codes_in(@span(sign)) }
 
 pub fn Forms.is_complete(self, sign: Size) -> Bool { not @codes_of(sign).has(form.unrecorded) }
 

@@ -106,18 +106,19 @@ fn Shelf.near(self, at: Size) -> Near {
 
 // Sorts out the signs that the sieve kept for one sign, whose mirror image is `image`.
 simd fn Shelf.add(edit self, all: Forms, ours: Member, image: [Code], kept: [Member]) {
-  codes = all.codes_of(ours.sign)
+  codes = all.codes_in(ours.phases)
+  for other in kept { all.prefetch(other.phases) }
   for rank, other in kept {
     if other.entry == ours.entry { continue }
 
     // The sieve is exact for a sign that's no longer than ours.
     has_gaps = not (ours.is_complete & other.is_complete)
-    if has_gaps & (other.phase_count <= ours.phase_count) {
+    if has_gaps & (other.phases.count <= ours.phases.count) {
       @undecided.push(other.sign)
       continue
     }
 
-    theirs = all.codes_of(other.sign)
+    theirs = all.codes_in(other.phases)
     straight = differences(codes, theirs)
     mirrored = differences(image, theirs)
     count = min(straight.count, mirrored.count)
@@ -129,7 +130,7 @@ simd fn Shelf.add(edit self, all: Forms, ours: Member, image: [Code], kept: [Mem
       @homonyms.push(other.sign)
     } else {
       is_mirrored = straight.count > 1
-      place = if is_mirrored { mirrored.last } else { straight.last }
+      place = if is_mirrored { mirrored.place } else { straight.place }
       code = form.code_at(theirs, place)
       @links.push(Link {
         other: other.sign,
@@ -149,16 +150,37 @@ simd fn Shelf.add(edit self, all: Forms, ours: Member, image: [Code], kept: [Mem
   })
 }
 
-// How many places two signs differ at, and the last of them.
-data Differences { count: Size, last: Size }
+// How many places two signs differ at, and which it is if there's only one.
+data Differences { count: Size, place: Size }
 
 inline fn differences(a: [Code], b: [Code]) -> Differences {
-  var count: Size = 0, last: Size = 0
-  for place in 0..max(a.size, b.size) {
+  var count: Size = 0, last: Size = 0, at: Size = 0
+  common = min(a.size, b.size)
+  while at < common and common >= 8 {
+    // The last eight may overlap the eight before.
+    start = min(at, common - 8)
+    differing = differences_in_eight(a[start..start + 8], b[start..start + 8]) >> (at - start)
+    count += differing.count_ones()
+    last = if differing != 0 { at + differing.trailing_zeros() } else { last }
+    at = start + 8
+  }
+
+  for place in at..max(a.size, b.size) {
     differs = form.is_difference(form.code_at(a, place), form.code_at(b, place))
     count += Int(differs)
     last = if differs { place } else { last }
   }
 
-  Differences { count, last }
+  Differences { count, place: last }
+}
+
+inline fn differences_in_eight(a: [Code], b: [Code]) -> u32 {
+  require a.size == 8, b.size == 8
+
+  var found: u32 = 0
+  for k in 0..8 {
+    found |= if form.is_difference(a[k], b[k]) { u32(1) << k } else { 0 }
+  }
+
+  found
 }

@@ -10,14 +10,14 @@
 import parallel
 import ./block { Block }
 import ./form { Code }
-import ./forms { Forms, Shape }
+import ./forms { Forms, Shape, Span }
 import ./lanes { Lane, Tile }
 
 // A vague sign has too little recorded to rule any family out.
 type Kind = vague | clear(phases: Size, hands: Size)
 
 // What a caller needs to know about each sign that's kept.
-pub data Member { sign: u32, entry: u32, phase_count: u32, is_complete: Bool }
+pub data Member { sign: u32, entry: u32, phases: Span, is_complete: Bool }
 
 // The members are in order, and the blocks have a bit for each.
 type Family { kind: Kind, members: List<Member>, blocks: List<Block> }
@@ -46,7 +46,7 @@ pub fn member(all: Forms, entries: [u32], sign: Size) -> Member {
   Member {
     sign: u32(sign),
     entry: entries[sign],
-    phase_count: u32(all.phase_count(sign)),
+    phases: all.span(sign),
     is_complete: all.is_complete(sign),
   }
 }
