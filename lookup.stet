@@ -31,8 +31,9 @@ pub fn Dictionary.find(self, description: [Phase], allow_mistake: Bool = false) 
 
   stragglers.sort_by_int(each => rank(each))
 
+  // With few sizes of list, a run of searches reuses memory that's still in the cache.
   var matches = List<Match>(), rest = stragglers[..]
-  matches.reserve_exact(found.sum(fits => fits.size()))
+  matches.reserve_exact(1 << u64(found.sum(fits => fits.size())).bit_width())
   for grade, tally in fitting.grades {
     if tally.differences + tally.gaps > clues.size() { continue }
     like = match_of(0, clues, tally)
@@ -58,6 +59,10 @@ simd fn add_grade(edit matches: List<Match>, found: [Fits], grade: Size, like: M
   simd512.enable()
   for fits in found {
     start = fits.start
-    for lane in fits.graded(grade) { matches.push(Match { ..like, sign: Int(start) + lane }) }
+    for some_lanes in fits.graded(grade).chunks(32) {
+      // Writing the matches is most of the work, so this asks for their memory two passes ahead.
+      for k in 0..16 { matches.prefetch(matches.size + 64 + 2 * k) }
+      for lane in some_lanes { matches.push(Match { ..like, sign: Int(start) + lane }) }
+    }
   }
 }
