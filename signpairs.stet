@@ -60,16 +60,23 @@ pub type Dictionary {
   tested claim identical(@neighborhoods, Neighborhoods.new(@forms, @entries.of))
 
 pub fn Dictionary.new(take scheme: Scheme, take signs: List<Sign>) -> Dictionary fails SignError {
-  forms = Forms.new(
+  // Each job has a stretch that runs on one core, so two at a time keep the others busy.
+  (entries, forms) =
+    parallel.both_complete(() => Entries.new(signs), () => encode_signs(scheme, signs))
+  (neighborhoods, blocks) = parallel.both_complete(
+    () => Neighborhoods.new(forms, entries.of),
+    () => block.blocks_of(forms, List.filled_by(signs.size, sign => u32(sign))),
+  )
+
+  Dictionary { signs, scheme, forms, entries, blocks, neighborhoods }
+}
+
+fn encode_signs(scheme: Scheme, signs: [Sign]) -> Forms {
+  Forms.new(
     coding.shape(scheme),
     signs.map(sign => sign.phases.size),
     (position, edit codes) => encode_sign(scheme, signs[position], position, edit codes),
   )
-
-  entries = Entries.new(signs)
-  blocks = block.blocks_of(forms, List.filled_by(signs.size, sign => u32(sign)))
-  neighborhoods = Neighborhoods.new(forms, entries.of)
-  Dictionary { signs, scheme, forms, entries, blocks, neighborhoods }
 }
 
 fn encode_sign(scheme: Scheme, sign: Sign, position: Size, edit codes: [Code]) {

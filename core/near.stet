@@ -1,8 +1,8 @@
 // Each sign's neighbors. The sieve proposes them, and an exact count decides.
 //
 // They're worked out once, on all the cores, and kept on shelves. Neighbors can grow with the
-// square of the signs, so a shelf is only filled until it's had its share of time and memory. A
-// sign that's left off is searched for again whenever it's wanted.
+// square of the signs, so a shelf is only filled while it keeps within its share of time and
+// memory. A sign that's left off is searched for again whenever it's wanted.
 import parallel
 import ./form { Code }
 import ./forms { Forms }
@@ -32,14 +32,18 @@ type Shelf {
 // Where one sign's neighbors end in each of a shelf's lists.
 data Ends { links: u32 = 0, homonyms: u32 = 0, undecided: u32 = 0, kept_count: u32 = 0 }
 
-// Signs are shelved family by family, and `turns` has each one's position in that order.
-pub type Neighborhoods { sieve: Sieve, shelves: List<Shelf>, turns: List<u32> }
+// Signs are shelved family by family, and `turns` has each one's position in that order. The sieve
+// is only kept if some were left off.
+pub type Neighborhoods { sieve: Sieve?, shelves: List<Shelf>, turns: List<u32> }
 
 const shelf_size = 128
 
 // How much a shelf may spend for each of its signs, in tiles compared and signs kept. A sign of a
 // national dictionary takes about a fifth of this.
 const usual_allowance = 400
+
+// It may spend this many signs' allowance ahead, since some have far more neighbors than the rest.
+const head_start = 16
 
 pub fn Neighborhoods.new(
   all: Forms,
@@ -52,8 +56,8 @@ pub fn Neighborhoods.new(
     var shelf = Shelf {}, search = Search.new()
     shelf.ends.reserve_exact(signs.size)
     for sign in signs {
-      if search.work >= allowance * shelf_size { break }
       search.run(searched, all, sign, :near)
+      if search.work > allowance * (shelf.ends.size + head_start) { break }
       shelf.add(all, sieve.member(all, entries, sign), search.image, search.kept)
     }
 
@@ -65,7 +69,8 @@ pub fn Neighborhoods.new(
 
   var turns = List.filled(order.size, u32(0))
   for turn, sign in order { turns[sign] = u32(turn) }
-  Neighborhoods { sieve: searched, shelves, turns }
+  has_all = shelves.sum(shelf => shelf.ends.size) == order.size
+  Neighborhoods { sieve: if has_all { none } else { searched }, shelves, turns }
 }
 
 // Calls `use` with a sign's neighbors. If only its pairs are wanted, the rest may be missing, and
@@ -88,7 +93,8 @@ pub inline fn Neighborhoods.of<R: Owned>(
 fn Neighborhoods.search(self, all: Forms, entries: [u32], sign: Size, wanted: Wanted) -> Shelf {
   var shelf = Shelf {}, search = Search.new()
   ours = sieve.member(all, entries, sign)
-  if ours.is_complete or wanted is :near { search.run(@sieve, all, sign, wanted) }
+  searched = @sieve else panic("the sieve is kept if a sign was left off its shelf")
+  if ours.is_complete or wanted is :near { search.run(searched, all, sign, wanted) }
   shelf.add(all, ours, search.image, search.kept)
   shelf
 }

@@ -104,10 +104,11 @@ pub fn differences(scheme: Scheme, a: Form, b: Form) -> List<Difference> {
 pub fn difference_at(scheme: Scheme, place: u32, first: Code, second: Code) -> Difference {
   hand = shape(scheme).hand
   width = u32(shape(scheme).width())
-  slot = Int(place % width)
+  phase = place / width
+  slot = Int(place - phase * width)
   part: Part = if slot < hand { :right_hand } else if slot < 2 * hand { :left_hand } else { :face }
   features = if part is :face { scheme.face.features[..] } else { scheme.hand.features[..] }
-  features[slot - Int(part) * hand].difference(place / width, part, first, second)
+  features[slot - Int(part) * hand].difference(phase, part, first, second)
 }
 
 // The features of one part of the body, and each one's position by its name.
