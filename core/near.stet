@@ -38,8 +38,8 @@ pub type Neighborhoods { sieve: Sieve?, shelves: List<Shelf>, turns: List<u32> }
 
 const shelf_size = 128
 
-// How much a shelf may spend for each of its signs, in tiles compared and signs kept. A sign of a
-// national dictionary takes about a fifth of this.
+// How much a shelf may spend for each of its signs, in tiles compared and signs kept. That's enough
+// for a dictionary of 50,000 signs to be shelved whole.
 const usual_allowance = 400
 
 // It may spend this many signs' allowance ahead, since some have far more neighbors than the rest.

@@ -1,5 +1,6 @@
 // Checks the sieve on a dictionary as large as a national one, by comparing signs one at a time.
-import signpairs { Dictionary, Pair, Phase }
+import parallel
+import signpairs { Dictionary, Exercise, Match, Neighbors, Pair, Phase, Sign }
 import ../bench/synthetic
 
 const sign_count = 30_000
@@ -25,6 +26,30 @@ fn main() {
 
   if checked == 0 { panic("no sign that was checked has a pair") }
   Console.print("{all_pairs.size} pairs, of which {checked} were checked")
+  check_sharing(dictionary)
+  check_blank_sign()
+}
+
+// Callers on several cores get the answers that they would one at a time.
+fn check_sharing(dictionary: Dictionary) {
+  expected = List.filled_by(200, sign => answers(dictionary, sign))
+  if parallel.filled_by(200, sign => answers(dictionary, sign)) != expected {
+    panic("an answer changed when the dictionary was shared")
+  }
+}
+
+fn answers(dictionary: Dictionary, sign: Size) -> (Neighbors, Exercise?, List<Match>) {
+  description = [Phase { right: dictionary.signs[sign].phases[0].right }]
+  (dictionary.neighbors(sign), dictionary.exercise(sign, 1), dictionary.find(description, true))
+}
+
+// A sign with many gaps is counted apart from the rest, and has to keep its position.
+fn check_blank_sign() {
+  signs = synthetic.signs(sign_count) + [Sign { entry: "blank", phases: [Phase {}] }]
+  found = Dictionary.new(synthetic.scheme(), signs).find([Phase { right: :resting }])
+  if found.last() != Match { sign: sign_count, confirmed: 0, unconfirmed: 4, mistakes: 0 } {
+    panic("the blank sign isn't the last match")
+  }
 }
 
 fn one_at_a_time(dictionary: Dictionary, first: Size) -> List<Pair> {
