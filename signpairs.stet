@@ -56,8 +56,8 @@ pub type Dictionary {
   neighborhoods: Neighborhoods,
 }
   // Its tables are of its own signs.
-  tested claim @forms.size() == @signs.size and identical(@entries, Entries.new(@signs))
-  tested claim identical(@neighborhoods, Neighborhoods.new(@forms, @entries.of))
+  claim @forms.size() == @signs.size and identical(@entries, Entries.new(@signs))
+  claim identical(@neighborhoods, Neighborhoods.new(@forms, @entries.of))
 
 pub fn Dictionary.new(take scheme: Scheme, take signs: List<Sign>) -> Dictionary fails SignError {
   // Each job has a stretch that runs on one core, so two at a time keep the others busy.
@@ -72,6 +72,8 @@ pub fn Dictionary.new(take scheme: Scheme, take signs: List<Sign>) -> Dictionary
 }
 
 fn encode_signs(scheme: Scheme, signs: [Sign]) -> Forms {
+  claim if succeeds { result.size() == signs.size }
+
   Forms.new(
     coding.shape(scheme),
     signs.map(sign => sign.phases.size),

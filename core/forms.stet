@@ -54,6 +54,8 @@ pub fn Forms.new<E>(
   phase_counts: [Size],
   write: pure fn(Size, edit [Code]) fails E,
 ) -> Forms fails E {
+  claim if succeeds { result.size() == phase_counts.size }
+
   var starts: List<u32> = [0]
   starts.reserve_exact(phase_counts.size)
   for at, count in phase_counts { starts.push(starts[at] + u32(count)) }
