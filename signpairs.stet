@@ -116,18 +116,9 @@ pub fn Dictionary.compare(self, first: Size, second: Size) -> Comparison {
     == form.distance(@forms.form(first), @forms.form(second)).differences
   claim result.gaps == form.distance(@forms.form(first), @forms.form(second)).gaps
 
-  (counted, is_mirrored) = form.align(@forms.form(first), @forms.form(second))
-  Comparison {
-    differences: @differences(first, second, is_mirrored),
-    gaps: counted.gaps,
-    is_mirrored,
-  }
-}
-
-fn Dictionary.differences(self, first: Size, second: Size, is_mirrored: Bool) -> List<Difference> {
-  if is_mirrored {
-    coding.differences(@scheme, @forms.form(first), @forms.form(second).mirror_image())
-  } else {
-    coding.differences(@scheme, @forms.form(first), @forms.form(second))
-  }
+  (ours, theirs) = (@forms.form(first), @forms.form(second))
+  (counted, is_mirrored) = form.align(ours, theirs)
+  differences =
+    coding.differences(@scheme, ours, if is_mirrored { theirs.mirror_image() } else { theirs })
+  Comparison { differences, gaps: counted.gaps, is_mirrored }
 }

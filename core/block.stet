@@ -1,4 +1,5 @@
-// Bitmaps of a few thousand signs, which let vector code compare a code with 512 signs at a time.
+// Bitmaps of some thousands of signs, which let vector code compare a code with 512 signs at a
+// time.
 //
 // For each place and each code, a block has a row with a bit for each sign, which is set if the
 // sign has some other code recorded there. To compare a sign with a block, pick the row for each of

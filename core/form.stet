@@ -42,14 +42,6 @@ pub fn Form.mirror_image(self) -> Form {
   }
 }
 
-pub fn Form.is_complete(self) -> Bool {
-  not @right.has(unrecorded) and not @left.has(unrecorded) and not @face.has(unrecorded)
-}
-
-pub fn Form.count(self, is_counted: fn(Code) -> Bool) -> Size {
-  @right.count(is_counted) + @left.count(is_counted) + @face.count(is_counted)
-}
-
 pub fn code_at(codes: [Code], at: Size) -> Code {
   if at < codes.size { codes[at] } else { ended }
 }

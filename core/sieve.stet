@@ -100,8 +100,15 @@ pub fn Search.new() -> Search { Search {} }
 
 pub fn Search.run(edit self, sieve: Sieve, all: Forms, sign: Size, wanted: Wanted) {
   codes = all.codes_of(sign)
+  phases = all.phase_count(sign)
   kind = kind_of(all, sign)
   all.shape.mirror(codes, edit @image)
+  (as_kept, turned) = if block.is_kept_mirrored(all.shape, codes) {
+    (@image[..], codes)
+  } else {
+    (codes, @image[..])
+  }
+
   @kept.clear()
   var family_count = 0
   for family in sieve.families {
@@ -109,27 +116,12 @@ pub fn Search.run(edit self, sieve: Sieve, all: Forms, sign: Size, wanted: Wante
 
     // One-handed signs are all kept right-handed, so only that way round can be near.
     is_one_way = kind == family.kind and kind is :clear(_, 1)
-    is_turned = block.is_kept_mirrored(all.shape, codes)
     before = @kept.size
     for signs in family.blocks {
       @steps.clear()
-      add_steps(
-        edit @steps,
-        signs,
-        all,
-        if is_turned { @image[..] } else { codes },
-        all.phase_count(sign),
-      )
+      add_steps(edit @steps, signs, all.shape, as_kept, phases)
       second_way = @steps.size
-      if not is_one_way {
-        add_steps(
-          edit @steps,
-          signs,
-          all,
-          if is_turned { codes } else { @image[..] },
-          all.phase_count(sign),
-        )
-      }
+      if not is_one_way { add_steps(edit @steps, signs, all.shape, turned, phases) }
 
       count =
         sift(signs, @steps[..second_way], @steps[second_way..], wanted, edit @bits, edit @lanes)
@@ -148,7 +140,7 @@ pub fn Search.run(edit self, sieve: Sieve, all: Forms, sign: Size, wanted: Wante
 const first_steps = 8
 
 // Adds the row that each of a sign's codes picks, and pads them to `first_steps`.
-fn add_steps(edit steps: List<u32>, signs: Block, all: Forms, codes: [Code], phase_count: Size) {
+fn add_steps(edit steps: List<u32>, signs: Block, shape: Shape, codes: [Code], phase_count: Size) {
   start = steps.size
   for place, code in codes {
     if code == form.unrecorded { continue }
@@ -157,7 +149,7 @@ fn add_steps(edit steps: List<u32>, signs: Block, all: Forms, codes: [Code], pha
   }
 
   if phase_count < signs.max_phases {
-    each_leading_place(all.shape, phase_count, place => {
+    each_leading_place(shape, phase_count, place => {
       steps.push(u32(signs.differing(place, form.ended)))
     })
   }
