@@ -21,7 +21,8 @@
 - Two signs are a pair even if one of them looks like a variant of the other. Only exercises leave those out.
 - A variant with so little recorded that it could be any sign leaves its entry with no exercises.
 - Two wrong answers in an exercise are never of one entry, and never look alike.
+- A seed keeps giving the same exercise for the same dictionary, from one version of the package to the next.
 - An entry's name ignores case, spaces around it and how an accent was typed. Accents themselves count. Features and codes ignore only how an accent was typed.
-- A sign with a blank entry or no phases is refused, and so is a feature that's given two different codes in one place. One bad sign refuses the whole dictionary.
+- A sign with a blank entry or no phases is refused, and so is a feature that's given two different codes in one place. One bad sign refuses the whole dictionary, and the first is the one that's reported.
 - A description's phases have to be consecutive, but can begin at any phase of a sign. `find` lists each variant separately.
 - `find` ranks by how many features are confirmed, then by mistakes, and then by position. A description that says nothing fits every sign.

@@ -59,28 +59,34 @@ demo/ is a fuller program to start from, which reads its signs from a spreadshee
 - **A code that isn't in your scheme is refused,** so a typo can't become a difference.
 
 ## Speed
-For each code, the package keeps a bitmap of the signs that have some other code there, so a few vector instructions compare one feature of 512 signs. The signs that get through are then counted exactly. These times are from bench/main.stet, with made-up signs of one to three phases, on four x86-64 cores with AVX-512.
+For each code, the package keeps a bitmap of the signs that have some other code there, so a few vector instructions compare one feature of 512 signs. `Dictionary.new` finds every sign's neighbors that way, and the later calls read them back. If they're too many to keep, as in a much larger dictionary or one full of gaps or homonyms, it leaves some to be found on each call. `new`, `pairs` and `find` use all the cores.
 
-| Signs | `Dictionary.new` | `pairs` | `neighbors` or `exercise` | `find` |
-|-:|-:|-:|-:|-:|
-| 30,000 | 20 ms | 20 ms, for 79,000 pairs | 0.01 ms | 0.2 ms |
-| 100,000 | 90 ms | 220 ms, for 860,000 pairs | 0.03 ms | 0.6 ms |
+These times are from bench/publishing.stet, with 50,000 made-up signs of one to three phases, on a shared machine with four x86-64 cores and AVX-512. Build it with `stet build bench/publishing.stet -o tmp/publishing`, and run `tmp/publishing 50000 20`.
+
+| Job | Time |
+|-|-:|
+| `Dictionary.new` | 40 ms |
+| `pairs`, which returns 150,000 | 15 ms |
+| `neighbors` of every sign | 20 ms |
+| An exercise for every sign | 20 ms |
+| `find` for 5,000 descriptions, with 28 million matches in all | 110 ms |
+
+The whole run takes about 0.2 s, or 0.3 s on one core. Its peak is 135 MB, of which the signs as you give them are 70 MB and the list of pairs about 25 MB.
 
 ## What's proved
-These hold for signs once their codes have been turned into numbers, and their entries grouped.
+These hold for signs once their codes have been turned into numbers, and read back from the dictionary's table.
 - `compare` gives as many differences and gaps as a plain count does, code by code, whichever way round is closer.
-- A sign has no difference from its mirror image. Mirroring either of two signs, or taking them in the other order, changes neither count.
+- In that count, a sign has no difference from its mirror image. Mirroring either of two signs, or taking them in the other order, changes neither number.
 - A comparison has no gaps exactly when both signs are recorded in full.
-- Every pair that's returned is of two entries, with one difference and no gaps. Every homonym is of another entry, with no difference and no gaps.
-- An exercise offers its answer, and each other choice is a pair with it. Each choice has a recorded difference from every variant of every other choice's entry.
 
 ## What's only tested
-The tests compare these with a plain version that works on the teachers' own words (tests/plain.tests), or with examples. test/full_size.stet checks a sample of the answers for 30,000 signs.
-- Turning codes into numbers, mirror pairs included, and grouping variants by their entry's name.
+The tests compare these with a plain version that works on the teachers' own words (tests/plain.tests), or with examples. test/full_size.stet checks a sample of the answers for 30,000 signs, and test/same_answers.stet checks that three large runs give the answers that they did before the package was tuned.
+- Turning codes into numbers, mirror pairs included, storing them, and grouping variants by their entry's name.
+- That every pair that's returned is of two entries, with one difference and no gaps, and every homonym is of another entry, with no difference and no gaps. This is stated as `tested claim`s.
+- That an exercise offers its answer, each other choice is a pair with it, and each choice has a recorded difference from every variant of every other choice's entry. This is stated as `tested claim`s too.
 - That the vector code misses no pair, neighbor or match.
 - Which feature and codes a difference names, and which signs are undecided.
-- That an exercise repeats no choice, lists the right contrasts, and is short only when no more choices are fair.
-- `exercise_on` with a filter of your own. Its proof is for the filter that `exercise` gives it.
+- That an exercise repeats no choice, lists the right contrasts, is short only when no more choices are fair, and is always the same for one seed.
 - All of `find`.
 
-A sign's position is checked at run time, and one that's out of range panics.
+A sign's position is checked at run time, and one that's out of range panics. Positions are stored in 32 bits, so a dictionary of over 4 billion phases would panic too.

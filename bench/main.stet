@@ -30,7 +30,9 @@ fn time<E>(name: Str, calls: Size, call: fn(Size) -> Size fails E) fails E {
   start = Clock.monotonic()
   var results = 0
   for at in 0..calls { results += call(at) }
-  Console.print("{name}: {(Clock.monotonic() - start) / calls} a call, {results} results in all")
+  Console.print(
+    "{name}: {Clock.monotonic() - start} for {calls.with_noun("call", "calls")}, {results} results"
+  )
 }
 
 fn usage() -> u8 {
