@@ -1,7 +1,8 @@
 // Laws that compare several calls. This file is only here for its proofs.
 import ./core/form {
-  Code, Form, differ_at, differences_in, distance, gaps_in, lacks, mirrored, unrecorded,
+  Code, Form, differ_at, differences_in, distance, each_mirrored, gaps_in, lacks,
 }
+import ./core/forms { Shape }
 
 // Swapping a sign's dominant hand never makes a different sign.
 pub proof fn a_mirror_image_is_the_same_sign(sign: Form) {
@@ -34,34 +35,23 @@ pub proof fn order_is_ignored(a: Form, b: Form) {
   either_part_can_be_mirrored(a.face, b.face)
 }
 
-// A comparison has no gaps exactly when both signs are recorded in full.
-pub proof fn an_unrecorded_code_always_leaves_a_gap(a: Form, b: Form) {
-  claim (distance(a, b).gaps == 0) == (is_recorded(a) and is_recorded(b))
+// The same laws hold of the count that pairs, neighbors and exercises go by, and of their mirror.
+pub proof fn the_table_ignores_handedness(shape: Shape, a: [Code], b: [Code]) {
+  require shape.is_whole(a.size), shape.is_whole(b.size)
+  claim shape.differences(a, shape.image(a)) == 0
+  claim shape.differences(a, shape.image(b)) == shape.differences(a, b)
+  claim shape.differences(shape.image(a), b) == shape.differences(a, b)
+  claim shape.differences(b, a) == shape.differences(a, b)
 
-  // It holds of each part of the body, whichever way round the signs are compared.
-  gaps_are_unrecorded_codes(a.right, b.right)
-  gaps_are_unrecorded_codes(a.left, b.left)
-  gaps_are_unrecorded_codes(a.face, b.face)
-  gaps_are_unrecorded_codes(a.right, image(b.left))
-  gaps_are_unrecorded_codes(a.left, image(b.right))
-  gaps_are_unrecorded_codes(a.face, image(b.face))
-  mirroring_records_nothing(b.right)
-  mirroring_records_nothing(b.left)
-  mirroring_records_nothing(b.face)
+  forms.mirroring_twice_changes_nothing(shape, a)
+  forms.mirroring_twice_changes_nothing(shape, b)
+  forms.signs_can_trade_places(shape, a, b)
+  forms.either_can_be_mirrored(shape, a, b)
+  forms.either_can_be_mirrored(shape, a, shape.image(b))
 }
-
-spec fn is_recorded(sign: Form) -> Bool {
-  not sign.right.has(unrecorded) and not sign.left.has(unrecorded) and not sign.face.has(unrecorded)
-}
-
-spec fn image(codes: [Code]) -> [Code] { codes.map(code => mirrored(code)) }
 
 proof fn mirroring_twice_changes_nothing(sign: Form) {
   claim sign.mirror_image().mirror_image() == sign
-}
-
-proof fn mirroring_records_nothing(codes: [Code]) {
-  claim image(codes).has(unrecorded) == codes.has(unrecorded)
 }
 
 proof fn nothing_differs_from_itself(codes: [Code]) { claim differences_in(codes, codes) == 0 }
@@ -71,14 +61,14 @@ proof fn parts_can_trade_places(a: [Code], b: [Code]) {
 }
 
 proof fn either_part_can_be_mirrored(a: [Code], b: [Code]) {
-  claim differences_in(a, image(b)) == differences_in(b, image(a))
-  claim gaps_in(a, image(b)) == gaps_in(b, image(a))
+  claim differences_in(a, each_mirrored(b)) == differences_in(b, each_mirrored(a))
+  claim gaps_in(a, each_mirrored(b)) == gaps_in(b, each_mirrored(a))
 
   spec places = range_list(0, max(a.size, b.size))
-  count_same(places, i => differ_at(a, image(b), i), i => differ_at(b, image(a), i))
-  count_same(places, i => lacks(a, i) or lacks(image(b), i), i => lacks(b, i) or lacks(image(a), i))
-}
-
-proof fn gaps_are_unrecorded_codes(a: [Code], b: [Code]) {
-  claim (gaps_in(a, b) == 0) == (not a.has(unrecorded) and not b.has(unrecorded))
+  count_same(places, i => differ_at(a, each_mirrored(b), i), i => differ_at(b, each_mirrored(a), i))
+  count_same(
+    places,
+    i => lacks(a, i) or lacks(each_mirrored(b), i),
+    i => lacks(b, i) or lacks(each_mirrored(a), i),
+  )
 }

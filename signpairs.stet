@@ -56,23 +56,26 @@ pub type Dictionary {
   neighborhoods: Neighborhoods,
 }
   // Its tables are of its own signs.
+  claim @forms.shape == coding.shape(@scheme)
   claim @forms.size() == @signs.size and identical(@entries, Entries.new(@signs))
   claim identical(@neighborhoods, Neighborhoods.new(@forms, @entries.of))
 
 pub fn Dictionary.new(take scheme: Scheme, take signs: List<Sign>) -> Dictionary fails SignError {
   // Each job has a stretch that runs on one core, so two at a time keep the others busy.
-  (entries, forms) =
+  (entries, encoded) =
     parallel.both_complete(() => Entries.new(signs), () => encode_signs(scheme, signs))
   (neighborhoods, blocks) = parallel.both_complete(
-    () => Neighborhoods.new(forms, entries.of),
-    () => block.blocks_of(forms, List.filled_by(signs.size, sign => u32(sign))),
+    () => Neighborhoods.new(encoded, entries.of),
+    () => block.blocks_of(encoded, List.filled_by(signs.size, sign => u32(sign))),
   )
 
-  Dictionary { signs, scheme, forms, entries, blocks, neighborhoods }
+  Dictionary { signs, scheme, forms: encoded, entries, blocks, neighborhoods }
 }
 
 fn encode_signs(scheme: Scheme, signs: [Sign]) -> Forms {
-  claim if succeeds { result.size() == signs.size }
+  claim if succeeds {
+    result.size() == signs.size and result.shape == coding.shape(scheme)
+  }
 
   Forms.new(
     coding.shape(scheme),
@@ -116,7 +119,12 @@ pub fn Dictionary.compare(self, first: Size, second: Size) -> Comparison {
     == form.distance(@forms.form(first), @forms.form(second)).differences
   claim result.gaps == form.distance(@forms.form(first), @forms.form(second)).gaps
 
+  // That's the count that every other call goes by.
+  claim result.differences.size == @forms.differences(first, second)
+  claim (result.gaps == 0) == (@forms.is_recorded(first) and @forms.is_recorded(second))
+
   (ours, theirs) = (@forms.form(first), @forms.form(second))
+  proof forms.distance_is_plain(@forms, first, second, ours, theirs)
   (counted, is_mirrored) = form.align(ours, theirs)
   differences =
     coding.differences(@scheme, ours, if is_mirrored { theirs.mirror_image() } else { theirs })

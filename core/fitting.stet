@@ -10,6 +10,8 @@ data Clue { place: Size, code: Code }
 pub type Clues { both_ways: List<Clue>, phase_count: Size, width: Size }
 
 pub fn Clues.new(shape: Shape, codes: [Code], phase_count: Size) -> Clues {
+  proved require shape.is_whole(codes.size)
+
   var image = List<Code>(), both_ways = List<Clue>()
   image.reserve(codes.size)
   both_ways.reserve(2 * codes.size)

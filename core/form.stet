@@ -1,5 +1,7 @@
 // A sign as numbers, and the exact count of what differs between two signs.
 
+part proofs/gaps
+
 // Stands for one of the teachers' codes, or for one of the three constants below.
 //
 // Codes are numbered in groups of four, so that mirroring one needs no table. The first two of a
@@ -139,3 +141,5 @@ pub spec fn differ_at(a: [Code], b: [Code], at: Int) -> Bool {
 }
 
 pub spec fn lacks(codes: [Code], at: Int) -> Bool { codes.get(at) == unrecorded }
+
+pub spec fn each_mirrored(codes: [Code]) -> [Code] { codes.map(code => mirrored(code)) }

@@ -2,49 +2,122 @@
 //
 // A sign's codes go phase by phase. Each phase has the right hand's, then the left's and then the
 // face's. A code's index among its sign's is its *place*.
+part proofs/counting, proofs/mirroring, proofs/parts
+
 import parallel
-import ./form { Code, Form }
+import ./form { Code, Form, differ_at, differences_in, each_mirrored }
 
 // How many features a hand has, and the face.
-pub data Shape { hand: Size, face: Size }
+pub data Shape { hand: FeatureCount, face: FeatureCount }
+
+// A list can't hold more than this.
+pub type FeatureCount = Int where 0 <= it <= 1 << 48
 
 // The number of codes in a phase.
 pub fn Shape.width(self) -> Size { 2 * @hand + @face }
 
 pub fn Shape.form(self, codes: [Code]) -> Form {
-  var right = List<Code>(), left = List<Code>(), face = List<Code>()
-  @each_phase(codes, phase => {
-    right.extend(phase[..@hand])
-    left.extend(phase[@hand..2 * @hand])
-    face.extend(phase[2 * @hand..])
-  })
+  proved require @is_whole(codes.size)
+  claim @is_form_of(result, codes)
+
+  var right = List<Code>(), left = List<Code>(), face = List<Code>(), rest = codes
+  while not rest.is_empty() {
+    invariant @is_whole(rest.size)
+    invariant right + @part(rest, 0, @hand) == @part(codes, 0, @hand)
+    invariant left + @part(rest, @hand, 2 * @hand) == @part(codes, @hand, 2 * @hand)
+    invariant face + @part(rest, 2 * @hand, @width()) == @part(codes, 2 * @hand, @width())
+
+    proof one_phase_fewer(self, rest.size)
+    right.extend(rest[..@hand])
+    left.extend(rest[@hand..2 * @hand])
+    face.extend(rest[2 * @hand..@width()])
+    rest = rest[@width()..]
+  }
 
   Form { right, left, face }
 }
 
 // Replaces what's in `image` with the same sign, as made with the other hand dominant.
 pub fn Shape.mirror(self, codes: [Code], edit image: List<Code>) {
+  proved require @is_whole(codes.size)
+  claim image == @image(codes)
+
   image.clear()
-  @each_phase(codes, phase => {
-    for code in phase[@hand..2 * @hand] { image.push(form.mirrored(code)) }
-    for code in phase[..@hand] { image.push(form.mirrored(code)) }
-    for code in phase[2 * @hand..] { image.push(form.mirrored(code)) }
-  })
+  var rest = codes
+  while not rest.is_empty() {
+    invariant @is_whole(rest.size) and image + @image(rest) == @image(codes)
+
+    proof image_by_phases(self, rest)
+    add_mirrored(edit image, rest[@hand..2 * @hand])
+    add_mirrored(edit image, rest[..@hand])
+    add_mirrored(edit image, rest[2 * @hand..@width()])
+    rest = rest[@width()..]
+  }
+}
+
+inline fn add_mirrored(edit image: List<Code>, codes: [Code]) {
+  claim image == old image + each_mirrored(codes)
+
+  for code in codes { image.push(form.mirrored(code)) }
 }
 
 // Where a place's code is in the sign's mirror image.
 pub fn Shape.mirrored_place(self, place: Size) -> Size {
+  claim result == @opposite(place)
+
+  proof unfold @opposite(place)
   slot = place % @width()
   if slot < @hand { place + @hand } else if slot < 2 * @hand { place - @hand } else { place }
 }
 
-inline fn Shape.each_phase(self, codes: [Code], visit: fn([Code])) {
-  if @width() == 0 { return }
-  for phase in codes.chunks(@width()) { visit(phase) }
+// Whether this many codes make a whole number of phases.
+pub spec fn Shape.is_whole(self, size: Int) -> Bool {
+  opaque
+
+  size == 0 or (size > 0 and @width() > 0 and size % @width() == 0)
+}
+
+// The same feature of the other hand. A feature of the face is its own opposite.
+pub spec fn Shape.opposite(self, place: Int) -> Int {
+  opaque
+
+  if place < 0 or @width() == 0 { return place }
+  slot = place % @width()
+  if slot < @hand { place + @hand } else if slot < 2 * @hand { place - @hand } else { place }
+}
+
+// A sign's mirror image.
+pub spec fn Shape.image(self, codes: [Code]) -> [Code] {
+  opaque
+
+  claim result.size == codes.size
+
+  range_list(0, codes.size).map(place => form.mirrored(codes.get(@opposite(place)) else form.ended))
+}
+
+// The plain count of two signs' differences, with whichever dominant hand leaves the fewest.
+pub spec fn Shape.differences(self, a: [Code], b: [Code]) -> Int {
+  min(differences_in(a, b), differences_in(a, @image(b)))
+}
+
+pub spec fn Shape.is_form_of(self, sign: Form, codes: [Code]) -> Bool {
+  sign.right == @part(codes, 0, @hand)
+    and sign.left == @part(codes, @hand, 2 * @hand)
+    and sign.face == @part(codes, 2 * @hand, @width())
+}
+
+// The same stretch of each phase, end to end.
+pub spec fn Shape.part(self, codes: [Code], from: Int, to: Int) -> [Code] {
+  require 0 <= from <= to <= @width()
+  decreases codes.size
+
+  if not 0 < @width() <= codes.size { return [] }
+  codes[from..to] + @part(codes[@width()..], from, to)
 }
 
 // `starts` has the number of phases before each sign, and then the total.
 pub type Forms { pub readonly shape: Shape, width: u32, codes: List<Code>, starts: List<u32> }
+  claim @width == @shape.width() and @starts.size > 0
 
 const batch_size = 256
 
@@ -54,7 +127,7 @@ pub fn Forms.new<E>(
   phase_counts: [Size],
   write: pure fn(Size, edit [Code]) fails E,
 ) -> Forms fails E {
-  claim if succeeds { result.size() == phase_counts.size }
+  claim if succeeds { result.size() == phase_counts.size and result.shape == shape }
 
   var starts: List<u32> = [0]
   starts.reserve_exact(phase_counts.size)
@@ -79,24 +152,42 @@ pub fn Forms.new<E>(
 
 pub fn Forms.size(self) -> Size { @starts.size - 1 }
 
-pub fn Forms.phase_count(self, sign: Size) -> Size { @span(sign).count }
+pub fn Forms.phase_count(self, sign: Size) -> Size {
+  claim sign < @size() and result == @phases(sign)
+
+  @span(sign).count
+}
 
 // Where a sign's phases are, among everyone's.
 pub data Span { start: u32, count: u32 }
 
 pub fn Forms.span(self, sign: Size) -> Span {
+  claim @is_span_of(result, sign)
+
+  proof unfold @phases(sign)
   Span { start: @starts[sign], count: @starts[sign + 1] - @starts[sign] }
 }
 
 pub fn Forms.codes_in(self, phases: Span) -> [Code] {
+  claim result == @in_span(phases.start, phases.count)
+
+  proof unfold @in_span(phases.start, phases.count)
   @codes[Int(phases.start) * @width..][..Int(phases.count) * @width]
 }
 
 pub fn Forms.prefetch(self, phases: Span) { @codes.prefetch(Int(phases.start) * @width) }
 
-pub fn Forms.codes_of(self, sign: Size) -> [Code] { @codes_in(@span(sign)) }
+pub fn Forms.codes_of(self, sign: Size) -> [Code] {
+  claim sign < @size() and result == @at(sign)
 
-pub fn Forms.is_complete(self, sign: Size) -> Bool { not @codes_of(sign).has(form.unrecorded) }
+  @codes_in(@span(sign))
+}
+
+pub fn Forms.is_complete(self, sign: Size) -> Bool {
+  claim result == @is_recorded(sign)
+
+  not @codes_of(sign).has(form.unrecorded)
+}
 
 // Whether two signs have a recorded difference, whichever hand is dominant.
 pub fn Forms.differ(self, a: Size, b: Size) -> Bool {
@@ -128,4 +219,49 @@ inline fn Shape.differs_in_a_mirror(self, short: [Code], long: [Code]) -> Bool {
 }
 
 // Returns a copy.
-pub fn Forms.form(self, sign: Size) -> Form { @shape.form(@codes_of(sign)) }
+pub fn Forms.form(self, sign: Size) -> Form {
+  claim @shape.is_form_of(result, @at(sign))
+
+  @shape.form(@codes_of(sign))
+}
+
+// The words that claims use for the table's signs.
+
+// A sign's codes.
+pub spec fn Forms.at(self, sign: Int) -> [Code] {
+  opaque
+
+  claim @shape.is_whole(result.size)
+
+  if 0 <= sign < @size() { @in_span(@starts[sign], @phases(sign)) } else { [] }
+}
+
+pub spec fn Forms.phases(self, sign: Int) -> Int {
+  opaque
+
+  claim result >= 0
+
+  if 0 <= sign < @size() { max(Int(@starts[sign + 1]) - @starts[sign], 0) } else { 0 }
+}
+
+pub spec fn Forms.is_recorded(self, sign: Int) -> Bool { not @at(sign).has(form.unrecorded) }
+
+pub spec fn Forms.differences(self, a: Int, b: Int) -> Int { @shape.differences(@at(a), @at(b)) }
+
+pub spec fn Forms.is_span_of(self, span: Span, sign: Int) -> Bool {
+  0 <= sign < @size()
+    and span.count == @phases(sign)
+    and @in_span(span.start, span.count) == @at(sign)
+}
+
+pub spec fn Forms.in_span(self, start: Int, count: Int) -> [Code] {
+  opaque
+
+  claim @shape.is_whole(result.size)
+
+  proof whole_phases(@shape, max(count, 0))
+  proof whole_phases(@shape, 0)
+
+  (from, size) = (start * @width, count * @width)
+  if 0 <= from and 0 <= count and from + size <= @codes.size { @codes[from..][..size] } else { [] }
+}

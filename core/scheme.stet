@@ -67,6 +67,9 @@ pub fn shape(scheme: Scheme) -> Shape {
 }
 
 pub fn encode(scheme: Scheme, phases: [Phase]) -> List<Code> fails CodingError {
+  claim if succeeds { shape(scheme).is_whole(result.size) }
+
+  proof forms.whole_phases(shape(scheme), phases.size)
   var codes = List.filled(phases.size * shape(scheme).width(), form.unrecorded)
   encode_into(scheme, phases, edit codes)
   codes

@@ -1,0 +1,71 @@
+// Lemmas on counting.
+part of forms
+
+// Two tests pass as often, if the numbers can be paired off so that each has its partner's answer.
+pub proof fn partners_count_alike(
+  size: Int,
+  partner: fn(Int) -> Int,
+  f: fn(Int) -> Bool,
+  g: fn(Int) -> Bool,
+) {
+  require every i in 0..size {
+    0 <= partner(i) < size and partner(partner(i)) == i and f(i) == g(partner(i))
+  }
+
+  claim range_list(0, size).count(f) == range_list(0, size).count(g)
+
+  spec all = range_list(0, size)
+  prove every i in 0..size { Int(f(i)) == all.sum(j => Int(j == partner(i) and f(i))) } by {
+    only_one_counts(size, partner(i), j => Int(j == partner(i) and f(i)))
+  }
+
+  prove every j in 0..size { Int(g(j)) == all.sum(i => Int(j == partner(i) and f(i))) } by {
+    only_one_counts(size, partner(j), i => Int(j == partner(i) and f(i)))
+  }
+
+  sum_by_rows_or_columns(
+    all,
+    all,
+    (i, j) => Int(j == partner(i) and f(i)),
+    i => Int(f(i)),
+    j => Int(g(j)),
+  )
+}
+
+proof fn only_one_counts(size: Int, one: Int, f: fn(Int) -> Int) {
+  require every i in 0..size { i == one or f(i) == 0 }
+  claim range_list(0, size).sum(f) == if 0 <= one < size { f(one) } else { 0 }
+}
+
+// Counting past the end of both signs adds nothing.
+pub proof fn counts_up_to(a: [Code], b: [Code], end: Int) {
+  require end >= a.size, end >= b.size
+  claim differences_in(a, b) == range_list(0, end).count(i => differ_at(a, b, i))
+
+  range_list_join(0, max(a.size, b.size), end)
+}
+
+// Two signs can be cut at the same place, and compared a piece at a time.
+proof fn pieces_add_up(a: [Code], b: [Code], more_a: [Code], more_b: [Code]) {
+  require a.size == b.size
+    or (a.size == 0 and more_a.size == 0)
+    or (b.size == 0 and more_b.size == 0)
+  claim differences_in(a + more_a, b + more_b)
+    == differences_in(a, b) + differences_in(more_a, more_b)
+
+  spec cut = max(a.size, b.size)
+  spec more = max(more_a.size, more_b.size)
+  range_list_join(0, cut, cut + more)
+  count_same(range_list(0, cut), i => differ_at(a + more_a, b + more_b, i), i => differ_at(a, b, i))
+  shifted_count(
+    cut,
+    more,
+    i => differ_at(a + more_a, b + more_b, i),
+    i => differ_at(more_a, more_b, i),
+  )
+}
+
+proof fn shifted_count(start: Int, size: Int, f: fn(Int) -> Bool, g: fn(Int) -> Bool) {
+  require every i in 0..size { f(start + i) == g(i) }
+  claim range_list(start, start + size).count(f) == range_list(0, size).count(g)
+}
