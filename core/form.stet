@@ -15,6 +15,7 @@ pub const ended: Code = 4    // The sign has fewer phases than this.
 // The number for a feature's nth code that looks the same in a mirror.
 pub fn unsided_code(n: Size) -> Code {
   claim result > ended and mirrored(result) == result
+  claim result == 8 + 4 * n
 
   u32(8 + 4 * n)
 }
@@ -22,6 +23,7 @@ pub fn unsided_code(n: Size) -> Code {
 // The number for the first code in a feature's nth mirror pair.
 pub fn sided_code(n: Size) -> Code {
   claim result > ended and mirrored(result) == result + 1
+  claim result == 10 + 4 * n
 
   u32(10 + 4 * n)
 }

@@ -1,5 +1,8 @@
 // The teachers' own features and codes, and how a sign that's written in them becomes numbers.
+part words, proofs/numbering
+
 import unicode
+import unicode/forms as normal
 import ./form { Code, Form }
 import ./forms { Shape }
 
@@ -59,6 +62,10 @@ CodingError is Shown {
 pub type Scheme { hand: Section, face: Section }
 
 pub fn Scheme.new(hand: [Feature], face: [Feature] = []) -> Scheme fails SchemeError {
+  claim if succeeds {
+    result.hand_features() == hand and result.face_features() == face
+  }
+
   Scheme { hand: Section.new(hand), face: Section.new(face) }
 }
 
@@ -115,17 +122,41 @@ pub fn difference_at(scheme: Scheme, place: u32, first: Code, second: Code) -> D
 }
 
 // The features of one part of the body, and each one's position by its name.
-type Section { features: List<Vocabulary>, positions: Map<Text, Size> }
+type Section {
+  features: List<Vocabulary>,
+  positions: Map<Text, Size>,
+  given: ProofOnly<List<Feature>>,
+}
+  claim @given.size == @features.size
+  claim every at, feature in @given { @features[at].is_of(feature) }
+  claim every at, feature in @given { @positions.get(key_of(feature.name)) == at }
+  claim every key, at in @positions {
+    at < @given.size and key_of(@given[at].name) == key and key_of(key) == key
+  }
 
 fn Section.new(features: [Feature]) -> Section {
+  claim if succeeds { result.given == features }
+
   var positions = Map<Text, Size>()
   for at, feature in features {
-    name = unicode.nfc(feature.name)
+    invariant every i in 0..at { positions.get(key_of(features[i].name)) == i }
+    invariant every key, i in positions {
+      i < at and key_of(features[i].name) == key and key_of(key) == key
+    }
+
+    name = normalized(feature.name)
     if positions.has(name) { fail SchemeError.repeated_feature(feature.name) }
     positions[name] = at
   }
 
-  Section { features: features.map(feature => Vocabulary.new(feature)), positions }
+  var vocabularies = List<Vocabulary>()
+  for at, feature in features {
+    invariant vocabularies.size == at and every i in 0..at { vocabularies[i].is_of(features[i]) }
+
+    vocabularies.push(Vocabulary.new(feature))
+  }
+
+  Section { features: vocabularies, positions, given: proof_only(features) }
 }
 
 fn Section.write_hand(self, edit out: [Code], hand: Hand, phase: Size, part: Part) {
@@ -176,23 +207,56 @@ fn Section.add_differences(self, edit out: List<Difference>, a: [Code], b: [Code
 type Vocabulary { name: Text, numbers: Map<Text, Code>, spellings: List<Text> }
 
 fn Vocabulary.new(feature: Feature) -> Vocabulary {
+  claim if succeeds { result.is_of(feature) }
+
   var vocabulary = Vocabulary { name: feature.name, numbers: Map(), spellings: [] }
   for at, (one, other) in feature.mirror_pairs {
+    invariant vocabulary.name == feature.name and vocabulary.spells_its_numbers()
+    invariant every key, number in vocabulary.numbers {
+      number % 4 >= 2 and number < 8 + 4 * at and is_paired(feature, key)
+    }
+
+    invariant every i in 0..at { vocabulary.has_pair(feature.mirror_pairs[i]) }
+
     code = form.sided_code(at)
-    for (name, number) in [(one[..], code), (other[..], form.mirrored(code))] {
-      if not vocabulary.add(name, number) { fail SchemeError.paired_twice(feature.name, name) }
+    if not vocabulary.add(one, code) { fail SchemeError.paired_twice(feature.name, one) }
+    if not vocabulary.add(other, form.mirrored(code)) {
+      fail SchemeError.paired_twice(feature.name, other)
     }
   }
 
   // A code that's listed again, or is in a pair too, keeps its first number.
-  for at, name in feature.codes { _ = vocabulary.add(name, form.unsided_code(at)) }
+  for at, name in feature.codes {
+    invariant vocabulary.name == feature.name and vocabulary.spells_its_numbers()
+    invariant every key, number in vocabulary.numbers {
+      if number % 4 >= 2 {
+        is_paired(feature, key)
+      } else {
+        number < 8 + 4 * at and is_listed(feature, key)
+      }
+    }
+
+    invariant every pair in feature.mirror_pairs { vocabulary.has_pair(pair) }
+    invariant every i in 0..at { vocabulary.numbers.has(key_of(feature.codes[i])) }
+
+    _ = vocabulary.add(name, form.unsided_code(at))
+  }
 
   vocabulary
 }
 
 // Returns false if the name already has a number.
 fn Vocabulary.add(edit self, name: Str, code: Code) -> Bool {
-  key = unicode.nfc(name)
+  proved require @spells_its_numbers(), code > form.ended
+  proved require every _, number in @numbers { number != code }
+  claim @name == old @name and @spells_its_numbers()
+  claim result == not (old @numbers).has(key_of(name))
+  claim every other: Text {
+    @numbers.get(other)
+      == if result and other == key_of(name) { some(code) } else { (old @numbers).get(other) }
+  }
+
+  key = normalized(name)
   if @numbers.has(key) { return false }
   @numbers[key] = code
   @spellings.grow_to(Int(code) + 1, "")
@@ -213,6 +277,18 @@ fn Vocabulary.value(self, code: Code) -> Value {
 // Keys are in NFC, since keyboards differ in whether "ã" is one character or two. Case is kept,
 // because notations such as Stokoe's rely on it.
 fn look_up<T: Plain>(numbers: Map<Text, T>, name: Str) -> T? {
+  proved require every key, _ in numbers { key_of(key) == key }
+  claim identical(result, numbers.get(key_of(name)))
+
   if numbers.get(name) is some(number) { return number }
-  try numbers.get(unicode.nfc(name))
+  try numbers.get(normalized(name))
+}
+
+fn normalized(name: Str) -> Text {
+  claim result == key_of(name) and key_of(result) == result
+
+  proof unfold key_of(name)
+  key = unicode.nfc(name)
+  proof normalizing_twice_changes_nothing(name, key)
+  key
 }
