@@ -5,7 +5,7 @@
 
 pub module
 
-part entries, exercises, lookup, pairs
+part encoding, entries, exercises, lookup, pairs
 
 import parallel
 import random
@@ -17,6 +17,8 @@ import ./core/fitting { Clues, Fits }
 import ./core/forms { Forms }
 import ./core/near { Link, Near, Neighborhoods }
 import ./core/scheme as coding
+
+pub type Word = coding.Word
 
 pub type Scheme = coding.Scheme
 pub type SchemeError = coding.SchemeError
@@ -56,11 +58,14 @@ pub type Dictionary {
   neighborhoods: Neighborhoods,
 }
   // Its tables are of its own signs.
-  claim @forms.shape == coding.shape(@scheme)
-  claim @forms.size() == @signs.size and identical(@entries, Entries.new(@signs))
+  claim is_table_of(@forms, @scheme, @signs)
+  claim identical(@entries, Entries.new(@signs))
   claim identical(@neighborhoods, Neighborhoods.new(@forms, @entries.of))
 
 pub fn Dictionary.new(take scheme: Scheme, take signs: List<Sign>) -> Dictionary fails SignError {
+  claim succeeds == every sign in signs { is_acceptable(scheme, sign) }
+  claim if succeeds { result.signs == signs and identical(result.scheme, scheme) }
+
   // Each job has a stretch that runs on one core, so two at a time keep the others busy.
   (entries, encoded) =
     parallel.both_complete(() => Entries.new(signs), () => encode_signs(scheme, signs))
@@ -70,29 +75,6 @@ pub fn Dictionary.new(take scheme: Scheme, take signs: List<Sign>) -> Dictionary
   )
 
   Dictionary { signs, scheme, forms: encoded, entries, blocks, neighborhoods }
-}
-
-fn encode_signs(scheme: Scheme, signs: [Sign]) -> Forms {
-  claim if succeeds {
-    result.size() == signs.size and result.shape == coding.shape(scheme)
-  }
-
-  Forms.new(
-    coding.shape(scheme),
-    signs.map(sign => sign.phases.size),
-    (position, edit codes) => encode_sign(scheme, signs[position], position, edit codes),
-  )
-}
-
-fn encode_sign(scheme: Scheme, sign: Sign, position: Size, edit codes: [Code]) {
-  entry = sign.entry[..]
-
-  // Signs without a name would all be taken for variants of each other.
-  if unicode.trim(entry).is_empty() { fail SignError { position, entry, problem: :blank_entry } }
-  if sign.phases.is_empty() { fail SignError { position, entry, problem: :no_phases } }
-  coding.encode_into(scheme, sign.phases, edit codes) catch error {
-    fail SignError { position, entry, problem: :miscoded(error) }
-  }
 }
 
 pub fn Dictionary.are_variants(self, first: Size, second: Size) -> Bool {

@@ -2,9 +2,8 @@
 //
 // A sign's codes go phase by phase. Each phase has the right hand's, then the left's and then the
 // face's. A code's index among its sign's is its *place*.
-part proofs/counting, proofs/mirroring, proofs/parts
+part proofs/counting, proofs/mirroring, proofs/parts, proofs/table
 
-import parallel
 import ./form { Code, Form, differ_at, differences_in, each_mirrored }
 
 // How many features a hand has, and the face.
@@ -118,36 +117,55 @@ pub spec fn Shape.part(self, codes: [Code], from: Int, to: Int) -> [Code] {
 // `starts` has the number of phases before each sign, and then the total.
 pub type Forms { pub readonly shape: Shape, width: u32, codes: List<Code>, starts: List<u32> }
   claim @width == @shape.width() and @starts.size > 0
+  claim is_table(@width, @codes, @starts)
 
-const batch_size = 256
+// Returns an empty table, with room for this many phases.
+pub fn Forms.new(shape: Shape, phase_count: Size = 0) -> Forms {
+  claim result.shape == shape and result.size() == 0
 
-// Has `write` fill in each sign's codes, on all the cores. It fails as the first such sign does.
-pub fn Forms.new<E>(
-  shape: Shape,
-  phase_counts: [Size],
-  write: pure fn(Size, edit [Code]) fails E,
-) -> Forms fails E {
-  claim if succeeds { result.size() == phase_counts.size and result.shape == shape }
+  var codes = List<Code>()
+  codes.reserve_exact(phase_count * shape.width())
+  Forms { shape, width: u32(shape.width()), codes, starts: [0] }
+}
 
-  var starts: List<u32> = [0]
-  starts.reserve_exact(phase_counts.size)
-  for at, count in phase_counts { starts.push(starts[at] + u32(count)) }
+pub fn Forms.add(edit self, phase_count: Size, codes: [Code]) {
+  proved require codes.size == phase_count * @shape.width() and not codes.has(form.ended)
+  spec before = old self
+  claim @shape == before.shape and @size() == before.size() + 1
+  claim @at(before.size()) == codes and @phases(before.size()) == phase_count
+  claim every sign in 0..before.size() { @has_sign(sign, before, sign) }
 
-  width = shape.width()
-  bounds = List.filled_by(phase_counts.size.ceil_div(batch_size) + 1, batch => {
-    Int(starts[min(batch * batch_size, phase_counts.size)]) * width
-  })
+  end = @starts[@size()] + u32(phase_count)
+  proof one_row_more(@width, @codes, @starts, codes, end)
+  @starts.push(end)
+  @codes.extend(codes)
+  proof all_signs_are_rows(before)
+  proof all_signs_are_rows(self)
+}
 
-  var codes = List.filled(Int(starts[phase_counts.size]) * width, form.unrecorded)
-  parallel.parts(edit codes, bounds, (batch, edit part) => {
-    var at = 0
-    for k, count in phase_counts.chunk_up_to(batch, batch_size) {
-      write(batch * batch_size + k, edit part[at..at + count * width])
-      at += count * width
+pub fn Forms.append(edit self, more: Forms) {
+  proved require more.shape == @shape
+  spec before = old self
+  claim @shape == before.shape and @size() == before.size() + more.size()
+  claim every sign in 0..before.size() { @has_sign(sign, before, sign) }
+  claim every sign in before.size()..@size() { @has_sign(sign, more, sign - before.size()) }
+
+  offset = @starts[@size()]
+  for at in 1..more.starts.size {
+    invariant @starts.size == before.starts.size + at - 1
+      and @starts[..before.starts.size] == before.starts
+    invariant every i in before.starts.size..@starts.size {
+      @starts[i] == offset + more.starts[i - before.size()]
     }
-  })
 
-  Forms { shape, width: u32(width), codes, starts }
+    @starts.push(offset + more.starts[at])
+  }
+
+  @codes.extend(more.codes)
+  proof tables_join(before, more, @starts)
+  proof all_signs_are_rows(before)
+  proof all_signs_are_rows(more)
+  proof all_signs_are_rows(self)
 }
 
 pub fn Forms.size(self) -> Size { @starts.size - 1 }
@@ -242,6 +260,10 @@ pub spec fn Forms.phases(self, sign: Int) -> Int {
   claim result >= 0
 
   if 0 <= sign < @size() { max(Int(@starts[sign + 1]) - @starts[sign], 0) } else { 0 }
+}
+
+pub spec fn Forms.has_sign(self, sign: Int, other: Forms, its: Int) -> Bool {
+  @at(sign) == other.at(its) and @phases(sign) == other.phases(its)
 }
 
 pub spec fn Forms.is_recorded(self, sign: Int) -> Bool { not @at(sign).has(form.unrecorded) }

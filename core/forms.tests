@@ -8,14 +8,6 @@ test "a mirror image is the plain one" (seed: u32) {
   expect small.form(image) == small.form(codes).mirror_image()
 }
 
-data Refused { sign: Size }
-
-test "of several signs that are refused, it's the first that's reported" {
-  expect Forms.new(small, List.filled(1000, 1), (sign, edit _codes) => {
-    if sign % 300 == 299 { fail Refused { sign } }
-  }) fails Refused { sign: 299 }
-}
-
 test "two signs differ exactly when a plain count finds a difference" (seed: u32) {
   var rng = random.new(seed)
   signs = List.filled_by(20, _ => {

@@ -20,8 +20,9 @@ pub fn random_forms(edit rng: random.Rng, count: Size, max_phases: Size) -> Form
 }
 
 pub fn forms_of(shape: Shape, signs: [List<Code>]) -> Forms {
-  phase_counts: List<Size> = signs.map(codes => codes.size / shape.width())
-  Forms.new(shape, phase_counts, (sign, edit codes) => codes.copy_from(signs[sign]))
+  var all = Forms.new(shape)
+  for codes in signs { all.add(codes.size / shape.width(), codes) }
+  all
 }
 
 pub fn every_sign(all: Forms) -> List<u32> { List.filled_by(all.size(), sign => u32(sign)) }

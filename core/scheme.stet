@@ -1,5 +1,5 @@
 // The teachers' own features and codes, and how a sign that's written in them becomes numbers.
-part words, proofs/numbering
+part words, proofs/numbering, proofs/encoding
 
 import unicode
 import unicode/forms as normal
@@ -74,23 +74,38 @@ pub fn shape(scheme: Scheme) -> Shape {
 }
 
 pub fn encode(scheme: Scheme, phases: [Phase]) -> List<Code> fails CodingError {
-  claim if succeeds { shape(scheme).is_whole(result.size) }
+  claim succeeds == every phase in phases { scheme.accepts(phase) }
+  claim if succeeds { scheme.is_encoding(phases, result) }
 
-  proof forms.whole_phases(shape(scheme), phases.size)
-  var codes = List.filled(phases.size * shape(scheme).width(), form.unrecorded)
-  encode_into(scheme, phases, edit codes)
+  width = shape(scheme).width()
+  proof no_phases(scheme)
+  var codes = List<Code>()
+  codes.reserve_exact(phases.size * width)
+  for at, phase in phases {
+    invariant scheme.is_encoding(phases[..at], codes)
+    invariant every i in 0..at { scheme.accepts(phases[i]) }
+
+    spec before = codes
+    start = codes.size
+    codes.grow_by(width, form.unrecorded)
+    write_phase(scheme, edit codes[start..], phase, at)
+    proof one_phase_more(scheme, phases[..at], before, phase, codes[start..])
+    prove phases[..at] + [phase] == phases[..at + 1] and codes == before + codes[start..]
+  }
+
   codes
 }
 
-// The codes in `out` have to begin as unrecorded.
-pub fn encode_into(scheme: Scheme, phases: [Phase], edit out: [Code]) fails CodingError {
+inline fn write_phase(scheme: Scheme, edit out: [Code], phase: Phase, at: Size) fails CodingError {
+  proved require out.size == shape(scheme).width(), every code in out { code == form.unrecorded }
+  claim succeeds == scheme.accepts(phase)
+  claim if succeeds { scheme.is_phase(phase, out) }
+
+  proof unfold scheme.accepts(phase)
   hand = shape(scheme).hand
-  for at, phase in phases {
-    edit codes = out.chunk(at, shape(scheme).width())
-    scheme.hand.write_hand(edit codes[..hand], phase.right, at, :right_hand)
-    scheme.hand.write_hand(edit codes[hand..2 * hand], phase.left, at, :left_hand)
-    scheme.face.write_codes(edit codes[2 * hand..], phase.face, at, :face)
-  }
+  scheme.hand.write_hand(edit out[..hand], phase.right, at, :right_hand)
+  scheme.hand.write_hand(edit out[hand..2 * hand], phase.left, at, :left_hand)
+  scheme.face.write_codes(edit out[2 * hand..], phase.face, at, :face)
 }
 
 // What a sign has for one feature. It has `ended` in each phase after its last.
@@ -160,6 +175,12 @@ fn Section.new(features: [Feature]) -> Section {
 }
 
 fn Section.write_hand(self, edit out: [Code], hand: Hand, phase: Size, part: Part) {
+  proved require out.size == @given.size, every code in out { code == form.unrecorded }
+  claim succeeds == accepts_hand(@given, hand)
+  claim if succeeds {
+    every at, feature in @given { @features[at].number(hand_word(hand, feature)) == out[at] }
+  }
+
   match hand {
     :active(codes) => @write_codes(edit out, codes, phase, part)
     :resting => out.fill(form.resting)
@@ -167,13 +188,32 @@ fn Section.write_hand(self, edit out: [Code], hand: Hand, phase: Size, part: Par
 }
 
 fn Section.write_codes(self, edit out: [Code], codes: Codes, phase: Size, part: Part) {
+  proved require out.size == @given.size, every code in out { code == form.unrecorded }
+  claim succeeds == accepts_codes(@given, codes)
+  claim if succeeds {
+    every at, feature in @given { @features[at].number(word_for(codes, feature)) == out[at] }
+  }
+
   var next: Size = 0
-  for (feature, name) in codes {
+  for done, (feature, name) in codes {
+    invariant accepts_codes(@given, codes[..done])
+    invariant every at, each in @given {
+      @features[at].number(word_for(codes[..done], each)) == out[at]
+    }
+
+    proof one_code_more(@given, codes, done)
     at = @position(feature, next)
       else fail CodingError { phase, part, feature, problem: :unknown_feature }
+    proof known_codes(@features[at], @given[at], name)
     code = look_up(@features[at].numbers, name)
       else fail CodingError { phase, part, feature, problem: :unknown_code(name) }
 
+    proof numbers_stand_for_words(
+      @features[at],
+      @given[at],
+      word_for(codes[..done], @given[at]),
+      :code(key_of(name)),
+    )
     if form.is_difference(out[at], code) {
       fail CodingError { phase, part, feature, problem: :two_codes }
     }
@@ -185,6 +225,10 @@ fn Section.write_codes(self, edit out: [Code], codes: Codes, phase: Size, part: 
 
 // Features are usually given in the scheme's order, so a guess saves looking the name up.
 fn Section.position(self, name: Str, guess: Size) -> Size? {
+  claim if result is some(at) { at < @given.size }
+  claim every at, feature in @given { (result == at) == (key_of(feature.name) == key_of(name)) }
+
+  proof if guess < @features.size { unfold @features[guess].is_of(@given[guess]) }
   if guess < @features.size and @features[guess].name == name { return guess }
   look_up(@positions, name)
 }

@@ -25,3 +25,78 @@ spec fn is_listed(feature: Feature, key: [u8]) -> Bool {
 spec fn is_paired(feature: Feature, key: [u8]) -> Bool {
   any pair in feature.mirror_pairs { key_of(pair.0) == key or key_of(pair.1) == key }
 }
+
+// What a sign says of one feature, in one phase. A code is given by its key.
+pub spec type Word = unrecorded | resting | ended | code(List<u8>)
+
+pub spec fn word_for(codes: [(Text, Text)], feature: Feature) -> Word {
+  (name, code) = codes.last() else return :unrecorded
+  if key_of(name) == key_of(feature.name) { return :code(key_of(code)) }
+  word_for(codes[..codes.size - 1], feature)
+}
+
+pub spec fn hand_word(hand: Hand, feature: Feature) -> Word {
+  if hand is :active(codes) { word_for(codes, feature) } else { :resting }
+}
+
+// A slot is a place in a phase: the right hand's features, then the left's and then the face's.
+pub spec fn Scheme.word_in(self, phase: Phase, slot: Int) -> Word {
+  require 0 <= slot < shape(self).width()
+
+  hand = @hand.given.size
+  if slot < hand { return hand_word(phase.right, @hand.given[slot]) }
+  if slot < 2 * hand { return hand_word(phase.left, @hand.given[slot - hand]) }
+  word_for(phase.face, @face.given[slot - 2 * hand])
+}
+
+// Whether each code is one of its feature's, and no feature is given two different ones.
+pub spec fn Scheme.accepts(self, phase: Phase) -> Bool {
+  opaque
+
+  accepts_hand(@hand.given, phase.right)
+    and accepts_hand(@hand.given, phase.left)
+    and accepts_codes(@face.given, phase.face)
+}
+
+spec fn accepts_hand(features: [Feature], hand: Hand) -> Bool {
+  if hand is :active(codes) { accepts_codes(features, codes) } else { true }
+}
+
+spec fn accepts_codes(features: [Feature], codes: [(Text, Text)]) -> Bool {
+  (name, code) = codes.last() else return true
+  earlier = codes[..codes.size - 1]
+  accepts_codes(features, earlier)
+    and any feature in features { can_add(feature, earlier, name, code) }
+}
+
+spec fn can_add(feature: Feature, earlier: [(Text, Text)], name: Str, code: Str) -> Bool {
+  key_of(feature.name) == key_of(name)
+    and (is_listed(feature, key_of(code)) or is_paired(feature, key_of(code)))
+    and (word_for(earlier, feature) is :unrecorded
+      or word_for(earlier, feature) == :code(key_of(code)))
+}
+
+// Whether these are the numbers for a sign's words.
+pub spec fn Scheme.is_encoding(self, phases: [Phase], codes: [Code]) -> Bool {
+  opaque
+
+  claim if result {
+    shape(self).is_whole(codes.size) and not codes.has(form.ended)
+  }
+
+  claim if result { codes.size == phases.size * shape(self).width() }
+
+  width = shape(self).width()
+  shape(self).is_whole(codes.size)
+    and not codes.has(form.ended)
+    and codes.size == phases.size * width
+    and every place, code in codes { @number(place, @word_at(phases, place)) == code }
+}
+
+pub spec fn Scheme.word_at(self, phases: [Phase], place: Int) -> Word {
+  opaque
+
+  width = shape(self).width()
+  if place < 0 or width == 0 or place / width >= phases.size { return :ended }
+  @word_in(phases[place / width], place % width)
+}

@@ -66,3 +66,9 @@ test "a bad sign is refused, with where to find the mistake" {
   expect refusal(one_handed("TWO", "A", "chn"))
     == `TWO, at position 1, phase 1, right hand: "chn" isn't a code for place`
 }
+
+test "of several signs that are refused, it's the first that's reported" {
+  signs =
+    List.filled_by(1000, at => one_handed("ONE", "A", if at % 300 == 299 { "chn" } else { "chin" }))
+  expect dictionary_of(signs) fails SignError { position: 299, .. }
+}
