@@ -5,7 +5,7 @@
 
 pub module
 
-part encoding, entries, exercises, lookup, pairs
+part encoding, entries, exercises, laws, lookup, pairs
 
 import parallel
 import random

@@ -1,5 +1,5 @@
 // The teachers' own features and codes, and how a sign that's written in them becomes numbers.
-part words, proofs/numbering, proofs/encoding
+part words, proofs/numbering, proofs/encoding, proofs/meaning
 
 import unicode
 import unicode/forms as normal

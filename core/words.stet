@@ -100,3 +100,44 @@ pub spec fn Scheme.word_at(self, phases: [Phase], place: Int) -> Word {
   if place < 0 or width == 0 or place / width >= phases.size { return :ended }
   @word_in(phases[place / width], place % width)
 }
+
+// The differences between two signs as they're written, counted word by word.
+pub spec fn Scheme.differences_by_hand(self, a: [Phase], b: [Phase]) -> Int {
+  range_list(0, max(a.size, b.size) * shape(self).width())
+    .count(place => words_differ(@word_at(a, place), @word_at(b, place)))
+}
+
+spec fn words_differ(a: Word, b: Word) -> Bool {
+  a is not :unrecorded and b is not :unrecorded and a != b
+}
+
+pub spec fn Scheme.is_recorded_in_full(self, phases: [Phase]) -> Bool {
+  every place in 0..phases.size * shape(self).width() { @word_at(phases, place) is not :unrecorded }
+}
+
+// Whether one sign is another, as made with the other hand dominant.
+pub spec fn Scheme.is_left_handed(self, phases: [Phase], turned: [Phase]) -> Bool {
+  phases.size == turned.size and every at, phase in phases { @is_turned(phase, turned[at]) }
+}
+
+spec fn Scheme.is_turned(self, phase: Phase, turned: Phase) -> Bool {
+  (every feature in @hand.given {
+    mirrors(feature, hand_word(phase.right, feature), hand_word(turned.left, feature))
+      and mirrors(feature, hand_word(phase.left, feature), hand_word(turned.right, feature))
+  })
+    and every feature in @face.given {
+      mirrors(feature, word_for(phase.face, feature), word_for(turned.face, feature))
+    }
+}
+
+// A mirror swaps the codes of each of the teachers' pairs, and changes nothing else.
+spec fn mirrors(feature: Feature, word: Word, image: Word) -> Bool {
+  opaque
+
+  :code(key) = word else return image == word
+  if not is_paired(feature, key) { return image == word }
+  any pair in feature.mirror_pairs {
+    (key == key_of(pair.0) and image == :code(key_of(pair.1)))
+      or (key == key_of(pair.1) and image == :code(key_of(pair.0)))
+  }
+}

@@ -1,0 +1,161 @@
+// What's true of two signs' numbers is true of their words.
+part of scheme
+
+proof fn word_has_its_number(scheme: Scheme, phases: [Phase], codes: [Code], place: Int) {
+  require scheme.is_encoding(phases, codes), place >= 0, shape(scheme).width() > 0
+  claim scheme.vocabulary(place % shape(scheme).width()).number(scheme.word_at(phases, place))
+    == (codes.get(place) else form.ended)
+
+  unfold scheme.is_encoding(phases, codes)
+  unfold scheme.number(place, scheme.word_at(phases, place))
+  quotient_bound(place, shape(scheme).width(), phases.size)
+  if place >= codes.size { unfold scheme.word_at(phases, place) }
+}
+
+proof fn codes_differ_as_words_do(
+  scheme: Scheme,
+  a: [Phase],
+  codes_a: [Code],
+  b: [Phase],
+  codes_b: [Code],
+  place: Int,
+) {
+  require scheme.is_encoding(a, codes_a),
+    scheme.is_encoding(b, codes_b),
+    place >= 0,
+    shape(scheme).width() > 0
+  claim form.differ_at(codes_a, codes_b, place)
+    == words_differ(scheme.word_at(a, place), scheme.word_at(b, place))
+  claim form.lacks(codes_a, place) == (scheme.word_at(a, place) is :unrecorded)
+
+  spec slot = place % shape(scheme).width()
+  word_has_its_number(scheme, a, codes_a, place)
+  word_has_its_number(scheme, b, codes_b, place)
+  slot_has_its_feature(scheme, slot)
+  numbers_stand_for_words(
+    scheme.vocabulary(slot),
+    scheme.feature(slot),
+    scheme.word_at(a, place),
+    scheme.word_at(b, place),
+  )
+  numbers_stand_for_words(
+    scheme.vocabulary(slot),
+    scheme.feature(slot),
+    scheme.word_at(b, place),
+    scheme.word_at(a, place),
+  )
+}
+
+pub proof fn codes_count_as_words_do(
+  scheme: Scheme,
+  a: [Phase],
+  codes_a: [Code],
+  b: [Phase],
+  codes_b: [Code],
+) {
+  require scheme.is_encoding(a, codes_a), scheme.is_encoding(b, codes_b)
+  claim form.differences_in(codes_a, codes_b) == scheme.differences_by_hand(a, b)
+
+  spec size = max(codes_a.size, codes_b.size)
+  scaling_keeps_order(a.size, b.size, shape(scheme).width())
+  prove size == max(a.size, b.size) * shape(scheme).width()
+  prove every place in 0..size {
+    form.differ_at(codes_a, codes_b, place)
+      == words_differ(scheme.word_at(a, place), scheme.word_at(b, place))
+  } by {
+    codes_differ_as_words_do(scheme, a, codes_a, b, codes_b, place)
+  }
+
+  count_same(
+    range_list(0, size),
+    place => form.differ_at(codes_a, codes_b, place),
+    place => words_differ(scheme.word_at(a, place), scheme.word_at(b, place)),
+  )
+}
+
+pub proof fn gaps_are_what_was_left_out(scheme: Scheme, phases: [Phase], codes: [Code]) {
+  require scheme.is_encoding(phases, codes)
+  claim codes.has(form.unrecorded) == not scheme.is_recorded_in_full(phases)
+
+  prove every place in 0..codes.size {
+    (codes[place] == form.unrecorded) == (scheme.word_at(phases, place) is :unrecorded)
+  } by {
+    codes_differ_as_words_do(scheme, phases, codes, phases, codes, place)
+  }
+}
+
+pub proof fn a_sign_has_one_encoding(scheme: Scheme, phases: [Phase], a: [Code], b: [Code]) {
+  require scheme.is_encoding(phases, a), scheme.is_encoding(phases, b)
+  claim a == b
+
+  prove every place in 0..a.size { a[place] == b[place] } by {
+    word_has_its_number(scheme, phases, a, place)
+    word_has_its_number(scheme, phases, b, place)
+  }
+}
+
+proof fn numbers_mirror_as_words_do(
+  vocabulary: Vocabulary,
+  feature: Feature,
+  word: Word,
+  image: Word,
+  code: Code,
+) {
+  require vocabulary.is_of(feature), vocabulary.number(word) == code, mirrors(feature, word, image)
+  claim vocabulary.number(image) == form.mirrored(code)
+
+  unfold vocabulary.is_of(feature)
+  unfold mirrors(feature, word, image)
+}
+
+proof fn opposite_words_mirror(scheme: Scheme, phases: [Phase], turned: [Phase], place: Int) {
+  require scheme.is_left_handed(phases, turned), shape(scheme).width() > 0
+  require 0 <= place < phases.size * shape(scheme).width()
+
+  spec width = shape(scheme).width()
+  spec opposite = shape(scheme).opposite(place)
+  claim opposite >= 0
+    and identical(scheme.vocabulary(opposite % width), scheme.vocabulary(place % width))
+  claim mirrors(
+    scheme.feature(place % width),
+    scheme.word_at(phases, place),
+    scheme.word_at(turned, opposite),
+  )
+
+  spec at = place / width
+  unfold shape(scheme).opposite(place)
+  quotient_bound(place, width, phases.size)
+  index_splits(at, opposite - at * width, width)
+  prove scheme.is_turned(phases[at], turned[at])
+  unfold scheme.word_at(phases, place)
+  unfold scheme.word_at(turned, opposite)
+}
+
+// The mirror that the searches use is the one that the teachers described.
+pub proof fn image_is_left_handed(scheme: Scheme, phases: [Phase], codes: [Code], turned: [Phase]) {
+  require scheme.is_encoding(phases, codes), scheme.is_left_handed(phases, turned)
+  claim scheme.is_encoding(turned, shape(scheme).image(codes))
+
+  spec image = shape(scheme).image(codes)
+  prove every place in 0..codes.size {
+    scheme.number(place, scheme.word_at(turned, place)) == image[place]
+  } by {
+    spec opposite = shape(scheme).opposite(place)
+    forms.image_at(shape(scheme), codes, place)
+    spec slot = opposite % shape(scheme).width()
+    word_has_its_number(scheme, phases, codes, opposite)
+    opposite_words_mirror(scheme, phases, turned, opposite)
+    slot_has_its_feature(scheme, slot)
+    numbers_mirror_as_words_do(
+      scheme.vocabulary(slot),
+      scheme.feature(slot),
+      scheme.word_at(phases, opposite),
+      scheme.word_at(turned, place),
+      codes[opposite],
+    )
+    unfold scheme.number(place, scheme.word_at(turned, place))
+  }
+
+  forms.image_has(shape(scheme), codes, form.ended)
+  unfold scheme.is_encoding(turned, image)
+}

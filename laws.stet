@@ -1,0 +1,83 @@
+// The dictionary's rules, in the teachers' own words. Nothing here runs.
+part of signpairs
+
+// `turned` is the second sign as made with the other hand dominant.
+pub proof fn differences_are_those_counted_by_hand(
+  dictionary: Dictionary,
+  first: Size,
+  second: Size,
+  turned: [Phase],
+) {
+  require first < dictionary.signs.size, second < dictionary.signs.size
+
+  spec scheme = dictionary.scheme
+  spec ours = dictionary.signs[first].phases
+  spec theirs = dictionary.signs[second].phases
+
+  require scheme.is_left_handed(theirs, turned)
+
+  claim if dictionary.compare(first, second) returns compared {
+    compared.differences.size
+      == min(scheme.differences_by_hand(ours, theirs), scheme.differences_by_hand(ours, turned))
+  }
+
+  spec all = dictionary.forms
+  coding.image_is_left_handed(scheme, theirs, all.at(second), turned)
+  coding.codes_count_as_words_do(scheme, ours, all.at(first), theirs, all.at(second))
+  coding.codes_count_as_words_do(
+    scheme,
+    ours,
+    all.at(first),
+    turned,
+    all.shape.image(all.at(second)),
+  )
+}
+
+pub proof fn whatever_is_left_out_is_a_gap(dictionary: Dictionary, first: Size, second: Size) {
+  require first < dictionary.signs.size, second < dictionary.signs.size
+
+  spec scheme = dictionary.scheme
+  spec ours = dictionary.signs[first].phases
+  spec theirs = dictionary.signs[second].phases
+  claim if dictionary.compare(first, second) returns compared {
+    (compared.gaps == 0)
+      == (scheme.is_recorded_in_full(ours) and scheme.is_recorded_in_full(theirs))
+  }
+
+  coding.gaps_are_what_was_left_out(scheme, ours, dictionary.forms.at(first))
+  coding.gaps_are_what_was_left_out(scheme, theirs, dictionary.forms.at(second))
+}
+
+pub proof fn a_left_handed_sign_is_the_same_sign(
+  dictionary: Dictionary,
+  sign: Size,
+  turned: Size,
+  other: Size,
+) {
+  require sign < dictionary.signs.size,
+    turned < dictionary.signs.size,
+    other < dictionary.signs.size
+
+  spec scheme = dictionary.scheme
+  spec signs = dictionary.signs
+
+  require scheme.is_left_handed(signs[sign].phases, signs[turned].phases)
+
+  claim if dictionary.compare(sign, turned) returns compared { compared.differences.is_empty() }
+  claim if dictionary.compare(other, sign) returns one
+      and dictionary.compare(other, turned) returns two {
+    one.differences.size == two.differences.size
+  }
+
+  spec all = dictionary.forms
+  coding.image_is_left_handed(scheme, signs[sign].phases, all.at(sign), signs[turned].phases)
+  coding.a_sign_has_one_encoding(
+    scheme,
+    signs[turned].phases,
+    all.at(turned),
+    all.shape.image(all.at(sign)),
+  )
+  forms.mirroring_twice_changes_nothing(all.shape, all.at(sign))
+  prove all.differences(sign, turned) == 0
+  prove all.differences(other, sign) == all.differences(other, turned)
+}
