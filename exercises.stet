@@ -89,14 +89,13 @@ fn shuffled_links(edit rng: random.Rng, found: Near) -> List<u32> {
 // It isn't enough that two signs are of different entries. One region's sign for an entry may be
 // another region's sign for something else, and a learner from there would be right to choose it.
 fn Dictionary.can_offer_together(self, a: Size, b: Size) -> Bool {
-  tested claim if result { @is_wrong_for(a, b) and @is_wrong_for(b, a) }
+  claim result == (@is_wrong_for(a, b) and @is_wrong_for(b, a))
 
-  not @are_variants(a, b) and @differs_from_entry(a, b) and @differs_from_entry(b, a)
-}
-
-// A gap doesn't count, since the two could be the same there.
-fn Dictionary.differs_from_entry(self, sign: Size, other: Size) -> Bool {
-  @entries.all_variants(other, variant => @forms.differ(sign, variant))
+  proof unfold @is_wrong_for(a, b)
+  proof unfold @is_wrong_for(b, a)
+  not @are_variants(a, b)
+    and @entries.all_differ(@forms, b, a)
+    and @entries.all_differ(@forms, a, b)
 }
 
 spec fn Dictionary.is_fair_exercise(
@@ -119,13 +118,13 @@ spec fn Dictionary.are_fair_choices(self, choices: [Size], answer: Size) -> Bool
 }
 
 // Whether a sign has a recorded difference from every way to sign another's entry.
-spec fn Dictionary.is_wrong_for(self, sign: Size, other: Size) -> Bool {
-  sign < @signs.size
-    and other < @signs.size
-    and @entries.of[sign] != @entries.of[other]
-    and every variant, entry in @entries.of {
-      if entry == @entries.of[other] {
-        form.distance(@forms.form(sign), @forms.form(variant)).differences > 0
-      }
+spec fn Dictionary.is_wrong_for(self, sign: Int, other: Int) -> Bool {
+  opaque
+
+  0 <= sign < @signs.size
+    and 0 <= other < @signs.size
+    and not @is_one_entry(sign, other)
+    and every variant in 0..@signs.size {
+      if @is_one_entry(other, variant) { @forms.differences(sign, variant) > 0 }
     }
 }

@@ -59,7 +59,7 @@ pub type Dictionary {
 }
   // Its tables are of its own signs.
   claim is_table_of(@forms, @scheme, @signs)
-  claim identical(@entries, Entries.new(@signs))
+  claim @entries.groups(@signs)
   claim identical(@neighborhoods, Neighborhoods.new(@forms, @entries.of))
 
 pub fn Dictionary.new(take scheme: Scheme, take signs: List<Sign>) -> Dictionary fails SignError {
@@ -80,7 +80,15 @@ pub fn Dictionary.new(take scheme: Scheme, take signs: List<Sign>) -> Dictionary
 pub fn Dictionary.are_variants(self, first: Size, second: Size) -> Bool {
   require first < @signs.size, second < @signs.size
 
+  claim result == @is_one_entry(first, second)
+  claim result == (unicode.name_key(@signs[first].entry) == unicode.name_key(@signs[second].entry))
+
+  proof unfold @entries.groups(@signs)
   @entries.of[first] == @entries.of[second]
+}
+
+spec fn Dictionary.is_one_entry(self, a: Int, b: Int) -> Bool {
+  0 <= a < @signs.size and 0 <= b < @signs.size and @entries.of[a] == @entries.of[b]
 }
 
 pub data Comparison {

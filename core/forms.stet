@@ -209,6 +209,8 @@ pub fn Forms.is_complete(self, sign: Size) -> Bool {
 
 // Whether two signs have a recorded difference, whichever hand is dominant.
 pub fn Forms.differ(self, a: Size, b: Size) -> Bool {
+  claim result == (@differences(a, b) > 0)
+
   // A sign that has ended differs from whatever the other has recorded.
   (short, long) = if @phase_count(a) <= @phase_count(b) {
     (@codes_of(a), @codes_of(b))
@@ -216,11 +218,24 @@ pub fn Forms.differ(self, a: Size, b: Size) -> Bool {
     (@codes_of(b), @codes_of(a))
   }
 
+  proof {
+    sign_is_sound(self, a)
+    sign_is_sound(self, b)
+    scaling_keeps_order(@phases(a), @phases(b), @shape.width())
+    signs_can_trade_places(@shape, short, long)
+    either_can_be_mirrored(@shape, short, long)
+    differences_past_the_end(short, long)
+    differences_past_the_end(@shape.image(short), long)
+  }
+
   if long[short.size..].any(code => code != form.unrecorded) { return true }
   differs_as_written(short, long) and @shape.differs_in_a_mirror(short, long)
 }
 
 inline fn differs_as_written(short: [Code], long: [Code]) -> Bool {
+  require short.size <= long.size
+  claim result == any place in 0..short.size { differ_at(short, long, place) }
+
   for place, code in short {
     if form.is_difference(code, long[place]) { return true }
   }
@@ -229,8 +244,20 @@ inline fn differs_as_written(short: [Code], long: [Code]) -> Bool {
 }
 
 inline fn Shape.differs_in_a_mirror(self, short: [Code], long: [Code]) -> Bool {
+  proved require @is_whole(short.size), short.size <= long.size
+  claim result == any place in 0..short.size { differ_at(@image(short), long, place) }
+
   for place, code in short {
-    if form.is_difference(form.mirrored(code), long[@mirrored_place(place)]) { return true }
+    invariant every i in 0..place { not differ_at(@image(short), long, @opposite(i)) }
+
+    proof image_at(self, short, place)
+    differs = form.is_difference(form.mirrored(code), long[@mirrored_place(place)])
+    prove differs == differ_at(@image(short), long, @opposite(place))
+    if differs { return true }
+  }
+
+  prove every place in 0..short.size { not differ_at(@image(short), long, place) } by {
+    image_at(self, short, place)
   }
 
   false

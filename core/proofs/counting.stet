@@ -69,3 +69,16 @@ proof fn shifted_count(start: Int, size: Int, f: fn(Int) -> Bool, g: fn(Int) -> 
   require every i in 0..size { f(start + i) == g(i) }
   claim range_list(start, start + size).count(f) == range_list(0, size).count(g)
 }
+
+proof fn differences_past_the_end(short: [Code], long: [Code]) {
+  require short.size <= long.size, not long.has(form.ended)
+  claim (differences_in(short, long) > 0)
+    == (long[short.size..].any(code => code != form.unrecorded)
+      or any place in 0..short.size { differ_at(short, long, place) })
+
+  if long[short.size..].find_where(code => code != form.unrecorded) is some(at) {
+    prove differ_at(short, long, short.size + at)
+  }
+
+  count_range(range_list(0, long.size), place => differ_at(short, long, place))
+}
