@@ -1,5 +1,5 @@
 // Sets of signs as bits, and how to list the signs in one.
-part proofs/listing
+part proofs/listing, proofs/tiles
 
 import masks
 
@@ -25,6 +25,33 @@ pub inline fn is_empty(tile: Tile) -> Bool {
   }
 
   any_word == 0
+}
+
+// The signs that are in just one of two sets.
+pub inline fn just_one(a: Tile, b: Tile) -> Tile {
+  claim every lane in 0..tile_size { has(result, lane) == (has(a, lane) != has(b, lane)) }
+
+  var tile = a
+  for k in 0..8 { tile[k] = a[k] ^ b[k] }
+  prove every lane in 0..tile_size { has(tile, lane) == (has(a, lane) != has(b, lane)) } by {
+    bits_combine(a, b, tile, lane)
+  }
+
+  tile
+}
+
+pub inline fn add(edit tile: Tile, added: Size) {
+  require added < tile_size
+  claim every lane in 0..tile_size { has(tile, lane) == (has(old tile, lane) or lane == added) }
+
+  proof set_bit_if(tile[added / 64], added % 64, true)
+  tile[added / 64] |= u64(1) << (added % 64)
+  prove every lane in 0..tile_size {
+    has(tile, lane) == (has(old tile, lane) or lane == added)
+  } by {
+    unfold has(tile, lane)
+    unfold has(old tile, lane)
+  }
 }
 
 // Whether a lane's bit is set.
