@@ -7,9 +7,11 @@
 // The sieve never drops a sign that's near. It may keep a longer one that isn't, as it looks at
 // only one code for each part of the body past a sign's end. Exercises shuffle all that it keeps,
 // so a change to that would change the exercise that each seed gives.
+part proofs/families
+
 import parallel
 import ./block { Block }
-import ./form { Code }
+import ./form { Code, differ_at, differences_in }
 import ./forms { Forms, Shape, Span }
 import ./lanes { Lane, Tile }
 
@@ -19,30 +21,79 @@ type Kind = vague | clear(phases: Size, hands: Size)
 // What a caller needs to know about each sign that's kept.
 pub data Member { sign: u32, entry: u32, phases: Span, is_complete: Bool }
 
+pub spec fn Member.is_of(self, all: Forms, entries: [u32]) -> Bool {
+  all.is_span_of(@phases, @sign)
+    and entries.get(@sign) == @entry
+    and @is_complete == all.is_recorded(@sign)
+}
+
 // The members are in order, and the blocks have a bit for each.
 type Family { kind: Kind, members: List<Member>, blocks: List<Block> }
 
-pub type Sieve { families: List<Family> }
+pub type Sieve { families: List<Family>, kinds: ProofOnly<List<Kind>> }
 
 pub fn Sieve.new(all: Forms, entries: [u32]) -> Sieve {
+  claim result.is_of(all, entries)
+
   kinds = parallel.filled_by(all.size(), sign => kind_of(all, sign))
+  groups = group_by_kind(kinds).entry_list()
+  families = parallel.map(groups, group => Family.new(all, entries, group.key, group.value))
+
+  made = Sieve { families, kinds: proof_only(kinds) }
+  proof groups_make_a_sieve(made, all, entries, groups)
+  made
+}
+
+fn group_by_kind(kinds: [Kind]) -> Map<Kind, List<u32>> {
+  claim every kind, signs in result { signs == of_kind(kinds, kind, kinds.size) }
+  claim every kind, signs in result {
+    every sign in signs { sign < kinds.size }
+  }
+
+  claim every kind in kinds { result.has(kind) }
+
   var groups = Map<Kind, List<u32>>()
-  for sign, kind in kinds { groups.get_or_insert(kind, []).push(u32(sign)) }
+  for sign, kind in kinds {
+    invariant every each: Kind { (groups.get(each) else []) == of_kind(kinds, each, sign) }
+    invariant every i in 0..sign { groups.has(kinds[i]) }
 
-  families = parallel.map(groups.entry_list(), group => Family {
-    kind: group.key,
-    members: group.value.map(sign => member(all, entries, sign)),
-    blocks: block.blocks_of(all, group.value),
-  })
+    groups.get_or_insert(kind, []).push(u32(sign))
+  }
 
-  Sieve { families }
+  groups
+}
+
+fn Family.new(all: Forms, entries: [u32], kind: Kind, signs: [u32]) -> Family {
+  proved require every sign in signs { sign < all.size() }
+  claim result.kind == kind and result.signs() == signs and result.is_of(all, entries)
+
+  members = signs.map(sign => member(all, entries, sign))
+  prove members.map(each => each.sign) == signs
+  Family { kind, members, blocks: block.blocks_of(all, signs) }
 }
 
 pub fn Sieve.signs_by_family(self) -> List<u32> {
-  @families.flat_map(family => family.members.map(each => each.sign))
+  claim every sign in 0..@kinds.size {
+    if @has_member(sign) {
+      any each in result { each == sign }
+    }
+  }
+
+  var signs = List<u32>()
+  for at, family in @families {
+    invariant every i in 0..at {
+      every each in @families[i].members { signs.has(each.sign) }
+    }
+
+    signs.extend(family.members.map(each => each.sign))
+  }
+
+  signs
 }
 
 pub fn member(all: Forms, entries: [u32], sign: Size) -> Member {
+  claim result.sign == sign and result.is_of(all, entries)
+
   Member {
     sign: u32(sign),
     entry: entries[sign],
@@ -52,16 +103,22 @@ pub fn member(all: Forms, entries: [u32], sign: Size) -> Member {
 }
 
 fn kind_of(all: Forms, sign: Size) -> Kind {
+  claim has_kind(all, sign, result)
+
   shape = all.shape
   codes = all.codes_of(sign)
   for phase in 1..all.phase_count(sign) {
-    var recorded = 0
-    each_leading_place(shape, phase, place => { recorded += Int(codes[place] != form.unrecorded) })
-    if recorded < 2 { return :vague }
+    invariant every earlier in 1..phase { is_plain_to_see(shape, codes, earlier) }
+
+    if not has_two_leading_codes(shape, codes, phase) { return :vague }
   }
 
   var hands: Size = 0
   for side in 0..2 {
+    invariant hands
+      == Int(side > 0 and is_active(shape, codes, 0)) + Int(side > 1 and is_active(shape, codes, 1))
+    invariant every i in 0..side { is_active(shape, codes, i) != is_at_rest(shape, codes, i) }
+
     hand = codes.chunk(side, shape.hand)
     if hand.size >= 2 and hand.all(code => code == form.resting) { continue }
     if hand.count(code => code > form.resting) < 2 or hand[0] == form.resting { return :vague }
@@ -69,6 +126,14 @@ fn kind_of(all: Forms, sign: Size) -> Kind {
   }
 
   :clear(all.phase_count(sign), hands)
+}
+
+inline fn has_two_leading_codes(shape: Shape, codes: [Code], phase: Size) -> Bool {
+  claim if result { is_plain_to_see(shape, codes, phase) }
+
+  var recorded = 0
+  each_leading_place(shape, phase, place => { recorded += Int(codes[place] != form.unrecorded) })
+  recorded >= 2
 }
 
 // Visits the first place of each part of the body in a phase.

@@ -71,7 +71,7 @@ pub proof fn image_at(shape: Shape, codes: [Code], place: Int) {
   unfold shape.image(codes)
 }
 
-proof fn image_by_phases(shape: Shape, codes: [Code]) {
+pub proof fn image_by_phases(shape: Shape, codes: [Code]) {
   require shape.is_whole(codes.size), codes.size > 0
   claim 0 < shape.width() <= codes.size and shape.is_whole(codes.size - shape.width())
   claim shape.image(codes)
