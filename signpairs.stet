@@ -60,7 +60,7 @@ pub type Dictionary {
   // Its tables are of its own signs.
   claim is_table_of(@forms, @scheme, @signs)
   claim @entries.groups(@signs)
-  claim identical(@neighborhoods, Neighborhoods.new(@forms, @entries.of))
+  claim @neighborhoods.is_of(@forms, @entries.of)
 
 pub fn Dictionary.new(take scheme: Scheme, take signs: List<Sign>) -> Dictionary fails SignError {
   claim succeeds == every sign in signs { is_acceptable(scheme, sign) }

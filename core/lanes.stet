@@ -27,6 +27,45 @@ pub inline fn is_empty(tile: Tile) -> Bool {
   any_word == 0
 }
 
+// The signs that are in both sets.
+pub inline fn both(a: Tile, b: Tile) -> Tile {
+  claim every lane in 0..tile_size { has(result, lane) == (has(a, lane) and has(b, lane)) }
+
+  var tile = a
+  for k in 0..8 { tile[k] = a[k] & b[k] }
+  prove every lane in 0..tile_size { has(tile, lane) == (has(a, lane) and has(b, lane)) } by {
+    bits_combine(a, b, tile, lane)
+  }
+
+  tile
+}
+
+// The signs that are in one set or both.
+pub inline fn either(a: Tile, b: Tile) -> Tile {
+  claim every lane in 0..tile_size { has(result, lane) == (has(a, lane) or has(b, lane)) }
+
+  var tile = a
+  for k in 0..8 { tile[k] = a[k] | b[k] }
+  prove every lane in 0..tile_size { has(tile, lane) == (has(a, lane) or has(b, lane)) } by {
+    bits_combine(a, b, tile, lane)
+  }
+
+  tile
+}
+
+// The signs that are in the first set and not the second.
+pub inline fn without(a: Tile, b: Tile) -> Tile {
+  claim every lane in 0..tile_size { has(result, lane) == (has(a, lane) and not has(b, lane)) }
+
+  var tile = a
+  for k in 0..8 { tile[k] = a[k] & ~b[k] }
+  prove every lane in 0..tile_size { has(tile, lane) == (has(a, lane) and not has(b, lane)) } by {
+    bits_combine(a, b, tile, lane)
+  }
+
+  tile
+}
+
 // The signs that are in just one of two sets.
 pub inline fn just_one(a: Tile, b: Tile) -> Tile {
   claim every lane in 0..tile_size { has(result, lane) == (has(a, lane) != has(b, lane)) }
@@ -52,6 +91,25 @@ pub inline fn add(edit tile: Tile, added: Size) {
     unfold has(tile, lane)
     unfold has(old tile, lane)
   }
+}
+
+// Writes a tile's bits among a longer run of them.
+pub inline fn store(edit words: [u64], at: Size, tile: Tile) {
+  claim every lane in 0..64 * words.size {
+    has(words, lane)
+      == if tile_size * at <= lane < tile_size * (at + 1) {
+        has(tile, lane - tile_size * at)
+      } else {
+        has(old words, lane)
+      }
+  } by {
+    unfold has(words, lane)
+    unfold has(old words, lane)
+    unfold has(tile, lane - tile_size * at)
+  }
+
+  edit own = words[8 * at..8 * at + 8]
+  for k in 0..8 { own[k] = tile[k] }
 }
 
 // Whether a lane's bit is set.

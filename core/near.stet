@@ -36,6 +36,10 @@ data Ends { links: u32 = 0, homonyms: u32 = 0, undecided: u32 = 0, kept_count: u
 // is only kept if some were left off.
 pub type Neighborhoods { sieve: Sieve?, shelves: List<Shelf>, turns: List<u32> }
 
+pub spec fn Neighborhoods.is_of(self, all: Forms, entries: [u32]) -> Bool {
+  if @sieve is some(searched) { searched.is_of(all, entries) } else { true }
+}
+
 const shelf_size = 128
 
 // How much a shelf may spend for each of its signs, in tiles compared and signs kept. That's enough
@@ -50,13 +54,15 @@ pub fn Neighborhoods.new(
   entries: [u32],
   allowance: Size = usual_allowance,
 ) -> Neighborhoods {
+  claim result.is_of(all, entries)
+
   searched = Sieve.new(all, entries)
   order = searched.signs_by_family()
   shelves = parallel.map(order.chunks(shelf_size).list(), signs => {
     var shelf = Shelf {}, search = Search.new()
     shelf.ends.reserve_exact(signs.size)
     for sign in signs {
-      search.run(searched, all, sign, :near)
+      search.run(searched, all, entries, sign, :near)
       if search.work > allowance * (shelf.ends.size + head_start) { break }
       shelf.add(all, sieve.member(all, entries, sign), search.image, search.kept)
     }
@@ -83,6 +89,8 @@ pub inline fn Neighborhoods.of<R: Owned>(
   wanted: Wanted,
   use: fn(Near) -> R,
 ) -> R {
+  proved require @is_of(all, entries)
+
   turn = Int(@turns[sign])
   shelf = @shelves[turn / shelf_size]
   if turn % shelf_size < shelf.ends.size { return use(shelf.near(turn % shelf_size)) }
@@ -91,10 +99,12 @@ pub inline fn Neighborhoods.of<R: Owned>(
 }
 
 fn Neighborhoods.search(self, all: Forms, entries: [u32], sign: Size, wanted: Wanted) -> Shelf {
+  proved require @is_of(all, entries)
+
   var shelf = Shelf {}, search = Search.new()
   ours = sieve.member(all, entries, sign)
   searched = @sieve else panic("the sieve is kept if a sign was left off its shelf")
-  if ours.is_complete or wanted is :near { search.run(searched, all, sign, wanted) }
+  if ours.is_complete or wanted is :near { search.run(searched, all, entries, sign, wanted) }
   shelf.add(all, ours, search.image, search.kept)
   shelf
 }

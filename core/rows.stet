@@ -17,6 +17,24 @@ pub spec fn bit(tiles: [Tile], row: Int, lane: Int) -> Bool {
     and lanes.has(tiles[row + lane / tile_size], lane % tile_size)
 }
 
+// How many of these rows have a lane's bit set.
+pub spec fn hits(tiles: [Tile], picked: [u32], lane: Int) -> Int {
+  opaque
+
+  claim result >= 0
+
+  picked.count(row => bit(tiles, row, lane))
+}
+
+// One tile of a row.
+pub inline fn tile_of(tiles: [Tile], row: Size) -> Tile {
+  claim every lane in 0..tile_size { lanes.has(result, lane) == bit(tiles, row, lane) } by {
+    unfold bit(tiles, row, lane)
+  }
+
+  tiles[row]
+}
+
 pub fn empty(size: Size) -> List<Tile> {
   claim result.size == size and every row: Size {
     every lane: Size { not bit(result, row, lane) }
@@ -113,4 +131,59 @@ pub proof fn next_row(row: Int, tile_count: Int) {
 
   unfold is_row(row, tile_count)
   nth_row(row / tile_count + 1, tile_count)
+}
+
+pub proof fn no_hits(tiles: [Tile], picked: [u32]) {
+  claim every lane: Size { hits(tiles, picked[..0], lane) == 0 } by {
+    unfold hits(tiles, picked[..0], lane)
+  }
+}
+
+pub proof fn one_row_more(tiles: [Tile], picked: [u32], at: Int) {
+  require 0 <= at < picked.size
+  claim every lane: Size {
+    hits(tiles, picked[..at + 1], lane)
+      == hits(tiles, picked[..at], lane) + Int(bit(tiles, picked[at], lane))
+  } by {
+    unfold hits(tiles, picked[..at + 1], lane)
+    unfold hits(tiles, picked[..at], lane)
+  }
+}
+
+pub proof fn hits_add_up(tiles: [Tile], picked: [u32], more: [u32]) {
+  claim every lane: Size {
+    hits(tiles, picked + more, lane) == hits(tiles, picked, lane) + hits(tiles, more, lane)
+  } by {
+    unfold hits(tiles, picked + more, lane)
+    unfold hits(tiles, picked, lane)
+    unfold hits(tiles, more, lane)
+  }
+}
+
+// Skipping some tiles moves each row along by as many.
+pub proof fn bit_in_a_later_tile(tiles: [Tile], tile: Int, row: Int, lane: Int) {
+  require 0 <= tile <= tiles.size, row >= 0, lane >= tile_size * tile
+  claim bit(tiles[tile..], row, lane - tile_size * tile) == bit(tiles, row, lane)
+
+  unfold bit(tiles[tile..], row, lane - tile_size * tile)
+  unfold bit(tiles, row, lane)
+}
+
+pub proof fn hits_in_a_later_tile(tiles: [Tile], tile: Int, picked: [u32], lane: Int) {
+  require 0 <= tile <= tiles.size, lane >= tile_size * tile
+  claim hits(tiles[tile..], picked, lane - tile_size * tile) == hits(tiles, picked, lane)
+
+  prove every row in picked {
+    bit(tiles[tile..], row, lane - tile_size * tile) == bit(tiles, row, lane)
+  } by {
+    bit_in_a_later_tile(tiles, tile, row, lane)
+  }
+
+  unfold hits(tiles[tile..], picked, lane - tile_size * tile)
+  unfold hits(tiles, picked, lane)
+  count_same(
+    picked,
+    row => bit(tiles[tile..], row, lane - tile_size * tile),
+    row => bit(tiles, row, lane),
+  )
 }

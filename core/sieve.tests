@@ -5,10 +5,11 @@ const rest = form.resting
 
 // Returns what the sieve keeps for each of the last few signs.
 fn kept(all: Forms, count: Size, wanted: Wanted = :near) -> List<List<Size>> {
-  sieve = Sieve.new(all, List.filled(all.size(), 0))
+  entries: List<u32> = List.filled(all.size(), 0)
+  sieve = Sieve.new(all, entries)
   var search = Search {}, found = List<List<Size>>()
   for sign in max(all.size() - count, 0)..all.size() {
-    search.run(sieve, all, sign, wanted)
+    search.run(sieve, all, entries, sign, wanted)
     found.push(search.kept.map(each => each.sign))
   }
 

@@ -68,7 +68,7 @@ proof fn bits_join(word: u64, high: u64, first: Int, start: Int, size: Int) {
   if size > 0 { bits_join(word, high, first, start, size - 1) }
 }
 
-pub proof fn one_lane_more(words: [u64], lane: Int) {
+proof fn one_lane_more(words: [u64], lane: Int) {
   require lane >= 0
   claim listed(words, lane + 1) == listed(words, lane) + if has(words, lane) { [lane] } else { [] }
 
@@ -105,5 +105,26 @@ proof fn nothing_is_listed(words: [u64], from: Int, to: Int) {
     one_word_more(words, to - 1)
     zero_has_no_bits()
     no_bits_between(0, 64 * (to - 1), 0, 64)
+  }
+}
+
+pub spec fn is_rising(items: [Int]) -> Bool {
+  every later in 0..items.size {
+    every earlier in 0..later { items[earlier] < items[later] }
+  }
+}
+
+pub proof fn what_is_listed(words: [u64], end: Int) {
+  require end >= 0
+  claim is_rising(listed(words, end))
+  claim every lane in listed(words, end) { 0 <= lane < end and has(words, lane) }
+  claim every lane in 0..end {
+    if has(words, lane) { listed(words, end).has(lane) }
+  }
+
+  unfold listed(words, 0)
+  if end > 0 {
+    what_is_listed(words, end - 1)
+    one_lane_more(words, end - 1)
   }
 }

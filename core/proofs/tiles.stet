@@ -27,3 +27,16 @@ proof fn words_combine(a: u64, b: u64, k: Int) {
   claim has_bit(a & ~b, k) == (has_bit(a, k) and not has_bit(b, k))
   claim has_bit(a ^ b, k) == (has_bit(a, k) != has_bit(b, k))
 }
+
+pub proof fn zeros_have_no_signs(words: [u64], from: Int, to: Int) {
+  require 0 <= from <= to <= words.size, every at in from..to { words[at] == 0 }
+  claim every lane in 64 * from..64 * to { not has(words, lane) } by { unfold has(words, lane) }
+}
+
+pub proof fn first_words_have_the_same(words: [u64], size: Int) {
+  require 0 <= size <= words.size
+  claim every lane in 0..64 * size { has(words[..size], lane) == has(words, lane) } by {
+    unfold has(words, lane)
+    unfold has(words[..size], lane)
+  }
+}
