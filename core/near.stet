@@ -3,8 +3,10 @@
 // They're worked out once, on all the cores, and kept on shelves. Neighbors can grow with the
 // square of the signs, so a shelf is only filled while it keeps within its share of time and
 // memory. A sign that's left off is searched for again whenever it's wanted.
+part proofs/shelves
+
 import parallel
-import ./form { Code }
+import ./form { Code, differ_at, differences_in }
 import ./forms { Forms }
 import ./sieve { Member, Search, Sieve, Wanted }
 
@@ -36,8 +38,52 @@ data Ends { links: u32 = 0, homonyms: u32 = 0, undecided: u32 = 0, kept_count: u
 // is only kept if some were left off.
 pub type Neighborhoods { sieve: Sieve?, shelves: List<Shelf>, turns: List<u32> }
 
-pub spec fn Neighborhoods.is_of(self, all: Forms, entries: [u32]) -> Bool {
-  if @sieve is some(searched) { searched.is_of(all, entries) } else { true }
+// How one sign stands to another. The variants of an entry are never each other's neighbors.
+pub type Closeness = pair | homonym | undecided | far
+
+pub spec fn closeness(all: Forms, entries: [u32], sign: Int, other: Int) -> Closeness {
+  if entries.get(sign) == entries.get(other) or all.differences(sign, other) > 1 { return :far }
+  if not all.is_recorded(sign) or not all.is_recorded(other) { return :undecided }
+  if all.differences(sign, other) == 1 { :pair } else { :homonym }
+}
+
+// The signs before `end` that are this close to one sign, in order.
+pub spec fn those(all: Forms, entries: [u32], sign: Int, how: Closeness, end: Int) -> [Int] {
+  opaque
+
+  range_list(0, end).filter(other => closeness(all, entries, sign, other) == how)
+}
+
+// Whether it names the place where a sign differs from the other, the way round that's closer.
+pub spec fn Link.is_of(self, all: Forms, sign: Int) -> Bool {
+  opaque
+
+  theirs = if @is_mirrored { all.shape.image(all.at(@other)) } else { all.at(@other) }
+  @is_mirrored == (differences_in(all.at(sign), all.at(@other)) > 1)
+    and differ_at(all.at(sign), theirs, @place)
+    and @code == (theirs.get(@place) else form.ended)
+}
+
+// Whether these are just a sign's neighbors, or at least its pairs if that's all that was wanted.
+pub spec fn Near.is_of(self, all: Forms, entries: [u32], sign: Int, wanted: Wanted) -> Bool {
+  are_neighbors(@links, @homonyms, @undecided, all, entries, sign, wanted, all.size())
+}
+
+pub spec fn are_neighbors(
+  links: [Link],
+  homonyms: [u32],
+  undecided: [u32],
+  all: Forms,
+  entries: [u32],
+  sign: Int,
+  wanted: Wanted,
+  end: Int,
+) -> Bool {
+  links.map(link => link.other) == those(all, entries, sign, :pair, end)
+    and (every link in links { link.is_of(all, sign) })
+    and links.all_distinct(link => link.rank)
+    and (wanted is :pairs or homonyms == those(all, entries, sign, :homonym, end))
+    and (wanted is :pairs or undecided == those(all, entries, sign, :undecided, end))
 }
 
 const shelf_size = 128
@@ -58,25 +104,68 @@ pub fn Neighborhoods.new(
 
   searched = Sieve.new(all, entries)
   order = searched.signs_by_family()
-  shelves = parallel.map(order.chunks(shelf_size).list(), signs => {
-    var shelf = Shelf {}, search = Search.new()
-    shelf.ends.reserve_exact(signs.size)
-    for sign in signs {
-      search.run(searched, all, entries, sign, :near)
-      if search.work > allowance * (shelf.ends.size + head_start) { break }
-      shelf.add(all, sieve.member(all, entries, sign), search.image, search.kept)
-    }
-
-    shelf.links.shrink_to_fit()
-    shelf.homonyms.shrink_to_fit()
-    shelf.undecided.shrink_to_fit()
-    shelf
+  shelves = parallel.filled_by(order.size.ceil_div(shelf_size), at => {
+    Shelf.new(
+      searched,
+      all,
+      entries,
+      order[at * shelf_size..min((at + 1) * shelf_size, order.size)],
+      allowance,
+    )
   })
 
-  var turns = List.filled(order.size, u32(0))
-  for turn, sign in order { turns[sign] = u32(turn) }
+  turns = turns_in(order, all.size())
   has_all = shelves.sum(shelf => shelf.ends.size) == order.size
-  Neighborhoods { sieve: if has_all { none } else { searched }, shelves, turns }
+  made = Neighborhoods { sieve: if has_all { none } else { searched }, shelves, turns }
+  proof shelves_follow_the_order(made, all, entries, order)
+  made
+}
+
+// Each sign's position in an order.
+fn turns_in(order: [u32], sign_count: Size) -> List<u32> {
+  claim result.size == sign_count
+  claim every sign in order { sign < sign_count and order.get(result[sign]) == sign }
+
+  var turns = List.filled(sign_count, u32(0))
+  for turn, sign in order {
+    invariant turns.size == sign_count
+    invariant every i in 0..turn {
+      order[i] < sign_count and order.get(turns[order[i]]) == order[i]
+    }
+
+    turns[sign] = u32(turn)
+  }
+
+  turns
+}
+
+// Shelves these signs in turn, for as long as it keeps within its allowance.
+fn Shelf.new(searched: Sieve, all: Forms, entries: [u32], signs: [u32], allowance: Size) -> Shelf {
+  proved require searched.is_of(all, entries)
+  claim result.ends.size <= signs.size
+  claim every at in 0..result.ends.size { result.holds(at, all, entries, signs[at], :near) }
+
+  var shelf = Shelf {}, search = Search.new()
+  shelf.ends.reserve_exact(signs.size)
+  for done, sign in signs {
+    invariant shelf.ends.size == done and shelf.is_closed()
+    invariant every at in 0..done { shelf.holds(at, all, entries, signs[at], :near) }
+
+    search.run(searched, all, entries, sign, :near)
+    if search.work > allowance * (shelf.ends.size + head_start) { break }
+    spec before = shelf
+    shelf.add(all, entries, sign, :near, search.image, search.kept)
+    prove every at in 0..done { shelf.holds(at, all, entries, signs[at], :near) } by {
+      earlier_signs_stay(before, shelf, at, all, entries, signs[at])
+    }
+  }
+
+  spec filled = shelf
+  shelf.links.shrink_to_fit()
+  shelf.homonyms.shrink_to_fit()
+  shelf.undecided.shrink_to_fit()
+  prove identical(shelf, filled)
+  shelf
 }
 
 // Calls `use` with a sign's neighbors. If only its pairs are wanted, the rest may be missing, and
@@ -91,25 +180,46 @@ pub inline fn Neighborhoods.of<R: Owned>(
 ) -> R {
   proved require @is_of(all, entries)
 
+  if @shelved(sign) is some(found) {
+    proof shelved_neighbors_are_right(self, all, entries, sign, wanted, found)
+    return use(found)
+  }
+
+  searched = @search(all, entries, sign, wanted)
+  found = searched.near(0)
+  proof held_neighbors_are_right(searched, 0, all, entries, sign, wanted, found)
+  use(found)
+}
+
+inline fn Neighborhoods.shelved(self, sign: Size) -> Near? {
+  claim if result is some(found) { @has_shelved(sign, found) }
+
   turn = Int(@turns[sign])
   shelf = @shelves[turn / shelf_size]
-  if turn % shelf_size < shelf.ends.size { return use(shelf.near(turn % shelf_size)) }
-  searched = @search(all, entries, sign, wanted)
-  use(searched.near(0))
+  if turn % shelf_size < shelf.ends.size { shelf.near(turn % shelf_size) } else { none }
 }
 
 fn Neighborhoods.search(self, all: Forms, entries: [u32], sign: Size, wanted: Wanted) -> Shelf {
   proved require @is_of(all, entries)
+  claim result.holds(0, all, entries, sign, wanted)
+
+  proof unfold @is_of(all, entries)
+  searched = @sieve else panic("the sieve is kept if a sign was left off its shelf")
+  if wanted is :pairs and not all.is_complete(sign) {
+    blank = Shelf { ends: [Ends {}] }
+    proof a_gap_leaves_no_pairs(blank, all, entries, sign)
+    return blank
+  }
 
   var shelf = Shelf {}, search = Search.new()
-  ours = sieve.member(all, entries, sign)
-  searched = @sieve else panic("the sieve is kept if a sign was left off its shelf")
-  if ours.is_complete or wanted is :near { search.run(searched, all, entries, sign, wanted) }
-  shelf.add(all, ours, search.image, search.kept)
+  search.run(searched, all, entries, sign, wanted)
+  shelf.add(all, entries, sign, wanted, search.image, search.kept)
   shelf
 }
 
 fn Shelf.near(self, at: Size) -> Near {
+  claim @has_near(at, result)
+
   start = if at == 0 { Ends {} } else { @ends[at - 1] }
   end = @ends[at]
   Near {
@@ -121,67 +231,146 @@ fn Shelf.near(self, at: Size) -> Near {
 }
 
 // Sorts out the signs that the sieve kept for one sign, whose mirror image is `image`.
-simd fn Shelf.add(edit self, all: Forms, ours: Member, image: [Code], kept: [Member]) {
+simd fn Shelf.add(
+  edit self,
+  all: Forms,
+  entries: [u32],
+  sign: Size,
+  wanted: Wanted,
+  image: [Code],
+  kept: [Member],
+) {
+  proved require @is_closed(),
+    image == all.shape.image(all.at(sign)),
+    sieve.is_sifted(kept, all, entries, sign, wanted)
+  spec before = old self
+  claim @is_closed() and @extends(before) and @ends.size == before.ends.size + 1
+  claim @holds(before.ends.size, all, entries, sign, wanted)
+
+  ours = sieve.member(all, entries, sign)
   codes = all.codes_in(ours.phases)
   for other in kept { all.prefetch(other.phases) }
+  proof unfold sieve.is_sifted(kept, all, entries, sign, wanted)
+  proof none_before_the_first(all, entries, sign)
   for rank, other in kept {
-    if other.entry == ours.entry { continue }
+    invariant @extends(before) and @ends == before.ends
+    invariant every link in @links[before.links.size..] { link.rank < rank }
+    invariant @adds_neighbors(before, all, entries, sign, wanted, past(kept, rank))
 
-    // The sieve is exact for a sign that's no longer than ours.
-    has_gaps = not (ours.is_complete & other.is_complete)
-    if has_gaps & (other.phases.count <= ours.phases.count) {
-      @undecided.push(other.sign)
-      continue
-    }
-
-    theirs = all.codes_in(other.phases)
-    straight = differences(codes, theirs)
-    mirrored = differences(image, theirs)
-    count = min(straight.count, mirrored.count)
-    if count > 1 { continue }
-
-    if has_gaps {
-      @undecided.push(other.sign)
-    } else if count == 0 {
-      @homonyms.push(other.sign)
-    } else {
-      is_mirrored = straight.count > 1
-      place = if is_mirrored { mirrored.place } else { straight.place }
-      code = form.code_at(theirs, place)
-      @links.push(Link {
-        other: other.sign,
-        rank: u32(rank),
-        place: u32(if is_mirrored { all.shape.mirrored_place(place) } else { place }),
-        code: if is_mirrored { form.mirrored(code) } else { code },
-        is_mirrored,
-      })
+    proof none_were_dropped(all, entries, sign, wanted, kept, rank)
+    proof one_sign_more(all, entries, sign, other.sign)
+    spec earlier = self
+    match relation(all, proof_only(entries), ours, codes, image, other) {
+      :far => {}
+      :undecided => @undecided.push(other.sign)
+      :homonym => @homonyms.push(other.sign)
+      :pair(link) => {
+        @links.push(Link { ..link, rank: u32(rank) })
+        proof rank_is_ignored(link, @links[@links.size - 1], all, sign)
+        prove @links[before.links.size..]
+          == earlier.links[before.links.size..] + [@links[@links.size - 1]]
+      }
     }
   }
 
+  proof none_were_dropped(all, entries, sign, wanted, kept, kept.size)
   @ends.push(Ends {
     links: u32(@links.size),
     homonyms: u32(@homonyms.size),
     undecided: u32(@undecided.size),
     kept_count: u32(kept.size),
   })
+
+  proof unfold @holds(before.ends.size, all, entries, sign, wanted)
+}
+
+// A pair's link has no rank yet.
+type Relation = pair(Link) | homonym | undecided | far
+
+// Decides how close a sign that the sieve kept is to ours, which has these codes and this image.
+inline fn relation(
+  all: Forms,
+  entries: ProofOnly<List<u32>>,
+  ours: Member,
+  codes: [Code],
+  image: [Code],
+  other: Member,
+) -> Relation {
+  proved require ours.is_of(all, entries),
+    codes == all.at(ours.sign),
+    image == all.shape.image(codes)
+  proved require sieve.is_rightly_kept(other, all, entries, ours.sign)
+  spec how = closeness(all, entries, ours.sign, other.sign)
+  claim match result {
+    :pair(link) => how is :pair and link.other == other.sign and link.is_of(all, ours.sign)
+    :homonym => how is :homonym
+    :undecided => how is :undecided
+    :far => how is :far
+  }
+
+  if other.entry == ours.entry { return :far }
+
+  // The sieve is exact for a sign that's no longer than ours.
+  has_gaps = not (ours.is_complete & other.is_complete)
+  if has_gaps & (other.phases.count <= ours.phases.count) { return :undecided }
+
+  theirs = all.codes_in(other.phases)
+  straight = differences(codes, theirs)
+  mirrored = differences(image, theirs)
+  proof forms.either_can_be_mirrored(all.shape, codes, theirs)
+  count = min(straight.count, mirrored.count)
+  if count > 1 { return :far }
+  if has_gaps { return :undecided }
+  if count == 0 { return :homonym }
+
+  is_mirrored = straight.count > 1
+  place = if is_mirrored { mirrored.place } else { straight.place }
+  code = form.code_at(theirs, place)
+  link = Link {
+    other: other.sign,
+    rank: 0,
+    place: u32(if is_mirrored { all.shape.mirrored_place(place) } else { place }),
+    code: if is_mirrored { form.mirrored(code) } else { code },
+    is_mirrored,
+  }
+
+  proof {
+    forms.difference_in_a_mirror(all.shape, codes, theirs, place)
+    forms.opposite_is_near(all.shape, theirs.size, place)
+    if place < theirs.size { forms.image_at(all.shape, theirs, place) }
+    unfold link.is_of(all, ours.sign)
+  }
+
+  :pair(link)
 }
 
 // How many places two signs differ at, and which it is if there's only one.
 data Differences { count: Size, place: Size }
 
 inline fn differences(a: [Code], b: [Code]) -> Differences {
+  claim result.count == differences_in(a, b)
+  claim result.count == 0 or differ_at(a, b, result.place)
+
   var count: Size = 0, last: Size = 0, at: Size = 0
   common = min(a.size, b.size)
   while at < common and common >= 8 {
+    invariant at <= common and count == range_list(0, at).count(i => differ_at(a, b, i))
+    invariant count == 0 or differ_at(a, b, last)
+
     // The last eight may overlap the eight before.
     start = min(at, common - 8)
-    differing = differences_in_eight(a[start..start + 8], b[start..start + 8]) >> (at - start)
+    found = differences_in_eight(a[start..start + 8], b[start..start + 8])
+    differing = found >> (at - start)
+    proof bits_are_differences(a, b, start, at, found)
     count += differing.count_ones()
     last = if differing != 0 { at + differing.trailing_zeros() } else { last }
     at = start + 8
   }
 
   for place in at..max(a.size, b.size) {
+    invariant count == range_list(0, place).count(i => differ_at(a, b, i))
+    invariant count == 0 or differ_at(a, b, last)
+
     differs = form.is_difference(form.code_at(a, place), form.code_at(b, place))
     count += Int(differs)
     last = if differs { place } else { last }
@@ -192,6 +381,7 @@ inline fn differences(a: [Code], b: [Code]) -> Differences {
 
 inline fn differences_in_eight(a: [Code], b: [Code]) -> u32 {
   require a.size == 8, b.size == 8
+  claim result < 256 and every k in 0..8 { has_bit32(result, k) == differ_at(a, b, k) }
 
   var found: u32 = 0
   for k in 0..8 {

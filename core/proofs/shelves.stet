@@ -1,0 +1,304 @@
+// Why the shelves hold just each sign's neighbors.
+part of near
+
+pub spec fn Neighborhoods.is_of(self, all: Forms, entries: [u32]) -> Bool {
+  opaque
+
+  (if @sieve is some(searched) { searched.is_of(all, entries) } else { true })
+    and every sign, turn in @turns {
+      if @shelves.get(turn / shelf_size) is some(shelf) and turn % shelf_size < shelf.ends.size {
+        shelf.holds(turn % shelf_size, all, entries, sign, :near)
+      }
+    }
+}
+
+spec fn Neighborhoods.has_shelved(self, sign: Int, found: Near) -> Bool {
+  @turns.get(sign) is some(turn)
+    and @shelves.get(turn / shelf_size) is some(shelf)
+    and shelf.has_near(turn % shelf_size, found)
+}
+
+spec fn Shelf.starts(self, at: Int) -> Ends { @ends.get(at - 1) else Ends {} }
+
+spec fn Shelf.is_inside(self, at: Int) -> Bool {
+  0 <= at < @ends.size
+    and @starts(at).links <= @ends[at].links <= @links.size
+    and @starts(at).homonyms <= @ends[at].homonyms <= @homonyms.size
+    and @starts(at).undecided <= @ends[at].undecided <= @undecided.size
+}
+
+spec fn Shelf.has_near(self, at: Int, found: Near) -> Bool {
+  @is_inside(at)
+    and found.links == @links[@starts(at).links..@ends[at].links]
+    and found.homonyms == @homonyms[@starts(at).homonyms..@ends[at].homonyms]
+    and found.undecided == @undecided[@starts(at).undecided..@ends[at].undecided]
+}
+
+spec fn Shelf.holds(self, at: Int, all: Forms, entries: [u32], sign: Int, wanted: Wanted) -> Bool {
+  opaque
+
+  @is_inside(at)
+    and are_neighbors(
+      @links[@starts(at).links..@ends[at].links],
+      @homonyms[@starts(at).homonyms..@ends[at].homonyms],
+      @undecided[@starts(at).undecided..@ends[at].undecided],
+      all,
+      entries,
+      sign,
+      wanted,
+      all.size(),
+    )
+}
+
+// Whether nothing comes after its last sign's neighbors.
+spec fn Shelf.is_closed(self) -> Bool {
+  end = @starts(@ends.size)
+  end.links == @links.size and end.homonyms == @homonyms.size and end.undecided == @undecided.size
+}
+
+spec fn Shelf.extends(self, before: Shelf) -> Bool {
+  before.links.is_prefix_of(@links)
+    and before.homonyms.is_prefix_of(@homonyms)
+    and before.undecided.is_prefix_of(@undecided)
+    and before.ends.is_prefix_of(@ends)
+}
+
+spec fn Shelf.adds_neighbors(
+  self,
+  before: Shelf,
+  all: Forms,
+  entries: [u32],
+  sign: Int,
+  wanted: Wanted,
+  end: Int,
+) -> Bool {
+  @extends(before)
+    and are_neighbors(
+      @links[before.links.size..],
+      @homonyms[before.homonyms.size..],
+      @undecided[before.undecided.size..],
+      all,
+      entries,
+      sign,
+      wanted,
+      end,
+    )
+}
+
+proof fn earlier_signs_stay(
+  before: Shelf,
+  shelf: Shelf,
+  at: Int,
+  all: Forms,
+  entries: [u32],
+  sign: Int,
+) {
+  require shelf.extends(before), before.holds(at, all, entries, sign, :near)
+  claim shelf.holds(at, all, entries, sign, :near)
+
+  unfold before.holds(at, all, entries, sign, :near)
+  spec (start, end) = (before.starts(at), before.ends[at])
+  prove shelf.starts(at) == start and shelf.ends[at] == end
+  prove shelf.links[start.links..end.links] == before.links[start.links..end.links]
+  prove shelf.homonyms[start.homonyms..end.homonyms]
+    == before.homonyms[start.homonyms..end.homonyms]
+  prove shelf.undecided[start.undecided..end.undecided]
+    == before.undecided[start.undecided..end.undecided]
+  unfold shelf.holds(at, all, entries, sign, :near)
+}
+
+proof fn held_neighbors_are_right(
+  shelf: Shelf,
+  at: Int,
+  all: Forms,
+  entries: [u32],
+  sign: Int,
+  wanted: Wanted,
+  found: Near,
+) {
+  require shelf.holds(at, all, entries, sign, wanted), shelf.has_near(at, found)
+  claim found.is_of(all, entries, sign, wanted)
+
+  unfold shelf.holds(at, all, entries, sign, wanted)
+}
+
+proof fn shelved_neighbors_are_right(
+  kept: Neighborhoods,
+  all: Forms,
+  entries: [u32],
+  sign: Int,
+  wanted: Wanted,
+  found: Near,
+) {
+  require kept.is_of(all, entries), kept.has_shelved(sign, found)
+  claim found.is_of(all, entries, sign, wanted)
+
+  unfold kept.is_of(all, entries)
+  spec turn = kept.turns[sign]
+  held_neighbors_are_right(
+    kept.shelves[turn / shelf_size],
+    turn % shelf_size,
+    all,
+    entries,
+    sign,
+    :near,
+    found,
+  )
+}
+
+proof fn shelves_follow_the_order(made: Neighborhoods, all: Forms, entries: [u32], order: [u32]) {
+  require if made.sieve is some(searched) { searched.is_of(all, entries) }
+  require every sign, turn in made.turns { order.get(turn) is some(each) and each == sign }
+  require every at, shelf in made.shelves {
+    every i in 0..shelf.ends.size {
+      order.get(at * shelf_size + i) is some(sign) and shelf.holds(i, all, entries, sign, :near)
+    }
+  }
+
+  claim made.is_of(all, entries)
+
+  unfold made.is_of(all, entries)
+}
+
+// The signs that are this close, one at a time.
+
+proof fn none_before_the_first(all: Forms, entries: [u32], sign: Int) {
+  claim every how: Closeness { those(all, entries, sign, how, 0) == [] } by {
+    unfold those(all, entries, sign, how, 0)
+  }
+}
+
+proof fn one_sign_more(all: Forms, entries: [u32], sign: Int, other: Int) {
+  require other >= 0
+  claim every how: Closeness {
+    those(all, entries, sign, how, other + 1)
+      == those(all, entries, sign, how, other)
+        + if closeness(all, entries, sign, other) == how { [other] } else { [] }
+  } by {
+    unfold those(all, entries, sign, how, other + 1)
+    unfold those(all, entries, sign, how, other)
+  }
+}
+
+proof fn none_between(all: Forms, entries: [u32], sign: Int, how: Closeness, from: Int, to: Int) {
+  require 0 <= from <= to, every other in from..to { closeness(all, entries, sign, other) != how }
+  claim those(all, entries, sign, how, to) == those(all, entries, sign, how, from)
+
+  if from < to {
+    none_between(all, entries, sign, how, from, to - 1)
+    one_sign_more(all, entries, sign, to - 1)
+  }
+}
+
+// Where the signs end that come before this one of those kept.
+spec fn past(kept: [Member], rank: Int) -> Int {
+  if kept.get(rank - 1) is some(last) { last.sign + 1 } else { 0 }
+}
+
+proof fn none_were_dropped(
+  all: Forms,
+  entries: [u32],
+  sign: Int,
+  wanted: Wanted,
+  kept: [Member],
+  rank: Int,
+) {
+  require sieve.is_sifted(kept, all, entries, sign, wanted), 0 <= rank <= kept.size
+
+  spec from = past(kept, rank)
+  spec to = if rank < kept.size { Int(kept[rank].sign) } else { all.size() }
+  claim those(all, entries, sign, :pair, to) == those(all, entries, sign, :pair, from)
+  claim wanted is :pairs
+    or those(all, entries, sign, :homonym, to) == those(all, entries, sign, :homonym, from)
+  claim wanted is :pairs
+    or those(all, entries, sign, :undecided, to) == those(all, entries, sign, :undecided, from)
+
+  unfold sieve.is_sifted(kept, all, entries, sign, wanted)
+  prove from <= to <= all.size()
+  prove every at, each in kept { each.sign < from or each.sign >= to } by {
+    cases at < rank - 1, at == rank - 1, at == rank
+  }
+
+  prove every other in from..to { not sieve.must_keep(all, sign, other, wanted) }
+  none_between(all, entries, sign, :pair, from, to)
+  if wanted is :near {
+    none_between(all, entries, sign, :homonym, from, to)
+    none_between(all, entries, sign, :undecided, from, to)
+  }
+}
+
+proof fn a_gap_leaves_no_pairs(blank: Shelf, all: Forms, entries: [u32], sign: Int) {
+  require not all.is_recorded(sign), blank.ends == [Ends {}]
+  claim blank.holds(0, all, entries, sign, :pairs)
+
+  none_before_the_first(all, entries, sign)
+  none_between(all, entries, sign, :pair, 0, all.size())
+  unfold blank.holds(0, all, entries, sign, :pairs)
+}
+
+proof fn rank_is_ignored(link: Link, ranked: Link, all: Forms, sign: Int) {
+  require link.is_of(all, sign), ranked == Link { ..link, rank: ranked.rank }
+  claim ranked.is_of(all, sign)
+
+  unfold link.is_of(all, sign)
+  unfold ranked.is_of(all, sign)
+}
+
+// Eight places at a time.
+
+proof fn bits_are_differences(a: [Code], b: [Code], start: Int, at: Int, found: u32) {
+  require 0 <= start <= at < start + 8, start + 8 <= a.size, start + 8 <= b.size, found < 256
+  require every k in 0..8 {
+    has_bit32(found, k) == differ_at(a[start..start + 8], b[start..start + 8], k)
+  }
+
+  spec differing = found >> (at - start)
+  claim range_list(0, start + 8).count(i => differ_at(a, b, i))
+    == range_list(0, at).count(i => differ_at(a, b, i)) + differing.count_ones()
+  claim if differing != 0 {
+    differ_at(a, b, at + differing.trailing_zeros())
+  } else {
+    differing.count_ones() == 0
+  }
+
+  prove every k in 0..8 { has_bit32(found, k) == differ_at(a, b, start + k) }
+  lowest_bit_is_set(found, at - start)
+  high_bits_are_differences(a, b, start, at, found)
+  range_list_join(0, at, start + 8)
+}
+
+proof fn high_bits_are_differences(a: [Code], b: [Code], start: Int, at: Int, found: u32) {
+  require 0 <= start <= at <= start + 8,
+    found < 256,
+    every k in 0..8 { has_bit32(found, k) == differ_at(a, b, start + k) }
+  decreases start + 8 - at
+  claim range_list(at, start + 8).count(i => differ_at(a, b, i))
+    == (found >> (at - start)).count_ones()
+
+  one_shift_more(found, at - start)
+  if at < start + 8 {
+    high_bits_are_differences(a, b, start, at + 1, found)
+    range_list_join(at, at + 1, start + 8)
+  }
+}
+
+proof fn one_shift_more(found: u32, shift: Int) {
+  require found < 256, 0 <= shift <= 8
+  claim (found >> shift).count_ones()
+    == if shift == 8 {
+      0
+    } else {
+      Int(has_bit32(found, shift)) + (found >> (shift + 1)).count_ones()
+    } by bits
+}
+
+proof fn lowest_bit_is_set(found: u32, shift: Int) {
+  require found < 256, 0 <= shift < 8
+
+  spec lowest = shift + (found >> shift).trailing_zeros()
+  claim if found >> shift != 0 {
+    lowest < 8 and has_bit32(found, lowest)
+  } else {
+    (found >> shift).count_ones() == 0
+  } by bits
+}
