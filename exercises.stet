@@ -42,29 +42,29 @@ pub fn Dictionary.exercise_on(
 
   if not @forms.is_complete(answer) { return none }
 
-  @neighborhoods.of(@forms, @entries.of, answer, :near, found => {
-    if found.links.is_empty() { return none }
+  lookup = @neighborhoods.of(@forms, @entries.of, answer, :near)
+  found = lookup.near()
+  if found.links.is_empty() { return none }
 
-    // Each answer has its own stream, so that one seed can serve a whole lesson.
-    var rng = random.stream(seed, answer)
-    var choices = List<Size>(), contrasts = List<Pair>()
-    choices.reserve_exact(min(max_choices, found.links.size + 1))
-    contrasts.reserve_exact(min(max_choices - 1, found.links.size))
-    choices.push(answer)
-    for at in shuffled_links(edit rng, found) {
-      if choices.size == max_choices { break }
-      pair = @pair(answer, found.links[at])
-      if is_wanted(pair.difference)
-          and choices.all(chosen => @can_offer_together(chosen, pair.second)) {
-        choices.push(pair.second)
-        contrasts.push(pair)
-      }
+  // Each answer has its own stream, so that one seed can serve a whole lesson.
+  var rng = random.stream(seed, answer)
+  var choices = List<Size>(), contrasts = List<Pair>()
+  choices.reserve_exact(min(max_choices, found.links.size + 1))
+  contrasts.reserve_exact(min(max_choices - 1, found.links.size))
+  choices.push(answer)
+  for at in shuffled_links(edit rng, found) {
+    if choices.size == max_choices { break }
+    pair = @pair(answer, found.links[at])
+    if is_wanted(pair.difference)
+        and choices.all(chosen => @can_offer_together(chosen, pair.second)) {
+      choices.push(pair.second)
+      contrasts.push(pair)
     }
+  }
 
-    if choices.size == 1 { return none }
-    rng.shuffle(edit choices)
-    some(Exercise { answer, choices, contrasts })
-  })
+  if choices.size == 1 { return none }
+  rng.shuffle(edit choices)
+  Exercise { answer, choices, contrasts }
 }
 
 // Returns the links' indexes in a random order. This shuffles every sign that the sieve kept, and

@@ -81,3 +81,45 @@ pub proof fn a_left_handed_sign_is_the_same_sign(
   prove all.differences(sign, turned) == 0
   prove all.differences(other, sign) == all.differences(other, turned)
 }
+
+// A pair gives the phase, the feature and the codes that the teachers wrote.
+pub proof fn a_pair_names_its_difference(dictionary: Dictionary, pair: Pair, turned: [Phase]) {
+  require pair.first < dictionary.signs.size,
+    pair.second < dictionary.signs.size,
+    dictionary.is_described(pair)
+
+  spec scheme = dictionary.scheme
+  spec ours = dictionary.signs[pair.first].phases
+  spec theirs = dictionary.signs[pair.second].phases
+
+  require scheme.is_left_handed(theirs, turned)
+
+  claim scheme.describes_words(
+    pair.difference,
+    ours,
+    if pair.is_mirrored { turned } else { theirs },
+  )
+
+  spec all = dictionary.forms
+  unfold dictionary.is_described(pair)
+  coding.image_is_left_handed(scheme, theirs, all.at(pair.second), turned)
+  if pair.is_mirrored {
+    coding.a_difference_is_in_the_words(
+      scheme,
+      pair.difference,
+      ours,
+      all.at(pair.first),
+      turned,
+      all.shape.image(all.at(pair.second)),
+    )
+  } else {
+    coding.a_difference_is_in_the_words(
+      scheme,
+      pair.difference,
+      ours,
+      all.at(pair.first),
+      theirs,
+      all.at(pair.second),
+    )
+  }
+}

@@ -11,37 +11,85 @@ pub data Pair {
 
 // Returns every pair once, in order, with its earlier sign first. This uses all the cores.
 pub fn Dictionary.pairs(self) -> List<Pair> {
-  tested claim every pair in result { @is_pair(pair.first, pair.second) }
+  claim every pair in result { @is_pair(pair.first, pair.second) and @is_described(pair) }
+  claim positions(result) == @pairs_from(0, @signs.size)
 
   batches = parallel.filled_by(@signs.size.ceil_div(batch_size), batch => @later_links(batch))
   var bounds: List<Int> = [0]
-  for at, links in batches { bounds.push(bounds[at] + links.size) }
+  for at, links in batches {
+    invariant bounds.size == at + 1
+      and every i in 0..at + 1 { bounds[i] == @pairs_from(0, @batch_start(i)).size }
+
+    proof pairs_join(self, 0, @batch_start(at), @batch_start(at + 1))
+    bounds.push(bounds[at] + links.size)
+  }
 
   // Filling one list in place takes half the memory of joining a list from each core.
   nothing = Difference { phase: 0, part: :face, feature: "", first: :ended, second: :ended }
   blank = Pair { first: 0, second: 0, difference: nothing, is_mirrored: false }
   var pairs = List.filled(bounds[batches.size], blank)
   parallel.parts(edit pairs, bounds, (batch, edit part) => {
-    for at, (first, link) in batches[batch] { part[at] = @pair(first, link) }
+    invariant bounds[batch] <= pairs.size
+      and @are_pairs(pairs[..bounds[batch]], @pairs_from(0, @batch_start(batch)))
+
+    proof pairs_join(self, 0, @batch_start(batch), @batch_start(batch + 1))
+    prove ends_of(batches[batch]) == @pairs_from(@batch_start(batch), @batch_start(batch + 1))
+    @write_pairs(edit part, batches[batch])
   })
 
+  prove @are_pairs(pairs, @pairs_from(0, @signs.size))
   pairs
+}
+
+inline fn Dictionary.write_pairs(self, edit out: [Pair], links: [(u32, Link)]) {
+  proved require out.size == links.size, @are_links(links, ends_of(links))
+  claim @are_pairs(out, ends_of(links))
+
+  for at, (first, link) in links {
+    invariant @are_pairs(out[..at], ends_of(links)[..at])
+
+    out[at] = @pair(first, link)
+  }
 }
 
 const batch_size = 256
 
 // Each sign of a batch, with each of its links to a later sign.
 fn Dictionary.later_links(self, batch: Size) -> List<(u32, Link)> {
+  require batch * batch_size <= @signs.size
+  claim @are_links(result, @pairs_from(@batch_start(batch), @batch_start(batch + 1)))
+
   var later = List<(u32, Link)>()
   for first in batch * batch_size..min((batch + 1) * batch_size, @signs.size) {
-    @neighborhoods.of(@forms, @entries.of, first, :pairs, found => {
-      for link in found.links[found.links.partition_point(each => each.other < first)..] {
-        later.push((u32(first), link))
-      }
-    })
+    invariant @are_links(later, @pairs_from(batch * batch_size, first))
+
+    lookup = @neighborhoods.of(@forms, @entries.of, first, :pairs)
+    @add_later(edit later, first, lookup.near(), proof_only(@pairs_from(batch * batch_size, first)))
   }
 
   later
+}
+
+inline fn Dictionary.add_later(
+  self,
+  edit later: List<(u32, Link)>,
+  first: Size,
+  found: Near,
+  earlier: ProofOnly<List<(Int, Int)>>,
+) {
+  proved require first < @signs.size,
+    found.is_of(@forms, @entries.of, first, :pairs),
+    @are_links(later, earlier)
+  claim @are_links(later, earlier + @later_pairs(first))
+
+  proof links_are_pairs(self, first, found.links)
+  start = found.links.partition_point(each => each.other < first)
+  proof later_links_are_later_pairs(self, first, found.links, start)
+  for at, link in found.links[start..] {
+    invariant @are_links(later, earlier + @later_pairs(first)[..at])
+
+    later.push((u32(first), link))
+  }
 }
 
 // The signs of other entries that could be confused with one sign. Each list is in order.
@@ -57,33 +105,98 @@ pub data Neighbors {
 pub fn Dictionary.neighbors(self, sign: Size) -> Neighbors {
   require sign < @signs.size
 
-  tested claim every pair in result.pairs { pair.first == sign and @is_pair(sign, pair.second) }
-  tested claim every other in result.homonyms { @are_apart_by(sign, other, 0) }
+  spec others = range_list(0, @signs.size)
 
-  @neighborhoods.of(@forms, @entries.of, sign, :near, found => Neighbors {
-    pairs: found.links.map(link => @pair(sign, link)),
+  claim every pair in result.pairs {
+    pair.first == sign and @is_pair(sign, pair.second) and @is_described(pair)
+  }
+
+  claim every other in result.homonyms { @are_apart_by(sign, other, 0) }
+
+  // And none is left out.
+  claim result.pairs.map(pair => pair.second) == others.filter(other => @is_pair(sign, other))
+  claim result.homonyms == others.filter(other => @are_apart_by(sign, other, 0))
+  claim result.undecided == others.filter(other => @are_undecided(sign, other))
+
+  proof those_are_plain(self, sign, @signs.size)
+  lookup = @neighborhoods.of(@forms, @entries.of, sign, :near)
+  found = lookup.near()
+  proof links_are_pairs(self, sign, found.links)
+  Neighbors {
+    pairs: @pairs_of(sign, found.links),
     homonyms: found.homonyms.map(other => other),
     undecided: found.undecided.map(other => other),
-  })
+  }
+}
+
+inline fn Dictionary.pairs_of(self, sign: Size, links: [Link]) -> List<Pair> {
+  proved require every link in links { link.is_of(@forms, sign) }
+  claim result.map(pair => pair.second) == links.map(link => link.other)
+  claim every pair in result { pair.first == sign and @is_described(pair) }
+
+  links.map(link => @pair(sign, link))
 }
 
 fn Dictionary.pair(self, first: Size, link: Link) -> Pair {
   claim result.first == first and result.second == link.other
+  claim if link.is_of(@forms, first) { @is_described(result) }
 
   ours = form.code_at(@forms.codes_of(first), link.place)
   difference = coding.difference_at(@scheme, link.place, ours, link.code)
-  Pair { first, second: link.other, difference, is_mirrored: link.is_mirrored }
+  made = Pair { first, second: link.other, difference, is_mirrored: link.is_mirrored }
+  proof unfold link.is_of(@forms, first)
+  proof unfold @is_described(made)
+  made
 }
 
-spec fn Dictionary.is_pair(self, first: Size, second: Size) -> Bool {
+spec fn Dictionary.is_pair(self, first: Int, second: Int) -> Bool {
   @are_apart_by(first, second, 1)
 }
 
 // Whether two signs are of different entries, and have this many differences and no gaps.
-spec fn Dictionary.are_apart_by(self, first: Size, second: Size, differences: Size) -> Bool {
-  first < @signs.size
-    and second < @signs.size
-    and @entries.of[first] != @entries.of[second]
-    and form.distance(@forms.form(first), @forms.form(second))
-      == form.Tally { differences, gaps: 0 }
+spec fn Dictionary.are_apart_by(self, first: Int, second: Int, differences: Int) -> Bool {
+  @are_of_two_entries(first, second)
+    and @forms.differences(first, second) == differences
+    and @forms.is_recorded(first)
+    and @forms.is_recorded(second)
+}
+
+spec fn Dictionary.are_undecided(self, first: Int, second: Int) -> Bool {
+  @are_of_two_entries(first, second)
+    and @forms.differences(first, second) <= 1
+    and not (@forms.is_recorded(first) and @forms.is_recorded(second))
+}
+
+spec fn Dictionary.are_of_two_entries(self, first: Int, second: Int) -> Bool {
+  0 <= first < @signs.size and 0 <= second < @signs.size and not @is_one_entry(first, second)
+}
+
+// Whether a pair names what differs, and is mirrored only if it has to be.
+spec fn Dictionary.is_described(self, pair: Pair) -> Bool {
+  opaque
+
+  (ours, theirs) = (@forms.at(pair.first), @forms.at(pair.second))
+  pair.is_mirrored == (form.differences_in(ours, theirs) > 1)
+    and @scheme.describes(
+      pair.difference,
+      ours,
+      if pair.is_mirrored { @forms.shape.image(theirs) } else { theirs },
+    )
+}
+
+spec fn positions(pairs: [Pair]) -> [(Int, Int)] { pairs.map(pair => (pair.first, pair.second)) }
+
+// The pairs of each of these signs with a later one, in order.
+spec fn Dictionary.pairs_from(self, start: Int, end: Int) -> [(Int, Int)] {
+  decreases max(end - start, 0)
+
+  if end <= start { [] } else { @pairs_from(start, end - 1) + @later_pairs(end - 1) }
+}
+
+spec fn Dictionary.later_pairs(self, first: Int) -> [(Int, Int)] {
+  opaque
+
+  range_list(first + 1, @signs.size)
+    .filter(second => @is_pair(first, second))
+    .map(second => (first, second))
 }

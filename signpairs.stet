@@ -5,7 +5,7 @@
 
 pub module
 
-part encoding, entries, exercises, laws, lookup, pairs
+part encoding, entries, exercises, laws, lookup, pairs, proofs/pairing
 
 import parallel
 import random
@@ -15,6 +15,7 @@ import ./core/block { Block }
 import ./core/form { Code }
 import ./core/fitting { Clues, Fits }
 import ./core/forms { Forms }
+import ./core/lanes
 import ./core/near { Link, Near, Neighborhoods }
 import ./core/scheme as coding
 

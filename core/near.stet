@@ -168,35 +168,54 @@ fn Shelf.new(searched: Sieve, all: Forms, entries: [u32], signs: [u32], allowanc
   shelf
 }
 
-// Calls `use` with a sign's neighbors. If only its pairs are wanted, the rest may be missing, and
-// the ranks mean nothing.
-pub inline fn Neighborhoods.of<R: Owned>(
+// A sign's neighbors are on a shelf, or else on one that was made just for that sign.
+pub type Lookup = shelved(Near) | searched(Shelf)
+
+// Looks up a sign's neighbors. If only its pairs are wanted, the rest may be missing, and the ranks
+// mean nothing.
+pub inline fn Neighborhoods.of(
   self,
   all: Forms,
   entries: [u32],
   sign: Size,
   wanted: Wanted,
-  use: fn(Near) -> R,
-) -> R {
+) -> Lookup {
+  from self
+
   proved require @is_of(all, entries)
-
-  if @shelved(sign) is some(found) {
-    proof shelved_neighbors_are_right(self, all, entries, sign, wanted, found)
-    return use(found)
-  }
-
-  searched = @search(all, entries, sign, wanted)
-  found = searched.near(0)
-  proof held_neighbors_are_right(searched, 0, all, entries, sign, wanted, found)
-  use(found)
-}
-
-inline fn Neighborhoods.shelved(self, sign: Size) -> Near? {
-  claim if result is some(found) { @has_shelved(sign, found) }
+  claim are_neighbors(
+    result.links(),
+    result.homonyms(),
+    result.undecided(),
+    all,
+    entries,
+    sign,
+    wanted,
+    all.size(),
+  )
 
   turn = Int(@turns[sign])
   shelf = @shelves[turn / shelf_size]
-  if turn % shelf_size < shelf.ends.size { shelf.near(turn % shelf_size) } else { none }
+  if turn % shelf_size < shelf.ends.size {
+    proof unfold @is_of(all, entries)
+    proof unfold shelf.holds(turn % shelf_size, all, entries, sign, :near)
+    return :shelved(shelf.near(turn % shelf_size))
+  }
+
+  searched = @search(all, entries, sign, wanted)
+  proof unfold searched.holds(0, all, entries, sign, wanted)
+  :searched(searched)
+}
+
+pub inline fn Lookup.near(self) -> Near {
+  claim result.links == @links()
+    and result.homonyms == @homonyms()
+    and result.undecided == @undecided()
+
+  match self {
+    :shelved(found) => found
+    :searched(shelf) => shelf.near(0)
+  }
 }
 
 fn Neighborhoods.search(self, all: Forms, entries: [u32], sign: Size, wanted: Wanted) -> Shelf {

@@ -20,12 +20,10 @@ test "neighbors are those of a plain count, whether all, some or none are on a s
     pairs = counted(all, entries, sign, it => it.differences == 1 and it.gaps == 0)
     homonyms = counted(all, entries, sign, it => it.differences == 0 and it.gaps == 0)
     undecided = counted(all, entries, sign, it => it.differences <= 1 and it.gaps > 0)
-    near.of(all, entries, sign, :near, found => {
-      expect found.links.map(link => link.other) == pairs
-      expect found.homonyms == homonyms and found.undecided == undecided
-    })
-
-    expect near.of(all, entries, sign, :pairs, found => found.links.map(link => link.other))
-      == pairs
+    lookup = near.of(all, entries, sign, :near)
+    found = lookup.near()
+    expect found.links.map(link => link.other) == pairs
+    expect found.homonyms == homonyms and found.undecided == undecided
+    expect near.of(all, entries, sign, :pairs).near().links.map(link => link.other) == pairs
   }
 }

@@ -127,12 +127,16 @@ pub fn differences(scheme: Scheme, a: Form, b: Form) -> List<Difference> {
 
 // Puts the difference at one place in the teachers' words.
 pub fn difference_at(scheme: Scheme, place: u32, first: Code, second: Code) -> Difference {
+  claim scheme.names(result, place, first, second)
+
   hand = shape(scheme).hand
   width = u32(shape(scheme).width())
   phase = place / width
   slot = Int(place - phase * width)
   part: Part = if slot < hand { :right_hand } else if slot < 2 * hand { :left_hand } else { :face }
   features = if part is :face { scheme.face.features[..] } else { scheme.hand.features[..] }
+  proof slot_has_its_feature(scheme, slot)
+  proof unfold scheme.vocabulary(slot).is_of(scheme.feature(slot))
   features[slot - Int(part) * hand].difference(phase, part, first, second)
 }
 
@@ -313,6 +317,8 @@ fn Vocabulary.difference(self, phase: Size, part: Part, first: Code, second: Cod
 }
 
 fn Vocabulary.value(self, code: Code) -> Value {
+  claim result.word() == @word(code)
+
   if code == form.resting { return :resting }
   if code == form.ended { return :ended }
   :code(@spellings[code])

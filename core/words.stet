@@ -141,3 +141,55 @@ spec fn mirrors(feature: Feature, word: Word, image: Word) -> Bool {
       or (key == key_of(pair.1) and image == :code(key_of(pair.0)))
   }
 }
+
+// Whether a difference is one that two signs have.
+pub spec fn Scheme.describes(self, difference: Difference, a: [Code], b: [Code]) -> Bool {
+  any place in 0..max(a.size, b.size) {
+    form.differ_at(a, b, place)
+      and @names(difference, place, a.get(place) else form.ended, b.get(place) else form.ended)
+  }
+}
+
+// Whether it gives this place's phase, part and feature, and the words for these two numbers.
+pub spec fn Scheme.names(
+  self,
+  difference: Difference,
+  place: Int,
+  first: Code,
+  second: Code,
+) -> Bool {
+  width = shape(self).width()
+  place >= 0
+    and width > 0
+    and @is_at(difference, place)
+    and difference.first.word() == @vocabulary(place % width).word(first)
+    and difference.second.word() == @vocabulary(place % width).word(second)
+}
+
+spec fn Scheme.is_at(self, difference: Difference, place: Int) -> Bool {
+  require place >= 0, shape(self).width() > 0
+
+  (hand, slot) = (@hand.given.size, place % shape(self).width())
+  part: Part = if slot < hand { :right_hand } else if slot < 2 * hand { :left_hand } else { :face }
+  difference.phase == place / shape(self).width()
+    and difference.part == part
+    and difference.feature == @feature(slot).name
+}
+
+spec fn Value.word(self) -> Word {
+  match self {
+    :code(name) => :code(key_of(name))
+    :resting => :resting
+    :ended => :ended
+  }
+}
+
+// Whether two signs have just the words that a difference gives, where it says they do.
+pub spec fn Scheme.describes_words(self, difference: Difference, a: [Phase], b: [Phase]) -> Bool {
+  shape(self).width() > 0 and any place in 0..max(a.size, b.size) * shape(self).width() {
+    @is_at(difference, place)
+      and difference.first.word() == @word_at(a, place)
+      and difference.second.word() == @word_at(b, place)
+      and @word_at(a, place) != @word_at(b, place)
+  }
+}

@@ -14,6 +14,12 @@ spec fn Vocabulary.number(self, word: Word) -> Code? {
   }
 }
 
+spec fn Vocabulary.word(self, code: Code) -> Word {
+  if code == form.resting { return :resting }
+  if code == form.ended { return :ended }
+  if code < @spellings.size { :code(key_of(@spellings[code])) } else { :unrecorded }
+}
+
 spec fn Scheme.vocabulary(self, slot: Int) -> Vocabulary {
   require 0 <= slot < shape(self).width()
 

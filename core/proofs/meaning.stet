@@ -159,3 +159,52 @@ pub proof fn image_is_left_handed(scheme: Scheme, phases: [Phase], codes: [Code]
   forms.image_has(shape(scheme), codes, form.ended)
   unfold scheme.is_encoding(turned, image)
 }
+
+proof fn number_leads_to_its_word(scheme: Scheme, phases: [Phase], codes: [Code], place: Int) {
+  require scheme.is_encoding(phases, codes),
+    place >= 0,
+    shape(scheme).width() > 0,
+    not form.lacks(codes, place)
+
+  spec slot = place % shape(scheme).width()
+  claim scheme.vocabulary(slot).word(codes.get(place) else form.ended)
+    == scheme.word_at(phases, place)
+
+  word_has_its_number(scheme, phases, codes, place)
+  slot_has_its_feature(scheme, slot)
+  unfold scheme.vocabulary(slot).is_of(scheme.feature(slot))
+}
+
+pub proof fn a_difference_is_in_the_words(
+  scheme: Scheme,
+  difference: Difference,
+  a: [Phase],
+  codes_a: [Code],
+  b: [Phase],
+  codes_b: [Code],
+) {
+  require scheme.is_encoding(a, codes_a),
+    scheme.is_encoding(b, codes_b),
+    scheme.describes(difference, codes_a, codes_b)
+  claim scheme.describes_words(difference, a, b)
+
+  scaling_keeps_order(a.size, b.size, shape(scheme).width())
+  prove max(codes_a.size, codes_b.size) == max(a.size, b.size) * shape(scheme).width()
+  prove every place in 0..max(codes_a.size, codes_b.size) {
+    if form.differ_at(codes_a, codes_b, place)
+        and scheme.names(
+          difference,
+          place,
+          codes_a.get(place) else form.ended,
+          codes_b.get(place) else form.ended,
+        ) {
+      difference.first.word() == scheme.word_at(a, place)
+        and difference.second.word() == scheme.word_at(b, place)
+        and scheme.word_at(a, place) != scheme.word_at(b, place)
+    }
+  } by {
+    number_leads_to_its_word(scheme, a, codes_a, place)
+    number_leads_to_its_word(scheme, b, codes_b, place)
+    codes_differ_as_words_do(scheme, a, codes_a, b, codes_b, place)
+  }
+}

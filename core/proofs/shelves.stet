@@ -12,10 +12,33 @@ pub spec fn Neighborhoods.is_of(self, all: Forms, entries: [u32]) -> Bool {
     }
 }
 
-spec fn Neighborhoods.has_shelved(self, sign: Int, found: Near) -> Bool {
-  @turns.get(sign) is some(turn)
-    and @shelves.get(turn / shelf_size) is some(shelf)
-    and shelf.has_near(turn % shelf_size, found)
+pub spec fn Lookup.links(self) -> [Link] {
+  match self {
+    :shelved(found) => found.links
+    :searched(shelf) => if shelf.is_inside(0) { shelf.links[..shelf.ends[0].links] } else { [] }
+  }
+}
+
+pub spec fn Lookup.homonyms(self) -> [u32] {
+  match self {
+    :shelved(found) => found.homonyms
+    :searched(shelf) => if shelf.is_inside(0) {
+      shelf.homonyms[..shelf.ends[0].homonyms]
+    } else {
+      []
+    }
+  }
+}
+
+pub spec fn Lookup.undecided(self) -> [u32] {
+  match self {
+    :shelved(found) => found.undecided
+    :searched(shelf) => if shelf.is_inside(0) {
+      shelf.undecided[..shelf.ends[0].undecided]
+    } else {
+      []
+    }
+  }
 }
 
 spec fn Shelf.starts(self, at: Int) -> Ends { @ends.get(at - 1) else Ends {} }
@@ -107,45 +130,6 @@ proof fn earlier_signs_stay(
   unfold shelf.holds(at, all, entries, sign, :near)
 }
 
-proof fn held_neighbors_are_right(
-  shelf: Shelf,
-  at: Int,
-  all: Forms,
-  entries: [u32],
-  sign: Int,
-  wanted: Wanted,
-  found: Near,
-) {
-  require shelf.holds(at, all, entries, sign, wanted), shelf.has_near(at, found)
-  claim found.is_of(all, entries, sign, wanted)
-
-  unfold shelf.holds(at, all, entries, sign, wanted)
-}
-
-proof fn shelved_neighbors_are_right(
-  kept: Neighborhoods,
-  all: Forms,
-  entries: [u32],
-  sign: Int,
-  wanted: Wanted,
-  found: Near,
-) {
-  require kept.is_of(all, entries), kept.has_shelved(sign, found)
-  claim found.is_of(all, entries, sign, wanted)
-
-  unfold kept.is_of(all, entries)
-  spec turn = kept.turns[sign]
-  held_neighbors_are_right(
-    kept.shelves[turn / shelf_size],
-    turn % shelf_size,
-    all,
-    entries,
-    sign,
-    :near,
-    found,
-  )
-}
-
 proof fn shelves_follow_the_order(made: Neighborhoods, all: Forms, entries: [u32], order: [u32]) {
   require if made.sieve is some(searched) { searched.is_of(all, entries) }
   require every sign, turn in made.turns { order.get(turn) is some(each) and each == sign }
@@ -162,13 +146,13 @@ proof fn shelves_follow_the_order(made: Neighborhoods, all: Forms, entries: [u32
 
 // The signs that are this close, one at a time.
 
-proof fn none_before_the_first(all: Forms, entries: [u32], sign: Int) {
+pub proof fn none_before_the_first(all: Forms, entries: [u32], sign: Int) {
   claim every how: Closeness { those(all, entries, sign, how, 0) == [] } by {
     unfold those(all, entries, sign, how, 0)
   }
 }
 
-proof fn one_sign_more(all: Forms, entries: [u32], sign: Int, other: Int) {
+pub proof fn one_sign_more(all: Forms, entries: [u32], sign: Int, other: Int) {
   require other >= 0
   claim every how: Closeness {
     those(all, entries, sign, how, other + 1)
