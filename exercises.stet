@@ -23,7 +23,12 @@ pub fn Dictionary.exercise(
 ) -> Exercise? {
   require answer < @signs.size
 
-  tested claim if result is some(exercise) { @is_fair_exercise(exercise, answer, max_choices) }
+  claim if result is some(exercise) { @is_fair_exercise(exercise, answer, max_choices) }
+
+  // It's only short, or none, when no other pair could be offered.
+  claim choices_in(result, answer).size == max_choices or every other in 0..@signs.size {
+    if @is_pair(answer, other) { not @can_join(choices_in(result, answer), other) }
+  }
 
   @exercise_on(answer, _ => true, seed, max_choices)
 }
@@ -38,12 +43,26 @@ pub fn Dictionary.exercise_on(
 ) -> Exercise? {
   require answer < @signs.size
 
-  tested claim if result is some(exercise) { @is_fair_exercise(exercise, answer, max_choices) }
+  claim if result is some(exercise) { @is_fair_exercise(exercise, answer, max_choices) }
+  claim if result is some(exercise) {
+    every pair in exercise.contrasts { is_wanted(pair.difference) }
+  }
+
+  // It's only short, or none, when no other pair that's wanted could be offered.
+  claim choices_in(result, answer).size == max_choices or every other in 0..@signs.size {
+    if @is_pair(answer, other) and @can_join(choices_in(result, answer), other) {
+      any pair: Pair {
+        @is_contrast(pair, answer, other) and not is_wanted(pair.difference)
+      }
+    }
+  }
 
   if not @forms.is_complete(answer) { return none }
 
   lookup = @neighborhoods.of(@forms, @entries.of, answer, :near)
   found = lookup.near()
+  proof links_are_pairs(self, answer, found.links)
+  proof pairs_are_links(self, answer, found.links)
   if found.links.is_empty() { return none }
 
   // Each answer has its own stream, so that one seed can serve a whole lesson.
@@ -52,38 +71,88 @@ pub fn Dictionary.exercise_on(
   choices.reserve_exact(min(max_choices, found.links.size + 1))
   contrasts.reserve_exact(min(max_choices - 1, found.links.size))
   choices.push(answer)
-  for at in shuffled_links(edit rng, found) {
+  order = shuffled_links(edit rng, found)
+  for tried, at in order {
+    invariant choices.size <= max_choices and @are_drawn(choices, contrasts, answer)
+    invariant every pair in contrasts { is_wanted(pair.difference) }
+    invariant every i in 0..tried {
+      if @can_join(choices, found.links[order[i]].other) {
+        any pair: Pair {
+          @is_contrast(pair, answer, found.links[order[i]].other) and not is_wanted(pair.difference)
+        }
+      }
+    }
+
     if choices.size == max_choices { break }
     pair = @pair(answer, found.links[at])
-    if is_wanted(pair.difference)
-        and choices.all(chosen => @can_offer_together(chosen, pair.second)) {
+    prove @is_contrast(pair, answer, found.links[at].other)
+    if is_wanted(pair.difference) and @can_offer_with(choices, pair.second) {
+      proof one_choice_more(self, choices, contrasts, answer, pair)
       choices.push(pair.second)
       contrasts.push(pair)
     }
   }
 
   if choices.size == 1 { return none }
+  spec drawn = choices
   rng.shuffle(edit choices)
-  Exercise { answer, choices, contrasts }
+  made = Exercise { answer, choices, contrasts }
+  proof shuffling_keeps_it_fair(self, drawn, made, max_choices)
+  made
 }
 
 // Returns the links' indexes in a random order. This shuffles every sign that the sieve kept, and
 // not just the pairs, since a seed has to keep giving the exercise that it always has.
 fn shuffled_links(edit rng: random.Rng, found: Near) -> List<u32> {
+  proved require found.links.all_distinct(link => link.rank)
+  claim every index in result { index < found.links.size }
+  claim every at in 0..found.links.size {
+    any index in result { index == at }
+  }
+
   not_a_pair = u32(found.links.size)
   var drawn = List.filled(found.kept_count, not_a_pair)
-  for at, link in found.links { drawn[link.rank] = u32(at) }
+  for at, link in found.links {
+    invariant every index in drawn { index <= not_a_pair }
+    invariant every i in 0..at {
+      found.links[i].rank < drawn.size and drawn[found.links[i].rank] == i
+    }
+
+    drawn[link.rank] = u32(at)
+  }
+
   rng.shuffle(edit drawn)
+
+  spec shuffled = drawn
+  prove every at in 0..found.links.size {
+    any index in shuffled { index == at }
+  }
 
   var count: Size = 0
   for at in 0..drawn.size {
+    invariant count <= at and drawn.size == shuffled.size and drawn[at..] == shuffled[at..]
+    invariant drawn[..count] == shuffled[..at].filter(each => each != not_a_pair)
+
     index = drawn[at]
     drawn[count] = index
     count += Int(index != not_a_pair)
   }
 
   drawn.truncate(count)
+  proof filter_is(shuffled, each => each != not_a_pair)
   drawn
+}
+
+inline fn Dictionary.can_offer_with(self, choices: [Size], other: Size) -> Bool {
+  claim result == @can_join(choices, other)
+
+  for at, chosen in choices {
+    invariant @can_join(choices[..at], other)
+
+    if not @can_offer_together(chosen, other) { return false }
+  }
+
+  true
 }
 
 // It isn't enough that two signs are of different entries. One region's sign for an entry may be
@@ -107,6 +176,27 @@ spec fn Dictionary.is_fair_exercise(
   exercise.answer == answer
     and 2 <= exercise.choices.size <= max_choices
     and @are_fair_choices(exercise.choices, answer)
+    and exercise.choices.all_distinct(choice => choice)
+    and is_permutation(exercise.choices, with_seconds(answer, exercise.contrasts))
+    and every pair in exercise.contrasts { @is_contrast(pair, answer, pair.second) }
+}
+
+spec fn with_seconds(answer: Size, contrasts: [Pair]) -> [Size] {
+  [answer] + contrasts.map(pair => pair.second)
+}
+
+spec fn Dictionary.is_contrast(self, pair: Pair, answer: Int, other: Int) -> Bool {
+  pair.first == answer and pair.second == other and @is_pair(answer, other) and @is_described(pair)
+}
+
+spec fn choices_in(exercise: Exercise?, answer: Size) -> [Size] {
+  if exercise is some(made) { made.choices } else { [answer] }
+}
+
+spec fn Dictionary.can_join(self, choices: [Size], other: Int) -> Bool {
+  every chosen in choices {
+    @is_wrong_for(chosen, other) and @is_wrong_for(other, chosen)
+  }
 }
 
 spec fn Dictionary.are_fair_choices(self, choices: [Size], answer: Size) -> Bool {

@@ -123,3 +123,38 @@ pub proof fn a_pair_names_its_difference(dictionary: Dictionary, pair: Pair, tur
     )
   }
 }
+
+// No learner is marked wrong for choosing some region's way to sign the answer's entry.
+pub proof fn a_variant_is_never_a_wrong_answer(
+  dictionary: Dictionary,
+  exercise: Exercise,
+  max_choices: Int,
+  wrong: Size,
+  variant: Size,
+) {
+  require dictionary.is_fair_exercise(exercise, exercise.answer, max_choices)
+  require exercise.choices.has(wrong), wrong != exercise.answer
+
+  spec signs = dictionary.signs
+
+  require wrong < signs.size, exercise.answer < signs.size, variant < signs.size
+  require name_of(signs[variant]) == name_of(signs[exercise.answer])
+
+  claim name_of(signs[wrong]) != name_of(signs[variant])
+  claim dictionary.scheme.differences_by_hand(signs[wrong].phases, signs[variant].phases) > 0
+  claim if dictionary.compare(wrong, variant) returns compared {
+    not compared.differences.is_empty()
+  }
+
+  spec all = dictionary.forms
+  unfold dictionary.entries.groups(signs)
+  unfold dictionary.is_wrong_for(wrong, exercise.answer)
+  prove all.differences(wrong, variant) > 0
+  coding.codes_count_as_words_do(
+    dictionary.scheme,
+    signs[wrong].phases,
+    all.at(wrong),
+    signs[variant].phases,
+    all.at(variant),
+  )
+}

@@ -5,7 +5,7 @@
 
 pub module
 
-part encoding, entries, exercises, laws, lookup, pairs, proofs/pairing
+part encoding, entries, exercises, laws, lookup, pairs, proofs/drawing, proofs/pairing
 
 import parallel
 import random
