@@ -1,10 +1,11 @@
 // The vector code that grades how well each sign of a block fits a learner's description.
-part proofs/clues
+part proofs/clues, proofs/grading
 
 import ./block { Block, max_tiles }
 import ./form { Code, Tally }
 import ./forms { Forms, Shape }
-import ./lanes { Lane, Tile, no_signs }
+import ./lanes { Lane, Tile, no_signs, tile_size }
+import ./rows { bit }
 
 // How a description fits a sign, in the words that claims use.
 pub spec data Fit { mistakes: Int, gaps: Int }
@@ -174,16 +175,62 @@ pub const grades: [Tally; 6] = [
   Tally { differences: 1, gaps: 2 },
 ]
 
-const group_count = 7
+pub const group_count = 7
+
+// The group that a fit belongs in: its grade, or the last if it has none. It's -1 if it's ruled
+// out.
+pub spec fn group_of(fit: Fit, allow_mistake: Bool) -> Int {
+  if fit.mistakes > Int(allow_mistake) { return -1 }
+  if fit.gaps > 2 { return 6 }
+  if fit.mistakes == 0 {
+    return if fit.gaps == 2 { 3 } else { fit.gaps }
+  }
+
+  if fit.gaps == 0 { 2 } else { 3 + fit.gaps }
+}
 
 // The signs of a block that fit: those of each grade in turn, and then the ungraded.
 pub type Fits { pub readonly start: u32, lanes: List<Lane>, bounds: [Size; group_count + 1] }
 
 pub fn Fits.size(self) -> Size { @bounds[group_count] }
 
-pub fn Fits.graded(self, grade: Size) -> [Lane] { @lanes[@bounds[grade]..@bounds[grade + 1]] }
+pub fn Fits.graded(self, grade: Size) -> [Lane] {
+  claim result == @group(grade)
+
+  proof unfold @group(grade)
+  @lanes[@bounds[grade]..@bounds[grade + 1]]
+}
 
 pub fn Fits.ungraded(self) -> [Lane] { @graded(grades.size) }
+
+pub spec fn Fits.group(self, group: Int) -> [Lane] {
+  opaque
+
+  is_inside = 0 <= group < group_count and @bounds[group] <= @bounds[group + 1] <= @lanes.size
+  if is_inside { @lanes[@bounds[group]..@bounds[group + 1]] } else { [] }
+}
+
+// Whether each group has just the block's signs that belong in it, in order.
+pub spec fn Fits.is_of(self, signs: Block, clues: Clues, allow_mistake: Bool) -> Bool {
+  opaque
+
+  @start == signs.start and every group in 0..group_count {
+    lanes.is_rising(@group(group))
+      and (every lane in @group(group) {
+        lane < signs.signs.size
+          and group_of(clues.fit_of_kept(signs.signs[lane]), allow_mistake) == group
+      })
+      and every lane, sign in signs.signs {
+        if group_of(clues.fit_of_kept(sign), allow_mistake) == group {
+          any each in @group(group) { each == lane }
+        }
+      }
+  }
+}
+
+pub spec fn Clues.fit_of_kept(self, sign: block.Kept) -> Fit {
+  best_up_to(@shape, sign.codes, @said, max(sign.phases - @phase_count, 0))
+}
 
 // The rows that a clue picks.
 data Step { differing: u32, lacking: u32 }
@@ -194,55 +241,89 @@ data Placing { among: Size, start: Size, end: Size }
 const block_words = max_tiles * 8
 
 pub fn fits(signs: Block, clues: Clues, allow_mistake: Bool) -> Fits {
+  claim result.is_of(signs, clues, allow_mistake)
+
   var steps = List<Step>(), placings = List<Placing>()
   placings.reserve(2 * signs.max_phases)
   steps.reserve(2 * signs.max_phases * clues.size())
   for start in 0..clues.last_start(signs.max_phases) + 1 {
+    invariant placings.size == 2 * start and are_placings(placings, steps, signs, clues)
+
     among = if start == 0 {
       signs.everybody()
     } else {
       signs.with_phases(start + clues.phase_count)
     }
 
-    offset = start * clues.shape.width()
-    placings.push(add_placing(edit steps, signs, among, clues.as_given, offset))
-    placings.push(add_placing(edit steps, signs, among, clues.mirrored, offset))
+    add_placing(edit placings, edit steps, signs, clues, among)
+    add_placing(edit placings, edit steps, signs, clues, among)
   }
 
-  sift(signs, placings, steps, allow_mistake)
+  found = sift(signs, placings, steps, allow_mistake)
+  proof placings_find_the_best_fit(found, signs, clues, placings, steps, allow_mistake)
+  found
 }
 
+// Adds the next placing. Each phase has two: the description as it's given, and then mirrored.
 inline fn add_placing(
+  edit placings: List<Placing>,
   edit steps: List<Step>,
   signs: Block,
+  clues: Clues,
   among: Size,
-  clues: [Clue],
-  offset: Size,
-) -> Placing {
+) {
+  proved require are_placings(placings, steps, signs, clues),
+    has_room(signs, among, clues, placings.size / 2)
+  claim are_placings(placings, steps, signs, clues) and placings.size == old placings.size + 1
+
+  placed = if placings.size % 2 == 0 { clues.as_given[..] } else { clues.mirrored[..] }
+  offset = placings.size / 2 * clues.shape.width()
   start = steps.size
-  for clue in clues {
+  for at, clue in placed {
+    invariant steps.size == start + at and steps[..start] == old steps
+    invariant every i in 0..at { steps[start + i].is_for(signs, placed[i], offset) }
+
     steps.push(Step {
       differing: u32(signs.differing(offset + clue.place, clue.code)),
       lacking: u32(signs.lacking(offset + clue.place)),
     })
   }
 
-  Placing { among, start, end: steps.size }
+  placing = Placing { among, start, end: steps.size }
+  proof one_placing_more(placings, placing, old steps, steps, signs, clues)
+  placings.push(placing)
 }
 
 simd fn sift(signs: Block, placings: [Placing], steps: [Step], allow_mistake: Bool) -> Fits {
+  claim result.start == signs.start
+  claim every group in 0..group_count {
+    is_group(result.group(group), group, signs, placings, steps, allow_mistake)
+  }
+
   var groups = [[u64(0); block_words]; group_count], counts = [0; 8]
+  prove every group in 0..group_count {
+    every lane in 0..64 * block_words { not lanes.has(groups[group], lane) }
+  } by {
+    lanes.zeros_have_no_signs(groups[group], 0, block_words)
+  }
+
   for tile in 0..signs.tile_count {
+    invariant every group in 0..group_count {
+      every lane in 0..64 * block_words {
+        lanes.has(groups[group], lane)
+          == (lane < tile_size * tile
+            and group_in(signs.tiles, placings, steps, allow_mistake, lane) == group)
+      }
+    }
+
     graded = if allow_mistake {
       grade_tile(signs.tiles[tile..], placings, steps, true)
     } else {
       grade_tile(signs.tiles[tile..], placings, steps, false)
     }
 
-    for group in 0..group_count {
-      for k in 0..8 { groups[group][8 * tile + k] = graded[group][k] }
-    }
-
+    proof groups_in_a_later_tile(signs.tiles, tile, placings, steps, allow_mistake)
+    store_groups(edit groups, tile, graded)
     for k in 0..8 {
       var fitting = u64(0)
       for group in 0..group_count { fitting |= graded[group][k] }
@@ -250,15 +331,65 @@ simd fn sift(signs: Block, placings: [Placing], steps: [Step], allow_mistake: Bo
     }
   }
 
-  var found = List.filled(counts.sum() + lanes.slack, Lane(0))
-  var bounds: [Size; group_count + 1] = [0; group_count + 1]
-  for group, words in groups {
-    bounds[group + 1] =
-      lanes.list(words[..(8 * signs.tile_count).round_up(64)], edit found, bounds[group])
+  word_count = (8 * signs.tile_count).round_up(64)
+  found = list_groups(signs.start, groups, word_count, counts.sum())
+  prove every group in 0..group_count {
+    is_group(found.group(group), group, signs, placings, steps, allow_mistake)
+  } by {
+    lanes.first_words_have_the_same(groups[group], word_count)
+    lanes.what_is_listed(groups[group][..word_count], 64 * word_count)
   }
 
-  Fits { start: signs.start, lanes: found, bounds }
+  found
 }
+
+type Groups = [[u64; block_words]; group_count]
+
+inline fn store_groups(edit groups: Groups, tile: Size, graded: [Tile; group_count]) {
+  claim every group in 0..group_count {
+    is_stored(groups[group], (old groups)[group], tile, graded[group])
+  }
+
+  for group in 0..group_count {
+    invariant every i in 0..group { is_stored(groups[i], (old groups)[i], tile, graded[i]) }
+    invariant every i in group..group_count { groups[i] == (old groups)[i] }
+
+    lanes.store(edit groups[group], tile, graded[group])
+  }
+}
+
+inline fn list_groups(start: u32, groups: Groups, word_count: Size, sign_count: Int) -> Fits {
+  require word_count <= block_words
+  claim result.start == start
+  claim every group in 0..group_count {
+    result.group(group) == lanes.listed(groups[group][..word_count], 64 * word_count)
+  }
+
+  var found = List.filled(sign_count + lanes.slack, Lane(0))
+  var bounds: [Size; group_count + 1] = [0; group_count + 1]
+  for group, words in groups {
+    invariant bounds[group] <= found.size
+    invariant every i in 0..group {
+      bounds[i] <= bounds[i + 1] <= bounds[group]
+        and found[bounds[i]..bounds[i + 1]]
+          == lanes.listed(groups[i][..word_count], 64 * word_count)
+    }
+
+    spec before = found
+    bounds[group + 1] = lanes.list(words[..word_count], edit found, bounds[group])
+    prove found[..bounds[group]] == before[..bounds[group]]
+    prove found[bounds[group]..bounds[group + 1]]
+      == lanes.listed(words[..word_count], 64 * word_count)
+    prove every i in 0..group {
+      found[bounds[i]..bounds[i + 1]] == before[bounds[i]..bounds[i + 1]]
+    }
+  }
+
+  Fits { start, lanes: found, bounds }
+}
+
+// Signs by whether they have no gap, at most one, at most two or any number.
+type ByGaps = [Tile; 4]
 
 // Returns the signs of each grade, and then the ungraded. `tiles` begins at the tile to be graded.
 inline fn grade_tile(
@@ -267,53 +398,77 @@ inline fn grade_tile(
   steps: [Step],
   allow_mistake: Bool,
 ) -> [Tile; group_count] {
-  // The signs that some placing fits with no mistake, or with at most one. They're listed by
-  // whether it has no gap, at most one, at most two or any number.
-  var exact = [no_signs; 4], close = [no_signs; 4]
-  for placing in placings {
-    among = tiles[placing.among]
+  claim every group in 0..group_count {
+    every lane in 0..tile_size {
+      lanes.has(result[group], lane)
+        == (group_in(tiles, placings, steps, allow_mistake, lane) == group)
+    }
+  }
 
-    // Each has the signs that have more than that many gaps.
-    var gaps = [no_signs; 3], once = no_signs, twice = no_signs
-    for step in steps[placing.start..placing.end] {
-      differing = tiles[step.differing]
-      lacking = tiles[step.lacking]
-      tiles.prefetch(Int(step.differing) + 3)  // The rarer codes' rows are seldom in the cache.
-      for k in 0..8 {
-        twice[k] |= once[k] & differing[k]
-        once[k] |= differing[k]
-        gaps[2][k] |= gaps[1][k] & lacking[k]
-        gaps[1][k] |= gaps[0][k] & lacking[k]
-        gaps[0][k] |= lacking[k]
-      }
+  // The signs that some placing fits with no mistake, or with at most one.
+  proof lanes.no_sign_is_set()
+  var exact: ByGaps = [no_signs; 4], close: ByGaps = [no_signs; 4]
+  for at, placing in placings {
+    invariant every lane in 0..tile_size {
+      show_fit(exact, close, allow_mistake, lane, best_placed(tiles, placings, steps, at, lane))
     }
 
-    add_fits(edit exact, among, once, gaps)
-    if allow_mistake { add_fits(edit close, among, twice, gaps) }
+    among = rows.tile_of(tiles, placing.among)
+    counts = count_steps(tiles, steps[placing.start..placing.end])
+    add_fits(edit exact, lanes.without(among, counts.once), counts.gaps)
+    if allow_mistake {
+      add_fits(edit close, lanes.without(among, counts.twice), counts.gaps)
+    }
   }
 
-  var graded = [no_signs; group_count]
-  for k in 0..8 {
-    // Any fit with no mistake beats one that has one.
-    inexact = ~exact[3][k]
-    graded[0][k] = exact[0][k]
-    graded[1][k] = exact[1][k] & ~exact[0][k]
-    graded[2][k] = close[0][k] & inexact
-    graded[3][k] = exact[2][k] & ~exact[1][k]
-    graded[4][k] = close[1][k] & ~close[0][k] & inexact
-    graded[5][k] = close[2][k] & ~close[1][k] & inexact
-    graded[6][k] = (exact[3][k] & ~exact[2][k]) | (close[3][k] & ~close[2][k] & inexact)
-  }
-
-  graded
+  into_groups(exact, close)
 }
 
-inline fn add_fits(edit by_gaps: [Tile; 4], among: Tile, ruled_out: Tile, gaps: [Tile; 3]) {
-  for k in 0..8 {
-    fitting = among[k] & ~ruled_out[k]
-    by_gaps[0][k] |= fitting & ~gaps[0][k]
-    by_gaps[1][k] |= fitting & ~gaps[1][k]
-    by_gaps[2][k] |= fitting & ~gaps[2][k]
-    by_gaps[3][k] |= fitting
+// The signs that have a mistake, those that have two, and those with more than 0, 1 and 2 gaps.
+data Counts { once: Tile, twice: Tile, gaps: [Tile; 3] }
+
+inline fn count_steps(tiles: [Tile], steps: [Step]) -> Counts {
+  claim every lane in 0..tile_size { result.show(lane, by_steps(tiles, steps, lane)) }
+
+  proof lanes.no_sign_is_set()
+  proof no_steps(tiles, steps)
+  var counts = Counts { once: no_signs, twice: no_signs, gaps: [no_signs; 3] }
+  for at, step in steps {
+    invariant every lane in 0..tile_size { counts.show(lane, by_steps(tiles, steps[..at], lane)) }
+
+    proof one_step_more(tiles, steps, at)
+    differing = rows.tile_of(tiles, step.differing)
+    lacking = rows.tile_of(tiles, step.lacking)
+    tiles.prefetch(Int(step.differing) + 3)  // The rarer codes' rows are seldom in the cache.
+    counts.twice = lanes.either(counts.twice, lanes.both(counts.once, differing))
+    counts.once = lanes.either(counts.once, differing)
+    counts.gaps[2] = lanes.either(counts.gaps[2], lanes.both(counts.gaps[1], lacking))
+    counts.gaps[1] = lanes.either(counts.gaps[1], lanes.both(counts.gaps[0], lacking))
+    counts.gaps[0] = lanes.either(counts.gaps[0], lacking)
   }
+
+  counts
+}
+
+inline fn add_fits(edit by_gaps: ByGaps, fitting: Tile, gaps: [Tile; 3]) {
+  by_gaps[0] = lanes.either(by_gaps[0], lanes.without(fitting, gaps[0]))
+  by_gaps[1] = lanes.either(by_gaps[1], lanes.without(fitting, gaps[1]))
+  by_gaps[2] = lanes.either(by_gaps[2], lanes.without(fitting, gaps[2]))
+  by_gaps[3] = lanes.either(by_gaps[3], fitting)
+}
+
+inline fn into_groups(exact: ByGaps, close: ByGaps) -> [Tile; group_count] {
+  // Any fit with no mistake beats one that has one.
+  [
+    exact[0],
+    lanes.without(exact[1], exact[0]),
+    lanes.without(close[0], exact[3]),
+    lanes.without(exact[2], exact[1]),
+    lanes.without(lanes.without(close[1], close[0]), exact[3]),
+    lanes.without(lanes.without(close[2], close[1]), exact[3]),
+    lanes.either(
+      lanes.without(exact[3], exact[2]),
+      lanes.without(lanes.without(close[3], close[2]), exact[3]),
+    ),
+  ]
 }
