@@ -71,12 +71,8 @@ pub proof fn a_left_handed_sign_is_the_same_sign(
 
   spec all = dictionary.forms
   coding.image_is_left_handed(scheme, signs[sign].phases, all.at(sign), signs[turned].phases)
-  coding.a_sign_has_one_encoding(
-    scheme,
-    signs[turned].phases,
-    all.at(turned),
-    all.shape.image(all.at(sign)),
-  )
+  coding.encoding_is_known(scheme, signs[turned].phases, all.at(turned))
+  coding.encoding_is_known(scheme, signs[turned].phases, all.shape.image(all.at(sign)))
   forms.mirroring_twice_changes_nothing(all.shape, all.at(sign))
   prove all.differences(sign, turned) == 0
   prove all.differences(other, sign) == all.differences(other, turned)

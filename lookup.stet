@@ -17,37 +17,117 @@ pub data Match {
 // them. It can be of a signer with either hand dominant.
 pub fn Dictionary.find(self, description: [Phase], allow_mistake: Bool = false) -> List<Match>
     fails CodingError {
-  clues = Clues.new(@forms.shape, coding.encode(@scheme, description), description.size)
-  found = parallel.map(@blocks, each => fitting.fits(each, clues, allow_mistake))
+  spec said = @scheme.encoded(description)
 
-  // The few signs that the vector code doesn't grade are counted one at a time.
-  var stragglers = List<Match>()
-  for fits in found {
-    for lane in fits.ungraded() {
-      sign = Int(fits.start) + lane
-      stragglers.push(match_of(sign, clues, clues.best_fit(@forms, sign)))
-    }
+  claim succeeds == every phase in description { @scheme.accepts(phase) }
+  claim if succeeds {
+    are_the_matches(result, @forms, said, description.size, allow_mistake)
   }
 
-  stragglers.sort_by_int(each => rank(each))
+  codes = coding.encode(@scheme, description)
+  proof coding.encoding_is_known(@scheme, description, codes)
+  clues = Clues.new(@forms.shape, codes, description.size)
+  found = parallel.map(@blocks, each => fitting.fits(each, clues, allow_mistake))
+  prove every group in 0..fitting.group_count {
+    is_group(grouped(found, group, found.size), group, @forms, clues, allow_mistake)
+  } by {
+    blocks_make_a_group(@blocks, found, group, @forms, clues, allow_mistake)
+  }
+
+  ranked(found, @forms, clues, allow_mistake)
+}
+
+// Lists the matches a grade at a time, with the stragglers where they belong.
+inline fn ranked(found: [Fits], all: Forms, clues: Clues, allow_mistake: Bool) -> List<Match> {
+  proved require all.shape == clues.shape
+  proved require every group in 0..fitting.group_count {
+    is_group(grouped(found, group, found.size), group, all, clues, allow_mistake)
+  }
+
+  claim are_the_matches(result, all, clues.said, clues.phase_count, allow_mistake)
+
+  stragglers = stragglers_of(found, all, clues, proof_only(allow_mistake))
 
   // With few sizes of list, a run of searches reuses memory that's still in the cache.
-  var matches = List<Match>(), rest = stragglers[..]
+  var matches = List<Match>(), used: Size = 0
   matches.reserve_exact(1 << u64(found.sum(fits => fits.size())).bit_width())
+  proof nothing_is_merged(stragglers, all, clues, allow_mistake)
   for grade, tally in fitting.grades {
-    if tally.differences + tally.gaps > clues.size() { continue }
+    invariant used <= stragglers.size
+      and are_merged(matches, grade, stragglers, used, all, clues, allow_mistake)
+
+    proof grades_are_groups(grade)
+    spec signs = grouped(found, grade, found.size)
+    if tally.differences + tally.gaps > clues.size() {
+      proof no_sign_has_the_grade(matches, grade, stragglers, used, all, clues, allow_mistake)
+      continue
+    }
+
     like = match_of(0, clues, tally)
-    better = rest.partition_point(each => rank(each) < rank(like))
-    matches.extend(rest[..better])
-    rest = rest[better..]
+    better = used + count_better(stragglers[used..], like)
+    spec before = matches
+    matches.extend(stragglers[used..better])
+    spec middle = matches.size
     add_grade(edit matches, found, grade, like)
+    proof signs_make_matches(matches[middle..], signs, like, grade, all, clues, allow_mistake)
+    proof one_grade_more(
+      before,
+      matches[middle..],
+      grade,
+      stragglers,
+      used,
+      better,
+      all,
+      clues,
+      allow_mistake,
+    )
+    prove matches == before + stragglers[used..better] + matches[middle..]
+    used = better
   }
 
-  matches.extend(rest)
+  proof all_are_merged(matches, stragglers, used, all, clues, allow_mistake)
+  matches.extend(stragglers[used..])
   matches
 }
 
+// The few signs that the vector code doesn't grade are counted one at a time.
+fn stragglers_of(
+  found: [Fits],
+  all: Forms,
+  clues: Clues,
+  allow_mistake: ProofOnly<Bool>,
+) -> List<Match> {
+  spec signs = grouped(found, ungraded, found.size)
+  proved require all.shape == clues.shape, is_group(signs, ungraded, all, clues, allow_mistake)
+  claim are_group_matches(result, ungraded, all, clues, allow_mistake) and is_ranked(result)
+
+  var stragglers = List<Match>()
+  for at, fits in found {
+    invariant signs_of(stragglers) == grouped(found, ungraded, at)
+    invariant every each in stragglers { is_counted(each, all, clues.said, clues.phase_count) }
+
+    for done, lane in fits.graded(ungraded) {
+      invariant signs_of(stragglers)
+        == grouped(found, ungraded, at) + positions_in(fits, ungraded)[..done]
+      invariant every each in stragglers { is_counted(each, all, clues.said, clues.phase_count) }
+
+      sign = Int(fits.start) + lane
+      stragglers.push(match_of(sign, clues, clues.best_fit(all, sign)))
+    }
+  }
+
+  spec unsorted = stragglers
+  proof counted_signs_make_matches(unsorted, ungraded, all, clues, allow_mistake)
+  stragglers.sort_by_int(each => rank(each))
+  proof order_makes_no_difference(stragglers, unsorted, ungraded, all, clues, allow_mistake)
+  stragglers
+}
+
+const ungraded = fitting.group_count - 1
+
 fn match_of(sign: Size, clues: Clues, fit: form.Tally) -> Match {
+  claim result.sign == sign and has_counts(result, fitting.as_fit(fit), clues.said)
+
   confirmed = clues.size() - fit.gaps - fit.differences
   Match { sign, confirmed, unconfirmed: fit.gaps, mistakes: fit.differences }
 }
@@ -55,14 +135,90 @@ fn match_of(sign: Size, clues: Clues, fit: form.Tally) -> Match {
 // Lower is better.
 fn rank(found: Match) -> Int { 2 * (found.unconfirmed + found.mistakes) + found.mistakes }
 
+inline fn count_better(matches: [Match], other: Match) -> Size {
+  proved require is_ranked(matches)
+  claim result <= matches.size
+    and every at, each in matches { (at < result) == (rank(each) < rank(other)) }
+
+  matches.partition_point(each => rank(each) < rank(other))
+}
+
 simd fn add_grade(edit matches: List<Match>, found: [Fits], grade: Size, like: Match) {
+  claim are_added(matches, old matches, grouped(found, grade, found.size), like)
+
   simd512.enable()
-  for fits in found {
-    start = fits.start
-    for some_lanes in fits.graded(grade).chunks(32) {
-      // Writing the matches is most of the work, so this asks for their memory two passes ahead.
-      for k in 0..16 { matches.prefetch(matches.size + 64 + 2 * k) }
-      for lane in some_lanes { matches.push(Match { ..like, sign: Int(start) + lane }) }
-    }
+  for at, fits in found {
+    invariant are_added(matches, old matches, grouped(found, grade, at), like)
+
+    add_lanes(edit matches, fits.start, fits.graded(grade), like)
   }
 }
+
+inline fn add_lanes(edit matches: List<Match>, start: u32, graded: [Lane], like: Match) {
+  claim are_added(matches, old matches, graded.map(lane => Int(start) + lane), like)
+
+  var rest = graded
+  while not rest.is_empty() {
+    spec done = graded.size - rest.size
+
+    invariant rest.size <= graded.size and rest == graded[done..]
+    invariant are_added(matches, old matches, graded[..done].map(lane => Int(start) + lane), like)
+
+    // Writing the matches is most of the work, so this asks for their memory two passes ahead.
+    for k in 0..16 { matches.prefetch(matches.size + 64 + 2 * k) }
+    some_lanes = rest.first_items(32)
+    for at, lane in some_lanes {
+      invariant are_added(
+        matches,
+        old matches,
+        graded[..graded.size - rest.size + at].map(each => Int(start) + each),
+        like,
+      )
+
+      matches.push(Match { ..like, sign: Int(start) + lane })
+    }
+
+    rest = rest[some_lanes.size..]
+  }
+}
+
+// Whether these are just the signs that a description doesn't rule out, with their counts, in
+// order.
+spec fn are_the_matches(
+  matches: [Match],
+  all: Forms,
+  said: [Code],
+  phases: Int,
+  allow_mistake: Bool,
+) -> Bool {
+  opaque
+
+  (every each in matches {
+    is_counted(each, all, said, phases) and each.mistakes <= Int(allow_mistake)
+  })
+    and (every sign in 0..all.size() {
+      if fitting.plain_fit(all, sign, said, phases).mistakes <= Int(allow_mistake) {
+        lists(matches, sign)
+      }
+    })
+    and every later in 0..matches.size {
+      every earlier in 0..later { order_of(matches[earlier]) < order_of(matches[later]) }
+    }
+}
+
+spec fn is_counted(found: Match, all: Forms, said: [Code], phases: Int) -> Bool {
+  found.sign < all.size()
+    and has_counts(found, fitting.plain_fit(all, found.sign, said, phases), said)
+}
+
+spec fn has_counts(found: Match, fit: fitting.Fit, said: [Code]) -> Bool {
+  found.mistakes == fit.mistakes
+    and found.unconfirmed == fit.gaps
+    and found.confirmed == fitting.count_said(said) - fit.mistakes - fit.gaps
+}
+
+spec fn lists(matches: [Match], sign: Int) -> Bool {
+  any each in matches { each.sign == sign }
+}
+
+spec fn order_of(found: Match) -> (Int, Int, Int) { (-found.confirmed, found.mistakes, found.sign) }

@@ -5,7 +5,15 @@
 
 pub module
 
-part encoding, entries, exercises, laws, lookup, pairs, proofs/drawing, proofs/pairing
+part encoding
+part entries
+part exercises
+part laws
+part lookup
+part pairs
+part proofs/drawing
+part proofs/pairing
+part proofs/ranking
 
 import parallel
 import random
@@ -15,7 +23,7 @@ import ./core/block { Block }
 import ./core/form { Code }
 import ./core/fitting { Clues, Fits }
 import ./core/forms { Forms }
-import ./core/lanes
+import ./core/lanes { Lane }
 import ./core/near { Link, Near, Neighborhoods }
 import ./core/scheme as coding
 
@@ -61,6 +69,7 @@ pub type Dictionary {
   // Its tables are of its own signs.
   claim is_table_of(@forms, @scheme, @signs)
   claim @entries.groups(@signs)
+  claim has_every_sign(@blocks, @forms)
   claim @neighborhoods.is_of(@forms, @entries.of)
 
 pub fn Dictionary.new(take scheme: Scheme, take signs: List<Sign>) -> Dictionary fails SignError {
@@ -72,10 +81,18 @@ pub fn Dictionary.new(take scheme: Scheme, take signs: List<Sign>) -> Dictionary
     parallel.both_complete(() => Entries.new(signs), () => encode_signs(scheme, signs))
   (neighborhoods, blocks) = parallel.both_complete(
     () => Neighborhoods.new(encoded, entries.of),
-    () => block.blocks_of(encoded, List.filled_by(signs.size, sign => u32(sign))),
+    () => blocks_of_all(encoded),
   )
 
   Dictionary { signs, scheme, forms: encoded, entries, blocks, neighborhoods }
+}
+
+fn blocks_of_all(all: Forms) -> List<Block> {
+  claim has_every_sign(result, all)
+
+  blocks = block.blocks_of(all, List.filled_by(all.size(), sign => u32(sign)))
+  proof unfold has_every_sign(blocks, all)
+  blocks
 }
 
 pub fn Dictionary.are_variants(self, first: Size, second: Size) -> Bool {

@@ -37,6 +37,8 @@ spec fn is_said(said: [Code], at: Int) -> Bool {
 
 // How many features a description gives.
 pub spec fn count_said(said: [Code]) -> Int {
+  opaque
+
   range_list(0, said.size).count(at => is_said(said, at))
 }
 
@@ -200,8 +202,6 @@ pub fn Fits.graded(self, grade: Size) -> [Lane] {
   proof unfold @group(grade)
   @lanes[@bounds[grade]..@bounds[grade + 1]]
 }
-
-pub fn Fits.ungraded(self) -> [Lane] { @graded(grades.size) }
 
 pub spec fn Fits.group(self, group: Int) -> [Lane] {
   opaque

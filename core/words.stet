@@ -93,6 +93,14 @@ pub spec fn Scheme.is_encoding(self, phases: [Phase], codes: [Code]) -> Bool {
     and every place, code in codes { @number(place, @word_at(phases, place)) == code }
 }
 
+// The numbers for a sign's words, if the scheme accepts them.
+pub spec fn Scheme.encoded(self, phases: [Phase]) -> [Code] {
+  opaque
+
+  range_list(0, phases.size * shape(self).width())
+    .map(place => @number(place, @word_at(phases, place)) else form.unrecorded)
+}
+
 pub spec fn Scheme.word_at(self, phases: [Phase], place: Int) -> Word {
   opaque
 

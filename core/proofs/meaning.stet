@@ -84,14 +84,12 @@ pub proof fn gaps_are_what_was_left_out(scheme: Scheme, phases: [Phase], codes: 
   }
 }
 
-pub proof fn a_sign_has_one_encoding(scheme: Scheme, phases: [Phase], a: [Code], b: [Code]) {
-  require scheme.is_encoding(phases, a), scheme.is_encoding(phases, b)
-  claim a == b
+pub proof fn encoding_is_known(scheme: Scheme, phases: [Phase], codes: [Code]) {
+  require scheme.is_encoding(phases, codes)
+  claim codes == scheme.encoded(phases)
 
-  prove every place in 0..a.size { a[place] == b[place] } by {
-    word_has_its_number(scheme, phases, a, place)
-    word_has_its_number(scheme, phases, b, place)
-  }
+  unfold scheme.is_encoding(phases, codes)
+  unfold scheme.encoded(phases)
 }
 
 proof fn numbers_mirror_as_words_do(

@@ -1,0 +1,460 @@
+// Why the blocks' groups, merged with the stragglers, are just the matches, in order.
+part of signpairs
+
+// Whether the blocks have every sign, in order.
+spec fn has_every_sign(blocks: [Block], all: Forms) -> Bool {
+  opaque
+
+  block.signs_before(blocks, blocks.size) == all.size() and every at, each in blocks {
+    each.start == block.signs_before(blocks, at)
+      and every lane, sign in each.signs { sign == block.kept(all, each.start + lane) }
+  }
+}
+
+// The signs of one group.
+
+spec fn positions_in(fits: Fits, group: Int) -> [Int] {
+  fits.group(group).map(lane => Int(fits.start) + lane)
+}
+
+spec fn grouped(found: [Fits], group: Int, end: Int) -> [Int] {
+  decreases max(end, 0)
+
+  fits = found.get(end - 1) else return []
+  grouped(found, group, end - 1) + positions_in(fits, group)
+}
+
+spec fn fit_of(all: Forms, clues: Clues, sign: Int) -> fitting.Fit {
+  fitting.plain_fit(all, sign, clues.said, clues.phase_count)
+}
+
+spec fn group_of(all: Forms, clues: Clues, allow_mistake: Bool, sign: Int) -> Int {
+  fitting.group_of(fit_of(all, clues, sign), allow_mistake)
+}
+
+spec fn is_group(signs: [Int], group: Int, all: Forms, clues: Clues, allow_mistake: Bool) -> Bool {
+  opaque
+
+  is_part_of_group(signs, 0, all.size(), group, all, clues, allow_mistake)
+}
+
+spec fn is_part_of_group(
+  signs: [Int],
+  from: Int,
+  to: Int,
+  group: Int,
+  all: Forms,
+  clues: Clues,
+  allow_mistake: Bool,
+) -> Bool {
+  lanes.is_rising(signs)
+    and (every sign in signs {
+      from <= sign < to and group_of(all, clues, allow_mistake, sign) == group
+    })
+    and every sign in from..to {
+      if group_of(all, clues, allow_mistake, sign) == group { signs.has(sign) }
+    }
+}
+
+proof fn kept_signs_fit_as_well(all: Forms, clues: Clues, sign: Int) {
+  require all.shape == clues.shape
+  claim clues.fit_of_kept(block.kept(all, sign)) == fit_of(all, clues, sign)
+  claim fit_of(all, clues, sign).mistakes + fit_of(all, clues, sign).gaps
+    <= fitting.count_said(clues.said)
+
+  spec last = max(all.phases(sign) - clues.phase_count, 0)
+  fitting.a_mirror_image_fits_as_well(all.shape, all.at(sign), clues.said, last)
+  fitting.a_fit_is_of_what_was_said(all.shape, all.at(sign), clues.said, last)
+  unfold fitting.plain_fit(all, sign, clues.said, clues.phase_count)
+}
+
+proof fn a_block_has_its_part(
+  signs: Block,
+  fits: Fits,
+  group: Int,
+  all: Forms,
+  clues: Clues,
+  allow_mistake: Bool,
+) {
+  require all.shape == clues.shape,
+    0 <= group < fitting.group_count,
+    fits.is_of(signs, clues, allow_mistake)
+  require every lane, sign in signs.signs { sign == block.kept(all, signs.start + lane) }
+  claim is_part_of_group(
+    positions_in(fits, group),
+    signs.start,
+    signs.start + signs.signs.size,
+    group,
+    all,
+    clues,
+    allow_mistake,
+  )
+
+  unfold fits.is_of(signs, clues, allow_mistake)
+  prove every lane, sign in signs.signs {
+    clues.fit_of_kept(sign) == fit_of(all, clues, signs.start + lane)
+  } by {
+    kept_signs_fit_as_well(all, clues, signs.start + lane)
+  }
+
+  prove every sign in signs.start..signs.start + signs.signs.size {
+    if group_of(all, clues, allow_mistake, sign) == group { positions_in(fits, group).has(sign) }
+  } by {
+    prove clues.fit_of_kept(signs.signs[sign - signs.start]) == fit_of(all, clues, sign)
+    if fits.group(group).find_where(lane => lane == sign - signs.start) is some(at) {
+      prove positions_in(fits, group)[at] == sign
+    }
+  }
+}
+
+proof fn first_blocks_make_a_part(
+  blocks: [Block],
+  found: [Fits],
+  end: Int,
+  group: Int,
+  all: Forms,
+  clues: Clues,
+  allow_mistake: Bool,
+) {
+  require all.shape == clues.shape,
+    0 <= group < fitting.group_count,
+    has_every_sign(blocks, all),
+    0 <= end <= blocks.size
+  require found.size == blocks.size,
+    every at, fits in found { fits.is_of(blocks[at], clues, allow_mistake) }
+  decreases end
+  claim is_part_of_group(
+    grouped(found, group, end),
+    0,
+    block.signs_before(blocks, end),
+    group,
+    all,
+    clues,
+    allow_mistake,
+  )
+
+  unfold has_every_sign(blocks, all)
+  if end > 0 {
+    first_blocks_make_a_part(blocks, found, end - 1, group, all, clues, allow_mistake)
+    a_block_has_its_part(blocks[end - 1], found[end - 1], group, all, clues, allow_mistake)
+  }
+}
+
+proof fn blocks_make_a_group(
+  blocks: [Block],
+  found: [Fits],
+  group: Int,
+  all: Forms,
+  clues: Clues,
+  allow_mistake: Bool,
+) {
+  require all.shape == clues.shape, 0 <= group < fitting.group_count, has_every_sign(blocks, all)
+  require found.size == blocks.size,
+    every at, fits in found { fits.is_of(blocks[at], clues, allow_mistake) }
+  claim is_group(grouped(found, group, found.size), group, all, clues, allow_mistake)
+
+  first_blocks_make_a_part(blocks, found, blocks.size, group, all, clues, allow_mistake)
+  unfold has_every_sign(blocks, all)
+  unfold is_group(grouped(found, group, found.size), group, all, clues, allow_mistake)
+}
+
+// The matches of one group.
+
+spec fn signs_of(matches: [Match]) -> [Int] { matches.map(each => each.sign) }
+
+spec fn are_added(matches: [Match], before: [Match], signs: [Int], like: Match) -> Bool {
+  matches.size == before.size + signs.size
+    and matches[..before.size] == before
+    and every at in before.size..matches.size {
+      matches[at].sign == signs[at - before.size] and is_like(matches[at], like)
+    }
+}
+
+spec fn is_like(a: Match, b: Match) -> Bool {
+  a.confirmed == b.confirmed and a.unconfirmed == b.unconfirmed and a.mistakes == b.mistakes
+}
+
+spec fn comes_before(a: Match, b: Match) -> Bool {
+  rank(a) < rank(b) or (rank(a) == rank(b) and a.sign < b.sign)
+}
+
+spec fn is_ranked(matches: [Match]) -> Bool {
+  every later in 0..matches.size {
+    every earlier in 0..later { comes_before(matches[earlier], matches[later]) }
+  }
+}
+
+spec fn is_right(found: Match, all: Forms, clues: Clues, allow_mistake: Bool) -> Bool {
+  is_counted(found, all, clues.said, clues.phase_count) and found.mistakes <= Int(allow_mistake)
+}
+
+spec fn are_group_matches(
+  matches: [Match],
+  group: Int,
+  all: Forms,
+  clues: Clues,
+  allow_mistake: Bool,
+) -> Bool {
+  opaque
+
+  (every each in matches {
+    is_right(each, all, clues, allow_mistake)
+      and group_of(all, clues, allow_mistake, each.sign) == group
+  })
+    and every sign in 0..all.size() {
+      if group_of(all, clues, allow_mistake, sign) == group { lists(matches, sign) }
+    }
+}
+
+proof fn counted_signs_make_matches(
+  matches: [Match],
+  group: Int,
+  all: Forms,
+  clues: Clues,
+  allow_mistake: Bool,
+) {
+  require group >= 0, is_group(signs_of(matches), group, all, clues, allow_mistake)
+  require every each in matches { is_counted(each, all, clues.said, clues.phase_count) }
+  claim are_group_matches(matches, group, all, clues, allow_mistake)
+  claim every later in 0..matches.size {
+    every earlier in 0..later { matches[earlier].sign < matches[later].sign }
+  }
+
+  unfold is_group(signs_of(matches), group, all, clues, allow_mistake)
+  prove every at, each in matches { each.sign == signs_of(matches)[at] }
+  unfold are_group_matches(matches, group, all, clues, allow_mistake)
+}
+
+proof fn order_makes_no_difference(
+  matches: [Match],
+  unsorted: [Match],
+  group: Int,
+  all: Forms,
+  clues: Clues,
+  allow_mistake: Bool,
+) {
+  require is_permutation(matches, unsorted),
+    are_group_matches(unsorted, group, all, clues, allow_mistake)
+  claim are_group_matches(matches, group, all, clues, allow_mistake)
+
+  permutation_has_same_items(matches, unsorted)
+  unfold are_group_matches(unsorted, group, all, clues, allow_mistake)
+  unfold are_group_matches(matches, group, all, clues, allow_mistake)
+}
+
+// The fit that each grade stands for. Past the last, it's one that ranks below them all.
+spec fn fit_of_grade(grade: Int) -> fitting.Fit {
+  mistakes = Int(grade == 2 or grade >= 4)
+  gaps = if grade == 0 or grade == 2 {
+    0
+  } else if grade == 1 or grade == 4 {
+    1
+  } else if grade < 6 {
+    2
+  } else {
+    3
+  }
+
+  fitting.Fit { mistakes, gaps }
+}
+
+spec fn rank_of_grade(grade: Int) -> Int {
+  2 * fit_of_grade(grade).gaps + 3 * fit_of_grade(grade).mistakes
+}
+
+proof fn grades_are_groups(grade: Int) {
+  require 0 <= grade < ungraded
+  claim fitting.as_fit(fitting.grades[grade]) == fit_of_grade(grade) by { cases grade }
+}
+
+proof fn signs_make_matches(
+  matches: [Match],
+  signs: [Int],
+  like: Match,
+  grade: Int,
+  all: Forms,
+  clues: Clues,
+  allow_mistake: Bool,
+) {
+  require 0 <= grade < ungraded,
+    is_group(signs, grade, all, clues, allow_mistake),
+    has_counts(like, fit_of_grade(grade), clues.said)
+  require matches.size == signs.size,
+    every at, each in matches { each.sign == signs[at] and is_like(each, like) }
+  claim are_group_matches(matches, grade, all, clues, allow_mistake) and is_ranked(matches)
+  claim every each in matches { rank(each) == rank_of_grade(grade) }
+
+  unfold is_group(signs, grade, all, clues, allow_mistake)
+  prove signs_of(matches) == signs
+  prove every at, each in matches {
+    each.sign < all.size() and fit_of(all, clues, each.sign) == fit_of_grade(grade)
+  } by {
+    prove group_of(all, clues, allow_mistake, signs[at]) == grade
+  }
+
+  counted_signs_make_matches(matches, grade, all, clues, allow_mistake)
+}
+
+// Merging the groups.
+
+// Whether these are the matches of the grades before this one, and the first stragglers, in order.
+spec fn are_merged(
+  matches: [Match],
+  grade: Int,
+  stragglers: [Match],
+  used: Int,
+  all: Forms,
+  clues: Clues,
+  allow_mistake: Bool,
+) -> Bool {
+  opaque
+
+  0 <= used <= stragglers.size
+    and is_ranked(matches)
+    and (every each in matches {
+      is_right(each, all, clues, allow_mistake) and rank(each) < rank_of_grade(grade)
+    })
+    and (every each in matches {
+      every at in used..stragglers.size { comes_before(each, stragglers[at]) }
+    })
+    and (every at in 0..used { lists(matches, stragglers[at].sign) })
+    and every sign in 0..all.size() {
+      if 0 <= group_of(all, clues, allow_mistake, sign) < grade { lists(matches, sign) }
+    }
+}
+
+proof fn nothing_is_merged(stragglers: [Match], all: Forms, clues: Clues, allow_mistake: Bool) {
+  claim are_merged([], 0, stragglers, 0, all, clues, allow_mistake)
+
+  unfold are_merged([], 0, stragglers, 0, all, clues, allow_mistake)
+}
+
+proof fn no_sign_has_the_grade(
+  matches: [Match],
+  grade: Int,
+  stragglers: [Match],
+  used: Int,
+  all: Forms,
+  clues: Clues,
+  allow_mistake: Bool,
+) {
+  require 0 <= grade < ungraded,
+    all.shape == clues.shape,
+    are_merged(matches, grade, stragglers, used, all, clues, allow_mistake)
+  require fit_of_grade(grade).mistakes + fit_of_grade(grade).gaps > fitting.count_said(clues.said)
+  claim are_merged(matches, grade + 1, stragglers, used, all, clues, allow_mistake)
+
+  prove every sign in 0..all.size() { group_of(all, clues, allow_mistake, sign) != grade } by {
+    kept_signs_fit_as_well(all, clues, sign)
+  }
+
+  prove rank_of_grade(grade) < rank_of_grade(grade + 1)
+
+  unfold are_merged(matches, grade, stragglers, used, all, clues, allow_mistake)
+  unfold are_merged(matches, grade + 1, stragglers, used, all, clues, allow_mistake)
+}
+
+proof fn ranked_lists_join(a: [Match], b: [Match]) {
+  require is_ranked(a),
+    is_ranked(b),
+    every first in a {
+      every second in b { comes_before(first, second) }
+    }
+
+  claim is_ranked(a + b)
+}
+
+proof fn joined_lists_list(a: [Match], b: [Match]) {
+  claim every sign: Size { lists(a + b, sign) == (lists(a, sign) or lists(b, sign)) }
+}
+
+proof fn one_grade_more(
+  matches: [Match],
+  graded: [Match],
+  grade: Int,
+  stragglers: [Match],
+  used: Int,
+  better: Int,
+  all: Forms,
+  clues: Clues,
+  allow_mistake: Bool,
+) {
+  require 0 <= grade < ungraded,
+    0 <= used <= better <= stragglers.size,
+    are_merged(matches, grade, stragglers, used, all, clues, allow_mistake)
+  require are_group_matches(stragglers, ungraded, all, clues, allow_mistake), is_ranked(stragglers)
+  require every at in used..stragglers.size {
+    (at < better) == (rank(stragglers[at]) < rank_of_grade(grade))
+  }
+
+  require are_group_matches(graded, grade, all, clues, allow_mistake),
+    is_ranked(graded),
+    every each in graded { rank(each) == rank_of_grade(grade) }
+
+  spec moved = stragglers[used..better]
+  claim are_merged(
+    matches + moved + graded,
+    grade + 1,
+    stragglers,
+    better,
+    all,
+    clues,
+    allow_mistake,
+  )
+
+  unfold are_merged(matches, grade, stragglers, used, all, clues, allow_mistake)
+  unfold are_group_matches(stragglers, ungraded, all, clues, allow_mistake)
+  unfold are_group_matches(graded, grade, all, clues, allow_mistake)
+  prove rank_of_grade(grade) < rank_of_grade(grade + 1)
+
+  // A straggler has three gaps or more, so it never ties with a grade.
+  prove every each in stragglers { rank(each) != rank_of_grade(grade) }
+  ranked_lists_join(matches, moved)
+  ranked_lists_join(matches + moved, graded)
+  joined_lists_list(matches, moved)
+  joined_lists_list(matches + moved, graded)
+  prove every at in used..better { lists(moved, stragglers[at].sign) } by {
+    prove moved[at - used] == stragglers[at]
+  }
+
+  unfold are_merged(
+    matches + moved + graded,
+    grade + 1,
+    stragglers,
+    better,
+    all,
+    clues,
+    allow_mistake,
+  )
+}
+
+proof fn all_are_merged(
+  matches: [Match],
+  stragglers: [Match],
+  used: Int,
+  all: Forms,
+  clues: Clues,
+  allow_mistake: Bool,
+) {
+  require 0 <= used <= stragglers.size,
+    are_merged(matches, ungraded, stragglers, used, all, clues, allow_mistake)
+  require are_group_matches(stragglers, ungraded, all, clues, allow_mistake), is_ranked(stragglers)
+
+  spec rest = stragglers[used..]
+  claim are_the_matches(matches + rest, all, clues.said, clues.phase_count, allow_mistake)
+
+  unfold are_merged(matches, ungraded, stragglers, used, all, clues, allow_mistake)
+  unfold are_group_matches(stragglers, ungraded, all, clues, allow_mistake)
+  ranked_lists_join(matches, rest)
+  joined_lists_list(matches, rest)
+  prove every at, each in stragglers { lists(matches + rest, each.sign) } by {
+    if at >= used { prove rest[at - used] == each }
+  }
+
+  prove every each in matches + rest { is_right(each, all, clues, allow_mistake) }
+  prove every sign in 0..all.size() {
+    if group_of(all, clues, allow_mistake, sign) >= 0 { lists(matches + rest, sign) }
+  }
+
+  unfold are_the_matches(matches + rest, all, clues.said, clues.phase_count, allow_mistake)
+}
