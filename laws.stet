@@ -154,3 +154,47 @@ pub proof fn a_variant_is_never_a_wrong_answer(
     all.at(variant),
   )
 }
+
+// A learner who's right about some stretch of a sign finds it, however little they say. `seen` is
+// the sign as they saw it, with either hand dominant.
+pub proof fn a_true_description_finds_the_sign(
+  dictionary: Dictionary,
+  sign: Size,
+  seen: [Phase],
+  description: [Phase],
+  start: Int,
+  allow_mistake: Bool,
+) {
+  require sign < dictionary.signs.size
+
+  spec scheme = dictionary.scheme
+  spec phases = dictionary.signs[sign].phases
+
+  require identical(seen, phases) or scheme.is_left_handed(phases, seen)
+  require scheme.is_true_of(description, seen, start)
+
+  claim if dictionary.find(description, allow_mistake) returns matches {
+    any found in matches { found.sign == sign and found.mistakes == 0 }
+  }
+
+  spec all = dictionary.forms
+  spec said = scheme.encoded(description)
+  if dictionary.find(description, allow_mistake) returns matches {
+    spec codes = if identical(seen, phases) { all.at(sign) } else { all.shape.image(all.at(sign)) }
+    spec last = phases.size - description.size
+    if not identical(seen, phases) {
+      coding.image_is_left_handed(scheme, phases, all.at(sign), seen)
+    }
+
+    prove every at in 0..said.size {
+      not fitting.is_mistake(codes, said, start * all.shape.width(), at)
+    } by {
+      coding.true_words_have_true_numbers(scheme, description, said, seen, codes, start, at)
+    }
+
+    fitting.the_best_fit_has_no_mistake(all.shape, codes, said, start, last)
+    fitting.a_mirror_image_fits_as_well(all.shape, all.at(sign), said, last)
+    unfold fitting.plain_fit(all, sign, said, description.size)
+    unfold are_the_matches(matches, all, said, description.size, allow_mistake)
+  }
+}

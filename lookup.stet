@@ -20,6 +20,7 @@ pub fn Dictionary.find(self, description: [Phase], allow_mistake: Bool = false) 
   spec said = @scheme.encoded(description)
 
   claim succeeds == every phase in description { @scheme.accepts(phase) }
+  claim if succeeds { @scheme.is_encoding(description, said) }
   claim if succeeds {
     are_the_matches(result, @forms, said, description.size, allow_mistake)
   }

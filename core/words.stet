@@ -201,3 +201,11 @@ pub spec fn Scheme.describes_words(self, difference: Difference, a: [Phase], b: 
       and @word_at(a, place) != @word_at(b, place)
   }
 }
+
+// Whether nothing in a description goes against a sign, from one of its phases on.
+pub spec fn Scheme.is_true_of(self, description: [Phase], phases: [Phase], start: Int) -> Bool {
+  width = shape(self).width()
+  0 <= start <= phases.size - description.size and every place in 0..description.size * width {
+    not words_differ(@word_at(description, place), @word_at(phases, start * width + place))
+  }
+}

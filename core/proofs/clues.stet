@@ -159,3 +159,22 @@ pub proof fn a_fit_is_of_what_was_said(shape: Shape, codes: [Code], said: [Code]
   unfold fit_at(codes, shape.image(said), offset)
   if last > 0 { a_fit_is_of_what_was_said(shape, codes, said, last - 1) }
 }
+
+// One way to lay a description on a sign with no mistake is enough.
+pub proof fn the_best_fit_has_no_mistake(
+  shape: Shape,
+  codes: [Code],
+  said: [Code],
+  start: Int,
+  last: Int,
+) {
+  require 0 <= start <= last,
+    every at in 0..said.size { not is_mistake(codes, said, start * shape.width(), at) }
+  decreases last
+  claim best_up_to(shape, codes, said, last).mistakes == 0
+
+  unfold fit_at(codes, said, start * shape.width())
+  if start < last {
+    the_best_fit_has_no_mistake(shape, codes, said, start, last - 1)
+  }
+}

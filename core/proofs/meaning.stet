@@ -206,3 +206,27 @@ pub proof fn a_difference_is_in_the_words(
     codes_differ_as_words_do(scheme, a, codes_a, b, codes_b, place)
   }
 }
+
+pub proof fn true_words_have_true_numbers(
+  scheme: Scheme,
+  description: [Phase],
+  said: [Code],
+  phases: [Phase],
+  codes: [Code],
+  start: Int,
+  place: Int,
+) {
+  require scheme.is_encoding(description, said), scheme.is_encoding(phases, codes)
+  require scheme.is_true_of(description, phases, start), 0 <= place < said.size
+
+  spec width = shape(scheme).width()
+  spec there = start * width + place
+  claim said[place] == form.unrecorded
+    or form.lacks(codes, there)
+    or (codes.get(there) else form.ended) == said[place]
+
+  index_splits(start + place / width, place % width, width)
+  prove there >= 0 and there % width == place % width
+  word_has_its_number(scheme, description, said, place)
+  word_has_its_number(scheme, phases, codes, there)
+}
