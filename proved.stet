@@ -3,6 +3,7 @@ import ./core/form {
   Code, Form, differ_at, differences_in, distance, each_mirrored, gaps_in, lacks,
 }
 import ./core/forms { Shape }
+import ./signpairs { ChoiceCount, Dictionary, Difference, Exercise }
 
 // Swapping a sign's dominant hand never makes a different sign.
 pub proof fn a_mirror_image_is_the_same_sign(sign: Form) {
@@ -48,6 +49,23 @@ pub proof fn the_table_ignores_handedness(shape: Shape, a: [Code], b: [Code]) {
   forms.signs_can_trade_places(shape, a, b)
   forms.either_can_be_mirrored(shape, a, b)
   forms.either_can_be_mirrored(shape, a, shape.image(b))
+}
+
+// `exercise_on` is only proved for the tests that some code here passes to it. A list of the wanted
+// differences can stand for any test, so this has it proved for them all.
+pub fn any_lesson(
+  dictionary: Dictionary,
+  answer: Size,
+  wanted: [Difference],
+  seed: u64,
+  max_choices: ChoiceCount,
+) -> Exercise? {
+  require answer < dictionary.signs.size
+  claim if result is some(exercise) {
+    every pair in exercise.contrasts { wanted.has(pair.difference) }
+  }
+
+  dictionary.exercise_on(answer, it => wanted.has(it), seed, max_choices)
 }
 
 proof fn mirroring_twice_changes_nothing(sign: Form) {
