@@ -88,18 +88,19 @@ fn most_phases(all: Forms, signs: [u32]) -> Size {
 }
 
 // For each place, which codes some sign has there.
-fn codes_used(all: Forms, signs: [u32], place_count: Size) -> List<List<Bool>> {
+inline fn codes_used(all: Forms, signs: [u32], place_count: Size) -> List<List<Bool>> {
   claim result.size == place_count and every is_used in result { is_used.size > form.ended }
   claim every sign in each_kept(all, signs) { are_used(result, sign.codes, sign.codes.size) }
 
-  var used = List.filled(place_count, List.filled(form.ended + 1, false)), codes = List<Code>()
+  var used = List.filled(place_count, List.filled(form.ended + 1, false)), image = List<Code>()
   for lane, sign in signs {
     invariant used.size == place_count and every is_used in used { is_used.size > form.ended }
     invariant every i in 0..lane {
       are_used(used, kept_codes(all, signs[i]), kept_codes(all, signs[i]).size)
     }
 
-    read_as_kept(all, sign, edit codes)
+    is_turned = mirror_to_keep(all, sign, edit image)
+    codes = if is_turned { image[..] } else { all.codes_of(sign) }
     note_codes(edit used, codes)
   }
 
@@ -170,17 +171,14 @@ fn Column.new(is_used: [Bool], tile_count: TileCount, first: Size) -> Column {
   Column { first, end, rows: own }
 }
 
-// Replaces what's in `out` with a sign's codes, the way round that a block keeps them.
-inline fn read_as_kept(all: Forms, sign: Size, edit out: List<Code>) {
-  claim out == kept_codes(all, sign)
+// If a block keeps this sign mirrored, puts its image in `image` and returns true.
+inline fn mirror_to_keep(all: Forms, sign: Size, edit image: List<Code>) -> Bool {
+  claim kept_codes(all, sign) == if result { image } else { all.at(sign) }
 
   codes = all.codes_of(sign)
-  if is_kept_mirrored(all.shape, codes) {
-    all.shape.mirror(codes, edit out)
-  } else {
-    out.clear()
-    out.extend(codes)
-  }
+  is_turned = is_kept_mirrored(all.shape, codes)
+  if is_turned { all.shape.mirror(codes, edit image) }
+  is_turned
 }
 
 pub fn is_kept_mirrored(shape: Shape, codes: [Code]) -> Bool {
@@ -201,12 +199,13 @@ fn mark_signs(
   claim result.size == size
     and are_marked(each_kept(all, signs), result, tile_count, max_phases, columns, signs.size)
 
-  var tiles = rows.empty(size), codes = List<Code>()
+  var tiles = rows.empty(size), image = List<Code>()
   for lane, sign in signs {
     invariant tiles.size == size
       and are_marked(each_kept(all, signs), tiles, tile_count, max_phases, columns, lane)
 
-    read_as_kept(all, sign, edit codes)
+    is_turned = mirror_to_keep(all, sign, edit image)
+    codes = if is_turned { image[..] } else { all.codes_of(sign) }
     mark_sign(edit tiles, tile_count, max_phases, columns, lane, codes, all.phase_count(sign))
   }
 
