@@ -1,0 +1,61 @@
+// The proofs only cover calls that return, and don't say which schemes are accepted. So this tries
+// schemes that no teacher would mean to write, with blank, repeated and differently typed names.
+import random
+import signpairs { Dictionary, Feature, Scheme, Sign }
+import unicode
+import ./samples
+
+const names: [Str] = ["", "a", "A", "ã", "a\u{303}", "left", "right"]
+
+fn any_name(edit rng: random.Rng) -> Text { names[rng.below(names.size)] }
+
+fn any_features(edit rng: random.Rng) -> List<Feature> {
+  List.filled_by(rng.below(3), _ => Feature {
+    name: any_name(edit rng),
+    codes: List.filled_by(1 + rng.below(3), _ => any_name(edit rng)),
+    mirror_pairs: List.filled_by(rng.below(3), _ => (any_name(edit rng), any_name(edit rng))),
+  })
+}
+
+fn are_distinct(given: [Text]) -> Bool {
+  Set.of(given.map(name => unicode.nfc(name))).size == given.size
+}
+
+fn are_clear(features: [Feature]) -> Bool {
+  are_distinct(features.map(each => each.name)) and features.all(each => {
+    are_distinct(each.mirror_pairs.map(pair => pair.0) + each.mirror_pairs.map(pair => pair.1))
+  })
+}
+
+fn scheme_of(hand: [Feature], face: [Feature]) -> Scheme? {
+  Scheme.new(hand, face) catch _ { return none }
+}
+
+test "a scheme is refused only if it's unclear, and any other answers every call" (seed: u32) {
+  var rng = random.new(seed)
+  hand = any_features(edit rng)
+  face = any_features(edit rng)
+  expect (scheme_of(hand, face) is not none) == (are_clear(hand) and are_clear(face))
+
+  scheme = scheme_of(hand, face) else return
+  signs = samples.random_signs(edit rng, 12, hand, face)
+  dictionary = Dictionary.new(scheme, signs)
+  for pair in dictionary.pairs() {
+    compared = dictionary.compare(pair.first, pair.second)
+    expect compared.differences == [pair.difference] and compared.is_mirrored == pair.is_mirrored
+    expect dictionary.neighbors(pair.second).pairs.any(each => each.second == pair.first)
+  }
+
+  for at, sign in signs {
+    expect dictionary.find(sign.phases).any(found => found.sign == at and found.unconfirmed == 0)
+    if dictionary.exercise(at, seed, Int.max_value()) is some(exercise) {
+      expect exercise.choices.has(at)
+    }
+  }
+}
+
+test "a code can't be its own mirror pair, or the second of two pairs, however it's typed" {
+  pairs: List<(Text, Text)> = each([("ã", "a\u{303}")], [("a", "ã"), ("b", "a\u{303}")])
+  feature = Feature { name: "place", codes: [], mirror_pairs: pairs }
+  expect Scheme.new([feature]) fails :paired_twice("place", "a\u{303}")
+}
