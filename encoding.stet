@@ -38,7 +38,6 @@ fn encode_batch(scheme: Scheme, signs: [Sign], start: Size, end: Size) -> Batch 
   var batch = Forms.new(coding.shape(scheme), signs[start..end].sum(sign => sign.phases.size))
   for position in start..end {
     invariant batch.size() == position - start and is_table_from(batch, scheme, signs, start)
-    invariant every i in start..position { is_acceptable(scheme, signs[i]) }
 
     codes = encode_sign(scheme, signs[position], position) catch error { return :refused(error) }
     batch.add(signs[position].phases.size, codes)

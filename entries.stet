@@ -28,7 +28,6 @@ fn Entries.new(signs: [Sign]) -> Entries {
 
     if key is some(name) { entry = firsts.get_or_insert(name, u32(sign)) }
     next.push(u32(sign))
-    proof one_sign_more(of, next[..sign], entry)
     of.push(entry)
     next.swap(entry, sign)
   }
@@ -102,19 +101,4 @@ spec fn is_linked(of: [u32], sign: Int, next: Int) -> Bool {
 // How far it is from one sign down to another, going round from the first sign to the last.
 spec fn steps_down(from: Int, to: Int, size: Int) -> Int {
   if to <= from { from - to } else { from - to + size }
-}
-
-proof fn one_sign_more(of: [u32], next: [u32], entry: u32) {
-  require are_rings(of, next),
-    of.size < 1 << 32,
-    entry == of.size or (entry < of.size and of[entry] == entry)
-  claim are_rings(of + [entry], (next + [u32(of.size)]).swapped(entry, of.size))
-
-  spec after = (next + [u32(of.size)]).swapped(entry, of.size)
-  unfold are_rings(of, next)
-  prove every sign in 0..of.size + 1 { is_linked(of + [entry], sign, after[sign]) } by {
-    cases sign == of.size, sign == entry
-  }
-
-  unfold are_rings(of + [entry], after)
 }

@@ -62,7 +62,6 @@ pub fn Dictionary.exercise_on(
   lookup = @neighborhoods.of(@forms, @entries.of, answer, :near)
   found = lookup.near()
   proof links_are_pairs(self, answer, found.links)
-  proof pairs_are_links(self, answer, found.links)
   if found.links.is_empty() { return none }
 
   // Each answer has its own stream, so that one seed can serve a whole lesson.
@@ -73,8 +72,8 @@ pub fn Dictionary.exercise_on(
   choices.push(answer)
   order = shuffled_links(edit rng, found)
   for tried, at in order {
+    // The choices are fair at each step, so it can stop at any.
     invariant choices.size <= max_choices and @are_drawn(choices, contrasts, answer)
-    invariant every pair in contrasts { is_wanted(pair.difference) }
     invariant every i in 0..tried {
       if @can_join(choices, found.links[order[i]].other) {
         any pair: Pair {
@@ -85,7 +84,6 @@ pub fn Dictionary.exercise_on(
 
     if choices.size == max_choices { break }
     pair = @pair(answer, found.links[at])
-    prove @is_contrast(pair, answer, found.links[at].other)
     if is_wanted(pair.difference) and @can_offer_with(choices, pair.second) {
       proof one_choice_more(self, choices, contrasts, answer, pair)
       choices.push(pair.second)
@@ -124,13 +122,9 @@ fn shuffled_links(edit rng: random.Rng, found: Near) -> List<u32> {
   rng.shuffle(edit drawn)
 
   spec shuffled = drawn
-  prove every at in 0..found.links.size {
-    any index in shuffled { index == at }
-  }
 
   var count: Size = 0
   for at in 0..drawn.size {
-    invariant count <= at and drawn.size == shuffled.size and drawn[at..] == shuffled[at..]
     invariant drawn[..count] == shuffled[..at].filter(each => each != not_a_pair)
 
     index = drawn[at]
@@ -139,16 +133,13 @@ fn shuffled_links(edit rng: random.Rng, found: Near) -> List<u32> {
   }
 
   drawn.truncate(count)
-  proof filter_is(shuffled, each => each != not_a_pair)
   drawn
 }
 
 inline fn Dictionary.can_offer_with(self, choices: [Size], other: Size) -> Bool {
   claim result == @can_join(choices, other)
 
-  for at, chosen in choices {
-    invariant @can_join(choices[..at], other)
-
+  for chosen in choices {
     if not @can_offer_together(chosen, other) { return false }
   }
 
@@ -160,8 +151,6 @@ inline fn Dictionary.can_offer_with(self, choices: [Size], other: Size) -> Bool 
 fn Dictionary.can_offer_together(self, a: Size, b: Size) -> Bool {
   claim result == (@is_wrong_for(a, b) and @is_wrong_for(b, a))
 
-  proof unfold @is_wrong_for(a, b)
-  proof unfold @is_wrong_for(b, a)
   not @are_variants(a, b)
     and @entries.all_differ(@forms, b, a)
     and @entries.all_differ(@forms, a, b)

@@ -23,7 +23,6 @@ pub proof fn differences_are_those_counted_by_hand(
 
   spec all = dictionary.forms
   coding.image_is_left_handed(scheme, theirs, all.at(second), turned)
-  coding.codes_count_as_words_do(scheme, ours, all.at(first), theirs, all.at(second))
   coding.codes_count_as_words_do(
     scheme,
     ours,
@@ -45,7 +44,6 @@ pub proof fn whatever_is_left_out_is_a_gap(dictionary: Dictionary, first: Size, 
   }
 
   coding.gaps_are_what_was_left_out(scheme, ours, dictionary.forms.at(first))
-  coding.gaps_are_what_was_left_out(scheme, theirs, dictionary.forms.at(second))
 }
 
 pub proof fn a_left_handed_sign_is_the_same_sign(
@@ -97,7 +95,6 @@ pub proof fn a_pair_names_its_difference(dictionary: Dictionary, pair: Pair, tur
   )
 
   spec all = dictionary.forms
-  unfold dictionary.is_described(pair)
   coding.image_is_left_handed(scheme, theirs, all.at(pair.second), turned)
   if pair.is_mirrored {
     coding.a_difference_is_in_the_words(

@@ -52,12 +52,7 @@ inline fn ranked(found: [Fits], all: Forms, clues: Clues, allow_mistake: Bool) -
   // With few sizes of list, a run of searches reuses memory that's still in the cache.
   var matches = List<Match>(), used: Size = 0
   matches.reserve_exact(1 << u64(found.sum(fits => fits.size())).bit_width())
-  proof nothing_is_merged(stragglers, all, clues, allow_mistake)
   for grade, tally in fitting.grades {
-    invariant used <= stragglers.size
-      and are_merged(matches, grade, stragglers, used, all, clues, allow_mistake)
-
-    proof grades_are_groups(grade)
     spec signs = grouped(found, grade, found.size)
     if tally.differences + tally.gaps > clues.size() {
       proof no_sign_has_the_grade(matches, grade, stragglers, used, all, clues, allow_mistake)
@@ -82,7 +77,6 @@ inline fn ranked(found: [Fits], all: Forms, clues: Clues, allow_mistake: Bool) -
       clues,
       allow_mistake,
     )
-    prove matches == before + stragglers[used..better] + matches[middle..]
     used = better
   }
 
@@ -104,13 +98,9 @@ fn stragglers_of(
 
   var stragglers = List<Match>()
   for at, fits in found {
-    invariant signs_of(stragglers) == grouped(found, ungraded, at)
-    invariant every each in stragglers { is_counted(each, all, clues.said, clues.phase_count) }
-
     for done, lane in fits.graded(ungraded) {
       invariant signs_of(stragglers)
         == grouped(found, ungraded, at) + positions_in(fits, ungraded)[..done]
-      invariant every each in stragglers { is_counted(each, all, clues.said, clues.phase_count) }
 
       sign = Int(fits.start) + lane
       stragglers.push(match_of(sign, clues, clues.best_fit(all, sign)))
@@ -120,7 +110,6 @@ fn stragglers_of(
   spec unsorted = stragglers
   proof counted_signs_make_matches(unsorted, ungraded, all, clues, allow_mistake)
   stragglers.sort_by_int(each => rank(each))
-  proof order_makes_no_difference(stragglers, unsorted, ungraded, all, clues, allow_mistake)
   stragglers
 }
 
@@ -148,9 +137,7 @@ simd fn add_grade(edit matches: List<Match>, found: [Fits], grade: Size, like: M
   claim are_added(matches, old matches, grouped(found, grade, found.size), like)
 
   simd512.enable()
-  for at, fits in found {
-    invariant are_added(matches, old matches, grouped(found, grade, at), like)
-
+  for fits in found {
     add_lanes(edit matches, fits.start, fits.graded(grade), like)
   }
 }
@@ -160,11 +147,6 @@ inline fn add_lanes(edit matches: List<Match>, start: u32, graded: [Lane], like:
 
   var rest = graded
   while not rest.is_empty() {
-    spec done = graded.size - rest.size
-
-    invariant rest.size <= graded.size and rest == graded[done..]
-    invariant are_added(matches, old matches, graded[..done].map(lane => Int(start) + lane), like)
-
     // Writing the matches is most of the work, so this asks for their memory two passes ahead.
     for k in 0..16 { matches.prefetch(matches.size + 64 + 2 * k) }
     some_lanes = rest.first_items(32)

@@ -33,11 +33,9 @@ pub fn Dictionary.pairs(self) -> List<Pair> {
       and @are_pairs(pairs[..bounds[batch]], @pairs_from(0, @batch_start(batch)))
 
     proof pairs_join(self, 0, @batch_start(batch), @batch_start(batch + 1))
-    prove ends_of(batches[batch]) == @pairs_from(@batch_start(batch), @batch_start(batch + 1))
     @write_pairs(edit part, batches[batch])
   })
 
-  prove @are_pairs(pairs, @pairs_from(0, @signs.size))
   pairs
 }
 
@@ -45,11 +43,7 @@ inline fn Dictionary.write_pairs(self, edit out: [Pair], links: [(u32, Link)]) {
   proved require out.size == links.size, @are_links(links, ends_of(links))
   claim @are_pairs(out, ends_of(links))
 
-  for at, (first, link) in links {
-    invariant @are_pairs(out[..at], ends_of(links)[..at])
-
-    out[at] = @pair(first, link)
-  }
+  for at, (first, link) in links { out[at] = @pair(first, link) }
 }
 
 const batch_size = 256
@@ -61,8 +55,6 @@ fn Dictionary.later_links(self, batch: Size) -> List<(u32, Link)> {
 
   var later = List<(u32, Link)>()
   for first in batch * batch_size..min((batch + 1) * batch_size, @signs.size) {
-    invariant @are_links(later, @pairs_from(batch * batch_size, first))
-
     lookup = @neighborhoods.of(@forms, @entries.of, first, :pairs)
     @add_later(edit later, first, lookup.near(), proof_only(@pairs_from(batch * batch_size, first)))
   }
@@ -121,7 +113,6 @@ pub fn Dictionary.neighbors(self, sign: Size) -> Neighbors {
   proof those_are_plain(self, sign, @signs.size)
   lookup = @neighborhoods.of(@forms, @entries.of, sign, :near)
   found = lookup.near()
-  proof links_are_pairs(self, sign, found.links)
   Neighbors {
     pairs: @pairs_of(sign, found.links),
     homonyms: found.homonyms.map(other => other),
@@ -143,10 +134,7 @@ fn Dictionary.pair(self, first: Size, link: Link) -> Pair {
 
   ours = form.code_at(@forms.codes_of(first), link.place)
   difference = coding.difference_at(@scheme, link.place, ours, link.code)
-  made = Pair { first, second: link.other, difference, is_mirrored: link.is_mirrored }
-  proof unfold link.is_of(@forms, first)
-  proof unfold @is_described(made)
-  made
+  Pair { first, second: link.other, difference, is_mirrored: link.is_mirrored }
 }
 
 spec fn Dictionary.is_pair(self, first: Int, second: Int) -> Bool {

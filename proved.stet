@@ -45,14 +45,12 @@ pub proof fn the_table_ignores_handedness(shape: Shape, a: [Code], b: [Code]) {
   claim shape.differences(b, a) == shape.differences(a, b)
 
   forms.mirroring_twice_changes_nothing(shape, a)
-  forms.mirroring_twice_changes_nothing(shape, b)
   forms.signs_can_trade_places(shape, a, b)
   forms.either_can_be_mirrored(shape, a, b)
-  forms.either_can_be_mirrored(shape, a, shape.image(b))
 }
 
-// `exercise_on` is only proved for the tests that some code here passes to it. A list of the wanted
-// differences can stand for any test, so this has it proved for them all.
+// `exercise_on` is only proved for the closures that some code here passes to it. A list of the
+// wanted differences can stand for any that only looks at its argument.
 pub fn any_lesson(
   dictionary: Dictionary,
   answer: Size,

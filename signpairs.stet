@@ -90,9 +90,7 @@ pub fn Dictionary.new(take scheme: Scheme, take signs: List<Sign>) -> Dictionary
 fn blocks_of_all(all: Forms) -> List<Block> {
   claim has_every_sign(result, all)
 
-  blocks = block.blocks_of(all, List.filled_by(all.size(), sign => u32(sign)))
-  proof unfold has_every_sign(blocks, all)
-  blocks
+  block.blocks_of(all, List.filled_by(all.size(), sign => u32(sign)))
 }
 
 pub fn Dictionary.are_variants(self, first: Size, second: Size) -> Bool {
@@ -101,7 +99,6 @@ pub fn Dictionary.are_variants(self, first: Size, second: Size) -> Bool {
   claim result == @is_one_entry(first, second)
   claim result == (unicode.name_key(@signs[first].entry) == unicode.name_key(@signs[second].entry))
 
-  proof unfold @entries.groups(@signs)
   @entries.of[first] == @entries.of[second]
 }
 

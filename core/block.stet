@@ -93,12 +93,7 @@ inline fn codes_used(all: Forms, signs: [u32], place_count: Size) -> List<List<B
   claim every sign in each_kept(all, signs) { are_used(result, sign.codes, sign.codes.size) }
 
   var used = List.filled(place_count, List.filled(form.ended + 1, false)), image = List<Code>()
-  for lane, sign in signs {
-    invariant used.size == place_count and every is_used in used { is_used.size > form.ended }
-    invariant every i in 0..lane {
-      are_used(used, kept_codes(all, signs[i]), kept_codes(all, signs[i]).size)
-    }
-
+  for sign in signs {
     is_turned = mirror_to_keep(all, sign, edit image)
     codes = if is_turned { image[..] } else { all.codes_of(sign) }
     note_codes(edit used, codes)
@@ -111,8 +106,6 @@ inline fn note_codes(edit used: [List<Bool>], codes: [Code]) {
   claim are_used(used, codes, codes.size) and has_all_of(used, old used)
 
   for place, code in codes {
-    invariant are_used(used, codes, place) and has_all_of(used, old used)
-
     edit is_used = used[place]
     if code >= is_used.size { is_used.grow_to(Int(code) + 1, false) }
     is_used[code] = true
@@ -128,11 +121,7 @@ fn new_columns(used: [List<Bool>], tile_count: TileCount, edit size: Size) -> Li
   claim every place, column in result { column.has_rows_for(used[place]) }
 
   var columns = List<Column>()
-  for at, is_used in used {
-    invariant columns.size == at and size >= old size and is_row(size, tile_count)
-    invariant are_laid_out(columns, tile_count, old size, size)
-    invariant every place, column in columns { column.has_rows_for(used[place]) }
-
+  for is_used in used {
     column = Column.new(is_used, tile_count, size)
     size = column.end
     columns.push(column)
@@ -145,7 +134,6 @@ fn Column.new(is_used: [Bool], tile_count: TileCount, first: Size) -> Column {
   proved require is_row(first, tile_count), is_used.size > form.ended
   claim result.first == first and result.is_laid_out(tile_count) and result.has_rows_for(is_used)
 
-  proof rows.next_row(first, tile_count)
   var own = List<u32>(), end = first + tile_count
   own.reserve_exact(is_used.size)
   for code, is_here in is_used {
@@ -157,10 +145,7 @@ fn Column.new(is_used: [Bool], tile_count: TileCount, first: Size) -> Column {
         and (row != first) == (is_used[i] or i == form.unrecorded or i == form.ended)
     }
 
-    invariant are_distinct(own, first)
-
     if is_here or code == form.unrecorded or code == form.ended {
-      proof rows.next_row(end, tile_count)
       own.push(u32(end))
       end += tile_count
     } else {
@@ -201,9 +186,6 @@ fn mark_signs(
 
   var tiles = rows.empty(size), image = List<Code>()
   for lane, sign in signs {
-    invariant tiles.size == size
-      and are_marked(each_kept(all, signs), tiles, tile_count, max_phases, columns, lane)
-
     is_turned = mirror_to_keep(all, sign, edit image)
     codes = if is_turned { image[..] } else { all.codes_of(sign) }
     mark_sign(edit tiles, tile_count, max_phases, columns, lane, codes, all.phase_count(sign))
@@ -233,7 +215,6 @@ inline fn mark_sign(
     }
   }
 
-  proof rows.nth_row(0, tile_count)
   var next: Size = 0
   for count in 0..phases + 1 {
     invariant next == count * tile_count and is_row(next, tile_count)
@@ -245,16 +226,10 @@ inline fn mark_sign(
       }
     }
 
-    prove every row in next + 1..next + tile_count { not is_row(row, tile_count) } by {
-      rows.rows_are_apart(row, next, tile_count)
-    }
-
-    proof rows.next_row(next, tile_count)
     rows.set(edit tiles, tile_count, next, added)
     next += tile_count
   }
 
-  proof rows.nth_row(max_phases + 2, tile_count)
   if not codes.has(form.unrecorded) {
     rows.set(edit tiles, tile_count, (max_phases + 2) * tile_count, added)
   }
@@ -317,13 +292,11 @@ inline fn turn_column(edit tiles: [Tile], tile_count: TileCount, column: Column,
     and are_same(tiles, old tiles, tile_count, column.end, tiles.size)
   claim is_turned(tiles, old tiles, tile_count, column, present)
 
-  proof rows.nth_row(0, tile_count)
   (everybody, recorded, gaps) = (0, column.first, column.first + tile_count)
   rows.set_to_just_one(edit tiles, tile_count, recorded, everybody, gaps)
   rows.set_to_just_one(edit tiles, tile_count, column.rows[form.ended], everybody, present)
 
   spec before = tiles
-  proof rows.next_row(gaps, tile_count)
   var next = gaps + tile_count
   while next < column.end {
     invariant is_row(next, tile_count) and next > gaps
@@ -337,21 +310,13 @@ inline fn turn_column(edit tiles: [Tile], tile_count: TileCount, column: Column,
       }
     }
 
-    prove every row in next + 1..next + tile_count { not is_row(row, tile_count) } by {
-      rows.rows_are_apart(row, next, tile_count)
-    }
+    prove every row in next + 1..next + tile_count { not is_row(row, tile_count) }
 
-    proof rows.next_row(next, tile_count)
     rows.set_to_just_one(edit tiles, tile_count, next, next, recorded)
     next += tile_count
   }
 
-  prove every row in recorded + 1..gaps + tile_count {
-    row == gaps or not is_row(row, tile_count)
-  } by {
-    rows.rows_are_apart(row, recorded, tile_count)
-    rows.rows_are_apart(row, gaps, tile_count)
-  }
+  prove every row in recorded + 1..gaps + tile_count { row == gaps or not is_row(row, tile_count) }
 }
 
 // A code that every sign has, such as a resting hand's, needn't be compared.
@@ -365,19 +330,9 @@ fn skip_empty_rows(
   proved require are_bitmaps_of(signs, tiles, tile_count, max_phases, columns)
   claim are_bitmaps_of(signs, tiles, tile_count, max_phases, columns)
 
-  proof unfold are_bitmaps_of(signs, tiles, tile_count, max_phases, columns)
   nobody = u32((max_phases + 1) * tile_count)
-  prove every lane in 0..tile_size * tile_count { not bit(tiles, nobody, lane) } by {
-    unfold is_counted(signs, tiles, tile_count, max_phases + 1)
-  }
 
-  for place in 0..columns.size {
-    invariant every at, column in columns { column.is_right(signs, tiles, tile_count, at) }
-
-    spec before = columns[place]
-    skip_empty(edit columns[place], tiles, tile_count, nobody)
-    proof empty_rows_are_alike(before, columns[place], signs, tiles, tile_count, place)
-  }
+  for place in 0..columns.size { skip_empty(edit columns[place], tiles, tile_count, nobody) }
 }
 
 inline fn skip_empty(edit column: Column, tiles: [Tile], tile_count: TileCount, nobody: u32) {
@@ -385,8 +340,6 @@ inline fn skip_empty(edit column: Column, tiles: [Tile], tile_count: TileCount, 
   claim column.has_same_bits(old column, tiles, tile_count)
 
   for code in 0..column.rows.size {
-    invariant column.has_same_bits(old column, tiles, tile_count)
-
     if rows.is_empty(tiles, tile_count, column.rows[code]) { column.rows[code] = nobody }
   }
 }
@@ -397,22 +350,18 @@ pub fn Block.with_phases(self, count: Size) -> Size {
     @has(result, lane) == (lane < @signs.size and @signs[lane].phases >= count)
   }
 
-  proof unfold are_bitmaps_of(@signs, @tiles, @tile_count, @max_phases, @columns)
-  proof unfold is_counted(@signs, @tiles, @tile_count, min(count, @max_phases + 1))
   min(count, @max_phases + 1) * @tile_count
 }
 
 pub fn Block.everybody(self) -> Size {
   claim every lane in 0..@lane_count() { @has(result, lane) == (lane < @signs.size) }
 
-  proof signs_fit(self)
   @with_phases(0)
 }
 
 pub fn Block.nobody(self) -> Size {
   claim every lane in 0..@lane_count() { not @has(result, lane) }
 
-  proof signs_fit(self)
   @with_phases(@max_phases + 1)
 }
 
@@ -422,7 +371,6 @@ pub fn Block.complete(self) -> Size {
     @has(result, lane) == (lane < @signs.size and not @signs[lane].codes.has(form.unrecorded))
   }
 
-  proof unfold are_bitmaps_of(@signs, @tiles, @tile_count, @max_phases, @columns)
   (@max_phases + 2) * @tile_count
 }
 
@@ -435,7 +383,6 @@ pub fn Block.differing(self, place: Size, code: Code) -> Size {
 
   proof unfold are_bitmaps_of(@signs, @tiles, @tile_count, @max_phases, @columns)
   column = @columns.get(place) else return if code == form.ended { @nobody() } else { @everybody() }
-  proof column_has_rows(column, @signs, @tiles, @tile_count, place, code)
   if code < column.rows.size { column.rows[code] } else { column.first }
 }
 
@@ -445,9 +392,7 @@ pub fn Block.lacking(self, place: Size) -> Size {
     @has(result, lane) == (lane < @signs.size and form.lacks(@signs[lane].codes, place))
   }
 
-  proof unfold are_bitmaps_of(@signs, @tiles, @tile_count, @max_phases, @columns)
   column = @columns.get(place) else return @nobody()
-  proof column_has_rows(column, @signs, @tiles, @tile_count, place, form.ended)
   column.first + @tile_count
 }
 

@@ -100,14 +100,9 @@ fn clues_in(codes: [Code]) -> List<Clue> {
   var clues = List<Clue>()
   clues.reserve(codes.size)
   for place, code in codes {
-    invariant are_clues_before(clues, codes, place)
-
-    spec before = clues
     if code != form.unrecorded { clues.push(Clue { place, code }) }
-    prove clues[..before.size] == before
   }
 
-  proof unfold are_clues(clues, codes)
   clues
 }
 
@@ -135,7 +130,6 @@ pub fn Clues.best_fit(self, all: Forms, sign: Size) -> Tally {
     if fit.is_closer_than(best) { best = fit }
   }
 
-  proof unfold plain_fit(all, sign, @said, @phase_count)
   best
 }
 
@@ -154,9 +148,7 @@ inline fn fit_of(clues: [Clue], codes: [Code], offset: Size) -> Tally {
   claim as_fit(result) == by_clues(clues, codes, offset)
 
   var fit = Tally { differences: 0, gaps: 0 }
-  for at, clue in clues {
-    invariant as_fit(fit) == by_clues(clues[..at], codes, offset)
-
+  for clue in clues {
     code = form.code_at(codes, offset + clue.place)
     fit.differences += Int(form.is_difference(code, clue.code))
     fit.gaps += Int(code == form.unrecorded)
@@ -199,7 +191,6 @@ pub fn Fits.size(self) -> Size { @bounds[group_count] }
 pub fn Fits.graded(self, grade: Size) -> [Lane] {
   claim result == @group(grade)
 
-  proof unfold @group(grade)
   @lanes[@bounds[grade]..@bounds[grade + 1]]
 }
 
@@ -279,10 +270,7 @@ inline fn add_placing(
   placed = if placings.size % 2 == 0 { clues.as_given[..] } else { clues.mirrored[..] }
   offset = placings.size / 2 * clues.shape.width()
   start = steps.size
-  for at, clue in placed {
-    invariant steps.size == start + at and steps[..start] == old steps
-    invariant every i in 0..at { steps[start + i].is_for(signs, placed[i], offset) }
-
+  for clue in placed {
     steps.push(Step {
       differing: u32(signs.differing(offset + clue.place, clue.code)),
       lacking: u32(signs.lacking(offset + clue.place)),
@@ -301,11 +289,6 @@ simd fn sift(signs: Block, placings: [Placing], steps: [Step], allow_mistake: Bo
   }
 
   var groups = [[u64(0); block_words]; group_count], counts = [0; 8]
-  prove every group in 0..group_count {
-    every lane in 0..64 * block_words { not lanes.has(groups[group], lane) }
-  } by {
-    lanes.zeros_have_no_signs(groups[group], 0, block_words)
-  }
 
   for tile in 0..signs.tile_count {
     invariant every group in 0..group_count {
@@ -350,12 +333,7 @@ inline fn store_groups(edit groups: Groups, tile: Size, graded: [Tile; group_cou
     is_stored(groups[group], (old groups)[group], tile, graded[group])
   }
 
-  for group in 0..group_count {
-    invariant every i in 0..group { is_stored(groups[i], (old groups)[i], tile, graded[i]) }
-    invariant every i in group..group_count { groups[i] == (old groups)[i] }
-
-    lanes.store(edit groups[group], tile, graded[group])
-  }
+  for group in 0..group_count { lanes.store(edit groups[group], tile, graded[group]) }
 }
 
 inline fn list_groups(start: u32, groups: Groups, word_count: Size, sign_count: Int) -> Fits {
@@ -377,9 +355,6 @@ inline fn list_groups(start: u32, groups: Groups, word_count: Size, sign_count: 
 
     spec before = found
     bounds[group + 1] = lanes.list(words[..word_count], edit found, bounds[group])
-    prove found[..bounds[group]] == before[..bounds[group]]
-    prove found[bounds[group]..bounds[group + 1]]
-      == lanes.listed(words[..word_count], 64 * word_count)
     prove every i in 0..group {
       found[bounds[i]..bounds[i + 1]] == before[bounds[i]..bounds[i + 1]]
     }
@@ -430,12 +405,9 @@ data Counts { once: Tile, twice: Tile, gaps: [Tile; 3] }
 inline fn count_steps(tiles: [Tile], steps: [Step]) -> Counts {
   claim every lane in 0..tile_size { result.show(lane, by_steps(tiles, steps, lane)) }
 
-  proof lanes.no_sign_is_set()
   proof no_steps(tiles, steps)
   var counts = Counts { once: no_signs, twice: no_signs, gaps: [no_signs; 3] }
   for at, step in steps {
-    invariant every lane in 0..tile_size { counts.show(lane, by_steps(tiles, steps[..at], lane)) }
-
     proof one_step_more(tiles, steps, at)
     differing = rows.tile_of(tiles, step.differing)
     lacking = rows.tile_of(tiles, step.lacking)

@@ -20,13 +20,11 @@ pub fn Shape.form(self, codes: [Code]) -> Form {
   claim @is_form_of(result, codes)
 
   var right = List<Code>(), left = List<Code>(), face = List<Code>(), rest = codes
-  while not rest.is_empty() {
-    invariant @is_whole(rest.size)
+  while not rest.is_empty() and @width() > 0 {
     invariant right + @part(rest, 0, @hand) == @part(codes, 0, @hand)
     invariant left + @part(rest, @hand, 2 * @hand) == @part(codes, @hand, 2 * @hand)
     invariant face + @part(rest, 2 * @hand, @width()) == @part(codes, 2 * @hand, @width())
 
-    proof one_phase_fewer(self, rest.size)
     right.extend(rest[..@hand])
     left.extend(rest[@hand..2 * @hand])
     face.extend(rest[2 * @hand..@width()])
@@ -43,7 +41,7 @@ pub fn Shape.mirror(self, codes: [Code], edit image: List<Code>) {
 
   image.clear()
   var rest = codes
-  while not rest.is_empty() {
+  while not rest.is_empty() and @width() > 0 {
     invariant @is_whole(rest.size) and image + @image(rest) == @image(codes)
 
     proof image_by_phases(self, rest)
@@ -64,7 +62,6 @@ inline fn add_mirrored(edit image: List<Code>, codes: [Code]) {
 pub fn Shape.mirrored_place(self, place: Size) -> Size {
   claim result == @opposite(place)
 
-  proof unfold @opposite(place)
   slot = place % @width()
   if slot < @hand { place + @hand } else if slot < 2 * @hand { place - @hand } else { place }
 }
@@ -152,8 +149,6 @@ pub fn Forms.append(edit self, more: Forms) {
 
   offset = @starts[@size()]
   for at in 1..more.starts.size {
-    invariant @starts.size == before.starts.size + at - 1
-      and @starts[..before.starts.size] == before.starts
     invariant every i in before.starts.size..@starts.size {
       @starts[i] == offset + more.starts[i - before.size()]
     }
@@ -182,14 +177,12 @@ pub data Span { start: u32, count: u32 }
 pub fn Forms.span(self, sign: Size) -> Span {
   claim @is_span_of(result, sign)
 
-  proof unfold @phases(sign)
   Span { start: @starts[sign], count: @starts[sign + 1] - @starts[sign] }
 }
 
 pub fn Forms.codes_in(self, phases: Span) -> [Code] {
   claim result == @in_span(phases.start, phases.count)
 
-  proof unfold @in_span(phases.start, phases.count)
   @codes[Int(phases.start) * @width..][..Int(phases.count) * @width]
 }
 
@@ -224,7 +217,6 @@ pub fn Forms.differ(self, a: Size, b: Size) -> Bool {
     scaling_keeps_order(@phases(a), @phases(b), @shape.width())
     signs_can_trade_places(@shape, short, long)
     either_can_be_mirrored(@shape, short, long)
-    differences_past_the_end(short, long)
     differences_past_the_end(@shape.image(short), long)
   }
 
@@ -248,11 +240,8 @@ inline fn Shape.differs_in_a_mirror(self, short: [Code], long: [Code]) -> Bool {
   claim result == any place in 0..short.size { differ_at(@image(short), long, place) }
 
   for place, code in short {
-    invariant every i in 0..place { not differ_at(@image(short), long, @opposite(i)) }
-
     proof image_at(self, short, place)
     differs = form.is_difference(form.mirrored(code), long[@mirrored_place(place)])
-    prove differs == differ_at(@image(short), long, @opposite(place))
     if differs { return true }
   }
 

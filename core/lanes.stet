@@ -16,13 +16,7 @@ pub inline fn is_empty(tile: Tile) -> Bool {
   }
 
   var any_word = u64(0)
-  for k in 0..8 {
-    invariant if any_word == 0 {
-      every i in 0..k { tile[i] == 0 }
-    }
-
-    any_word |= tile[k]
-  }
+  for k in 0..8 { any_word |= tile[k] }
 
   any_word == 0
 }
@@ -33,9 +27,6 @@ pub inline fn both(a: Tile, b: Tile) -> Tile {
 
   var tile = a
   for k in 0..8 { tile[k] = a[k] & b[k] }
-  prove every lane in 0..tile_size { has(tile, lane) == (has(a, lane) and has(b, lane)) } by {
-    bits_combine(a, b, tile, lane)
-  }
 
   tile
 }
@@ -46,9 +37,6 @@ pub inline fn either(a: Tile, b: Tile) -> Tile {
 
   var tile = a
   for k in 0..8 { tile[k] = a[k] | b[k] }
-  prove every lane in 0..tile_size { has(tile, lane) == (has(a, lane) or has(b, lane)) } by {
-    bits_combine(a, b, tile, lane)
-  }
 
   tile
 }
@@ -59,9 +47,6 @@ pub inline fn without(a: Tile, b: Tile) -> Tile {
 
   var tile = a
   for k in 0..8 { tile[k] = a[k] & ~b[k] }
-  prove every lane in 0..tile_size { has(tile, lane) == (has(a, lane) and not has(b, lane)) } by {
-    bits_combine(a, b, tile, lane)
-  }
 
   tile
 }
@@ -72,9 +57,6 @@ pub inline fn just_one(a: Tile, b: Tile) -> Tile {
 
   var tile = a
   for k in 0..8 { tile[k] = a[k] ^ b[k] }
-  prove every lane in 0..tile_size { has(tile, lane) == (has(a, lane) != has(b, lane)) } by {
-    bits_combine(a, b, tile, lane)
-  }
 
   tile
 }
@@ -83,14 +65,7 @@ pub inline fn add(edit tile: Tile, added: Size) {
   require added < tile_size
   claim every lane in 0..tile_size { has(tile, lane) == (has(old tile, lane) or lane == added) }
 
-  proof set_bit_if(tile[added / 64], added % 64, true)
   tile[added / 64] |= u64(1) << (added % 64)
-  prove every lane in 0..tile_size {
-    has(tile, lane) == (has(old tile, lane) or lane == added)
-  } by {
-    unfold has(tile, lane)
-    unfold has(old tile, lane)
-  }
 }
 
 // Writes a tile's bits among a longer run of them.
@@ -102,10 +77,6 @@ pub inline fn store(edit words: [u64], at: Size, tile: Tile) {
       } else {
         has(old words, lane)
       }
-  } by {
-    unfold has(words, lane)
-    unfold has(old words, lane)
-    unfold has(tile, lane - tile_size * at)
   }
 
   edit own = words[8 * at..8 * at + 8]
@@ -149,7 +120,6 @@ fn set_bits(byte: Size) -> [Lane; 8] {
     }
   }
 
-  proof a_byte_is_counted(u8(byte))
   found
 }
 
@@ -163,11 +133,8 @@ pub inline fn list(words: [u64], edit out: [Lane], start: Size) -> Size {
     and out[..result] == (old out)[..start] + listed(words, 64 * words.size)
 
   spec before = out[..start]
-  proof nothing_is_listed(words, 0, 0)
   var end = start
   for group in 0..words.size / 64 {
-    invariant start <= end <= out.size and out[..end] == before + listed(words, 64 * 64 * group)
-
     some_words = words[64 * group..64 * group + 64]
     var occupied = masks.bitmask_x64(k => some_words[k] != 0)
     if occupied.count_ones() > 60 {
@@ -196,7 +163,6 @@ pub inline fn list(words: [u64], edit out: [Lane], start: Size) -> Size {
       spec next = k + 1
     }
 
-    proof zero_has_no_bits()
     proof nothing_is_listed(words, 64 * group + next, 64 * group + 64)
   }
 
@@ -210,7 +176,6 @@ inline fn list_many(word: u64, first: Size, edit out: [Lane]) -> Size {
 
   var count = 0, base = [Lane(first); 8]
   for at, byte in word.le_bytes() {
-    invariant 0 <= count <= 8 * at and out[..count] == bits_below(word, first, 8 * at)
     invariant every k in 0..8 { base[k] == first + 8 * at }
 
     proof one_byte_more(word, first, at, byte)
@@ -259,8 +224,6 @@ inline fn list_few(word: u64, first: Size, edit out: [Lane]) -> Size {
   }
 
   if count > 4 { return list_many(word, first, edit out) }
-  proof one_bit_fewer(rest)
-  proof zero_has_no_bits()
   proof no_bits_between(word, first, next, 64)
   count
 }

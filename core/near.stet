@@ -127,14 +127,7 @@ fn turns_in(order: [u32], sign_count: Size) -> List<u32> {
   claim every sign in order { sign < sign_count and order.get(result[sign]) == sign }
 
   var turns = List.filled(sign_count, u32(0))
-  for turn, sign in order {
-    invariant turns.size == sign_count
-    invariant every i in 0..turn {
-      order[i] < sign_count and order.get(turns[order[i]]) == order[i]
-    }
-
-    turns[sign] = u32(turn)
-  }
+  for turn, sign in order { turns[sign] = u32(turn) }
 
   turns
 }
@@ -153,18 +146,12 @@ fn Shelf.new(searched: Sieve, all: Forms, entries: [u32], signs: [u32], allowanc
 
     search.run(searched, all, entries, sign, :near)
     if search.work > allowance * (shelf.ends.size + head_start) { break }
-    spec before = shelf
     shelf.add(all, entries, sign, :near, search.image, search.kept)
-    prove every at in 0..done { shelf.holds(at, all, entries, signs[at], :near) } by {
-      earlier_signs_stay(before, shelf, at, all, entries, signs[at])
-    }
   }
 
-  spec filled = shelf
   shelf.links.shrink_to_fit()
   shelf.homonyms.shrink_to_fit()
   shelf.undecided.shrink_to_fit()
-  prove identical(shelf, filled)
   shelf
 }
 
@@ -196,15 +183,9 @@ pub inline fn Neighborhoods.of(
 
   turn = Int(@turns[sign])
   shelf = @shelves[turn / shelf_size]
-  if turn % shelf_size < shelf.ends.size {
-    proof unfold @is_of(all, entries)
-    proof unfold shelf.holds(turn % shelf_size, all, entries, sign, :near)
-    return :shelved(shelf.near(turn % shelf_size))
-  }
+  if turn % shelf_size < shelf.ends.size { return :shelved(shelf.near(turn % shelf_size)) }
 
-  searched = @search(all, entries, sign, wanted)
-  proof unfold searched.holds(0, all, entries, sign, wanted)
-  :searched(searched)
+  :searched(@search(all, entries, sign, wanted))
 }
 
 pub inline fn Lookup.near(self) -> Near {
@@ -222,7 +203,6 @@ fn Neighborhoods.search(self, all: Forms, entries: [u32], sign: Size, wanted: Wa
   proved require @is_of(all, entries)
   claim result.holds(0, all, entries, sign, wanted)
 
-  proof unfold @is_of(all, entries)
   searched = @sieve else panic("the sieve is kept if a sign was left off its shelf")
   if wanted is :pairs and not all.is_complete(sign) {
     blank = Shelf { ends: [Ends {}] }
@@ -269,16 +249,13 @@ simd fn Shelf.add(
   ours = sieve.member(all, entries, sign)
   codes = all.codes_in(ours.phases)
   for other in kept { all.prefetch(other.phases) }
-  proof unfold sieve.is_sifted(kept, all, entries, sign, wanted)
-  proof none_before_the_first(all, entries, sign)
   for rank, other in kept {
-    invariant @extends(before) and @ends == before.ends
+    // The shelf has every neighbor up to the last sign that was sorted out, and no others.
     invariant every link in @links[before.links.size..] { link.rank < rank }
     invariant @adds_neighbors(before, all, entries, sign, wanted, past(kept, rank))
 
     proof none_were_dropped(all, entries, sign, wanted, kept, rank)
     proof one_sign_more(all, entries, sign, other.sign)
-    spec earlier = self
     match relation(all, proof_only(entries), ours, codes, image, other) {
       :far => {}
       :undecided => @undecided.push(other.sign)
@@ -286,8 +263,6 @@ simd fn Shelf.add(
       :pair(link) => {
         @links.push(Link { ..link, rank: u32(rank) })
         proof rank_is_ignored(link, @links[@links.size - 1], all, sign)
-        prove @links[before.links.size..]
-          == earlier.links[before.links.size..] + [@links[@links.size - 1]]
       }
     }
   }
@@ -299,8 +274,6 @@ simd fn Shelf.add(
     undecided: u32(@undecided.size),
     kept_count: u32(kept.size),
   })
-
-  proof unfold @holds(before.ends.size, all, entries, sign, wanted)
 }
 
 // A pair's link has no rank yet.
@@ -357,7 +330,6 @@ inline fn relation(
     forms.difference_in_a_mirror(all.shape, codes, theirs, place)
     forms.opposite_is_near(all.shape, theirs.size, place)
     if place < theirs.size { forms.image_at(all.shape, theirs, place) }
-    unfold link.is_of(all, ours.sign)
   }
 
   :pair(link)
@@ -374,7 +346,6 @@ inline fn differences(a: [Code], b: [Code]) -> Differences {
   common = min(a.size, b.size)
   while at < common and common >= 8 {
     invariant at <= common and count == range_list(0, at).count(i => differ_at(a, b, i))
-    invariant count == 0 or differ_at(a, b, last)
 
     // The last eight may overlap the eight before.
     start = min(at, common - 8)
@@ -388,7 +359,6 @@ inline fn differences(a: [Code], b: [Code]) -> Differences {
 
   for place in at..max(a.size, b.size) {
     invariant count == range_list(0, place).count(i => differ_at(a, b, i))
-    invariant count == 0 or differ_at(a, b, last)
 
     differs = form.is_difference(form.code_at(a, place), form.code_at(b, place))
     count += Int(differs)

@@ -78,19 +78,14 @@ pub fn encode(scheme: Scheme, phases: [Phase]) -> List<Code> fails CodingError {
   claim if succeeds { scheme.is_encoding(phases, result) }
 
   width = shape(scheme).width()
-  proof no_phases(scheme)
   var codes = List<Code>()
   codes.reserve_exact(phases.size * width)
   for at, phase in phases {
-    invariant scheme.is_encoding(phases[..at], codes)
-    invariant every i in 0..at { scheme.accepts(phases[i]) }
-
     spec before = codes
     start = codes.size
     codes.grow_by(width, form.unrecorded)
     write_phase(scheme, edit codes[start..], phase, at)
     proof one_phase_more(scheme, phases[..at], before, phase, codes[start..])
-    prove phases[..at] + [phase] == phases[..at + 1] and codes == before + codes[start..]
   }
 
   codes
@@ -101,7 +96,6 @@ inline fn write_phase(scheme: Scheme, edit out: [Code], phase: Phase, at: Size) 
   claim succeeds == scheme.accepts(phase)
   claim if succeeds { scheme.is_phase(phase, out) }
 
-  proof unfold scheme.accepts(phase)
   hand = shape(scheme).hand
   scheme.hand.write_hand(edit out[..hand], phase.right, at, :right_hand)
   scheme.hand.write_hand(edit out[hand..2 * hand], phase.left, at, :left_hand)
@@ -135,8 +129,6 @@ pub fn difference_at(scheme: Scheme, place: u32, first: Code, second: Code) -> D
   slot = Int(place - phase * width)
   part: Part = if slot < hand { :right_hand } else if slot < 2 * hand { :left_hand } else { :face }
   features = if part is :face { scheme.face.features[..] } else { scheme.hand.features[..] }
-  proof slot_has_its_feature(scheme, slot)
-  proof unfold scheme.vocabulary(slot).is_of(scheme.feature(slot))
   features[slot - Int(part) * hand].difference(phase, part, first, second)
 }
 
@@ -158,11 +150,6 @@ fn Section.new(features: [Feature]) -> Section {
 
   var positions = Map<Text, Size>()
   for at, feature in features {
-    invariant every i in 0..at { positions.get(key_of(features[i].name)) == i }
-    invariant every key, i in positions {
-      i < at and key_of(features[i].name) == key and key_of(key) == key
-    }
-
     name = normalized(feature.name)
     if positions.has(name) { fail SchemeError.repeated_feature(feature.name) }
     positions[name] = at
@@ -200,7 +187,6 @@ fn Section.write_codes(self, edit out: [Code], codes: Codes, phase: Size, part: 
 
   var next: Size = 0
   for done, (feature, name) in codes {
-    invariant accepts_codes(@given, codes[..done])
     invariant every at, each in @given {
       @features[at].number(word_for(codes[..done], each)) == out[at]
     }
@@ -212,12 +198,6 @@ fn Section.write_codes(self, edit out: [Code], codes: Codes, phase: Size, part: 
     code = look_up(@features[at].numbers, name)
       else fail CodingError { phase, part, feature, problem: :unknown_code(name) }
 
-    proof numbers_stand_for_words(
-      @features[at],
-      @given[at],
-      word_for(codes[..done], @given[at]),
-      :code(key_of(name)),
-    )
     if form.is_difference(out[at], code) {
       fail CodingError { phase, part, feature, problem: :two_codes }
     }
@@ -232,7 +212,6 @@ fn Section.position(self, name: Str, guess: Size) -> Size? {
   claim if result is some(at) { at < @given.size }
   claim every at, feature in @given { (result == at) == (key_of(feature.name) == key_of(name)) }
 
-  proof if guess < @features.size { unfold @features[guess].is_of(@given[guess]) }
   if guess < @features.size and @features[guess].name == name { return guess }
   look_up(@positions, name)
 }
@@ -337,7 +316,6 @@ fn look_up<T: Plain>(numbers: Map<Text, T>, name: Str) -> T? {
 fn normalized(name: Str) -> Text {
   claim result == key_of(name) and key_of(result) == result
 
-  proof unfold key_of(name)
   key = unicode.nfc(name)
   proof normalizing_twice_changes_nothing(name, key)
   key

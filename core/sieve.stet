@@ -69,7 +69,6 @@ fn Family.new(all: Forms, entries: [u32], kind: Kind, signs: [u32]) -> Family {
   claim result.kind == kind and result.signs() == signs and result.is_of(all, entries)
 
   members = signs.map(sign => member(all, entries, sign))
-  prove members.map(each => each.sign) == signs
   Family { kind, members, blocks: block.blocks_of(all, signs) }
 }
 
@@ -81,13 +80,7 @@ pub fn Sieve.signs_by_family(self) -> List<u32> {
   }
 
   var signs = List<u32>()
-  for at, family in @families {
-    invariant every i in 0..at {
-      every each in @families[i].members { signs.has(each.sign) }
-    }
-
-    signs.extend(family.members.map(each => each.sign))
-  }
+  for family in @families { signs.extend(family.members.map(each => each.sign)) }
 
   signs
 }
@@ -261,13 +254,10 @@ inline fn Scratch.sift_family(
 
   claim misses_none(kept, family.members, all, sign, query.wanted)
 
-  proof unfold family.is_of(all, entries)
   var work: Size = 0
   for at, signs in family.blocks {
     spec done = block.signs_before(family.blocks, at)
 
-    invariant done <= family.members.size
-    invariant kept.size >= start and kept[..start] == old kept and are_in_order(kept[start..])
     invariant every each in kept[start..] {
       family.members[..done].has(each) and is_rightly_kept(each, all, entries, sign)
     }
@@ -280,17 +270,6 @@ inline fn Scratch.sift_family(
     for lane in @lanes[..count] { kept.push(members[lane]) }
     prove kept == before + picked(family.members, signs.start, @lanes[..count])
     proof lanes_are_members(@lanes[..count], signs, family, query, all, entries, sign)
-    proof one_block_more(
-      before,
-      picked(family.members, signs.start, @lanes[..count]),
-      family.members,
-      start,
-      signs.start,
-      signs.start + signs.signs.size,
-      all,
-      sign,
-      query.wanted,
-    )
     work += signs.tile_count + count
   }
 
@@ -326,9 +305,7 @@ fn add_steps(edit steps: List<u32>, signs: Block, shape: Shape, codes: [Code], p
 
   start = steps.size
   nobody = signs.nobody()
-  proof rows.no_hits(signs.tiles, [])
   for place, code in codes {
-    invariant steps.size >= start and steps[..start] == old steps
     invariant every lane, other in signs.signs {
       hits(signs.tiles, steps[start..], lane) == differences_before(codes, other.codes, place)
     }
@@ -357,7 +334,6 @@ fn add_steps(edit steps: List<u32>, signs: Block, shape: Shape, codes: [Code], p
   }
 
   while steps.size < start + first_steps {
-    invariant steps.size >= start and steps[..start] == old steps
     invariant every lane, other in signs.signs {
       hits(signs.tiles, steps[start..], lane)
         == differences_seen(shape, codes, other.codes, phase_count < signs.max_phases)
@@ -376,8 +352,6 @@ inline fn add_step(edit steps: List<u32>, start: ProofOnly<Size>, signs: Block, 
   }
 
   steps.push(u32(row))
-  proof rows.one_row_more(signs.tiles, steps[start..], steps.size - start - 1)
-  prove steps[start..][..steps.size - start - 1] == (old steps)[start..]
 }
 
 // Writes the lanes that are kept to the start of `found`, and returns how many there are. The
@@ -396,12 +370,9 @@ simd fn sift(
   word_count = (8 * signs.tile_count).round_up(64)
   bits.grow_to(word_count, 0)
   bits[8 * signs.tile_count..word_count].fill(0)
-  proof lanes.zeros_have_no_signs(bits, 8 * signs.tile_count, word_count)
   found.grow_to(lanes.tile_size * signs.tile_count + lanes.slack, 0)
   among = if wanted is :pairs { signs.complete() } else { signs.everybody() }
   for tile in 0..signs.tile_count {
-    invariant bits.size >= word_count
-    invariant every lane in signs.lane_count()..64 * word_count { not lanes.has(bits, lane) }
     invariant every lane in 0..tile_size * tile {
       lanes.has(bits, lane) == passes(signs.tiles, among, one_way, other_way, wanted, lane)
     }
@@ -452,7 +423,6 @@ inline fn compare(tiles: [Tile], steps: [u32], among: Tile) -> (Tile, Tile) {
   require steps.size >= first_steps
   claim are_counted(result.0, result.1, tiles, steps, among)
 
-  proof rows.no_hits(tiles, steps)
   var near = among, same = among
   for step in 0..first_steps {
     invariant are_counted(near, same, tiles, steps[..step], among)
@@ -461,8 +431,6 @@ inline fn compare(tiles: [Tile], steps: [u32], among: Tile) -> (Tile, Tile) {
     take_step(rows.tile_of(tiles, steps[step]), edit near, edit same)
   }
 
-  proof rows.hits_add_up(tiles, steps[..first_steps], steps[first_steps..])
-  prove steps[..first_steps] + steps[first_steps..] == steps
   if steps.size > first_steps and not lanes.is_empty(near) {
     for step in first_steps..steps.size {
       invariant are_counted(near, same, tiles, steps[..step], among)

@@ -23,9 +23,6 @@ proof fn one_choice_more(
   claim every other: Size {
     if dictionary.can_join(choices + [pair.second], other) { dictionary.can_join(choices, other) }
   }
-
-  unfold dictionary.is_wrong_for(pair.second, pair.second)
-  prove not dictionary.is_wrong_for(pair.second, pair.second)
 }
 
 proof fn shuffling_keeps_it_fair(
@@ -42,8 +39,4 @@ proof fn shuffling_keeps_it_fair(
   claim every other: Size {
     dictionary.can_join(made.choices, other) == dictionary.can_join(drawn, other)
   }
-
-  permutation_size(made.choices, drawn)
-  permutation_distinct(made.choices, drawn, choice => choice)
-  permutation_has_same_items(made.choices, drawn)
 }

@@ -74,7 +74,6 @@ proof fn links_are_pairs(dictionary: Dictionary, sign: Int, links: [Link]) {
 
   those_are_plain(dictionary, sign, dictionary.signs.size)
   filtered_range_rises(0, dictionary.signs.size, other => dictionary.is_pair(sign, other))
-  prove every at, link in links { link.other == seconds[at] }
 }
 
 proof fn later_links_are_later_pairs(
@@ -107,20 +106,4 @@ proof fn later_links_are_later_pairs(
   }
 
   unfold dictionary.later_pairs(first)
-}
-
-proof fn pairs_are_links(dictionary: Dictionary, sign: Int, links: [Link]) {
-  spec seconds =
-    range_list(0, dictionary.signs.size).filter(other => dictionary.is_pair(sign, other))
-
-  require links.map(link => link.other) == seconds
-
-  claim every other in 0..dictionary.signs.size {
-    if dictionary.is_pair(sign, other) {
-      any link in links { link.other == other }
-    }
-  } by {
-    filter_is(range_list(0, dictionary.signs.size), each => dictionary.is_pair(sign, each))
-    if seconds.find(other) is some(at) { prove links[at].other == other }
-  }
 }

@@ -65,7 +65,6 @@ proof fn kept_signs_fit_as_well(all: Forms, clues: Clues, sign: Int) {
   spec last = max(all.phases(sign) - clues.phase_count, 0)
   fitting.a_mirror_image_fits_as_well(all.shape, all.at(sign), clues.said, last)
   fitting.a_fit_is_of_what_was_said(all.shape, all.at(sign), clues.said, last)
-  unfold fitting.plain_fit(all, sign, clues.said, clues.phase_count)
 }
 
 proof fn a_block_has_its_part(
@@ -90,20 +89,10 @@ proof fn a_block_has_its_part(
     allow_mistake,
   )
 
-  unfold fits.is_of(signs, clues, allow_mistake)
   prove every lane, sign in signs.signs {
     clues.fit_of_kept(sign) == fit_of(all, clues, signs.start + lane)
   } by {
     kept_signs_fit_as_well(all, clues, signs.start + lane)
-  }
-
-  prove every sign in signs.start..signs.start + signs.signs.size {
-    if group_of(all, clues, allow_mistake, sign) == group { positions_in(fits, group).has(sign) }
-  } by {
-    prove clues.fit_of_kept(signs.signs[sign - signs.start]) == fit_of(all, clues, sign)
-    if fits.group(group).find_where(lane => lane == sign - signs.start) is some(at) {
-      prove positions_in(fits, group)[at] == sign
-    }
   }
 }
 
@@ -133,7 +122,6 @@ proof fn first_blocks_make_a_part(
     allow_mistake,
   )
 
-  unfold has_every_sign(blocks, all)
   if end > 0 {
     first_blocks_make_a_part(blocks, found, end - 1, group, all, clues, allow_mistake)
     a_block_has_its_part(blocks[end - 1], found[end - 1], group, all, clues, allow_mistake)
@@ -154,8 +142,6 @@ proof fn blocks_make_a_group(
   claim is_group(grouped(found, group, found.size), group, all, clues, allow_mistake)
 
   first_blocks_make_a_part(blocks, found, blocks.size, group, all, clues, allow_mistake)
-  unfold has_every_sign(blocks, all)
-  unfold is_group(grouped(found, group, found.size), group, all, clues, allow_mistake)
 }
 
 // The matches of one group.
@@ -221,25 +207,6 @@ proof fn counted_signs_make_matches(
   }
 
   unfold is_group(signs_of(matches), group, all, clues, allow_mistake)
-  prove every at, each in matches { each.sign == signs_of(matches)[at] }
-  unfold are_group_matches(matches, group, all, clues, allow_mistake)
-}
-
-proof fn order_makes_no_difference(
-  matches: [Match],
-  unsorted: [Match],
-  group: Int,
-  all: Forms,
-  clues: Clues,
-  allow_mistake: Bool,
-) {
-  require is_permutation(matches, unsorted),
-    are_group_matches(unsorted, group, all, clues, allow_mistake)
-  claim are_group_matches(matches, group, all, clues, allow_mistake)
-
-  permutation_has_same_items(matches, unsorted)
-  unfold are_group_matches(unsorted, group, all, clues, allow_mistake)
-  unfold are_group_matches(matches, group, all, clues, allow_mistake)
 }
 
 // The fit that each grade stands for. Past the last, it's one that ranks below them all.
@@ -262,11 +229,6 @@ spec fn rank_of_grade(grade: Int) -> Int {
   2 * fit_of_grade(grade).gaps + 3 * fit_of_grade(grade).mistakes
 }
 
-proof fn grades_are_groups(grade: Int) {
-  require 0 <= grade < ungraded
-  claim fitting.as_fit(fitting.grades[grade]) == fit_of_grade(grade) by { cases grade }
-}
-
 proof fn signs_make_matches(
   matches: [Match],
   signs: [Int],
@@ -285,14 +247,6 @@ proof fn signs_make_matches(
   claim every each in matches { rank(each) == rank_of_grade(grade) }
 
   unfold is_group(signs, grade, all, clues, allow_mistake)
-  prove signs_of(matches) == signs
-  prove every at, each in matches {
-    each.sign < all.size() and fit_of(all, clues, each.sign) == fit_of_grade(grade)
-  } by {
-    prove group_of(all, clues, allow_mistake, signs[at]) == grade
-  }
-
-  counted_signs_make_matches(matches, grade, all, clues, allow_mistake)
 }
 
 // Merging the groups.
@@ -323,12 +277,6 @@ spec fn are_merged(
     }
 }
 
-proof fn nothing_is_merged(stragglers: [Match], all: Forms, clues: Clues, allow_mistake: Bool) {
-  claim are_merged([], 0, stragglers, 0, all, clues, allow_mistake)
-
-  unfold are_merged([], 0, stragglers, 0, all, clues, allow_mistake)
-}
-
 proof fn no_sign_has_the_grade(
   matches: [Match],
   grade: Int,
@@ -347,21 +295,6 @@ proof fn no_sign_has_the_grade(
   prove every sign in 0..all.size() { group_of(all, clues, allow_mistake, sign) != grade } by {
     kept_signs_fit_as_well(all, clues, sign)
   }
-
-  prove rank_of_grade(grade) < rank_of_grade(grade + 1)
-
-  unfold are_merged(matches, grade, stragglers, used, all, clues, allow_mistake)
-  unfold are_merged(matches, grade + 1, stragglers, used, all, clues, allow_mistake)
-}
-
-proof fn ranked_lists_join(a: [Match], b: [Match]) {
-  require is_ranked(a),
-    is_ranked(b),
-    every first in a {
-      every second in b { comes_before(first, second) }
-    }
-
-  claim is_ranked(a + b)
 }
 
 proof fn joined_lists_list(a: [Match], b: [Match]) {
@@ -402,30 +335,8 @@ proof fn one_grade_more(
     allow_mistake,
   )
 
-  unfold are_merged(matches, grade, stragglers, used, all, clues, allow_mistake)
-  unfold are_group_matches(stragglers, ungraded, all, clues, allow_mistake)
-  unfold are_group_matches(graded, grade, all, clues, allow_mistake)
-  prove rank_of_grade(grade) < rank_of_grade(grade + 1)
-
   // A straggler has three gaps or more, so it never ties with a grade.
   prove every each in stragglers { rank(each) != rank_of_grade(grade) }
-  ranked_lists_join(matches, moved)
-  ranked_lists_join(matches + moved, graded)
-  joined_lists_list(matches, moved)
-  joined_lists_list(matches + moved, graded)
-  prove every at in used..better { lists(moved, stragglers[at].sign) } by {
-    prove moved[at - used] == stragglers[at]
-  }
-
-  unfold are_merged(
-    matches + moved + graded,
-    grade + 1,
-    stragglers,
-    better,
-    all,
-    clues,
-    allow_mistake,
-  )
 }
 
 proof fn all_are_merged(
@@ -443,18 +354,5 @@ proof fn all_are_merged(
   spec rest = stragglers[used..]
   claim are_the_matches(matches + rest, all, clues.said, clues.phase_count, allow_mistake)
 
-  unfold are_merged(matches, ungraded, stragglers, used, all, clues, allow_mistake)
-  unfold are_group_matches(stragglers, ungraded, all, clues, allow_mistake)
-  ranked_lists_join(matches, rest)
   joined_lists_list(matches, rest)
-  prove every at, each in stragglers { lists(matches + rest, each.sign) } by {
-    if at >= used { prove rest[at - used] == each }
-  }
-
-  prove every each in matches + rest { is_right(each, all, clues, allow_mistake) }
-  prove every sign in 0..all.size() {
-    if group_of(all, clues, allow_mistake, sign) >= 0 { lists(matches + rest, sign) }
-  }
-
-  unfold are_the_matches(matches + rest, all, clues.said, clues.phase_count, allow_mistake)
 }

@@ -55,34 +55,6 @@ spec fn Column.row(self, code: Code) -> Int {
   if code < @rows.size { @rows[code] } else { @first }
 }
 
-proof fn column_has_rows(
-  column: Column,
-  signs: [Kept],
-  tiles: [Tile],
-  tile_count: Int,
-  place: Int,
-  code: Code,
-) {
-  require column.is_right(signs, tiles, tile_count, place), code != form.unrecorded
-  claim every lane in 0..tile_size * tile_count {
-    bit(tiles, column.first + tile_count, lane)
-      == (lane < signs.size and form.lacks(signs[lane].codes, place))
-  }
-
-  claim every lane in 0..tile_size * tile_count {
-    bit(tiles, column.row(code), lane)
-      == (lane < signs.size and differs(signs[lane].codes, place, code))
-  }
-
-  unfold column.is_right(signs, tiles, tile_count, place)
-}
-
-pub proof fn signs_fit(signs: Block) {
-  claim every sign in signs.signs { 0 <= sign.phases <= signs.max_phases }
-
-  unfold are_bitmaps_of(signs.signs, signs.tiles, signs.tile_count, signs.max_phases, signs.columns)
-}
-
 proof fn blocks_follow_on(blocks: [Block], all: Forms, signs: [u32], size: Int) {
   require size > 0, blocks.size == signs.size.ceil_div(size)
   require every at, each in blocks {
@@ -92,14 +64,6 @@ proof fn blocks_follow_on(blocks: [Block], all: Forms, signs: [u32], size: Int) 
   }
 
   claim are_blocks_of(blocks, all, signs)
-
-  prove every at, each in blocks { each.start == signs_before(blocks, at) } by {
-    if at > 0 { prove blocks[at - 1].start + size == each.start }
-  }
-
-  prove signs_before(blocks, blocks.size) == signs.size by {
-    if blocks.size > 0 { prove blocks[blocks.size - 1].start + size >= signs.size }
-  }
 }
 
 // A kept sign has the sizes of the sign itself.
@@ -109,9 +73,7 @@ pub proof fn kept_is_sound(all: Forms, sign: Int) {
   claim not kept_codes(all, sign).has(form.ended)
   claim kept_codes(all, sign).has(form.unrecorded) == not all.is_recorded(sign)
 
-  forms.sign_is_sound(all, sign)
   forms.image_has(all.shape, all.at(sign), form.ended)
-  forms.image_has(all.shape, all.at(sign), form.unrecorded)
 }
 
 spec fn Kept.fits(self, max_phases: Int, width: Int) -> Bool {
@@ -125,7 +87,6 @@ proof fn kept_signs_fit(all: Forms, signs: [u32], max_phases: Int) {
   require every sign in signs { sign < all.size() and all.phases(sign) <= max_phases }
   claim every lane, sign in each_kept(all, signs) { sign.fits(max_phases, all.shape.width()) } by {
     kept_is_sound(all, signs[lane])
-    scaling_keeps_order(sign.phases, max_phases, all.shape.width())
   }
 }
 
@@ -285,7 +246,6 @@ proof fn marks_are_codes(
 
   prove every count in 0..max_phases + 2 { is_counted(signs, tiles, tile_count, count) } by {
     header_is_marked(signs, tiles, tile_count, max_phases, columns, count)
-    unfold is_counted(signs, tiles, tile_count, count)
   }
 
   header_is_marked(signs, tiles, tile_count, max_phases, columns, max_phases + 2)
@@ -319,10 +279,7 @@ proof fn header_is_marked(
           signs[lane].phases >= count
         })
   } by {
-    rows.nth_row(count, tile_count)
-    scaling_keeps_order(count, max_phases + 2, tile_count)
     if lane < signs.size {
-      scaling_keeps_order(count, signs[lane].phases + 1, tile_count)
       picks_in_one_column(
         columns,
         signs[lane].codes,
@@ -369,13 +326,10 @@ proof fn column_is_marked(
         == (sign.codes.get(place) is some(code) and column.row(code) == row)
     }
   } by {
-    scaling_keeps_order(sign.phases + 1, max_phases + 3, tile_count)
     picks_in_one_column(
       columns, sign.codes, sign.codes.size, row, place, tile_count, header, tiles.size,
     )
   }
-
-  unfold column.is_marked(signs, tiles, tile_count, place)
 }
 
 // Turning the rows inside out.
@@ -402,12 +356,6 @@ proof fn long_enough_is_in_the_header(place: Int, width: Int, tile_count: Int, m
     and long_enough(place, width, tile_count) == (place / width + 1) * tile_count
   claim is_row(long_enough(place, width, tile_count), tile_count) and is_row(0, tile_count)
   claim 0 < long_enough(place, width, tile_count) < (max_phases + 3) * tile_count
-
-  unfold long_enough(place, width, tile_count)
-  quotient_bound(place, width, max_phases)
-  rows.nth_row(place / width + 1, tile_count)
-  rows.nth_row(0, tile_count)
-  scaling_keeps_order(place / width + 1, max_phases + 3, tile_count)
 }
 
 spec fn is_turned(
@@ -466,26 +414,6 @@ proof fn turned_column_differs(
   }
 
   claim column.is_right(signs, tiles, tile_count, place)
-
-  unfold column.is_marked(signs, marked, tile_count, place)
-  prove every lane in 0..tile_size * tile_count {
-    bit(marked, column.first + tile_count, lane)
-      == (lane < signs.size and form.lacks(signs[lane].codes, place))
-  }
-
-  prove every code: Code {
-    every lane in 0..tile_size * tile_count {
-      code == form.unrecorded
-        or bit(tiles, column.row(code), lane)
-          == (lane < signs.size and differs(signs[lane].codes, place, code))
-    }
-  } by {
-    prove bit(tiles, column.row(code), lane)
-      == turned(marked, tile_count, column, present, column.row(code), lane)
-    cases column.row(code) == column.first, code == form.ended
-  }
-
-  unfold column.is_right(signs, tiles, tile_count, place)
 }
 
 proof fn turned_rows_differ(
@@ -509,24 +437,9 @@ proof fn turned_rows_differ(
 
   claim are_bitmaps_of(signs, tiles, tile_count, max_phases, columns)
 
-  prove every count in 0..max_phases + 2 { is_counted(signs, tiles, tile_count, count) } by {
-    rows.nth_row(count, tile_count)
-    scaling_keeps_order(count, max_phases + 3, tile_count)
-    unfold is_counted(signs, marked, tile_count, count)
-    unfold is_counted(signs, tiles, tile_count, count)
-  }
-
-  rows.nth_row(max_phases + 2, tile_count)
-  prove has_header(signs, tiles, tile_count, max_phases)
   prove every place, column in columns { column.is_right(signs, tiles, tile_count, place) } by {
-    long_enough_is_in_the_header(place, width, tile_count, max_phases)
     unfold is_counted(signs, marked, tile_count, 0)
     unfold is_counted(signs, marked, tile_count, place / width + 1)
-    prove every sign in signs {
-      (place < sign.codes.size) == (sign.phases >= place / width + 1)
-    } by {
-      quotient_bound(place, width, sign.phases)
-    }
 
     turned_column_differs(
       signs,
@@ -538,8 +451,6 @@ proof fn turned_rows_differ(
       long_enough(place, width, tile_count),
     )
   }
-
-  unfold are_bitmaps_of(signs, tiles, tile_count, max_phases, columns)
 }
 
 // Skipping the rows that are empty.
@@ -550,26 +461,4 @@ spec fn Column.has_same_bits(self, before: Column, tiles: [Tile], tile_count: In
       bit(tiles, row, lane) == bit(tiles, before.rows[code], lane)
     }
   }
-}
-
-proof fn empty_rows_are_alike(
-  before: Column,
-  column: Column,
-  signs: [Kept],
-  tiles: [Tile],
-  tile_count: Int,
-  place: Int,
-) {
-  require before.is_right(signs, tiles, tile_count, place),
-    column.has_same_bits(before, tiles, tile_count)
-  claim column.is_right(signs, tiles, tile_count, place)
-
-  unfold before.is_right(signs, tiles, tile_count, place)
-  prove every code: Code {
-    every lane in 0..tile_size * tile_count {
-      bit(tiles, column.row(code), lane) == bit(tiles, before.row(code), lane)
-    }
-  }
-
-  unfold column.is_right(signs, tiles, tile_count, place)
 }

@@ -30,8 +30,6 @@ proof fn clues_count_as_places_do(clues: [Clue], said: [Code], codes: [Code], of
   claim by_clues(clues, codes, offset) == fit_at(codes, said, offset)
   claim clues.size == count_said(said) and every clue in clues { clue.code != form.unrecorded }
 
-  unfold are_clues(clues, said)
-  unfold fit_at(codes, said, offset)
   first_clues_count_alike(clues, said, codes, offset, said.size)
 }
 
@@ -79,7 +77,6 @@ proof fn one_place_in_a_mirror(shape: Shape, codes: [Code], said: [Code], offset
   forms.image_at(shape, said, at)
   forms.opposite_in_a_later_phase(shape, offset, at)
   forms.opposite_is_near(shape, codes.size, offset + at)
-  if offset + at < codes.size { forms.image_at(shape, codes, offset + at) }
 }
 
 // Mirroring the sign comes to the same as mirroring the description.
@@ -91,7 +88,6 @@ pub proof fn either_can_be_mirrored(shape: Shape, codes: [Code], said: [Code], s
   claim count_said(shape.image(said)) == count_said(said)
 
   spec (image, turned) = (shape.image(codes), shape.image(said))
-  forms.whole_phases(shape, start)
   prove every at in 0..said.size {
     0 <= shape.opposite(at) < said.size
       and shape.opposite(shape.opposite(at)) == at
@@ -122,8 +118,6 @@ pub proof fn either_can_be_mirrored(shape: Shape, codes: [Code], said: [Code], s
     at => is_unconfirmed(image, said, offset, at),
     at => is_unconfirmed(codes, turned, offset, at),
   )
-  unfold fit_at(image, said, offset)
-  unfold fit_at(codes, turned, offset)
 }
 
 pub proof fn a_mirror_image_fits_as_well(shape: Shape, codes: [Code], said: [Code], last: Int) {
@@ -156,7 +150,6 @@ pub proof fn a_fit_is_of_what_was_said(shape: Shape, codes: [Code], said: [Code]
   no_place_counts_twice(codes, said, offset, said.size)
   no_place_counts_twice(codes, shape.image(said), offset, said.size)
   unfold fit_at(codes, said, offset)
-  unfold fit_at(codes, shape.image(said), offset)
   if last > 0 { a_fit_is_of_what_was_said(shape, codes, said, last - 1) }
 }
 

@@ -37,14 +37,6 @@ proof fn only_one_counts(size: Int, one: Int, f: fn(Int) -> Int) {
   claim range_list(0, size).sum(f) == if 0 <= one < size { f(one) } else { 0 }
 }
 
-// Counting past the end of both signs adds nothing.
-pub proof fn counts_up_to(a: [Code], b: [Code], end: Int) {
-  require end >= a.size, end >= b.size
-  claim differences_in(a, b) == range_list(0, end).count(i => differ_at(a, b, i))
-
-  range_list_join(0, max(a.size, b.size), end)
-}
-
 // Two signs can be cut at the same place, and compared a piece at a time.
 proof fn pieces_add_up(a: [Code], b: [Code], more_a: [Code], more_b: [Code]) {
   require a.size == b.size
@@ -56,7 +48,6 @@ proof fn pieces_add_up(a: [Code], b: [Code], more_a: [Code], more_b: [Code]) {
   spec cut = max(a.size, b.size)
   spec more = max(more_a.size, more_b.size)
   range_list_join(0, cut, cut + more)
-  count_same(range_list(0, cut), i => differ_at(a + more_a, b + more_b, i), i => differ_at(a, b, i))
   shifted_count(
     cut,
     more,

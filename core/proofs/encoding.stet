@@ -45,8 +45,6 @@ proof fn known_codes(vocabulary: Vocabulary, feature: Feature, name: Str) {
   claim vocabulary.numbers.has(key_of(name))
     == (is_listed(feature, key_of(name)) or is_paired(feature, key_of(name)))
   claim every key, _ in vocabulary.numbers { key_of(key) == key }
-
-  unfold vocabulary.is_of(feature)
 }
 
 proof fn numbers_stand_for_words(vocabulary: Vocabulary, feature: Feature, a: Word, b: Word) {
@@ -56,8 +54,6 @@ proof fn numbers_stand_for_words(vocabulary: Vocabulary, feature: Feature, a: Wo
   claim (vocabulary.number(a) == vocabulary.number(b)) == (a == b)
   claim (vocabulary.number(a) == form.unrecorded) == (a is :unrecorded)
   claim (vocabulary.number(a) == form.ended) == (a is :ended)
-
-  unfold vocabulary.is_of(feature)
 }
 
 proof fn one_code_more(features: [Feature], codes: [(Text, Text)], done: Int) {
@@ -77,27 +73,10 @@ proof fn one_code_more(features: [Feature], codes: [(Text, Text)], done: Int) {
         word_for(codes[..done], feature)
       }
   }
-
-  prove codes[..done + 1][..done] == codes[..done]
-  a_start_is_accepted(features, codes, done + 1)
-}
-
-proof fn a_start_is_accepted(features: [Feature], codes: [(Text, Text)], size: Int) {
-  require 0 <= size <= codes.size
-  claim if accepts_codes(features, codes) { accepts_codes(features, codes[..size]) }
-
-  if size < codes.size { a_start_is_accepted(features, codes[..codes.size - 1], size) }
 }
 
 proof fn no_word_is_ended(codes: [(Text, Text)], feature: Feature) {
   claim word_for(codes, feature) is not :ended
-}
-
-proof fn no_phases(scheme: Scheme) {
-  claim scheme.is_encoding([], [])
-
-  forms.whole_phases(shape(scheme), 0)
-  unfold scheme.is_encoding([], [])
 }
 
 spec fn Scheme.feature(self, slot: Int) -> Feature {
@@ -121,9 +100,7 @@ proof fn no_code_is_ended(scheme: Scheme, phase: Phase, codes: [Code]) {
     spec word = scheme.word_in(phase, slot)
     slot_has_its_feature(scheme, slot)
     numbers_stand_for_words(scheme.vocabulary(slot), scheme.feature(slot), word, word)
-    no_word_is_ended(phase.face, scheme.feature(slot))
     if phase.right is :active(given) { no_word_is_ended(given, scheme.feature(slot)) }
-    if phase.left is :active(given) { no_word_is_ended(given, scheme.feature(slot)) }
   }
 }
 
@@ -137,25 +114,5 @@ proof fn one_phase_more(
   require scheme.is_encoding(phases, codes), scheme.is_phase(phase, more)
   claim scheme.is_encoding(phases + [phase], codes + more)
 
-  spec width = shape(scheme).width()
-  forms.whole_phases(shape(scheme), phases.size + 1)
   no_code_is_ended(scheme, phase, more)
-  unfold scheme.is_encoding(phases, codes)
-  prove every place in 0..codes.size {
-    scheme.word_at(phases + [phase], place) == scheme.word_at(phases, place)
-  } by {
-    quotient_bound(place, width, phases.size)
-    unfold scheme.word_at(phases + [phase], place)
-    unfold scheme.word_at(phases, place)
-  }
-
-  prove every place in codes.size..codes.size + width {
-    scheme.number(place, scheme.word_at(phases + [phase], place)) == more[place - codes.size]
-  } by {
-    index_splits(phases.size, place - codes.size, width)
-    unfold scheme.word_at(phases + [phase], place)
-    unfold scheme.number(place, scheme.word_at(phases + [phase], place))
-  }
-
-  unfold scheme.is_encoding(phases + [phase], codes + more)
 }

@@ -87,14 +87,6 @@ proof fn groups_make_a_sieve(
       }
     }
   }
-
-  prove every family in made.families { family.has_its_kind(made.kinds) } by {
-    prove every i, each in family.members {
-      each.sign == of_kind(made.kinds, family.kind, all.size())[i]
-    }
-  }
-
-  unfold made.is_of(all, entries)
 }
 
 spec fn has_kind(all: Forms, sign: Int, kind: Kind) -> Bool {
@@ -176,11 +168,7 @@ proof fn rest_is_far_from_action(shape: Shape, a: [Code], b: [Code], side: Int) 
   spec hand = hand_of(shape, b, side)
   spec start = if side == 0 { 0 } else { shape.hand }
   if hand.find_where(code => code > form.resting) is some(one) {
-    prove hand[..one + 1].count(code => code > form.resting) == 1
-    count_join(hand[..one + 1], hand[one + 1..], code => code > form.resting)
     if hand[one + 1..].find_where(code => code > form.resting) is some(more) {
-      prove hand_of(shape, a, side)[one] == form.resting
-        and hand_of(shape, a, side)[one + 1 + more] == form.resting
       two_differences(a, b, start + one, start + one + 1 + more)
     }
   }
@@ -199,9 +187,6 @@ proof fn other_hands_are_far(
   claim (right_a == right_b and left_a == left_b) or differences_in(a, b) >= 2
 
   if right_a and not right_b { rest_is_far_from_action(shape, b, a, 0) }
-  if right_b and not right_a { rest_is_far_from_action(shape, a, b, 0) }
-  if left_a and not left_b { rest_is_far_from_action(shape, b, a, 1) }
-  if left_b and not left_a { rest_is_far_from_action(shape, a, b, 1) }
 }
 
 proof fn a_longer_sign_is_far(shape: Shape, short: [Code], long: [Code], phase: Int) {
@@ -229,8 +214,6 @@ proof fn more_phases_are_far(all: Forms, short: Int, long: Int) {
     is_plain_to_see(all.shape, all.at(long), all.phases(short))
   claim all.differences(short, long) >= 2 and all.differences(long, short) >= 2
 
-  forms.sign_is_sound(all, short)
-  forms.sign_is_sound(all, long)
   a_longer_sign_is_far(all.shape, all.at(short), all.at(long), all.phases(short))
   a_longer_sign_is_far(all.shape, all.shape.image(all.at(short)), all.at(long), all.phases(short))
   forms.either_can_be_mirrored(all.shape, all.at(short), all.at(long))
@@ -246,25 +229,20 @@ proof fn other_kinds_are_far(all: Forms, a: Int, kind_a: Kind, b: Int, kind_b: K
   claim all.differences(a, b) >= 2
 
   unfold has_kind(all, a, kind_a)
-  unfold has_kind(all, b, kind_b)
   forms.sign_is_sound(all, a)
   forms.sign_is_sound(all, b)
-  prove all.phases(a) > 0 and all.phases(b) > 0
   if all.phases(a) < all.phases(b) { more_phases_are_far(all, a, b) }
-  if all.phases(b) < all.phases(a) { more_phases_are_far(all, b, a) }
   spec shape = all.shape
   spec (right_a, left_a) = (is_active(shape, all.at(a), 0), is_active(shape, all.at(a), 1))
   spec (right_b, left_b) = (is_active(shape, all.at(b), 0), is_active(shape, all.at(b), 1))
   a_mirror_swaps_hands(shape, all.at(b), right_b, left_b)
   other_hands_are_far(shape, all.at(a), right_a, left_a, all.at(b), right_b, left_b)
-  other_hands_are_far(shape, all.at(a), right_a, left_a, shape.image(all.at(b)), left_b, right_b)
 }
 
 proof fn one_hand_is_kept_on_the_right(all: Forms, sign: Int, kind: Kind) {
   require has_kind(all, sign, kind), kind is :clear(_, 1)
   claim has_hands(all.shape, block.kept_codes(all, sign), true, false)
 
-  unfold has_kind(all, sign, kind)
   a_mirror_swaps_hands(
     all.shape,
     all.at(sign),
@@ -278,7 +256,6 @@ proof fn one_handed_signs_are_near_one_way(all: Forms, a: Int, b: Int, kind: Kin
   claim differences_in(all.shape.image(block.kept_codes(all, a)), block.kept_codes(all, b)) >= 2
 
   one_hand_is_kept_on_the_right(all, a, kind)
-  one_hand_is_kept_on_the_right(all, b, kind)
   a_mirror_swaps_hands(all.shape, block.kept_codes(all, a), true, false)
   other_hands_are_far(
     all.shape,

@@ -10,11 +10,8 @@ pub proof fn an_unrecorded_code_always_leaves_a_gap(a: Form, b: Form) {
   gaps_are_unrecorded_codes(a.left, b.left)
   gaps_are_unrecorded_codes(a.face, b.face)
   gaps_are_unrecorded_codes(a.right, each_mirrored(b.left))
-  gaps_are_unrecorded_codes(a.left, each_mirrored(b.right))
   gaps_are_unrecorded_codes(a.face, each_mirrored(b.face))
   mirroring_records_nothing(b.right)
-  mirroring_records_nothing(b.left)
-  mirroring_records_nothing(b.face)
 }
 
 spec fn is_recorded(sign: Form) -> Bool {

@@ -17,8 +17,6 @@ spec fn by_steps(tiles: [Tile], steps: [Step], lane: Int) -> Fit {
 proof fn no_steps(tiles: [Tile], steps: [Step]) {
   claim every lane in 0..tile_size {
     by_steps(tiles, steps[..0], lane) == Fit { mistakes: 0, gaps: 0 }
-  } by {
-    unfold by_steps(tiles, steps[..0], lane)
   }
 }
 
@@ -30,9 +28,6 @@ proof fn one_step_more(tiles: [Tile], steps: [Step], at: Int) {
         + Int(bit(tiles, steps[at].differing, lane)),
       gaps: by_steps(tiles, steps[..at], lane).gaps + Int(bit(tiles, steps[at].lacking, lane)),
     }
-  } by {
-    unfold by_steps(tiles, steps[..at + 1], lane)
-    unfold by_steps(tiles, steps[..at], lane)
   }
 }
 
@@ -100,23 +95,7 @@ proof fn steps_in_a_later_tile(tiles: [Tile], tile: Int, steps: [Step], lane: In
   prove every step in steps {
     bit(tiles[tile..], step.differing, own) == bit(tiles, step.differing, lane)
       and bit(tiles[tile..], step.lacking, own) == bit(tiles, step.lacking, lane)
-  } by {
-    rows.bit_in_a_later_tile(tiles, tile, step.differing, lane)
-    rows.bit_in_a_later_tile(tiles, tile, step.lacking, lane)
   }
-
-  count_same(
-    steps,
-    step => bit(tiles[tile..], step.differing, own),
-    step => bit(tiles, step.differing, lane),
-  )
-  count_same(
-    steps,
-    step => bit(tiles[tile..], step.lacking, own),
-    step => bit(tiles, step.lacking, lane),
-  )
-  unfold by_steps(tiles[tile..], steps, own)
-  unfold by_steps(tiles, steps, lane)
 }
 
 proof fn best_in_a_later_tile(
@@ -134,7 +113,6 @@ proof fn best_in_a_later_tile(
 
   if end > 0 {
     best_in_a_later_tile(tiles, tile, placings, steps, end - 1, lane)
-    rows.bit_in_a_later_tile(tiles, tile, placings[end - 1].among, lane)
     steps_in_a_later_tile(tiles, tile, placings[end - 1].own(steps), lane)
   }
 }
@@ -237,7 +215,6 @@ proof fn steps_count_as_clues_do(
   claim by_steps(signs.tiles, own[..end], lane)
     == by_clues(placed[..end], signs.signs[lane].codes, offset)
 
-  unfold by_steps(signs.tiles, own[..0], lane)
   if end > 0 {
     steps_count_as_clues_do(own, placed, signs, offset, lane, end - 1)
     one_step_more(signs.tiles, own, end - 1)
@@ -266,7 +243,6 @@ proof fn one_placing_more(
 
   claim are_placings(placings + [placing], steps, signs, clues)
 
-  prove every each in placings { each.own(steps) == each.own(before) }
   prove every lane, sign in signs.signs {
     by_steps(signs.tiles, placing.own(steps), lane) == fit_at(sign.codes, clues.way(at), offset)
   } by {
@@ -339,7 +315,6 @@ proof fn placings_find_the_best_fit(
 
   claim found.is_of(signs, clues, allow_mistake)
 
-  block.signs_fit(signs)
   prove every lane in 0..signs.lane_count() {
     group_in(signs.tiles, placings, steps, allow_mistake, lane)
       == if lane < signs.signs.size {
@@ -350,6 +325,4 @@ proof fn placings_find_the_best_fit(
   } by {
     best_of_the_placings(signs, clues, placings, steps, last, lane)
   }
-
-  unfold found.is_of(signs, clues, allow_mistake)
 }

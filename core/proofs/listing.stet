@@ -26,22 +26,6 @@ proof fn or_adds(bit: Lane, base: Lane) {
   claim (bit | base) == bit + base
 }
 
-proof fn a_byte_is_counted(byte: u8) {
-  claim bits_below(byte, 0, 8).size == byte.count_ones()
-
-  prove byte.count_ones()
-    == Int(has_bit(byte, 0))
-      + Int(has_bit(byte, 1))
-      + Int(has_bit(byte, 2))
-      + Int(has_bit(byte, 3))
-      + Int(has_bit(byte, 4))
-      + Int(has_bit(byte, 5))
-      + Int(has_bit(byte, 6))
-      + Int(has_bit(byte, 7)) by bits
-
-  unfold bits_below(byte, 0, 8) 9
-}
-
 proof fn one_bit_fewer(word: u64) {
   claim (word.count_ones() == 0) == (word == 0) by bits
   claim masks.clear_first_set_bit(word).count_ones() == max(word.count_ones() - 1, 0) by bits
@@ -51,9 +35,6 @@ proof fn one_byte_more(word: u64, first: Int, at: Int, byte: u8) {
   require 0 <= at < 8, byte == word.le_bytes()[at]
   claim bits_below(word, first, 8 * at + 8)
     == bits_below(word, first, 8 * at) + bits_below(byte, first + 8 * at, 8)
-
-  prove byte == (word >> (8 * at)) & 255 by { cases at }
-  prove every bit in 0..8 { has_bit(byte, bit) == has_bit(word, 8 * at + bit) } by bits
 
   bits_join(word, byte, first, 8 * at, 8)
 }
@@ -71,9 +52,6 @@ proof fn bits_join(word: u64, high: u64, first: Int, start: Int, size: Int) {
 proof fn one_lane_more(words: [u64], lane: Int) {
   require lane >= 0
   claim listed(words, lane + 1) == listed(words, lane) + if has(words, lane) { [lane] } else { [] }
-
-  unfold listed(words, lane + 1)
-  unfold listed(words, lane)
 }
 
 proof fn some_bits_more(words: [u64], at: Int, size: Int) {
@@ -84,7 +62,6 @@ proof fn some_bits_more(words: [u64], at: Int, size: Int) {
   if size > 0 {
     some_bits_more(words, at, size - 1)
     one_lane_more(words, 64 * at + size - 1)
-    unfold has(words, 64 * at + size - 1)
   }
 }
 
@@ -99,11 +76,9 @@ proof fn nothing_is_listed(words: [u64], from: Int, to: Int) {
   require 0 <= from <= to <= words.size, every at in from..to { words[at] == 0 }
   claim listed(words, 64 * to) == listed(words, 64 * from) and listed(words, 0) == []
 
-  unfold listed(words, 0)
   if from < to {
     nothing_is_listed(words, from, to - 1)
     one_word_more(words, to - 1)
-    zero_has_no_bits()
     no_bits_between(0, 64 * (to - 1), 0, 64)
   }
 }
@@ -122,9 +97,5 @@ pub proof fn what_is_listed(words: [u64], end: Int) {
     if has(words, lane) { listed(words, end).has(lane) }
   }
 
-  unfold listed(words, 0)
-  if end > 0 {
-    what_is_listed(words, end - 1)
-    one_lane_more(words, end - 1)
-  }
+  if end > 0 { what_is_listed(words, end - 1) }
 }

@@ -5,11 +5,6 @@ proof fn word_has_its_number(scheme: Scheme, phases: [Phase], codes: [Code], pla
   require scheme.is_encoding(phases, codes), place >= 0, shape(scheme).width() > 0
   claim scheme.vocabulary(place % shape(scheme).width()).number(scheme.word_at(phases, place))
     == (codes.get(place) else form.ended)
-
-  unfold scheme.is_encoding(phases, codes)
-  unfold scheme.number(place, scheme.word_at(phases, place))
-  quotient_bound(place, shape(scheme).width(), phases.size)
-  if place >= codes.size { unfold scheme.word_at(phases, place) }
 }
 
 proof fn codes_differ_as_words_do(
@@ -30,20 +25,7 @@ proof fn codes_differ_as_words_do(
 
   spec slot = place % shape(scheme).width()
   word_has_its_number(scheme, a, codes_a, place)
-  word_has_its_number(scheme, b, codes_b, place)
   slot_has_its_feature(scheme, slot)
-  numbers_stand_for_words(
-    scheme.vocabulary(slot),
-    scheme.feature(slot),
-    scheme.word_at(a, place),
-    scheme.word_at(b, place),
-  )
-  numbers_stand_for_words(
-    scheme.vocabulary(slot),
-    scheme.feature(slot),
-    scheme.word_at(b, place),
-    scheme.word_at(a, place),
-  )
 }
 
 pub proof fn codes_count_as_words_do(
@@ -58,38 +40,22 @@ pub proof fn codes_count_as_words_do(
 
   spec size = max(codes_a.size, codes_b.size)
   scaling_keeps_order(a.size, b.size, shape(scheme).width())
-  prove size == max(a.size, b.size) * shape(scheme).width()
   prove every place in 0..size {
     form.differ_at(codes_a, codes_b, place)
       == words_differ(scheme.word_at(a, place), scheme.word_at(b, place))
   } by {
     codes_differ_as_words_do(scheme, a, codes_a, b, codes_b, place)
   }
-
-  count_same(
-    range_list(0, size),
-    place => form.differ_at(codes_a, codes_b, place),
-    place => words_differ(scheme.word_at(a, place), scheme.word_at(b, place)),
-  )
 }
 
 pub proof fn gaps_are_what_was_left_out(scheme: Scheme, phases: [Phase], codes: [Code]) {
   require scheme.is_encoding(phases, codes)
   claim codes.has(form.unrecorded) == not scheme.is_recorded_in_full(phases)
-
-  prove every place in 0..codes.size {
-    (codes[place] == form.unrecorded) == (scheme.word_at(phases, place) is :unrecorded)
-  } by {
-    codes_differ_as_words_do(scheme, phases, codes, phases, codes, place)
-  }
 }
 
 pub proof fn encoding_is_known(scheme: Scheme, phases: [Phase], codes: [Code]) {
   require scheme.is_encoding(phases, codes)
   claim codes == scheme.encoded(phases)
-
-  unfold scheme.is_encoding(phases, codes)
-  unfold scheme.encoded(phases)
 }
 
 proof fn numbers_mirror_as_words_do(
@@ -101,9 +67,6 @@ proof fn numbers_mirror_as_words_do(
 ) {
   require vocabulary.is_of(feature), vocabulary.number(word) == code, mirrors(feature, word, image)
   claim vocabulary.number(image) == form.mirrored(code)
-
-  unfold vocabulary.is_of(feature)
-  unfold mirrors(feature, word, image)
 }
 
 proof fn opposite_words_mirror(scheme: Scheme, phases: [Phase], turned: [Phase], place: Int) {
@@ -119,14 +82,6 @@ proof fn opposite_words_mirror(scheme: Scheme, phases: [Phase], turned: [Phase],
     scheme.word_at(phases, place),
     scheme.word_at(turned, opposite),
   )
-
-  spec at = place / width
-  unfold shape(scheme).opposite(place)
-  quotient_bound(place, width, phases.size)
-  index_splits(at, opposite - at * width, width)
-  prove scheme.is_turned(phases[at], turned[at])
-  unfold scheme.word_at(phases, place)
-  unfold scheme.word_at(turned, opposite)
 }
 
 // The mirror that the searches use is the one that the teachers described.
@@ -143,7 +98,6 @@ pub proof fn image_is_left_handed(scheme: Scheme, phases: [Phase], codes: [Code]
     spec slot = opposite % shape(scheme).width()
     word_has_its_number(scheme, phases, codes, opposite)
     opposite_words_mirror(scheme, phases, turned, opposite)
-    slot_has_its_feature(scheme, slot)
     numbers_mirror_as_words_do(
       scheme.vocabulary(slot),
       scheme.feature(slot),
@@ -151,11 +105,7 @@ pub proof fn image_is_left_handed(scheme: Scheme, phases: [Phase], codes: [Code]
       scheme.word_at(turned, place),
       codes[opposite],
     )
-    unfold scheme.number(place, scheme.word_at(turned, place))
   }
-
-  forms.image_has(shape(scheme), codes, form.ended)
-  unfold scheme.is_encoding(turned, image)
 }
 
 proof fn number_leads_to_its_word(scheme: Scheme, phases: [Phase], codes: [Code], place: Int) {
@@ -169,8 +119,6 @@ proof fn number_leads_to_its_word(scheme: Scheme, phases: [Phase], codes: [Code]
     == scheme.word_at(phases, place)
 
   word_has_its_number(scheme, phases, codes, place)
-  slot_has_its_feature(scheme, slot)
-  unfold scheme.vocabulary(slot).is_of(scheme.feature(slot))
 }
 
 pub proof fn a_difference_is_in_the_words(
@@ -186,8 +134,6 @@ pub proof fn a_difference_is_in_the_words(
     scheme.describes(difference, codes_a, codes_b)
   claim scheme.describes_words(difference, a, b)
 
-  scaling_keeps_order(a.size, b.size, shape(scheme).width())
-  prove max(codes_a.size, codes_b.size) == max(a.size, b.size) * shape(scheme).width()
   prove every place in 0..max(codes_a.size, codes_b.size) {
     if form.differ_at(codes_a, codes_b, place)
         and scheme.names(
@@ -202,8 +148,6 @@ pub proof fn a_difference_is_in_the_words(
     }
   } by {
     number_leads_to_its_word(scheme, a, codes_a, place)
-    number_leads_to_its_word(scheme, b, codes_b, place)
-    codes_differ_as_words_do(scheme, a, codes_a, b, codes_b, place)
   }
 }
 
@@ -226,7 +170,4 @@ pub proof fn true_words_have_true_numbers(
     or (codes.get(there) else form.ended) == said[place]
 
   index_splits(start + place / width, place % width, width)
-  prove there >= 0 and there % width == place % width
-  word_has_its_number(scheme, description, said, place)
-  word_has_its_number(scheme, phases, codes, there)
 }

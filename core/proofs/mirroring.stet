@@ -4,17 +4,6 @@ part of forms
 pub proof fn whole_phases(shape: Shape, count: Int) {
   require count >= 0
   claim shape.is_whole(count * shape.width())
-
-  unfold shape.is_whole(count * shape.width())
-  if shape.width() > 0 { index_splits(count, 0, shape.width()) }
-}
-
-pub proof fn one_phase_fewer(shape: Shape, size: Int) {
-  require shape.is_whole(size), size > 0
-  claim 0 < shape.width() <= size and shape.is_whole(size - shape.width())
-
-  unfold shape.is_whole(size)
-  whole_phases(shape, size / shape.width() - 1)
 }
 
 // A place's opposite is in the same phase.
@@ -22,43 +11,11 @@ pub proof fn opposite_is_near(shape: Shape, size: Int, place: Int) {
   require shape.is_whole(size), place >= 0
   claim shape.opposite(place) >= 0 and (shape.opposite(place) < size) == (place < size)
   claim shape.opposite(shape.opposite(place)) == place
-
-  unfold shape.is_whole(size)
-  unfold shape.opposite(place)
-  unfold shape.opposite(shape.opposite(place))
-  spec width = shape.width()
-  if width > 0 {
-    spec phase = place / width
-    index_splits(phase, shape.opposite(place) - phase * width, width)
-    scaling_keeps_order(phase, size / width, width)
-  }
 }
 
 pub proof fn opposite_in_a_later_phase(shape: Shape, start: Int, place: Int) {
   require shape.is_whole(start), place >= 0
   claim start >= 0 and shape.opposite(start + place) == start + shape.opposite(place)
-
-  unfold shape.is_whole(start)
-  unfold shape.opposite(place)
-  unfold shape.opposite(start + place)
-  spec width = shape.width()
-  if width > 0 {
-    index_splits(start / width + place / width, place % width, width)
-  }
-}
-
-pub proof fn opposite_in_the_first_phase(shape: Shape, place: Int) {
-  require 0 <= place < shape.width()
-  claim shape.opposite(place)
-    == if place < shape.hand {
-      place + shape.hand
-    } else if place < 2 * shape.hand {
-      place - shape.hand
-    } else {
-      place
-    }
-
-  unfold shape.opposite(place)
 }
 
 pub proof fn image_at(shape: Shape, codes: [Code], place: Int) {
@@ -66,9 +23,6 @@ pub proof fn image_at(shape: Shape, codes: [Code], place: Int) {
   claim 0 <= shape.opposite(place) < codes.size and shape.opposite(shape.opposite(place)) == place
   claim shape.image(codes)[place] == form.mirrored(codes[shape.opposite(place)])
   claim shape.image(codes)[shape.opposite(place)] == form.mirrored(codes[place])
-
-  opposite_is_near(shape, codes.size, place)
-  unfold shape.image(codes)
 }
 
 pub proof fn image_by_phases(shape: Shape, codes: [Code]) {
@@ -80,22 +34,15 @@ pub proof fn image_by_phases(shape: Shape, codes: [Code]) {
       + each_mirrored(codes[2 * shape.hand..shape.width()])
       + shape.image(codes[shape.width()..])
 
-  one_phase_fewer(shape, codes.size)
-  whole_phases(shape, 1)
   spec width = shape.width()
   spec first = each_mirrored(codes[shape.hand..2 * shape.hand])
     + each_mirrored(codes[..shape.hand])
     + each_mirrored(codes[2 * shape.hand..width])
-  prove every place in 0..width { shape.image(codes)[place] == first[place] } by {
-    image_at(shape, codes, place)
-    opposite_in_the_first_phase(shape, place)
-  }
+  prove every place in 0..width { shape.image(codes)[place] == first[place] }
 
   prove every place in width..codes.size {
     shape.image(codes)[place] == shape.image(codes[width..])[place - width]
   } by {
-    image_at(shape, codes, place)
-    image_at(shape, codes[width..], place - width)
     opposite_in_a_later_phase(shape, width, place - width)
   }
 }
@@ -106,7 +53,6 @@ pub proof fn mirroring_twice_changes_nothing(shape: Shape, codes: [Code]) {
 
   prove every place in 0..codes.size { shape.image(shape.image(codes))[place] == codes[place] } by {
     image_at(shape, codes, place)
-    image_at(shape, shape.image(codes), place)
   }
 }
 
@@ -116,17 +62,13 @@ pub proof fn image_has(shape: Shape, codes: [Code], code: Code) {
   claim shape.image(codes).has(code) == codes.has(code)
 
   if codes.find(code) is some(place) { image_at(shape, codes, place) }
-  if shape.image(codes).find(code) is some(place) { image_at(shape, codes, place) }
 }
 
 pub proof fn difference_in_a_mirror(shape: Shape, a: [Code], b: [Code], place: Int) {
   require shape.is_whole(a.size), shape.is_whole(b.size), place >= 0
   claim differ_at(shape.image(a), b, place) == differ_at(a, shape.image(b), shape.opposite(place))
 
-  opposite_is_near(shape, a.size, place)
   opposite_is_near(shape, b.size, place)
-  if place < a.size { image_at(shape, a, place) }
-  if place < b.size { image_at(shape, b, place) }
 }
 
 pub proof fn either_can_be_mirrored(shape: Shape, a: [Code], b: [Code]) {
@@ -139,7 +81,6 @@ pub proof fn either_can_be_mirrored(shape: Shape, a: [Code], b: [Code]) {
       and shape.opposite(shape.opposite(place)) == place
       and differ_at(shape.image(a), b, place) == differ_at(a, shape.image(b), shape.opposite(place))
   } by {
-    opposite_is_near(shape, size, place)
     difference_in_a_mirror(shape, a, b, place)
   }
 

@@ -34,10 +34,8 @@ proof fn normalizing_twice_changes_nothing(name: Str, key: Str) {
   require key == unicode.nfc_spec(name), key.size <= Size.max_items()
   claim key_of(key) == key
 
-  unfold key_of(key)
   normal.form_is_idempotent(:nfc, name)
   normal.form_matches_spec(:nfc, name)
   normal.form_matches_spec(:nfc, key)
-  unicode.utf8_round_trips_text(key)
   if is_utf8(unicode.nfc_spec(key)) { unicode.utf8_round_trips_text(unicode.nfc_spec(key)) }
 }

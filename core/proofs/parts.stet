@@ -21,8 +21,6 @@ proof fn parts_add_up(shape: Shape, a: [Code], b: [Code]) {
       + differences_in(shape.part(a, 2 * hand, width), shape.part(b, 2 * hand, width))
 
   if a.size + b.size > 0 {
-    if a.size > 0 { one_phase_fewer(shape, a.size) }
-    if b.size > 0 { one_phase_fewer(shape, b.size) }
     parts_add_up(shape, later(shape, a), later(shape, b))
     first_phase_of_part(shape, a, b, 0, hand)
     first_phase_of_part(shape, a, b, hand, 2 * hand)
@@ -30,8 +28,6 @@ proof fn parts_add_up(shape: Shape, a: [Code], b: [Code]) {
     stretches_add_up(a, b, 0, hand, 2 * hand)
     stretches_add_up(a, b, 0, 2 * hand, width)
     pieces_add_up(stretch(a, 0, width), stretch(b, 0, width), later(shape, a), later(shape, b))
-    prove a == stretch(a, 0, width) + later(shape, a)
-    prove b == stretch(b, 0, width) + later(shape, b)
   }
 }
 
@@ -49,9 +45,6 @@ proof fn first_phase_of_part(shape: Shape, a: [Code], b: [Code], from: Int, to: 
     == differences_in(stretch(a, from, to), stretch(b, from, to))
       + differences_in(shape.part(later(shape, a), from, to), shape.part(later(shape, b), from, to))
 
-  prove shape.part(a, from, to) == stretch(a, from, to) + shape.part(later(shape, a), from, to)
-  prove shape.part(b, from, to) == stretch(b, from, to) + shape.part(later(shape, b), from, to)
-
   pieces_add_up(
     stretch(a, from, to),
     stretch(b, from, to),
@@ -65,9 +58,6 @@ proof fn stretches_add_up(a: [Code], b: [Code], from: Int, middle: Int, to: Int)
   claim differences_in(stretch(a, from, to), stretch(b, from, to))
     == differences_in(stretch(a, from, middle), stretch(b, from, middle))
       + differences_in(stretch(a, middle, to), stretch(b, middle, to))
-
-  prove stretch(a, from, to) == stretch(a, from, middle) + stretch(a, middle, to)
-  prove stretch(b, from, to) == stretch(b, from, middle) + stretch(b, middle, to)
 
   pieces_add_up(
     stretch(a, from, middle),
@@ -93,8 +83,6 @@ pub proof fn forms_mirror_alike(shape: Shape, codes: [Code]) {
     forms_mirror_alike(shape, codes[width..])
     prove shape.image(codes)[width..] == shape.image(codes[width..])
     prove shape.image(codes)[0..hand] == each_mirrored(codes[hand..2 * hand])
-    prove shape.image(codes)[hand..2 * hand] == each_mirrored(codes[0..hand])
-    prove shape.image(codes)[2 * hand..width] == each_mirrored(codes[2 * hand..width])
   }
 }
 
@@ -109,11 +97,7 @@ pub proof fn parts_have_every_code(shape: Shape, codes: [Code], code: Code) {
       or shape.part(codes, hand, 2 * hand).has(code)
       or shape.part(codes, 2 * hand, width).has(code))
 
-  if codes.size > 0 {
-    one_phase_fewer(shape, codes.size)
-    parts_have_every_code(shape, codes[width..], code)
-    prove codes == codes[0..hand] + codes[hand..2 * hand] + codes[2 * hand..width] + codes[width..]
-  }
+  if codes.size > 0 { parts_have_every_code(shape, codes[width..], code) }
 }
 
 // So `form.distance` is the plain count of the table's two signs.

@@ -108,28 +108,6 @@ spec fn Shelf.adds_neighbors(
     )
 }
 
-proof fn earlier_signs_stay(
-  before: Shelf,
-  shelf: Shelf,
-  at: Int,
-  all: Forms,
-  entries: [u32],
-  sign: Int,
-) {
-  require shelf.extends(before), before.holds(at, all, entries, sign, :near)
-  claim shelf.holds(at, all, entries, sign, :near)
-
-  unfold before.holds(at, all, entries, sign, :near)
-  spec (start, end) = (before.starts(at), before.ends[at])
-  prove shelf.starts(at) == start and shelf.ends[at] == end
-  prove shelf.links[start.links..end.links] == before.links[start.links..end.links]
-  prove shelf.homonyms[start.homonyms..end.homonyms]
-    == before.homonyms[start.homonyms..end.homonyms]
-  prove shelf.undecided[start.undecided..end.undecided]
-    == before.undecided[start.undecided..end.undecided]
-  unfold shelf.holds(at, all, entries, sign, :near)
-}
-
 proof fn shelves_follow_the_order(made: Neighborhoods, all: Forms, entries: [u32], order: [u32]) {
   require if made.sieve is some(searched) { searched.is_of(all, entries) }
   require every sign, turn in made.turns { order.get(turn) is some(each) and each == sign }
@@ -140,16 +118,12 @@ proof fn shelves_follow_the_order(made: Neighborhoods, all: Forms, entries: [u32
   }
 
   claim made.is_of(all, entries)
-
-  unfold made.is_of(all, entries)
 }
 
 // The signs that are this close, one at a time.
 
 pub proof fn none_before_the_first(all: Forms, entries: [u32], sign: Int) {
-  claim every how: Closeness { those(all, entries, sign, how, 0) == [] } by {
-    unfold those(all, entries, sign, how, 0)
-  }
+  claim every how: Closeness { those(all, entries, sign, how, 0) == [] }
 }
 
 pub proof fn one_sign_more(all: Forms, entries: [u32], sign: Int, other: Int) {
@@ -158,9 +132,6 @@ pub proof fn one_sign_more(all: Forms, entries: [u32], sign: Int, other: Int) {
     those(all, entries, sign, how, other + 1)
       == those(all, entries, sign, how, other)
         + if closeness(all, entries, sign, other) == how { [other] } else { [] }
-  } by {
-    unfold those(all, entries, sign, how, other + 1)
-    unfold those(all, entries, sign, how, other)
   }
 }
 
@@ -168,10 +139,7 @@ proof fn none_between(all: Forms, entries: [u32], sign: Int, how: Closeness, fro
   require 0 <= from <= to, every other in from..to { closeness(all, entries, sign, other) != how }
   claim those(all, entries, sign, how, to) == those(all, entries, sign, how, from)
 
-  if from < to {
-    none_between(all, entries, sign, how, from, to - 1)
-    one_sign_more(all, entries, sign, to - 1)
-  }
+  if from < to { none_between(all, entries, sign, how, from, to - 1) }
 }
 
 // Where the signs end that come before this one of those kept.
@@ -198,12 +166,7 @@ proof fn none_were_dropped(
     or those(all, entries, sign, :undecided, to) == those(all, entries, sign, :undecided, from)
 
   unfold sieve.is_sifted(kept, all, entries, sign, wanted)
-  prove from <= to <= all.size()
-  prove every at, each in kept { each.sign < from or each.sign >= to } by {
-    cases at < rank - 1, at == rank - 1, at == rank
-  }
 
-  prove every other in from..to { not sieve.must_keep(all, sign, other, wanted) }
   none_between(all, entries, sign, :pair, from, to)
   if wanted is :near {
     none_between(all, entries, sign, :homonym, from, to)
@@ -216,16 +179,11 @@ proof fn a_gap_leaves_no_pairs(blank: Shelf, all: Forms, entries: [u32], sign: I
   claim blank.holds(0, all, entries, sign, :pairs)
 
   none_before_the_first(all, entries, sign)
-  none_between(all, entries, sign, :pair, 0, all.size())
-  unfold blank.holds(0, all, entries, sign, :pairs)
 }
 
 proof fn rank_is_ignored(link: Link, ranked: Link, all: Forms, sign: Int) {
   require link.is_of(all, sign), ranked == Link { ..link, rank: ranked.rank }
   claim ranked.is_of(all, sign)
-
-  unfold link.is_of(all, sign)
-  unfold ranked.is_of(all, sign)
 }
 
 // Eight places at a time.
@@ -245,10 +203,8 @@ proof fn bits_are_differences(a: [Code], b: [Code], start: Int, at: Int, found: 
     differing.count_ones() == 0
   }
 
-  prove every k in 0..8 { has_bit32(found, k) == differ_at(a, b, start + k) }
   lowest_bit_is_set(found, at - start)
   high_bits_are_differences(a, b, start, at, found)
-  range_list_join(0, at, start + 8)
 }
 
 proof fn high_bits_are_differences(a: [Code], b: [Code], start: Int, at: Int, found: u32) {
@@ -260,10 +216,7 @@ proof fn high_bits_are_differences(a: [Code], b: [Code], start: Int, at: Int, fo
     == (found >> (at - start)).count_ones()
 
   one_shift_more(found, at - start)
-  if at < start + 8 {
-    high_bits_are_differences(a, b, start, at + 1, found)
-    range_list_join(at, at + 1, start + 8)
-  }
+  if at < start + 8 { high_bits_are_differences(a, b, start, at + 1, found) }
 }
 
 proof fn one_shift_more(found: u32, shift: Int) {

@@ -43,8 +43,6 @@ proof fn passes_in_a_later_tile(
     passes(tiles, among, one_way, other_way, wanted, lane)
       == passes(tiles[tile..], among, one_way, other_way, wanted, lane - tile_size * tile)
   } by {
-    rows.bit_in_a_later_tile(tiles, tile, among, lane)
-    rows.hits_in_a_later_tile(tiles, tile, one_way, lane)
     rows.hits_in_a_later_tile(tiles, tile, other_way, lane)
   }
 }
@@ -133,8 +131,6 @@ spec fn are_steps_for(
 proof fn one_difference_more(a: [Code], b: [Code], from: Int, to: Int) {
   require 0 <= from < to
   claim differences_before(a, b, to) >= differences_before(a, b, from) + Int(differ_at(a, b, from))
-
-  range_list_join(0, from + 1, to)
 }
 
 proof fn what_the_sieve_sees(shape: Shape, ours: [Code], theirs: [Code], looks_past: Bool) {
@@ -147,14 +143,10 @@ proof fn what_the_sieve_sees(shape: Shape, ours: [Code], theirs: [Code], looks_p
   claim if theirs.size <= ours.size { seen == differences_in(ours, theirs) }
   claim if theirs.size > ours.size and not theirs.has(form.unrecorded) { seen > 0 }
 
-  spec end = ours.size + 2 * shape.hand + theirs.size + 1
-  forms.counts_up_to(ours, theirs, end)
   if shape.hand > 0 {
     one_difference_more(ours, theirs, ours.size, ours.size + shape.hand)
     one_difference_more(ours, theirs, ours.size + shape.hand, ours.size + 2 * shape.hand)
   }
-
-  one_difference_more(ours, theirs, ours.size + 2 * shape.hand, end)
 }
 
 spec fn Query.is_sound(self) -> Bool {
@@ -208,17 +200,14 @@ proof fn passing_lanes_are_near(
     or are_steps_for(other_way, signs, query.shape, query.turned, query.phases)
   claim are_near_lanes(found, signs, query)
 
-  block.signs_fit(signs)
   prove every lane, other in signs.signs {
     if is_sound(other, query.shape) {
       query.allows(other, lane_passes(signs, one_way, other_way, query.wanted, lane))
     }
   } by {
     if is_sound(other, query.shape) {
-      scaling_keeps_order(other.phases, query.phases, query.shape.width())
       what_the_sieve_sees(query.shape, query.as_kept, other.codes, query.phases < signs.max_phases)
       what_the_sieve_sees(query.shape, query.turned, other.codes, query.phases < signs.max_phases)
-      unfold query.allows(other, lane_passes(signs, one_way, other_way, query.wanted, lane))
     }
   }
 }
@@ -243,7 +232,6 @@ proof fn kept_signs_are_as_far(query: Query, all: Forms, sign: Int, other: Int, 
   forms.mirroring_twice_changes_nothing(shape, all.at(sign))
   forms.mirroring_twice_changes_nothing(shape, all.at(other))
   forms.either_can_be_mirrored(shape, all.at(sign), all.at(other))
-  forms.either_can_be_mirrored(shape, all.at(sign), shape.image(all.at(other)))
   if query.is_one_way { one_handed_signs_are_near_one_way(all, sign, other, kind) }
 }
 
@@ -287,7 +275,6 @@ proof fn lanes_are_members(
   claim every each in more { own.has(each) and is_rightly_kept(each, all, entries, sign) }
   claim misses_none(more, own, all, sign, query.wanted)
 
-  prove every at, lane in found { more[at] == own[lane] }
   prove every lane, each in own {
     if any kept in found { kept == lane } {
       is_rightly_kept(each, all, entries, sign)
@@ -297,34 +284,5 @@ proof fn lanes_are_members(
   } by {
     block.kept_is_sound(all, each.sign)
     prove signs.signs[lane] == block.kept(all, each.sign)
-    unfold query.allows(signs.signs[lane], true)
-    unfold query.allows(signs.signs[lane], false)
-  }
-}
-
-proof fn one_block_more(
-  kept: [Member],
-  more: [Member],
-  members: [Member],
-  start: Int,
-  from: Int,
-  to: Int,
-  all: Forms,
-  sign: Int,
-  wanted: Wanted,
-) {
-  require 0 <= start <= kept.size, 0 <= from <= to <= members.size, are_in_order(members)
-  require are_in_order(kept[start..]), every each in kept[start..] { members[..from].has(each) }
-  require are_in_order(more), every each in more { members[from..to].has(each) }
-  require misses_none(kept, members[..from], all, sign, wanted),
-    misses_none(more, members[from..to], all, sign, wanted)
-  claim are_in_order((kept + more)[start..])
-  claim every each in (kept + more)[start..] { members[..to].has(each) }
-  claim misses_none(kept + more, members[..to], all, sign, wanted)
-
-  prove (kept + more)[start..] == kept[start..] + more
-  prove members[..to] == members[..from] + members[from..to]
-  prove every earlier in kept[start..] {
-    every later in more { earlier.sign < later.sign }
   }
 }

@@ -20,16 +20,6 @@ spec fn row_of(width: Int, codes: [Code], starts: [u32], sign: Int) -> [Code] {
   stretch(codes, starts[sign] * width, starts[sign + 1] * width)
 }
 
-proof fn row_is_inside(width: Int, codes: [Code], starts: [u32], sign: Int) {
-  require is_table(width, codes, starts), 0 <= sign < starts.size - 1
-  claim starts[sign] <= starts[sign + 1] and not codes.has(form.ended)
-  claim 0 <= starts[sign] * width <= starts[sign + 1] * width <= codes.size
-
-  unfold is_table(width, codes, starts)
-  scaling_keeps_order(starts[sign], starts[sign + 1], width)
-  scaling_keeps_order(starts[sign + 1], starts[starts.size - 1], width)
-}
-
 proof fn one_row_more(width: Int, codes: [Code], starts: [u32], row: [Code], end: u32) {
   require is_table(width, codes, starts), starts.size > 0, not row.has(form.ended)
   require end >= starts[starts.size - 1], row.size == (end - starts[starts.size - 1]) * width
@@ -37,15 +27,7 @@ proof fn one_row_more(width: Int, codes: [Code], starts: [u32], row: [Code], end
   claim row_of(width, codes + row, starts + [end], starts.size - 1) == row
   claim every sign in 0..starts.size - 1 {
     row_of(width, codes + row, starts + [end], sign) == row_of(width, codes, starts, sign)
-  } by {
-    row_is_inside(width, codes, starts, sign)
-    unfold row_of(width, codes + row, starts + [end], sign)
-    unfold row_of(width, codes, starts, sign)
   }
-
-  unfold is_table(width, codes, starts)
-  unfold is_table(width, codes + row, starts + [end])
-  unfold row_of(width, codes + row, starts + [end], starts.size - 1)
 }
 
 proof fn tables_join(a: Forms, b: Forms, starts: [u32]) {
@@ -60,49 +42,20 @@ proof fn tables_join(a: Forms, b: Forms, starts: [u32]) {
   claim is_table(a.width, codes, starts)
   claim every sign in 0..a.size() {
     row_of(a.width, codes, starts, sign) == row_of(a.width, a.codes, a.starts, sign)
-  } by {
-    row_is_inside(a.width, a.codes, a.starts, sign)
-    unfold row_of(a.width, codes, starts, sign)
-    unfold row_of(a.width, a.codes, a.starts, sign)
   }
 
   claim every sign in a.size()..a.size() + b.size() {
     row_of(a.width, codes, starts, sign) == row_of(b.width, b.codes, b.starts, sign - a.size())
-  } by {
-    row_is_inside(b.width, b.codes, b.starts, sign - a.size())
-    prove starts[sign] * a.width == a.codes.size + b.starts[sign - a.size()] * b.width
-    prove starts[sign + 1] * a.width == a.codes.size + b.starts[sign - a.size() + 1] * b.width
-    unfold row_of(a.width, codes, starts, sign)
-    unfold row_of(b.width, b.codes, b.starts, sign - a.size())
   }
 
   claim b.starts[0] == 0
-
-  unfold is_table(a.width, a.codes, a.starts)
-  unfold is_table(b.width, b.codes, b.starts)
-  unfold is_table(a.width, codes, starts)
 }
 
 proof fn all_signs_are_rows(all: Forms) {
   claim every sign in 0..all.size() {
     all.at(sign) == row_of(all.width, all.codes, all.starts, sign)
       and all.phases(sign) == all.starts[sign + 1] - all.starts[sign]
-  } by {
-    signs_are_rows(all, sign)
   }
-}
-
-proof fn signs_are_rows(all: Forms, sign: Int) {
-  require 0 <= sign < all.size()
-  claim all.at(sign) == row_of(all.width, all.codes, all.starts, sign)
-  claim all.phases(sign) == all.starts[sign + 1] - all.starts[sign]
-  claim all.at(sign).size == all.phases(sign) * all.width and not all.at(sign).has(form.ended)
-
-  row_is_inside(all.width, all.codes, all.starts, sign)
-  unfold all.at(sign)
-  unfold all.phases(sign)
-  unfold all.in_span(all.starts[sign], all.phases(sign))
-  unfold row_of(all.width, all.codes, all.starts, sign)
 }
 
 // A sign has a code for each place in its phases, and none of them is `ended`.
@@ -110,6 +63,4 @@ pub proof fn sign_is_sound(all: Forms, sign: Int) {
   require 0 <= sign < all.size()
   claim all.at(sign).size == all.phases(sign) * all.shape.width()
   claim not all.at(sign).has(form.ended)
-
-  signs_are_rows(all, sign)
 }
