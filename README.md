@@ -74,19 +74,27 @@ These times are from bench/publishing.stet, with 50,000 made-up signs of one to 
 The whole run takes about 0.2 s, or 0.3 s on one core. Its peak is 135 MB, of which the signs as you give them are 70 MB and the list of pairs about 25 MB.
 
 ## What's proved
-These hold for signs once their codes have been turned into numbers, and read back from the dictionary's table.
-- `compare` gives as many differences and gaps as a plain count does, code by code, whichever way round is closer.
-- In that count, a sign has no difference from its mirror image. Mirroring either of two signs, or taking them in the other order, changes neither number.
-- A comparison has no gaps exactly when both signs are recorded in full.
+These hold for every scheme and dictionary, vector code included. laws.stet states the main rules in the teachers' words, and each public call has its own claims at its top.
+- **Loading.** `Dictionary.new` accepts the signs exactly when each has an entry and a phase, uses only the scheme's codes, and gives no feature two codes at once. Two signs are variants exactly when their entries' names have the same `unicode.name_key`.
+- **Counting.** `compare` gives as many differences as you'd count by hand, word by word, whichever way round is closer. Its gaps are those of a plain count of the stored codes, and there are none exactly when both signs are recorded in full. Pairs, neighbors and exercises go by that same count.
+- **Handedness.** Swap a sign's hands, and the codes in your `mirror_pairs`, and it has no difference from the original. Any other sign has as many differences from the one as from the other. Taking two signs in the other order changes no count.
+- **`pairs`** returns every two signs of different entries that are recorded in full and have one difference, once each and in order, and nothing else. Each pair names the phase, the part, the feature and the codes that differ, and is mirrored only if it has to be.
+- **`neighbors`** returns all of a sign's pairs, homonyms and undecided signs, in order, and no others.
+- **An exercise** offers its answer and at least one pair with it, repeats no choice, and keeps to `max_choices`. Its contrasts are just its wrong answers' pairs, and with `exercise_on` each is wanted. Every choice has a recorded difference from every variant of every other choice's entry, so a regional variant is never a wrong answer. An exercise is short, or missing, only when no other wanted pair could join the choices that it has.
+- **`find`** returns just the signs that a description doesn't rule out, with the plain counts of where each fits best, in order. A description that's true of some stretch of a sign, with either hand dominant, finds that sign with no mistake. Only a miscoded description is refused.
+
+Where the proofs stop:
+- They cover calls that return. That a call with good input doesn't panic or hang is only tested.
+- `exercise_on` is proved for an `is_wanted` that looks its argument up in a list, which stands for any that depends on nothing else.
+- They take Stet's libraries at their word: that parallel work gives a plain loop's result, and that a shuffle only reorders. What counts as one name is whatever `unicode.name_key` and `unicode.nfc` say.
 
 ## What's only tested
-The tests compare these with a plain version that works on the teachers' own words (tests/plain.tests), or with examples. test/full_size.stet checks a sample of the answers for 30,000 signs, and test/same_answers.stet checks that three large runs give the answers that they did before the package was tuned.
-- Turning codes into numbers, mirror pairs included, storing them, and grouping variants by their entry's name.
-- That every pair that's returned is of two entries, with one difference and no gaps, and every homonym is of another entry, with no difference and no gaps. This is stated as `tested claim`s.
-- That an exercise offers its answer, each other choice is a pair with it, and each choice has a recorded difference from every variant of every other choice's entry. This is stated as `tested claim`s too.
-- That the vector code misses no pair, neighbor or match.
-- Which feature and codes a difference names, and which signs are undecided.
-- That an exercise repeats no choice, lists the right contrasts, is short only when no more choices are fair, and is always the same for one seed.
-- All of `find`.
+The tests compare each call with a plain version that works on the teachers' own words (tests/plain.tests), or with examples. test/full_size.stet checks a sample of the answers for 30,000 signs, and test/same_answers.stet checks that three large runs give the answers that they did before the package was tuned. These rest on tests alone:
+- Which schemes `Scheme.new` accepts.
+- Which mistake a refusal reports, and its wording.
+- Which features and codes `compare` names, their order, and its `is_mirrored`. Only their number is proved.
+- Which of the fair choices an exercise draws, their order, and that a seed keeps giving the same exercise.
+- The demo.
 
-A sign's position is checked at run time, and one that's out of range panics. Positions are stored in 32 bits, so a dictionary of over 4 billion phases would panic too.
+## What's checked at run time
+A sign's position is checked on each call, and one that's out of range panics. Positions are stored in 32 bits, so a dictionary of over 4 billion phases would panic too.

@@ -124,7 +124,7 @@ pub fn Dictionary.compare(self, first: Size, second: Size) -> Comparison {
     == form.distance(@forms.form(first), @forms.form(second)).differences
   claim result.gaps == form.distance(@forms.form(first), @forms.form(second)).gaps
 
-  // That's the count that every other call goes by.
+  // That's the count that pairs, neighbors and exercises go by.
   claim result.differences.size == @forms.differences(first, second)
   claim (result.gaps == 0) == (@forms.is_recorded(first) and @forms.is_recorded(second))
 
