@@ -35,6 +35,16 @@ test "a sign that mostly fits ranks above one that confirms nothing" {
   expect found([seen("A", "right ear")], allow_mistake: true) == [2, 0, 1, 4]
 }
 
+test "and does so even if its other hand, or another phase, is unrecorded" {
+  close = phase(hand("A", "chest"))
+  phases: List<Phase> = each([Phase { ..close, left: :active([]) }], [close, Phase {}])
+  signs = [Sign { entry: "BLANK", phases: [Phase {}] }, Sign { entry: "CLOSE", phases }]
+  expect dictionary_of(signs).find([seen("A", "chin")], allow_mistake: true) == [
+    Match { sign: 1, confirmed: 1, unconfirmed: 0, mistakes: 1 },
+    Match { sign: 0, confirmed: 0, unconfirmed: 2, mistakes: 0 },
+  ]
+}
+
 test "phases have to be in the sign's order" {
   expect found([seen("C", "?"), seen("A", "?")]) == [2]
   expect found([seen("A", "?"), seen("C", "?")]) == []
