@@ -195,3 +195,29 @@ pub proof fn a_true_description_finds_the_sign(
     unfold are_the_matches(matches, all, said, description.size, allow_mistake)
   }
 }
+
+// A sign gets credit for all that a learner got right about any stretch of it, whatever else it
+// has or lacks. As `find` ranks by that, it's never listed below a sign that confirms less.
+pub proof fn a_sign_gets_credit_for_what_it_confirms(
+  dictionary: Dictionary,
+  sign: Size,
+  seen: [Phase],
+  description: [Phase],
+  start: Int,
+  allow_mistake: Bool,
+) {
+  require sign < dictionary.signs.size
+
+  spec scheme = dictionary.scheme
+  spec phases = dictionary.signs[sign].phases
+
+  require identical(seen, phases) or scheme.is_left_handed(phases, seen)
+  require 0 <= start <= seen.size - description.size
+  require scheme.mistakes_by_hand(description, seen, start) <= Int(allow_mistake)
+
+  claim if dictionary.find(description, allow_mistake) returns matches {
+    any found in matches {
+      found.sign == sign and found.confirmed >= scheme.confirmed_by_hand(description, seen, start)
+    }
+  }
+}

@@ -209,3 +209,31 @@ pub spec fn Scheme.is_true_of(self, description: [Phase], phases: [Phase], start
     not words_differ(@word_at(description, place), @word_at(phases, start * width + place))
   }
 }
+
+// How many of a description's features a sign bears out, from one of its phases on.
+pub spec fn Scheme.confirmed_by_hand(
+  self,
+  description: [Phase],
+  phases: [Phase],
+  start: Int,
+) -> Int {
+  width = shape(self).width()
+  range_list(0, description.size * width).count(place => {
+    words_agree(@word_at(description, place), @word_at(phases, start * width + place))
+  })
+}
+
+// And how many it goes against.
+pub spec fn Scheme.mistakes_by_hand(
+  self,
+  description: [Phase],
+  phases: [Phase],
+  start: Int,
+) -> Int {
+  width = shape(self).width()
+  range_list(0, description.size * width).count(place => {
+    words_differ(@word_at(description, place), @word_at(phases, start * width + place))
+  })
+}
+
+spec fn words_agree(a: Word, b: Word) -> Bool { a is not :unrecorded and a == b }
