@@ -5,15 +5,20 @@ import signpairs { Dictionary, Sign }
 import ../bench/national
 
 fn main() {
-  check("national", national.signs(50_000), 0x0305_dade_2132_57c8)
-  check("half recorded", half_recorded(national.signs(6000)), 0xc60e_18e1_87cc_5849)
-  check("crowded", crowded(national.signs(9000)), 0x0865_64d4_0251_46fb)
+  check("national", national.signs(50_000), (0x2c01_bb32_9a5d_5fd0, 0x030f_ca66_cfe6_a91a))
+  check(
+    "half recorded",
+    half_recorded(national.signs(6000)),
+    (0x6d21_282f_a579_ac47, 0xbc0d_4e8f_c3dc_e68e),
+  )
+  check("crowded", crowded(national.signs(9000)), (0xbda9_5712_92c5_b04a, 0xbeed_fed5_5abf_525e))
 }
 
-fn check(name: Str, take signs: List<Sign>, expected: u64) {
+// The searches that allow a mistake have a digest of their own, which is the second.
+fn check(name: Str, take signs: List<Sign>, expected: (u64, u64)) {
   descriptions = national.descriptions(signs, 400)
   dictionary = Dictionary.new(national.scheme(), signs)
-  var digest = Digest {}
+  var digest = Digest {}, forgiving = Digest {}
   digest.add_text("{dictionary.pairs()}")
   for sign in 0..dictionary.signs.size {
     near = dictionary.neighbors(sign)
@@ -27,12 +32,16 @@ fn check(name: Str, take signs: List<Sign>, expected: u64) {
   }
 
   for at, description in descriptions {
-    for found in dictionary.find(description, allow_mistake: at % 2 == 1) {
-      for n in [found.sign, found.confirmed, found.unconfirmed, found.mistakes] { digest.add(n) }
+    allow_mistake = at % 2 == 1
+    edit own = if allow_mistake { forgiving } else { digest }
+    for found in dictionary.find(description, allow_mistake) {
+      for n in [found.sign, found.confirmed, found.unconfirmed, found.mistakes] { own.add(n) }
     }
   }
 
-  if digest.value != expected { panic("the {name} dictionary's answers have changed") }
+  if (digest.value, forgiving.value) != expected {
+    panic("the {name} dictionary's answers have changed")
+  }
 }
 
 fn half_recorded(take signs: List<Sign>) -> List<Sign> {
