@@ -13,7 +13,7 @@
 6. A learner whose description is right, however little it says, finds the sign.
 
 ## Other rules
-- When both ways round have as many differences, the one with fewer gaps counts, and then the one that isn't mirrored.
+- When two signs have as many differences both ways round, the one with fewer gaps counts, and then the one that isn't mirrored.
 - A phase that only one of two signs has is a difference in each of its recorded features. Phases are lined up from the first, so signs that differ by a phase at the start aren't near each other.
 - A resting hand differs from an active one in each recorded feature.
 - A mirrored comparison names the first sign's hand, and gives the second sign's code as its mirror image has it.
@@ -25,4 +25,4 @@
 - An entry's name ignores case, spaces around it and how an accent was typed. Accents themselves count. Features and codes ignore only how an accent was typed.
 - A sign with a blank entry or no phases is refused, and so is a feature that's given two different codes in one place. One bad sign refuses the whole dictionary, and the first is the one that's reported.
 - A description's phases have to be consecutive, but can begin at any phase of a sign. `find` lists each variant separately.
-- `find` ranks by how many features are confirmed, then by mistakes, and then by position. A description that says nothing fits every sign.
+- `find` ranks by how many features are confirmed, then by mistakes, and then by position. Where a description fits one sign in several ways, the one that ranks highest counts. A description that says nothing fits every sign.

@@ -81,7 +81,7 @@ These hold for every scheme and dictionary, vector code included. laws.stet stat
 - **`pairs`** returns every two signs of different entries that are recorded in full and have one difference, once each and in order, and nothing else. Each pair names the phase, the part, the feature and the codes that differ, and is mirrored only if it has to be.
 - **`neighbors`** returns all of a sign's pairs, homonyms and undecided signs, in order, and no others.
 - **An exercise** offers its answer and at least one pair with it, repeats no choice, and keeps to `max_choices`. Its contrasts are just its wrong answers' pairs, and with `exercise_on` each is wanted. Every choice has a recorded difference from every variant of every other choice's entry, so a regional variant is never a wrong answer. An exercise is short, or missing, only when no other wanted pair could join the choices that it has.
-- **`find`** returns just the signs that a description doesn't rule out, with the plain counts of where each fits best, in order. A description that's true of some stretch of a sign, with either hand dominant, finds that sign with no mistake. Only a miscoded description is refused.
+- **`find`** returns just the signs that a description doesn't rule out, with those that confirm the most first. Each has the plain counts for the stretch of it, and the dominant hand, that confirm the most without being ruled out. A description that's true of some stretch of a sign finds that sign, and with no mistake unless one is allowed and confirms more. Only a miscoded description is refused.
 
 Where the proofs stop:
 - They cover calls that return. That a call with good input doesn't panic or hang is only tested.
@@ -89,7 +89,7 @@ Where the proofs stop:
 - They take Stet's libraries at their word: that parallel work gives a plain loop's result, and that a shuffle only reorders. What counts as one name is whatever `unicode.name_key` and `unicode.nfc` say.
 
 ## What's only tested
-The tests compare each call with a plain version that works on the teachers' own words (tests/plain.tests), or with examples. test/full_size.stet checks a sample of the answers for 30,000 signs, and test/same_answers.stet checks that three large runs give the answers that they did before the package was tuned. These rest on tests alone:
+The tests compare each call with a plain version that works on the teachers' own words (tests/plain.tests), or with examples. test/full_size.stet checks a sample of the answers for 30,000 signs, and test/same_answers.stet checks that three large runs keep giving the same answers. These rest on tests alone:
 - Which schemes `Scheme.new` accepts.
 - Which mistake a refusal reports, and its wording.
 - Which features and codes `compare` names, their order, and its `is_mirrored`. Only their number is proved.

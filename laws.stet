@@ -152,8 +152,58 @@ pub proof fn a_variant_is_never_a_wrong_answer(
   )
 }
 
-// A learner who's right about some stretch of a sign finds it, however little they say. `seen` is
-// the sign as they saw it, with either hand dominant.
+// A sign gets credit for all that a learner got right about any stretch of it, whatever else it
+// has or lacks. As `find` ranks by that, it's never listed below a sign that confirms less.
+// `seen` is the sign as they saw it, with either hand dominant.
+pub proof fn a_sign_gets_credit_for_what_it_confirms(
+  dictionary: Dictionary,
+  sign: Size,
+  seen: [Phase],
+  description: [Phase],
+  start: Int,
+  allow_mistake: Bool,
+) {
+  require sign < dictionary.signs.size
+
+  spec scheme = dictionary.scheme
+  spec phases = dictionary.signs[sign].phases
+
+  require identical(seen, phases) or scheme.is_left_handed(phases, seen)
+  require 0 <= start <= seen.size - description.size
+
+  spec confirmed = scheme.confirmed_by_hand(description, seen, start)
+  spec mistakes = scheme.mistakes_by_hand(description, seen, start)
+
+  require mistakes <= Int(allow_mistake)
+
+  claim if dictionary.find(description, allow_mistake) returns matches {
+    any found in matches {
+      found.sign == sign
+        and found.mistakes <= Int(allow_mistake)
+        and (found.confirmed > confirmed
+          or (found.confirmed == confirmed and found.mistakes <= mistakes))
+    }
+  }
+
+  spec all = dictionary.forms
+  spec said = scheme.encoded(description)
+  if dictionary.find(description, allow_mistake) returns matches {
+    spec codes = if identical(seen, phases) { all.at(sign) } else { all.shape.image(all.at(sign)) }
+    spec last = phases.size - description.size
+    if not identical(seen, phases) {
+      coding.image_is_left_handed(scheme, phases, all.at(sign), seen)
+    }
+
+    a_fit_counts_as_words_do(scheme, description, said, seen, codes, start)
+    fitting.no_fit_beats_the_best(all.shape, codes, said, start, last, allow_mistake)
+    fitting.a_mirror_image_fits_as_well(all.shape, all.at(sign), said, last, allow_mistake)
+    unfold fitting.plain_fit(all, sign, said, description.size, allow_mistake)
+    unfold are_the_matches(matches, all, said, description.size, allow_mistake)
+  }
+}
+
+// A learner who's right about some stretch of a sign finds it, however little they say. It's only
+// listed with a mistake if that's allowed, and confirms more.
 pub proof fn a_true_description_finds_the_sign(
   dictionary: Dictionary,
   sign: Size,
@@ -171,53 +221,13 @@ pub proof fn a_true_description_finds_the_sign(
   require scheme.is_true_of(description, seen, start)
 
   claim if dictionary.find(description, allow_mistake) returns matches {
-    any found in matches { found.sign == sign and found.mistakes == 0 }
-  }
-
-  spec all = dictionary.forms
-  spec said = scheme.encoded(description)
-  if dictionary.find(description, allow_mistake) returns matches {
-    spec codes = if identical(seen, phases) { all.at(sign) } else { all.shape.image(all.at(sign)) }
-    spec last = phases.size - description.size
-    if not identical(seen, phases) {
-      coding.image_is_left_handed(scheme, phases, all.at(sign), seen)
-    }
-
-    prove every at in 0..said.size {
-      not fitting.is_mistake(codes, said, start * all.shape.width(), at)
-    } by {
-      coding.true_words_have_true_numbers(scheme, description, said, seen, codes, start, at)
-    }
-
-    fitting.the_best_fit_has_no_mistake(all.shape, codes, said, start, last)
-    fitting.a_mirror_image_fits_as_well(all.shape, all.at(sign), said, last)
-    unfold fitting.plain_fit(all, sign, said, description.size)
-    unfold are_the_matches(matches, all, said, description.size, allow_mistake)
-  }
-}
-
-// A sign gets credit for all that a learner got right about any stretch of it, whatever else it
-// has or lacks. As `find` ranks by that, it's never listed below a sign that confirms less.
-pub proof fn a_sign_gets_credit_for_what_it_confirms(
-  dictionary: Dictionary,
-  sign: Size,
-  seen: [Phase],
-  description: [Phase],
-  start: Int,
-  allow_mistake: Bool,
-) {
-  require sign < dictionary.signs.size
-
-  spec scheme = dictionary.scheme
-  spec phases = dictionary.signs[sign].phases
-
-  require identical(seen, phases) or scheme.is_left_handed(phases, seen)
-  require 0 <= start <= seen.size - description.size
-  require scheme.mistakes_by_hand(description, seen, start) <= Int(allow_mistake)
-
-  claim if dictionary.find(description, allow_mistake) returns matches {
     any found in matches {
-      found.sign == sign and found.confirmed >= scheme.confirmed_by_hand(description, seen, start)
+      found.sign == sign
+        and (found.mistakes == 0
+          or (allow_mistake
+            and found.confirmed > scheme.confirmed_by_hand(description, seen, start)))
     }
   }
+
+  a_sign_gets_credit_for_what_it_confirms(dictionary, sign, seen, description, start, allow_mistake)
 }

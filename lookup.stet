@@ -14,7 +14,8 @@ pub data Match {
 // most one feature does. Those that confirm the most come first, and then those with no mistake.
 //
 // The description's phases are in a row, but can begin at any phase of a sign that leaves room for
-// them. It can be of a signer with either hand dominant.
+// them. It can be of a signer with either hand dominant. Of those ways to lay it on a sign, the one
+// that would rank highest counts.
 pub fn Dictionary.find(self, description: [Phase], allow_mistake: Bool = false) -> List<Match>
     fails CodingError {
   spec said = @scheme.encoded(description)
@@ -38,7 +39,7 @@ pub fn Dictionary.find(self, description: [Phase], allow_mistake: Bool = false) 
   ranked(found, @forms, clues, allow_mistake)
 }
 
-// Lists the matches a grade at a time, with the stragglers where they belong.
+// Lists the matches a grade at a time, and then the stragglers.
 inline fn ranked(found: [Fits], all: Forms, clues: Clues, allow_mistake: Bool) -> List<Match> {
   proved require all.shape == clues.shape
   proved require every group in 0..fitting.group_count {
@@ -47,51 +48,33 @@ inline fn ranked(found: [Fits], all: Forms, clues: Clues, allow_mistake: Bool) -
 
   claim are_the_matches(result, all, clues.said, clues.phase_count, allow_mistake)
 
-  stragglers = stragglers_of(found, all, clues, proof_only(allow_mistake))
-
   // With few sizes of list, a run of searches reuses memory that's still in the cache.
-  var matches = List<Match>(), used: Size = 0
+  var matches = List<Match>()
   matches.reserve_exact(1 << u64(found.sum(fits => fits.size())).bit_width())
   for grade, tally in fitting.grades {
+    invariant are_first_matches(matches, grade, all, clues, allow_mistake)
+
     spec signs = grouped(found, grade, found.size)
     if tally.differences + tally.gaps > clues.size() {
-      proof no_sign_has_the_grade(matches, grade, stragglers, used, all, clues, allow_mistake)
+      proof no_sign_has_the_grade(matches, grade, all, clues, allow_mistake)
       continue
     }
 
     like = match_of(0, clues, tally)
-    better = used + count_better(stragglers[used..], like)
     spec before = matches
-    matches.extend(stragglers[used..better])
-    spec middle = matches.size
     add_grade(edit matches, found, grade, like)
-    proof signs_make_matches(matches[middle..], signs, like, grade, all, clues, allow_mistake)
-    proof one_grade_more(
-      before,
-      matches[middle..],
-      grade,
-      stragglers,
-      used,
-      better,
-      all,
-      clues,
-      allow_mistake,
-    )
-    used = better
+    proof signs_make_matches(matches[before.size..], signs, like, grade, all, clues, allow_mistake)
+    proof one_grade_more(before, matches[before.size..], grade, all, clues, allow_mistake)
   }
 
-  proof all_are_merged(matches, stragglers, used, all, clues, allow_mistake)
-  matches.extend(stragglers[used..])
+  stragglers = stragglers_of(found, all, clues, allow_mistake)
+  proof stragglers_come_last(matches, stragglers, all, clues, allow_mistake)
+  matches.extend(stragglers)
   matches
 }
 
 // The few signs that the vector code doesn't grade are counted one at a time.
-fn stragglers_of(
-  found: [Fits],
-  all: Forms,
-  clues: Clues,
-  allow_mistake: ProofOnly<Bool>,
-) -> List<Match> {
+fn stragglers_of(found: [Fits], all: Forms, clues: Clues, allow_mistake: Bool) -> List<Match> {
   spec signs = grouped(found, ungraded, found.size)
   proved require all.shape == clues.shape, is_group(signs, ungraded, all, clues, allow_mistake)
   claim are_group_matches(result, ungraded, all, clues, allow_mistake) and is_ranked(result)
@@ -103,7 +86,7 @@ fn stragglers_of(
         == grouped(found, ungraded, at) + positions_in(fits, ungraded)[..done]
 
       sign = Int(fits.start) + lane
-      stragglers.push(match_of(sign, clues, clues.best_fit(all, sign)))
+      stragglers.push(match_of(sign, clues, clues.best_fit(all, sign, allow_mistake)))
     }
   }
 
@@ -124,14 +107,6 @@ fn match_of(sign: Size, clues: Clues, fit: form.Tally) -> Match {
 
 // Lower is better.
 fn rank(found: Match) -> Int { 2 * (found.unconfirmed + found.mistakes) + found.mistakes }
-
-inline fn count_better(matches: [Match], other: Match) -> Size {
-  proved require is_ranked(matches)
-  claim result <= matches.size
-    and every at, each in matches { (at < result) == (rank(each) < rank(other)) }
-
-  matches.partition_point(each => rank(each) < rank(other))
-}
 
 simd fn add_grade(edit matches: List<Match>, found: [Fits], grade: Size, like: Match) {
   claim are_added(matches, old matches, grouped(found, grade, found.size), like)
@@ -177,10 +152,10 @@ spec fn are_the_matches(
   opaque
 
   (every each in matches {
-    is_counted(each, all, said, phases) and each.mistakes <= Int(allow_mistake)
+    is_counted(each, all, said, phases, allow_mistake) and each.mistakes <= Int(allow_mistake)
   })
     and (every sign in 0..all.size() {
-      if fitting.plain_fit(all, sign, said, phases).mistakes <= Int(allow_mistake) {
+      if fitting.plain_fit(all, sign, said, phases, allow_mistake).mistakes <= Int(allow_mistake) {
         lists(matches, sign)
       }
     })
@@ -189,9 +164,15 @@ spec fn are_the_matches(
     }
 }
 
-spec fn is_counted(found: Match, all: Forms, said: [Code], phases: Int) -> Bool {
+spec fn is_counted(
+  found: Match,
+  all: Forms,
+  said: [Code],
+  phases: Int,
+  allow_mistake: Bool,
+) -> Bool {
   found.sign < all.size()
-    and has_counts(found, fitting.plain_fit(all, found.sign, said, phases), said)
+    and has_counts(found, fitting.plain_fit(all, found.sign, said, phases, allow_mistake), said)
 }
 
 spec fn has_counts(found: Match, fit: fitting.Fit, said: [Code]) -> Bool {

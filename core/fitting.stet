@@ -42,27 +42,46 @@ pub spec fn count_said(said: [Code]) -> Int {
   range_list(0, said.size).count(at => is_said(said, at))
 }
 
-pub spec fn closer(a: Fit, b: Fit) -> Fit {
-  if (b.mistakes, b.gaps) < (a.mistakes, a.gaps) { b } else { a }
+// Of the fits that aren't ruled out, the better one confirms more, or else has fewer mistakes.
+pub spec fn better(a: Fit, b: Fit, allow_mistake: Bool) -> Fit {
+  if standing(b, allow_mistake) < standing(a, allow_mistake) { b } else { a }
+}
+
+spec fn standing(fit: Fit, allow_mistake: Bool) -> (Bool, Int, Int) {
+  (fit.mistakes > Int(allow_mistake), fit.mistakes + fit.gaps, fit.mistakes)
 }
 
 // The best fit that starts at any phase up to `last`, with either hand dominant.
-pub spec fn best_up_to(shape: Shape, codes: [Code], said: [Code], last: Int) -> Fit {
+pub spec fn best_up_to(
+  shape: Shape,
+  codes: [Code],
+  said: [Code],
+  last: Int,
+  allow_mistake: Bool,
+) -> Fit {
   claim result.mistakes >= 0 and result.gaps >= 0
 
   offset = last * shape.width()
-  here = closer(fit_at(codes, said, offset), fit_at(codes, shape.image(said), offset))
-  if last <= 0 { here } else { closer(best_up_to(shape, codes, said, last - 1), here) }
+  here =
+    better(fit_at(codes, said, offset), fit_at(codes, shape.image(said), offset), allow_mistake)
+  if last <= 0 { return here }
+  better(best_up_to(shape, codes, said, last - 1, allow_mistake), here, allow_mistake)
 }
 
 // A description has to leave room for its phases. One that's longer than the sign is compared with
 // it from their first phases.
-pub spec fn plain_fit(all: Forms, sign: Int, said: [Code], said_phases: Int) -> Fit {
+pub spec fn plain_fit(
+  all: Forms,
+  sign: Int,
+  said: [Code],
+  said_phases: Int,
+  allow_mistake: Bool,
+) -> Fit {
   opaque
 
   claim result.mistakes >= 0 and result.gaps >= 0
 
-  best_up_to(all.shape, all.at(sign), said, max(all.phases(sign) - said_phases, 0))
+  best_up_to(all.shape, all.at(sign), said, max(all.phases(sign) - said_phases, 0), allow_mistake)
 }
 
 data Clue { place: Size, code: Code }
@@ -117,30 +136,41 @@ pub fn Clues.size(self) -> Size {
 fn Clues.last_start(self, sign_phases: Size) -> Size { max(sign_phases - @phase_count, 0) }
 
 // Counts one sign's mistakes and gaps, where it fits best.
-pub fn Clues.best_fit(self, all: Forms, sign: Size) -> Tally {
+pub fn Clues.best_fit(self, all: Forms, sign: Size, allow_mistake: Bool) -> Tally {
   proved require all.shape == @shape
-  claim as_fit(result) == plain_fit(all, sign, @said, @phase_count)
+  claim as_fit(result) == plain_fit(all, sign, @said, @phase_count, allow_mistake)
 
   codes = all.codes_of(sign)
-  var best = @fit_either_way(codes, 0)
+  var best = @fit_either_way(codes, 0, allow_mistake)
   for start in 1..@last_start(all.phase_count(sign)) + 1 {
-    invariant as_fit(best) == best_up_to(@shape, codes, @said, start - 1)
+    invariant as_fit(best) == best_up_to(@shape, codes, @said, start - 1, allow_mistake)
 
-    fit = @fit_either_way(codes, start * @shape.width())
-    if fit.is_closer_than(best) { best = fit }
+    fit = @fit_either_way(codes, start * @shape.width(), allow_mistake)
+    if is_better(fit, best, allow_mistake) { best = fit }
   }
 
   best
 }
 
-inline fn Clues.fit_either_way(self, codes: [Code], offset: Size) -> Tally {
-  claim as_fit(result)
-    == closer(fit_at(codes, @said, offset), fit_at(codes, @shape.image(@said), offset))
+inline fn Clues.fit_either_way(self, codes: [Code], offset: Size, allow_mistake: Bool) -> Tally {
+  claim as_fit(result) == better(
+    fit_at(codes, @said, offset),
+    fit_at(codes, @shape.image(@said), offset),
+    allow_mistake,
+  )
 
   proof clues_count_as_places_do(@as_given, @said, codes, offset)
   proof clues_count_as_places_do(@mirrored, @shape.image(@said), codes, offset)
   (one, other) = (fit_of(@as_given, codes, offset), fit_of(@mirrored, codes, offset))
-  if other.is_closer_than(one) { other } else { one }
+  if is_better(other, one, allow_mistake) { other } else { one }
+}
+
+// Having fewer mistakes isn't enough, since a hand or a phase with nothing recorded has none.
+inline fn is_better(fit: Tally, other: Tally, allow_mistake: Bool) -> Bool {
+  is_allowed = fit.differences <= Int(allow_mistake)
+  if is_allowed != (other.differences <= Int(allow_mistake)) { return is_allowed }
+  (fit.differences + fit.gaps, fit.differences)
+    < (other.differences + other.gaps, other.differences)
 }
 
 inline fn fit_of(clues: [Clue], codes: [Code], offset: Size) -> Tally {
@@ -159,28 +189,27 @@ inline fn fit_of(clues: [Clue], codes: [Code], offset: Size) -> Tally {
 
 pub spec fn as_fit(tally: Tally) -> Fit { Fit { mistakes: tally.differences, gaps: tally.gaps } }
 
-// The fits that the vector code tells apart, best first. A sign with more gaps is left ungraded.
-pub const grades: [Tally; 6] = [
+// The fits that the vector code tells apart, best first. A sign with a worse one is left ungraded.
+pub const grades: [Tally; 5] = [
   Tally { differences: 0, gaps: 0 },
   Tally { differences: 0, gaps: 1 },
   Tally { differences: 1, gaps: 0 },
   Tally { differences: 0, gaps: 2 },
   Tally { differences: 1, gaps: 1 },
-  Tally { differences: 1, gaps: 2 },
 ]
 
-pub const group_count = 7
+pub const group_count = 6
 
 // The group that a fit belongs in: its grade, or the last if it has none. It's -1 if it's ruled
 // out.
 pub spec fn group_of(fit: Fit, allow_mistake: Bool) -> Int {
   if fit.mistakes > Int(allow_mistake) { return -1 }
-  if fit.gaps > 2 { return 6 }
+  if fit.mistakes + fit.gaps > 2 { return 5 }
   if fit.mistakes == 0 {
     return if fit.gaps == 2 { 3 } else { fit.gaps }
   }
 
-  if fit.gaps == 0 { 2 } else { 3 + fit.gaps }
+  if fit.gaps == 0 { 2 } else { 4 }
 }
 
 // The signs of a block that fit: those of each grade in turn, and then the ungraded.
@@ -209,18 +238,18 @@ pub spec fn Fits.is_of(self, signs: Block, clues: Clues, allow_mistake: Bool) ->
     lanes.is_rising(@group(group))
       and (every lane in @group(group) {
         lane < signs.signs.size
-          and group_of(clues.fit_of_kept(signs.signs[lane]), allow_mistake) == group
+          and group_of(clues.fit_of_kept(signs.signs[lane], allow_mistake), allow_mistake) == group
       })
       and every lane, sign in signs.signs {
-        if group_of(clues.fit_of_kept(sign), allow_mistake) == group {
+        if group_of(clues.fit_of_kept(sign, allow_mistake), allow_mistake) == group {
           any each in @group(group) { each == lane }
         }
       }
   }
 }
 
-pub spec fn Clues.fit_of_kept(self, sign: block.Kept) -> Fit {
-  best_up_to(@shape, sign.codes, @said, max(sign.phases - @phase_count, 0))
+pub spec fn Clues.fit_of_kept(self, sign: block.Kept, allow_mistake: Bool) -> Fit {
+  best_up_to(@shape, sign.codes, @said, max(sign.phases - @phase_count, 0), allow_mistake)
 }
 
 // The rows that a clue picks.
@@ -363,8 +392,9 @@ inline fn list_groups(start: u32, groups: Groups, word_count: Size, sign_count: 
   Fits { start, lanes: found, bounds }
 }
 
-// Signs by whether they have no gap, at most one, at most two or any number.
-type ByGaps = [Tile; 4]
+// For each group, the signs that some placing fits well enough for it. A sign's group is the first
+// that it has reached, so the later ones may have it or not.
+type Reached = [Tile; group_count]
 
 // Returns the signs of each grade, and then the ungraded. `tiles` begins at the tile to be graded.
 inline fn grade_tile(
@@ -380,23 +410,20 @@ inline fn grade_tile(
     }
   }
 
-  // The signs that some placing fits with no mistake, or with at most one.
   proof lanes.no_sign_is_set()
-  var exact: ByGaps = [no_signs; 4], close: ByGaps = [no_signs; 4]
+  var reached: Reached = [no_signs; group_count]
   for at, placing in placings {
     invariant every lane in 0..tile_size {
-      show_fit(exact, close, allow_mistake, lane, best_placed(tiles, placings, steps, at, lane))
+      first_reached(reached, lane)
+        == group_of(best_placed(tiles, placings, steps, at, allow_mistake, lane), allow_mistake)
     }
 
     among = rows.tile_of(tiles, placing.among)
     counts = count_steps(tiles, steps[placing.start..placing.end])
-    add_fits(edit exact, lanes.without(among, counts.once), counts.gaps)
-    if allow_mistake {
-      add_fits(edit close, lanes.without(among, counts.twice), counts.gaps)
-    }
+    add_fits(edit reached, among, counts, allow_mistake)
   }
 
-  into_groups(exact, close)
+  into_groups(reached)
 }
 
 // The signs that have a mistake, those that have two, and those with more than 0, 1 and 2 gaps.
@@ -422,25 +449,40 @@ inline fn count_steps(tiles: [Tile], steps: [Step]) -> Counts {
   counts
 }
 
-inline fn add_fits(edit by_gaps: ByGaps, fitting: Tile, gaps: [Tile; 3]) {
-  by_gaps[0] = lanes.either(by_gaps[0], lanes.without(fitting, gaps[0]))
-  by_gaps[1] = lanes.either(by_gaps[1], lanes.without(fitting, gaps[1]))
-  by_gaps[2] = lanes.either(by_gaps[2], lanes.without(fitting, gaps[2]))
-  by_gaps[3] = lanes.either(by_gaps[3], fitting)
+inline fn add_fits(edit reached: Reached, among: Tile, counts: Counts, allow_mistake: Bool) {
+  exact = lanes.without(among, counts.once)
+  allowed = if allow_mistake { lanes.without(among, counts.twice) } else { exact }
+  reached[0] = lanes.either(reached[0], lanes.without(exact, counts.gaps[0]))
+  reached[1] = lanes.either(reached[1], lanes.without(exact, counts.gaps[1]))
+  reached[2] = lanes.either(reached[2], lanes.without(allowed, counts.gaps[0]))
+  reached[3] = lanes.either(reached[3], lanes.without(exact, counts.gaps[2]))
+  reached[4] = lanes.either(reached[4], lanes.without(allowed, counts.gaps[1]))
+  reached[5] = lanes.either(reached[5], allowed)
 }
 
-inline fn into_groups(exact: ByGaps, close: ByGaps) -> [Tile; group_count] {
-  // Any fit with no mistake beats one that has one.
-  [
-    exact[0],
-    lanes.without(exact[1], exact[0]),
-    lanes.without(close[0], exact[3]),
-    lanes.without(exact[2], exact[1]),
-    lanes.without(lanes.without(close[1], close[0]), exact[3]),
-    lanes.without(lanes.without(close[2], close[1]), exact[3]),
-    lanes.either(
-      lanes.without(exact[3], exact[2]),
-      lanes.without(lanes.without(close[3], close[2]), exact[3]),
-    ),
-  ]
+inline fn into_groups(reached: Reached) -> [Tile; group_count] {
+  claim every group in 0..group_count {
+    every lane in 0..tile_size {
+      lanes.has(result[group], lane) == (first_reached(reached, lane) == group)
+    }
+  }
+
+  proof lanes.no_sign_is_set()
+  var groups = reached, earlier = no_signs
+  for group in 0..group_count {
+    invariant every lane in 0..tile_size {
+      lanes.has(earlier, lane) == (0 <= first_reached(reached, lane) < group)
+    }
+
+    invariant every done in 0..group {
+      every lane in 0..tile_size {
+        lanes.has(groups[done], lane) == (first_reached(reached, lane) == done)
+      }
+    }
+
+    groups[group] = lanes.without(reached[group], earlier)
+    earlier = lanes.either(earlier, reached[group])
+  }
+
+  groups
 }

@@ -21,7 +21,7 @@ test "grades are those of a count of each sign, at each edge of a word and a til
     clues = Clues.new(small, samples.random_codes(edit rng, phases), phases)
     var expected = List.filled(group_count, List<Lane>())
     for sign in 0..all.size() {
-      fit = clues.best_fit(all, sign)
+      fit = clues.best_fit(all, sign, allow_mistake)
       if fit.differences > Int(allow_mistake) { continue }
       expected[grades.find(fit) else grades.size].push(Lane(sign))
     }

@@ -115,7 +115,7 @@ pub spec fn Scheme.differences_by_hand(self, a: [Phase], b: [Phase]) -> Int {
     .count(place => words_differ(@word_at(a, place), @word_at(b, place)))
 }
 
-spec fn words_differ(a: Word, b: Word) -> Bool {
+pub spec fn words_differ(a: Word, b: Word) -> Bool {
   a is not :unrecorded and b is not :unrecorded and a != b
 }
 
@@ -236,4 +236,4 @@ pub spec fn Scheme.mistakes_by_hand(
   })
 }
 
-spec fn words_agree(a: Word, b: Word) -> Bool { a is not :unrecorded and a == b }
+pub spec fn words_agree(a: Word, b: Word) -> Bool { a is not :unrecorded and a == b }

@@ -1,4 +1,4 @@
-// Why the blocks' groups, merged with the stragglers, are just the matches, in order.
+// Why the blocks' groups, followed by the stragglers, are just the matches, in order.
 part of signpairs
 
 // Whether the blocks have every sign, in order.
@@ -24,12 +24,12 @@ spec fn grouped(found: [Fits], group: Int, end: Int) -> [Int] {
   grouped(found, group, end - 1) + positions_in(fits, group)
 }
 
-spec fn fit_of(all: Forms, clues: Clues, sign: Int) -> fitting.Fit {
-  fitting.plain_fit(all, sign, clues.said, clues.phase_count)
+spec fn fit_of(all: Forms, clues: Clues, allow_mistake: Bool, sign: Int) -> fitting.Fit {
+  fitting.plain_fit(all, sign, clues.said, clues.phase_count, allow_mistake)
 }
 
 spec fn group_of(all: Forms, clues: Clues, allow_mistake: Bool, sign: Int) -> Int {
-  fitting.group_of(fit_of(all, clues, sign), allow_mistake)
+  fitting.group_of(fit_of(all, clues, allow_mistake, sign), allow_mistake)
 }
 
 spec fn is_group(signs: [Int], group: Int, all: Forms, clues: Clues, allow_mistake: Bool) -> Bool {
@@ -56,15 +56,16 @@ spec fn is_part_of_group(
     }
 }
 
-proof fn kept_signs_fit_as_well(all: Forms, clues: Clues, sign: Int) {
+proof fn kept_signs_fit_as_well(all: Forms, clues: Clues, allow_mistake: Bool, sign: Int) {
   require all.shape == clues.shape
-  claim clues.fit_of_kept(block.kept(all, sign)) == fit_of(all, clues, sign)
-  claim fit_of(all, clues, sign).mistakes + fit_of(all, clues, sign).gaps
-    <= fitting.count_said(clues.said)
+
+  spec fit = fit_of(all, clues, allow_mistake, sign)
+  claim clues.fit_of_kept(block.kept(all, sign), allow_mistake) == fit
+  claim fit.mistakes + fit.gaps <= fitting.count_said(clues.said)
 
   spec last = max(all.phases(sign) - clues.phase_count, 0)
-  fitting.a_mirror_image_fits_as_well(all.shape, all.at(sign), clues.said, last)
-  fitting.a_fit_is_of_what_was_said(all.shape, all.at(sign), clues.said, last)
+  fitting.a_mirror_image_fits_as_well(all.shape, all.at(sign), clues.said, last, allow_mistake)
+  fitting.a_fit_is_of_what_was_said(all.shape, all.at(sign), clues.said, last, allow_mistake)
 }
 
 proof fn a_block_has_its_part(
@@ -90,9 +91,9 @@ proof fn a_block_has_its_part(
   )
 
   prove every lane, sign in signs.signs {
-    clues.fit_of_kept(sign) == fit_of(all, clues, signs.start + lane)
+    clues.fit_of_kept(sign, allow_mistake) == fit_of(all, clues, allow_mistake, signs.start + lane)
   } by {
-    kept_signs_fit_as_well(all, clues, signs.start + lane)
+    kept_signs_fit_as_well(all, clues, allow_mistake, signs.start + lane)
   }
 }
 
@@ -171,7 +172,8 @@ spec fn is_ranked(matches: [Match]) -> Bool {
 }
 
 spec fn is_right(found: Match, all: Forms, clues: Clues, allow_mistake: Bool) -> Bool {
-  is_counted(found, all, clues.said, clues.phase_count) and found.mistakes <= Int(allow_mistake)
+  is_counted(found, all, clues.said, clues.phase_count, allow_mistake)
+    and found.mistakes <= Int(allow_mistake)
 }
 
 spec fn are_group_matches(
@@ -200,7 +202,10 @@ proof fn counted_signs_make_matches(
   allow_mistake: Bool,
 ) {
   require group >= 0, is_group(signs_of(matches), group, all, clues, allow_mistake)
-  require every each in matches { is_counted(each, all, clues.said, clues.phase_count) }
+  require every each in matches {
+    is_counted(each, all, clues.said, clues.phase_count, allow_mistake)
+  }
+
   claim are_group_matches(matches, group, all, clues, allow_mistake)
   claim every later in 0..matches.size {
     every earlier in 0..later { matches[earlier].sign < matches[later].sign }
@@ -209,14 +214,14 @@ proof fn counted_signs_make_matches(
   unfold is_group(signs_of(matches), group, all, clues, allow_mistake)
 }
 
-// The fit that each grade stands for. Past the last, it's one that ranks below them all.
+// The fit that each grade stands for. Past the last, it's the best that a straggler can have.
 spec fn fit_of_grade(grade: Int) -> fitting.Fit {
-  mistakes = Int(grade == 2 or grade >= 4)
+  mistakes = Int(grade == 2 or grade == 4)
   gaps = if grade == 0 or grade == 2 {
     0
   } else if grade == 1 or grade == 4 {
     1
-  } else if grade < 6 {
+  } else if grade == 3 {
     2
   } else {
     3
@@ -249,29 +254,22 @@ proof fn signs_make_matches(
   unfold is_group(signs, grade, all, clues, allow_mistake)
 }
 
-// Merging the groups.
+// Joining the groups.
 
-// Whether these are the matches of the grades before this one, and the first stragglers, in order.
-spec fn are_merged(
+// Whether these are the matches of the grades before this one, in order.
+spec fn are_first_matches(
   matches: [Match],
   grade: Int,
-  stragglers: [Match],
-  used: Int,
   all: Forms,
   clues: Clues,
   allow_mistake: Bool,
 ) -> Bool {
   opaque
 
-  0 <= used <= stragglers.size
-    and is_ranked(matches)
+  is_ranked(matches)
     and (every each in matches {
       is_right(each, all, clues, allow_mistake) and rank(each) < rank_of_grade(grade)
     })
-    and (every each in matches {
-      every at in used..stragglers.size { comes_before(each, stragglers[at]) }
-    })
-    and (every at in 0..used { lists(matches, stragglers[at].sign) })
     and every sign in 0..all.size() {
       if 0 <= group_of(all, clues, allow_mistake, sign) < grade { lists(matches, sign) }
     }
@@ -280,20 +278,18 @@ spec fn are_merged(
 proof fn no_sign_has_the_grade(
   matches: [Match],
   grade: Int,
-  stragglers: [Match],
-  used: Int,
   all: Forms,
   clues: Clues,
   allow_mistake: Bool,
 ) {
   require 0 <= grade < ungraded,
     all.shape == clues.shape,
-    are_merged(matches, grade, stragglers, used, all, clues, allow_mistake)
+    are_first_matches(matches, grade, all, clues, allow_mistake)
   require fit_of_grade(grade).mistakes + fit_of_grade(grade).gaps > fitting.count_said(clues.said)
-  claim are_merged(matches, grade + 1, stragglers, used, all, clues, allow_mistake)
+  claim are_first_matches(matches, grade + 1, all, clues, allow_mistake)
 
   prove every sign in 0..all.size() { group_of(all, clues, allow_mistake, sign) != grade } by {
-    kept_signs_fit_as_well(all, clues, sign)
+    kept_signs_fit_as_well(all, clues, allow_mistake, sign)
   }
 }
 
@@ -305,54 +301,58 @@ proof fn one_grade_more(
   matches: [Match],
   graded: [Match],
   grade: Int,
-  stragglers: [Match],
-  used: Int,
-  better: Int,
   all: Forms,
   clues: Clues,
   allow_mistake: Bool,
 ) {
-  require 0 <= grade < ungraded,
-    0 <= used <= better <= stragglers.size,
-    are_merged(matches, grade, stragglers, used, all, clues, allow_mistake)
-  require are_group_matches(stragglers, ungraded, all, clues, allow_mistake), is_ranked(stragglers)
-  require every at in used..stragglers.size {
-    (at < better) == (rank(stragglers[at]) < rank_of_grade(grade))
-  }
-
+  require 0 <= grade < ungraded, are_first_matches(matches, grade, all, clues, allow_mistake)
   require are_group_matches(graded, grade, all, clues, allow_mistake),
     is_ranked(graded),
     every each in graded { rank(each) == rank_of_grade(grade) }
+  claim are_first_matches(matches + graded, grade + 1, all, clues, allow_mistake)
 
-  spec moved = stragglers[used..better]
-  claim are_merged(
-    matches + moved + graded,
-    grade + 1,
-    stragglers,
-    better,
-    all,
-    clues,
-    allow_mistake,
-  )
-
-  // A straggler has three gaps or more, so it never ties with a grade.
-  prove every each in stragglers { rank(each) != rank_of_grade(grade) }
+  joined_lists_list(matches, graded)
 }
 
-proof fn all_are_merged(
+proof fn stragglers_come_last(
   matches: [Match],
   stragglers: [Match],
-  used: Int,
   all: Forms,
   clues: Clues,
   allow_mistake: Bool,
 ) {
-  require 0 <= used <= stragglers.size,
-    are_merged(matches, ungraded, stragglers, used, all, clues, allow_mistake)
+  require are_first_matches(matches, ungraded, all, clues, allow_mistake)
   require are_group_matches(stragglers, ungraded, all, clues, allow_mistake), is_ranked(stragglers)
+  claim are_the_matches(matches + stragglers, all, clues.said, clues.phase_count, allow_mistake)
 
-  spec rest = stragglers[used..]
-  claim are_the_matches(matches + rest, all, clues.said, clues.phase_count, allow_mistake)
+  joined_lists_list(matches, stragglers)
+}
 
-  joined_lists_list(matches, rest)
+// A fit, in the teachers' words.
+
+proof fn a_fit_counts_as_words_do(
+  scheme: Scheme,
+  description: [Phase],
+  said: [Code],
+  phases: [Phase],
+  codes: [Code],
+  start: Int,
+) {
+  require scheme.is_encoding(description, said), scheme.is_encoding(phases, codes), start >= 0
+
+  spec offset = start * coding.shape(scheme).width()
+  spec places = range_list(0, said.size)
+  claim places.count(at => fitting.is_mistake(codes, said, offset, at))
+    == scheme.mistakes_by_hand(description, phases, start)
+  claim places.count(at => fitting.is_confirmed(codes, said, offset, at))
+    == scheme.confirmed_by_hand(description, phases, start)
+
+  prove every at in 0..said.size {
+    fitting.is_mistake(codes, said, offset, at)
+        == coding.words_differ(scheme.word_at(description, at), scheme.word_at(phases, offset + at))
+      and fitting.is_confirmed(codes, said, offset, at)
+        == coding.words_agree(scheme.word_at(description, at), scheme.word_at(phases, offset + at))
+  } by {
+    coding.numbers_fit_as_words_do(scheme, description, said, phases, codes, start, at)
+  }
 }

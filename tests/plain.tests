@@ -168,8 +168,8 @@ pub fn find(
       fits.push(fit(position, left_handed(sign.phases[start..]), description, names))
     }
 
-    fits.sort_by(each => (each.mistakes, each.unconfirmed))
-    if fits[0].mistakes <= max_mistakes { found.push(fits[0]) }
+    fits.retain(each => each.mistakes <= max_mistakes)
+    if fits.min_by(each => (-each.confirmed, each.mistakes)) is some(best) { found.push(best) }
   }
 
   found.sorted_by(each => (-each.confirmed, each.mistakes, each.sign))

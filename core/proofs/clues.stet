@@ -120,54 +120,88 @@ pub proof fn either_can_be_mirrored(shape: Shape, codes: [Code], said: [Code], s
   )
 }
 
-pub proof fn a_mirror_image_fits_as_well(shape: Shape, codes: [Code], said: [Code], last: Int) {
+pub proof fn a_mirror_image_fits_as_well(
+  shape: Shape,
+  codes: [Code],
+  said: [Code],
+  last: Int,
+  allow_mistake: Bool,
+) {
   require shape.is_whole(codes.size), shape.is_whole(said.size), last >= 0
-  claim best_up_to(shape, shape.image(codes), said, last) == best_up_to(shape, codes, said, last)
+  claim best_up_to(shape, shape.image(codes), said, last, allow_mistake)
+    == best_up_to(shape, codes, said, last, allow_mistake)
 
   forms.mirroring_twice_changes_nothing(shape, said)
   either_can_be_mirrored(shape, codes, said, last)
   either_can_be_mirrored(shape, codes, shape.image(said), last)
-  if last > 0 { a_mirror_image_fits_as_well(shape, codes, said, last - 1) }
+  if last > 0 {
+    a_mirror_image_fits_as_well(shape, codes, said, last - 1, allow_mistake)
+  }
 }
 
-proof fn no_place_counts_twice(codes: [Code], said: [Code], offset: Int, end: Int) {
+pub spec fn is_confirmed(codes: [Code], said: [Code], offset: Int, at: Int) -> Bool {
+  is_said(said, at)
+    and not is_mistake(codes, said, offset, at)
+    and not is_unconfirmed(codes, said, offset, at)
+}
+
+proof fn each_place_counts_once(codes: [Code], said: [Code], offset: Int, end: Int) {
   require end >= 0
   claim range_list(0, end).count(at => is_mistake(codes, said, offset, at))
       + range_list(0, end).count(at => is_unconfirmed(codes, said, offset, at))
-    <= range_list(0, end).count(at => is_said(said, at))
+      + range_list(0, end).count(at => is_confirmed(codes, said, offset, at))
+    == range_list(0, end).count(at => is_said(said, at))
 
-  if end > 0 { no_place_counts_twice(codes, said, offset, end - 1) }
+  if end > 0 { each_place_counts_once(codes, said, offset, end - 1) }
 }
 
 // A fit has no more mistakes and gaps than the description has features.
-pub proof fn a_fit_is_of_what_was_said(shape: Shape, codes: [Code], said: [Code], last: Int) {
+pub proof fn a_fit_is_of_what_was_said(
+  shape: Shape,
+  codes: [Code],
+  said: [Code],
+  last: Int,
+  allow_mistake: Bool,
+) {
   require shape.is_whole(codes.size), shape.is_whole(said.size), last >= 0
-  claim best_up_to(shape, codes, said, last).mistakes + best_up_to(shape, codes, said, last).gaps
-    <= count_said(said)
+
+  spec best = best_up_to(shape, codes, said, last, allow_mistake)
+  claim best.mistakes + best.gaps <= count_said(said)
 
   spec offset = last * shape.width()
   either_can_be_mirrored(shape, codes, said, last)
-  no_place_counts_twice(codes, said, offset, said.size)
-  no_place_counts_twice(codes, shape.image(said), offset, said.size)
+  each_place_counts_once(codes, said, offset, said.size)
+  each_place_counts_once(codes, shape.image(said), offset, said.size)
   unfold fit_at(codes, said, offset)
-  if last > 0 { a_fit_is_of_what_was_said(shape, codes, said, last - 1) }
+  if last > 0 {
+    a_fit_is_of_what_was_said(shape, codes, said, last - 1, allow_mistake)
+  }
 }
 
-// One way to lay a description on a sign with no mistake is enough.
-pub proof fn the_best_fit_has_no_mistake(
+// The best fit is as good as any one way to lay a description on a sign.
+pub proof fn no_fit_beats_the_best(
   shape: Shape,
   codes: [Code],
   said: [Code],
   start: Int,
   last: Int,
+  allow_mistake: Bool,
 ) {
-  require 0 <= start <= last,
-    every at in 0..said.size { not is_mistake(codes, said, start * shape.width(), at) }
-  decreases last
-  claim best_up_to(shape, codes, said, last).mistakes == 0
+  spec offset = start * shape.width()
+  spec mistakes = range_list(0, said.size).count(at => is_mistake(codes, said, offset, at))
+  spec confirmed = range_list(0, said.size).count(at => is_confirmed(codes, said, offset, at))
+  spec best = best_up_to(shape, codes, said, last, allow_mistake)
 
-  unfold fit_at(codes, said, start * shape.width())
+  require 0 <= start <= last, mistakes <= Int(allow_mistake)
+  decreases last
+
+  claim best.mistakes <= Int(allow_mistake)
+  claim (best.mistakes + best.gaps, best.mistakes) <= (count_said(said) - confirmed, mistakes)
+
+  each_place_counts_once(codes, said, offset, said.size)
+  unfold fit_at(codes, said, offset)
+  unfold count_said(said)
   if start < last {
-    the_best_fit_has_no_mistake(shape, codes, said, start, last - 1)
+    no_fit_beats_the_best(shape, codes, said, start, last - 1, allow_mistake)
   }
 }

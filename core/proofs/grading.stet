@@ -44,14 +44,21 @@ spec fn Counts.show(self, lane: Int, fit: Fit) -> Bool {
 // The vector code doesn't tell apart the fits that have two mistakes or more.
 spec fn ruled_out() -> Fit { Fit { mistakes: 2, gaps: 0 } }
 
-spec fn best_placed(tiles: [Tile], placings: [Placing], steps: [Step], end: Int, lane: Int) -> Fit {
+spec fn best_placed(
+  tiles: [Tile],
+  placings: [Placing],
+  steps: [Step],
+  end: Int,
+  allow_mistake: Bool,
+  lane: Int,
+) -> Fit {
   decreases max(end, 0)
   claim result.mistakes >= 0 and result.gaps >= 0
 
   placing = placings.get(end - 1) else return ruled_out()
-  before = best_placed(tiles, placings, steps, end - 1, lane)
+  before = best_placed(tiles, placings, steps, end - 1, allow_mistake, lane)
   if bit(tiles, placing.among, lane) {
-    closer(before, by_steps(tiles, placing.own(steps), lane))
+    better(before, by_steps(tiles, placing.own(steps), lane), allow_mistake)
   } else {
     before
   }
@@ -68,20 +75,16 @@ spec fn group_in(
   allow_mistake: Bool,
   lane: Int,
 ) -> Int {
-  group_of(best_placed(tiles, placings, steps, placings.size, lane), allow_mistake)
+  group_of(best_placed(tiles, placings, steps, placings.size, allow_mistake, lane), allow_mistake)
 }
 
-// What's in `close` doesn't matter for a sign that has a fit with no mistake.
-spec fn show_fit(exact: ByGaps, close: ByGaps, allow_mistake: Bool, lane: Int, fit: Fit) -> Bool {
-  show_gaps(exact, lane, fit.mistakes == 0, fit.gaps)
-    and (fit.mistakes == 0 or show_gaps(close, lane, allow_mistake and fit.mistakes == 1, fit.gaps))
-}
-
-spec fn show_gaps(by_gaps: ByGaps, lane: Int, is_in: Bool, gaps: Int) -> Bool {
-  lanes.has(by_gaps[0], lane) == (is_in and gaps <= 0)
-    and lanes.has(by_gaps[1], lane) == (is_in and gaps <= 1)
-    and lanes.has(by_gaps[2], lane) == (is_in and gaps <= 2)
-    and lanes.has(by_gaps[3], lane) == is_in
+spec fn first_reached(reached: Reached, lane: Int) -> Int {
+  if lanes.has(reached[0], lane) { return 0 }
+  if lanes.has(reached[1], lane) { return 1 }
+  if lanes.has(reached[2], lane) { return 2 }
+  if lanes.has(reached[3], lane) { return 3 }
+  if lanes.has(reached[4], lane) { return 4 }
+  if lanes.has(reached[5], lane) { 5 } else { -1 }
 }
 
 // One block.
@@ -104,15 +107,16 @@ proof fn best_in_a_later_tile(
   placings: [Placing],
   steps: [Step],
   end: Int,
+  allow_mistake: Bool,
   lane: Int,
 ) {
   require 0 <= tile <= tiles.size, lane >= tile_size * tile, 0 <= end <= placings.size
   decreases end
-  claim best_placed(tiles[tile..], placings, steps, end, lane - tile_size * tile)
-    == best_placed(tiles, placings, steps, end, lane)
+  claim best_placed(tiles[tile..], placings, steps, end, allow_mistake, lane - tile_size * tile)
+    == best_placed(tiles, placings, steps, end, allow_mistake, lane)
 
   if end > 0 {
-    best_in_a_later_tile(tiles, tile, placings, steps, end - 1, lane)
+    best_in_a_later_tile(tiles, tile, placings, steps, end - 1, allow_mistake, lane)
     steps_in_a_later_tile(tiles, tile, placings[end - 1].own(steps), lane)
   }
 }
@@ -129,7 +133,7 @@ proof fn groups_in_a_later_tile(
     group_in(tiles, placings, steps, allow_mistake, lane)
       == group_in(tiles[tile..], placings, steps, allow_mistake, lane - tile_size * tile)
   } by {
-    best_in_a_later_tile(tiles, tile, placings, steps, placings.size, lane)
+    best_in_a_later_tile(tiles, tile, placings, steps, placings.size, allow_mistake, lane)
   }
 }
 
@@ -259,6 +263,7 @@ proof fn best_of_the_placings(
   placings: [Placing],
   steps: [Step],
   last: Int,
+  allow_mistake: Bool,
   lane: Int,
 ) {
   require are_placings(placings, steps, signs, clues),
@@ -266,23 +271,25 @@ proof fn best_of_the_placings(
     2 * last + 2 <= placings.size,
     0 <= lane < signs.lane_count()
   decreases last
-  claim best_placed(signs.tiles, placings, steps, 2 * last + 2, lane)
+  claim best_placed(signs.tiles, placings, steps, 2 * last + 2, allow_mistake, lane)
     == if signs.signs.get(lane) is some(sign) {
-      closer(
+      better(
         ruled_out(),
         best_up_to(
           clues.shape,
           sign.codes,
           clues.said,
           min(last, max(sign.phases - clues.phase_count, 0)),
+          allow_mistake,
         ),
+        allow_mistake,
       )
     } else {
       ruled_out()
     }
 
   if last > 0 {
-    best_of_the_placings(signs, clues, placings, steps, last - 1, lane)
+    best_of_the_placings(signs, clues, placings, steps, last - 1, allow_mistake, lane)
   }
 
   unfold is_placing(placings[2 * last].among, placings[2 * last].own(steps), 2 * last, signs, clues)
@@ -293,7 +300,7 @@ proof fn best_of_the_placings(
     signs,
     clues,
   )
-  unfold best_placed(signs.tiles, placings, steps, 2 * last + 2, lane) 3
+  unfold best_placed(signs.tiles, placings, steps, 2 * last + 2, allow_mistake, lane) 3
 }
 
 proof fn placings_find_the_best_fit(
@@ -318,11 +325,11 @@ proof fn placings_find_the_best_fit(
   prove every lane in 0..signs.lane_count() {
     group_in(signs.tiles, placings, steps, allow_mistake, lane)
       == if lane < signs.signs.size {
-        group_of(clues.fit_of_kept(signs.signs[lane]), allow_mistake)
+        group_of(clues.fit_of_kept(signs.signs[lane], allow_mistake), allow_mistake)
       } else {
         -1
       }
   } by {
-    best_of_the_placings(signs, clues, placings, steps, last, lane)
+    best_of_the_placings(signs, clues, placings, steps, last, allow_mistake, lane)
   }
 }

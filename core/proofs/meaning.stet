@@ -151,7 +151,8 @@ pub proof fn a_difference_is_in_the_words(
   }
 }
 
-pub proof fn true_words_have_true_numbers(
+// A description's numbers meet a sign's as their words do.
+pub proof fn numbers_fit_as_words_do(
   scheme: Scheme,
   description: [Phase],
   said: [Code],
@@ -161,13 +162,17 @@ pub proof fn true_words_have_true_numbers(
   place: Int,
 ) {
   require scheme.is_encoding(description, said), scheme.is_encoding(phases, codes)
-  require scheme.is_true_of(description, phases, start), 0 <= place < said.size
+  require start >= 0, 0 <= place < said.size
 
   spec width = shape(scheme).width()
   spec there = start * width + place
-  claim said[place] == form.unrecorded
-    or form.lacks(codes, there)
-    or (codes.get(there) else form.ended) == said[place]
+  spec (word, recorded) = (scheme.word_at(description, place), scheme.word_at(phases, there))
+  spec code = codes.get(there) else form.ended
+  claim words_differ(word, recorded) == form.is_difference(said[place], code)
+  claim words_agree(word, recorded) == (said[place] != form.unrecorded and said[place] == code)
 
   index_splits(start + place / width, place % width, width)
+  word_has_its_number(scheme, description, said, place)
+  word_has_its_number(scheme, phases, codes, there)
+  slot_has_its_feature(scheme, place % width)
 }
