@@ -15,3 +15,8 @@ test "a phase that's out of order isn't given to the wrong sign" {
     line: 3,
   }
 }
+
+test "a dash in one of a hand's cells doesn't fill in the empty ones" {
+  signs = read_signs("entry,phase,left place,left movement\nONE,1,,-\n")
+  expect signs[0].phases[0].left == :active([("movement", "-")])
+}
