@@ -20,3 +20,24 @@ test "a dash in one of a hand's cells doesn't fill in the empty ones" {
   signs = read_signs("entry,phase,left place,left movement\nONE,1,,-\n")
   expect signs[0].phases[0].left == :active([("movement", "-")])
 }
+
+test "a hand says just what its own cells do, however they're filled in" {
+  features: List<Text> = ["shape", "place", "movement"]
+  typed: List<Text> = features.map(_ => each("", " ", "-", " - ", "A"))
+  side = each("right", "left")
+  columns = features.map(feature => "{side} {feature}").join(",")
+  signs = read_signs("entry,phase,{columns}\nONE,1,{typed.join(",")}\n")
+  phase = signs[0].phases[0]
+  read = if side == "right" { phase.right } else { phase.left }
+
+  expect (read is :resting) == typed.all(cell => cell.contains("-"))
+  for at, feature in features {
+    says = if read is :active(codes) {
+      codes.first_where(((name, _)) => name == feature)?.1 else ""
+    } else {
+      "-"
+    }
+
+    expect says == typed[at].trim()
+  }
+}
