@@ -1,5 +1,6 @@
 // Reads signs from a spreadsheet that has a row for each phase, and columns such as "right place".
-// An empty cell is unrecorded, and a hand whose cells are all "-" is resting.
+// An empty cell is unrecorded, and a hand whose cells are all "-" is resting. Any other "-" is a
+// code, which `Dictionary.new` refuses unless the scheme has it.
 import csv
 import signpairs { Codes, Hand, Phase, Sign }
 
@@ -27,7 +28,7 @@ pub fn read_signs(text: Str) -> List<Sign> {
     sign.phases.push(Phase {
       right: hand(rows, "right "),
       left: hand(rows, "left "),
-      face: cells(rows, "face "),
+      face: recorded(cells(rows, "face ")),
     })
   }
 
@@ -35,21 +36,23 @@ pub fn read_signs(text: Str) -> List<Sign> {
 }
 
 fn hand(rows: csv.Reader, prefix: Str) -> Hand {
-  codes = cells(rows, prefix)
-  if not codes.is_empty() and codes.all(((_, code)) => code == "-") {
+  own = cells(rows, prefix)
+  if not own.is_empty() and own.all(((_, cell)) => cell == "-") {
     :resting
   } else {
-    :active(codes)
+    :active(recorded(own))
   }
 }
 
+// Each of one part's cells, empty or not, with its feature's name.
 fn cells(rows: csv.Reader, prefix: Str) -> Codes {
-  var codes: Codes = []
+  var own: Codes = []
   for at, column in rows.names {
     feature = column.strip_prefix(prefix) else continue
-    code = rows.row[at].trim()
-    if not code.is_empty() { codes.push((feature, code)) }
+    own.push((feature, rows.row[at].trim()))
   }
 
-  codes
+  own
 }
+
+fn recorded(own: Codes) -> Codes { own.filter(((_, cell)) => not cell.is_empty()) }
