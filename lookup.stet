@@ -64,7 +64,6 @@ inline fn ranked(found: [Fits], all: Forms, clues: Clues, allow_mistake: Bool) -
     spec before = matches
     add_grade(edit matches, found, grade, like)
     proof signs_make_matches(matches[before.size..], signs, like, grade, all, clues, allow_mistake)
-    proof one_grade_more(before, matches[before.size..], grade, all, clues, allow_mistake)
   }
 
   stragglers = stragglers_of(found, all, clues, allow_mistake)
@@ -125,16 +124,7 @@ inline fn add_lanes(edit matches: List<Match>, start: u32, graded: [Lane], like:
     // Writing the matches is most of the work, so this asks for their memory two passes ahead.
     for k in 0..16 { matches.prefetch(matches.size + 64 + 2 * k) }
     some_lanes = rest.first_items(32)
-    for at, lane in some_lanes {
-      invariant are_added(
-        matches,
-        old matches,
-        graded[..graded.size - rest.size + at].map(each => Int(start) + each),
-        like,
-      )
-
-      matches.push(Match { ..like, sign: Int(start) + lane })
-    }
+    for lane in some_lanes { matches.push(Match { ..like, sign: Int(start) + lane }) }
 
     rest = rest[some_lanes.size..]
   }

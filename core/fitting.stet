@@ -382,11 +382,7 @@ inline fn list_groups(start: u32, groups: Groups, word_count: Size, sign_count: 
           == lanes.listed(groups[i][..word_count], 64 * word_count)
     }
 
-    spec before = found
     bounds[group + 1] = lanes.list(words[..word_count], edit found, bounds[group])
-    prove every i in 0..group {
-      found[bounds[i]..bounds[i + 1]] == before[bounds[i]..bounds[i + 1]]
-    }
   }
 
   Fits { start, lanes: found, bounds }
@@ -410,7 +406,6 @@ inline fn grade_tile(
     }
   }
 
-  proof lanes.no_sign_is_set()
   var reached: Reached = [no_signs; group_count]
   for at, placing in placings {
     invariant every lane in 0..tile_size {
@@ -432,7 +427,6 @@ data Counts { once: Tile, twice: Tile, gaps: [Tile; 3] }
 inline fn count_steps(tiles: [Tile], steps: [Step]) -> Counts {
   claim every lane in 0..tile_size { result.show(lane, by_steps(tiles, steps, lane)) }
 
-  proof no_steps(tiles, steps)
   var counts = Counts { once: no_signs, twice: no_signs, gaps: [no_signs; 3] }
   for at, step in steps {
     proof one_step_more(tiles, steps, at)
@@ -467,17 +461,10 @@ inline fn into_groups(reached: Reached) -> [Tile; group_count] {
     }
   }
 
-  proof lanes.no_sign_is_set()
   var groups = reached, earlier = no_signs
   for group in 0..group_count {
     invariant every lane in 0..tile_size {
       lanes.has(earlier, lane) == (0 <= first_reached(reached, lane) < group)
-    }
-
-    invariant every done in 0..group {
-      every lane in 0..tile_size {
-        lanes.has(groups[done], lane) == (first_reached(reached, lane) == done)
-      }
     }
 
     groups[group] = lanes.without(reached[group], earlier)

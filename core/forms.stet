@@ -21,6 +21,7 @@ pub fn Shape.form(self, codes: [Code]) -> Form {
 
   var right = List<Code>(), left = List<Code>(), face = List<Code>(), rest = codes
   while not rest.is_empty() and @width() > 0 {
+    // What each part has so far, with what's left of it, is the whole part.
     invariant right + @part(rest, 0, @hand) == @part(codes, 0, @hand)
     invariant left + @part(rest, @hand, 2 * @hand) == @part(codes, @hand, 2 * @hand)
     invariant face + @part(rest, 2 * @hand, @width()) == @part(codes, 2 * @hand, @width())
@@ -148,13 +149,7 @@ pub fn Forms.append(edit self, more: Forms) {
   claim every sign in before.size()..@size() { @has_sign(sign, more, sign - before.size()) }
 
   offset = @starts[@size()]
-  for at in 1..more.starts.size {
-    invariant every i in before.starts.size..@starts.size {
-      @starts[i] == offset + more.starts[i - before.size()]
-    }
-
-    @starts.push(offset + more.starts[at])
-  }
+  for at in 1..more.starts.size { @starts.push(offset + more.starts[at]) }
 
   @codes.extend(more.codes)
   proof tables_join(before, more, @starts)

@@ -358,8 +358,6 @@ inline fn differences(a: [Code], b: [Code]) -> Differences {
   }
 
   for place in at..max(a.size, b.size) {
-    invariant count == range_list(0, place).count(i => differ_at(a, b, i))
-
     differs = form.is_difference(form.code_at(a, place), form.code_at(b, place))
     count += Int(differs)
     last = if differs { place } else { last }

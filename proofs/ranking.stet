@@ -250,8 +250,6 @@ proof fn signs_make_matches(
     every at, each in matches { each.sign == signs[at] and is_like(each, like) }
   claim are_group_matches(matches, grade, all, clues, allow_mistake) and is_ranked(matches)
   claim every each in matches { rank(each) == rank_of_grade(grade) }
-
-  unfold is_group(signs, grade, all, clues, allow_mistake)
 }
 
 // Joining the groups.
@@ -293,27 +291,6 @@ proof fn no_sign_has_the_grade(
   }
 }
 
-proof fn joined_lists_list(a: [Match], b: [Match]) {
-  claim every sign: Size { lists(a + b, sign) == (lists(a, sign) or lists(b, sign)) }
-}
-
-proof fn one_grade_more(
-  matches: [Match],
-  graded: [Match],
-  grade: Int,
-  all: Forms,
-  clues: Clues,
-  allow_mistake: Bool,
-) {
-  require 0 <= grade < ungraded, are_first_matches(matches, grade, all, clues, allow_mistake)
-  require are_group_matches(graded, grade, all, clues, allow_mistake),
-    is_ranked(graded),
-    every each in graded { rank(each) == rank_of_grade(grade) }
-  claim are_first_matches(matches + graded, grade + 1, all, clues, allow_mistake)
-
-  joined_lists_list(matches, graded)
-}
-
 proof fn stragglers_come_last(
   matches: [Match],
   stragglers: [Match],
@@ -324,8 +301,6 @@ proof fn stragglers_come_last(
   require are_first_matches(matches, ungraded, all, clues, allow_mistake)
   require are_group_matches(stragglers, ungraded, all, clues, allow_mistake), is_ranked(stragglers)
   claim are_the_matches(matches + stragglers, all, clues.said, clues.phase_count, allow_mistake)
-
-  joined_lists_list(matches, stragglers)
 }
 
 // A fit, in the teachers' words.

@@ -196,27 +196,6 @@ spec fn Column.is_marked(self, signs: [Kept], tiles: [Tile], tile_count: Int, pl
     }
 }
 
-proof fn picks_in_one_column(
-  columns: [Column],
-  codes: [Code],
-  end: Int,
-  row: Int,
-  place: Int,
-  tile_count: Int,
-  from: Int,
-  to: Int,
-) {
-  require are_laid_out(columns, tile_count, from, to), 0 <= end <= codes.size <= columns.size
-  claim if row < from { not picks(columns, codes, end, row) }
-  claim if 0 <= place < columns.size and columns[place].first <= row < columns[place].end {
-    picks(columns, codes, end, row) == (place < end and columns[place].row(codes[place]) == row)
-  }
-
-  if end > 0 {
-    picks_in_one_column(columns, codes, end - 1, row, place, tile_count, from, to)
-  }
-}
-
 proof fn marks_are_codes(
   signs: [Kept],
   tiles: [Tile],
@@ -278,19 +257,6 @@ proof fn header_is_marked(
         } else {
           signs[lane].phases >= count
         })
-  } by {
-    if lane < signs.size {
-      picks_in_one_column(
-        columns,
-        signs[lane].codes,
-        signs[lane].codes.size,
-        count * tile_count,
-        0,
-        tile_count,
-        header,
-        tiles.size,
-      )
-    }
   }
 }
 
@@ -325,10 +291,6 @@ proof fn column_is_marked(
       belongs(sign, row, tile_count, max_phases, columns)
         == (sign.codes.get(place) is some(code) and column.row(code) == row)
     }
-  } by {
-    picks_in_one_column(
-      columns, sign.codes, sign.codes.size, row, place, tile_count, header, tiles.size,
-    )
   }
 }
 

@@ -200,7 +200,6 @@ pub proof fn no_fit_beats_the_best(
 
   each_place_counts_once(codes, said, offset, said.size)
   unfold fit_at(codes, said, offset)
-  unfold count_said(said)
   if start < last {
     no_fit_beats_the_best(shape, codes, said, start, last - 1, allow_mistake)
   }

@@ -230,7 +230,6 @@ proof fn other_kinds_are_far(all: Forms, a: Int, kind_a: Kind, b: Int, kind_b: K
 
   unfold has_kind(all, a, kind_a)
   forms.sign_is_sound(all, a)
-  forms.sign_is_sound(all, b)
   if all.phases(a) < all.phases(b) { more_phases_are_far(all, a, b) }
   spec shape = all.shape
   spec (right_a, left_a) = (is_active(shape, all.at(a), 0), is_active(shape, all.at(a), 1))

@@ -14,12 +14,6 @@ spec fn by_steps(tiles: [Tile], steps: [Step], lane: Int) -> Fit {
   }
 }
 
-proof fn no_steps(tiles: [Tile], steps: [Step]) {
-  claim every lane in 0..tile_size {
-    by_steps(tiles, steps[..0], lane) == Fit { mistakes: 0, gaps: 0 }
-  }
-}
-
 proof fn one_step_more(tiles: [Tile], steps: [Step], at: Int) {
   require 0 <= at < steps.size
   claim every lane: Size {
@@ -300,7 +294,6 @@ proof fn best_of_the_placings(
     signs,
     clues,
   )
-  unfold best_placed(signs.tiles, placings, steps, 2 * last + 2, allow_mistake, lane) 3
 }
 
 proof fn placings_find_the_best_fit(

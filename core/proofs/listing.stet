@@ -79,7 +79,6 @@ proof fn nothing_is_listed(words: [u64], from: Int, to: Int) {
   if from < to {
     nothing_is_listed(words, from, to - 1)
     one_word_more(words, to - 1)
-    no_bits_between(0, 64 * (to - 1), 0, 64)
   }
 }
 

@@ -39,7 +39,6 @@ pub proof fn codes_count_as_words_do(
   claim form.differences_in(codes_a, codes_b) == scheme.differences_by_hand(a, b)
 
   spec size = max(codes_a.size, codes_b.size)
-  scaling_keeps_order(a.size, b.size, shape(scheme).width())
   prove every place in 0..size {
     form.differ_at(codes_a, codes_b, place)
       == words_differ(scheme.word_at(a, place), scheme.word_at(b, place))
@@ -172,7 +171,6 @@ pub proof fn numbers_fit_as_words_do(
   claim words_agree(word, recorded) == (said[place] != form.unrecorded and said[place] == code)
 
   index_splits(start + place / width, place % width, width)
-  word_has_its_number(scheme, description, said, place)
   word_has_its_number(scheme, phases, codes, there)
   slot_has_its_feature(scheme, place % width)
 }

@@ -35,10 +35,6 @@ pub proof fn image_by_phases(shape: Shape, codes: [Code]) {
       + shape.image(codes[shape.width()..])
 
   spec width = shape.width()
-  spec first = each_mirrored(codes[shape.hand..2 * shape.hand])
-    + each_mirrored(codes[..shape.hand])
-    + each_mirrored(codes[2 * shape.hand..width])
-  prove every place in 0..width { shape.image(codes)[place] == first[place] }
 
   prove every place in width..codes.size {
     shape.image(codes)[place] == shape.image(codes[width..])[place - width]

@@ -177,8 +177,6 @@ proof fn none_were_dropped(
 proof fn a_gap_leaves_no_pairs(blank: Shelf, all: Forms, entries: [u32], sign: Int) {
   require not all.is_recorded(sign), blank.ends == [Ends {}]
   claim blank.holds(0, all, entries, sign, :pairs)
-
-  none_before_the_first(all, entries, sign)
 }
 
 proof fn rank_is_ignored(link: Link, ranked: Link, all: Forms, sign: Int) {

@@ -230,7 +230,6 @@ proof fn kept_signs_are_as_far(query: Query, all: Forms, sign: Int, other: Int, 
 
   spec shape = all.shape
   forms.mirroring_twice_changes_nothing(shape, all.at(sign))
-  forms.mirroring_twice_changes_nothing(shape, all.at(other))
   forms.either_can_be_mirrored(shape, all.at(sign), all.at(other))
   if query.is_one_way { one_handed_signs_are_near_one_way(all, sign, other, kind) }
 }
