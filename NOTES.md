@@ -3,6 +3,10 @@
 ## Open questions
 - **Is a change in both hands one difference or two?** Here it's two: each feature of each hand, in each phase, is counted by itself. Teachers who want a two-handed sign's handshape to count once can give the second hand a code such as "same as the other hand".
 - **Can a sign and its mirror image be two signs,** as the signs for left and right may be? SPEC.md says that swapping hands never makes a different sign, so here they can't, and they're never offered as each other's wrong answers.
+- **Are "BOM DIA", "BOM-DIA" and "BOM  DIA" one entry?** Here they're three, as are names that differ by a no-break space inside or by an invisible character, so one can be offered as another's wrong answer. And two meanings that share a name, such as MANGA, are one entry. Names could be matched more loosely, or each entry could have an id.
+- **Should a hand that's left out be taken as resting?** Here it's unrecorded. Two signs that each record only one hand could then be each other's mirror image, so `compare` finds no difference in their hands, however unlike they are, and neither has pairs or exercises.
+- **Should `find` forgive a phase that the learner skipped or added?** Here a description of a sign's first and third phases doesn't find it. With `allow_mistake`, a stray feature in a phase after the sign's last is forgiven only if the description begins at its first, and one before its first never is.
+- **Should the demo refuse a column that it doesn't know?** Here it ignores one, so that a sheet can have notes, but "Right place" with a capital is then silently unrecorded.
 
 ## Rules that must always hold
 1. The differences between two signs are the ones I'd count by hand, code by code.
@@ -11,6 +15,7 @@
 4. A sign made left-handed is the same sign.
 5. A learner is never marked wrong for choosing another region's way to sign the same entry, even if that's also how some other entry is signed.
 6. A learner whose description is right, however little it says, finds the sign.
+7. In a search, a sign gets credit for all that the learner got right about it, even if its other hand or another phase is unrecorded.
 
 ## Other rules
 - When two signs have as many differences both ways round, the one with fewer gaps counts, and then the one that isn't mirrored.

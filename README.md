@@ -55,7 +55,7 @@ demo/ is a fuller program to start from, which reads its signs from a spreadshee
 - **A sign** is a list of phases, and each has codes for the right hand, the left hand and the face. Each feature of each of those counts as one difference. If you code a dominant and a non-dominant hand, give the dominant one as `right`.
 - **A feature that you leave out is unrecorded.** It's a *gap*, which is neither a difference nor an agreement. So mark a hand that isn't used as `:resting`.
 - **Handedness.** Two signs are also compared with one of them mirrored, and the closer way counts. Mirroring swaps the hands for the whole sign, and swaps the codes in your `mirror_pairs`. List every code that names a left or a right there.
-- **Regional variants** are signs with the same `entry`. A wrong answer is never a variant of the right one, nor another entry's sign that looks, or may look, like such a variant.
+- **Regional variants** are signs with the same `entry`, so spell it the same way in each: "BOM DIA" and "BOM-DIA" are two entries. A wrong answer is never a variant of the right one, nor another entry's sign that looks, or may look, like such a variant.
 - **A code that isn't in your scheme is refused,** so a typo can't become a difference.
 
 ## Speed
