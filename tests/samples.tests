@@ -31,6 +31,17 @@ pub fn one_handed(entry: Str, shape: Str, place: Str) -> Sign {
   Sign { entry, phases: [phase(hand(shape, place))] }
 }
 
+// An even smaller scheme, with nothing for the face.
+pub fn faceless_dictionary(take signs: List<Sign>) -> Dictionary {
+  handshape = Feature { name: "handshape", codes: ["A", "B"] }
+  place = Feature { name: "place", codes: ["chin", "chest", "forehead"] }
+  Dictionary.new(Scheme.new([handshape, place]), signs)
+}
+
+pub fn faceless_phase(handshape: Str, place: Str) -> Phase {
+  Phase { right: :active([("handshape", handshape), ("place", place)]), left: :resting }
+}
+
 // There are so few codes and entries that near misses, homonyms and variants are all common.
 pub fn random_signs(
   edit rng: random.Rng,
