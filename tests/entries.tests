@@ -1,5 +1,7 @@
+import random
 import signpairs { Difference, Neighbors, Pair, Sign, SignError }
-import ./samples { faceless_dictionary, faceless_phase }
+import ./plain
+import ./samples { faceless_dictionary, faceless_phase, typed_any_way }
 
 fn sign(entry: Str, handshape: Str, place: Str = "chin") -> Sign {
   Sign { entry, phases: [faceless_phase(handshape, place)] }
@@ -63,5 +65,45 @@ test "a name with nothing left is blank" {
     position: 1,
     problem: :blank_entry,
     ..,
+  }
+}
+
+// Some of these are others run together, and the last three only look like separators.
+const vocabulary: [Str] = ["a", "á", "aá", "aa", "2", ".", "\u{2016}", "\u{2212}"]
+
+fn any_words(edit rng: random.Rng) -> List<Text> {
+  List.filled_by(1 + rng.below(3), _ => vocabulary[rng.below(vocabulary.size)])
+}
+
+test "signs are of one entry exactly when the same words were meant" (seed: u32) {
+  var rng = random.new(seed)
+  meant = List.filled_by(30, _ => any_words(edit rng))
+  signs = meant.map(words => sign(typed_any_way(edit rng, words), ["A", "B"][rng.below(2)]))
+  dictionary = faceless_dictionary(signs)
+  expect dictionary.signs == signs
+  for a in 0..signs.size {
+    for b in 0..signs.size {
+      expect dictionary.are_variants(a, b) == (meant[a] == meant[b])
+    }
+  }
+}
+
+test "a name with no words is blank, however it's typed" (seed: u32) {
+  var rng = random.new(seed)
+  expect faceless_dictionary([sign(typed_any_way(edit rng, []), "A")]) fails SignError {
+    problem: :blank_entry,
+    ..,
+  }
+}
+
+test "any other name is accepted, and matches just the names with its words" (name: Text, c: Char) {
+  names = ["{name}", "{name}{c}", "{c}{name}", "{name}{c}a", "{name} a", "{name}a"].filter(
+    each => not plain.words_of(each).is_empty()
+  )
+  dictionary = faceless_dictionary(names.map(each => sign(each, "A")))
+  for i, a in names {
+    for j, b in names {
+      expect dictionary.are_variants(i, j) == plain.is_one_entry(a, b)
+    }
   }
 }

@@ -4,9 +4,26 @@ import random
 import signpairs {
   Codes, Comparison, Difference, Exercise, Hand, Match, Neighbors, Pair, Part, Phase, Sign, Value,
 }
+import unicode
 
 // The names of a scheme's features.
 pub data Names { hand: List<Text> = ["shape", "place"], face: List<Text> = ["head"] }
+
+// Two names match if they have the same words, whatever is between or around those.
+pub fn is_one_entry(a: Str, b: Str) -> Bool { words_of(a) == words_of(b) }
+
+pub fn words_of(name: Str) -> List<Text> {
+  var seen = ""
+  for c in name.chars {
+    if not unicode.is_default_ignorable(c) { seen.push_char(c) }
+  }
+
+  for dash in ["-", "_", "\u{2010}", "\u{2011}", "\u{2012}", "\u{2013}", "\u{2014}", "\u{2015}"] {
+    seen = seen.replace(dash, " ")
+  }
+
+  unicode.words(seen).map(word => unicode.name_key(word))
+}
 
 pub fn left_handed(phases: [Phase]) -> List<Phase> {
   phases.map(phase => Phase {
@@ -83,7 +100,7 @@ fn compare_as_written(a: [Phase], b: [Phase], names: Names) -> Comparison {
 pub fn neighbors(signs: [Sign], first: Size, names: Names = Names {}) -> Neighbors {
   var found = Neighbors {}
   for second, other in signs {
-    if other.entry == signs[first].entry { continue }
+    if is_one_entry(other.entry, signs[first].entry) { continue }
     Comparison { differences, gaps, is_mirrored } =
       compare(signs[first].phases, other.phases, names)
     match (differences.size, gaps) {
@@ -99,9 +116,9 @@ pub fn neighbors(signs: [Sign], first: Size, names: Names = Names {}) -> Neighbo
 
 // Whether anyone, in any region, might sign this entry with these phases.
 pub fn could_mean(signs: [Sign], phases: [Phase], entry: Str, names: Names = Names {}) -> Bool {
-  signs.any(
-    sign => sign.entry == entry and compare(phases, sign.phases, names).differences.is_empty()
-  )
+  signs.any(sign => {
+    is_one_entry(sign.entry, entry) and compare(phases, sign.phases, names).differences.is_empty()
+  })
 }
 
 // Teachers print their lessons by seed, so a seed has to keep giving the exercise that it did.

@@ -1,6 +1,7 @@
 // A small scheme, and signs that are written in it, by hand or at random.
 import random
 import signpairs { Codes, Dictionary, Feature, Hand, Phase, Scheme, Sign }
+import unicode
 
 pub fn hand_features() -> List<Feature> {
   [
@@ -62,10 +63,54 @@ pub fn random_signs(
       phases.push(random_phase(edit rng, gap_chance, hands, face))
     }
 
-    signs.push(Sign { entry: "entry {rng.below(count)}", phases })
+    number = "{rng.below(count)}"
+    signs.push(Sign { entry: typed_any_way(edit rng, ["sábado", number]), phases })
   }
 
   signs
+}
+
+const separators: [Str] = [
+  " ",
+  "\t",
+  "\n",
+  "\u{a0}",
+  "\u{2003}",
+  "\u{3000}",
+  "-",
+  "_",
+  "\u{2010}",
+  "\u{2013}",
+  "\u{2015}",
+]
+
+const invisibles: [Str] = ["\u{ad}", "\u{34f}", "\u{200b}", "\u{200f}", "\u{feff}", "\u{e0100}"]
+
+// One of the many ways to type a name that has these words.
+pub fn typed_any_way(edit rng: random.Rng, words: [Text]) -> Text {
+  var spaced = separator_run(edit rng, 0)
+  for at, word in words {
+    if at > 0 { spaced.add(separator_run(edit rng, 1)) }
+    cased = if rng.chance(0.5) { unicode.upper(word) } else { word }
+    spaced.add(if rng.chance(0.5) { unicode.nfd(cased) } else { cased })
+  }
+
+  spaced.add(separator_run(edit rng, 0))
+
+  // An invisible character can be anywhere, even between a letter and its accent.
+  var typed = some_invisibles(edit rng)
+  for c in spaced.chars { typed.add("{c}{some_invisibles(edit rng)}") }
+  typed
+}
+
+fn separator_run(edit rng: random.Rng, fewest: Size) -> Text {
+  List.filled_by(fewest + rng.below(3), _ => separators[rng.below(separators.size)]).join("")
+}
+
+fn some_invisibles(edit rng: random.Rng) -> Text {
+  var run = ""
+  while rng.chance(0.2) { run.add(invisibles[rng.below(invisibles.size)]) }
+  run
 }
 
 pub fn random_phase(
