@@ -3,7 +3,6 @@
 ## Open questions
 - **Is a change in both hands one difference or two?** Here it's two: each feature of each hand, in each phase, is counted by itself. Teachers who want a two-handed sign's handshape to count once can give the second hand a code such as "same as the other hand".
 - **Can a sign and its mirror image be two signs,** as the signs for left and right may be? SPEC.md says that swapping hands never makes a different sign, so here they can't, and they're never offered as each other's wrong answers.
-- **Are "BOM DIA", "BOM-DIA" and "BOM  DIA" one entry?** Here they're three, as are names that differ by a no-break space inside or by an invisible character, so one can be offered as another's wrong answer. And two meanings that share a name, such as MANGA, are one entry. Names could be matched more loosely, or each entry could have an id.
 - **Should a hand that's left out be taken as resting?** Here it's unrecorded. Two signs that each record only one hand could then be each other's mirror image, so `compare` finds no difference in their hands, however unlike they are, and neither has pairs or exercises.
 - **Should `find` forgive a phase that the learner skipped or added?** Here a description of a sign's first and third phases doesn't find it. With `allow_mistake`, a stray feature in a phase after the sign's last is forgiven only if the description begins at its first, and one before its first never is.
 - **Should the demo refuse a column that it doesn't know?** Here it ignores one, so that a sheet can have notes, but "Right place" with a capital is then silently unrecorded.
@@ -16,6 +15,7 @@
 5. A learner is never marked wrong for choosing another region's way to sign the same entry, even if that's also how some other entry is signed.
 6. A learner whose description is right, however little it says, finds the sign.
 7. In a search, a sign gets credit for all that the learner got right about it, even if its other hand or another phase is unrecorded.
+8. Two signs are of one entry exactly when their names match by the rule in README.md, and then neither is ever a wrong answer for the other.
 
 ## Other rules
 - When two signs have as many differences both ways round, the one with fewer gaps counts, and then the one that isn't mirrored.
@@ -27,7 +27,8 @@
 - A variant with so little recorded that it could be any sign leaves its entry with no exercises.
 - Two wrong answers in an exercise are never of one entry, and never look alike.
 - A seed keeps giving the same exercise for the same dictionary, from one version of the package to the next.
-- An entry's name ignores case, spaces around it and how an accent was typed. Accents themselves count. Features and codes ignore only how an accent was typed.
+- In an entry's name, a hyphen is "-" or one of U+2010 to U+2015. A look-alike, such as the minus sign U+2212, counts as a letter does, and a soft hyphen is invisible.
+- Features and codes ignore only how an accent was typed.
 - A sign with a blank entry or no phases is refused, and so is a feature that's given two different codes in one place. One bad sign refuses the whole dictionary, and the first is the one that's reported.
 - A description's phases have to be consecutive, but can begin at any phase of a sign. `find` lists each variant separately.
 - `find` ranks by how many features are confirmed, then by mistakes, and then by position. Where a description fits one sign in several ways, the one that ranks highest counts. A description that says nothing fits every sign.

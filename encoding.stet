@@ -53,7 +53,7 @@ fn encode_sign(scheme: Scheme, sign: Sign, position: Size) -> List<Code> fails S
   entry = sign.entry[..]
 
   // Signs without a name would all be taken for variants of each other.
-  if unicode.trim(entry).is_empty() { fail SignError { position, entry, problem: :blank_entry } }
+  if naming.is_blank(entry) { fail SignError { position, entry, problem: :blank_entry } }
   if sign.phases.is_empty() { fail SignError { position, entry, problem: :no_phases } }
   coding.encode(scheme, sign.phases) catch error {
     fail SignError { position, entry, problem: :miscoded(error) }
@@ -63,7 +63,7 @@ fn encode_sign(scheme: Scheme, sign: Sign, position: Size) -> List<Code> fails S
 spec fn is_acceptable(scheme: Scheme, sign: Sign) -> Bool {
   opaque
 
-  not unicode.trim(sign.entry).is_empty()
+  not naming.is_blank(sign.entry)
     and not sign.phases.is_empty()
     and every phase in sign.phases { scheme.accepts(phase) }
 }

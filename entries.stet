@@ -12,7 +12,7 @@ fn Entries.new(signs: [Sign]) -> Entries {
   // Variants are usually listed together, and then only the first needs a key.
   keys: List<Text?> = parallel.filled_by(signs.size, at => {
     if at > 0 and signs[at].entry == signs[at - 1].entry { return none }
-    unicode.name_key(signs[at].entry)
+    naming.key(signs[at].entry)
   })
 
   var of = List<u32>(), next = List<u32>(), firsts = Map<Str, u32>(), entry = u32(0)
@@ -75,7 +75,7 @@ spec fn Entries.groups(self, signs: [Sign]) -> Bool {
   }
 }
 
-spec fn name_of(sign: Sign) -> Text { unicode.name_key(sign.entry) }
+spec fn name_of(sign: Sign) -> Text { naming.key(sign.entry) }
 
 // Each sign leads to its entry's previous one, and the first leads to the last.
 spec fn are_rings(of: [u32], next: [u32]) -> Bool {

@@ -17,13 +17,13 @@ part proofs/ranking
 
 import parallel
 import random
-import unicode
 import cpu/simd512
 import ./core/block { Block }
 import ./core/form { Code }
 import ./core/fitting { Clues, Fits }
 import ./core/forms { Forms }
 import ./core/lanes { Lane }
+import ./core/naming
 import ./core/near { Link, Near, Neighborhoods }
 import ./core/scheme as coding
 
@@ -42,7 +42,8 @@ pub type CodingError = coding.CodingError
 pub type CodingProblem = coding.CodingProblem
 
 // One way to sign an entry. Signs with the same entry are each other's variants, even if its name
-// was typed in another case or with spaces around it. The region is only a label.
+// was typed with another case, other spaces or hyphens, or invisible characters. The region is only
+// a label.
 pub data Sign { entry: Text, region: Text = "", phases: List<Phase> }
 
 pub data SignError { position: Size, entry: Text, problem: SignProblem }
@@ -97,7 +98,7 @@ pub fn Dictionary.are_variants(self, first: Size, second: Size) -> Bool {
   require first < @signs.size, second < @signs.size
 
   claim result == @is_one_entry(first, second)
-  claim result == (unicode.name_key(@signs[first].entry) == unicode.name_key(@signs[second].entry))
+  claim result == (naming.key(@signs[first].entry) == naming.key(@signs[second].entry))
 
   @entries.of[first] == @entries.of[second]
 }
