@@ -80,7 +80,8 @@ The whole run takes about 0.2 s, or 0.3 s on one core. Its peak is 135 MB, of wh
 
 ## What's proved
 These hold for every scheme and dictionary, vector code included. laws.stet states the main rules in the teachers' words, and each public call has its own claims at its top.
-- **Loading.** `Dictionary.new` accepts the signs exactly when each has an entry and a phase, uses only the scheme's codes, and gives no feature two codes at once. Two signs are variants exactly when their entries' names have the same `unicode.name_key`.
+- **Loading.** `Dictionary.new` accepts the signs exactly when each has a word in its entry's name, has a phase, uses only the scheme's codes, and gives no feature two codes at once.
+- **Entries.** Two signs are variants exactly when their names match by the rule above: drop the invisible characters, put one space between the words, and compare them by `unicode.name_key`.
 - **Counting.** `compare` gives as many differences as you'd count by hand, word by word, whichever way round is closer. Its gaps are those of a plain count of the stored codes, and there are none exactly when both signs are recorded in full. Pairs, neighbors and exercises go by that same count.
 - **Handedness.** Swap a sign's hands, and the codes in your `mirror_pairs`, and it has no difference from the original. Any other sign has as many differences from the one as from the other. Taking two signs in the other order changes no count.
 - **`pairs`** returns every two signs of different entries that are recorded in full and have one difference, once each and in order, and nothing else. Each pair names the phase, the part, the feature and the codes that differ, and is mirrored only if it has to be.
@@ -91,11 +92,12 @@ These hold for every scheme and dictionary, vector code included. laws.stet stat
 Where the proofs stop:
 - They cover calls that return. That a call with good input doesn't panic or hang is only tested.
 - `exercise_on` is proved for an `is_wanted` that looks its argument up in a list, which stands for any that depends on nothing else.
-- They take Stet's libraries at their word: that parallel work gives a plain loop's result, and that a shuffle only reorders. What counts as one name is whatever `unicode.name_key` and `unicode.nfc` say.
+- They take Stet's libraries at their word: that parallel work gives a plain loop's result, and that a shuffle only reorders. Case, accents and which characters are invisible are whatever its `unicode` library says.
 
 ## What's only tested
 The tests compare each call with a plain version that works on the teachers' own words (tests/plain.tests), or with examples. test/full_size.stet checks a sample of the answers for 30,000 signs, and test/same_answers.stet checks that three large runs keep giving the same answers. These rest on tests alone:
 - Which schemes `Scheme.new` accepts.
+- Which characters count as white space, hyphens, dashes or underscores. A test tries every character.
 - Which mistake a refusal reports, and its wording.
 - Which features and codes `compare` names, their order, and its `is_mirrored`. Only their number is proved.
 - Which of the fair choices an exercise draws, their order, and that a seed keeps giving the same exercise.
