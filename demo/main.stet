@@ -23,8 +23,10 @@ fn scheme() -> Scheme {
   Scheme.new(hand: [handshape, place, movement], face: [expression])
 }
 
-fn main() {
-  dictionary = Dictionary.new(scheme(), spreadsheet.read_signs(sheet))
+fn main() { report_on(sheet) }
+
+fn report_on(text: Str) {
+  dictionary = Dictionary.new(scheme(), spreadsheet.read_signs(text))
 
   Console.print("Pairs with a single difference:")
   for pair in dictionary.pairs() {
