@@ -5,7 +5,6 @@
 - **Can a sign and its mirror image be two signs,** as the signs for left and right may be? SPEC.md says that swapping hands never makes a different sign, so here they can't, and they're never offered as each other's wrong answers.
 - **Should a hand that's left out be taken as resting?** Here it's unrecorded. Two signs that each record only one hand could then be each other's mirror image, so `compare` finds no difference in their hands, however unlike they are, and neither has pairs or exercises.
 - **Should `find` forgive a phase that the learner skipped or added?** Here a description of a sign's first and third phases doesn't find it. With `allow_mistake`, a stray feature in a phase after the sign's last is forgiven only if the description begins at its first, and one before its first never is.
-- **Should the demo refuse a column that it doesn't know?** Here it ignores one, so that a sheet can have notes, but "Right place" with a capital is then silently unrecorded.
 
 ## Rules that must always hold
 1. The differences between two signs are the ones I'd count by hand, code by code.
@@ -16,6 +15,7 @@
 6. A learner whose description is right, however little it says, finds the sign.
 7. In a search, a sign gets credit for all that the learner got right about it, even if its other hand or another phase is unrecorded.
 8. Two signs are of one entry exactly when their names match by the rule in README.md, and then neither is ever a wrong answer for the other.
+9. Nothing that a teacher typed in the demo's sheet is dropped in silence, unless it's in a column of notes.
 
 ## Other rules
 - When two signs have as many differences both ways round, the one with fewer gaps counts, and then the one that isn't mirrored.
@@ -32,3 +32,5 @@
 - A sign with a blank entry or no phases is refused, and so is a feature that's given two different codes in one place. One bad sign refuses the whole dictionary, and the first is the one that's reported.
 - A description's phases have to be consecutive, but can begin at any phase of a sign. `find` lists each variant separately.
 - `find` ranks by how many features are confirmed, then by mistakes, and then by position. Where a description fits one sign in several ways, the one that ranks highest counts. A description that says nothing fits every sign.
+- In the demo's sheet, a cell with only spaces is empty, but a heading with only spaces is refused. Columns of notes can share a heading, and no others can. A row with more or fewer cells than there are headings is refused, even if the extra ones are empty.
+- The demo refuses a sign whose rows don't all spell its entry and region in exactly the same way, since only one spelling could be given back.

@@ -125,3 +125,14 @@ test "a row has to have a cell for each column, or its cells could have slid int
     kind: :wrong_cell_count,
   }
 }
+
+test "a cell after the last heading is in a column with none" {
+  expect read_signs("{header}ONE,1,chin,,,tap\n") fails BadColumn.no_heading(6)
+}
+
+test "a heading is checked even if there's nothing under it" {
+  expect read_signs("entry,phase,Region\n{each("", "ONE,1,\n")}") fails BadColumn.unknown_heading(
+    3,
+    "Region",
+  )
+}
