@@ -1,10 +1,7 @@
 # Notes
 
 ## Open questions
-- **Is a change in both hands one difference or two?** Here it's two: each feature of each hand, in each phase, is counted by itself. Teachers who want a two-handed sign's handshape to count once can give the second hand a code such as "same as the other hand".
-- **Can a sign and its mirror image be two signs,** as the signs for left and right may be? SPEC.md says that swapping hands never makes a different sign, so here they can't, and they're never offered as each other's wrong answers.
-- **Should a hand that's left out be taken as resting?** Here it's unrecorded. Two signs that each record only one hand could then be each other's mirror image, so `compare` finds no difference in their hands, however unlike they are, and neither has pairs or exercises.
-- **Should `find` forgive a phase that the learner skipped or added?** Here a description of a sign's first and third phases doesn't find it. With `allow_mistake`, a stray feature in a phase after the sign's last is forgiven only if the description begins at its first, and one before its first never is.
+None.
 
 ## Rules that must always hold
 1. The differences between two signs are the ones I'd count by hand, code by code.
@@ -18,6 +15,9 @@
 9. Nothing that a teacher typed in the demo's sheet is dropped in silence, unless it's in a column of notes.
 
 ## Other rules
+- A change in both hands is two differences. Teachers who want a two-handed sign's handshape to count once can give the second hand a code such as "same as the other hand".
+- A sign and its mirror image are one sign, even the signs for left and right, so they're never each other's wrong answers.
+- A hand that's left out is unrecorded, and is never taken as resting. Two signs that each record only one hand could then be each other's mirror image, so `compare` finds no difference in their hands, however unlike they are.
 - When two signs have as many differences both ways round, the one with fewer gaps counts, and then the one that isn't mirrored.
 - A phase that only one of two signs has is a difference in each of its recorded features. Phases are lined up from the first, so signs that differ by a phase at the start aren't near each other.
 - A resting hand differs from an active one in each recorded feature.
@@ -31,6 +31,7 @@
 - Features and codes ignore only how an accent was typed.
 - A sign with a blank entry or no phases is refused, and so is a feature that's given two different codes in one place. One bad sign refuses the whole dictionary, and the first is the one that's reported.
 - A description's phases have to be consecutive, but can begin at any phase of a sign. `find` lists each variant separately.
+- `find` doesn't forgive a phase that the learner skipped or added. With `allow_mistake`, a stray feature in a phase after the sign's last is forgiven only if the description begins at its first, and one before its first never is.
 - `find` ranks by how many features are confirmed, then by mistakes, and then by position. Where a description fits one sign in several ways, the one that ranks highest counts. A description that says nothing fits every sign.
 - In the demo's sheet, a cell with only spaces is empty, but a heading with only spaces is refused. Columns of notes can share a heading, and no others can. A row with more or fewer cells than there are headings is refused, even if the extra ones are empty.
 - The demo refuses a sign whose rows don't all spell its entry and region in exactly the same way, since only one spelling could be given back.

@@ -53,7 +53,7 @@ demo/ is a fuller program to start from, which reads its signs from a spreadshee
 
 ## How signs are compared
 - **A sign** is a list of phases, and each has codes for the right hand, the left hand and the face. Each feature of each of those counts as one difference. If you code a dominant and a non-dominant hand, give the dominant one as `right`.
-- **A feature that you leave out is unrecorded.** It's a *gap*, which is neither a difference nor an agreement. So mark a hand that isn't used as `:resting`.
+- **A feature that you leave out is unrecorded.** It's a *gap*, which is neither a difference nor an agreement. A hand that you leave out is unrecorded too, and is never taken as resting, so **that sign has no pairs or exercises.** Mark a hand that isn't used as `:resting`.
 - **Handedness.** Two signs are also compared with one of them mirrored, and the closer way counts. Mirroring swaps the hands for the whole sign, and swaps the codes in your `mirror_pairs`. List every code that names a left or a right there.
 - **Regional variants** are signs with the same `entry`. A wrong answer is never a variant of the right one, nor another entry's sign that looks, or may look, like such a variant.
 - **Entries' names** match whatever their case, and however an accent was typed, though accents themselves count. So "BOM DIA", "bom  dia" and "BOM-DIA" are one entry. Each name is given back as you typed it.
@@ -61,6 +61,7 @@ demo/ is a fuller program to start from, which reads its signs from a spreadshee
   - Any run of white space, hyphens, dashes (U+2010 to U+2015) and underscores counts as one space, or as nothing at either end. A name with nothing left is refused as blank.
   - Nothing else is guessed, so "BOMDIA" is another entry, and can be a wrong answer for "BOM DIA".
   - Two meanings that share a name, such as MANGA, are one entry unless you name them apart, as in "MANGA (fruta)" and "MANGA (roupa)".
+- **`find` doesn't forgive a skipped or added phase.** A description can begin at any phase of a sign, but has to go on from there in order, and `allow_mistake` still forgives only one feature. An empty `Phase {}` can stand for one that the learner missed.
 - **A code that isn't in your scheme is refused,** so a typo can't become a difference.
 
 ## Speed

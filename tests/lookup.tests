@@ -1,7 +1,7 @@
 import random
 import signpairs { Codes, CodingError, Dictionary, Hand, Match, Phase, Sign }
 import ./plain
-import ./samples { dictionary_of, hand, one_handed, phase }
+import ./samples { dictionary_of, faceless_dictionary, faceless_phase, hand, one_handed, phase }
 
 fn sample() -> Dictionary {
   dictionary_of([
@@ -48,6 +48,20 @@ test "and does so even if its other hand, or another phase, is unrecorded" {
 test "phases have to be in the sign's order" {
   expect found([seen("C", "?"), seen("A", "?")]) == [2]
   expect found([seen("A", "?"), seen("C", "?")]) == []
+}
+
+test "a skipped phase isn't forgiven, but an empty one can stand for it" {
+  phases = [
+    faceless_phase("A", "forehead"),
+    faceless_phase("A", "chin"),
+    faceless_phase("B", "chest"),
+  ]
+  dictionary = faceless_dictionary([Sign { entry: "ONE", phases }])
+  first = Phase { right: :active([("place", "forehead")]) }
+  last = Phase { right: :active([("place", "chest")]) }
+  expect dictionary.find([first, last]) == []
+  expect dictionary.find([first, Phase {}, last])
+    == [Match { sign: 0, confirmed: 2, unconfirmed: 0, mistakes: 0 }]
 }
 
 test "a description that says nothing fits every sign, and confirms nothing" {

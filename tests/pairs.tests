@@ -27,6 +27,15 @@ test "a feature that neither sign has recorded doesn't make them a pair" {
   expect dictionary.pairs() == [] and dictionary.neighbors(0) == Neighbors { undecided: [1] }
 }
 
+test "a sign with a hand left out has no pairs or exercises" {
+  dictionary = dictionary_of([
+    Sign { entry: "ONE", phases: [phase(hand("A", "chin"), left: :active([]))] },
+    one_handed("TWO", "B", "chin"),
+  ])
+
+  expect dictionary.pairs() == [] and dictionary.exercise(each(0, 1), 1) is none
+}
+
 test "signs that have one difference as written, and none in a mirror, aren't a pair" {
   both = hand("A", "chin")
   dictionary = dictionary_of(["tilted left", "tilted right"].map(head => {
