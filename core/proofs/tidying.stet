@@ -60,8 +60,5 @@ proof fn words_need_a_letter(name: [Char]) {
   if name.last() is some(c) {
     words_need_a_letter(name[..name.size - 1])
     reading_one_more(name[..name.size - 1], c)
-    prove name == name[..name.size - 1] + [c]
-  } else {
-    unfold words_of(name)
   }
 }
