@@ -49,3 +49,8 @@ test "a cell under no heading refuses the sheet, with its column's number" {
   outcome = outcome_of(with_two_more_columns("tap"))
   expect outcome.refusal.contains("column 12 ") and outcome.printed == ""
 }
+
+test "a sheet with any number of signs gets a report, even with none" {
+  outcome = outcome_of(sheet.lines()[..each(0..=sheet.lines().size)].join("\n"))
+  expect outcome.refusal == "" and outcome.printed.contains("A learner saw")
+}
