@@ -34,8 +34,10 @@ fn report_on(text: Str) {
     Console.print("  {names}, in {explain(pair.difference)}")
   }
 
-  Console.print("Perhaps pairs with {label(dictionary, 0)}, once they're recorded in full:")
-  for sign in dictionary.neighbors(0).undecided { Console.print("  {label(dictionary, sign)}") }
+  if not dictionary.signs.is_empty() {
+    Console.print("Perhaps pairs with {label(dictionary, 0)}, once they're recorded in full:")
+    for sign in dictionary.neighbors(0).undecided { Console.print("  {label(dictionary, sign)}") }
+  }
 
   for entry in ["APRENDER", "MÃE"] {
     answer = dictionary.signs.find_where(sign => sign.entry == entry) else continue
