@@ -13,9 +13,12 @@ None.
 7. In a search, a sign gets credit for all that the learner got right about it, even if its other hand or another phase is unrecorded.
 8. Two signs are of one entry exactly when their names match by the rule in README.md, and then neither is ever a wrong answer for the other.
 9. Nothing that a teacher typed in the demo's sheet is dropped in silence, unless it's in a column of notes.
+10. A lesson gives every minimal pair by the rule in README.md and no other, whichever hand is dominant in either sign.
+11. In a lesson too, an unrecorded feature is never taken as agreeing. A sign with a gap in a feature that isn't set aside has no minimal pairs.
+12. No lesson marks a learner wrong for choosing any region's way to sign the answer's entry. A difference in a feature that's set aside never makes a choice fair.
 
 ## Other rules
-- A change in both hands is two differences. Teachers who want a two-handed sign's handshape to count once can give the second hand a code such as "same as the other hand".
+- A change in both hands is two differences, so it's never one of the dictionary's own pairs. A lesson can take it as one change.
 - A sign and its mirror image are one sign, even the signs for left and right, so they're never each other's wrong answers.
 - A hand that's left out is unrecorded, and is never taken as resting. Two signs that each record only one hand could then be each other's mirror image, so `compare` finds no difference in their hands, however unlike they are.
 - When two signs have as many differences both ways round, the one with fewer gaps counts, and then the one that isn't mirrored.
@@ -26,7 +29,11 @@ None.
 - Two signs are a pair even if one of them looks like a variant of the other. Only exercises leave those out.
 - A variant with so little recorded that it could be any sign leaves its entry with no exercises.
 - Two wrong answers in an exercise are never of one entry, and never look alike.
-- A seed keeps giving the same exercise for the same dictionary, from one version of the package to the next.
+- A seed keeps giving the same exercise for the same dictionary, or the same lesson, from one version of the package to the next. A lesson's needn't be the one that the dictionary gives for that seed.
+- A lesson's features are always named as the hands' or the face's. A name that only the other has is unknown, and one that both have is two features. A feature of the hands is one feature, whichever hand a gap is in.
+- A lesson is refused for its topic first, and then for the first bad feature among those set aside.
+- With all the hands' features set aside, a lesson can't tell a resting hand from an active one. Signs with different numbers of phases are never a minimal pair.
+- In what to record next, a sign is only counted if the two have a recorded difference both ways round, and are of different entries. The count is no promise, since the missing codes may turn out to differ.
 - In an entry's name, a hyphen is "-" or one of U+2010 to U+2015. A look-alike, such as the minus sign U+2212, counts as a letter does, and a soft hyphen is invisible.
 - Features and codes ignore only how an accent was typed.
 - A sign with a blank entry or no phases is refused, and so is a feature that's given two different codes in one place. One bad sign refuses the whole dictionary, and the first is the one that's reported.
