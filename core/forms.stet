@@ -15,6 +15,20 @@ pub type FeatureCount = Int where 0 <= it <= 1 << 48
 // The number of codes in a phase.
 pub fn Shape.width(self) -> Size { 2 * @hand + @face }
 
+// Features are numbered with the hands' first, and then the face's. Both hands share a number.
+pub fn Shape.feature_at(self, place: Size) -> Size {
+  slot = place % @width()
+  if slot < @hand { slot } else { slot - @hand }
+}
+
+// The parts of the body are numbered in the order that a phase has them.
+pub const left_hand = 1
+
+pub fn Shape.part_at(self, place: Size) -> Size {
+  slot = place % @width()
+  if slot < @hand { 0 } else if slot < 2 * @hand { left_hand } else { 2 }
+}
+
 pub fn Shape.form(self, codes: [Code]) -> Form {
   proved require @is_whole(codes.size)
   claim @is_form_of(result, codes)
