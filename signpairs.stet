@@ -9,6 +9,7 @@ part encoding
 part entries
 part exercises
 part laws
+part lessons
 part lookup
 part pairs
 part proofs/drawing
@@ -21,7 +22,9 @@ import cpu/simd512
 import ./core/block { Block }
 import ./core/form { Code }
 import ./core/fitting { Clues, Fits }
+import ./core/focus { Focus }
 import ./core/forms { Forms }
+import ./core/groups { Groups, Partner }
 import ./core/lanes { Lane }
 import ./core/naming
 import ./core/near { Link, Near, Neighborhoods }
@@ -32,6 +35,7 @@ pub type Word = coding.Word
 pub type Scheme = coding.Scheme
 pub type SchemeError = coding.SchemeError
 pub type Feature = coding.Feature
+pub type FeatureName = coding.FeatureName
 pub type Phase = coding.Phase
 pub type Hand = coding.Hand
 pub type Codes = coding.Codes

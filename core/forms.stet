@@ -16,6 +16,8 @@ pub type FeatureCount = Int where 0 <= it <= 1 << 48
 pub fn Shape.width(self) -> Size { 2 * @hand + @face }
 
 // Features are numbered with the hands' first, and then the face's. Both hands share a number.
+pub fn Shape.feature_count(self) -> Size { @hand + @face }
+
 pub fn Shape.feature_at(self, place: Size) -> Size {
   slot = place % @width()
   if slot < @hand { slot } else { slot - @hand }

@@ -73,6 +73,17 @@ pub fn shape(scheme: Scheme) -> Shape {
   Shape { hand: scheme.hand.features.size, face: scheme.face.features.size }
 }
 
+// The hands and the face may each have a feature of the same name, so this says whose is meant.
+pub type FeatureName = hand(Text) | face(Text)
+
+// Returns the number that a Shape gives this feature, or none if the scheme doesn't have it.
+pub fn feature_number(scheme: Scheme, feature: FeatureName) -> Size? {
+  match feature {
+    :hand(name) => look_up(scheme.hand.positions, name)
+    :face(name) => shape(scheme).hand + try look_up(scheme.face.positions, name)
+  }
+}
+
 pub fn encode(scheme: Scheme, phases: [Phase]) -> List<Code> fails CodingError {
   claim succeeds == every phase in phases { scheme.accepts(phase) }
   claim if succeeds { scheme.is_encoding(phases, result) }

@@ -1,0 +1,61 @@
+// Lessons on one feature, which compare signs as if the scheme didn't have some of the others.
+part of signpairs
+
+pub type LessonError = unknown_feature(FeatureName) | topic_set_aside(FeatureName)
+
+LessonError is Shown {
+  fn text(self) -> Text {
+    match self {
+      :unknown_feature(:hand(name)) => "the hands have no feature named \"{name}\""
+      :unknown_feature(:face(name)) => "the face has no feature named \"{name}\""
+      :topic_set_aside(:hand(name) | :face(name)) =>
+        "\"{name}\" is the topic, and can't be set aside"
+    }
+  }
+}
+
+// It has its own copy of what it needs, so it can outlive its dictionary. Signs are known by their
+// positions there.
+pub type Lesson { scheme: Scheme, entries: Entries, focus: Focus, groups: Groups }
+
+pub fn Dictionary.lesson(self, topic: FeatureName, set_aside: [FeatureName] = []) -> Lesson
+    fails LessonError {
+  number = coding.feature_number(@scheme, topic) else fail :unknown_feature(topic)
+  var is_aside = List.filled(@forms.shape.feature_count(), false)
+  for name in set_aside {
+    aside = coding.feature_number(@scheme, name) else fail :unknown_feature(name)
+    if aside == number { fail :topic_set_aside(name) }
+    is_aside[aside] = true
+  }
+
+  seen = Focus.new(@forms, number, is_aside)
+  Lesson { scheme: @scheme, entries: @entries, groups: Groups.new(seen, none), focus: seen }
+}
+
+pub fn Lesson.sign_count(self) -> Size { @focus.forms.size() }
+
+// Two signs of different entries, both recorded in full, whose differences are one change in the
+// lesson's topic.
+pub data MinimalPair {
+  first: Size,
+  second: Size,
+  differences: List<Difference>,
+  is_mirrored: Bool,  // As in a Comparison, though it needn't be the closer way round.
+}
+
+// Returns one sign's minimal pairs in order, with that sign as their `first`.
+pub fn Lesson.minimal_pairs_of(self, sign: Size) -> List<MinimalPair> {
+  require sign < @sign_count()
+
+  @groups.partners(@focus, @entries.of, sign).map(partner => @minimal_pair(sign, partner))
+}
+
+fn Lesson.minimal_pair(self, first: Size, partner: Partner) -> MinimalPair {
+  theirs = @focus.forms.shape.form(@focus.codes_of(partner.sign, partner.way))
+  MinimalPair {
+    first,
+    second: partner.sign,
+    differences: coding.differences(@scheme, @focus.forms.form(first), theirs),
+    is_mirrored: partner.way is :mirrored,
+  }
+}

@@ -1,0 +1,199 @@
+// The teachers' own examples of lessons, and the scheme that they're written in.
+import signpairs {
+  Codes, Dictionary, Difference, Feature, FeatureName, Hand, Lesson, MinimalPair, Part, Phase,
+  Scheme, Sign,
+}
+
+const handshape: FeatureName = :hand("handshape")
+const place: FeatureName = :hand("place")
+const expression: FeatureName = :face("expression")
+
+fn dictionary_of(take signs: List<Sign>) -> Dictionary {
+  sides: List<(Text, Text)> = [("left cheek", "right cheek"), ("left ear", "right ear")]
+  hands = [
+    Feature { name: "handshape", codes: ["A", "B", "C"] },
+    Feature { name: "place", codes: ["forehead", "chin", "chest"], mirror_pairs: sides },
+  ]
+
+  Dictionary.new(
+    Scheme.new(hands, [Feature { name: "expression", codes: ["neutral", "sad"] }]),
+    signs,
+  )
+}
+
+// Each sign has its own entry.
+fn numbered(signs: [List<Phase>]) -> Dictionary {
+  dictionary_of(List.filled_by(signs.size, at => Sign { entry: "{at}", phases: signs[at] }))
+}
+
+// A code of "?" is left unrecorded.
+fn recorded(codes: Codes) -> Codes { codes.filter(((_, code)) => code != "?") }
+
+fn hand(shape: Str, at: Str) -> Hand { :active(recorded([("handshape", shape), ("place", at)])) }
+
+fn phase(take right: Hand, take left: Hand = :resting, face: Str = "neutral") -> Phase {
+  Phase { right, left, face: recorded([("expression", face)]) }
+}
+
+fn differs(part: Part, at: Size, feature: Str, first: Str, second: Str) -> Difference {
+  Difference { phase: at, part, feature, first: :code(first), second: :code(second) }
+}
+
+fn pair(first: Size, second: Size, take differences: List<Difference>) -> MinimalPair {
+  MinimalPair { first, second, differences, is_mirrored: false }
+}
+
+fn mirrored(take found: MinimalPair) -> MinimalPair { MinimalPair { ..found, is_mirrored: true } }
+
+fn all_pairs(lesson: Lesson) -> List<MinimalPair> {
+  List
+    .filled_by(lesson.sign_count(), sign => lesson.minimal_pairs_of(sign))
+    .flat_map(pairs => pairs.filter(each => each.first < each.second))
+}
+
+fn positions(lesson: Lesson) -> List<(Size, Size)> {
+  all_pairs(lesson).map(each => (each.first, each.second))
+}
+
+test "a handshape can change in both hands" {
+  (a, b, c) = (hand("A", "chest"), hand("B", "chest"), hand("C", "chest"))
+  dictionary = numbered([[phase(a, a)], [phase(b, b)], [phase(b, a)], [phase(b, c)], [phase(a)]])
+  right = differs(:right_hand, 0, "handshape", "A", "B")
+  expect all_pairs(dictionary.lesson(handshape)) == [
+    pair(0, 1, [right, differs(:left_hand, 0, "handshape", "A", "B")]),
+    pair(0, 2, [right]),
+    pair(1, 2, [differs(:left_hand, 0, "handshape", "B", "A")]),
+    pair(1, 3, [differs(:left_hand, 0, "handshape", "B", "C")]),
+    pair(2, 3, [differs(:left_hand, 0, "handshape", "A", "C")]),
+  ]
+
+  expect dictionary.pairs().map(each => (each.first, each.second))
+    == [(0, 2), (1, 2), (1, 3), (2, 3)]
+}
+
+fn downward(start: Str, end: Str) -> List<Phase> {
+  [phase(hand(start, "forehead")), phase(hand(end, "chin"))]
+}
+
+test "a handshape can be held through phases" {
+  lesson = numbered([
+    downward("A", "A"),
+    downward("B", "B").map(each => phase(:resting, each.right)),
+    downward("A", "B"),
+    downward("B", "A"),
+    [phase(hand("A", "forehead"))],
+  ]).lesson(handshape)
+
+  a_to_b = [0, 1].map(at => differs(:right_hand, at, "handshape", "A", "B"))
+  b_to_a = [0, 1].map(at => differs(:left_hand, at, "handshape", "B", "A"))
+  (with_two, with_three) = (mirrored(pair(1, 2, [b_to_a[0]])), mirrored(pair(1, 3, [b_to_a[1]])))
+  expect all_pairs(lesson) == [
+    mirrored(pair(0, 1, a_to_b)),
+    pair(0, 2, [a_to_b[1]]),
+    pair(0, 3, [a_to_b[0]]),
+    with_two,
+    with_three,
+  ]
+
+  expect lesson.minimal_pairs_of(1) == [mirrored(pair(1, 0, b_to_a)), with_two, with_three]
+}
+
+fn both_at(right: Str, left: Str) -> Phase { phase(hand("A", right), hand("A", left)) }
+
+test "the hands can change as each other's mirror image" {
+  lesson = numbered([
+    [both_at("right cheek", "left cheek")],
+    [both_at("right ear", "left ear")],
+    [both_at("left cheek", "left cheek")],
+    [both_at("right cheek", "right cheek")],
+    [both_at("left ear", "left ear")],
+  ]).lesson(place)
+
+  expect all_pairs(lesson).map(each => (each.first, each.second, each.differences.size))
+    == [(0, 1, 2), (0, 2, 1), (0, 3, 1), (1, 4, 1), (2, 4, 2), (3, 4, 2)]
+  expect all_pairs(lesson).all(each => not each.is_mirrored)
+}
+
+test "one change needn't be the closer way round" {
+  last = phase(hand("A", "chest"), hand("B", "chest"))
+  dictionary =
+    numbered(["left cheek", "right cheek"].map(at => [both_at(at, at), both_at(at, at), last]))
+  moves: List<(Part, Size)> = [(:right_hand, 0), (:right_hand, 1), (:left_hand, 0), (:left_hand, 1)]
+  expect all_pairs(dictionary.lesson(place)) == [
+    pair(0, 1, moves.map(((part, at)) => differs(part, at, "place", "left cheek", "right cheek"))),
+  ]
+
+  compared = dictionary.compare(0, 1)
+  expect compared.is_mirrored
+  expect compared.differences.map(each => each.feature) == ["handshape", "handshape"]
+}
+
+fn with_gaps() -> Dictionary {
+  numbered([
+    [phase(hand("A", "chin"))],
+    [phase(hand("B", "chin"), face: "?")],
+    [phase(hand("C", "chin"), face: "sad")],
+    [phase(hand("B", "?"))],
+    [phase(hand("B", "?"), face: "?")],
+    [phase(hand("?", "chin"))],
+  ])
+}
+
+test "a gap leaves a sign out, unless its feature is set aside" {
+  expect positions(with_gaps().lesson(handshape)) == []
+  expect positions(with_gaps().lesson(handshape, [expression])) == [(0, 1), (0, 2), (1, 2)]
+}
+
+fn at_the_chest(entry: Str, shape: Str, face: Str = "neutral") -> Sign {
+  Sign { entry, phases: [phase(hand(shape, "chest"), hand(shape, "chest"), face)] }
+}
+
+fn greetings() -> List<Sign> {
+  [
+    at_the_chest("BOM DIA", "A"),
+    at_the_chest("bom-dia", "B"),
+    at_the_chest("TARDE", "B", "sad"),
+    at_the_chest("NOITE", "C", "?"),
+  ]
+}
+
+test "variants are never a minimal pair" {
+  lesson = dictionary_of(greetings()).lesson(handshape, [expression])
+  expect positions(lesson) == [(0, 2), (0, 3), (1, 3), (2, 3)]
+}
+
+test "the topic can be the face's" {
+  dictionary = numbered([
+    List.filled(2, phase(hand("A", "chin"))),
+    List.filled(2, phase(hand("A", "chin"), face: "sad")),
+    List.filled(2, phase(hand("B", "chest"), hand("B", "chest"), "sad")),
+  ])
+
+  saddens = [0, 1].map(at => differs(:face, at, "expression", "neutral", "sad"))
+  expect all_pairs(dictionary.lesson(expression)) == [pair(0, 1, saddens)]
+  expect all_pairs(dictionary.lesson(expression, [handshape, place]))
+    == [pair(0, 1, saddens), pair(0, 2, saddens)]
+}
+
+fn refusal(topic: FeatureName, set_aside: [FeatureName]) -> Text? {
+  _ = with_gaps().lesson(topic, set_aside) catch error { return "{error}" }
+  none
+}
+
+test "an unknown feature, or a topic that's set aside, is refused by name" {
+  expect refusal(:hand("palm"), []) == "the hands have no feature named \"palm\""
+  expect refusal(handshape, [place, :face("palm")]) == "the face has no feature named \"palm\""
+  expect refusal(:face("place"), []) == "the face has no feature named \"place\""
+  expect refusal(place, [place]) == "\"place\" is the topic, and can't be set aside"
+}
+
+test "setting a feature aside twice is harmless" {
+  once = with_gaps().lesson(handshape, [expression])
+  twice = with_gaps().lesson(handshape, [expression, expression])
+  expect all_pairs(twice) == all_pairs(once)
+}
+
+test "a lesson can have no signs" {
+  lesson = numbered([]).lesson(handshape)
+  expect all_pairs(lesson) == []
+}
