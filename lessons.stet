@@ -43,11 +43,26 @@ pub data MinimalPair {
   is_mirrored: Bool,  // As in a Comparison, though it needn't be the closer way round.
 }
 
+// Returns every minimal pair once, in order, with its earlier sign first. This uses all the cores.
+// A broad lesson can have many millions, which `minimal_pairs_of` gives a sign at a time.
+pub fn Lesson.minimal_pairs(self) -> List<MinimalPair> {
+  by_first = parallel.filled_by(@sign_count(), first => @minimal_pairs_from(first, first + 1))
+  var all = List<MinimalPair>()
+  all.reserve_exact(by_first.sum(pairs => pairs.size))
+  for pairs in take by_first { all.append(pairs) }
+
+  all
+}
+
 // Returns one sign's minimal pairs in order, with that sign as their `first`.
 pub fn Lesson.minimal_pairs_of(self, sign: Size) -> List<MinimalPair> {
   require sign < @sign_count()
 
-  @groups.partners(@focus, @entries.of, sign).map(partner => @minimal_pair(sign, partner))
+  @minimal_pairs_from(sign, 0)
+}
+
+fn Lesson.minimal_pairs_from(self, sign: Size, start: Size) -> List<MinimalPair> {
+  @groups.partners(@focus, @entries.of, sign, start).map(partner => @minimal_pair(sign, partner))
 }
 
 fn Lesson.minimal_pair(self, first: Size, partner: Partner) -> MinimalPair {

@@ -45,21 +45,15 @@ fn pair(first: Size, second: Size, take differences: List<Difference>) -> Minima
 
 fn mirrored(take found: MinimalPair) -> MinimalPair { MinimalPair { ..found, is_mirrored: true } }
 
-fn all_pairs(lesson: Lesson) -> List<MinimalPair> {
-  List
-    .filled_by(lesson.sign_count(), sign => lesson.minimal_pairs_of(sign))
-    .flat_map(pairs => pairs.filter(each => each.first < each.second))
-}
-
 fn positions(lesson: Lesson) -> List<(Size, Size)> {
-  all_pairs(lesson).map(each => (each.first, each.second))
+  lesson.minimal_pairs().map(each => (each.first, each.second))
 }
 
 test "a handshape can change in both hands" {
   (a, b, c) = (hand("A", "chest"), hand("B", "chest"), hand("C", "chest"))
   dictionary = numbered([[phase(a, a)], [phase(b, b)], [phase(b, a)], [phase(b, c)], [phase(a)]])
   right = differs(:right_hand, 0, "handshape", "A", "B")
-  expect all_pairs(dictionary.lesson(handshape)) == [
+  expect dictionary.lesson(handshape).minimal_pairs() == [
     pair(0, 1, [right, differs(:left_hand, 0, "handshape", "A", "B")]),
     pair(0, 2, [right]),
     pair(1, 2, [differs(:left_hand, 0, "handshape", "B", "A")]),
@@ -87,7 +81,7 @@ test "a handshape can be held through phases" {
   a_to_b = [0, 1].map(at => differs(:right_hand, at, "handshape", "A", "B"))
   b_to_a = [0, 1].map(at => differs(:left_hand, at, "handshape", "B", "A"))
   (with_two, with_three) = (mirrored(pair(1, 2, [b_to_a[0]])), mirrored(pair(1, 3, [b_to_a[1]])))
-  expect all_pairs(lesson) == [
+  expect lesson.minimal_pairs() == [
     mirrored(pair(0, 1, a_to_b)),
     pair(0, 2, [a_to_b[1]]),
     pair(0, 3, [a_to_b[0]]),
@@ -109,9 +103,9 @@ test "the hands can change as each other's mirror image" {
     [both_at("left ear", "left ear")],
   ]).lesson(place)
 
-  expect all_pairs(lesson).map(each => (each.first, each.second, each.differences.size))
+  expect lesson.minimal_pairs().map(each => (each.first, each.second, each.differences.size))
     == [(0, 1, 2), (0, 2, 1), (0, 3, 1), (1, 4, 1), (2, 4, 2), (3, 4, 2)]
-  expect all_pairs(lesson).all(each => not each.is_mirrored)
+  expect lesson.minimal_pairs().all(each => not each.is_mirrored)
 }
 
 test "one change needn't be the closer way round" {
@@ -119,7 +113,7 @@ test "one change needn't be the closer way round" {
   dictionary =
     numbered(["left cheek", "right cheek"].map(at => [both_at(at, at), both_at(at, at), last]))
   moves: List<(Part, Size)> = [(:right_hand, 0), (:right_hand, 1), (:left_hand, 0), (:left_hand, 1)]
-  expect all_pairs(dictionary.lesson(place)) == [
+  expect dictionary.lesson(place).minimal_pairs() == [
     pair(0, 1, moves.map(((part, at)) => differs(part, at, "place", "left cheek", "right cheek"))),
   ]
 
@@ -170,8 +164,8 @@ test "the topic can be the face's" {
   ])
 
   saddens = [0, 1].map(at => differs(:face, at, "expression", "neutral", "sad"))
-  expect all_pairs(dictionary.lesson(expression)) == [pair(0, 1, saddens)]
-  expect all_pairs(dictionary.lesson(expression, [handshape, place]))
+  expect dictionary.lesson(expression).minimal_pairs() == [pair(0, 1, saddens)]
+  expect dictionary.lesson(expression, [handshape, place]).minimal_pairs()
     == [pair(0, 1, saddens), pair(0, 2, saddens)]
 }
 
@@ -190,10 +184,10 @@ test "an unknown feature, or a topic that's set aside, is refused by name" {
 test "setting a feature aside twice is harmless" {
   once = with_gaps().lesson(handshape, [expression])
   twice = with_gaps().lesson(handshape, [expression, expression])
-  expect all_pairs(twice) == all_pairs(once)
+  expect twice.minimal_pairs() == once.minimal_pairs()
 }
 
 test "a lesson can have no signs" {
   lesson = numbered([]).lesson(handshape)
-  expect all_pairs(lesson) == []
+  expect lesson.minimal_pairs() == []
 }

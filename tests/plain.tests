@@ -38,16 +38,11 @@ fn other_hand(hand: Hand) -> Hand {
 }
 
 fn other_side(codes: Codes) -> Codes {
-  codes.map(((feature, code)) => {
-    (
-      feature,
-      if code.contains("left") {
-        code.replace("left", "right")
-      } else {
-        code.replace("right", "left")
-      },
-    )
-  })
+  codes.map(((feature, code)) => (feature, mirror_image(code)))
+}
+
+pub fn mirror_image(code: Str) -> Text {
+  if code.contains("left") { code.replace("left", "right") } else { code.replace("right", "left") }
 }
 
 fn Names.of(self, part: Part) -> [Text] {
@@ -77,7 +72,7 @@ pub fn counts(comparison: Comparison) -> (Int, Int) {
   (comparison.differences.size, comparison.gaps)
 }
 
-fn compare_as_written(a: [Phase], b: [Phase], names: Names) -> Comparison {
+pub fn compare_as_written(a: [Phase], b: [Phase], names: Names) -> Comparison {
   var differences = List<Difference>(), gaps: Size = 0
   for part in Part.all {
     for phase in 0..max(a.size, b.size) {

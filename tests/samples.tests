@@ -129,7 +129,7 @@ fn random_hand(edit rng: random.Rng, features: [Feature], gap_chance: F64) -> Ha
   :active(random_codes(edit rng, features, gap_chance))
 }
 
-fn random_codes(edit rng: random.Rng, features: [Feature], gap_chance: F64) -> Codes {
+pub fn random_codes(edit rng: random.Rng, features: [Feature], gap_chance: F64) -> Codes {
   var codes: Codes = []
   for feature in features {
     var all = feature.codes

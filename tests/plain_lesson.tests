@@ -1,0 +1,67 @@
+// The plain lesson that the package's have to agree with. It follows README.md's rule on the
+// teachers' own words, and calls nothing of the package's.
+import signpairs { Difference, FeatureName, MinimalPair, Part, Phase, Sign }
+import ./plain { Names }
+
+// `names` has the features that remain, and so leaves out those that are set aside.
+pub data PlainLesson { signs: List<Sign>, topic: FeatureName, names: Names }
+
+pub fn PlainLesson.minimal_pairs_of(self, first: Size) -> List<MinimalPair> {
+  var pairs = List<MinimalPair>()
+  for second, other in @signs {
+    if @gaps(@signs[first].phases).is_empty()
+        and @gaps(other.phases).is_empty()
+        and @one_change(first, second) is some(pair) {
+      pairs.push(pair)
+    }
+  }
+
+  pairs
+}
+
+// The features that a sign leaves unrecorded somewhere.
+fn PlainLesson.gaps(self, phases: [Phase]) -> List<FeatureName> {
+  var found = List<FeatureName>()
+  for at in 0..phases.size {
+    for part in Part.all {
+      for name in if part is :face { @names.face } else { @names.hand } {
+        if plain.value(phases, at, part, name) is none { found.push_unique(feature_of(part, name)) }
+      }
+    }
+  }
+
+  found
+}
+
+fn feature_of(part: Part, name: Str) -> FeatureName {
+  if part is :face { :face(name) } else { :hand(name) }
+}
+
+// The pair that two signs would make, if their gaps were allowed.
+fn PlainLesson.one_change(self, first: Size, second: Size) -> MinimalPair? {
+  (a, b) = (@signs[first], @signs[second])
+  if plain.is_one_entry(a.entry, b.entry) { return none }
+
+  ways = [false, true].map(is_mirrored => {
+    theirs = if is_mirrored { plain.left_handed(b.phases) } else { b.phases }
+    differences = plain.compare_as_written(a.phases, theirs, @names).differences
+    MinimalPair { first, second, differences, is_mirrored }
+  })
+
+  if ways.any(way => way.differences.is_empty()) { return none }
+  changes = ways.filter(way => @is_one_change(way.differences))
+  try changes.min_by(way => (way.differences.size, way.is_mirrored))
+}
+
+fn PlainLesson.is_one_change(self, differences: [Difference]) -> Bool {
+  var changes = Map<Part, (Text, Text)>()
+  for each in differences {
+    if feature_of(each.part, each.feature) != @topic { return false }
+    (:code(from), :code(to)) = (each.first, each.second) else return false
+    if changes.get_or_insert(each.part, (from, to)) != (from, to) { return false }
+  }
+
+  right = changes.get(:right_hand) else return true
+  left = changes.get(:left_hand) else return true
+  left == right or left == (plain.mirror_image(right.0), plain.mirror_image(right.1))
+}
