@@ -84,7 +84,7 @@ pub fn Dictionary.exercise_on(
 
     if choices.size == max_choices { break }
     pair = @pair(answer, found.links[at])
-    if is_wanted(pair.difference) and @can_offer_with(choices, pair.second) {
+    if is_wanted(pair.difference) and @entries.can_offer_with(@forms, choices, pair.second) {
       proof one_choice_more(self, choices, contrasts, answer, pair)
       choices.push(pair.second)
       contrasts.push(pair)
@@ -136,26 +136,6 @@ fn shuffled_links(edit rng: random.Rng, found: Near) -> List<u32> {
   drawn
 }
 
-inline fn Dictionary.can_offer_with(self, choices: [Size], other: Size) -> Bool {
-  claim result == @can_join(choices, other)
-
-  for chosen in choices {
-    if not @can_offer_together(chosen, other) { return false }
-  }
-
-  true
-}
-
-// It isn't enough that two signs are of different entries. One region's sign for an entry may be
-// another region's sign for something else, and a learner from there would be right to choose it.
-fn Dictionary.can_offer_together(self, a: Size, b: Size) -> Bool {
-  claim result == (@is_wrong_for(a, b) and @is_wrong_for(b, a))
-
-  not @are_variants(a, b)
-    and @entries.all_differ(@forms, b, a)
-    and @entries.all_differ(@forms, a, b)
-}
-
 spec fn Dictionary.is_fair_exercise(
   self,
   exercise: Exercise,
@@ -183,27 +163,13 @@ spec fn choices_in(exercise: Exercise?, answer: Size) -> [Size] {
 }
 
 spec fn Dictionary.can_join(self, choices: [Size], other: Int) -> Bool {
-  every chosen in choices {
-    @is_wrong_for(chosen, other) and @is_wrong_for(other, chosen)
-  }
+  @entries.can_join(@forms, choices, other)
 }
 
 spec fn Dictionary.are_fair_choices(self, choices: [Size], answer: Size) -> Bool {
   choices.has(answer)
     and (every choice in choices { choice == answer or @is_pair(answer, choice) })
     and every a in choices {
-      every b in choices { a == b or @is_wrong_for(a, b) }
-    }
-}
-
-// Whether a sign has a recorded difference from every way to sign another's entry.
-spec fn Dictionary.is_wrong_for(self, sign: Int, other: Int) -> Bool {
-  opaque
-
-  0 <= sign < @signs.size
-    and 0 <= other < @signs.size
-    and not @is_one_entry(sign, other)
-    and every variant in 0..@signs.size {
-      if @is_one_entry(other, variant) { @forms.differences(sign, variant) > 0 }
+      every b in choices { a == b or @entries.is_wrong_for(@forms, a, b) }
     }
 }

@@ -141,7 +141,7 @@ pub proof fn a_variant_is_never_a_wrong_answer(
 
   spec all = dictionary.forms
   unfold dictionary.entries.groups(signs)
-  unfold dictionary.is_wrong_for(wrong, exercise.answer)
+  unfold dictionary.entries.is_wrong_for(all, wrong, exercise.answer)
   prove all.differences(wrong, variant) > 0
   coding.codes_count_as_words_do(
     dictionary.scheme,
