@@ -74,3 +74,34 @@ fn Lesson.minimal_pair(self, first: Size, partner: Partner) -> MinimalPair {
     is_mirrored: partner.way is :mirrored,
   }
 }
+
+// As an Exercise, but each wrong answer is a minimal pair with the answer.
+pub data LessonExercise { answer: Size, choices: List<Size>, contrasts: List<MinimalPair> }
+
+// Builds an exercise from a sign's minimal pairs. It has fewer than `max_choices` if the fair ones
+// run out, and is none if there aren't any.
+pub fn Lesson.exercise(
+  self,
+  answer: Size,
+  seed: u64,
+  max_choices: ChoiceCount = 4,
+) -> LessonExercise? {
+  require answer < @sign_count()
+
+  // Teachers print their lessons by seed, so the way that this draws has to stay as it is.
+  var rng = random.stream(seed, answer), partners = @groups.partners(@focus, @entries.of, answer)
+  rng.shuffle(edit partners)
+
+  var choices: List<Size> = [answer], contrasts = List<MinimalPair>()
+  for partner in partners {
+    if choices.size == max_choices { break }
+    if @entries.can_offer_with(@focus.forms, choices, partner.sign) {
+      choices.push(partner.sign)
+      contrasts.push(@minimal_pair(answer, partner))
+    }
+  }
+
+  if contrasts.is_empty() { return none }
+  rng.shuffle(edit choices)
+  LessonExercise { answer, choices, contrasts }
+}

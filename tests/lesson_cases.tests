@@ -156,6 +156,31 @@ test "variants are never a minimal pair" {
   expect positions(lesson) == [(0, 2), (0, 3), (1, 3), (2, 3)]
 }
 
+test "a feature that's set aside never makes a choice fair" (seed: u64) {
+  lesson = dictionary_of(greetings()).lesson(handshape, [expression])
+  expect lesson.exercise(0, seed)?.choices.sorted() == [0, 3]
+  expect lesson.exercise(2, seed)?.choices.sorted() == [2, 3]
+}
+
+test "a variant that may look like the only fair choice leaves no exercise" (seed: u64) {
+  nowhere = Sign { entry: "BOM DIA", phases: [phase(hand("C", "?"), hand("C", "?"))] }
+  lesson = dictionary_of(greetings() + [nowhere]).lesson(handshape, [expression])
+  expect lesson.exercise(0, seed) is none
+}
+
+test "a seed repeats an exercise, and other seeds put every choice in every position" {
+  places = ["forehead", "chin", "chest", "left cheek", "right cheek", "left ear"]
+  lesson = numbered(places.map(at => [phase(hand("A", at))])).lesson(place)
+  var seen = Set<(Size, Size)>()
+  for seed in 0..200 {
+    exercise = lesson.exercise(0, u64(seed)) else panic("the sign has five minimal pairs")
+    expect lesson.exercise(0, u64(seed)) == exercise
+    for at, choice in exercise.choices { seen.add((at, choice)) }
+  }
+
+  expect seen.size == 4 * 6
+}
+
 test "the topic can be the face's" {
   dictionary = numbered([
     List.filled(2, phase(hand("A", "chin"))),

@@ -104,6 +104,16 @@ test "a lesson's minimal pairs are the plain ones" (seed: u32) {
   expect lesson.minimal_pairs() == all
 }
 
+test "a lesson's exercises are the plain ones" (seed: u32) {
+  var rng = random.new(seed)
+  sample = any_sample(edit rng)
+  (lesson, model) = (sample.lesson(), sample.plain())
+  for sign in 0..sample.signs.size {
+    max_choices = [2, 3, 4, Int.max_value()][rng.below(4)]
+    expect lesson.exercise(sign, seed, max_choices) == model.exercise(sign, seed, max_choices)
+  }
+}
+
 fn counts(lesson: Lesson) -> List<(Size, Size, Size)> {
   lesson.minimal_pairs().map(pair => (pair.first, pair.second, pair.differences.size))
 }

@@ -1,6 +1,7 @@
 // The plain lesson that the package's have to agree with. It follows README.md's rule on the
 // teachers' own words, and calls nothing of the package's.
-import signpairs { Difference, FeatureName, MinimalPair, Part, Phase, Sign }
+import random
+import signpairs { Difference, FeatureName, LessonExercise, MinimalPair, Part, Phase, Sign }
 import ./plain { Names }
 
 // `names` has the features that remain, and so leaves out those that are set aside.
@@ -17,6 +18,32 @@ pub fn PlainLesson.minimal_pairs_of(self, first: Size) -> List<MinimalPair> {
   }
 
   pairs
+}
+
+// Teachers print their lessons by seed, so a seed has to keep giving the exercise that it did.
+pub fn PlainLesson.exercise(self, answer: Size, seed: u64, max_choices: Int) -> LessonExercise? {
+  var rng = random.stream(seed, answer), pairs = @minimal_pairs_of(answer)
+  rng.shuffle(edit pairs)
+
+  var choices: List<Size> = [answer], contrasts = List<MinimalPair>()
+  for pair in pairs {
+    is_fair = choices.all(chosen => {
+      not @could_mean(chosen, pair.second) and not @could_mean(pair.second, chosen)
+    })
+
+    if is_fair and choices.size < max_choices {
+      choices.push(pair.second)
+      contrasts.push(pair)
+    }
+  }
+
+  if contrasts.is_empty() { return none }
+  rng.shuffle(edit choices)
+  LessonExercise { answer, choices, contrasts }
+}
+
+fn PlainLesson.could_mean(self, sign: Size, other: Size) -> Bool {
+  plain.could_mean(@signs, @signs[sign].phases, @signs[other].entry, @names)
 }
 
 // The features that a sign leaves unrecorded somewhere.
