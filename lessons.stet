@@ -105,3 +105,37 @@ pub fn Lesson.exercise(
   rng.shuffle(edit choices)
   LessonExercise { answer, choices, contrasts }
 }
+
+// A sign whose gaps are all in one feature, and how many signs would be its minimal pairs if gaps
+// in that feature were allowed.
+pub data Unfinished { sign: Size, feature: FeatureName, count: Size }
+
+// Returns the signs that are worth finishing, with the highest count first, and then the earlier
+// sign. This uses all the cores.
+pub fn Lesson.to_record(self) -> List<Unfinished> {
+  var rows = List<Unfinished>()
+  for feature in 0..@focus.forms.shape.feature_count() {
+    if feature != @focus.topic and @focus.gaps.has(:only_in(feature)) {
+      rows.append(@unfinished_in(feature))
+    }
+  }
+
+  rows.sort_by(row => (-row.count, row.sign))
+  rows
+}
+
+fn Lesson.unfinished_in(self, feature: Size) -> List<Unfinished> {
+  lenient = Groups.new(@focus, excused: feature)
+  counts = parallel.filled_by(@sign_count(), sign => {
+    if @focus.gaps[sign] != :only_in(feature) { return 0 }
+    lenient.partners(@focus, @entries.of, sign).size
+  })
+
+  name = coding.feature_name(@scheme, feature)
+  var rows = List<Unfinished>()
+  for sign, count in counts {
+    if count > 0 { rows.push(Unfinished { sign, feature: name, count }) }
+  }
+
+  rows
+}

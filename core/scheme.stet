@@ -84,6 +84,12 @@ pub fn feature_number(scheme: Scheme, feature: FeatureName) -> Size? {
   }
 }
 
+pub fn feature_name(scheme: Scheme, number: Size) -> FeatureName {
+  hand = shape(scheme).hand
+  if number < hand { return :hand(scheme.hand.features[number].name) }
+  :face(scheme.face.features[number - hand].name)
+}
+
 pub fn encode(scheme: Scheme, phases: [Phase]) -> List<Code> fails CodingError {
   claim succeeds == every phase in phases { scheme.accepts(phase) }
   claim if succeeds { scheme.is_encoding(phases, result) }

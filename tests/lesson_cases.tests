@@ -1,7 +1,7 @@
 // The teachers' own examples of lessons, and the scheme that they're written in.
 import signpairs {
   Codes, Dictionary, Difference, Feature, FeatureName, Hand, Lesson, MinimalPair, Part, Phase,
-  Scheme, Sign,
+  Scheme, Sign, Unfinished,
 }
 
 const handshape: FeatureName = :hand("handshape")
@@ -138,6 +138,28 @@ test "a gap leaves a sign out, unless its feature is set aside" {
   expect positions(with_gaps().lesson(handshape, [expression])) == [(0, 1), (0, 2), (1, 2)]
 }
 
+test "the signs that are worth finishing have gaps in one feature, which isn't the topic" {
+  expect with_gaps().lesson(handshape).to_record() == [
+    Unfinished { sign: 1, feature: expression, count: 2 },
+    Unfinished { sign: 3, feature: place, count: 1 },
+  ]
+
+  expect with_gaps().lesson(handshape, [expression]).to_record() == [
+    Unfinished { sign: 3, feature: place, count: 2 },
+    Unfinished { sign: 4, feature: place, count: 2 },
+  ]
+}
+
+test "a recorded difference in the unfinished feature still counts" {
+  lesson = numbered([
+    [phase(hand("A", "chin")), phase(hand("A", "?"))],
+    [phase(hand("B", "chest")), phase(hand("B", "chin"))],
+    [phase(hand("B", "?")), phase(hand("B", "chest"))],
+  ]).lesson(handshape)
+
+  expect lesson.to_record() == [0, 2].map(sign => Unfinished { sign, feature: place, count: 1 })
+}
+
 fn at_the_chest(entry: Str, shape: Str, face: Str = "neutral") -> Sign {
   Sign { entry, phases: [phase(hand(shape, "chest"), hand(shape, "chest"), face)] }
 }
@@ -210,9 +232,10 @@ test "setting a feature aside twice is harmless" {
   once = with_gaps().lesson(handshape, [expression])
   twice = with_gaps().lesson(handshape, [expression, expression])
   expect twice.minimal_pairs() == once.minimal_pairs()
+  expect twice.to_record() == once.to_record() and twice.exercise(0, 7) == once.exercise(0, 7)
 }
 
 test "a lesson can have no signs" {
   lesson = numbered([]).lesson(handshape)
-  expect lesson.minimal_pairs() == []
+  expect lesson.minimal_pairs() == [] and lesson.to_record() == []
 }

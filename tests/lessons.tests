@@ -114,11 +114,17 @@ test "a lesson's exercises are the plain ones" (seed: u32) {
   }
 }
 
+test "so is what to record next" (seed: u32) {
+  var rng = random.new(seed)
+  sample = any_sample(edit rng)
+  expect sample.lesson().to_record() == sample.plain().to_record()
+}
+
 fn counts(lesson: Lesson) -> List<(Size, Size, Size)> {
   lesson.minimal_pairs().map(pair => (pair.first, pair.second, pair.differences.size))
 }
 
-test "they're the same whichever hand is dominant in either sign" (seed: u32) {
+test "minimal pairs are the same whichever hand is dominant in either sign" (seed: u32) {
   var rng = random.new(seed)
   var sample = any_sample(edit rng)
   before = counts(sample.lesson())
@@ -138,4 +144,10 @@ test "the drawn lessons have minimal pairs of every kind" {
   expect ends.count(((a, b)) => a.part == b.part and a.phase != b.phase) > 20
   expect ends.count(((a, b)) => a.part != b.part and a.second == b.second) > 20
   expect ends.count(((a, b)) => a.part != b.part and a.second != b.second) > 20
+}
+
+test "the drawn lessons often have something to record" {
+  var rng = random.new(1)
+  lessons = List.filled_by(200, _ => any_sample(edit rng).lesson())
+  expect lessons.count(lesson => not lesson.to_record().is_empty()) > 20
 }

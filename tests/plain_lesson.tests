@@ -1,7 +1,9 @@
 // The plain lesson that the package's have to agree with. It follows README.md's rule on the
 // teachers' own words, and calls nothing of the package's.
 import random
-import signpairs { Difference, FeatureName, LessonExercise, MinimalPair, Part, Phase, Sign }
+import signpairs {
+  Difference, FeatureName, LessonExercise, MinimalPair, Part, Phase, Sign, Unfinished,
+}
 import ./plain { Names }
 
 // `names` has the features that remain, and so leaves out those that are set aside.
@@ -44,6 +46,22 @@ pub fn PlainLesson.exercise(self, answer: Size, seed: u64, max_choices: Int) -> 
 
 fn PlainLesson.could_mean(self, sign: Size, other: Size) -> Bool {
   plain.could_mean(@signs, @signs[sign].phases, @signs[other].entry, @names)
+}
+
+pub fn PlainLesson.to_record(self) -> List<Unfinished> {
+  var rows = List<Unfinished>()
+  for sign in 0..@signs.size {
+    [feature] = @gaps(@signs[sign].phases) else continue
+    var count: Size = 0
+    for second, other in @signs {
+      is_allowed = @gaps(other.phases).all(gap => gap == feature)
+      count += Int(is_allowed and @one_change(sign, second) is not none)
+    }
+
+    if feature != @topic and count > 0 { rows.push(Unfinished { sign, feature, count }) }
+  }
+
+  rows.sorted_by(row => (-row.count, row.sign))
 }
 
 // The features that a sign leaves unrecorded somewhere.
