@@ -13,7 +13,7 @@ pub fn hand_features() -> List<Feature> {
   ]
 }
 
-fn face_features() -> List<Feature> {
+pub fn face_features() -> List<Feature> {
   [feature("sobrancelhas", ["neutras", "franzidas"], 4, 0), feature("boca", ["boca"], 8, 1)]
 }
 
