@@ -19,6 +19,8 @@ pub fn Shape.width(self) -> Size { 2 * @hand + @face }
 pub fn Shape.feature_count(self) -> Size { @hand + @face }
 
 pub fn Shape.feature_at(self, place: Size) -> Size {
+  claim result == @feature_of(place)
+
   slot = place % @width()
   if slot < @hand { slot } else { slot - @hand }
 }
@@ -27,6 +29,8 @@ pub fn Shape.feature_at(self, place: Size) -> Size {
 pub const left_hand = 1
 
 pub fn Shape.part_at(self, place: Size) -> Size {
+  claim result == @part_of(place)
+
   slot = place % @width()
   if slot < @hand { 0 } else if slot < 2 * @hand { left_hand } else { 2 }
 }
@@ -88,6 +92,25 @@ pub spec fn Shape.is_whole(self, size: Int) -> Bool {
   opaque
 
   size == 0 or (size > 0 and @width() > 0 and size % @width() == 0)
+}
+
+pub spec fn Shape.feature_of(self, place: Int) -> Int {
+  opaque
+
+  claim result >= 0
+
+  if place < 0 or @width() == 0 { return 0 }
+  slot = place % @width()
+  if slot < @hand { slot } else { slot - @hand }
+}
+
+pub spec fn Shape.part_of(self, place: Int) -> Int {
+  opaque
+
+  claim 0 <= result <= 2 and (result == 2) == (@feature_of(place) >= @hand)
+
+  slot = if place < 0 or @width() == 0 { 0 } else { place % @width() }
+  if slot < @hand { 0 } else if slot < 2 * @hand { left_hand } else { 2 }
 }
 
 // The same feature of the other hand. A feature of the face is its own opposite.
