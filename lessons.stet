@@ -17,12 +17,41 @@ LessonError is Shown {
 // It has its own copy of what it needs, so it can outlive its dictionary. Signs are known by their
 // positions there.
 pub type Lesson { scheme: Scheme, entries: Entries, focus: Focus, groups: Groups }
+  claim @focus.forms.shape == coding.shape(@scheme) and @entries.of.size == @focus.forms.size()
+  claim @groups.is_of(@focus) and @groups.excused is none
 
 pub fn Dictionary.lesson(self, topic: FeatureName, set_aside: [FeatureName] = []) -> Lesson
     fails LessonError {
+  spec count = @forms.shape.feature_count()
+
+  claim succeeds
+    == ((any each in 0..count { @scheme.is_named(each, topic) }) and every name in set_aside {
+      any each in 0..count {
+        @scheme.is_named(each, name) and not @scheme.is_named(each, topic)
+      }
+    })
+
+  claim if succeeds {
+    result.is_of(self) and @scheme.is_named(result.focus.topic, topic)
+  }
+
+  claim if succeeds {
+    every each in 0..count {
+      result.focus.is_aside[each] == any name in set_aside { @scheme.is_named(each, name) }
+    }
+  }
+
   number = coding.feature_number(@scheme, topic) else fail :unknown_feature(topic)
   var is_aside = List.filled(@forms.shape.feature_count(), false)
-  for name in set_aside {
+  for at, name in set_aside {
+    invariant every i in 0..at {
+      any each in 0..count { @scheme.is_named(each, set_aside[i]) and each != number }
+    }
+
+    invariant not is_aside[number] and every each in 0..is_aside.size {
+      is_aside[each] == any i in 0..at { @scheme.is_named(each, set_aside[i]) }
+    }
+
     aside = coding.feature_number(@scheme, name) else fail :unknown_feature(name)
     if aside == number { fail :topic_set_aside(name) }
     is_aside[aside] = true
@@ -46,10 +75,17 @@ pub data MinimalPair {
 // Returns every minimal pair once, in order, with its earlier sign first. This uses all the cores.
 // A broad lesson can have many millions, which `minimal_pairs_of` gives a sign at a time.
 pub fn Lesson.minimal_pairs(self) -> List<MinimalPair> {
+  claim ends_in(result) == @pairs_before(@sign_count())
+  claim every pair in result { @is_described(pair) }
+
   by_first = parallel.filled_by(@sign_count(), first => @minimal_pairs_from(first, first + 1))
   var all = List<MinimalPair>()
   all.reserve_exact(by_first.sum(pairs => pairs.size))
-  for pairs in take by_first { all.append(pairs) }
+  for first, pairs in take by_first {
+    invariant ends_in(all) == @pairs_before(first) and every pair in all { @is_described(pair) }
+
+    all.append(pairs)
+  }
 
   all
 }
@@ -58,19 +94,36 @@ pub fn Lesson.minimal_pairs(self) -> List<MinimalPair> {
 pub fn Lesson.minimal_pairs_of(self, sign: Size) -> List<MinimalPair> {
   require sign < @sign_count()
 
+  claim ends_in(result) == @plain_pairs(sign, 0)
+  claim every pair in result { @is_described(pair) }
+
   @minimal_pairs_from(sign, 0)
 }
 
 fn Lesson.minimal_pairs_from(self, sign: Size, start: Size) -> List<MinimalPair> {
+  claim ends_in(result) == @plain_pairs(sign, start)
+  claim every pair in result { @is_described(pair) }
+
   @groups.partners(@focus, @entries.of, sign, start).map(partner => @minimal_pair(sign, partner))
 }
 
 fn Lesson.minimal_pair(self, first: Size, partner: Partner) -> MinimalPair {
+  claim result.first == first and result.second == partner.sign
+  claim if @focus.plain_way(first, partner.sign) == partner.way { @is_described(result) }
+
+  ours = @focus.forms.form(first)
   theirs = @focus.forms.shape.form(@focus.codes_of(partner.sign, partner.way))
+  proof forms.forms_count_alike(
+    @focus.forms.shape,
+    @focus.forms.at(first),
+    @focus.at(partner.sign, partner.way),
+    ours,
+    theirs,
+  )
   MinimalPair {
     first,
     second: partner.sign,
-    differences: coding.differences(@scheme, @focus.forms.form(first), theirs),
+    differences: coding.differences(@scheme, ours, theirs),
     is_mirrored: partner.way is :mirrored,
   }
 }
@@ -125,6 +178,8 @@ pub fn Lesson.to_record(self) -> List<Unfinished> {
 }
 
 fn Lesson.unfinished_in(self, feature: Size) -> List<Unfinished> {
+  proved require feature != @focus.topic
+
   lenient = Groups.new(@focus, excused: feature)
   counts = parallel.filled_by(@sign_count(), sign => {
     if @focus.gaps[sign] != :only_in(feature) { return 0 }
@@ -138,4 +193,35 @@ fn Lesson.unfinished_in(self, feature: Size) -> List<Unfinished> {
   }
 
   rows
+}
+
+// The words that claims use.
+
+spec fn Lesson.is_of(self, dictionary: Dictionary) -> Bool {
+  identical(@scheme, dictionary.scheme)
+    and identical(@entries, dictionary.entries)
+    and @focus.is_of(dictionary.forms)
+}
+
+// Whether a pair is the way round that counts, and has as many differences as there are that way.
+spec fn Lesson.is_described(self, pair: MinimalPair) -> Bool {
+  way: Way = if pair.is_mirrored { :mirrored } else { :as_written }
+  @focus.plain_way(pair.first, pair.second) == way
+    and pair.differences.size == @focus.differences(pair.first, pair.second, way)
+}
+
+spec fn ends_in(pairs: [MinimalPair]) -> [(Int, Int)] {
+  pairs.map(pair => (pair.first, pair.second))
+}
+
+// A sign's minimal pairs with the signs from `start` on, in order.
+spec fn Lesson.plain_pairs(self, first: Int, start: Int) -> [(Int, Int)] {
+  groups.plain_partners(@focus, @entries.of, none, first, start).map(second => (first, second))
+}
+
+// The minimal pairs of each sign before `end` with a later one, in order.
+spec fn Lesson.pairs_before(self, end: Int) -> [(Int, Int)] {
+  decreases max(end, 0)
+
+  if end <= 0 { [] } else { @pairs_before(end - 1) + @plain_pairs(end - 1, end) }
 }

@@ -22,7 +22,7 @@ import cpu/simd512
 import ./core/block { Block }
 import ./core/form { Code }
 import ./core/fitting { Clues, Fits }
-import ./core/focus { Focus }
+import ./core/focus { Focus, Way }
 import ./core/forms { Forms }
 import ./core/groups { Groups, Partner }
 import ./core/lanes { Lane }

@@ -133,7 +133,7 @@ pub spec fn blanked(shape: Shape, is_aside: [Bool], codes: [Code]) -> [Code] {
     .map(place => if is_set_aside(shape, is_aside, place) { form.unrecorded } else { codes[place] })
 }
 
-spec fn is_blanked(shape: Shape, is_aside: [Bool], codes: [Code]) -> Bool {
+pub spec fn is_blanked(shape: Shape, is_aside: [Bool], codes: [Code]) -> Bool {
   every place, code in codes {
     if is_set_aside(shape, is_aside, place) { code == form.unrecorded }
   }
@@ -144,7 +144,7 @@ pub spec fn Focus.is_recorded(self, sign: Int, excused: Size?) -> Bool {
   0 <= sign < @forms.size() and has_no_gap(@forms.shape, @is_aside, @forms.at(sign), excused)
 }
 
-spec fn has_no_gap(shape: Shape, is_aside: [Bool], codes: [Code], excused: Size?) -> Bool {
+pub spec fn has_no_gap(shape: Shape, is_aside: [Bool], codes: [Code], excused: Size?) -> Bool {
   every place, code in codes {
     code != form.unrecorded
       or is_set_aside(shape, is_aside, place)

@@ -78,6 +78,11 @@ pub type FeatureName = hand(Text) | face(Text)
 
 // Returns the number that a Shape gives this feature, or none if the scheme doesn't have it.
 pub fn feature_number(scheme: Scheme, feature: FeatureName) -> Size? {
+  claim if result is some(number) { number < shape(scheme).feature_count() }
+  claim every number in 0..shape(scheme).feature_count() {
+    (result == number) == scheme.is_named(number, feature)
+  }
+
   match feature {
     :hand(name) => look_up(scheme.hand.positions, name)
     :face(name) => shape(scheme).hand + try look_up(scheme.face.positions, name)
@@ -85,6 +90,8 @@ pub fn feature_number(scheme: Scheme, feature: FeatureName) -> Size? {
 }
 
 pub fn feature_name(scheme: Scheme, number: Size) -> FeatureName {
+  claim scheme.is_named(number, result)
+
   hand = shape(scheme).hand
   if number < hand { return :hand(scheme.hand.features[number].name) }
   :face(scheme.face.features[number - hand].name)

@@ -18,6 +18,15 @@ pub spec fn key_of(name: Str) -> [u8] {
   if is_utf8(key) and key.size <= Size.max_items() { key } else { name.bytes }
 }
 
+// Whether a name means the feature that has this number. The hands' come before the face's.
+pub spec fn Scheme.is_named(self, number: Int, feature: FeatureName) -> Bool {
+  match feature {
+    :hand(name) => @hand.given.get(number) is some(given) and key_of(given.name) == key_of(name)
+    :face(name) => @face.given.get(number - @hand.given.size) is some(given)
+      and key_of(given.name) == key_of(name)
+  }
+}
+
 spec fn is_listed(feature: Feature, key: [u8]) -> Bool {
   any name in feature.codes { key_of(name) == key }
 }

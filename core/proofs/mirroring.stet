@@ -95,3 +95,22 @@ pub proof fn signs_can_trade_places(shape: Shape, a: [Code], b: [Code]) {
 
   either_can_be_mirrored(shape, a, b)
 }
+
+// A mirror keeps each code to its feature, and moves both of a hand's codes to the same hand.
+pub proof fn opposite_has_the_same_feature(shape: Shape, place: Int) {
+  require place >= 0
+  claim shape.feature_of(shape.opposite(place)) == shape.feature_of(place)
+  claim shape.part_of(shape.opposite(place))
+    == if shape.part_of(place) == 2 { 2 } else { 1 - shape.part_of(place) }
+}
+
+// Each phase has a place for every feature.
+pub proof fn a_phase_has_the_feature(shape: Shape, start: Int, end: Int, feature: Int) {
+  require shape.is_whole(start),
+    shape.is_whole(end),
+    start < end,
+    0 <= feature < shape.feature_count()
+
+  spec place = start + if feature < shape.hand { feature } else { feature + shape.hand }
+  claim 0 <= start <= place < end and shape.feature_of(place) == feature
+}
