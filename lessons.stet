@@ -187,20 +187,32 @@ pub data Unfinished { sign: Size, feature: FeatureName, count: Size }
 // Returns the signs that are worth finishing, with the highest count first, and then the earlier
 // sign. This uses all the cores.
 pub fn Lesson.to_record(self) -> List<Unfinished> {
+  claim @are_the_rows(result, @focus.forms.shape.feature_count())
+  claim result.sorted((a, b) => (-a.count, a.sign) < (-b.count, b.sign))
+
   var rows = List<Unfinished>()
   for feature in 0..@focus.forms.shape.feature_count() {
+    invariant @are_the_rows(rows, feature)
+
+    proof gaps_are_what_a_sign_waits_for(self, feature)
     if feature != @focus.topic and @focus.gaps.has(:only_in(feature)) {
-      rows.append(@unfinished_in(feature))
+      more = @unfinished_in(feature)
+      proof one_feature_more(self, rows, more, feature)
+      rows.append(more)
     }
   }
 
+  spec unsorted = rows
   rows.sort_by(row => (-row.count, row.sign))
+  proof sorting_keeps_the_rows(self, unsorted, rows, @focus.forms.shape.feature_count())
   rows
 }
 
 fn Lesson.unfinished_in(self, feature: Size) -> List<Unfinished> {
   proved require feature != @focus.topic
+  claim @are_rows_for(result, feature, @sign_count())
 
+  proof gaps_are_what_a_sign_waits_for(self, feature)
   lenient = Groups.new(@focus, excused: feature)
   counts = parallel.filled_by(@sign_count(), sign => {
     if @focus.gaps[sign] != :only_in(feature) { return 0 }
@@ -210,6 +222,8 @@ fn Lesson.unfinished_in(self, feature: Size) -> List<Unfinished> {
   name = coding.feature_name(@scheme, feature)
   var rows = List<Unfinished>()
   for sign, count in counts {
+    invariant @are_rows_for(rows, feature, sign)
+
     if count > 0 { rows.push(Unfinished { sign, feature: name, count }) }
   }
 
@@ -281,4 +295,42 @@ spec fn with_wrong_answers(answer: Size, contrasts: [MinimalPair]) -> [Size] {
 
 spec fn offered_in(exercise: LessonExercise?, answer: Size) -> [Size] {
   if exercise is some(made) { made.choices } else { [answer] }
+}
+
+// Whether these are just the signs that are worth finishing in a feature before `end`, once each.
+spec fn Lesson.are_the_rows(self, rows: [Unfinished], end: Int) -> Bool {
+  rows.all_distinct(row => row.sign)
+    and (every row in rows {
+      any feature in 0..end { @is_row(row, feature) }
+    })
+    and every feature in 0..end {
+      every sign in 0..@sign_count() {
+        if @is_worth_finishing(sign, feature) {
+          any row in rows { row.sign == sign }
+        }
+      }
+    }
+}
+
+spec fn Lesson.is_row(self, row: Unfinished, feature: Size) -> Bool {
+  @is_worth_finishing(row.sign, feature)
+    and @scheme.is_named(feature, row.feature)
+    and row.count == @would_pair_with(row.sign, feature)
+}
+
+spec fn Lesson.is_worth_finishing(self, sign: Int, feature: Size) -> Bool {
+  feature != @focus.topic and @waits_for(sign, feature) and @would_pair_with(sign, feature) > 0
+}
+
+// Whether a sign has gaps, and they're all in this feature.
+spec fn Lesson.waits_for(self, sign: Int, feature: Size) -> Bool {
+  opaque
+
+  @focus.is_recorded(sign, feature) and not @focus.is_recorded(sign, none)
+}
+
+spec fn Lesson.would_pair_with(self, sign: Int, feature: Size) -> Int {
+  opaque
+
+  groups.plain_partners(@focus, @entries.of, feature, sign, 0).size
 }

@@ -13,6 +13,7 @@ part lessons
 part lookup
 part pairs
 part proofs/drawing
+part proofs/finishing
 part proofs/pairing
 part proofs/ranking
 
