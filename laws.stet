@@ -231,3 +231,116 @@ pub proof fn a_true_description_finds_the_sign(
 
   a_sign_gets_credit_for_what_it_confirms(dictionary, sign, seen, description, start, allow_mistake)
 }
+
+// A sign has the same minimal pairs whichever hand is dominant, as the first sign or the second.
+pub proof fn a_lesson_ignores_handedness(
+  dictionary: Dictionary,
+  lesson: Lesson,
+  sign: Size,
+  turned: Size,
+  other: Size,
+) {
+  require lesson.is_of(dictionary),
+    other < dictionary.signs.size,
+    dictionary.is_one_entry(sign, turned)
+
+  spec scheme = dictionary.scheme
+  spec signs = dictionary.signs
+
+  require scheme.is_left_handed(signs[sign].phases, signs[turned].phases)
+
+  claim lesson.is_minimal_pair(other, turned) == lesson.is_minimal_pair(other, sign)
+  claim lesson.is_minimal_pair(turned, other) == lesson.is_minimal_pair(sign, other)
+  claim lesson.is_minimal_pair(sign, other) == lesson.is_minimal_pair(other, sign)
+
+  spec all = dictionary.forms
+  coding.image_is_left_handed(scheme, signs[sign].phases, all.at(sign), signs[turned].phases)
+  coding.encoding_is_known(scheme, signs[turned].phases, all.at(turned))
+  coding.encoding_is_known(scheme, signs[turned].phases, all.shape.image(all.at(sign)))
+  focus.blanking_keeps_the_image(all.shape, lesson.focus.is_aside, all.at(sign))
+  focus.an_image_pairs_alike(lesson.focus, other, sign, turned)
+  focus.order_is_ignored(lesson.focus, other, sign)
+  focus.order_is_ignored(lesson.focus, other, turned)
+}
+
+// Both signs of a minimal pair say something about every feature that isn't set aside.
+pub proof fn a_minimal_pair_has_no_gap(
+  dictionary: Dictionary,
+  lesson: Lesson,
+  first: Size,
+  second: Size,
+  place: Size,
+) {
+  require lesson.is_of(dictionary), lesson.is_minimal_pair(first, second)
+  require not lesson.sets_aside(place)
+
+  spec scheme = dictionary.scheme
+  spec ours = dictionary.signs[first].phases
+  spec theirs = dictionary.signs[second].phases
+  claim scheme.word_at(ours, place) is not :unrecorded
+    and scheme.word_at(theirs, place) is not :unrecorded
+
+  spec all = dictionary.forms
+  coding.codes_differ_as_words_do(scheme, ours, all.at(first), theirs, all.at(second), place)
+  coding.codes_differ_as_words_do(scheme, theirs, all.at(second), ours, all.at(first), place)
+}
+
+// No lesson marks a learner wrong for choosing some region's way to sign the answer's entry, with
+// either hand dominant. The wrong answer differs from it in a feature that isn't set aside.
+pub proof fn a_variant_is_never_wrong_in_a_lesson(
+  dictionary: Dictionary,
+  lesson: Lesson,
+  exercise: LessonExercise,
+  max_choices: Int,
+  wrong: Size,
+  variant: Size,
+  seen: [Phase],
+) {
+  require lesson.is_of(dictionary), lesson.is_fair_exercise(exercise, exercise.answer, max_choices)
+  require exercise.choices.has(wrong), wrong != exercise.answer
+
+  spec scheme = dictionary.scheme
+  spec signs = dictionary.signs
+
+  require wrong < signs.size, exercise.answer < signs.size, variant < signs.size
+  require name_of(signs[variant]) == name_of(signs[exercise.answer])
+  require identical(seen, signs[variant].phases)
+    or scheme.is_left_handed(signs[variant].phases, seen)
+
+  spec size = max(signs[wrong].phases.size, seen.size) * coding.shape(scheme).width()
+  claim name_of(signs[wrong]) != name_of(signs[variant])
+  claim any place in 0..size {
+    not lesson.sets_aside(place)
+      and coding.words_differ(
+        scheme.word_at(signs[wrong].phases, place),
+        scheme.word_at(seen, place),
+      )
+  }
+
+  spec all = dictionary.forms
+  spec is_aside = lesson.focus.is_aside
+  spec codes = if identical(seen, signs[variant].phases) {
+    all.at(variant)
+  } else {
+    all.shape.image(all.at(variant))
+  }
+
+  unfold dictionary.entries.groups(signs)
+  unfold lesson.entries.is_wrong_for(lesson.focus.forms, wrong, exercise.answer)
+  prove lesson.focus.forms.differences(wrong, variant) > 0
+  if not identical(seen, signs[variant].phases) {
+    coding.image_is_left_handed(scheme, signs[variant].phases, all.at(variant), seen)
+  }
+
+  focus.blanking_keeps_the_image(all.shape, is_aside, all.at(variant))
+  focus.what_differs_is_not_set_aside(all.shape, is_aside, all.at(wrong), codes)
+  prove max(all.at(wrong).size, codes.size) == size
+  prove every place in 0..size {
+    form.differ_at(all.at(wrong), codes, place) == coding.words_differ(
+      scheme.word_at(signs[wrong].phases, place),
+      scheme.word_at(seen, place),
+    )
+  } by {
+    coding.codes_differ_as_words_do(scheme, signs[wrong].phases, all.at(wrong), seen, codes, place)
+  }
+}

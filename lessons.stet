@@ -238,6 +238,10 @@ spec fn Lesson.is_of(self, dictionary: Dictionary) -> Bool {
     and @focus.is_of(dictionary.forms)
 }
 
+spec fn Lesson.sets_aside(self, place: Int) -> Bool {
+  focus.is_set_aside(@focus.forms.shape, @focus.is_aside, place)
+}
+
 spec fn Lesson.is_minimal_pair(self, first: Int, second: Int) -> Bool {
   groups.are_partners(@focus, @entries.of, none, first, second)
 }

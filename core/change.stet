@@ -1,4 +1,6 @@
 // Whether the differences between two signs are one change in a lesson's topic.
+part proofs/turning
+
 import ./form { Code, differ_at, differences_in }
 import ./forms { Shape }
 

@@ -1,4 +1,6 @@
 // The signs as a lesson sees them, and which two of them are one change apart.
+part proofs/blanking
+
 import ./change
 import ./form { Code, differences_in }
 import ./forms { Forms, Shape }

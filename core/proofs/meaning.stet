@@ -7,7 +7,7 @@ proof fn word_has_its_number(scheme: Scheme, phases: [Phase], codes: [Code], pla
     == (codes.get(place) else form.ended)
 }
 
-proof fn codes_differ_as_words_do(
+pub proof fn codes_differ_as_words_do(
   scheme: Scheme,
   a: [Phase],
   codes_a: [Code],
