@@ -35,6 +35,24 @@ test "counts don't wrap around in very long signs" {
   expect dictionary.find([Phase { right: hand("C", "?") }]).map(found => found.sign) == [2]
 }
 
+test "a lesson tells the hands' feature from the face's, however an accent in its name was typed" {
+  position = Feature { name: "posição", codes: ["up", "down"] }
+  signs = [("up", "up"), ("down", "up"), ("up", "down")].map(((right, face)) => Sign {
+    entry: "{right} {face}",
+    phases: [
+      Phase { right: :active([("posição", right)]), left: :resting, face: [("posição", face)] },
+    ],
+  })
+
+  dictionary = Dictionary.new(Scheme.new([position], [position]), signs)
+  name = "posic\u{327}a\u{303}o"
+  expect dictionary.lesson(:hand(name)).minimal_pairs_of(0).map(pair => pair.second) == [1]
+  expect dictionary.lesson(:face(name)).minimal_pairs_of(0).map(pair => pair.second) == [2]
+  expect dictionary.lesson(:hand(name), [:face(name)]).minimal_pairs_of(1).map(pair => pair.second)
+    == [0, 2]
+  expect dictionary.lesson(:hand("posição"), [:hand(name)]) fails :topic_set_aside(_)
+}
+
 test "an entry's variant is noticed however far away it's listed" {
   filler = List.filled(600, one_handed("FILLER", "C", "chest"))
   signs = [one_handed("ONE", "A", "chin")] + filler + [one_handed("TWO", "B", "chin")]
