@@ -1,5 +1,5 @@
 # signpairs
-A Stet package that finds the signs in a sign language dictionary that learners could confuse. It was written for Brazilian Sign Language (Libras), but the features and their codes are your own. It lists the pairs that differ in a single feature, builds contrast exercises from them, and finds signs from a learner's partial description.
+A Stet package that finds the signs in a sign language dictionary that learners could confuse. It was written for Brazilian Sign Language (Libras), but the features and their codes are your own. It lists the pairs that differ in a single feature, builds contrast exercises from them, and finds signs from a learner's partial description. A [lesson](#lessons) on one feature finds wider pairs, such as a handshape that changes in both hands.
 
 Add it to your program with `stet add PATH/TO/THIS/FOLDER libras/signpairs`.
 
@@ -50,10 +50,11 @@ demo/ is a fuller program to start from, which reads its signs from a spreadshee
 | `exercise(answer, seed)` | The answer among up to three fair wrong answers, or none if there aren't any. `max_choices` changes the number. |
 | `exercise_on(answer, is_wanted, seed)` | The same, for chosen differences, such as `it => it.feature == "handshape"`. |
 | `find(description)` | The signs that the description doesn't rule out, best first. `allow_mistake: true` forgives one feature. |
+| `lesson(topic, set_aside)` | A lesson on one feature, which has its own calls. |
 
 ## How signs are compared
 - **A sign** is a list of phases, and each has codes for the right hand, the left hand and the face. Each feature of each of those counts as one difference. If you code a dominant and a non-dominant hand, give the dominant one as `right`.
-- **A feature that you leave out is unrecorded.** It's a *gap*, which is neither a difference nor an agreement. A hand that you leave out is unrecorded too, and is never taken as resting, so **that sign has no pairs or exercises.** Mark a hand that isn't used as `:resting`.
+- **A feature that you leave out is unrecorded.** It's a *gap*, which is neither a difference nor an agreement. A hand that you leave out is unrecorded too, and is never taken as resting, so **that sign has no pairs or exercises,** except in a lesson that sets all the hands' features aside. Mark a hand that isn't used as `:resting`.
 - **Handedness.** Two signs are also compared with one of them mirrored, and the closer way counts. Mirroring swaps the hands for the whole sign, and swaps the codes in your `mirror_pairs`. List every code that names a left or a right there.
 - **Regional variants** are signs with the same `entry`. A wrong answer is never a variant of the right one, nor another entry's sign that looks, or may look, like such a variant.
 - **Entries' names** match whatever their case, and however an accent was typed, though accents themselves count. So "BOM DIA", "bom  dia" and "BOM-DIA" are one entry. Each name is given back as you typed it.
@@ -63,6 +64,67 @@ demo/ is a fuller program to start from, which reads its signs from a spreadshee
   - Two meanings that share a name, such as MANGA, are one entry unless you name them apart, as in "MANGA (fruta)" and "MANGA (roupa)".
 - **`find` doesn't forgive a skipped or added phase.** A description can begin at any phase of a sign, but has to go on from there in order, and `allow_mistake` still forgives only one feature. An empty `Phase {}` can stand for one that the learner missed.
 - **A code that isn't in your scheme is refused,** so a typo can't become a difference.
+
+## Lessons
+A lesson has one feature as its *topic*, and compares signs as if the scheme didn't have any that you *set aside*. Name each as the hands' or the face's. An unknown feature, or a topic that's also set aside, is refused with a `LessonError`.
+
+```stet
+import libras/signpairs { Dictionary, Feature, Hand, Phase, Scheme, Sign }
+
+// Nobody has recorded these signs' faces yet.
+fn two_handed(entry: Str, take hand: Hand) -> Sign {
+  Sign { entry, phases: [Phase { right: hand, left: hand }] }
+}
+
+fn main() {
+  scheme = Scheme.new(
+    hand: [
+      Feature { name: "handshape", codes: ["B", "L", "S"] },
+      Feature { name: "place", codes: ["chin", "chest"] },
+    ],
+    face: [Feature { name: "expression", codes: ["neutral", "sad"] }],
+  )
+
+  dictionary = Dictionary.new(scheme, [
+    two_handed("CASA", :active([("handshape", "B"), ("place", "chest")])),
+    two_handed("TRABALHAR", :active([("handshape", "L"), ("place", "chest")])),
+    two_handed("CARRO", :active([("handshape", "S")])),
+  ])
+
+  signs = dictionary.signs[..]
+  lesson = dictionary.lesson(:hand("handshape"), set_aside: [:face("expression")])
+  for pair in lesson.minimal_pairs() {
+    // CASA and TRABALHAR differ in the right hand and the left hand
+    parts = pair.differences.map(each => "the {each.part.label}").join(" and ")
+    Console.print("{signs[pair.first].entry} and {signs[pair.second].entry} differ in {parts}")
+  }
+
+  if lesson.exercise(0, seed: 7) is some(exercise) {
+    Console.print("Choose from {exercise.choices.map(choice => signs[choice].entry).join(", ")}")
+  }
+
+  for row in lesson.to_record() {
+    // Record the place of CARRO, for up to 2 pairs
+    name = match row.feature { :hand(name) | :face(name) => name }
+    Console.print("Record the {name} of {signs[row.sign].entry}, for up to {row.count} pairs")
+  }
+}
+```
+
+| Call | What it returns |
+|-|-|
+| `minimal_pairs()` | Every minimal pair once, with its earlier sign first, in order. |
+| `minimal_pairs_of(sign)` | One sign's, in order, with that sign first. |
+| `exercise(answer, seed)` | The answer among up to three of its minimal pairs, and how each differs. It's fair by the dictionary's rules, but a difference that's set aside doesn't count. `max_choices` changes the number. |
+| `to_record()` | The signs whose gaps are all in one feature, which isn't the topic. Each row counts the signs that would be its minimal pairs if gaps in that feature were allowed, in either sign. The highest count comes first, and a count of 0 is left out. |
+| `sign_count()` | The number of signs in its dictionary. |
+
+Two signs of different entries are a **minimal pair** when both are recorded in full, they have a difference both as written and with the second mirrored, and at least one of those ways round their differences are *one change*:
+- They're all in the topic, and between two codes, never a resting hand or a missing phase.
+- Within one hand, or the face, they all have the same code in the first sign, and all the same code in the second.
+- If both hands change, the left hand's two codes are the right hand's, or both are their mirror images.
+
+That needn't be the closer way round, so `compare` may give other differences. If both ways are one change, the one with fewer differences counts, and then the unmirrored one.
 
 ## Speed
 For each code, the package keeps a bitmap of the signs that have some other code there, so a few vector instructions compare one feature of 512 signs. `Dictionary.new` finds every sign's neighbors that way, and the later calls read them back. If they're too many to keep, as in a much larger dictionary or one full of gaps or homonyms, it leaves some to be found on each call. `new`, `pairs` and `find` use all the cores.
@@ -79,6 +141,8 @@ These times are from bench/publishing.stet, with 50,000 made-up signs of one to 
 
 The whole run takes about 0.2 s, or 0.3 s on one core. Its peak is 135 MB, of which the signs as you give them are 70 MB and the list of pairs about 25 MB.
 
+A lesson groups the signs by what they have outside its topic, and compares a sign with its own group when you ask about it. It keeps no pairs, so it's as quick to make however many it has. With handshape as the topic, making the lesson, both whole lists and every sign's exercise take about 0.1 s for those 50,000 signs, or 0.2 s with the face set aside (bench/lessons.stet). With all else set aside there are about 90 million minimal pairs, and one sign's list or exercise takes about 1 ms or less. **Ask such a lesson a sign at a time,** since `minimal_pairs()` takes about 200 bytes for each pair.
+
 ## What's proved
 These hold for every scheme and dictionary, vector code included. laws.stet states the main rules in the teachers' words, and each public call has its own claims at its top.
 - **Loading.** `Dictionary.new` accepts the signs exactly when each has a word in its entry's name, has a phase, uses only the scheme's codes, and gives no feature two codes at once.
@@ -89,6 +153,10 @@ These hold for every scheme and dictionary, vector code included. laws.stet stat
 - **`neighbors`** returns all of a sign's pairs, homonyms and undecided signs, in order, and no others.
 - **An exercise** offers its answer and at least one pair with it, repeats no choice, and keeps to `max_choices`. Its contrasts are just its wrong answers' pairs, and with `exercise_on` each is wanted. Every choice has a recorded difference from every variant of every other choice's entry, so a regional variant is never a wrong answer. An exercise is short, or missing, only when no other wanted pair could join the choices that it has.
 - **`find`** returns just the signs that a description doesn't rule out, with those that confirm the most first. Each has the plain counts for the stretch of it, and the dominant hand, that confirm the most without being ruled out. A description that's true of some stretch of a sign finds that sign, and with no mistake unless one is allowed and confirms more. Only a miscoded description is refused.
+- **A lesson** is refused exactly when it names an unknown feature or sets its topic aside. Otherwise it has the topic that was named, and sets aside just the features that were.
+- **Its minimal pairs,** whether all or one sign's, are just those of the rule above, once each and in order. Each is the way round that counts, and has as many differences as there are that way. Two signs are a minimal pair in either order or in neither, whichever hand is dominant in each, and never if one leaves out a feature that isn't set aside.
+- **Its exercises** offer the answer and at least one minimal pair, repeat no choice, and keep to `max_choices`. Their contrasts are just the wrong answers' pairs. Every choice has a recorded difference from every variant of every other choice's entry, either way round, in a feature that isn't set aside. One is short, or missing, only when no other minimal pair could join its choices.
+- **`to_record`** returns just the signs that it should, once each and in order, each with its feature and its exact count.
 
 Where the proofs stop:
 - They cover calls that return. That a call with good input doesn't panic or hang is only tested.
@@ -96,13 +164,13 @@ Where the proofs stop:
 - They take Stet's libraries at their word: that parallel work gives a plain loop's result, and that a shuffle only reorders. Case, accents and which characters are invisible are whatever its `unicode` library says.
 
 ## What's only tested
-The tests compare each call with a plain version that works on the teachers' own words (tests/plain.tests), or with examples. test/full_size.stet checks a sample of the answers for 30,000 signs, and test/same_answers.stet checks that three large runs keep giving the same answers. These rest on tests alone:
+The tests compare each call with a plain version that works on the teachers' own words (tests/plain.tests and tests/plain_lesson.tests), or with examples. test/full_size.stet checks a sample of the answers for 30,000 signs, test/large_lessons.stet does so for lessons on 50,000, and test/same_answers.stet checks that three large runs keep giving the same answers. These rest on tests alone:
 - Which schemes `Scheme.new` accepts.
 - Which characters count as white space, hyphens, dashes or underscores. A test tries every character.
 - Which mistake a refusal reports, and its wording.
-- Which features and codes `compare` names, their order, and its `is_mirrored`. Only their number is proved.
+- Which features and codes `compare` names, their order, and its `is_mirrored`. Only their number is proved. The same goes for the names and order of a minimal pair's differences.
 - Which of the fair choices an exercise draws, their order, and that a seed keeps giving the same exercise.
-- The demo.
+- The demo, and the examples on this page (test/readme.sh).
 
 ## What's checked at run time
 A sign's position is checked on each call, and one that's out of range panics. Positions are stored in 32 bits, so a dictionary of over 4 billion phases would panic too.
