@@ -141,7 +141,7 @@ These times are from bench/publishing.stet, with 50,000 made-up signs of one to 
 
 The whole run takes about 0.2 s, or 0.3 s on one core. Its peak is 135 MB, of which the signs as you give them are 70 MB and the list of pairs about 25 MB.
 
-A lesson groups the signs by what they have outside its topic, and compares a sign with its own group when you ask about it. It keeps no pairs, so it's as quick to make however many it has. With handshape as the topic, making the lesson, both whole lists and every sign's exercise take about 0.1 s for those 50,000 signs, or 0.2 s with the face set aside (bench/lessons.stet). With all else set aside there are about 90 million minimal pairs, and one sign's list or exercise takes about 1 ms or less. **Ask such a lesson a sign at a time,** since `minimal_pairs()` takes about 200 bytes for each pair.
+A lesson groups the signs by what they have outside its topic, and compares a sign with its own group when you ask about it. It keeps no pairs, so it's as quick to make however many it has. With handshape as the topic, making the lesson, both whole lists and every sign's exercise take about 0.1 s for those 50,000 signs, or 0.2 s with the face set aside (bench/lessons.stet). With all else set aside there are about 90 million minimal pairs, and one sign's list or exercise takes about 1 ms or less. **Ask such a lesson a sign at a time,** since `minimal_pairs()` takes about 250 bytes for each pair. The whole lists compare every two signs of a group, so `to_record()` can take a few seconds if nearly every sign of such a lesson is unfinished.
 
 ## What's proved
 These hold for every scheme and dictionary, vector code included. laws.stet states the main rules in the teachers' words, and each public call has its own claims at its top.
