@@ -260,7 +260,6 @@ pub proof fn a_lesson_ignores_handedness(
   focus.blanking_keeps_the_image(all.shape, lesson.focus.is_aside, all.at(sign))
   focus.an_image_pairs_alike(lesson.focus, other, sign, turned)
   focus.order_is_ignored(lesson.focus, other, sign)
-  focus.order_is_ignored(lesson.focus, other, turned)
 }
 
 // Both signs of a minimal pair say something about every feature that isn't set aside.
@@ -334,7 +333,6 @@ pub proof fn a_variant_is_never_wrong_in_a_lesson(
 
   focus.blanking_keeps_the_image(all.shape, is_aside, all.at(variant))
   focus.what_differs_is_not_set_aside(all.shape, is_aside, all.at(wrong), codes)
-  prove max(all.at(wrong).size, codes.size) == size
   prove every place in 0..size {
     form.differ_at(all.at(wrong), codes, place) == coding.words_differ(
       scheme.word_at(signs[wrong].phases, place),

@@ -192,8 +192,6 @@ pub fn Lesson.to_record(self) -> List<Unfinished> {
 
   var rows = List<Unfinished>()
   for feature in 0..@focus.forms.shape.feature_count() {
-    invariant @are_the_rows(rows, feature)
-
     proof gaps_are_what_a_sign_waits_for(self, feature)
     if feature != @focus.topic and @focus.gaps.has(:only_in(feature)) {
       more = @unfinished_in(feature)

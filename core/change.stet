@@ -16,7 +16,6 @@ pub fn count(shape: Shape, topic: Size, a: [Code], b: [Code]) -> Size? {
   // The topic is either the hands' or the face's, so the face can share the right hand's variable.
   var right: Change? = none, left: Change? = none, differences: Size = 0
   for place in 0..max(a.size, b.size) {
-    invariant differences == range_list(0, place).count(i => differ_at(a, b, i))
     invariant every i in 0..place {
       if differ_at(a, b, i) {
         is_in_the_topic(shape, topic, a, b, i)

@@ -27,9 +27,6 @@ proof fn one_feature_more(lesson: Lesson, rows: [Unfinished], more: [Unfinished]
     every sign in 0..lesson.sign_count() {
       not (lesson.waits_for(sign, earlier) and lesson.waits_for(sign, feature))
     }
-  } by {
-    gaps_are_what_a_sign_waits_for(lesson, earlier)
-    gaps_are_what_a_sign_waits_for(lesson, feature)
   }
 }
 

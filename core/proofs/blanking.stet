@@ -11,7 +11,6 @@ pub proof fn blanking_keeps_the_image(shape: Shape, is_aside: [Bool], codes: [Co
     blanked(shape, is_aside, shape.image(codes))[place] == shape.image(kept)[place]
   } by {
     forms.image_at(shape, codes, place)
-    forms.image_at(shape, kept, place)
     forms.opposite_has_the_same_feature(shape, place)
   }
 }
@@ -23,11 +22,6 @@ pub proof fn what_differs_is_not_set_aside(shape: Shape, is_aside: [Bool], a: [C
 
   claim any place in 0..max(a.size, b.size) {
     not is_set_aside(shape, is_aside, place) and form.differ_at(a, b, place)
-  }
-
-  if range_list(0, max(a.size, b.size)).find_where(i => form.differ_at(kept_a, kept_b, i))
-      is some(place) {
-    prove not is_set_aside(shape, is_aside, place) and form.differ_at(a, b, place)
   }
 }
 
@@ -48,7 +42,6 @@ pub proof fn an_image_has_the_same_gaps(
       and shape.feature_of(shape.opposite(place)) == shape.feature_of(place)
   } by {
     forms.image_at(shape, codes, place)
-    forms.opposite_has_the_same_feature(shape, place)
   }
 }
 

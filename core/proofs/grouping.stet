@@ -82,13 +82,6 @@ proof fn one_change_keeps_the_outline(
     forms.a_phase_has_the_feature(shape, start, max(a.size, b.size), topic)
     prove differ_at(a, b, start + if topic < shape.hand { topic } else { topic + shape.hand })
   }
-
-  prove a.size == b.size
-  prove every place in 0..a.size {
-    plain_outline(shape, topic, excused, a)[place] == plain_outline(shape, topic, excused, b)[place]
-  } by {
-    cases differ_at(a, b, place)
-  }
 }
 
 proof fn an_image_has_the_mirrored_outline(
@@ -106,7 +99,6 @@ proof fn an_image_has_the_mirrored_outline(
     plain_outline(shape, topic, excused, shape.image(codes))[place] == shape.image(plain)[place]
   } by {
     forms.image_at(shape, codes, place)
-    forms.image_at(shape, plain, place)
     forms.opposite_has_the_same_feature(shape, place)
   }
 }
@@ -115,14 +107,12 @@ proof fn an_image_is_ready(shape: Shape, is_aside: [Bool], excused: Size?, codes
   require is_ready(shape, is_aside, excused, codes)
   claim is_ready(shape, is_aside, excused, shape.image(codes))
 
-  forms.image_has(shape, codes, form.ended)
   prove every place in 0..codes.size {
     0 <= shape.opposite(place) < codes.size
       and shape.image(codes)[place] == form.mirrored(codes[shape.opposite(place)])
       and shape.feature_of(shape.opposite(place)) == shape.feature_of(place)
   } by {
     forms.image_at(shape, codes, place)
-    forms.opposite_has_the_same_feature(shape, place)
   }
 }
 
@@ -137,6 +127,8 @@ proof fn partners_share_a_key(seen: Focus, excused: Size?, first: Int, second: I
   spec (a, b) = (seen.forms.at(first), seen.forms.at(second))
   forms.sign_is_sound(seen.forms, first)
   forms.sign_is_sound(seen.forms, second)
+
+  // Each key is the lesser of an outline and its image, and the two signs share those.
   an_image_has_the_mirrored_outline(shape, seen.topic, excused, a)
   an_image_has_the_mirrored_outline(shape, seen.topic, excused, b)
   if seen.is_one_change(first, second, :as_written) {

@@ -10,6 +10,7 @@ pub proof fn either_can_be_mirrored(shape: Shape, topic: Int, a: [Code], b: [Cod
   claim is_one_change(shape, topic, shape.image(a), b)
     == is_one_change(shape, topic, a, shape.image(b))
 
+  // Each side is the other with both signs mirrored.
   forms.mirroring_twice_changes_nothing(shape, a)
   forms.mirroring_twice_changes_nothing(shape, b)
   if is_one_change(shape, topic, shape.image(a), b) {
@@ -42,7 +43,6 @@ proof fn both_can_be_mirrored(shape: Shape, topic: Int, a: [Code], b: [Code]) {
   } by {
     a_place_in_a_mirror(shape, a, b, one)
     a_place_in_a_mirror(shape, a, b, other)
-    prove change_together(shape, a, b, shape.opposite(one), shape.opposite(other))
   }
 }
 
@@ -60,7 +60,4 @@ proof fn a_place_in_a_mirror(shape: Shape, a: [Code], b: [Code], place: Int) {
 
   forms.opposite_is_near(shape, a.size, place)
   forms.opposite_is_near(shape, b.size, place)
-  forms.opposite_has_the_same_feature(shape, place)
-  if place < a.size { forms.image_at(shape, a, place) }
-  if place < b.size { forms.image_at(shape, b, place) }
 }
