@@ -13,9 +13,10 @@ None.
 7. In a search, a sign gets credit for all that the learner got right about it, even if its other hand or another phase is unrecorded.
 8. Two signs are of one entry exactly when their names match by the rule in README.md, and then neither is ever a wrong answer for the other.
 9. Nothing that a teacher typed in the demo's sheet is dropped in silence, unless it's in a column of notes.
-10. A lesson gives every minimal pair by the rule in README.md and no other, whichever hand is dominant in either sign.
+10. A lesson gives every minimal pair among the signs that it uses, by the rule in README.md, and no other, whichever hand is dominant in either sign.
 11. In a lesson too, an unrecorded feature is never taken as agreeing. A sign with a gap in a feature that isn't set aside has no minimal pairs.
-12. No lesson marks a learner wrong for choosing any region's way to sign the answer's entry. A difference in a feature that's set aside never makes a choice fair.
+12. No lesson marks a learner wrong for choosing any region's way to sign the answer's entry, even a lesson for one region. A difference in a feature that's set aside never makes a choice fair.
+13. A lesson for a region uses just that region's signs and those with no region. It never shows or counts a sign from another.
 
 ## Other rules
 - A change in both hands is two differences, so it's never one of the dictionary's own pairs. A lesson can take it as one change.
@@ -29,9 +30,11 @@ None.
 - Two signs are a pair even if one of them looks like a variant of the other. Only exercises leave those out.
 - A variant with so little recorded that it could be any sign leaves its entry with no exercises.
 - Two wrong answers in an exercise are never of one entry, and never look alike.
-- A seed keeps giving the same exercise for the same dictionary, or the same lesson, from one version of the package to the next. A lesson's needn't be the one that the dictionary gives for that seed.
+- A seed keeps giving the same exercise for the same dictionary, or the same lesson, from one version of the package to the next. A lesson's needn't be the one that the dictionary gives for that seed, nor a region's the one that a lesson with no region gives.
 - A lesson's features are always named as the hands' or the face's. A name that only the other has is unknown, and one that both have is two features. A feature of the hands is one feature, whichever hand a gap is in.
-- A lesson is refused for its topic first, and then for the first bad feature among those set aside.
+- A lesson is refused for its topic first, then for the first bad feature among those set aside, and then for its region. An unknown region is named as the teacher typed it.
+- A region is known if any sign has it, even one that's too unfinished to be in a pair. Signs with no region never make a region known.
+- A lesson for a region can have a minimal pair that no exercise offers, because one of the two looks, or may look, like another region's way to sign the other's entry.
 - With all the hands' features set aside, a lesson can't tell a resting hand from an active one. Signs with different numbers of phases are never a minimal pair.
 - In what to record next, a sign is only counted if the two have a recorded difference both ways round, and are of different entries. The count is no promise, since the missing codes may turn out to differ.
 - In an entry's name, a hyphen is "-" or one of U+2010 to U+2015. A look-alike, such as the minus sign U+2212, counts as a letter does, and a soft hyphen is invisible.
