@@ -57,7 +57,7 @@ pub fn Dictionary.lesson(self, topic: FeatureName, set_aside: [FeatureName] = []
     is_aside[aside] = true
   }
 
-  seen = Focus.new(@forms, number, is_aside)
+  seen = Focus.new(@forms, number, is_aside, List.filled(@signs.size, true))
   Lesson { scheme: @scheme, entries: @entries, groups: Groups.new(seen, none), focus: seen }
 }
 

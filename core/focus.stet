@@ -11,6 +11,8 @@ pub type Focus {
   pub readonly topic: Size,
   pub readonly forms: Forms,
   pub readonly gaps: List<Gaps>,
+  // A sign that the lesson doesn't use is still in `forms`, where it can make a choice unfair.
+  pub readonly is_used: List<Bool>,
   images: Forms,  // Each sign, as made with the other hand dominant.
   pub readonly is_aside: ProofOnly<List<Bool>>,
 }
@@ -18,6 +20,7 @@ pub type Focus {
     and @topic < @is_aside.size
     and not @is_aside[@topic]
   claim @gaps.size == @forms.size() and @images.size() == @forms.size()
+  claim @is_used.size == @forms.size()
   claim every sign in 0..@forms.size() {
     @images.at(sign) == @forms.shape.image(@forms.at(sign))
       and are_gaps_of(@gaps[sign], @forms.shape, @is_aside, @forms.at(sign))
@@ -26,12 +29,14 @@ pub type Focus {
 
 pub type Gaps = nowhere | only_in(feature: Size) | in_several
 
-// `is_aside` has an item for each feature.
-pub fn Focus.new(all: Forms, topic: Size, is_aside: [Bool]) -> Focus {
+// `is_aside` has an item for each feature, and `is_used` has one for each sign.
+pub fn Focus.new(all: Forms, topic: Size, is_aside: [Bool], take is_used: List<Bool>) -> Focus {
   proved require is_aside.size == all.shape.feature_count(),
     topic < is_aside.size,
-    not is_aside[topic]
+    not is_aside[topic],
+    is_used.size == all.size()
   claim result.topic == topic and result.is_aside == is_aside and result.is_of(all)
+  claim result.is_used == is_used
 
   shape = all.shape
   var kept = Forms.new(shape), images = Forms.new(shape), image = List<Code>()
@@ -53,7 +58,7 @@ pub fn Focus.new(all: Forms, topic: Size, is_aside: [Bool]) -> Focus {
   }
 
   gaps = List.filled_by(all.size(), sign => gaps_of(shape, is_aside, kept.codes_of(sign)))
-  Focus { topic, forms: kept, gaps, images, is_aside: proof_only(is_aside) }
+  Focus { topic, forms: kept, gaps, is_used, images, is_aside: proof_only(is_aside) }
 }
 
 fn without(shape: Shape, is_aside: [Bool], codes: [Code]) -> List<Code> {
@@ -125,6 +130,8 @@ pub spec fn Focus.is_of(self, all: Forms) -> Bool {
     @forms.at(sign) == blanked(all.shape, @is_aside, all.at(sign))
   }
 }
+
+pub spec fn Focus.uses(self, sign: Int) -> Bool { @is_used.get(sign) == true }
 
 pub spec fn is_set_aside(shape: Shape, is_aside: [Bool], place: Int) -> Bool {
   is_aside.get(shape.feature_of(place)) == true

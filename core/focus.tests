@@ -3,7 +3,7 @@ import ./samples { forms_of, small }
 
 // The topic is the hands' first feature. Their second is number 1, and the face's is number 2.
 fn focus_on(signs: [List<Code>], is_face_aside: Bool = false) -> Focus {
-  Focus.new(forms_of(small, signs), 0, [false, false, is_face_aside])
+  Focus.new(forms_of(small, signs), 0, [false, false, is_face_aside], List.filled(signs.size, true))
 }
 
 fn hands(right: Code, left: Code) -> List<Code> { [right, 8, left, 8, 8] }

@@ -10,7 +10,8 @@ import ./focus { Focus, Way }
 import ./form { Code, differ_at }
 import ./forms { Shape }
 
-// Only signs that are recorded in full are grouped, though gaps in one feature may be excused.
+// Only signs that the lesson uses and that are recorded in full are grouped, though gaps in one
+// feature may be excused.
 pub type Groups { pub readonly excused: Size?, members: Map<List<Code>, List<u32>> }
 
 pub fn Groups.new(seen: Focus, excused: Size?) -> Groups {
@@ -21,12 +22,16 @@ pub fn Groups.new(seen: Focus, excused: Size?) -> Groups {
   for sign in 0..seen.forms.size() {
     invariant are_groups(members, seen, excused, sign)
 
-    if seen.is_complete(sign, excused) {
+    if is_grouped(seen, excused, sign) {
       members.get_or_insert(key_of(seen, excused, sign), []).push(u32(sign))
     }
   }
 
   Groups { excused, members }
+}
+
+fn is_grouped(seen: Focus, excused: Size?, sign: Size) -> Bool {
+  seen.is_used[sign] and seen.is_complete(sign, excused)
 }
 
 // A sign of another entry that's one change away, when it's taken this way round.
@@ -46,7 +51,7 @@ pub fn Groups.partners(
 
   proof partners_are_in_the_group(seen, entries, @excused, sign, start, seen.forms.size())
   var found = List<Partner>()
-  if not seen.is_complete(sign, @excused) { return found }
+  if not is_grouped(seen, @excused, sign) { return found }
   group = @members[key_of(seen, @excused, sign)]
   spec others = group_of(seen, @excused, plain_key(seen, @excused, sign), seen.forms.size())
   prove group == others
@@ -90,7 +95,9 @@ pub spec fn are_partners(
   first: Int,
   second: Int,
 ) -> Bool {
-  seen.is_recorded(first, excused)
+  seen.uses(first)
+    and seen.uses(second)
+    and seen.is_recorded(first, excused)
     and seen.is_recorded(second, excused)
     and entries.get(first) != entries.get(second)
     and seen.plain_way(first, second) is not none

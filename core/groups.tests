@@ -26,13 +26,17 @@ test "a sign's group has all the partners that comparing every sign would find" 
   topic = rng.below(3)
   is_aside = List.filled_by(3, feature => feature != topic and rng.chance(0.3))
   excused: Size? = if rng.chance(0.5) { (topic + 1) % 3 } else { none }
-  seen = Focus.new(all, topic, is_aside)
+  unused_share = [0.0, 0.3][rng.below(2)]
+  is_used = List.filled_by(all.size(), _ => not rng.chance(unused_share))
+  seen = Focus.new(all, topic, is_aside, is_used)
   groups = Groups.new(seen, excused)
   for sign in 0..all.size() {
     start = rng.below(5)
     var expected = List<Partner>()
     for other in start..all.size() {
-      if seen.is_complete(sign, excused)
+      if is_used[sign]
+          and is_used[other]
+          and seen.is_complete(sign, excused)
           and seen.is_complete(other, excused)
           and entries[sign] != entries[other]
           and seen.way(sign, other) is some(way) {

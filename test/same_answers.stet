@@ -1,7 +1,7 @@
 // Checks that a whole publishing run keeps giving the same answers.
 // It also does so for a dictionary with much left unrecorded, and for one that's full of homonyms.
 import random
-import signpairs { Dictionary, Sign }
+import signpairs { Dictionary, FeatureName, Sign }
 import ../bench/national
 
 fn main() {
@@ -12,6 +12,7 @@ fn main() {
     (0x6d21_282f_a579_ac47, 0x4c3e_5c66_64db_c598),
   )
   check("crowded", crowded(national.signs(9000)), (0xbda9_5712_92c5_b04a, 0x2a63_13a1_c5bb_1a0f))
+  check_lessons(national.signs(20_000), 0x8064_e376_e64b_32d2)
 }
 
 // The searches that allow a mistake have a digest of their own, which is the second.
@@ -42,6 +43,22 @@ fn check(name: Str, take signs: List<Sign>, expected: (u64, u64)) {
   if (digest.value, forgiving.value) != expected {
     panic("the {name} dictionary's answers have changed")
   }
+}
+
+// These lessons name no region, though every sign has one.
+fn check_lessons(take signs: List<Sign>, expected: u64) {
+  dictionary = Dictionary.new(national.scheme(), signs)
+  face = national.face_features().map(feature => FeatureName.face(feature.name))
+  var digest = Digest {}
+  for set_aside in [face[..0], face[..]] {
+    lesson = dictionary.lesson(:hand("configuração de mão"), set_aside)
+    digest.add_text("{lesson.minimal_pairs()}{lesson.to_record()}")
+    for sign in 0..lesson.sign_count() {
+      if lesson.exercise(sign, 7) is some(exercise) { digest.add_text("{exercise}") }
+    }
+  }
+
+  if digest.value != expected { panic("the lessons' answers have changed") }
 }
 
 fn half_recorded(take signs: List<Sign>) -> List<Sign> {

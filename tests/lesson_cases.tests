@@ -228,6 +228,22 @@ test "an unknown feature, or a topic that's set aside, is refused by name" {
   expect refusal(place, [place]) == "\"place\" is the topic, and can't be set aside"
 }
 
+// A caller's code like this stops compiling if `lesson` gains a way to fail.
+fn refused_feature(topic: FeatureName) -> FeatureName? {
+  dictionary = with_gaps()
+  _ = dictionary.lesson(topic) catch error {
+    return match error {
+      :unknown_feature(name) | :topic_set_aside(name) => name
+    }
+  }
+
+  none
+}
+
+test "a caller can match on just those two refusals" {
+  expect refused_feature(:hand("palm")) == :hand("palm") and refused_feature(place) is none
+}
+
 test "setting a feature aside twice is harmless" {
   once = with_gaps().lesson(handshape, [expression])
   twice = with_gaps().lesson(handshape, [expression, expression])

@@ -23,8 +23,9 @@ spec fn are_groups(
 }
 
 spec fn group_of(seen: Focus, excused: Size?, key: [Code], end: Int) -> [Int] {
-  range_list(0, end)
-    .filter(sign => seen.is_recorded(sign, excused) and plain_key(seen, excused, sign) == key)
+  range_list(0, end).filter(sign => {
+    seen.uses(sign) and seen.is_recorded(sign, excused) and plain_key(seen, excused, sign) == key
+  })
 }
 
 spec fn plain_key(seen: Focus, excused: Size?, sign: Int) -> [Code] {
