@@ -20,25 +20,51 @@ pub type Lesson { scheme: Scheme, entries: Entries, focus: Focus, groups: Groups
   claim @focus.forms.shape == coding.shape(@scheme) and @entries.of.size == @focus.forms.size()
   claim @groups.is_of(@focus) and @groups.excused is none
 
+// Makes a lesson from the signs of every region.
 pub fn Dictionary.lesson(self, topic: FeatureName, set_aside: [FeatureName] = []) -> Lesson
     fails LessonError {
-  spec count = @forms.shape.feature_count()
-
-  claim succeeds
-    == ((any each in 0..count { @scheme.is_named(each, topic) }) and every name in set_aside {
-      any each in 0..count {
-        @scheme.is_named(each, name) and not @scheme.is_named(each, topic)
-      }
-    })
-
+  claim succeeds == @can_teach(topic, set_aside)
+  claim if succeeds { result.is_of(self) and result.is_on(topic, set_aside) }
   claim if succeeds {
-    result.is_of(self) and @scheme.is_named(result.focus.topic, topic)
+    every sign in 0..@signs.size { result.focus.uses(sign) }
   }
 
+  (number, is_aside) = @lesson_features(topic, set_aside)
+  @lesson_with(Focus.new(@forms, number, is_aside, List.filled(@signs.size, true)))
+}
+
+// Makes a lesson that uses only one region's signs, and those with no region. Its exercises are
+// still fair to a learner from any other.
+pub fn Dictionary.lesson_for(
+  self,
+  region: Str,
+  topic: FeatureName,
+  set_aside: [FeatureName] = [],
+) -> Lesson fails LessonError | RegionError {
+  (number, is_aside) = @lesson_features(topic, set_aside)
+  @lesson_with(Focus.new(@forms, number, is_aside, used_in(@signs, region)))
+}
+
+fn Dictionary.lesson_with(self, take seen: Focus) -> Lesson {
+  proved require seen.is_of(@forms)
+
+  Lesson { scheme: @scheme, entries: @entries, groups: Groups.new(seen, none), focus: seen }
+}
+
+// Returns the topic's number, and whether each feature is set aside.
+fn Dictionary.lesson_features(
+  self,
+  topic: FeatureName,
+  set_aside: [FeatureName],
+) -> (Size, List<Bool>) fails LessonError {
+  spec count = @forms.shape.feature_count()
+
+  claim succeeds == @can_teach(topic, set_aside)
   claim if succeeds {
-    every each in 0..count {
-      result.focus.is_aside[each] == any name in set_aside { @scheme.is_named(each, name) }
-    }
+    result.0 < count
+      and result.1.size == count
+      and not result.1[result.0]
+      and are_named(@scheme, result.0, result.1, topic, set_aside)
   }
 
   number = coding.feature_number(@scheme, topic) else fail :unknown_feature(topic)
@@ -57,8 +83,7 @@ pub fn Dictionary.lesson(self, topic: FeatureName, set_aside: [FeatureName] = []
     is_aside[aside] = true
   }
 
-  seen = Focus.new(@forms, number, is_aside, List.filled(@signs.size, true))
-  Lesson { scheme: @scheme, entries: @entries, groups: Groups.new(seen, none), focus: seen }
+  (number, is_aside)
 }
 
 pub fn Lesson.sign_count(self) -> Size { @focus.forms.size() }
@@ -229,6 +254,33 @@ fn Lesson.unfinished_in(self, feature: Size) -> List<Unfinished> {
 }
 
 // The words that claims use.
+
+// Whether the scheme has all these features, and the topic isn't one that's set aside.
+spec fn Dictionary.can_teach(self, topic: FeatureName, set_aside: [FeatureName]) -> Bool {
+  count = @forms.shape.feature_count()
+  (any each in 0..count { @scheme.is_named(each, topic) }) and every name in set_aside {
+    any each in 0..count {
+      @scheme.is_named(each, name) and not @scheme.is_named(each, topic)
+    }
+  }
+}
+
+spec fn Lesson.is_on(self, topic: FeatureName, set_aside: [FeatureName]) -> Bool {
+  are_named(@scheme, @focus.topic, @focus.is_aside, topic, set_aside)
+}
+
+// Whether these are the topic that was named, and just the features that were set aside.
+spec fn are_named(
+  scheme: Scheme,
+  number: Int,
+  is_aside: [Bool],
+  topic: FeatureName,
+  set_aside: [FeatureName],
+) -> Bool {
+  scheme.is_named(number, topic) and every each in 0..is_aside.size {
+    is_aside[each] == any name in set_aside { scheme.is_named(each, name) }
+  }
+}
 
 spec fn Lesson.is_of(self, dictionary: Dictionary) -> Bool {
   identical(@scheme, dictionary.scheme)

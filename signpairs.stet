@@ -12,6 +12,7 @@ part laws
 part lessons
 part lookup
 part pairs
+part regions
 part proofs/drawing
 part proofs/finishing
 part proofs/pairing
@@ -47,8 +48,8 @@ pub type CodingError = coding.CodingError
 pub type CodingProblem = coding.CodingProblem
 
 // One way to sign an entry. Signs with the same entry are each other's variants, even if its name
-// was typed with another case, other spaces or hyphens, or invisible characters. The region is only
-// a label.
+// was typed with another case, other spaces or hyphens, or invisible characters. Regions match in
+// the same way, and a sign whose region is blank is used everywhere.
 pub data Sign { entry: Text, region: Text = "", phases: List<Phase> }
 
 pub data SignError { position: Size, entry: Text, problem: SignProblem }
