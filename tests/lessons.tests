@@ -13,6 +13,7 @@ type Sample {
   topic: FeatureName,
   set_aside: List<FeatureName>,
   signs: List<Sign> = [],
+  region: Text? = none,
 }
 
 // The face can have a "place", as the hands do.
@@ -50,6 +51,21 @@ fn any_sample(edit rng: random.Rng) -> Sample {
   sample
 }
 
+// Each region is typed in many ways, and the one with no words is blank.
+fn regional_sample(edit rng: random.Rng) -> Sample {
+  regions: List<List<Text>> = [["são", "paulo"], ["sao", "paulo"], []]
+  var sample = any_sample(edit rng)
+  for edit sign in sample.signs {
+    sign.region = samples.typed_any_way(edit rng, regions[rng.below(regions.size)])
+  }
+
+  // Some sign has to have the lesson's region, or it would be refused.
+  chosen = regions[rng.below(2)]
+  sample.signs[rng.below(sample.signs.size)].region = samples.typed_any_way(edit rng, chosen)
+  sample.region = samples.typed_any_way(edit rng, chosen)
+  sample
+}
+
 fn make_symmetric(edit phases: [Phase]) {
   for edit phase in phases { phase.left = plain.left_handed([phase])[0].left }
 }
@@ -82,13 +98,15 @@ fn maybe_set(edit rng: random.Rng, edit codes: Codes, name: Str, given: Codes) {
 }
 
 fn Sample.lesson(self) -> Lesson {
-  Dictionary.new(Scheme.new(@hands, @face), @signs).lesson(@topic, @set_aside)
+  dictionary = Dictionary.new(Scheme.new(@hands, @face), @signs)
+  region = @region else return dictionary.lesson(@topic, @set_aside)
+  dictionary.lesson_for(region, @topic, @set_aside)
 }
 
 fn Sample.plain(self) -> PlainLesson {
   hand = @hands.map(each => each.name).filter(name => not @set_aside.has(:hand(name)))
   face = @face.map(each => each.name).filter(name => not @set_aside.has(:face(name)))
-  PlainLesson { signs: @signs, topic: @topic, names: Names { hand, face } }
+  PlainLesson { signs: @signs, topic: @topic, names: Names { hand, face }, region: @region }
 }
 
 test "a lesson's minimal pairs are the plain ones" (seed: u32) {
@@ -118,6 +136,23 @@ test "so is what to record next" (seed: u32) {
   var rng = random.new(seed)
   sample = any_sample(edit rng)
   expect sample.lesson().to_record() == sample.plain().to_record()
+}
+
+test "a region's lesson is the plain one, and so is a lesson that ignores the regions" (seed: u32) {
+  var rng = random.new(seed)
+  regional = regional_sample(edit rng)
+  for sample in [regional, Sample { ..regional, region: none }] {
+    (lesson, model) = (sample.lesson(), sample.plain())
+    var all = List<MinimalPair>()
+    for sign in 0..sample.signs.size {
+      expected = model.minimal_pairs_of(sign)
+      expect lesson.minimal_pairs_of(sign) == expected
+      expect lesson.exercise(sign, seed) == model.exercise(sign, seed, 4)
+      all.append(expected.filter(pair => pair.second > sign))
+    }
+
+    expect lesson.minimal_pairs() == all and lesson.to_record() == model.to_record()
+  }
 }
 
 fn counts(lesson: Lesson) -> List<(Size, Size, Size)> {
@@ -150,4 +185,15 @@ test "the drawn lessons often have something to record" {
   var rng = random.new(1)
   lessons = List.filled_by(200, _ => any_sample(edit rng).lesson())
   expect lessons.count(lesson => not lesson.to_record().is_empty()) > 20
+}
+
+test "the drawn regions often keep some minimal pairs and lose others" {
+  var rng = random.new(1), thinned = 0
+  for _ in 0..200 {
+    sample = regional_sample(edit rng)
+    whole = Sample { ..sample, region: none }.lesson()
+    thinned += Int(0 < sample.lesson().minimal_pairs().size < whole.minimal_pairs().size)
+  }
+
+  expect thinned > 40
 }

@@ -7,7 +7,14 @@ import signpairs {
 import ./plain { Names }
 
 // `names` has the features that remain, and so leaves out those that are set aside.
-pub data PlainLesson { signs: List<Sign>, topic: FeatureName, names: Names }
+pub data PlainLesson { signs: List<Sign>, topic: FeatureName, names: Names, region: Text? }
+
+// Regions match as entries' names do, and a sign with no region is used everywhere.
+fn PlainLesson.uses(self, sign: Sign) -> Bool {
+  region = @region else return true
+  words = plain.words_of(sign.region)
+  words.is_empty() or words == plain.words_of(region)
+}
 
 pub fn PlainLesson.minimal_pairs_of(self, first: Size) -> List<MinimalPair> {
   var pairs = List<MinimalPair>()
@@ -44,6 +51,7 @@ pub fn PlainLesson.exercise(self, answer: Size, seed: u64, max_choices: Int) -> 
   LessonExercise { answer, choices, contrasts }
 }
 
+// Every region's variants count, whichever region the lesson is for.
 fn PlainLesson.could_mean(self, sign: Size, other: Size) -> Bool {
   plain.could_mean(@signs, @signs[sign].phases, @signs[other].entry, @names)
 }
@@ -85,7 +93,7 @@ fn feature_of(part: Part, name: Str) -> FeatureName {
 // The pair that two signs would make, if their gaps were allowed.
 fn PlainLesson.one_change(self, first: Size, second: Size) -> MinimalPair? {
   (a, b) = (@signs[first], @signs[second])
-  if plain.is_one_entry(a.entry, b.entry) { return none }
+  if not @uses(a) or not @uses(b) or plain.is_one_entry(a.entry, b.entry) { return none }
 
   ways = [false, true].map(is_mirrored => {
     theirs = if is_mirrored { plain.left_handed(b.phases) } else { b.phases }
