@@ -13,7 +13,9 @@ fn main() -> u8 {
   hand = national.hand_features().map(feature => FeatureName.hand(feature.name))
   face = national.face_features().map(feature => FeatureName.face(feature.name))
   whole_lesson("nothing set aside", dictionary, hand[0], [])
+  whole_lesson("nothing set aside, for SP", dictionary, hand[0], [], "SP")
   whole_lesson("the face set aside", dictionary, hand[0], face)
+  whole_lesson("the face set aside, for SP", dictionary, hand[0], face, "SP")
 
   Console.print("all else set aside, for {sample_size} signs")
   broad = dictionary.lesson(hand[0], face + hand[1..])
@@ -22,10 +24,20 @@ fn main() -> u8 {
   0
 }
 
-fn whole_lesson(title: Str, dictionary: Dictionary, topic: FeatureName, set_aside: [FeatureName]) {
+fn whole_lesson(
+  title: Str,
+  dictionary: Dictionary,
+  topic: FeatureName,
+  set_aside: [FeatureName],
+  region: Str? = none,
+) {
   Console.print(title)
   start = Clock.monotonic()
-  lesson = dictionary.lesson(topic, set_aside)
+  lesson = match region {
+    some(name) => dictionary.lesson_for(name, topic, set_aside)
+    none => dictionary.lesson(topic, set_aside)
+  }
+
   Console.print("  lesson: {Clock.monotonic() - start}")
   time("minimal pairs", 1, _ => lesson.minimal_pairs().size)
   time("to record", 1, _ => lesson.to_record().size)

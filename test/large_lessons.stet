@@ -11,6 +11,7 @@ fn main() {
   face = national.face_features().map(feature => FeatureName.face(feature.name))
   check_whole(dictionary, [])
   check_whole(dictionary, face)
+  check_region(face)
 
   // This one has tens of millions of minimal pairs, so it's only asked about some signs.
   others = national.hand_features()[1..].map(feature => FeatureName.hand(feature.name))
@@ -42,6 +43,28 @@ fn check_whole(dictionary: Dictionary, set_aside: [FeatureName]) {
   }
 
   Console.print("{all.size} minimal pairs, and {rows.size} signs to record")
+}
+
+// A region's lesson has just the whole lesson's pairs among its signs, and offers no other sign.
+fn check_region(set_aside: [FeatureName]) {
+  var signs = national.signs(sign_count)
+  for at in 0..sign_count by 7 { signs[at].region = "" }
+  is_used = signs.map(sign => sign.region is "RJ" | "")
+  dictionary = Dictionary.new(national.scheme(), signs)
+  lesson = dictionary.lesson_for("rj", :hand(topic), set_aside)
+
+  whole = dictionary.lesson(:hand(topic), set_aside).minimal_pairs()
+  expected = whole.filter(pair => is_used[pair.first] and is_used[pair.second])
+  if expected.is_empty() or lesson.minimal_pairs() != expected {
+    panic("a region's minimal pairs aren't those among its signs")
+  }
+
+  var shown = lesson.to_record().map(row => row.sign)
+  for sign in 0..sign_count {
+    if lesson.exercise(sign, 7) is some(exercise) { shown.extend(exercise.choices) }
+  }
+
+  if not shown.all(sign => is_used[sign]) { panic("a region's lesson shows another's sign") }
 }
 
 // A dictionary whose scheme really doesn't have the features that are set aside.
