@@ -233,6 +233,7 @@ pub proof fn a_true_description_finds_the_sign(
 }
 
 // A sign has the same minimal pairs whichever hand is dominant, as the first sign or the second.
+// That's so long as the two ways to make it aren't kept apart by their regions.
 pub proof fn a_lesson_ignores_handedness(
   dictionary: Dictionary,
   lesson: Lesson,
@@ -249,8 +250,11 @@ pub proof fn a_lesson_ignores_handedness(
 
   require scheme.is_left_handed(signs[sign].phases, signs[turned].phases)
 
-  claim lesson.is_minimal_pair(other, turned) == lesson.is_minimal_pair(other, sign)
-  claim lesson.is_minimal_pair(turned, other) == lesson.is_minimal_pair(sign, other)
+  claim if lesson.focus.uses(turned) == lesson.focus.uses(sign) {
+    lesson.is_minimal_pair(other, turned) == lesson.is_minimal_pair(other, sign)
+      and lesson.is_minimal_pair(turned, other) == lesson.is_minimal_pair(sign, other)
+  }
+
   claim lesson.is_minimal_pair(sign, other) == lesson.is_minimal_pair(other, sign)
 
   spec all = dictionary.forms

@@ -41,6 +41,12 @@ pub fn Dictionary.lesson_for(
   topic: FeatureName,
   set_aside: [FeatureName] = [],
 ) -> Lesson fails LessonError | RegionError {
+  claim succeeds == (@can_teach(topic, set_aside) and has_region(@signs, region))
+  claim if succeeds { result.is_of(self) and result.is_on(topic, set_aside) }
+  claim if succeeds {
+    every at, sign in @signs { result.focus.uses(at) == is_used_in(sign, region) }
+  }
+
   (number, is_aside) = @lesson_features(topic, set_aside)
   @lesson_with(Focus.new(@forms, number, is_aside, used_in(@signs, region)))
 }
