@@ -346,3 +346,72 @@ pub proof fn a_variant_is_never_wrong_in_a_lesson(
     coding.codes_differ_as_words_do(scheme, signs[wrong].phases, all.at(wrong), seen, codes, place)
   }
 }
+
+// No call of a region's lesson shows a sign from another region, whichever sign it's asked about.
+pub proof fn a_lesson_keeps_to_its_region(
+  dictionary: Dictionary,
+  region: Str,
+  topic: FeatureName,
+  set_aside: [FeatureName],
+  asked: Size,
+  seed: u64,
+  max_choices: ChoiceCount,
+  stranger: Size,
+) {
+  spec signs = dictionary.signs
+
+  require asked < signs.size, stranger < signs.size
+  require region_key(signs[stranger].region) is not none,
+    region_key(signs[stranger].region) != region_key(region)
+
+  claim if dictionary.lesson_for(region, topic, set_aside) returns lesson
+      and lesson.minimal_pairs() returns pairs {
+    every pair in pairs { pair.first != stranger and pair.second != stranger }
+  }
+
+  claim if dictionary.lesson_for(region, topic, set_aside) returns lesson
+      and lesson.minimal_pairs_of(asked) returns pairs {
+    every pair in pairs { pair.first != stranger and pair.second != stranger }
+  }
+
+  claim if dictionary.lesson_for(region, topic, set_aside) returns lesson
+      and lesson.exercise(asked, seed, max_choices) returns some(exercise) {
+    not exercise.choices.has(stranger)
+  }
+
+  claim if dictionary.lesson_for(region, topic, set_aside) returns lesson
+      and lesson.to_record() returns rows {
+    every row in rows { row.sign != stranger }
+  }
+
+  if dictionary.lesson_for(region, topic, set_aside) returns lesson {
+    prove not lesson.focus.uses(stranger)
+    an_unused_sign_would_pair_with_none(lesson, stranger)
+    if lesson.minimal_pairs() returns pairs { all_pairs_are_used(lesson, pairs) }
+    if lesson.exercise(asked, seed, max_choices) returns some(exercise) {
+      choices_are_used(lesson, exercise, asked, max_choices)
+    }
+  }
+}
+
+// Naming a region loses no minimal pair among the signs that it uses, and adds none.
+pub proof fn a_region_misses_no_minimal_pair(
+  dictionary: Dictionary,
+  region: Str,
+  topic: FeatureName,
+  set_aside: [FeatureName],
+  first: Size,
+  second: Size,
+) {
+  spec signs = dictionary.signs
+
+  require first < signs.size, second < signs.size
+
+  claim if dictionary.lesson(topic, set_aside) returns whole
+      and dictionary.lesson_for(region, topic, set_aside) returns lesson {
+    lesson.is_minimal_pair(first, second)
+      == (whole.is_minimal_pair(first, second)
+        and is_used_in(signs[first], region)
+        and is_used_in(signs[second], region))
+  }
+}

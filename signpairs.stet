@@ -17,6 +17,7 @@ part proofs/drawing
 part proofs/finishing
 part proofs/pairing
 part proofs/ranking
+part proofs/using
 
 import parallel
 import random
