@@ -1,5 +1,5 @@
 # signpairs
-A Stet package that finds the signs in a sign language dictionary that learners could confuse. It was written for Brazilian Sign Language (Libras), but the features and their codes are your own. It lists the pairs that differ in a single feature, builds contrast exercises from them, and finds signs from a learner's partial description. A [lesson](#lessons) on one feature finds wider pairs, such as a handshape that changes in both hands.
+A Stet package that finds the signs in a sign language dictionary that learners could confuse. It was written for Brazilian Sign Language (Libras), but the features and their codes are your own. It lists the pairs that differ in a single feature, builds contrast exercises from them, and finds signs from a learner's partial description. A [lesson](#lessons) on one feature finds wider pairs, such as a handshape that changes in both hands, and can keep to [one region](#a-lesson-for-one-region).
 
 Add it to your program with `stet add PATH/TO/THIS/FOLDER libras/signpairs`.
 
@@ -51,6 +51,7 @@ demo/ is a fuller program to start from, which reads its signs from a spreadshee
 | `exercise_on(answer, is_wanted, seed)` | The same, for chosen differences, such as `it => it.feature == "handshape"`. |
 | `find(description)` | The signs that the description doesn't rule out, best first. `allow_mistake: true` forgives one feature. |
 | `lesson(topic, set_aside)` | A lesson on one feature, which has its own calls. |
+| `lesson_for(region, topic, set_aside)` | The same, for one region. |
 
 ## How signs are compared
 - **A sign** is a list of phases, and each has codes for the right hand, the left hand and the face. Each feature of each of those counts as one difference. If you code a dominant and a non-dominant hand, give the dominant one as `right`.
@@ -117,7 +118,7 @@ fn main() {
 | `minimal_pairs_of(sign)` | One sign's, in order, with that sign first. |
 | `exercise(answer, seed)` | The answer among up to three of its minimal pairs, and how each differs. It's fair by the dictionary's rules, but a difference that's set aside doesn't count. `max_choices` changes the number. |
 | `to_record()` | The signs whose gaps are all in one feature, which isn't the topic. Each row counts the signs that would be its minimal pairs if gaps in that feature were allowed, in either sign. The highest count comes first, and a count of 0 is left out. |
-| `sign_count()` | The number of signs in its dictionary. |
+| `sign_count()` | The number of signs in its dictionary, even if it doesn't use them all. |
 
 Two signs of different entries are a **minimal pair** when both are recorded in full, they have a difference both as written and with the second mirrored, and at least one of those ways round their differences are *one change*:
 - They're all in the topic, and between two codes, never a resting hand or a missing phase.
@@ -125,6 +126,39 @@ Two signs of different entries are a **minimal pair** when both are recorded in 
 - If both hands change, the left hand's two codes are the right hand's, or both are their mirror images.
 
 That needn't be the closer way round, so `compare` may give other differences. If both ways are one change, the one with fewer differences counts, and then the unmirrored one.
+
+### A lesson for one region
+`lesson` mixes the signs of every region. `lesson_for` uses just one region's signs, and those with no region, which are used everywhere.
+
+```stet
+import libras/signpairs { Dictionary, Feature, Phase, Scheme, Sign }
+
+fn sign(entry: Str, region: Str, handshape: Str) -> Sign {
+  phase = Phase { right: :active([("handshape", handshape)]), left: :resting }
+  Sign { entry, region, phases: [phase] }
+}
+
+fn main() {
+  scheme = Scheme.new(hand: [Feature { name: "handshape", codes: ["B", "L", "V"] }])
+  dictionary = Dictionary.new(scheme, [
+    sign("VERDE", "São Paulo", "V"),
+    sign("ROXO", "Rio Grande do Sul", "L"),
+    sign("AZUL", "", "B"),
+  ])
+
+  signs = dictionary.signs[..]
+  lesson = dictionary.lesson_for("Rio Grande do Sul", :hand("handshape"))
+  for pair in lesson.minimal_pairs() {
+    // Contrast ROXO with AZUL
+    Console.print("Contrast {signs[pair.first].entry} with {signs[pair.second].entry}")
+  }
+}
+```
+
+- **Its calls show and count only the signs that it uses.** Signs keep their positions, and one that it doesn't use has no minimal pairs and no exercise.
+- **Its exercises are still fair to a learner from elsewhere.** A wrong answer never looks like any region's way to sign the answer's entry.
+- **Regions match as entries' names do,** so "São Paulo" and "SÃO-PAULO" are one, and a sign whose region is blank by that rule has none. Nothing else is guessed: "SP" isn't "São Paulo", and "SP, RS" is one region of its own. List a sign once for each region that uses it.
+- **A region that no sign has, or a blank one, is refused** with a `RegionError`. A `LessonError` comes first.
 
 ## Speed
 For each code, the package keeps a bitmap of the signs that have some other code there, so a few vector instructions compare one feature of 512 signs. `Dictionary.new` finds every sign's neighbors that way, and the later calls read them back. If they're too many to keep, as in a much larger dictionary or one full of gaps or homonyms, it leaves some to be found on each call. `new`, `pairs` and `find` use all the cores.
@@ -141,7 +175,7 @@ These times are from bench/publishing.stet, with 50,000 made-up signs of one to 
 
 The whole run takes about 0.2 s, or 0.3 s on one core. Its peak is 135 MB, of which the signs as you give them are 70 MB and the list of pairs about 25 MB.
 
-A lesson groups the signs by what they have outside its topic, and compares a sign with its own group when you ask about it. It keeps no pairs, so it's as quick to make however many it has. With handshape as the topic, making the lesson, both whole lists and every sign's exercise take about 0.1 s for those 50,000 signs, or 0.2 s with the face set aside (bench/lessons.stet). With all else set aside there are about 90 million minimal pairs, and one sign's list or exercise takes about 1 ms or less. **Ask such a lesson a sign at a time,** since `minimal_pairs()` takes about 250 bytes for each pair. The whole lists compare every two signs of a group, so `to_record()` can take a few seconds if nearly every sign of such a lesson is unfinished.
+A lesson groups the signs by what they have outside its topic, and compares a sign with its own group when you ask about it. It keeps no pairs, so it's as quick to make however many it has. With handshape as the topic, making the lesson, both whole lists and every sign's exercise take about 0.1 s for those 50,000 signs, or 0.2 s with the face set aside (bench/lessons.stet). A lesson for the region that has half of those signs takes about half as long. With all else set aside there are about 90 million minimal pairs, and one sign's list or exercise takes about 1 ms or less. **Ask such a lesson a sign at a time,** since `minimal_pairs()` takes about 250 bytes for each pair. The whole lists compare every two signs of a group, so `to_record()` can take a few seconds if nearly every sign of such a lesson is unfinished.
 
 ## What's proved
 These hold for every scheme and dictionary, vector code included. laws.stet states the main rules in the teachers' words, and each public call has its own claims at its top.
@@ -153,9 +187,10 @@ These hold for every scheme and dictionary, vector code included. laws.stet stat
 - **`neighbors`** returns all of a sign's pairs, homonyms and undecided signs, in order, and no others.
 - **An exercise** offers its answer and at least one pair with it, repeats no choice, and keeps to `max_choices`. Its contrasts are just its wrong answers' pairs, and with `exercise_on` each is wanted. Every choice has a recorded difference from every variant of every other choice's entry, so a regional variant is never a wrong answer. An exercise is short, or missing, only when no other wanted pair could join the choices that it has.
 - **`find`** returns just the signs that a description doesn't rule out, with those that confirm the most first. Each has the plain counts for the stretch of it, and the dominant hand, that confirm the most without being ruled out. A description that's true of some stretch of a sign finds that sign, and with no mistake unless one is allowed and confirms more. Only a miscoded description is refused.
-- **A lesson** is refused exactly when it names an unknown feature or sets its topic aside. Otherwise it has the topic that was named, and sets aside just the features that were.
-- **Its minimal pairs,** whether all or one sign's, are just those of the rule above, once each and in order. Each is the way round that counts, and has as many differences as there are that way. Two signs are a minimal pair in either order or in neither, whichever hand is dominant in each, and never if one leaves out a feature that isn't set aside.
-- **Its exercises** offer the answer and at least one minimal pair, repeat no choice, and keep to `max_choices`. Their contrasts are just the wrong answers' pairs. Every choice has a recorded difference from every variant of every other choice's entry, either way round, in a feature that isn't set aside. One is short, or missing, only when no other minimal pair could join its choices.
+- **A lesson** is refused exactly when it names an unknown feature or sets its topic aside. Otherwise it has the topic that was named, and sets aside just the features that were. It uses every sign.
+- **A lesson for a region** is also refused exactly when the region is blank or no sign has it. Otherwise it uses just the signs whose region matches or is blank. No pair, exercise or row of `to_record` shows any other sign, and its minimal pairs are just those of a lesson with no region where it uses both signs.
+- **A lesson's minimal pairs,** whether all or one sign's, are just those of the rule above among the signs that it uses, once each and in order. Each is the way round that counts, and has as many differences as there are that way. Two signs are a minimal pair in either order or in neither, whichever hand is dominant in each, and never if one leaves out a feature that isn't set aside.
+- **Its exercises** offer the answer and at least one minimal pair, repeat no choice, and keep to `max_choices`. Their contrasts are just the wrong answers' pairs. Every choice has a recorded difference from every variant of every other choice's entry, from any region and either way round, in a feature that isn't set aside. One is short, or missing, only when no other minimal pair could join its choices.
 - **`to_record`** returns just the signs that it should, once each and in order, each with its feature and its exact count.
 
 Where the proofs stop:
@@ -164,7 +199,7 @@ Where the proofs stop:
 - They take Stet's libraries at their word: that parallel work gives a plain loop's result, and that a shuffle only reorders. Case, accents and which characters are invisible are whatever its `unicode` library says.
 
 ## What's only tested
-The tests compare each call with a plain version that works on the teachers' own words (tests/plain.tests and tests/plain_lesson.tests), or with examples. test/full_size.stet checks a sample of the answers for 30,000 signs, test/large_lessons.stet does so for lessons on 50,000, and test/same_answers.stet checks that three large runs keep giving the same answers. These rest on tests alone:
+The tests compare each call with a plain version that works on the teachers' own words (tests/plain.tests and tests/plain_lesson.tests), or with examples. test/full_size.stet checks a sample of the answers for 30,000 signs, test/large_lessons.stet does so for lessons on 50,000, and test/same_answers.stet checks that three large runs and two lessons keep giving the same answers. These rest on tests alone:
 - Which schemes `Scheme.new` accepts.
 - Which characters count as white space, hyphens, dashes or underscores. A test tries every character.
 - Which mistake a refusal reports, and its wording.

@@ -13,6 +13,7 @@ run_example() {
 
 run_example 1 > tmp/readme.txt
 run_example 2 >> tmp/readme.txt
+run_example 3 >> tmp/readme.txt
 diff - tmp/readme.txt <<'END'
 APRENDER and SÁBADO differ in place
 Choose from SÁBADO, APRENDER
@@ -20,4 +21,5 @@ You may have seen QUEIJO
 CASA and TRABALHAR differ in the right hand and the left hand
 Choose from CASA, TRABALHAR
 Record the place of CARRO, for up to 2 pairs
+Contrast ROXO with AZUL
 END
