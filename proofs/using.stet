@@ -17,7 +17,6 @@ proof fn all_pairs_are_used(lesson: Lesson, pairs: [MinimalPair]) {
   }
 
   earlier_pairs_are_used(lesson, lesson.sign_count())
-  prove every at, pair in pairs { ends_in(pairs)[at] == (Int(pair.first), Int(pair.second)) }
 }
 
 proof fn choices_are_used(
@@ -28,14 +27,9 @@ proof fn choices_are_used(
 ) {
   require lesson.is_fair_exercise(exercise, answer, max_choices)
   claim every choice in exercise.choices { lesson.focus.uses(choice) }
-
-  prove lesson.is_minimal_pair(answer, exercise.contrasts[0].second)
-  prove every choice in with_wrong_answers(answer, exercise.contrasts) { lesson.focus.uses(choice) }
 }
 
 proof fn an_unused_sign_would_pair_with_none(lesson: Lesson, sign: Int) {
   require not lesson.focus.uses(sign)
-  claim every feature: Size { lesson.would_pair_with(sign, feature) == 0 } by {
-    unfold lesson.would_pair_with(sign, feature)
-  }
+  claim every feature: Size { lesson.would_pair_with(sign, feature) == 0 }
 }
