@@ -178,34 +178,47 @@ The whole run takes about 0.2 s, or 0.3 s on one core. Its peak is 135 MB, of wh
 A lesson groups the signs by what they have outside its topic, and compares a sign with its own group when you ask about it. It keeps no pairs, so it's as quick to make however many it has. With handshape as the topic, making the lesson, both whole lists and every sign's exercise take about 0.1 s for those 50,000 signs, or 0.2 s with the face set aside (bench/lessons.stet). A lesson for the region that has half of those signs takes about half as long. With all else set aside there are about 90 million minimal pairs, and one sign's list or exercise takes about 1 ms or less. **Ask such a lesson a sign at a time,** since `minimal_pairs()` takes about 250 bytes for each pair. The whole lists compare every two signs of a group, so `to_record()` can take a few seconds if nearly every sign of such a lesson is unfinished.
 
 ## What's proved
-These hold for every scheme and dictionary, vector code included. laws.stet states the main rules in the teachers' words, and each public call has its own claims at its top.
-- **Loading.** `Dictionary.new` accepts the signs exactly when each has a word in its entry's name, has a phase, uses only the scheme's codes, and gives no feature two codes at once.
-- **Entries.** Two signs are variants exactly when their names match by the rule above: drop the invisible characters, put one space between the words, and compare them by `unicode.name_key`.
-- **Counting.** `compare` gives as many differences as you'd count by hand, word by word, whichever way round is closer. Its gaps are those of a plain count of the stored codes, and there are none exactly when both signs are recorded in full. Pairs, neighbors and exercises go by that same count.
-- **Handedness.** Swap a sign's hands, and the codes in your `mirror_pairs`, and it has no difference from the original. Any other sign has as many differences from the one as from the other. Taking two signs in the other order changes no count.
-- **`pairs`** returns every two signs of different entries that are recorded in full and have one difference, once each and in order, and nothing else. Each pair names the phase, the part, the feature and the codes that differ, and is mirrored only if it has to be.
-- **`neighbors`** returns all of a sign's pairs, homonyms and undecided signs, in order, and no others.
-- **An exercise** offers its answer and at least one pair with it, repeats no choice, and keeps to `max_choices`. Its contrasts are just its wrong answers' pairs, and with `exercise_on` each is wanted. Every choice has a recorded difference from every variant of every other choice's entry, so a regional variant is never a wrong answer. An exercise is short, or missing, only when no other wanted pair could join the choices that it has.
-- **`find`** returns just the signs that a description doesn't rule out, with those that confirm the most first. Each has the plain counts for the stretch of it, and the dominant hand, that confirm the most without being ruled out. A description that's true of some stretch of a sign finds that sign, and with no mistake unless one is allowed and confirms more. Only a miscoded description is refused.
-- **A lesson** is refused exactly when it names an unknown feature or sets its topic aside. Otherwise it has the topic that was named, and sets aside just the features that were. It uses every sign.
-- **A lesson for a region** is also refused exactly when the region is blank or no sign has it. Otherwise it uses just the signs whose region matches or is blank. No pair, exercise or row of `to_record` shows any other sign, and its minimal pairs are just those of a lesson with no region where it uses both signs.
-- **A lesson's minimal pairs,** whether all or one sign's, are just those of the rule above among the signs that it uses, once each and in order. Each is the way round that counts, and has as many differences as there are that way. Two signs are a minimal pair in either order or in neither, whichever hand is dominant in each, and never if one leaves out a feature that isn't set aside.
-- **Its exercises** offer the answer and at least one minimal pair, repeat no choice, and keep to `max_choices`. Their contrasts are just the wrong answers' pairs. Every choice has a recorded difference from every variant of every other choice's entry, from any region and either way round, in a feature that isn't set aside. One is short, or missing, only when no other minimal pair could join its choices.
-- **`to_record`** returns just the signs that it should, once each and in order, each with its feature and its exact count.
+These hold for every scheme and dictionary, vector code included. laws.stet states the main rules in the teachers' words, and the rest are claims at the top of each call.
 
-Where the proofs stop:
+**A dictionary**
+- **Loading.** `Dictionary.new` accepts the signs exactly when each has an entry that isn't blank, has a phase, uses only the scheme's features and codes, and never gives a feature two different codes at once.
+- **Entries.** Two signs are variants exactly when their names match by [the rule above](#how-signs-are-compared).
+- **Counting.** `compare` counts the differences and gaps as you would by hand, whichever way round is closer. It finds no gaps exactly when both signs are recorded in full. Pairs, neighbors and exercises go by the same count.
+- **Handedness.** A sign has no difference from its mirror image, and any other sign has as many differences from the one as from the other. Taking two signs in the other order changes no count.
+- **`pairs`** returns every two signs of different entries that are recorded in full and have one difference, once each and in order, and nothing else. Each pair names the phase, the hand or face, the feature and the codes that differ. It's mirrored only if it has to be.
+- **`neighbors`** returns all of a sign's pairs, homonyms and undecided signs, in order, and no others. An undecided sign is of another entry and has at most one difference, but one of the two has a gap.
+- **`find`** returns just the signs that a description doesn't rule out, with those that confirm the most first. It refuses only a description that's miscoded.
+  - A description that's true of a sign, or of some of its phases in a row, finds that sign.
+  - Each match has the right counts for the way that the description fits it best, from any phase that leaves room and with either hand dominant. The best fit confirms the most, so with `allow_mistake` it can have a mistake though another fit has none.
+
+**A lesson**
+- **Making one.** It's refused exactly when it names an unknown feature or sets its topic aside, or when its region is blank or one that no sign has. Otherwise it has the topic that you named, and sets aside just the features that you did.
+- **Regions.** A lesson for a region uses just that region's signs and those with no region. Any other lesson uses every sign. No minimal pair, exercise or row of `to_record` shows a sign that it doesn't use, and naming a region loses no minimal pair among those that it does.
+- **Minimal pairs.** The whole list, and each sign's, have just the pairs that meet [the rule above](#lessons), once each and in order. Each pair is mirrored or not as that rule says, and has the right number of differences.
+  - It doesn't matter which sign comes first, or which hand is dominant in either.
+  - A sign with a gap in a feature that isn't set aside has no minimal pairs.
+- **`to_record`** lists each sign whose gaps are all in one feature, other than the topic, unless its count is 0. It lists no others. Each row has the right feature and the exact count, and the highest count comes first.
+
+**An exercise,** from a dictionary or a lesson
+- **Choices.** It offers its answer and at least one wrong answer, repeats no choice, and keeps to `max_choices`.
+- **Wrong answers.** Each is a pair with the answer, or in a lesson a minimal pair, and `contrasts` has just those pairs. With `exercise_on`, each has a difference that you wanted.
+- **Fairness.** Every choice has a recorded difference from every variant of every other choice's entry, from any region and with either hand dominant. So a regional variant is never a wrong answer. In a lesson, that difference is in a feature that isn't set aside.
+- **Size.** It has fewer than `max_choices`, or is missing, only when those rules let no other wrong answer join it. Another seed may give a longer one.
+
+**Where the proofs stop**
 - They cover calls that return. That a call with good input doesn't panic or hang is only tested.
-- `exercise_on` is proved for an `is_wanted` that looks its argument up in a list, which stands for any that depends on nothing else.
-- They take Stet's libraries at their word: that parallel work gives a plain loop's result, and that a shuffle only reorders. Case, accents and which characters are invisible are whatever its `unicode` library says.
+- For `compare` and minimal pairs, only the number of differences is proved. The phase, hand, feature and codes that each one names are only tested, and so is their order.
+- `exercise_on` is proved for an `is_wanted` that looks the difference up in a list. That stands for any that depends on the difference alone.
+- They trust Stet's libraries: that parallel work gives a plain loop's result, that a shuffle only reorders, and that `unicode` is right about case, accents and invisible characters.
 
 ## What's only tested
-The tests compare each call with a plain version that works on the teachers' own words (tests/plain.tests and tests/plain_lesson.tests), or with examples. test/full_size.stet checks a sample of the answers for 30,000 signs, test/large_lessons.stet does so for lessons on 50,000, and test/same_answers.stet checks that three large runs and two lessons keep giving the same answers. These rest on tests alone:
+The tests compare each call with a plain version that works on the teachers' own words (tests/plain.tests and tests/plain_lesson.tests), or with examples. test/full_size.stet checks a sample of the answers for 30,000 signs, test/large_lessons.stet does so for lessons on 50,000, and test/same_answers.stet checks that three large runs and two lessons keep giving the same answers. Besides the gaps above, these rest on tests alone:
 - Which schemes `Scheme.new` accepts.
 - Which characters count as white space, hyphens, dashes or underscores. A test tries every character.
 - Which mistake a refusal reports, and its wording.
-- Which features and codes `compare` names, their order, and its `is_mirrored`. Only their number is proved. The same goes for the names and order of a minimal pair's differences.
+- The `is_mirrored` that `compare` gives.
 - Which of the fair choices an exercise draws, their order, and that a seed keeps giving the same exercise.
 - The demo, and the examples on this page (test/readme.sh).
 
 ## What's checked at run time
-A sign's position is checked on each call, and one that's out of range panics. Positions are stored in 32 bits, so a dictionary of over 4 billion phases would panic too.
+A sign's position is checked on each call, and one that's out of range panics, as does a `max_choices` below 2. Positions are stored in 32 bits, so a dictionary of over 4 billion phases would panic too.
