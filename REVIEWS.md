@@ -21,3 +21,38 @@ Each of these follows README.md or NOTES.md, so none is a bug, but each could hu
    - `minimal_pairs()` took 20 s for 500,000 pairs, with the eyebrows as the topic, all else set aside, and all but 10 of those one-phase signs neutral. An exercise took about 3 ms there.
    - The dictionary's exercises for every sign took 2 s with a tenth of the signs uncoded and 7 s with half, against 0.03 s with none. They took over two minutes if all the signs were homonyms, or of just two entries, which no real dictionary would be.
    - On only 10,000 of bench/national.stet's signs, with the eyebrows as the topic and all else set aside, `minimal_pairs()` took 2 GB. Five times the signs would need some 50 GB, and nothing refuses the call.
+
+## 2027-01-09, a second review, at 44db9c5
+**One bug found.**
+
+### The bug: a program that adds the package can't be released
+- **Input.** Make a project with `stet new app tool`, and run `stet add PATH/TO/THIS/FOLDER libras/signpairs` there, as README.md says. Delete the starter's tests, make this its src/main.stet, and run `stet release`.
+  ```stet
+  import libras/signpairs { Dictionary, Scheme }
+
+  fn main() { Console.print("{Dictionary.new(Scheme.new([]), []).signs.size}") }
+  ```
+- **The right answer** is a release, in out/main. SPEC.md asks for "a package that other programs import", and a release is the only build that Stet says to ship. This program has no claim of its own that involves the package.
+- **What it did.** It exits with 1 and builds nothing (stet 20270105-b000e3838):
+  ```
+  deps/libras.signpairs/core/sieve.stet:68: not proved: it needs a `proved require` to give an answer here, and that leads to `Forms.size`, which is ordinary code that may panic or never return
+  release: FAILED: the claim at deps/libras.signpairs/core/sieve.stet:68 isn't proved.
+  ```
+  All three of README.md's examples fail at that line too, and so does `stet prove` in the user's project. `--fresh --thorough` doesn't help, nor does running `stet prove deps` first, though that passes. A program that only calls `Scheme.new` is released.
+- **Why it's easy to miss.** The user's `stet run` and `stet build` work. Inside this folder, `stet release` passes for the package and for the demo. test/readme.sh runs the examples from inside it, and never adds the package to another project. I didn't find out whether the toolchain is partly at fault.
+
+### What else I tried
+- **Larger and wider dictionaries, against a word-by-word count of my own.** There were 1,900 random ones of up to 70,000 signs, with up to 40 features for a hand, 33 for the face, 440 codes for a feature and about 12 phases. For a sample of each one's signs, `neighbors`, `compare` and `find` agreed, and the exercises were fair. Recording half of the signs left-handed changed none of a lesson's sampled pairs, choices or rows.
+- **Other builds.** The answers, seeded exercises included, were the same with and without AVX-512, on one core, in a development build, as JavaScript and as Wasm. This toolchain couldn't build for ARM.
+- **One dictionary shared** by 40 parallel callers, by 8 tasks, and by 200 calls under CPU and memory limits, of which 87 were stopped. I also made one in a task that was past its deadline. No answer changed.
+- **Seeds.** Over 40,000 seeds, the answer's position and the wrong answers were drawn evenly. The position was even for one seed over many signs too.
+- **Times, changing one thing** in about 50,000 signs: the order of the features or the signs, 60,000 codes, 60 more features, held phases, 27 regions, a region for each sign, and a `max_choices` of a million. Nothing was slow. The worst was `find`, at 7 ms a call when every sign was padded with empty phases.
+
+### For the owner to decide
+Each of these follows README.md or NOTES.md, so none is a bug, but each could hurt a user.
+1. **`exercise_on` can depend on which hand a wrong answer was recorded with.** X has handshape A in both hands, and Y has A in the right and B in the left. Asking for `it.part == :right_hand` gives X no exercise, but gives one if Y is recorded left-handed. A feature can change too. Let the hands be alike, and gaze and mouth each have the mirror pair left and right. If X is (left, left) and Y is (left, right), they differ in the mouth, but with Y recorded left-handed they differ in the gaze. Should either way round count when they tie, as it does in a lesson?
+2. **`exercise_on` says nothing about a misspelled feature.** If the scheme's "locação" has its accents typed apart, the signs and `lesson` accept the usual spelling, but `it.feature == "locação"` gives no exercise.
+3. **`allow_mistake` doesn't forgive a hand that the learner took to be resting.** In the demo's signs, a description of TRABALHAR's right hand finds it. Adding `left: :resting` finds nothing, since that counts as a mistake in each of the hand's features. Should it be one?
+4. **The demo's code "same" hides signs from a learner who is right.** TRABALHAR has an L in both hands, but a description with L in both finds nothing, as the sheet has "same" for the left. README.md offers the demo as the program to start from. Now that a lesson takes a change in both hands as one, should the demo drop "same"?
+5. **A scheme can have "" as a code, and then it counts as recorded.** A program that collects its codes from a sheet's cells could add it by accident. Two signs with "" for their handshape are then homonyms with no gaps, and each is a pair with a sign that has A. Should `Scheme.new` refuse a blank code?
+6. **Sorting the demo's sheet can move a phase to another sign.** Give MÃE from SP one variant of two phases and then one of a single phase, and sort the rows by entry and phase. The sheet is accepted, and the second phase now belongs to the other variant. Should the sheet have a column that tells variants apart?
