@@ -1,14 +1,23 @@
 #!/bin/sh
-# Runs each example in README.md, and checks what it prints.
+# Runs each example in README.md, and checks what it prints. Given "released", it releases each in a
+# project of its own first.
 set -eu
+how=${1:-here}
 mkdir -p tmp
 
-# Inside its own folder, the package is imported without a scope.
+example() {
+  awk -v wanted="$1" '/^```/ { inside = $0 == "```stet" && ++seen == wanted; next } inside' README.md
+}
+
 run_example() {
-  awk -v wanted="$1" '/^```/ { inside = $0 == "```stet" && ++seen == wanted; next } inside' README.md |
-    sed 's|libras/signpairs|signpairs|' > "tmp/readme_$1.stet"
-  stet run "tmp/readme_$1.stet"
-  rm "tmp/readme_$1.stet"
+  if [ "$how" = released ]; then
+    example "$1" | sh test/support/release_and_run.sh
+  else
+    # Inside its own folder, the package is imported without a scope.
+    example "$1" | sed 's|libras/signpairs|signpairs|' > "tmp/readme_$1.stet"
+    stet run "tmp/readme_$1.stet"
+    rm "tmp/readme_$1.stet"
+  fi
 }
 
 run_example 1 > tmp/readme.txt
