@@ -17,6 +17,7 @@ None.
 11. In a lesson too, an unrecorded feature is never taken as agreeing. A sign with a gap in a feature that isn't set aside has no minimal pairs.
 12. No lesson marks a learner wrong for choosing any region's way to sign the answer's entry, even a lesson for one region. A difference in a feature that's set aside never makes a choice fair.
 13. A lesson for a region uses just that region's signs and those with no region. It never shows or counts a sign from another.
+14. A program that adds the package as README.md says can be released.
 
 ## Other rules
 - A change in both hands is two differences, so it's never one of the dictionary's own pairs. A lesson can take it as one change.

@@ -1,7 +1,7 @@
 # signpairs
 A Stet package that finds the signs in a sign language dictionary that learners could confuse. It was written for Brazilian Sign Language (Libras), but the features and their codes are your own. It lists the pairs that differ in a single feature, builds contrast exercises from them, and finds signs from a learner's partial description. A [lesson](#lessons) on one feature finds wider pairs, such as a handshape that changes in both hands, and can keep to [one region](#a-lesson-for-one-region).
 
-Add it to your program with `stet add PATH/TO/THIS/FOLDER libras/signpairs`.
+Add it to your program with `stet add PATH/TO/THIS/FOLDER libras/signpairs`. Your first `stet release` proves some of the package's claims again, which can take a minute or two.
 
 ```stet
 import libras/signpairs { Dictionary, Feature, Phase, Scheme, Sign }
@@ -219,6 +219,7 @@ The tests compare each call with a plain version that works on the teachers' own
 - The `is_mirrored` that `compare` gives.
 - Which of the fair choices an exercise draws, their order, and that a seed keeps giving the same exercise.
 - The demo, and the examples on this page (test/readme.sh).
+- That a program that adds the package can be released. test/release.sh tries one. slow/releases.sh tries every call and these examples, so run it by hand after you change a claim.
 
 ## What's checked at run time
 A sign's position is checked on each call, and one that's out of range panics, as does a `max_choices` below 2. Positions are stored in 32 bits, so a dictionary of over 4 billion phases would panic too.

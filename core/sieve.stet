@@ -65,7 +65,6 @@ fn group_by_kind(kinds: [Kind]) -> Map<Kind, List<u32>> {
 }
 
 fn Family.new(all: Forms, entries: [u32], kind: Kind, signs: [u32]) -> Family {
-  proved require every sign in signs { sign < all.size() }
   claim result.kind == kind and result.signs() == signs and result.is_of(all, entries)
 
   members = signs.map(sign => member(all, entries, sign))
