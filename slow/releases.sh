@@ -52,7 +52,7 @@ END
 }
 
 check() {
-  printed=$(program "$1" | sh test/support/release_and_run.sh)
+  printed=$(program "$1" | sh scripts/release_and_run.sh)
   if [ "$printed" != "$(echo "$1" | sed 's/.* -> //')" ]; then
     printf '%s\nprinted\n%s\n' "$1" "$printed" >&2
     exit 1

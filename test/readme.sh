@@ -11,7 +11,7 @@ example() {
 
 run_example() {
   if [ "$how" = released ]; then
-    example "$1" | sh test/support/release_and_run.sh
+    example "$1" | sh scripts/release_and_run.sh
   else
     # Inside its own folder, the package is imported without a scope.
     example "$1" | sed 's|libras/signpairs|signpairs|' > "tmp/readme_$1.stet"

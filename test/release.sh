@@ -3,7 +3,7 @@
 # again, and can fail where the package's own proofs pass.
 set -eu
 
-printed=$(sh test/support/release_and_run.sh <<'END'
+printed=$(sh scripts/release_and_run.sh <<'END'
 import libras/signpairs { Dictionary, Scheme }
 
 fn main() { Console.print("{Dictionary.new(Scheme.new([]), []).signs.size}") }
