@@ -64,6 +64,38 @@ test "a skipped phase isn't forgiven, but an empty one can stand for it" {
     == [Match { sign: 0, confirmed: 2, unconfirmed: 0, mistakes: 0 }]
 }
 
+// The right hand has these handshapes in turn, while the left rests.
+fn four_signs() -> Dictionary {
+  samples.handshape_dictionary(["A B", "B", "B A", "A C B"].map(shapes => {
+    shapes.words().map(shape => Phase { right: samples.shaped(shape), left: :resting })
+  }))
+}
+
+// The right hand's handshapes in turn, with "?" for an empty phase.
+fn described(shapes: Str) -> List<Phase> {
+  shapes.words()
+    .map(shape => if shape == "?" { Phase {} } else { Phase { right: samples.shaped(shape) } })
+}
+
+fn exact_matches(signs: [Size], confirmed: Size) -> List<Match> {
+  signs.map(sign => Match { sign, confirmed, unconfirmed: 0, mistakes: 0 })
+}
+
+test "an empty last phase hides no sign" (allow_mistake: Bool) {
+  expect four_signs().find(described(each("B", "B ?", "B ? ?")), allow_mistake)
+    == exact_matches([0, 1, 2, 3], 1)
+  expect four_signs().find(described("? ?"), allow_mistake) == exact_matches([0, 1, 2, 3], 0)
+}
+
+test "an earlier empty phase still stands for one that was missed" {
+  expect four_signs().find(described(each("? B", "? B ?"))) == exact_matches([0, 3], 1)
+  expect four_signs().find(described(each("A ? B", "A ? B ?"))) == exact_matches([3], 2)
+}
+
+test "a phase that only has a resting hand isn't empty" {
+  expect four_signs().find(described("B") + [Phase { left: :resting }]) == exact_matches([2], 2)
+}
+
 test "a description that says nothing fits every sign, and confirms nothing" {
   matches = sample().find(List.filled(each(0, 1, 5), Phase {}))
   expect matches.size == 5 and matches.all(each => each.confirmed == 0)

@@ -43,6 +43,17 @@ pub fn faceless_phase(handshape: Str, place: Str) -> Phase {
   Phase { right: :active([("handshape", handshape), ("place", place)]), left: :resting }
 }
 
+// The smallest: the hands have only a handshape. Each sign is of its own entry.
+pub fn handshape_dictionary(signs: [List<Phase>], face: [Feature] = []) -> Dictionary {
+  scheme = Scheme.new([Feature { name: "handshape", codes: ["A", "B", "C"] }], face)
+  Dictionary.new(scheme, List.filled_by(signs.size, at => Sign {
+    entry: "{at}",
+    phases: signs[at],
+  }))
+}
+
+pub fn shaped(handshape: Str) -> Hand { :active([("handshape", handshape)]) }
+
 // There are so few codes and entries that near misses, homonyms and variants are all common.
 pub fn random_signs(
   edit rng: random.Rng,
