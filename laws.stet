@@ -232,6 +232,22 @@ pub proof fn a_true_description_finds_the_sign(
   a_sign_gets_credit_for_what_it_confirms(dictionary, sign, seen, description, start, allow_mistake)
 }
 
+// A search form can send its unused boxes. `padded` is the description with empty phases after it.
+pub proof fn empty_phases_at_the_end_change_nothing(
+  dictionary: Dictionary,
+  description: [Phase],
+  padded: [Phase],
+  allow_mistake: Bool,
+) {
+  require description.size <= padded.size, padded[..description.size] == description
+  require every at in description.size..padded.size { padded[at] == Phase {} }
+
+  claim if dictionary.find(description, allow_mistake) returns one
+      and dictionary.find(padded, allow_mistake) returns two {
+    one == two
+  }
+}
+
 // A sign has the same minimal pairs whichever hand is dominant, as the first sign or the second.
 // That's so long as the two ways to make it aren't kept apart by their regions.
 pub proof fn a_lesson_ignores_handedness(

@@ -171,11 +171,14 @@ pub fn find(
   max_mistakes: Int,
   names: Names = Names {},
 ) -> List<Match> {
+  // Empty phases at the end need no room.
+  length = (description.find_last_where(phase => phase != Phase {}) else -1) + 1
+
   var found = List<Match>()
   for position, sign in signs {
     var fits = List<Match>()
     for start in 0..=sign.phases.size {
-      if start > 0 and start + description.size > sign.phases.size { continue }
+      if start > 0 and start + length > sign.phases.size { continue }
       fits.push(fit(position, sign.phases[start..], description, names))
       fits.push(fit(position, left_handed(sign.phases[start..]), description, names))
     }

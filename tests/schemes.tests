@@ -61,3 +61,21 @@ test "matches are the plain ones" (seed: u32, allow_mistake: Bool) {
     description.push(samples.random_phase(edit rng, gap_chance, sample.hands, sample.face))
   }
 }
+
+test "empty phases at the end of a description change nothing" (seed: u32, allow_mistake: Bool) {
+  var rng = random.new(seed)
+  sample = any_sample(edit rng, 20)
+  dictionary = sample.dictionary()
+  var description = List<Phase>()
+  for _ in 0..4 {
+    padded = description + List.filled(1 + rng.below(3), Phase {})
+    expect dictionary.find(padded, allow_mistake) == dictionary.find(description, allow_mistake)
+    description.push(
+      if rng.chance(0.3) {
+        Phase {}
+      } else {
+        samples.random_phase(edit rng, 0.6, sample.hands, sample.face)
+      }
+    )
+  }
+}
