@@ -18,6 +18,7 @@ None.
 12. No lesson marks a learner wrong for choosing any region's way to sign the answer's entry, even a lesson for one region. A difference in a feature that's set aside never makes a choice fair.
 13. A lesson for a region uses just that region's signs and those with no region. It never shows or counts a sign from another.
 14. A program that adds the package as README.md says can be released.
+15. Empty phases at the end of a description never change what it finds.
 
 ## Other rules
 - A change in both hands is two differences, so it's never one of the dictionary's own pairs. A lesson can take it as one change.

@@ -63,7 +63,7 @@ demo/ is a fuller program to start from, which reads its signs from a spreadshee
   - Any run of white space, hyphens, dashes (U+2010 to U+2015) and underscores counts as one space, or as nothing at either end. A name with nothing left is refused as blank.
   - Nothing else is guessed, so "BOMDIA" is another entry, and can be a wrong answer for "BOM DIA".
   - Two meanings that share a name, such as MANGA, are one entry unless you name them apart, as in "MANGA (fruta)" and "MANGA (roupa)".
-- **`find` doesn't forgive a skipped or added phase.** A description can begin at any phase of a sign, but has to go on from there in order, and `allow_mistake` still forgives only one feature. An empty `Phase {}` can stand for one that the learner missed.
+- **`find` doesn't forgive a skipped or added phase.** A description can begin at any phase of a sign, but has to go on from there in order, and `allow_mistake` still forgives only one feature. An empty `Phase {}`, which gives no code and no resting hand, can stand for one that the learner missed. Empty phases at the end are ignored, so a search form can send its unused boxes.
 - **A code that isn't in your scheme is refused,** so a typo can't become a difference.
 
 ## Lessons
@@ -189,6 +189,7 @@ These hold for every scheme and dictionary, vector code included. laws.stet stat
 - **`neighbors`** returns all of a sign's pairs, homonyms and undecided signs, in order, and no others. An undecided sign is of another entry and has at most one difference, but one of the two has a gap.
 - **`find`** returns just the signs that a description doesn't rule out, with those that confirm the most first. It refuses only a description that's miscoded.
   - A description that's true of a sign, or of some of its phases in a row, finds that sign.
+  - Empty phases at the end of a description change nothing in the answer.
   - Each match has the right counts for the way that the description fits it best, from any phase that leaves room and with either hand dominant. The best fit confirms the most, so with `allow_mistake` it can have a mistake though another fit has none.
 
 **A lesson**

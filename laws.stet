@@ -169,7 +169,7 @@ pub proof fn a_sign_gets_credit_for_what_it_confirms(
   spec phases = dictionary.signs[sign].phases
 
   require identical(seen, phases) or scheme.is_left_handed(phases, seen)
-  require 0 <= start <= seen.size - description.size
+  require 0 <= start <= seen.size - length_told(description)
 
   spec confirmed = scheme.confirmed_by_hand(description, seen, start)
   spec mistakes = scheme.mistakes_by_hand(description, seen, start)
@@ -186,19 +186,21 @@ pub proof fn a_sign_gets_credit_for_what_it_confirms(
   }
 
   spec all = dictionary.forms
-  spec said = scheme.encoded(description)
+  spec told = description[..length_told(description)]
+  spec said = scheme.encoded(told)
+  coding.empty_phases_count_for_nothing(scheme, description, told.size, seen, start)
   if dictionary.find(description, allow_mistake) returns matches {
     spec codes = if identical(seen, phases) { all.at(sign) } else { all.shape.image(all.at(sign)) }
-    spec last = phases.size - description.size
+    spec last = phases.size - told.size
     if not identical(seen, phases) {
       coding.image_is_left_handed(scheme, phases, all.at(sign), seen)
     }
 
-    a_fit_counts_as_words_do(scheme, description, said, seen, codes, start)
+    a_fit_counts_as_words_do(scheme, told, said, seen, codes, start)
     fitting.no_fit_beats_the_best(all.shape, codes, said, start, last, allow_mistake)
     fitting.a_mirror_image_fits_as_well(all.shape, all.at(sign), said, last, allow_mistake)
-    unfold fitting.plain_fit(all, sign, said, description.size, allow_mistake)
-    unfold are_the_matches(matches, all, said, description.size, allow_mistake)
+    unfold fitting.plain_fit(all, sign, said, told.size, allow_mistake)
+    unfold are_the_matches(matches, all, said, told.size, allow_mistake)
   }
 }
 
@@ -245,6 +247,15 @@ pub proof fn empty_phases_at_the_end_change_nothing(
   claim if dictionary.find(description, allow_mistake) returns one
       and dictionary.find(padded, allow_mistake) returns two {
     one == two
+  }
+
+  prove padded[..length_told(padded)] == description[..length_told(description)]
+
+  if dictionary.find(description, allow_mistake) returns one
+      and dictionary.find(padded, allow_mistake) returns two {
+    spec told = description[..length_told(description)]
+    spec said = dictionary.scheme.encoded(told)
+    the_matches_are_unique(one, two, dictionary.forms, said, told.size, allow_mistake)
   }
 }
 

@@ -15,20 +15,23 @@ pub data Match {
 //
 // The description's phases are in a row, but can begin at any phase of a sign that leaves room for
 // them. It can be of a signer with either hand dominant. Of those ways to lay it on a sign, the one
-// that would rank highest counts.
+// that would rank highest counts. Empty phases at its end are ignored.
 pub fn Dictionary.find(self, description: [Phase], allow_mistake: Bool = false) -> List<Match>
     fails CodingError {
-  spec said = @scheme.encoded(description)
+  spec told = description[..length_told(description)]
+  spec said = @scheme.encoded(told)
 
   claim succeeds == every phase in description { @scheme.accepts(phase) }
-  claim if succeeds { @scheme.is_encoding(description, said) }
+  claim if succeeds { @scheme.is_encoding(told, said) }
   claim if succeeds {
-    are_the_matches(result, @forms, said, description.size, allow_mistake)
+    are_the_matches(result, @forms, said, told.size, allow_mistake)
   }
 
-  codes = coding.encode(@scheme, description)
-  proof coding.encoding_is_known(@scheme, description, codes)
-  clues = Clues.new(@forms.shape, codes, description.size)
+  phases = without_empty_end(description)
+  proof coding.an_empty_phase_is_accepted(@scheme)
+  codes = coding.encode(@scheme, phases)
+  proof coding.encoding_is_known(@scheme, phases, codes)
+  clues = Clues.new(@forms.shape, codes, phases.size)
   found = parallel.map(@blocks, each => fitting.fits(each, clues, allow_mistake))
   prove every group in 0..fitting.group_count {
     is_group(grouped(found, group, found.size), group, @forms, clues, allow_mistake)
@@ -37,6 +40,13 @@ pub fn Dictionary.find(self, description: [Phase], allow_mistake: Bool = false) 
   }
 
   ranked(found, @forms, clues, allow_mistake)
+}
+
+fn without_empty_end(description: [Phase]) -> [Phase] {
+  claim result == description[..length_told(description)]
+
+  last = description.find_last_where(phase => phase != Phase {}) else return description[..0]
+  description[..=last]
 }
 
 // Lists the matches a grade at a time, and then the stragglers.
@@ -128,6 +138,16 @@ inline fn add_lanes(edit matches: List<Match>, start: u32, graded: [Lane], like:
 
     rest = rest[some_lanes.size..]
   }
+}
+
+// How many phases a description has, up to the last that gives a code or a resting hand.
+spec fn length_told(description: [Phase]) -> Int {
+  claim 0 <= result <= description.size
+  claim result == 0 or description[result - 1] != Phase {}
+  claim every at in result..description.size { description[at] == Phase {} }
+
+  last = description.last() else return 0
+  if last == Phase {} { length_told(description[..description.size - 1]) } else { description.size }
 }
 
 // Whether these are just the signs that a description doesn't rule out, with their counts, in

@@ -5,13 +5,13 @@ import signpairs { Dictionary, FeatureName, Sign }
 import ../bench/national
 
 fn main() {
-  check("national", national.signs(50_000), (0x2c01_bb32_9a5d_5fd0, 0x80c2_ef07_b6bf_6036))
+  check("national", national.signs(50_000), (0xd59e_1573_a865_ab47, 0xe0ec_2089_e841_899c))
   check(
     "half recorded",
     half_recorded(national.signs(6000)),
-    (0x6d21_282f_a579_ac47, 0x4c3e_5c66_64db_c598),
+    (0xb763_a068_fa38_4d6c, 0xcb28_755d_b3be_1d9c),
   )
-  check("crowded", crowded(national.signs(9000)), (0xbda9_5712_92c5_b04a, 0x2a63_13a1_c5bb_1a0f))
+  check("crowded", crowded(national.signs(9000)), (0xf310_1fc3_8a8e_0592, 0x4329_3026_181b_fb55))
   check_lessons(national.signs(20_000), 0x8064_e376_e64b_32d2)
 }
 

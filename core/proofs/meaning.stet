@@ -174,3 +174,34 @@ pub proof fn numbers_fit_as_words_do(
   word_has_its_number(scheme, phases, codes, there)
   slot_has_its_feature(scheme, place % width)
 }
+
+pub proof fn an_empty_phase_is_accepted(scheme: Scheme) { claim scheme.accepts(Phase {}) }
+
+// Empty phases at the end of a description neither confirm a sign nor go against it.
+pub proof fn empty_phases_count_for_nothing(
+  scheme: Scheme,
+  description: [Phase],
+  length: Int,
+  phases: [Phase],
+  start: Int,
+) {
+  require 0 <= length <= description.size
+  require every at in length..description.size { description[at] == Phase {} }
+
+  spec told = description[..length]
+  claim scheme.confirmed_by_hand(description, phases, start)
+    == scheme.confirmed_by_hand(told, phases, start)
+  claim scheme.mistakes_by_hand(description, phases, start)
+    == scheme.mistakes_by_hand(told, phases, start)
+
+  spec width = shape(scheme).width()
+  prove every place in 0..length * width {
+    scheme.word_at(description, place) == scheme.word_at(told, place)
+  }
+
+  prove every place in length * width..description.size * width {
+    scheme.word_at(description, place) is :unrecorded
+  }
+
+  range_list_join(0, length * width, description.size * width)
+}
