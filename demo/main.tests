@@ -1,3 +1,4 @@
+import signpairs { Hand }
 import system { FakeLog, FakeStdout }
 
 test "the demo offers neither a homonym nor a variant as a second wrong answer" {
@@ -9,6 +10,54 @@ test "the demo offers neither a homonym nor a variant as a second wrong answer" 
   expect printed.count("that's SÁBADO") + printed.count("that's LARANJA") == 1
   expect printed.contains("that's SABER") and not printed.contains("that's MÃE")
   expect printed.contains("AMAR: 2 confirmed, 1 unrecorded, 0 wrong")
+}
+
+fn demo_dictionary() -> Dictionary { Dictionary.new(scheme(), spreadsheet.read_signs(sheet)) }
+
+test "an L in both hands finds the two signs that have it" {
+  dictionary = demo_dictionary()
+  hand: Hand = :active([("handshape", "L")])
+  found = dictionary.find([Phase { right: hand, left: hand }])
+  expect found.map(each => (label(dictionary, each.sign), each.confirmed))
+    == [("TRABALHAR", 2), ("TELEVISÃO", 2)]
+}
+
+test "a hand can't be coded as the same as the other" {
+  row =
+    "CASA,,1,L,in front,tap,{each("same,in front,tap", "L,same,tap", "L,in front,same")},neutral"
+  outcome = outcome_of("{sheet}{row}\n")
+  expect outcome.refusal.contains("\"same\"") and outcome.printed == ""
+}
+
+test "a change in both hands is in the lesson on movement, and isn't a single difference" {
+  expect outcome_of(sheet).printed == """
+    Pairs with a single difference:
+      APRENDER and SÁBADO, in place: forehead or mouth
+      APRENDER and LARANJA, in place: forehead or mouth
+      APRENDER and OUVIR, in place: forehead or right ear
+      SÁBADO and OUVIR, in place: mouth or right ear
+      LARANJA and OUVIR, in place: mouth or right ear
+      QUEIJO and PEDRA, in handshape: L or P
+      TRISTE and DESCULPA, in expression: sad or pleading
+      MÃE (RJ) and SABER, in place: nose or forehead
+      MÃE (RS) and SABER, in place: right cheek or forehead
+    Perhaps pairs with APRENDER, once they're recorded in full:
+      AMAR
+    Which of these videos shows APRENDER?
+      1 is wrong: that's SÁBADO, with another place
+      2 is right
+      3 is wrong: that's OUVIR, with another place
+    Which of these videos shows MÃE (RJ)?
+      1 is right
+      2 is wrong: that's SABER, with another place
+    A learner saw an S hand at the chest, and a neutral face:
+      AMAR: 2 confirmed, 1 unrecorded, 0 wrong
+      APRENDER: 2 confirmed, 0 unrecorded, 1 wrong
+      SÁBADO: 2 confirmed, 0 unrecorded, 1 wrong
+    Minimal pairs in a lesson on movement:
+      TRABALHAR and TELEVISÃO: back and forth or up and down
+
+    """
 }
 
 data Outcome { printed: Text, refusal: Text }
