@@ -1,4 +1,4 @@
-import signpairs { Hand }
+import signpairs { Codes, Hand }
 import system { FakeLog, FakeStdout }
 
 test "the demo offers neither a homonym nor a variant as a second wrong answer" {
@@ -20,6 +20,37 @@ test "an L in both hands finds the two signs that have it" {
   found = dictionary.find([Phase { right: hand, left: hand }])
   expect found.map(each => (label(dictionary, each.sign), each.confirmed))
     == [("TRABALHAR", 2), ("TELEVISÃO", 2)]
+}
+
+// What a learner sees each hand do in a two-handed sign: its handshape, place and movement.
+const two_handed: [(Str, [Str], [Str])] = [
+  ("TRABALHAR", ["L", "in front", "back and forth"], ["L", "in front", "back and forth"]),
+  ("TELEVISÃO", ["L", "in front", "up and down"], ["L", "in front", "up and down"]),
+]
+
+// The test runs for each choice of the features that are remembered.
+fn remembered(seen: [Str]) -> Codes {
+  var codes: Codes = []
+  for at, feature in ["handshape", "place", "movement"] {
+    if each(true, false) { codes.push((feature, seen[at])) }
+  }
+
+  codes
+}
+
+test "whatever a learner rightly remembers of a two-handed sign finds it, and is confirmed" {
+  dictionary = demo_dictionary()
+  signs = dictionary.signs.filter(sign => {
+    sign.phases.any(phase => phase.right is :active(_) and phase.left is :active(_))
+  })
+
+  expect signs.map(sign => sign.entry[..]) == two_handed.map(seen => seen.0)
+
+  (entry, right_seen, left_seen) = each(two_handed)
+  (right, left) = (remembered(right_seen), remembered(left_seen))
+  expect dictionary.find([Phase { right: :active(right), left: :active(left) }]).any(found => {
+    label(dictionary, found.sign) == entry and found.confirmed == right.size + left.size
+  })
 }
 
 test "a hand can't be coded as the same as the other" {
