@@ -40,7 +40,7 @@ fn main() {
 }
 ```
 
-demo/ is a fuller program to start from, which reads its signs from a spreadsheet. Build it with `stet build demo/main.stet -o tmp/demo`, and run `tmp/demo`. Its signs are simplified or made up. A heading in its sheet has to be exactly "entry", "region" or "phase", or begin with "right ", "left ", "face " or "note". Columns of notes are ignored, and so is an empty column with no heading. Any other column refuses the sheet.
+demo/ is a fuller program to start from, which reads its signs from a spreadsheet. Build it with `stet build demo/main.stet -o tmp/demo`, and run `tmp/demo`. Its signs are simplified or made up. Give each hand its real codes, as it does, since a shorthand such as "same" would hide the sign from a learner who describes both hands. A heading in its sheet has to be exactly "entry", "region" or "phase", or begin with "right ", "left ", "face " or "note". Columns of notes are ignored, and so is an empty column with no heading. Any other column refuses the sheet.
 
 | Call | What it returns |
 |-|-|

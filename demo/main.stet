@@ -1,22 +1,24 @@
-// Lists a small dictionary's pairs, sets an exercise and looks a sign up. The signs in signs.csv
-// are loosely based on Libras, but are simplified or made up, so don't teach from them.
+// Lists a small dictionary's pairs, sets an exercise, looks a sign up and makes a lesson. The signs
+// in signs.csv are loosely based on Libras, but are simplified or made up, so don't teach from
+// them.
 import signpairs { Dictionary, Difference, Feature, Phase, Scheme, Value }
 import ./spreadsheet
 
 const sheet: Str = embed "signs.csv"
 
-// A hand that copies the other is coded "same", so that a change in both is one difference.
+// Each hand has its real codes, even if it copies the other, since a learner describes what they
+// saw.
 fn scheme() -> Scheme {
-  handshape = Feature { name: "handshape", codes: ["A", "C", "L", "P", "S", "Y", "index", "same"] }
+  handshape = Feature { name: "handshape", codes: ["A", "C", "L", "P", "S", "Y", "index"] }
   place = Feature {
     name: "place",
-    codes: ["forehead", "nose", "mouth", "chin", "chest", "in front", "same"],
+    codes: ["forehead", "nose", "mouth", "chin", "chest", "in front"],
     mirror_pairs: [("left ear", "right ear"), ("left cheek", "right cheek")],
   }
 
   movement = Feature {
     name: "movement",
-    codes: ["hold", "tap", "stroke", "open and close", "back and forth", "up and down", "same"],
+    codes: ["hold", "tap", "stroke", "open and close", "back and forth", "up and down"],
   }
 
   expression = Feature { name: "expression", codes: ["neutral", "sad", "pleading"] }
@@ -53,6 +55,14 @@ fn report_on(text: Str) {
   for found in dictionary.find([seen], allow_mistake: true).first_items(3) {
     counts = "{found.confirmed} confirmed, {found.unconfirmed} unrecorded, {found.mistakes} wrong"
     Console.print("  {label(dictionary, found.sign)}: {counts}")
+  }
+
+  // A change in both hands is two differences, but a lesson takes it as one change.
+  Console.print("Minimal pairs in a lesson on movement:")
+  for pair in dictionary.lesson(:hand("movement")).minimal_pairs() {
+    names = "{label(dictionary, pair.first)} and {label(dictionary, pair.second)}"
+    change = pair.differences[0]
+    Console.print("  {names}: {word(change.first)} or {word(change.second)}")
   }
 }
 

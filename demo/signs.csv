@@ -6,8 +6,8 @@ OUVIR,,1,-,-,-,S,left ear,open and close,neutral
 AMAR,,1,S,chest,open and close,-,-,-,
 QUEIJO,,1,L,chin,tap,-,-,-,neutral
 PEDRA,,1,P,chin,tap,-,-,-,neutral
-TRABALHAR,,1,L,in front,back and forth,same,same,same,neutral
-TELEVISÃO,,1,L,in front,up and down,same,same,same,neutral
+TRABALHAR,,1,L,in front,back and forth,L,in front,back and forth,neutral
+TELEVISÃO,,1,L,in front,up and down,L,in front,up and down,neutral
 TRISTE,,1,Y,chin,hold,-,-,-,sad
 DESCULPA,,1,Y,chin,hold,-,-,-,pleading
 MÃE,RJ,1,index,nose,tap,-,-,-,neutral
