@@ -1,7 +1,7 @@
 // The proofs only cover calls that return, and don't say which schemes are accepted. So this tries
 // schemes that no teacher would mean to write, with blank, repeated and differently typed names.
 import random
-import signpairs { Dictionary, Feature, Scheme, Sign }
+import signpairs { Dictionary, Feature, Phase, Scheme, Sign }
 import unicode
 import ./samples
 
@@ -58,4 +58,31 @@ test "a code can't be its own mirror pair, or the second of two pairs, however i
   pairs: List<(Text, Text)> = each([("ã", "a\u{303}")], [("a", "ã"), ("b", "a\u{303}")])
   feature = Feature { name: "place", codes: [], mirror_pairs: pairs }
   expect Scheme.new([feature]) fails :paired_twice("place", "a\u{303}")
+}
+
+fn refusal(hand: [Feature], face: [Feature] = []) -> Text {
+  _ = Scheme.new(hand, face) catch error { return "{error}" }
+  "none"
+}
+
+test "a blank code is refused, with its feature's name" {
+  handshape = Feature { name: "handshape", codes: ["A", each("", " ", "\u{a0}")] }
+  expect refusal([handshape]) == "handshape has a code that's blank"
+
+  place = Feature { name: "place", codes: [], mirror_pairs: [("left ear", "")] }
+  expect refusal([place]) == "place has a code that's blank"
+
+  expression = Feature { name: "expression", codes: ["neutral", "\t"] }
+  expect refusal([], [expression]) == "expression has a code that's blank"
+}
+
+test "a dash or an underscore is a code, and no code is trimmed" {
+  codes: List<Text> = ["-", "_", "A", " A"]
+  signs = List.filled_by(4, at => Sign {
+    entry: "{at}",
+    phases: [Phase { right: samples.shaped(codes[at]), left: :resting }],
+  })
+
+  dictionary = Dictionary.new(Scheme.new([Feature { name: "handshape", codes }]), signs)
+  expect dictionary.pairs().size == 6
 }
