@@ -60,6 +60,9 @@ CodingError is Shown {
 // The features of a hand and of the face, and the codes that each may have. Any other code is
 // refused, since a misspelled one would be counted as a difference.
 pub type Scheme { hand: Section, face: Section }
+  // So a cell that was left blank can never count as recorded.
+  claim every feature in @hand_features() { has_no_blank_code(feature) }
+  claim every feature in @face_features() { has_no_blank_code(feature) }
 
 pub fn Scheme.new(hand: [Feature], face: [Feature] = []) -> Scheme fails SchemeError {
   claim if succeeds {

@@ -35,6 +35,15 @@ spec fn is_paired(feature: Feature, key: [u8]) -> Bool {
   any pair in feature.mirror_pairs { key_of(pair.0) == key or key_of(pair.1) == key }
 }
 
+spec fn has_no_blank_code(feature: Feature) -> Bool {
+  (every code in feature.codes { says_something(code) })
+    and every pair in feature.mirror_pairs { says_something(pair.0) and says_something(pair.1) }
+}
+
+spec fn says_something(code: Str) -> Bool {
+  any c in code.chars.remaining() { not c.is_space() }
+}
+
 // What a sign says of one feature, in one phase. A code is given by its key.
 pub spec type Word = unrecorded | resting | ended | code(List<u8>)
 

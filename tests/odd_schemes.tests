@@ -1,19 +1,32 @@
-// The proofs only cover calls that return, and don't say which schemes are accepted. So this tries
-// schemes that no teacher would mean to write, with blank, repeated and differently typed names.
+// The proofs only cover calls that return, and don't say just which schemes are accepted. So this
+// tries schemes that no teacher would mean to write, with blank, repeated and differently typed
+// names.
 import random
 import signpairs { Dictionary, Feature, Phase, Scheme, Sign }
 import unicode
 import ./samples
 
 const names: [Str] = ["", "a", "A", "ã", "a\u{303}", "left", "right"]
+const odd_codes: [Str] = ["-", "_", " a", "a\t", "\u{200b}"]
+const spaces: [Str] = [" ", "\t", "\n", "\u{b}", "\u{85}", "\u{a0}", "\u{2000}", "\u{3000}"]
 
 fn any_name(edit rng: random.Rng) -> Text { names[rng.below(names.size)] }
+
+// A blank one is rare, so that many schemes have none.
+fn any_code(edit rng: random.Rng) -> Text {
+  if rng.chance(0.03) {
+    return List.filled_by(rng.below(3), _ => spaces[rng.below(spaces.size)]).join("")
+  }
+
+  choices = if rng.chance(0.2) { odd_codes } else { names[1..] }
+  choices[rng.below(choices.size)]
+}
 
 fn any_features(edit rng: random.Rng) -> List<Feature> {
   List.filled_by(rng.below(3), _ => Feature {
     name: any_name(edit rng),
-    codes: List.filled_by(1 + rng.below(3), _ => any_name(edit rng)),
-    mirror_pairs: List.filled_by(rng.below(3), _ => (any_name(edit rng), any_name(edit rng))),
+    codes: List.filled_by(1 + rng.below(3), _ => any_code(edit rng)),
+    mirror_pairs: List.filled_by(rng.below(3), _ => (any_code(edit rng), any_code(edit rng))),
   })
 }
 
@@ -23,7 +36,8 @@ fn are_distinct(given: [Text]) -> Bool {
 
 fn are_clear(features: [Feature]) -> Bool {
   are_distinct(features.map(each => each.name)) and features.all(each => {
-    are_distinct(each.mirror_pairs.map(pair => pair.0) + each.mirror_pairs.map(pair => pair.1))
+    paired = each.mirror_pairs.map(pair => pair.0) + each.mirror_pairs.map(pair => pair.1)
+    are_distinct(paired) and (each.codes + paired).all(code => not unicode.trim(code).is_empty())
   })
 }
 
