@@ -41,6 +41,7 @@ None.
 - In what to record next, a sign is only counted if the two have a recorded difference both ways round, and are of different entries. The count is no promise, since the missing codes may turn out to differ.
 - In an entry's name, a hyphen is "-" or one of U+2010 to U+2015. A look-alike, such as the minus sign U+2212, counts as a letter does, and a soft hyphen is invisible.
 - Features and codes ignore only how an accent was typed.
+- An invisible character, such as a zero-width space, isn't white space, so a code that has one isn't blank. A feature's own name may be blank.
 - A sign with a blank entry or no phases is refused, and so is a feature that's given two different codes in one place. One bad sign refuses the whole dictionary, and the first is the one that's reported.
 - A description's phases have to be consecutive, but can begin at any phase of a sign. `find` lists each variant separately.
 - `find` doesn't forgive a phase that the learner skipped or added. With `allow_mistake`, a stray feature in a phase after the sign's last is forgiven only if the description begins at its first, and one before its first never is.

@@ -65,6 +65,7 @@ demo/ is a fuller program to start from, which reads its signs from a spreadshee
   - Two meanings that share a name, such as MANGA, are one entry unless you name them apart, as in "MANGA (fruta)" and "MANGA (roupa)".
 - **`find` doesn't forgive a skipped or added phase.** A description can begin at any phase of a sign, but has to go on from there in order, and `allow_mistake` still forgives only one feature. An empty `Phase {}`, which gives no code and no resting hand, can stand for one that the learner missed. Empty phases at the end are ignored, so a search form can send its unused boxes.
 - **A code that isn't in your scheme is refused,** so a typo can't become a difference.
+- **A scheme with a blank code is refused,** so an empty cell can't count as recorded. A code is blank if it's empty or only white space. "-" and "_" are allowed, and no code is trimmed.
 
 ## Lessons
 A lesson has one feature as its *topic*, and compares signs as if the scheme didn't have any that you *set aside*. Name each as the hands' or the face's. An unknown feature, or a topic that's also set aside, is refused with a `LessonError`.
@@ -181,6 +182,7 @@ A lesson groups the signs by what they have outside its topic, and compares a si
 These hold for every scheme and dictionary, vector code included. laws.stet states the main rules in the teachers' words, and the rest are claims at the top of each call.
 
 **A dictionary**
+- **Codes.** No scheme has a blank code, among a feature's codes or in its mirror pairs.
 - **Loading.** `Dictionary.new` accepts the signs exactly when each has an entry that isn't blank, has a phase, uses only the scheme's features and codes, and never gives a feature two different codes at once.
 - **Entries.** Two signs are variants exactly when their names match by [the rule above](#how-signs-are-compared).
 - **Counting.** `compare` counts the differences and gaps as you would by hand, whichever way round is closer. It finds no gaps exactly when both signs are recorded in full. Pairs, neighbors and exercises go by the same count.
@@ -214,7 +216,7 @@ These hold for every scheme and dictionary, vector code included. laws.stet stat
 
 ## What's only tested
 The tests compare each call with a plain version that works on the teachers' own words (tests/plain.tests and tests/plain_lesson.tests), or with examples. test/full_size.stet checks a sample of the answers for 30,000 signs, test/large_lessons.stet does so for lessons on 50,000, and test/same_answers.stet checks that three large runs and two lessons keep giving the same answers. Besides the gaps above, these rest on tests alone:
-- Which schemes `Scheme.new` accepts.
+- Which schemes without a blank code `Scheme.new` accepts.
 - Which characters count as white space, hyphens, dashes or underscores. A test tries every character.
 - Which mistake a refusal reports, and its wording.
 - The `is_mirrored` that `compare` gives.

@@ -30,13 +30,17 @@ pub table Part | label: Str {
   face         | "face"
 }
 
-pub type SchemeError = repeated_feature(Text) | paired_twice(feature: Text, code: Text)
+pub type SchemeError =
+  | repeated_feature(Text)
+  | paired_twice(feature: Text, code: Text)
+  | blank_code(feature: Text)
 
 SchemeError is Shown {
   fn text(self) -> Text {
     match self {
       :repeated_feature(name) => "two features are named \"{name}\""
       :paired_twice(feature, code) => "{feature} has \"{code}\" in its mirror pairs twice"
+      :blank_code(feature) => "{feature} has a code that's blank"
     }
   }
 }
@@ -69,7 +73,27 @@ pub fn Scheme.new(hand: [Feature], face: [Feature] = []) -> Scheme fails SchemeE
     result.hand_features() == hand and result.face_features() == face
   }
 
+  refuse_blank_codes(hand)
+  refuse_blank_codes(face)
   Scheme { hand: Section.new(hand), face: Section.new(face) }
+}
+
+fn refuse_blank_codes(features: [Feature]) fails SchemeError {
+  claim succeeds == every feature in features { has_no_blank_code(feature) }
+
+  for feature in features {
+    if feature.codes.any(is_blank)
+        or feature.mirror_pairs.any(pair => is_blank(pair.0) or is_blank(pair.1)) {
+      fail :blank_code(feature.name)
+    }
+  }
+}
+
+// Unlike in an entry's name, a hyphen or an underscore says something.
+fn is_blank(code: Str) -> Bool {
+  claim result == not says_something(code)
+
+  code.chars.all(c => c.is_space())
 }
 
 pub fn shape(scheme: Scheme) -> Shape {
