@@ -1,5 +1,5 @@
 import random
-import signpairs { Sign }
+import signpairs { Dictionary, Difference, Feature, Pair, Part, Phase, Sign }
 import ./plain
 import ./samples { dictionary_of, hand, one_handed, phase }
 
@@ -47,6 +47,65 @@ fn crowded() -> List<Sign> {
 test "a lesson can keep to one feature" {
   exercise = dictionary_of(crowded()).exercise_on(0, it => it.feature == "shape", 1)
   expect exercise?.choices.sorted() == [0, 1, 2]
+}
+
+fn both_hands(right: Str, left: Str) -> Phase {
+  Phase { right: samples.shaped(right), left: samples.shaped(left) }
+}
+
+fn two_signs(take first: Phase, take second: Phase, face: [Feature] = []) -> Dictionary {
+  samples.handshape_dictionary([[first], [second]], face)
+}
+
+// How the second sign is contrasted with the first, if it's offered.
+fn contrast(dictionary: Dictionary, is_wanted: fn(Difference) -> Bool, seed: u64) -> Pair? {
+  exercise = try dictionary.exercise_on(0, is_wanted, seed)
+  expect exercise.choices.sorted() == [0, 1] and exercise.contrasts.size == 1
+  exercise.contrasts[0]
+}
+
+fn pair_in(part: Part, feature: Str, first: Str, second: Str, is_mirrored: Bool) -> Pair {
+  difference = Difference { phase: 0, part, feature, first: :code(first), second: :code(second) }
+  Pair { first: 0, second: 1, difference, is_mirrored }
+}
+
+test "a difference that could be in either hand is offered for either" (seed: u64) {
+  dictionary = two_signs(both_hands("A", "A"), both_hands("A", "B"))
+  as_written = pair_in(:left_hand, "handshape", "A", "B", false)
+  expect contrast(dictionary, it => it.part is :right_hand, seed)
+    == pair_in(:right_hand, "handshape", "A", "B", true)
+  expect contrast(dictionary, it => it.part is :left_hand, seed) == as_written
+  expect contrast(dictionary, it => it.feature == "handshape", seed) == as_written
+
+  swapped = two_signs(both_hands("A", "A"), both_hands("B", "A"))
+  expect contrast(swapped, it => it.part is :right_hand, seed)
+    == pair_in(:right_hand, "handshape", "A", "B", false)
+  expect contrast(swapped, it => it.part is :left_hand, seed)
+    == pair_in(:left_hand, "handshape", "A", "B", true)
+}
+
+test "with no tie, only the closer way round counts" (seed: u64, is_swapped: Bool) {
+  second = if is_swapped { both_hands("B", "A") } else { both_hands("A", "B") }
+  dictionary = two_signs(both_hands("A", "C"), second)
+  expect contrast(dictionary, it => it.part is :right_hand, seed) is none
+  expect contrast(dictionary, it => it.part is :left_hand, seed)
+    == pair_in(:left_hand, "handshape", "C", "B", is_swapped)
+}
+
+test "a difference that could be in either feature is offered for either" (seed: u64) {
+  face =
+    ["gaze", "mouth"].map(name => Feature { name, codes: [], mirror_pairs: [("left", "right")] })
+  dictionary = two_signs(
+    Phase { ..both_hands("A", "A"), face: [("gaze", "left"), ("mouth", "left")] },
+    Phase { ..both_hands("A", "A"), face: [("gaze", "left"), ("mouth", "right")] },
+    face,
+  )
+
+  as_written = pair_in(:face, "mouth", "left", "right", false)
+  expect contrast(dictionary, it => it.feature == "mouth", seed) == as_written
+  expect contrast(dictionary, it => it.feature == "gaze", seed)
+    == pair_in(:face, "gaze", "left", "right", true)
+  expect dictionary.pairs() == [as_written]
 }
 
 test "a seed repeats an exercise, and other seeds put every choice in every position" {
