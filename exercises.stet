@@ -24,6 +24,9 @@ pub fn Dictionary.exercise(
   require answer < @signs.size
 
   claim if result is some(exercise) { @is_fair_exercise(exercise, answer, max_choices) }
+  claim if result is some(exercise) {
+    every pair in exercise.contrasts { @is_described(pair) }
+  }
 
   // It's only short, or none, when no other pair could be offered.
   claim choices_in(result, answer).size == max_choices or every other in 0..@signs.size {
@@ -48,12 +51,17 @@ pub fn Dictionary.exercise_on(
     every pair in exercise.contrasts { is_wanted(pair.difference) }
   }
 
-  // It's only short, or none, when no other pair that's wanted could be offered.
+  // A contrast is only mirrored if it has to be, or if the difference as written isn't wanted.
+  claim if result is some(exercise) {
+    every pair in exercise.contrasts {
+      @is_described(pair) or @is_unwanted(is_wanted, answer, pair.second, false)
+    }
+  }
+
+  // It's only short, or none, when no other pair that's wanted either way round could be offered.
   claim choices_in(result, answer).size == max_choices or every other in 0..@signs.size {
     if @is_pair(answer, other) and @can_join(choices_in(result, answer), other) {
-      any pair: Pair {
-        @is_contrast(pair, answer, other) and not is_wanted(pair.difference)
-      }
+      @is_never_wanted(is_wanted, answer, other)
     }
   }
 
@@ -76,10 +84,12 @@ pub fn Dictionary.exercise_on(
     invariant choices.size <= max_choices and @are_drawn(choices, contrasts, answer)
     invariant every i in 0..tried {
       if @can_join(choices, found.links[order[i]].other) {
-        any pair: Pair {
-          @is_contrast(pair, answer, found.links[order[i]].other) and not is_wanted(pair.difference)
-        }
+        @is_never_wanted(is_wanted, answer, found.links[order[i]].other)
       }
+    }
+
+    invariant every pair in contrasts {
+      @is_described(pair) or @is_unwanted(is_wanted, answer, pair.second, false)
     }
 
     if choices.size == max_choices { break }
@@ -154,8 +164,39 @@ spec fn with_seconds(answer: Size, contrasts: [Pair]) -> [Size] {
   [answer] + contrasts.map(pair => pair.second)
 }
 
+// Whether it gives a pair's single difference, either way round that there's only one.
 spec fn Dictionary.is_contrast(self, pair: Pair, answer: Int, other: Int) -> Bool {
-  pair.first == answer and pair.second == other and @is_pair(answer, other) and @is_described(pair)
+  pair.first == answer
+    and pair.second == other
+    and @is_pair(answer, other)
+    and @forms.differ_once(answer, other, pair.is_mirrored)
+    and @names_a_difference(pair)
+}
+
+// Whether a pair has a single difference this way round, which isn't wanted.
+spec fn Dictionary.is_unwanted(
+  self,
+  is_wanted: fn(Difference) -> Bool,
+  answer: Int,
+  other: Int,
+  is_mirrored: Bool,
+) -> Bool {
+  any pair: Pair {
+    @is_contrast(pair, answer, other)
+      and pair.is_mirrored == is_mirrored
+      and not is_wanted(pair.difference)
+  }
+}
+
+spec fn Dictionary.is_never_wanted(
+  self,
+  is_wanted: fn(Difference) -> Bool,
+  answer: Int,
+  other: Int,
+) -> Bool {
+  (not @forms.differ_once(answer, other, false) or @is_unwanted(is_wanted, answer, other, false))
+    and (not @forms.differ_once(answer, other, true)
+      or @is_unwanted(is_wanted, answer, other, true))
 }
 
 spec fn choices_in(exercise: Exercise?, answer: Size) -> [Size] {

@@ -76,11 +76,11 @@ pub proof fn a_left_handed_sign_is_the_same_sign(
   prove all.differences(other, sign) == all.differences(other, turned)
 }
 
-// A pair gives the phase, the feature and the codes that the teachers wrote.
+// A pair or a contrast gives the phase, the feature and the codes that the teachers wrote.
 pub proof fn a_pair_names_its_difference(dictionary: Dictionary, pair: Pair, turned: [Phase]) {
   require pair.first < dictionary.signs.size,
     pair.second < dictionary.signs.size,
-    dictionary.is_described(pair)
+    dictionary.is_described(pair) or dictionary.is_contrast(pair, pair.first, pair.second)
 
   spec scheme = dictionary.scheme
   spec ours = dictionary.signs[pair.first].phases
@@ -114,6 +114,49 @@ pub proof fn a_pair_names_its_difference(dictionary: Dictionary, pair: Pair, tur
       theirs,
       all.at(pair.second),
     )
+  }
+}
+
+// A wrong answer that's recorded left-handed has the same contrasts, the other way round, and is
+// fair beside the same choices. Those are all that an exercise goes by.
+pub proof fn a_left_handed_wrong_answer_is_offered_alike(
+  dictionary: Dictionary,
+  pair: Pair,
+  turned: Size,
+  choices: [Size],
+) {
+  require dictionary.is_one_entry(pair.second, turned)
+
+  spec scheme = dictionary.scheme
+  spec signs = dictionary.signs
+
+  require scheme.is_left_handed(signs[pair.second].phases, signs[turned].phases)
+
+  spec other_way = Pair { ..pair, second: turned, is_mirrored: not pair.is_mirrored }
+  claim dictionary.is_contrast(other_way, pair.first, turned)
+    == dictionary.is_contrast(pair, pair.first, pair.second)
+  claim dictionary.can_join(choices, turned) == dictionary.can_join(choices, pair.second)
+
+  spec all = dictionary.forms
+  spec wrong = pair.second
+  coding.image_is_left_handed(scheme, signs[wrong].phases, all.at(wrong), signs[turned].phases)
+  coding.encoding_is_known(scheme, signs[turned].phases, all.at(turned))
+  coding.encoding_is_known(scheme, signs[turned].phases, all.shape.image(all.at(wrong)))
+  forms.mirroring_twice_changes_nothing(all.shape, all.at(wrong))
+  forms.image_has(all.shape, all.at(wrong), form.unrecorded)
+  prove every other: Int {
+    all.differences(other, turned) == all.differences(other, wrong)
+      and all.differences(turned, other) == all.differences(wrong, other)
+  } by {
+    forms.signs_can_trade_places(all.shape, all.at(other), all.at(wrong))
+    forms.signs_can_trade_places(all.shape, all.at(other), all.at(turned))
+  }
+
+  prove every chosen in choices {
+    dictionary.entries.is_wrong_for(all, chosen, turned)
+        == dictionary.entries.is_wrong_for(all, chosen, wrong)
+      and dictionary.entries.is_wrong_for(all, turned, chosen)
+        == dictionary.entries.is_wrong_for(all, wrong, chosen)
   }
 }
 

@@ -163,13 +163,19 @@ spec fn Dictionary.are_of_two_entries(self, first: Int, second: Int) -> Bool {
 spec fn Dictionary.is_described(self, pair: Pair) -> Bool {
   opaque
 
-  (ours, theirs) = (@forms.at(pair.first), @forms.at(pair.second))
-  pair.is_mirrored == (form.differences_in(ours, theirs) > 1)
-    and @scheme.describes(
-      pair.difference,
-      ours,
-      if pair.is_mirrored { @forms.shape.image(theirs) } else { theirs },
-    )
+  pair.is_mirrored == (form.differences_in(@forms.at(pair.first), @forms.at(pair.second)) > 1)
+    and @names_a_difference(pair)
+}
+
+// Whether its two signs have its difference, the way round that it says.
+spec fn Dictionary.names_a_difference(self, pair: Pair) -> Bool {
+  opaque
+
+  @scheme.describes(
+    pair.difference,
+    @forms.at(pair.first),
+    @forms.seen(pair.second, pair.is_mirrored),
+  )
 }
 
 spec fn positions(pairs: [Pair]) -> [(Int, Int)] { pairs.map(pair => (pair.first, pair.second)) }

@@ -320,6 +320,15 @@ pub spec fn Forms.is_recorded(self, sign: Int) -> Bool { not @at(sign).has(form.
 
 pub spec fn Forms.differences(self, a: Int, b: Int) -> Int { @shape.differences(@at(a), @at(b)) }
 
+// A sign's codes as they're written, or its mirror image's.
+pub spec fn Forms.seen(self, sign: Int, is_mirrored: Bool) -> [Code] {
+  if is_mirrored { @shape.image(@at(sign)) } else { @at(sign) }
+}
+
+pub spec fn Forms.differ_once(self, a: Int, b: Int, is_mirrored: Bool) -> Bool {
+  differences_in(@at(a), @seen(b, is_mirrored)) == 1
+}
+
 pub spec fn Forms.is_span_of(self, span: Span, sign: Int) -> Bool {
   0 <= sign < @size()
     and span.count == @phases(sign)

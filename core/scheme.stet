@@ -347,7 +347,7 @@ fn Vocabulary.difference(self, phase: Size, part: Part, first: Code, second: Cod
 }
 
 fn Vocabulary.value(self, code: Code) -> Value {
-  claim result.word() == @word(code)
+  claim @spells(result, code)
 
   if code == form.resting { return :resting }
   if code == form.ended { return :ended }

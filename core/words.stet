@@ -188,8 +188,8 @@ pub spec fn Scheme.names(
   place >= 0
     and width > 0
     and @is_at(difference, place)
-    and difference.first.word() == @vocabulary(place % width).word(first)
-    and difference.second.word() == @vocabulary(place % width).word(second)
+    and @vocabulary(place % width).spells(difference.first, first)
+    and @vocabulary(place % width).spells(difference.second, second)
 }
 
 spec fn Scheme.is_at(self, difference: Difference, place: Int) -> Bool {

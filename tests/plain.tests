@@ -137,13 +137,15 @@ pub fn exercise(
   pairs = neighbors(signs, answer, names).pairs
   var choices: List<Size> = [answer], contrasts = List<Pair>()
   for other in drawn {
-    pair = pairs.first_where(each => each.second == other) else continue
+    if not pairs.any(each => each.second == other) { continue }
+    ways = contrasts_between(signs, answer, other, names)
+    pair = ways.first_where(each => is_wanted(each.difference)) else continue
     is_fair = choices.all(chosen => {
       not could_mean(signs, signs[chosen].phases, signs[other].entry, names)
         and not could_mean(signs, signs[other].phases, signs[chosen].entry, names)
     })
 
-    if choices.size < max_choices and is_wanted(pair.difference) and is_fair {
+    if choices.size < max_choices and is_fair {
       choices.push(other)
       contrasts.push(pair)
     }
@@ -152,6 +154,19 @@ pub fn exercise(
   if contrasts.is_empty() { return none }
   rng.shuffle(edit choices)
   Exercise { answer, choices, contrasts }
+}
+
+// Each way round that two signs have a single difference, with the one as written first.
+fn contrasts_between(signs: [Sign], first: Size, second: Size, names: Names) -> List<Pair> {
+  var found = List<Pair>()
+  for is_mirrored in [false, true] {
+    seen = if is_mirrored { left_handed(signs[second].phases) } else { signs[second].phases }
+    if compare_as_written(signs[first].phases, seen, names).differences is [difference] {
+      found.push(Pair { first, second, difference, is_mirrored })
+    }
+  }
+
+  found
 }
 
 // The shuffle is of the signs with at most one difference in the answer's phases, and in each

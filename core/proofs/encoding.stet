@@ -20,6 +20,12 @@ spec fn Vocabulary.word(self, code: Code) -> Word {
   if code < @spellings.size { :code(key_of(@spellings[code])) } else { :unrecorded }
 }
 
+// Whether it's the word for this number, just as the scheme spells it.
+spec fn Vocabulary.spells(self, value: Value, code: Code) -> Bool {
+  value.word() == @word(code)
+    and if value is :code(name) { @spellings.get(code) == name } else { true }
+}
+
 spec fn Scheme.vocabulary(self, slot: Int) -> Vocabulary {
   require 0 <= slot < shape(self).width()
 
