@@ -57,6 +57,7 @@ demo/ is a fuller program to start from, which reads its signs from a spreadshee
 - **A sign** is a list of phases, and each has codes for the right hand, the left hand and the face. Each feature of each of those counts as one difference. If you code a dominant and a non-dominant hand, give the dominant one as `right`.
 - **A feature that you leave out is unrecorded.** It's a *gap*, which is neither a difference nor an agreement. A hand that you leave out is unrecorded too, and is never taken as resting, so **that sign has no pairs or exercises,** except in a lesson that sets all the hands' features aside. Mark a hand that isn't used as `:resting`.
 - **Handedness.** Two signs are also compared with one of them mirrored, and the closer way counts. Mirroring swaps the hands for the whole sign, and swaps the codes in your `mirror_pairs`. List every code that names a left or a right there.
+- **`exercise_on` takes a tie either way round.** A sign with A in both hands differs from one with A and B in the left hand as written, and in the right hand mirrored. Such a pair can be offered if either difference is wanted. Its contrast gives the wanted one, or the one as written if both are.
 - **Regional variants** are signs with the same `entry`. A wrong answer is never a variant of the right one, nor another entry's sign that looks, or may look, like such a variant.
 - **Entries' names** match whatever their case, and however an accent was typed, though accents themselves count. So "BOM DIA", "bom  dia" and "BOM-DIA" are one entry. Each name is given back as you typed it.
   - An invisible character (one that Unicode calls default ignorable) counts as if it weren't there.
@@ -172,7 +173,7 @@ These times are from bench/publishing.stet, with 50,000 made-up signs of one to 
 | `pairs`, which returns 150,000 | 15 ms |
 | `neighbors` of every sign | 20 ms |
 | An exercise for every sign | 20 ms |
-| `find` for 5,000 descriptions, with 28 million matches in all | 110 ms |
+| `find` for 5,000 descriptions, with 29 million matches in all | 110 ms |
 
 The whole run takes about 0.2 s, or 0.3 s on one core. Its peak is 135 MB, of which the signs as you give them are 70 MB and the list of pairs about 25 MB.
 
@@ -204,9 +205,10 @@ These hold for every scheme and dictionary, vector code included. laws.stet stat
 
 **An exercise,** from a dictionary or a lesson
 - **Choices.** It offers its answer and at least one wrong answer, repeats no choice, and keeps to `max_choices`.
-- **Wrong answers.** Each is a pair with the answer, or in a lesson a minimal pair, and `contrasts` has just those pairs. With `exercise_on`, each has a difference that you wanted.
+- **Wrong answers.** Each is a pair with the answer, or in a lesson a minimal pair, and `contrasts` has just those pairs. With `exercise_on`, each has a difference that you wanted, and is mirrored only if it has to be or if you didn't want the one as written.
+- **Handedness.** In a dictionary's exercise, a wrong answer that's recorded left-handed has the same differences to be offered for, and is fair beside the same choices.
 - **Fairness.** Every choice has a recorded difference from every variant of every other choice's entry, from any region and with either hand dominant. So a regional variant is never a wrong answer. In a lesson, that difference is in a feature that isn't set aside.
-- **Size.** It has fewer than `max_choices`, or is missing, only when those rules let no other wrong answer join it. Another seed may give a longer one.
+- **Size.** It has fewer than `max_choices`, or is missing, only when those rules let no other wrong answer join it, either way round. Another seed may give a longer one.
 
 **Where the proofs stop**
 - They cover calls that return. That a call with good input doesn't panic or hang is only tested.
@@ -220,7 +222,7 @@ The tests compare each call with a plain version that works on the teachers' own
 - Which characters count as white space, hyphens, dashes or underscores. A test tries every character.
 - Which mistake a refusal reports, and its wording.
 - The `is_mirrored` that `compare` gives.
-- Which of the fair choices an exercise draws, their order, and that a seed keeps giving the same exercise.
+- Which of the fair choices an exercise draws, their order, and that a seed keeps giving the same exercise, even if a wrong answer is recorded again left-handed.
 - The demo, and the examples on this page (test/readme.sh).
 - That a program that adds the package can be released. test/release.sh tries one. slow/releases.sh tries every call and these examples, so run it by hand after you change a claim.
 

@@ -36,7 +36,8 @@ pub fn Dictionary.exercise(
   @exercise_on(answer, _ => true, seed, max_choices)
 }
 
-// The same, for a lesson on some differences only, such as `it => it.feature == "handshape"`.
+// The same, for a lesson on some differences only, such as `it => it.feature == "handshape"`. A
+// pair that has a single difference both as written and mirrored can be offered for either.
 pub fn Dictionary.exercise_on(
   self,
   answer: Size,
@@ -93,8 +94,8 @@ pub fn Dictionary.exercise_on(
     }
 
     if choices.size == max_choices { break }
-    pair = @pair(answer, found.links[at])
-    if is_wanted(pair.difference) and @entries.can_offer_with(@forms, choices, pair.second) {
+    pair = @wanted_pair(answer, found.links[at], is_wanted) else continue
+    if @entries.can_offer_with(@forms, choices, pair.second) {
       proof one_choice_more(self, choices, contrasts, answer, pair)
       choices.push(pair.second)
       contrasts.push(pair)
@@ -107,6 +108,30 @@ pub fn Dictionary.exercise_on(
   made = Exercise { answer, choices, contrasts }
   proof shuffling_keeps_it_fair(self, drawn, made, max_choices)
   made
+}
+
+// Returns the pair the way round that's wanted, and as it's written if both are.
+inline fn Dictionary.wanted_pair(
+  self,
+  answer: Size,
+  link: Link,
+  is_wanted: fn(Difference) -> Bool,
+) -> Pair? {
+  claim if link.is_of(@forms, answer) and @is_pair(answer, link.other) {
+    if result is some(pair) {
+      @is_contrast(pair, answer, link.other)
+        and is_wanted(pair.difference)
+        and (@is_described(pair) or @is_unwanted(is_wanted, answer, link.other, false))
+    } else {
+      @is_never_wanted(is_wanted, answer, link.other)
+    }
+  }
+
+  pair = @pair(answer, link)
+  if is_wanted(pair.difference) { return pair }
+  if not link.is_tied { return none }
+  mirrored = @pair(answer, link.mirrored(@forms, answer))
+  if is_wanted(mirrored.difference) { mirrored } else { none }
 }
 
 // Returns the links' indexes in a random order. This shuffles every sign that the sieve kept, and

@@ -6,7 +6,7 @@ pub data Pair {
   first: Size,
   second: Size,
   difference: Difference,
-  is_mirrored: Bool,  // As in a Comparison.
+  is_mirrored: Bool,  // As in a Comparison, though `exercise_on` may break a tie the other way.
 }
 
 // Returns every pair once, in order, with its earlier sign first. This uses all the cores.
@@ -130,6 +130,8 @@ inline fn Dictionary.pairs_of(self, sign: Size, links: [Link]) -> List<Pair> {
 
 fn Dictionary.pair(self, first: Size, link: Link) -> Pair {
   claim result.first == first and result.second == link.other
+  claim result.is_mirrored == link.is_mirrored
+  claim if link.is_a_difference(@forms, first) { @names_a_difference(result) }
   claim if link.is_of(@forms, first) { @is_described(result) }
 
   ours = form.code_at(@forms.codes_of(first), link.place)

@@ -18,6 +18,18 @@ pub data Link {
   place: u32,
   code: Code,
   is_mirrored: Bool,
+  is_tied: Bool,  // Whether they have a single difference both ways round.
+}
+
+// Returns a tied link's difference from the other's mirror image.
+pub fn Link.mirrored(self, all: Forms, sign: Size) -> Link {
+  claim result.other == @other and result.is_mirrored
+  claim if all.differ_once(sign, @other, true) { result.is_a_difference(all, sign) }
+
+  var image = List<Code>()
+  all.shape.mirror(all.codes_of(@other), edit image)
+  place = differences(all.codes_of(sign), image).place
+  Link { ..self, place: u32(place), code: form.code_at(image, place), is_mirrored: true }
 }
 
 // One sign's neighbors of other entries. Each list is in order.
@@ -58,10 +70,14 @@ pub spec fn those(all: Forms, entries: [u32], sign: Int, how: Closeness, end: In
 pub spec fn Link.is_of(self, all: Forms, sign: Int) -> Bool {
   opaque
 
-  theirs = if @is_mirrored { all.shape.image(all.at(@other)) } else { all.at(@other) }
   @is_mirrored == (differences_in(all.at(sign), all.at(@other)) > 1)
-    and differ_at(all.at(sign), theirs, @place)
-    and @code == (theirs.get(@place) else form.ended)
+    and @is_tied == (all.differ_once(sign, @other, false) and all.differ_once(sign, @other, true))
+    and @is_a_difference(all, sign)
+}
+
+pub spec fn Link.is_a_difference(self, all: Forms, sign: Int) -> Bool {
+  theirs = all.seen(@other, @is_mirrored)
+  differ_at(all.at(sign), theirs, @place) and @code == (theirs.get(@place) else form.ended)
 }
 
 // Whether these are just a sign's neighbors, or at least its pairs if that's all that was wanted.
@@ -324,6 +340,7 @@ inline fn relation(
     place: u32(if is_mirrored { all.shape.mirrored_place(place) } else { place }),
     code: if is_mirrored { form.mirrored(code) } else { code },
     is_mirrored,
+    is_tied: straight.count == mirrored.count,
   }
 
   proof {
