@@ -56,3 +56,6 @@ Each of these follows README.md or NOTES.md, so none is a bug, but each could hu
 4. **The demo's code "same" hides signs from a learner who is right.** TRABALHAR has an L in both hands, but a description with L in both finds nothing, as the sheet has "same" for the left. README.md offers the demo as the program to start from. Now that a lesson takes a change in both hands as one, should the demo drop "same"?
 5. **A scheme can have "" as a code, and then it counts as recorded.** A program that collects its codes from a sheet's cells could add it by accident. Two signs with "" for their handshape are then homonyms with no gaps, and each is a pair with a sign that has A. Should `Scheme.new` refuse a blank code?
 6. **Sorting the demo's sheet can move a phase to another sign.** Give MÃE from SP one variant of two phases and then one of a single phase, and sort the rows by entry and phase. The sheet is accepted, and the second phase now belongs to the other variant. Should the sheet have a column that tells variants apart?
+
+## 2027-01-09, the owner's answers
+The second review's bug is fixed. So are the first review's question 4, and the second's questions 1, 4 and 5. The other questions are settled as the program answers today.
