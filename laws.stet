@@ -149,7 +149,6 @@ pub proof fn a_left_handed_wrong_answer_is_offered_alike(
       and all.differences(turned, other) == all.differences(wrong, other)
   } by {
     forms.signs_can_trade_places(all.shape, all.at(other), all.at(wrong))
-    forms.signs_can_trade_places(all.shape, all.at(other), all.at(turned))
   }
 
   prove every chosen in choices {
@@ -290,15 +289,6 @@ pub proof fn empty_phases_at_the_end_change_nothing(
   claim if dictionary.find(description, allow_mistake) returns one
       and dictionary.find(padded, allow_mistake) returns two {
     one == two
-  }
-
-  prove padded[..length_told(padded)] == description[..length_told(description)]
-
-  if dictionary.find(description, allow_mistake) returns one
-      and dictionary.find(padded, allow_mistake) returns two {
-    spec told = description[..length_told(description)]
-    spec said = dictionary.scheme.encoded(told)
-    the_matches_are_unique(one, two, dictionary.forms, said, told.size, allow_mistake)
   }
 }
 

@@ -28,7 +28,6 @@ pub fn Dictionary.find(self, description: [Phase], allow_mistake: Bool = false) 
   }
 
   phases = without_empty_end(description)
-  proof coding.an_empty_phase_is_accepted(@scheme)
   codes = coding.encode(@scheme, phases)
   proof coding.encoding_is_known(@scheme, phases, codes)
   clues = Clues.new(@forms.shape, codes, phases.size)

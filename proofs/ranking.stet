@@ -331,41 +331,3 @@ proof fn a_fit_counts_as_words_do(
     coding.numbers_fit_as_words_do(scheme, description, said, phases, codes, start, at)
   }
 }
-
-proof fn the_matches_are_unique(
-  a: [Match],
-  b: [Match],
-  all: Forms,
-  said: [Code],
-  phases: Int,
-  allow_mistake: Bool,
-) {
-  require are_the_matches(a, all, said, phases, allow_mistake)
-  require are_the_matches(b, all, said, phases, allow_mistake)
-  claim a == b
-
-  unfold are_the_matches(a, all, said, phases, allow_mistake)
-  unfold are_the_matches(b, all, said, phases, allow_mistake)
-  prove every each in a { b.has(each) }
-  prove every each in b { a.has(each) }
-  one_order_ranks_them(a, b)
-}
-
-proof fn one_order_ranks_them(a: [Match], b: [Match]) {
-  require every each in a { b.has(each) }, every each in b { a.has(each) }
-  require every later in 0..a.size {
-    every earlier in 0..later { order_of(a[earlier]) < order_of(a[later]) }
-  }
-
-  require every later in 0..b.size {
-    every earlier in 0..later { order_of(b[earlier]) < order_of(b[later]) }
-  }
-
-  decreases a.size
-  claim a == b
-
-  if a.size > 0 {
-    prove b.size > 0 and a[a.size - 1] == b[b.size - 1]
-    one_order_ranks_them(a[..a.size - 1], b[..b.size - 1])
-  }
-}

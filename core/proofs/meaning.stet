@@ -175,8 +175,6 @@ pub proof fn numbers_fit_as_words_do(
   slot_has_its_feature(scheme, place % width)
 }
 
-pub proof fn an_empty_phase_is_accepted(scheme: Scheme) { claim scheme.accepts(Phase {}) }
-
 // Empty phases at the end of a description neither confirm a sign nor go against it.
 pub proof fn empty_phases_count_for_nothing(
   scheme: Scheme,
