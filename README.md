@@ -1,7 +1,7 @@
 # signpairs
 A Stet package that finds the signs in a sign language dictionary that learners could confuse. It was written for Brazilian Sign Language (Libras), but the features and their codes are your own. It lists the pairs that differ in a single feature, builds contrast exercises from them, and finds signs from a learner's partial description. A [lesson](#lessons) on one feature finds wider pairs, such as a handshape that changes in both hands, and can keep to [one region](#a-lesson-for-one-region).
 
-Add it to your program with `stet add PATH/TO/THIS/FOLDER libras/signpairs`. Your first `stet release` proves some of the package's claims again, which can take a minute or two.
+Add it to your program with `stet add PATH/TO/THIS/FOLDER libras/signpairs`.
 
 ```stet
 import libras/signpairs { Dictionary, Feature, Phase, Scheme, Sign }
@@ -162,6 +162,16 @@ fn main() {
 - **Regions match as entries' names do,** so "São Paulo" and "SÃO-PAULO" are one, and a sign whose region is blank by that rule has none. Nothing else is guessed: "SP" isn't "São Paulo", and "SP, RS" is one region of its own. List a sign once for each region that uses it.
 - **A region that no sign has, or a blank one, is refused** with a `RegionError`. A `LessonError` comes first.
 
+## Limits
+- **A straight and a curly apostrophe make two names.** "COPO D'ÁGUA" and "COPO D’ÁGUA" are different entries, so one can be a wrong answer for the other. Many editors change the mark unasked, so check that you use just one kind.
+- **An uncoded variant takes away its entry's exercises,** whichever region it's from. A variant with nothing recorded could look like any sign, so no choice is certainly wrong, even in a lesson for another region. That entry isn't offered in other entries' exercises either.
+- **A typo in a sign's region silently leaves it out of that region's lesson.** A sign from "Sao Paulo" isn't in the lesson for "São Paulo", and nothing warns you.
+- **A hand that's wrongly described as resting is a mistake in each of its recorded features.** So `allow_mistake` doesn't forgive it if there are several.
+- **`exercise_on` gives features and codes as the scheme spells them.** If your test spells one in another way, even with just an accent typed differently, it finds no exercise.
+- **Sorting the demo's sheet can move a phase to another variant** with the same entry and region, since a later phase belongs to the row above it.
+- **A broad lesson can be slow.** On 50,000 unfinished signs, with nearly every feature set aside, `to_record()` took 10 to 25 seconds. Its `minimal_pairs()` can need more memory than you have, so ask such a lesson about one sign at a time.
+- **Your first release can take over two minutes,** since `stet release` proves some of the package's claims again.
+
 ## Speed
 For each code, the package keeps a bitmap of the signs that have some other code there, so a few vector instructions compare one feature of 512 signs. `Dictionary.new` finds every sign's neighbors that way, and the later calls read them back. If they're too many to keep, as in a much larger dictionary or one full of gaps or homonyms, it leaves some to be found on each call. `new`, `pairs` and `find` use all the cores.
 
@@ -177,7 +187,7 @@ These times are from bench/publishing.stet, with 50,000 made-up signs of one to 
 
 The whole run takes about 0.2 s, or 0.3 s on one core. Its peak is 135 MB, of which the signs as you give them are 70 MB and the list of pairs about 25 MB.
 
-A lesson groups the signs by what they have outside its topic, and compares a sign with its own group when you ask about it. It keeps no pairs, so it's as quick to make however many it has. With handshape as the topic, making the lesson, both whole lists and every sign's exercise take about 0.1 s for those 50,000 signs, or 0.2 s with the face set aside (bench/lessons.stet). A lesson for the region that has half of those signs takes about half as long. With all else set aside there are about 90 million minimal pairs, and one sign's list or exercise takes about 1 ms or less. **Ask such a lesson a sign at a time,** since `minimal_pairs()` takes about 250 bytes for each pair. The whole lists compare every two signs of a group, so `to_record()` can take a few seconds if nearly every sign of such a lesson is unfinished.
+A lesson groups the signs by what they have outside its topic, and compares a sign with its own group when you ask about it. It keeps no pairs, so it's as quick to make however many it has. With handshape as the topic, making the lesson, both whole lists and every sign's exercise take about 0.1 s for those 50,000 signs, or 0.2 s with the face set aside (bench/lessons.stet). A lesson for the region that has half of those signs takes about half as long. With all else set aside there are about 90 million minimal pairs, and one sign's list or exercise takes about 1 ms or less. **Ask such a lesson a sign at a time,** since `minimal_pairs()` takes about 250 bytes for each pair. The whole lists compare every two signs of a group, so `to_record()` is [slow](#limits) if nearly every sign of such a lesson is unfinished.
 
 ## What's proved
 These hold for every scheme and dictionary, vector code included. laws.stet states the main rules in the teachers' words, and the rest are claims at the top of each call.
