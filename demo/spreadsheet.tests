@@ -18,6 +18,18 @@ test "a phase that's out of order isn't given to the wrong sign" {
   }
 }
 
+test "a later phase belongs to the row above it, so the rows' order matters" {
+  for (phases, lengths) in [(["1", "2", "1"], [2, 1]), (["1", "1", "2"], [1, 2])] {
+    rows = phases.map(phase => "MÃE,SP,{phase}\n").join("")
+    expect read_signs("entry,region,phase\n{rows}").map(sign => sign.phases.size) == lengths
+  }
+}
+
+test "a sign's rows have to spell its entry and its region alike" {
+  second = each("mãe,SP,2", "MÃE,sp,2")
+  expect read_signs("entry,region,phase\nMÃE,SP,1\n{second}\n") fails BadRow { line: 3 }
+}
+
 test "a dash in one of a hand's cells doesn't fill in the empty ones" {
   signs = read_signs("entry,phase,left place,left movement\nONE,1,,-\n")
   expect signs[0].phases[0].left == :active([("movement", "-")])

@@ -1,7 +1,7 @@
 import random
-import signpairs { Comparison, Difference, Phase, Sign, SignError }
+import signpairs { Comparison, Difference, Neighbors, Phase, Sign, SignError }
 import ./plain
-import ./samples { dictionary_of, hand, one_handed, phase }
+import ./samples { dictionary_of, faceless_dictionary, faceless_phase, hand, one_handed, phase }
 
 test "a difference is given in the teachers' words" {
   dictionary = dictionary_of([one_handed("ONE", "A", "chin"), one_handed("TWO", "B", "chin")])
@@ -30,6 +30,36 @@ test "a sign with nothing recorded agrees with nothing, not even itself" {
   dictionary =
     dictionary_of([Sign { entry: "ONE", phases: [Phase {}] }, one_handed("TWO", "A", "chin")])
   expect plain.counts(dictionary.compare(0, each(0, 1))) == (0, 5)
+}
+
+test "two signs that each record one hand could be each other's mirror image" {
+  dictionary = faceless_dictionary([
+    Sign { entry: "ONE", phases: [Phase { right: faceless_phase("A", "chin").right }] },
+    Sign { entry: "TWO", phases: [Phase { right: faceless_phase("B", "chest").right }] },
+  ])
+
+  expect dictionary.compare(0, 1) == Comparison { differences: [], gaps: 4, is_mirrored: true }
+  expect dictionary.pairs() == [] and dictionary.neighbors(0) == Neighbors { undecided: [1] }
+}
+
+test "phases are lined up from the first, and differences are listed a hand at a time" {
+  dictionary = faceless_dictionary([
+    Sign { entry: "ONE", phases: [faceless_phase("A", "chin")] },
+    Sign { entry: "TWO", phases: [faceless_phase("B", "chest"), faceless_phase("A", "chin")] },
+  ])
+
+  compared = dictionary.compare(0, 1)
+  expect compared.gaps == 0 and not compared.is_mirrored
+  expect compared.differences.map(it => (it.phase, it.part, it.feature, it.first, it.second)) == [
+    (0, :right_hand, "handshape", :code("A"), :code("B")),
+    (0, :right_hand, "place", :code("chin"), :code("chest")),
+    (1, :right_hand, "handshape", :ended, :code("A")),
+    (1, :right_hand, "place", :ended, :code("chin")),
+    (1, :left_hand, "handshape", :ended, :resting),
+    (1, :left_hand, "place", :ended, :resting),
+  ]
+
+  expect dictionary.neighbors(0) == Neighbors {}
 }
 
 test "every comparison is the plain one, with either hand dominant" (seed: u32) {

@@ -45,6 +45,13 @@ test "nothing else about a name is guessed" {
   expect dictionary.pairs() == [pair(0, 1, "handshape", "A", "B")]
 }
 
+test "a straight and a curly apostrophe make two names" (seed: u64) {
+  dictionary = faceless_dictionary([sign("COPO D'ÁGUA", "A"), sign("COPO D\u{2019}ÁGUA", "B")])
+  expect not dictionary.are_variants(0, 1)
+  expect dictionary.pairs() == [pair(0, 1, "handshape", "A", "B")]
+  expect dictionary.exercise(0, seed)?.choices.sorted() == [0, 1]
+}
+
 test "a variant that's typed another way isn't a wrong answer, and nor is its homonym" (seed: u64) {
   dictionary = faceless_dictionary([
     sign("BOM DIA", "A"),

@@ -1,7 +1,7 @@
 import random
-import signpairs { Dictionary, Difference, Feature, Pair, Part, Phase, Sign }
+import signpairs { Dictionary, Difference, Feature, Pair, Part, Phase, Scheme, Sign }
 import ./plain
-import ./samples { dictionary_of, hand, one_handed, phase }
+import ./samples { dictionary_of, faceless_dictionary, faceless_phase, hand, one_handed, phase }
 
 // The choices of an exercise on the first sign, in the dictionary's order.
 fn choices(take signs: List<Sign>) -> List<Size>? {
@@ -39,6 +39,24 @@ test "two wrong answers are never homonyms, or variants of each other" {
   expect choices([answer(), one_handed("TWO", "B", "chin"), other])?.size == 2
 }
 
+test "an uncoded variant, from any region, takes away its entry's exercises" (seed: u64) {
+  from_sp = [("VERDE", "A"), ("AZUL", "B"), ("ROXO", "C")].map(((entry, shape)) => {
+    Sign { entry, region: "SP", phases: [faceless_phase(shape, "chin")] }
+  })
+
+  uncoded = Sign { entry: "VERDE", region: "RS", phases: [Phase {}] }
+  dictionary = faceless_dictionary(from_sp + [uncoded])
+  expect dictionary.pairs().map(each => (each.first, each.second)) == [(0, 1), (0, 2), (1, 2)]
+  expect dictionary.exercise(0, seed) is none
+  expect dictionary.exercise(1, seed)?.choices.sorted() == [1, 2]
+
+  lesson = dictionary.lesson_for("SP", :hand("handshape"))
+  expect lesson.minimal_pairs().map(each => (each.first, each.second)) == [(0, 1), (0, 2), (1, 2)]
+  expect lesson.exercise(0, seed) is none
+  expect lesson.exercise(1, seed)?.choices.sorted() == [1, 2]
+  expect lesson.to_record() == []
+}
+
 fn crowded() -> List<Sign> {
   places = ["chest", "left ear", "right ear"].map(place => one_handed(place, "A", place))
   [answer(), one_handed("TWO", "B", "chin"), one_handed("THREE", "C", "chin")] + places
@@ -47,6 +65,20 @@ fn crowded() -> List<Sign> {
 test "a lesson can keep to one feature" {
   exercise = dictionary_of(crowded()).exercise_on(0, it => it.feature == "shape", 1)
   expect exercise?.choices.sorted() == [0, 1, 2]
+}
+
+test "a feature is wanted by the scheme's spelling" (seed: u64) {
+  (usual, apart) = ("loca\u{e7}\u{e3}o", "locac\u{327}a\u{303}o")
+  signs = ["chin", "chest"].map(code => Sign {
+    entry: code,
+    phases: [Phase { right: :active([(usual, code)]), left: :resting }],
+  })
+
+  dictionary =
+    Dictionary.new(Scheme.new([Feature { name: apart, codes: ["chin", "chest"] }]), signs)
+  expect dictionary.pairs() == [pair_in(:right_hand, apart, "chin", "chest", false)]
+  expect dictionary.exercise_on(0, it => it.feature == apart, seed)?.choices.sorted() == [0, 1]
+  expect dictionary.exercise_on(0, it => it.feature == usual, seed) is none
 }
 
 fn both_hands(right: Str, left: Str) -> Phase {

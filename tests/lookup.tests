@@ -64,6 +64,28 @@ test "a skipped phase isn't forgiven, but an empty one can stand for it" {
     == [Match { sign: 0, confirmed: 2, unconfirmed: 0, mistakes: 0 }]
 }
 
+test "a hand that's wrongly taken to be resting is a mistake in each of its recorded features" {
+  both = faceless_phase("A", "chin").right
+  dictionary = faceless_dictionary([
+    Sign { entry: "ONE", phases: [Phase { right: both, left: both }] },
+    Sign { entry: "TWO", phases: [Phase { right: both, left: samples.shaped("A") }] },
+  ])
+
+  description = [faceless_phase("A", "chin")]
+  expect dictionary.find(description) == []
+  expect dictionary.find(description, allow_mistake: true)
+    == [Match { sign: 1, confirmed: 2, unconfirmed: 1, mistakes: 1 }]
+}
+
+test "a stray phase is only forgiven after a whole sign" {
+  phases = [faceless_phase("A", "chin"), faceless_phase("B", "chin")]
+  dictionary = faceless_dictionary([Sign { entry: "ONE", phases }])
+  expect dictionary.find(described("A B C"), allow_mistake: true)
+    == [Match { sign: 0, confirmed: 2, unconfirmed: 0, mistakes: 1 }]
+  expect dictionary.find(described(each("B C", "C A B")), allow_mistake: true) == []
+  expect dictionary.find(described("A B C")) == []
+}
+
 // The right hand has these handshapes in turn, while the left rests.
 fn four_signs() -> Dictionary {
   samples.handshape_dictionary(["A B", "B", "B A", "A C B"].map(shapes => {

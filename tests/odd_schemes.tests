@@ -90,6 +90,10 @@ test "a blank code is refused, with its feature's name" {
   expect refusal([], [expression]) == "expression has a code that's blank"
 }
 
+test "a code that's only a zero-width space isn't blank" {
+  expect Scheme.new([Feature { name: "handshape", codes: ["A", "\u{200b}"] }]) succeeds
+}
+
 test "a dash or an underscore is a code, and no code is trimmed" {
   codes: List<Text> = ["-", "_", "A", " A"]
   signs = List.filled_by(4, at => Sign {

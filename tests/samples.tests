@@ -34,7 +34,7 @@ pub fn one_handed(entry: Str, shape: Str, place: Str) -> Sign {
 
 // An even smaller scheme, with nothing for the face.
 pub fn faceless_dictionary(take signs: List<Sign>) -> Dictionary {
-  handshape = Feature { name: "handshape", codes: ["A", "B"] }
+  handshape = Feature { name: "handshape", codes: ["A", "B", "C"] }
   place = Feature { name: "place", codes: ["chin", "chest", "forehead"] }
   Dictionary.new(Scheme.new([handshape, place]), signs)
 }
