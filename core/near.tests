@@ -1,9 +1,11 @@
 import random
+import ./plain
 import ./samples
 
 fn counted(all: Forms, entries: [u32], sign: Size, is_kept: fn(form.Tally) -> Bool) -> List<u32> {
   samples.every_sign(all).filter(other => {
-    entries[other] != entries[sign] and is_kept(form.distance(all.form(sign), all.form(other)))
+    entries[other] != entries[sign]
+      and is_kept(plain.distance(all.shape, all.codes_of(sign), all.codes_of(other)))
   })
 }
 

@@ -12,14 +12,14 @@ fn sample() -> Scheme {
   )
 }
 
-fn form_of(phases: [Phase]) -> Form { shape(sample()).form(encode(sample(), phases)) }
-
-fn right_hand(take codes: Codes) -> Form { form_of([Phase { right: :active(codes) }]) }
+fn right_hand(take codes: Codes) -> List<Code> {
+  encode(sample(), [Phase { right: :active(codes) }])
+}
 
 test "what's left out is unrecorded, and a resting hand isn't" {
-  coded = form_of([Phase { left: :resting }, Phase {}])
-  expect coded.right == [form.unrecorded; 4] and coded.face == [form.unrecorded; 2]
-  expect coded.left == [form.resting, form.resting, form.unrecorded, form.unrecorded]
+  (gap, rest) = (form.unrecorded, form.resting)
+  expect encode(sample(), [Phase { left: :resting }, Phase {}])
+    == [gap, gap, rest, rest, gap, gap, gap, gap, gap, gap]
 }
 
 test "features can be given in any order, and more than once" {
@@ -35,8 +35,10 @@ test "case matters in a code, but not how an accent was typed" {
 }
 
 test "a mirror changes only the codes that are paired" {
-  expect right_hand([("handshape", "B"), ("movement", "leftward")]).mirror_image()
-    == form_of([Phase { left: :active([("handshape", "B"), ("movement", "rightward")]) }])
+  var image = List<Code>()
+  shape(sample()).mirror(right_hand([("handshape", "B"), ("movement", "leftward")]), edit image)
+  expect image
+    == encode(sample(), [Phase { left: :active([("handshape", "B"), ("movement", "rightward")]) }])
 }
 
 test "a feature can have hundreds of codes, and no two get the same number" {

@@ -1,4 +1,5 @@
 import random
+import ./plain
 import ./samples { forms_of, small }
 
 const rest = form.resting
@@ -18,11 +19,11 @@ fn kept(all: Forms, count: Size, wanted: Wanted = :near) -> List<List<Size>> {
 
 // The same, for the signs that a plain count accepts.
 fn counted(all: Forms, count: Size, is_kept: fn(form.Tally) -> Bool) -> List<List<Size>> {
-  signs = List.filled_by(all.size(), sign => all.form(sign))
+  signs = List.filled_by(all.size(), sign => copy all.codes_of(sign))
   signs.last_items(count).map(sign => {
     var near = List<Size>()
     for at, other in signs {
-      if is_kept(form.distance(sign, other)) { near.push(at) }
+      if is_kept(plain.distance(all.shape, sign, other)) { near.push(at) }
     }
 
     near
