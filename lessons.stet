@@ -142,15 +142,7 @@ fn Lesson.minimal_pair(self, first: Size, partner: Partner) -> MinimalPair {
   claim result.first == first and result.second == partner.sign
   claim if @focus.plain_way(first, partner.sign) == partner.way { @is_described(result) }
 
-  ours = @focus.forms.form(first)
-  theirs = @focus.forms.shape.form(@focus.codes_of(partner.sign, partner.way))
-  proof forms.forms_count_alike(
-    @focus.forms.shape,
-    @focus.forms.at(first),
-    @focus.at(partner.sign, partner.way),
-    ours,
-    theirs,
-  )
+  (ours, theirs) = (@focus.forms.codes_of(first), @focus.codes_of(partner.sign, partner.way))
   MinimalPair {
     first,
     second: partner.sign,

@@ -128,18 +128,15 @@ pub data Comparison {
 pub fn Dictionary.compare(self, first: Size, second: Size) -> Comparison {
   require first < @signs.size, second < @signs.size
 
-  claim result.differences.size
-    == form.distance(@forms.form(first), @forms.form(second)).differences
-  claim result.gaps == form.distance(@forms.form(first), @forms.form(second)).gaps
-
-  // That's the count that pairs, neighbors and exercises go by.
+  // This is the count that pairs, neighbors and exercises go by.
   claim result.differences.size == @forms.differences(first, second)
+  claim result.gaps == @forms.gaps(first, second)
   claim (result.gaps == 0) == (@forms.is_recorded(first) and @forms.is_recorded(second))
 
-  (ours, theirs) = (@forms.form(first), @forms.form(second))
-  proof forms.distance_is_plain(@forms, first, second, ours, theirs)
-  (counted, is_mirrored) = form.align(ours, theirs)
-  differences =
-    coding.differences(@scheme, ours, if is_mirrored { theirs.mirror_image() } else { theirs })
+  (ours, theirs) = (@forms.codes_of(first), @forms.codes_of(second))
+  proof forms.an_unrecorded_code_always_leaves_a_gap(@forms.shape, ours, theirs)
+  var image = List<Code>()
+  (counted, is_mirrored) = @forms.shape.align(ours, theirs, edit image)
+  differences = coding.differences(@scheme, ours, if is_mirrored { image[..] } else { theirs })
   Comparison { differences, gaps: counted.gaps, is_mirrored }
 }

@@ -2,9 +2,9 @@
 //
 // A sign's codes go phase by phase. Each phase has the right hand's, then the left's and then the
 // face's. A code's index among its sign's is its *place*.
-part proofs/counting, proofs/mirroring, proofs/parts, proofs/table
+part proofs/counting, proofs/gaps, proofs/mirroring, proofs/table
 
-import ./form { Code, Form, differ_at, differences_in, each_mirrored }
+import ./form { Code, Tally, differ_at, differences_in, each_mirrored, gaps_in }
 
 // How many features a hand has, and the face.
 pub data Shape { hand: FeatureCount, face: FeatureCount }
@@ -35,26 +35,6 @@ pub fn Shape.part_at(self, place: Size) -> Size {
   if slot < @hand { 0 } else if slot < 2 * @hand { left_hand } else { 2 }
 }
 
-pub fn Shape.form(self, codes: [Code]) -> Form {
-  proved require @is_whole(codes.size)
-  claim @is_form_of(result, codes)
-
-  var right = List<Code>(), left = List<Code>(), face = List<Code>(), rest = codes
-  while not rest.is_empty() and @width() > 0 {
-    // What each part has so far, with what's left of it, is the whole part.
-    invariant right + @part(rest, 0, @hand) == @part(codes, 0, @hand)
-    invariant left + @part(rest, @hand, 2 * @hand) == @part(codes, @hand, 2 * @hand)
-    invariant face + @part(rest, 2 * @hand, @width()) == @part(codes, 2 * @hand, @width())
-
-    right.extend(rest[..@hand])
-    left.extend(rest[@hand..2 * @hand])
-    face.extend(rest[2 * @hand..@width()])
-    rest = rest[@width()..]
-  }
-
-  Form { right, left, face }
-}
-
 // Replaces what's in `image` with the same sign, as made with the other hand dominant.
 pub fn Shape.mirror(self, codes: [Code], edit image: List<Code>) {
   proved require @is_whole(codes.size)
@@ -77,6 +57,19 @@ inline fn add_mirrored(edit image: List<Code>, codes: [Code]) {
   claim image == old image + each_mirrored(codes)
 
   for code in codes { image.push(form.mirrored(code)) }
+}
+
+// Compares two signs whichever way round brings them closer, and returns whether that was with b
+// mirrored. It leaves b's mirror image in `image`.
+pub fn Shape.align(self, a: [Code], b: [Code], edit image: List<Code>) -> (Tally, Bool) {
+  proved require @is_whole(b.size)
+  claim image == @image(b)
+  claim result.0.differences == @differences(a, b) and result.0.gaps == @gaps(a, b)
+  claim result.0.differences == differences_in(a, if result.1 { image } else { b })
+
+  @mirror(b, edit image)
+  (straight, swapped) = (form.tally(a, b), form.tally(a, image))
+  if swapped.is_closer_than(straight) { (swapped, true) } else { (straight, false) }
 }
 
 // Where a place's code is in the sign's mirror image.
@@ -136,19 +129,12 @@ pub spec fn Shape.differences(self, a: [Code], b: [Code]) -> Int {
   min(differences_in(a, b), differences_in(a, @image(b)))
 }
 
-pub spec fn Shape.is_form_of(self, sign: Form, codes: [Code]) -> Bool {
-  sign.right == @part(codes, 0, @hand)
-    and sign.left == @part(codes, @hand, 2 * @hand)
-    and sign.face == @part(codes, 2 * @hand, @width())
-}
-
-// The same stretch of each phase, end to end.
-pub spec fn Shape.part(self, codes: [Code], from: Int, to: Int) -> [Code] {
-  require 0 <= from <= to <= @width()
-  decreases codes.size
-
-  if not 0 < @width() <= codes.size { return [] }
-  codes[from..to] + @part(codes[@width()..], from, to)
+// And of their gaps that way round. If both ways have as many differences, it's the fewer gaps.
+pub spec fn Shape.gaps(self, a: [Code], b: [Code]) -> Int {
+  image = @image(b)
+  if differences_in(a, b) < differences_in(a, image) { return gaps_in(a, b) }
+  if differences_in(a, image) < differences_in(a, b) { return gaps_in(a, image) }
+  min(gaps_in(a, b), gaps_in(a, image))
 }
 
 // `starts` has the number of phases before each sign, and then the total.
@@ -286,13 +272,6 @@ inline fn Shape.differs_in_a_mirror(self, short: [Code], long: [Code]) -> Bool {
   false
 }
 
-// Returns a copy.
-pub fn Forms.form(self, sign: Size) -> Form {
-  claim @shape.is_form_of(result, @at(sign))
-
-  @shape.form(@codes_of(sign))
-}
-
 // The words that claims use for the table's signs.
 
 // A sign's codes.
@@ -319,6 +298,8 @@ pub spec fn Forms.has_sign(self, sign: Int, other: Forms, its: Int) -> Bool {
 pub spec fn Forms.is_recorded(self, sign: Int) -> Bool { not @at(sign).has(form.unrecorded) }
 
 pub spec fn Forms.differences(self, a: Int, b: Int) -> Int { @shape.differences(@at(a), @at(b)) }
+
+pub spec fn Forms.gaps(self, a: Int, b: Int) -> Int { @shape.gaps(@at(a), @at(b)) }
 
 // A sign's codes as they're written, or its mirror image's.
 pub spec fn Forms.seen(self, sign: Int, is_mirrored: Bool) -> [Code] {

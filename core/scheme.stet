@@ -3,7 +3,7 @@ part words, proofs/numbering, proofs/encoding, proofs/meaning
 
 import unicode
 import unicode/forms as normal
-import ./form { Code, Form }
+import ./form { Code }
 import ./forms { Shape }
 
 // Something that's recorded about a hand or the face, such as "handshape".
@@ -159,15 +159,22 @@ pub type Value = code(Text) | resting | ended
 // A feature that's recorded for both of two signs, and isn't the same. Phases are counted from 0.
 pub data Difference { phase: Size, part: Part, feature: Text, first: Value, second: Value }
 
-// Lists what differs between two forms that this scheme encoded, in the teachers' words.
-pub fn differences(scheme: Scheme, a: Form, b: Form) -> List<Difference> {
-  claim result.size == form.plain_differences(a, b)
+// Lists what differs between two signs that this scheme encoded. The right hand's differences come
+// first, phase by phase, then the left's and then the face's.
+pub fn differences(scheme: Scheme, a: [Code], b: [Code]) -> List<Difference> {
+  claim result.size == form.differences_in(a, b)
 
-  var found = List<Difference>()
-  scheme.hand.add_differences(edit found, a.right, b.right, :right_hand)
-  scheme.hand.add_differences(edit found, a.left, b.left, :left_hand)
-  scheme.face.add_differences(edit found, a.face, b.face, :face)
-  found
+  var places = List<u32>()
+  for place in 0..max(a.size, b.size) {
+    invariant places.size == range_list(0, place).count(i => form.differ_at(a, b, i))
+
+    if form.is_difference(form.code_at(a, place), form.code_at(b, place)) {
+      places.push(u32(place))
+    }
+  }
+
+  places.sort_by(place => shape(scheme).part_at(place))
+  places.map(place => difference_at(scheme, place, form.code_at(a, place), form.code_at(b, place)))
 }
 
 // Puts the difference at one place in the teachers' words.
@@ -265,20 +272,6 @@ fn Section.position(self, name: Str, guess: Size) -> Size? {
 
   if guess < @features.size and @features[guess].name == name { return guess }
   look_up(@positions, name)
-}
-
-fn Section.add_differences(self, edit out: List<Difference>, a: [Code], b: [Code], part: Part) {
-  claim out.size == old out.size + form.differences_in(a, b)
-
-  for at in 0..max(a.size, b.size) {
-    invariant out.size == old out.size + range_list(0, at).count(i => form.differ_at(a, b, i))
-
-    first = form.code_at(a, at)
-    second = form.code_at(b, at)
-    if not form.is_difference(first, second) { continue }
-
-    out.push(@features[at % @features.size].difference(at / @features.size, part, first, second))
-  }
 }
 
 // One feature's codes. `spellings` has each one's name, by its number.

@@ -37,30 +37,6 @@ proof fn only_one_counts(size: Int, one: Int, f: fn(Int) -> Int) {
   claim range_list(0, size).sum(f) == if 0 <= one < size { f(one) } else { 0 }
 }
 
-// Two signs can be cut at the same place, and compared a piece at a time.
-proof fn pieces_add_up(a: [Code], b: [Code], more_a: [Code], more_b: [Code]) {
-  require a.size == b.size
-    or (a.size == 0 and more_a.size == 0)
-    or (b.size == 0 and more_b.size == 0)
-  claim differences_in(a + more_a, b + more_b)
-    == differences_in(a, b) + differences_in(more_a, more_b)
-
-  spec cut = max(a.size, b.size)
-  spec more = max(more_a.size, more_b.size)
-  range_list_join(0, cut, cut + more)
-  shifted_count(
-    cut,
-    more,
-    i => differ_at(a + more_a, b + more_b, i),
-    i => differ_at(more_a, more_b, i),
-  )
-}
-
-proof fn shifted_count(start: Int, size: Int, f: fn(Int) -> Bool, g: fn(Int) -> Bool) {
-  require every i in 0..size { f(start + i) == g(i) }
-  claim range_list(start, start + size).count(f) == range_list(0, size).count(g)
-}
-
 proof fn differences_past_the_end(short: [Code], long: [Code]) {
   require short.size <= long.size, not long.has(form.ended)
   claim (differences_in(short, long) > 0)

@@ -20,6 +20,10 @@ spec fn row_of(width: Int, codes: [Code], starts: [u32], sign: Int) -> [Code] {
   stretch(codes, starts[sign] * width, starts[sign + 1] * width)
 }
 
+spec fn stretch(codes: [Code], from: Int, to: Int) -> [Code] {
+  if 0 <= from <= to <= codes.size { codes[from..to] } else { [] }
+}
+
 proof fn one_row_more(width: Int, codes: [Code], starts: [u32], row: [Code], end: u32) {
   require is_table(width, codes, starts), starts.size > 0, not row.has(form.ended)
   require end >= starts[starts.size - 1], row.size == (end - starts[starts.size - 1]) * width
