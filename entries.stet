@@ -1,4 +1,4 @@
-// Which signs are variants of one entry, and so which can be offered in one exercise.
+// Which signs are variants of one entry.
 part of signpairs
 
 // An entry is known by its first sign. `next` leads from each of its signs to another, and round
@@ -33,42 +33,6 @@ fn Entries.new(signs: [Sign]) -> Entries {
   }
 
   Entries { of, next }
-}
-
-inline fn Entries.can_offer_with(self, all: Forms, choices: [Size], other: Size) -> Bool {
-  claim result == @can_join(all, choices, other)
-
-  for chosen in choices {
-    if not @can_offer_together(all, chosen, other) { return false }
-  }
-
-  true
-}
-
-// It isn't enough that two signs are of different entries. One region's sign for an entry may be
-// another region's sign for something else, and a learner from there would be right to choose it.
-fn Entries.can_offer_together(self, all: Forms, a: Size, b: Size) -> Bool {
-  claim result == (@is_wrong_for(all, a, b) and @is_wrong_for(all, b, a))
-
-  @of[a] != @of[b] and @all_differ(all, b, a) and @all_differ(all, a, b)
-}
-
-spec fn Entries.can_join(self, all: Forms, choices: [Size], other: Int) -> Bool {
-  every chosen in choices {
-    @is_wrong_for(all, chosen, other) and @is_wrong_for(all, other, chosen)
-  }
-}
-
-// Whether a sign has a recorded difference from every way to sign another's entry.
-spec fn Entries.is_wrong_for(self, all: Forms, sign: Int, other: Int) -> Bool {
-  opaque
-
-  0 <= sign < @of.size
-    and 0 <= other < @of.size
-    and @of[sign] != @of[other]
-    and every variant in 0..@of.size {
-      if @of[variant] == @of[other] { all.differences(sign, variant) > 0 }
-    }
 }
 
 // Whether `other` has a recorded difference from a sign, and from each of its variants. A gap

@@ -11,8 +11,6 @@ pub data Exercise {
   contrasts: List<Pair>,
 }
 
-pub type ChoiceCount = Int where it >= 2
-
 // Builds an exercise whose wrong answers each differ from the answer in one feature. It has fewer
 // than `max_choices` if the fair ones run out, and is none if there aren't any.
 pub fn Dictionary.exercise(
@@ -29,8 +27,10 @@ pub fn Dictionary.exercise(
   }
 
   // It's only short, or none, when no other pair could be offered.
-  claim choices_in(result, answer).size == max_choices or every other in 0..@signs.size {
-    if @is_pair(answer, other) { not @can_join(choices_in(result, answer), other) }
+  claim every other in 0..@signs.size {
+    if @is_pair(answer, other) {
+      not @entries.has_room_for(@forms, result?.choices else [answer], max_choices, other)
+    }
   }
 
   @exercise_on(answer, _ => true, seed, max_choices)
@@ -60,8 +60,9 @@ pub fn Dictionary.exercise_on(
   }
 
   // It's only short, or none, when no other pair that's wanted either way round could be offered.
-  claim choices_in(result, answer).size == max_choices or every other in 0..@signs.size {
-    if @is_pair(answer, other) and @can_join(choices_in(result, answer), other) {
+  claim every other in 0..@signs.size {
+    if @is_pair(answer, other)
+        and @entries.has_room_for(@forms, result?.choices else [answer], max_choices, other) {
       @is_never_wanted(is_wanted, answer, other)
     }
   }
@@ -75,39 +76,29 @@ pub fn Dictionary.exercise_on(
 
   // Each answer has its own stream, so that one seed can serve a whole lesson.
   var rng = random.stream(seed, answer)
-  var choices = List<Size>(), contrasts = List<Pair>()
-  choices.reserve_exact(min(max_choices, found.links.size + 1))
-  contrasts.reserve_exact(min(max_choices - 1, found.links.size))
-  choices.push(answer)
   order = shuffled_links(edit rng, found)
+  var draw = Draw.new(@entries, @forms, answer, max_choices, order.size), contrasts = List<Pair>()
+  contrasts.reserve_exact(min(max_choices - 1, order.size))
   for tried, at in order {
-    // The choices are fair at each step, so it can stop at any.
-    invariant choices.size <= max_choices and @are_drawn(choices, contrasts, answer)
+    invariant draw.is_from(@entries, @forms, max_choices)
+    invariant draw.choices == [answer] + contrasts.map(pair => pair.second)
+    invariant every pair in contrasts {
+      @is_contrast(pair, answer, pair.second)
+        and (@is_described(pair) or @is_unwanted(is_wanted, answer, pair.second, false))
+    }
+
     invariant every i in 0..tried {
-      if @can_join(choices, found.links[order[i]].other) {
+      if draw.can_take(found.links[order[i]].other) {
         @is_never_wanted(is_wanted, answer, found.links[order[i]].other)
       }
     }
 
-    invariant every pair in contrasts {
-      @is_described(pair) or @is_unwanted(is_wanted, answer, pair.second, false)
-    }
-
-    if choices.size == max_choices { break }
+    if draw.is_full() { break }
     pair = @wanted_pair(answer, found.links[at], is_wanted) else continue
-    if @entries.can_offer_with(@forms, choices, pair.second) {
-      proof one_choice_more(self, choices, contrasts, answer, pair)
-      choices.push(pair.second)
-      contrasts.push(pair)
-    }
+    if draw.offer(pair.second) { contrasts.push(pair) }
   }
 
-  if choices.size == 1 { return none }
-  spec drawn = choices
-  rng.shuffle(edit choices)
-  made = Exercise { answer, choices, contrasts }
-  proof shuffling_keeps_it_fair(self, drawn, made, max_choices)
-  made
+  Exercise { answer, choices: try draw.finish(edit rng), contrasts }
 }
 
 // Returns the pair the way round that's wanted, and as it's written if both are.
@@ -177,16 +168,10 @@ spec fn Dictionary.is_fair_exercise(
   answer: Size,
   max_choices: Int,
 ) -> Bool {
+  wrong_answers = exercise.contrasts.map(pair => pair.second)
   exercise.answer == answer
-    and 2 <= exercise.choices.size <= max_choices
-    and @are_fair_choices(exercise.choices, answer)
-    and exercise.choices.all_distinct(choice => choice)
-    and is_permutation(exercise.choices, with_seconds(answer, exercise.contrasts))
+    and @entries.is_fair_draw(@forms, exercise.choices, answer, wrong_answers, max_choices)
     and every pair in exercise.contrasts { @is_contrast(pair, answer, pair.second) }
-}
-
-spec fn with_seconds(answer: Size, contrasts: [Pair]) -> [Size] {
-  [answer] + contrasts.map(pair => pair.second)
 }
 
 // Whether it gives a pair's single difference, either way round that there's only one.
@@ -222,20 +207,4 @@ spec fn Dictionary.is_never_wanted(
   (not @forms.differ_once(answer, other, false) or @is_unwanted(is_wanted, answer, other, false))
     and (not @forms.differ_once(answer, other, true)
       or @is_unwanted(is_wanted, answer, other, true))
-}
-
-spec fn choices_in(exercise: Exercise?, answer: Size) -> [Size] {
-  if exercise is some(made) { made.choices } else { [answer] }
-}
-
-spec fn Dictionary.can_join(self, choices: [Size], other: Int) -> Bool {
-  @entries.can_join(@forms, choices, other)
-}
-
-spec fn Dictionary.are_fair_choices(self, choices: [Size], answer: Size) -> Bool {
-  choices.has(answer)
-    and (every choice in choices { choice == answer or @is_pair(answer, choice) })
-    and every a in choices {
-      every b in choices { a == b or @entries.is_wrong_for(@forms, a, b) }
-    }
 }

@@ -135,7 +135,8 @@ pub proof fn a_left_handed_wrong_answer_is_offered_alike(
   spec other_way = Pair { ..pair, second: turned, is_mirrored: not pair.is_mirrored }
   claim dictionary.is_contrast(other_way, pair.first, turned)
     == dictionary.is_contrast(pair, pair.first, pair.second)
-  claim dictionary.can_join(choices, turned) == dictionary.can_join(choices, pair.second)
+  claim dictionary.entries.can_join(dictionary.forms, choices, turned)
+    == dictionary.entries.can_join(dictionary.forms, choices, pair.second)
 
   spec all = dictionary.forms
   spec wrong = pair.second

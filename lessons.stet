@@ -167,40 +167,31 @@ pub fn Lesson.exercise(
   claim if result is some(exercise) { @is_fair_exercise(exercise, answer, max_choices) }
 
   // It's only short, or none, when no other minimal pair could be offered.
-  claim offered_in(result, answer).size == max_choices or every other in 0..@sign_count() {
+  claim every other in 0..@sign_count() {
     if @is_minimal_pair(answer, other) {
-      not @entries.can_join(@focus.forms, offered_in(result, answer), other)
+      not @entries.has_room_for(@focus.forms, result?.choices else [answer], max_choices, other)
     }
   }
 
-  // Teachers print their lessons by seed, so the way that this draws has to stay as it is.
-  var rng = random.stream(seed, answer), partners = @groups.partners(@focus, @entries.of, answer)
+  var partners = @groups.partners(@focus, @entries.of, answer)
   proof partners_are_minimal_pairs(self, answer, partners)
+  if partners.is_empty() { return none }
+
+  var rng = random.stream(seed, answer)
   rng.shuffle(edit partners)
-
-  var choices: List<Size> = [answer], contrasts = List<MinimalPair>()
+  var draw = Draw.new(@entries, @focus.forms, answer, max_choices, partners.size)
+  var contrasts = List<MinimalPair>()
   for tried, partner in partners {
-    // The choices are fair at each step, so it can stop at any.
-    invariant choices.size <= max_choices and @are_drawn(choices, contrasts, answer)
-    invariant every i in 0..tried {
-      not @entries.can_join(@focus.forms, choices, partners[i].sign)
-    }
+    invariant draw.is_from(@entries, @focus.forms, max_choices)
+    invariant draw.choices == [answer] + contrasts.map(pair => pair.second)
+    invariant every pair in contrasts { @is_contrast(pair, answer) }
+    invariant every i in 0..tried { not draw.can_take(partners[i].sign) }
 
-    if choices.size == max_choices { break }
-    if @entries.can_offer_with(@focus.forms, choices, partner.sign) {
-      pair = @minimal_pair(answer, partner)
-      proof one_contrast_more(self, choices, contrasts, answer, pair)
-      choices.push(pair.second)
-      contrasts.push(pair)
-    }
+    if draw.is_full() { break }
+    if draw.offer(partner.sign) { contrasts.push(@minimal_pair(answer, partner)) }
   }
 
-  if contrasts.is_empty() { return none }
-  spec drawn = choices
-  rng.shuffle(edit choices)
-  made = LessonExercise { answer, choices, contrasts }
-  proof shuffling_keeps_a_lesson_fair(self, drawn, made, max_choices)
-  made
+  LessonExercise { answer, choices: try draw.finish(edit rng), contrasts }
 }
 
 // A sign whose gaps are all in one feature, and how many signs would be its minimal pairs if gaps
@@ -317,36 +308,21 @@ spec fn Lesson.pairs_before(self, end: Int) -> [(Int, Int)] {
   if end <= 0 { [] } else { @pairs_before(end - 1) + @plain_pairs(end - 1, end) }
 }
 
+// Fairness goes by the lesson's own table, where a feature that's set aside is no difference.
 spec fn Lesson.is_fair_exercise(
   self,
   exercise: LessonExercise,
   answer: Size,
   max_choices: Int,
 ) -> Bool {
+  wrong_answers = exercise.contrasts.map(pair => pair.second)
   exercise.answer == answer
-    and 2 <= exercise.choices.size <= max_choices
-    and is_permutation(exercise.choices, with_wrong_answers(answer, exercise.contrasts))
-    and @are_fair(exercise.choices, exercise.contrasts, answer)
+    and @entries.is_fair_draw(@focus.forms, exercise.choices, answer, wrong_answers, max_choices)
+    and every pair in exercise.contrasts { @is_contrast(pair, answer) }
 }
 
-// Fairness goes by the lesson's own table, where a feature that's set aside is no difference.
-spec fn Lesson.are_fair(self, choices: [Size], contrasts: [MinimalPair], answer: Size) -> Bool {
-  choices.has(answer)
-    and choices.all_distinct(choice => choice)
-    and (every pair in contrasts {
-      pair.first == answer and @is_minimal_pair(answer, pair.second) and @is_described(pair)
-    })
-    and every a in choices {
-      every b in choices { a == b or @entries.is_wrong_for(@focus.forms, a, b) }
-    }
-}
-
-spec fn with_wrong_answers(answer: Size, contrasts: [MinimalPair]) -> [Size] {
-  [answer] + contrasts.map(pair => pair.second)
-}
-
-spec fn offered_in(exercise: LessonExercise?, answer: Size) -> [Size] {
-  if exercise is some(made) { made.choices } else { [answer] }
+spec fn Lesson.is_contrast(self, pair: MinimalPair, answer: Int) -> Bool {
+  pair.first == answer and @is_minimal_pair(answer, pair.second) and @is_described(pair)
 }
 
 // Whether these are just the signs that are worth finishing in a feature before `end`, once each.

@@ -5,6 +5,7 @@
 
 pub module
 
+part drawing
 part encoding
 part entries
 part exercises
