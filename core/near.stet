@@ -7,7 +7,7 @@ part proofs/shelves
 
 import parallel
 import ./form { Code, differ_at, differences_in }
-import ./forms { Forms }
+import ./forms { Forms, Shape }
 import ./sieve { Member, Search, Sieve, Wanted }
 
 // A sign's pair with another. They differ at `place`, where the other has `code`. If it's mirrored,
@@ -21,15 +21,40 @@ pub data Link {
   is_tied: Bool,  // Whether they have a single difference both ways round.
 }
 
+// Makes the link for a difference that was found at `place` in the other sign's codes, which are
+// `theirs`. If it's mirrored, that was against our sign's image, so the difference is mirrored
+// back. The link has no rank until it's shelved.
+inline fn Link.new(
+  shape: Shape,
+  other: u32,
+  theirs: [Code],
+  place: Size,
+  is_mirrored: Bool,
+  is_tied: Bool,
+) -> Link {
+  code = form.code_at(theirs, place)
+  Link {
+    other,
+    rank: 0,
+    place: u32(if is_mirrored { shape.mirrored_place(place) } else { place }),
+    code: if is_mirrored { form.mirrored(code) } else { code },
+    is_mirrored,
+    is_tied,
+  }
+}
+
 // Returns a tied link's difference from the other's mirror image.
 pub fn Link.mirrored(self, all: Forms, sign: Size) -> Link {
   claim result.other == @other and result.is_mirrored
   claim if all.differ_once(sign, @other, true) { result.is_a_difference(all, sign) }
 
+  (codes, theirs) = (all.codes_of(sign), all.codes_of(@other))
   var image = List<Code>()
-  all.shape.mirror(all.codes_of(@other), edit image)
-  place = differences(all.codes_of(sign), image).place
-  Link { ..self, place: u32(place), code: form.code_at(image, place), is_mirrored: true }
+  all.shape.mirror(codes, edit image)
+  place = differences(image, theirs).place
+  proof forms.either_can_be_mirrored(all.shape, codes, theirs)
+  proof forms.difference_in_a_mirror(all.shape, codes, theirs, place)
+  Link.new(all.shape, @other, theirs, place, is_mirrored: true, is_tied: @is_tied)
 }
 
 // One sign's neighbors of other entries. Each list is in order.
@@ -292,7 +317,6 @@ simd fn Shelf.add(
   })
 }
 
-// A pair's link has no rank yet.
 type Relation = pair(Link) | homonym | undecided | far
 
 // Decides how close a sign that the sieve kept is to ours, which has these codes and this image.
@@ -333,23 +357,9 @@ inline fn relation(
 
   is_mirrored = straight.count > 1
   place = if is_mirrored { mirrored.place } else { straight.place }
-  code = form.code_at(theirs, place)
-  link = Link {
-    other: other.sign,
-    rank: 0,
-    place: u32(if is_mirrored { all.shape.mirrored_place(place) } else { place }),
-    code: if is_mirrored { form.mirrored(code) } else { code },
-    is_mirrored,
-    is_tied: straight.count == mirrored.count,
-  }
-
-  proof {
-    forms.difference_in_a_mirror(all.shape, codes, theirs, place)
-    forms.opposite_is_near(all.shape, theirs.size, place)
-    if place < theirs.size { forms.image_at(all.shape, theirs, place) }
-  }
-
-  :pair(link)
+  is_tied = straight.count == mirrored.count
+  proof forms.difference_in_a_mirror(all.shape, codes, theirs, place)
+  :pair(Link.new(all.shape, other.sign, theirs, place, is_mirrored, is_tied))
 }
 
 // How many places two signs differ at, and which it is if there's only one.

@@ -63,8 +63,11 @@ pub proof fn image_has(shape: Shape, codes: [Code], code: Code) {
 pub proof fn difference_in_a_mirror(shape: Shape, a: [Code], b: [Code], place: Int) {
   require shape.is_whole(a.size), shape.is_whole(b.size), place >= 0
   claim differ_at(shape.image(a), b, place) == differ_at(a, shape.image(b), shape.opposite(place))
+  claim (shape.image(b).get(shape.opposite(place)) else form.ended)
+    == form.mirrored(b.get(place) else form.ended)
 
   opposite_is_near(shape, b.size, place)
+  if place < b.size { image_at(shape, b, place) }
 }
 
 pub proof fn either_can_be_mirrored(shape: Shape, a: [Code], b: [Code]) {
