@@ -23,7 +23,7 @@ pub fn Dictionary.exercise(
 
   claim if result is some(exercise) { @is_fair_exercise(exercise, answer, max_choices) }
   claim if result is some(exercise) {
-    every pair in exercise.contrasts { @is_described(pair) }
+    every pair in exercise.contrasts { @is_mirrored_only_if_needed(pair) }
   }
 
   // It's only short, or none, when no other pair could be offered.
@@ -55,7 +55,7 @@ pub fn Dictionary.exercise_on(
   // A contrast is only mirrored if it has to be, or if the difference as written isn't wanted.
   claim if result is some(exercise) {
     every pair in exercise.contrasts {
-      @is_described(pair) or @is_unwanted(is_wanted, answer, pair.second, false)
+      @is_mirrored_only_if_needed(pair) or @is_unwanted(is_wanted, answer, pair.second, false)
     }
   }
 
@@ -83,8 +83,10 @@ pub fn Dictionary.exercise_on(
     invariant draw.is_from(@entries, @forms, max_choices)
     invariant draw.choices == [answer] + contrasts.map(pair => pair.second)
     invariant every pair in contrasts {
-      @is_contrast(pair, answer, pair.second)
-        and (@is_described(pair) or @is_unwanted(is_wanted, answer, pair.second, false))
+      pair.first == answer
+        and @names_the_only_difference(pair)
+        and (@is_mirrored_only_if_needed(pair)
+          or @is_unwanted(is_wanted, answer, pair.second, false))
     }
 
     invariant every i in 0..tried {
@@ -110,9 +112,12 @@ inline fn Dictionary.wanted_pair(
 ) -> Pair? {
   claim if link.is_of(@forms, answer) and @is_pair(answer, link.other) {
     if result is some(pair) {
-      @is_contrast(pair, answer, link.other)
+      pair.first == answer
+        and pair.second == link.other
+        and @names_the_only_difference(pair)
         and is_wanted(pair.difference)
-        and (@is_described(pair) or @is_unwanted(is_wanted, answer, link.other, false))
+        and (@is_mirrored_only_if_needed(pair)
+          or @is_unwanted(is_wanted, answer, link.other, false))
     } else {
       @is_never_wanted(is_wanted, answer, link.other)
     }
@@ -171,16 +176,9 @@ spec fn Dictionary.is_fair_exercise(
   wrong_answers = exercise.contrasts.map(pair => pair.second)
   exercise.answer == answer
     and @entries.is_fair_draw(@forms, exercise.choices, answer, wrong_answers, max_choices)
-    and every pair in exercise.contrasts { @is_contrast(pair, answer, pair.second) }
-}
-
-// Whether it gives a pair's single difference, either way round that there's only one.
-spec fn Dictionary.is_contrast(self, pair: Pair, answer: Int, other: Int) -> Bool {
-  pair.first == answer
-    and pair.second == other
-    and @is_pair(answer, other)
-    and @forms.differ_once(answer, other, pair.is_mirrored)
-    and @names_a_difference(pair)
+    and every pair in exercise.contrasts {
+      pair.first == answer and @names_the_only_difference(pair)
+    }
 }
 
 // Whether a pair has a single difference this way round, which isn't wanted.
@@ -192,8 +190,10 @@ spec fn Dictionary.is_unwanted(
   is_mirrored: Bool,
 ) -> Bool {
   any pair: Pair {
-    @is_contrast(pair, answer, other)
+    pair.first == answer
+      and pair.second == other
       and pair.is_mirrored == is_mirrored
+      and @names_the_only_difference(pair)
       and not is_wanted(pair.difference)
   }
 }

@@ -80,7 +80,7 @@ pub proof fn a_left_handed_sign_is_the_same_sign(
 pub proof fn a_pair_names_its_difference(dictionary: Dictionary, pair: Pair, turned: [Phase]) {
   require pair.first < dictionary.signs.size,
     pair.second < dictionary.signs.size,
-    dictionary.is_described(pair) or dictionary.is_contrast(pair, pair.first, pair.second)
+    dictionary.names_a_difference(pair)
 
   spec scheme = dictionary.scheme
   spec ours = dictionary.signs[pair.first].phases
@@ -133,8 +133,8 @@ pub proof fn a_left_handed_wrong_answer_is_offered_alike(
   require scheme.is_left_handed(signs[pair.second].phases, signs[turned].phases)
 
   spec other_way = Pair { ..pair, second: turned, is_mirrored: not pair.is_mirrored }
-  claim dictionary.is_contrast(other_way, pair.first, turned)
-    == dictionary.is_contrast(pair, pair.first, pair.second)
+  claim dictionary.names_the_only_difference(other_way)
+    == dictionary.names_the_only_difference(pair)
   claim dictionary.entries.can_join(dictionary.forms, choices, turned)
     == dictionary.entries.can_join(dictionary.forms, choices, pair.second)
 

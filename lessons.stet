@@ -107,13 +107,14 @@ pub data MinimalPair {
 // A broad lesson can have many millions, which `minimal_pairs_of` gives a sign at a time.
 pub fn Lesson.minimal_pairs(self) -> List<MinimalPair> {
   claim ends_in(result) == @pairs_before(@sign_count())
-  claim every pair in result { @is_described(pair) }
+  claim every pair in result { @has_right_way_and_count(pair) }
 
   by_first = parallel.filled_by(@sign_count(), first => @minimal_pairs_from(first, first + 1))
   var all = List<MinimalPair>()
   all.reserve_exact(by_first.sum(pairs => pairs.size))
   for first, pairs in take by_first {
-    invariant ends_in(all) == @pairs_before(first) and every pair in all { @is_described(pair) }
+    invariant ends_in(all) == @pairs_before(first)
+      and every pair in all { @has_right_way_and_count(pair) }
 
     all.append(pairs)
   }
@@ -126,21 +127,21 @@ pub fn Lesson.minimal_pairs_of(self, sign: Size) -> List<MinimalPair> {
   require sign < @sign_count()
 
   claim ends_in(result) == @plain_pairs(sign, 0)
-  claim every pair in result { @is_described(pair) }
+  claim every pair in result { @has_right_way_and_count(pair) }
 
   @minimal_pairs_from(sign, 0)
 }
 
 fn Lesson.minimal_pairs_from(self, sign: Size, start: Size) -> List<MinimalPair> {
   claim ends_in(result) == @plain_pairs(sign, start)
-  claim every pair in result { @is_described(pair) }
+  claim every pair in result { @has_right_way_and_count(pair) }
 
   @groups.partners(@focus, @entries.of, sign, start).map(partner => @minimal_pair(sign, partner))
 }
 
 fn Lesson.minimal_pair(self, first: Size, partner: Partner) -> MinimalPair {
   claim result.first == first and result.second == partner.sign
-  claim if @focus.plain_way(first, partner.sign) == partner.way { @is_described(result) }
+  claim if @focus.plain_way(first, partner.sign) == partner.way { @has_right_way_and_count(result) }
 
   (ours, theirs) = (@focus.forms.codes_of(first), @focus.codes_of(partner.sign, partner.way))
   MinimalPair {
@@ -184,7 +185,12 @@ pub fn Lesson.exercise(
   for tried, partner in partners {
     invariant draw.is_from(@entries, @focus.forms, max_choices)
     invariant draw.choices == [answer] + contrasts.map(pair => pair.second)
-    invariant every pair in contrasts { @is_contrast(pair, answer) }
+    invariant every pair in contrasts {
+      pair.first == answer
+        and @is_minimal_pair(answer, pair.second)
+        and @has_right_way_and_count(pair)
+    }
+
     invariant every i in 0..tried { not draw.can_take(partners[i].sign) }
 
     if draw.is_full() { break }
@@ -286,7 +292,7 @@ spec fn Lesson.is_minimal_pair(self, first: Int, second: Int) -> Bool {
 }
 
 // Whether a pair is the way round that counts, and has as many differences as there are that way.
-spec fn Lesson.is_described(self, pair: MinimalPair) -> Bool {
+spec fn Lesson.has_right_way_and_count(self, pair: MinimalPair) -> Bool {
   way: Way = if pair.is_mirrored { :mirrored } else { :as_written }
   @focus.plain_way(pair.first, pair.second) == way
     and pair.differences.size == @focus.differences(pair.first, pair.second, way)
@@ -318,11 +324,11 @@ spec fn Lesson.is_fair_exercise(
   wrong_answers = exercise.contrasts.map(pair => pair.second)
   exercise.answer == answer
     and @entries.is_fair_draw(@focus.forms, exercise.choices, answer, wrong_answers, max_choices)
-    and every pair in exercise.contrasts { @is_contrast(pair, answer) }
-}
-
-spec fn Lesson.is_contrast(self, pair: MinimalPair, answer: Int) -> Bool {
-  pair.first == answer and @is_minimal_pair(answer, pair.second) and @is_described(pair)
+    and every pair in exercise.contrasts {
+      pair.first == answer
+        and @is_minimal_pair(answer, pair.second)
+        and @has_right_way_and_count(pair)
+    }
 }
 
 // Whether these are just the signs that are worth finishing in a feature before `end`, once each.

@@ -11,7 +11,12 @@ pub data Pair {
 
 // Returns every pair once, in order, with its earlier sign first. This uses all the cores.
 pub fn Dictionary.pairs(self) -> List<Pair> {
-  claim every pair in result { @is_pair(pair.first, pair.second) and @is_described(pair) }
+  claim every pair in result {
+    @is_pair(pair.first, pair.second)
+      and @names_a_difference(pair)
+      and @is_mirrored_only_if_needed(pair)
+  }
+
   claim positions(result) == @pairs_from(0, @signs.size)
 
   batches = parallel.filled_by(@signs.size.ceil_div(batch_size), batch => @later_links(batch))
@@ -100,7 +105,10 @@ pub fn Dictionary.neighbors(self, sign: Size) -> Neighbors {
   spec others = range_list(0, @signs.size)
 
   claim every pair in result.pairs {
-    pair.first == sign and @is_pair(sign, pair.second) and @is_described(pair)
+    pair.first == sign
+      and @is_pair(sign, pair.second)
+      and @names_a_difference(pair)
+      and @is_mirrored_only_if_needed(pair)
   }
 
   claim every other in result.homonyms { @are_apart_by(sign, other, 0) }
@@ -123,7 +131,9 @@ pub fn Dictionary.neighbors(self, sign: Size) -> Neighbors {
 inline fn Dictionary.pairs_of(self, sign: Size, links: [Link]) -> List<Pair> {
   proved require every link in links { link.is_of(@forms, sign) }
   claim result.map(pair => pair.second) == links.map(link => link.other)
-  claim every pair in result { pair.first == sign and @is_described(pair) }
+  claim every pair in result {
+    pair.first == sign and @names_a_difference(pair) and @is_mirrored_only_if_needed(pair)
+  }
 
   links.map(link => @pair(sign, link))
 }
@@ -132,7 +142,9 @@ fn Dictionary.pair(self, first: Size, link: Link) -> Pair {
   claim result.first == first and result.second == link.other
   claim result.is_mirrored == link.is_mirrored
   claim if link.is_a_difference(@forms, first) { @names_a_difference(result) }
-  claim if link.is_of(@forms, first) { @is_described(result) }
+  claim if link.is_of(@forms, first) {
+    @names_a_difference(result) and @is_mirrored_only_if_needed(result)
+  }
 
   ours = form.code_at(@forms.codes_of(first), link.place)
   difference = coding.difference_at(@scheme, link.place, ours, link.code)
@@ -161,14 +173,6 @@ spec fn Dictionary.are_of_two_entries(self, first: Int, second: Int) -> Bool {
   0 <= first < @signs.size and 0 <= second < @signs.size and not @is_one_entry(first, second)
 }
 
-// Whether a pair names what differs, and is mirrored only if it has to be.
-spec fn Dictionary.is_described(self, pair: Pair) -> Bool {
-  opaque
-
-  pair.is_mirrored == (form.differences_in(@forms.at(pair.first), @forms.at(pair.second)) > 1)
-    and @names_a_difference(pair)
-}
-
 // Whether its two signs have its difference, the way round that it says.
 spec fn Dictionary.names_a_difference(self, pair: Pair) -> Bool {
   opaque
@@ -178,6 +182,21 @@ spec fn Dictionary.names_a_difference(self, pair: Pair) -> Bool {
     @forms.at(pair.first),
     @forms.seen(pair.second, pair.is_mirrored),
   )
+}
+
+// The same, if they're a pair and have no other difference that way round. A tie meets this both
+// ways round.
+spec fn Dictionary.names_the_only_difference(self, pair: Pair) -> Bool {
+  @is_pair(pair.first, pair.second)
+    and @forms.differ_once(pair.first, pair.second, pair.is_mirrored)
+    and @names_a_difference(pair)
+}
+
+// Whether it's mirrored just when its signs have several differences as they're written.
+spec fn Dictionary.is_mirrored_only_if_needed(self, pair: Pair) -> Bool {
+  opaque
+
+  pair.is_mirrored == (form.differences_in(@forms.at(pair.first), @forms.at(pair.second)) > 1)
 }
 
 spec fn positions(pairs: [Pair]) -> [(Int, Int)] { pairs.map(pair => (pair.first, pair.second)) }

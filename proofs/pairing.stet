@@ -18,7 +18,8 @@ spec fn Dictionary.are_links(self, links: [(u32, Link)], expected: [(Int, Int)])
 spec fn Dictionary.are_pairs(self, pairs: [Pair], expected: [(Int, Int)]) -> Bool {
   pairs.size == expected.size and every at, pair in pairs {
     expected[at] == (pair.first, pair.second)
-      and @is_described(pair)
+      and @names_a_difference(pair)
+      and @is_mirrored_only_if_needed(pair)
       and @is_pair(pair.first, pair.second)
   }
 }
