@@ -1,5 +1,6 @@
 import random
 import signpairs { Comparison, Difference, Neighbors, Phase, Sign, SignError }
+import ./drawn { Sample }
 import ./plain
 import ./samples { dictionary_of, faceless_dictionary, faceless_phase, hand, one_handed, phase }
 
@@ -64,13 +65,13 @@ test "phases are lined up from the first, and differences are listed a hand at a
 
 test "every comparison is the plain one, with either hand dominant" (seed: u32) {
   var rng = random.new(seed)
-  signs = samples.random_signs(edit rng, 10)
-  dictionary = dictionary_of(
-    signs + signs.map(sign => Sign { ..sign, phases: plain.left_handed(sign.phases) })
-  )
+  sample = drawn.sample(edit rng, 10)
+  signs = sample.signs
+  turned = signs.map(sign => Sign { ..sign, phases: plain.left_handed(sign.phases) })
+  dictionary = Sample { ..sample, signs: signs + turned }.dictionary()
   for i, a in signs {
     for j, b in signs {
-      expected = plain.compare(a.phases, b.phases)
+      expected = plain.compare(a.phases, b.phases, sample.names())
       expect dictionary.compare(i, j) == expected
       expect plain.counts(dictionary.compare(i, signs.size + j)) == plain.counts(expected)
       expect plain.counts(dictionary.compare(signs.size + i, j)) == plain.counts(expected)

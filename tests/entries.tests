@@ -1,7 +1,8 @@
 import random
 import signpairs { Difference, Neighbors, Pair, Sign, SignError }
+import ./drawn { typed_any_way }
 import ./plain
-import ./samples { faceless_dictionary, faceless_phase, typed_any_way }
+import ./samples { faceless_dictionary, faceless_phase }
 
 fn sign(entry: Str, handshape: Str, place: Str = "chin") -> Sign {
   Sign { entry, phases: [faceless_phase(handshape, place)] }

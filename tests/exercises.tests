@@ -1,5 +1,6 @@
 import random
 import signpairs { Dictionary, Difference, Feature, Pair, Part, Phase, Scheme, Sign }
+import ./drawn { Sample }
 import ./plain
 import ./samples { dictionary_of, faceless_dictionary, faceless_phase, hand, one_handed, phase }
 
@@ -152,29 +153,68 @@ test "a seed repeats an exercise, and other seeds put every choice in every posi
   expect seen.size == 4 * 6
 }
 
-fn is_fair(signs: [Sign], a: Size, b: Size) -> Bool {
-  not plain.could_mean(signs, signs[a].phases, signs[b].entry)
-    and not plain.could_mean(signs, signs[b].phases, signs[a].entry)
+fn is_fair(sample: Sample, a: Size, b: Size) -> Bool {
+  signs = sample.signs[..]
+  not plain.could_mean(signs, signs[a].phases, signs[b].entry, sample.names())
+    and not plain.could_mean(signs, signs[b].phases, signs[a].entry, sample.names())
 }
 
 test "every exercise has one right answer, and is short only when no fair choice is left" (
   seed: u32,
 ) {
   var rng = random.new(seed)
-  signs = samples.random_signs(edit rng, 30)
-  dictionary = dictionary_of(signs)
-  for sign in 0..signs.size {
-    pairs = plain.neighbors(signs, sign).pairs
+  sample = drawn.sample(edit rng, 30)
+  dictionary = sample.dictionary()
+  for sign in 0..sample.signs.size {
+    pairs = plain.neighbors(sample.signs, sign, sample.names()).pairs
     exercise = dictionary.exercise(sign, seed, 3) else {
-      expect pairs.all(pair => not is_fair(signs, sign, pair.second))
+      expect pairs.all(pair => not is_fair(sample, sign, pair.second))
       continue
     }
 
     offered = exercise.choices[..]
     expect exercise.contrasts.all(pair => pairs.has(pair))
     expect offered.sorted() == (exercise.contrasts.map(pair => pair.second) + [sign]).sorted()
-    for at, a in offered { expect offered[..at].all(b => is_fair(signs, a, b)) }
+    for at, a in offered { expect offered[..at].all(b => is_fair(sample, a, b)) }
     expect offered.size == 3
-      or pairs.all(pair => offered.any(a => not is_fair(signs, a, pair.second)))
+      or pairs.all(pair => offered.any(a => not is_fair(sample, a, pair.second)))
   }
+}
+
+fn expect_plain_exercises(sample: Sample, dictionary: Dictionary, sign: Size, seed: u64) {
+  expect dictionary.exercise(sign, seed)
+    == plain.exercise(sample.signs, sign, _ => true, seed, 4, sample.names())
+  expect dictionary.exercise_on(sign, it => it.part is not :face, seed, 3)
+    == plain.exercise(sample.signs, sign, it => it.part is not :face, seed, 3, sample.names())
+}
+
+test "a seed gives the plain exercise" (seed: u32) {
+  var rng = random.new(seed)
+  sample = drawn.sample_of_any_shape(edit rng, 25)
+  dictionary = sample.dictionary()
+  for sign in 0..6 { expect_plain_exercises(sample, dictionary, sign, seed) }
+}
+
+// Stands for any choice of differences, and wants about half of them.
+fn is_chosen(difference: Difference, seed: u64) -> Bool {
+  var rng = random.stream(seed, "{difference}".bytes.sum())
+  rng.chance(0.5)
+}
+
+test "a seed gives the plain exercise on any differences" (seed: u32) {
+  var rng = random.new(seed)
+  sample = drawn.nearly_symmetric_sample(edit rng)
+  dictionary = sample.dictionary()
+  for sign in 0..4 {
+    expect dictionary.exercise_on(sign, it => is_chosen(it, seed), seed)
+      == plain.exercise(sample.signs, sign, it => is_chosen(it, seed), seed, 4, sample.names())
+  }
+}
+
+test "recording wrong answers left-handed changes no exercise's choices" (seed: u32) {
+  var rng = random.new(seed), sample = drawn.nearly_symmetric_sample(edit rng)
+  before = sample.dictionary().exercise_on(0, it => is_chosen(it, seed), seed)
+  sample.turn_some(edit rng, start: 1)
+  after = sample.dictionary().exercise_on(0, it => is_chosen(it, seed), seed)
+  expect after?.choices == before?.choices
 }

@@ -1,9 +1,10 @@
 import random
 import signpairs { Codes, CodingError, Dictionary, Hand, Match, Phase, Sign }
+import ./drawn
 import ./plain
 import ./samples { dictionary_of, faceless_dictionary, faceless_phase, hand, one_handed, phase }
 
-fn sample() -> Dictionary {
+fn five_signs() -> Dictionary {
   dictionary_of([
     one_handed("UNSURE", "A", "?"),
     one_handed("CLOSE", "A", "chest"),
@@ -16,11 +17,11 @@ fn sample() -> Dictionary {
 fn seen(shape: Str, place: Str) -> Phase { Phase { right: hand(shape, place) } }
 
 fn found(description: [Phase], allow_mistake: Bool = false) -> List<Size> {
-  sample().find(description, allow_mistake).map(each => each.sign)
+  five_signs().find(description, allow_mistake).map(each => each.sign)
 }
 
 test "what's unrecorded neither confirms a sign nor rules it out" {
-  expect sample().find([seen("A", "right ear")]) == [
+  expect five_signs().find([seen("A", "right ear")]) == [
     Match { sign: 2, confirmed: 2, unconfirmed: 0, mistakes: 0 },
     Match { sign: 0, confirmed: 1, unconfirmed: 1, mistakes: 0 },
     Match { sign: 4, confirmed: 0, unconfirmed: 2, mistakes: 0 },
@@ -119,7 +120,7 @@ test "a phase that only has a resting hand isn't empty" {
 }
 
 test "a description that says nothing fits every sign, and confirms nothing" {
-  matches = sample().find(List.filled(each(0, 1, 5), Phase {}))
+  matches = five_signs().find(List.filled(each(0, 1, 5), Phase {}))
   expect matches.size == 5 and matches.all(each => each.confirmed == 0)
   expect dictionary_of([]).find([seen("A", "chin")]) == []
 }
@@ -130,13 +131,28 @@ test "a misspelled code is refused, and not just unmatched" {
 
 test "matches are the plain ones" (seed: u32, allow_mistake: Bool) {
   var rng = random.new(seed)
-  signs = samples.random_signs(edit rng, 30)
-  dictionary = dictionary_of(signs)
+  usual = (drawn.sample(edit rng, 30), 0.6)
+  any_shape = (drawn.sample_of_any_shape(edit rng, 20), [0.1, 0.6][rng.below(2)])
+  for (sample, gap_chance) in [usual, any_shape] {
+    dictionary = sample.dictionary()
+    var description = List<Phase>()
+    for _ in 0..5 {
+      expect dictionary.find(description, allow_mistake)
+        == plain.find(sample.signs, description, Int(allow_mistake), sample.names())
+      description.push(sample.any_phase(edit rng, gap_chance))
+    }
+  }
+}
+
+test "empty phases at the end of a description change nothing" (seed: u32, allow_mistake: Bool) {
+  var rng = random.new(seed)
+  sample = drawn.sample_of_any_shape(edit rng, 20)
+  dictionary = sample.dictionary()
   var description = List<Phase>()
   for _ in 0..4 {
-    description.push(samples.random_phase(edit rng, 0.6))
-    expect dictionary.find(description, allow_mistake)
-      == plain.find(signs, description, Int(allow_mistake))
+    padded = description + List.filled(1 + rng.below(3), Phase {})
+    expect dictionary.find(padded, allow_mistake) == dictionary.find(description, allow_mistake)
+    description.push(if rng.chance(0.3) { Phase {} } else { sample.any_phase(edit rng, 0.6) })
   }
 }
 
@@ -149,9 +165,8 @@ fn half_remembered(edit rng: random.Rng, whole: Hand) -> Hand {
 
 test "a true description of any stretch of a sign finds it" (seed: u32) {
   var rng = random.new(seed)
-  signs = samples.random_signs(edit rng, 30)
-  dictionary = dictionary_of(signs)
-  for position, sign in signs {
+  dictionary = drawn.sample(edit rng, 30).dictionary()
+  for position, sign in dictionary.signs {
     var description = copy sign.phases[rng.below(sign.phases.size)..].first_items(1 + rng.below(3))
     for edit each in description {
       each.right = half_remembered(edit rng, each.right)

@@ -1,5 +1,6 @@
 import random
 import signpairs { Neighbors, Pair, Sign }
+import ./drawn
 import ./plain
 import ./samples { dictionary_of, hand, one_handed, phase }
 
@@ -47,25 +48,22 @@ test "signs that have one difference as written, and none in a mirror, aren't a 
 
 test "pairs and neighbors are the plain ones" (seed: u32) {
   var rng = random.new(seed)
-  signs = samples.random_signs(edit rng, 30)
-  dictionary = dictionary_of(signs)
-  var pairs = List<Pair>()
-  for sign in 0..signs.size {
-    expected = plain.neighbors(signs, sign)
-    expect dictionary.neighbors(sign) == expected
-    pairs.append(expected.pairs.filter(pair => pair.second > sign))
-  }
+  for sample in [drawn.sample(edit rng, 30), drawn.sample_of_any_shape(edit rng, 20)] {
+    dictionary = sample.dictionary()
+    var pairs = List<Pair>()
+    for sign in 0..sample.signs.size {
+      expected = plain.neighbors(sample.signs, sign, sample.names())
+      expect dictionary.neighbors(sign) == expected
+      pairs.append(expected.pairs.filter(each => each.second > sign))
+    }
 
-  expect dictionary.pairs() == pairs
+    expect dictionary.pairs() == pairs
+  }
 }
 
 test "the pairs are the same whichever signs were recorded left-handed" (seed: u32) {
-  var rng = random.new(seed)
-  var signs = samples.random_signs(edit rng, 60)
-  expected = positions(dictionary_of(signs).pairs())
-  for edit sign in signs {
-    if rng.chance(0.5) { sign.phases = plain.left_handed(sign.phases) }
-  }
-
-  expect positions(dictionary_of(signs).pairs()) == expected
+  var rng = random.new(seed), sample = drawn.sample(edit rng, 60)
+  expected = positions(sample.dictionary().pairs())
+  sample.turn_some(edit rng)
+  expect positions(sample.dictionary().pairs()) == expected
 }

@@ -7,7 +7,7 @@ import signpairs {
 import unicode
 
 // The names of a scheme's features.
-pub data Names { hand: List<Text> = ["shape", "place"], face: List<Text> = ["head"] }
+pub data Names { hand: List<Text>, face: List<Text> }
 
 // Two names match if they have the same words, whatever is between or around those.
 pub fn is_one_entry(a: Str, b: Str) -> Bool { words_of(a) == words_of(b) }
@@ -62,7 +62,7 @@ fn code_for(codes: Codes, feature: Str) -> Value? {
   :code(code)
 }
 
-pub fn compare(a: [Phase], b: [Phase], names: Names = Names {}) -> Comparison {
+pub fn compare(a: [Phase], b: [Phase], names: Names) -> Comparison {
   straight = compare_as_written(a, b, names)
   mirrored = Comparison { ..compare_as_written(a, left_handed(b), names), is_mirrored: true }
   if counts(mirrored) < counts(straight) { mirrored } else { straight }
@@ -92,7 +92,7 @@ pub fn compare_as_written(a: [Phase], b: [Phase], names: Names) -> Comparison {
   Comparison { differences, gaps, is_mirrored: false }
 }
 
-pub fn neighbors(signs: [Sign], first: Size, names: Names = Names {}) -> Neighbors {
+pub fn neighbors(signs: [Sign], first: Size, names: Names) -> Neighbors {
   var found = Neighbors {}
   for second, other in signs {
     if is_one_entry(other.entry, signs[first].entry) { continue }
@@ -110,7 +110,7 @@ pub fn neighbors(signs: [Sign], first: Size, names: Names = Names {}) -> Neighbo
 }
 
 // Whether anyone, in any region, might sign this entry with these phases.
-pub fn could_mean(signs: [Sign], phases: [Phase], entry: Str, names: Names = Names {}) -> Bool {
+pub fn could_mean(signs: [Sign], phases: [Phase], entry: Str, names: Names) -> Bool {
   signs.any(sign => {
     is_one_entry(sign.entry, entry) and compare(phases, sign.phases, names).differences.is_empty()
   })
@@ -123,7 +123,7 @@ pub fn exercise(
   is_wanted: fn(Difference) -> Bool,
   seed: u64,
   max_choices: Int,
-  names: Names = Names {},
+  names: Names,
 ) -> Exercise? {
   var drawn = List<Size>()
   for other, sign in signs {
@@ -180,12 +180,7 @@ fn is_drawn(answer: [Phase], other: [Phase], names: Names) -> Bool {
   counted <= 1
 }
 
-pub fn find(
-  signs: [Sign],
-  description: [Phase],
-  max_mistakes: Int,
-  names: Names = Names {},
-) -> List<Match> {
+pub fn find(signs: [Sign], description: [Phase], max_mistakes: Int, names: Names) -> List<Match> {
   // Empty phases at the end need no room.
   length = (description.find_last_where(phase => phase != Phase {}) else -1) + 1
 

@@ -1,140 +1,107 @@
-// Compares every call with the plain one, in schemes of each shape.
+// The proofs only cover calls that return, and don't say just which schemes are accepted. So this
+// tries schemes that no teacher would mean to write, with blank, repeated and differently typed
+// names.
 import random
-import signpairs { Dictionary, Difference, Feature, Pair, Phase, Scheme, Sign }
-import ./plain { Names }
+import signpairs { Dictionary, Feature, Phase, Scheme, Sign }
+import unicode
+import ./drawn
 import ./samples
 
-type Sample { hands: List<Feature>, face: List<Feature>, signs: List<Sign> }
+const names: [Str] = ["", "a", "A", "ã", "a\u{303}", "left", "right"]
+const odd_codes: [Str] = ["-", "_", " a", "a\t", "\u{200b}"]
+const spaces: [Str] = [" ", "\t", "\n", "\u{b}", "\u{85}", "\u{a0}", "\u{2000}", "\u{3000}"]
 
-// With few features, even signs of different lengths, or with different hands at rest, are near.
-fn any_sample(edit rng: random.Rng, sign_count: Size) -> Sample {
-  palm = Feature { name: "palm", codes: ["up"], mirror_pairs: [("to the left", "to the right")] }
-  brows = Feature { name: "brows", codes: ["up", "down"] }
-  hands = copy (samples.hand_features() + [palm])[..rng.below(4)]
-  face = copy (samples.face_features() + [brows])[..rng.below(3)]
-  Sample { signs: samples.random_signs(edit rng, sign_count, hands, face), hands, face }
-}
+fn any_name(edit rng: random.Rng) -> Text { names[rng.below(names.size)] }
 
-fn Sample.dictionary(self) -> Dictionary { Dictionary.new(Scheme.new(@hands, @face), @signs) }
-
-fn Sample.names(self) -> Names {
-  Names { hand: @hands.map(each => each.name), face: @face.map(each => each.name) }
-}
-
-test "pairs and neighbors are the plain ones" (seed: u32) {
-  var rng = random.new(seed)
-  sample = any_sample(edit rng, 20)
-  dictionary = sample.dictionary()
-  var pairs = List<Pair>()
-  for sign in 0..sample.signs.size {
-    expected = plain.neighbors(sample.signs, sign, sample.names())
-    expect dictionary.neighbors(sign) == expected
-    pairs.append(expected.pairs.filter(pair => pair.second > sign))
+// A blank one is rare, so that many schemes have none.
+fn any_code(edit rng: random.Rng) -> Text {
+  if rng.chance(0.03) {
+    return List.filled_by(rng.below(3), _ => spaces[rng.below(spaces.size)]).join("")
   }
 
-  expect dictionary.pairs() == pairs
+  choices = if rng.chance(0.2) { odd_codes } else { names[1..] }
+  choices[rng.below(choices.size)]
 }
 
-fn expect_plain_exercises(sample: Sample, dictionary: Dictionary, sign: Size, seed: u64) {
-  expect dictionary.exercise(sign, seed)
-    == plain.exercise(sample.signs, sign, _ => true, seed, 4, sample.names())
-  expect dictionary.exercise_on(sign, it => it.part is not :face, seed, 3)
-    == plain.exercise(sample.signs, sign, it => it.part is not :face, seed, 3, sample.names())
+fn any_features(edit rng: random.Rng) -> List<Feature> {
+  List.filled_by(rng.below(3), _ => Feature {
+    name: any_name(edit rng),
+    codes: List.filled_by(1 + rng.below(3), _ => any_code(edit rng)),
+    mirror_pairs: List.filled_by(rng.below(3), _ => (any_code(edit rng), any_code(edit rng))),
+  })
 }
 
-test "a seed gives the plain exercise" (seed: u32) {
+fn are_distinct(given: [Text]) -> Bool {
+  Set.of(given.map(name => unicode.nfc(name))).size == given.size
+}
+
+fn are_clear(features: [Feature]) -> Bool {
+  are_distinct(features.map(each => each.name)) and features.all(each => {
+    paired = each.mirror_pairs.map(pair => pair.0) + each.mirror_pairs.map(pair => pair.1)
+    are_distinct(paired) and (each.codes + paired).all(code => not unicode.trim(code).is_empty())
+  })
+}
+
+fn scheme_of(hand: [Feature], face: [Feature]) -> Scheme? {
+  Scheme.new(hand, face) catch _ { return none }
+}
+
+test "a scheme is refused only if it's unclear, and any other answers every call" (seed: u32) {
   var rng = random.new(seed)
-  sample = any_sample(edit rng, 25)
-  dictionary = sample.dictionary()
-  for sign in 0..6 { expect_plain_exercises(sample, dictionary, sign, seed) }
-}
+  hand = any_features(edit rng)
+  face = any_features(edit rng)
+  expect (scheme_of(hand, face) is not none) == (are_clear(hand) and are_clear(face))
 
-// Ties are only common if signs are nearly their own mirror images. So these begin as one that is,
-// and have a few parts changed.
-fn nearly_symmetric_sample(edit rng: random.Rng) -> Sample {
-  mouth = Feature {
-    name: "mouth",
-    codes: [],
-    mirror_pairs: [("left", "right"), ("far left", "far right")],
+  scheme = scheme_of(hand, face) else return
+  signs = drawn.sample(edit rng, 12, hand, face).signs
+  dictionary = Dictionary.new(scheme, signs)
+  for pair in dictionary.pairs() {
+    compared = dictionary.compare(pair.first, pair.second)
+    expect compared.differences == [pair.difference] and compared.is_mirrored == pair.is_mirrored
+    expect dictionary.neighbors(pair.second).pairs.any(each => each.second == pair.first)
   }
 
-  hands = copy samples.hand_features()[rng.below(3)..]
-  face = copy (samples.face_features() + [mouth])[rng.below(3)..]
-  var base = List.filled_by(1 + rng.below(2), _ => samples.random_phase(edit rng, 0.0, hands, face))
-  for at, turned in plain.left_handed(base) { base[at].left = turned.left }
-
-  signs = List.filled_by(12, _ => {
-    var phases = copy base.first_items(1 + rng.below(4))
-    for _ in 0..rng.below(3) {
-      other = samples.random_phase(edit rng, 0.0, hands, face)
-      edit phase = phases[rng.below(phases.size)]
-      match rng.below(3) {
-        0 => phase.right = other.right
-        1 => phase.left = other.left
-        else => phase.face = other.face
-      }
+  for at, sign in signs {
+    expect dictionary.find(sign.phases).any(found => found.sign == at and found.unconfirmed == 0)
+    if dictionary.exercise(at, seed, Int.max_value()) is some(exercise) {
+      expect exercise.choices.has(at)
     }
+  }
+}
 
-    Sign { entry: "{rng.below(30)}", phases }
+test "a code can't be its own mirror pair, or the second of two pairs, however it's typed" {
+  pairs: List<(Text, Text)> = each([("ã", "a\u{303}")], [("a", "ã"), ("b", "a\u{303}")])
+  feature = Feature { name: "place", codes: [], mirror_pairs: pairs }
+  expect Scheme.new([feature]) fails :paired_twice("place", "a\u{303}")
+}
+
+fn refusal(hand: [Feature], face: [Feature] = []) -> Text {
+  _ = Scheme.new(hand, face) catch error { return "{error}" }
+  "none"
+}
+
+test "a blank code is refused, with its feature's name" {
+  handshape = Feature { name: "handshape", codes: ["A", each("", " ", "\u{a0}")] }
+  expect refusal([handshape]) == "handshape has a code that's blank"
+
+  place = Feature { name: "place", codes: [], mirror_pairs: [("left ear", "")] }
+  expect refusal([place]) == "place has a code that's blank"
+
+  expression = Feature { name: "expression", codes: ["neutral", "\t"] }
+  expect refusal([], [expression]) == "expression has a code that's blank"
+}
+
+test "a code that's only a zero-width space isn't blank" {
+  expect Scheme.new([Feature { name: "handshape", codes: ["A", "\u{200b}"] }]) succeeds
+}
+
+test "a dash or an underscore is a code, and no code is trimmed" {
+  codes: List<Text> = ["-", "_", "A", " A"]
+  signs = List.filled_by(4, at => Sign {
+    entry: "{at}",
+    phases: [Phase { right: samples.shaped(codes[at]), left: :resting }],
   })
 
-  Sample { hands, face, signs }
-}
-
-// Stands for any choice of differences, and wants about half of them.
-fn is_chosen(difference: Difference, seed: u64) -> Bool {
-  var rng = random.stream(seed, "{difference}".bytes.sum())
-  rng.chance(0.5)
-}
-
-test "a seed gives the plain exercise on any differences" (seed: u32) {
-  var rng = random.new(seed)
-  sample = nearly_symmetric_sample(edit rng)
-  dictionary = sample.dictionary()
-  for sign in 0..4 {
-    expect dictionary.exercise_on(sign, it => is_chosen(it, seed), seed)
-      == plain.exercise(sample.signs, sign, it => is_chosen(it, seed), seed, 4, sample.names())
-  }
-}
-
-test "recording wrong answers left-handed changes no exercise's choices" (seed: u32) {
-  var rng = random.new(seed), sample = nearly_symmetric_sample(edit rng)
-  before = sample.dictionary().exercise_on(0, it => is_chosen(it, seed), seed)
-  for edit sign in sample.signs[1..] {
-    if rng.chance(0.5) { sign.phases = plain.left_handed(sign.phases) }
-  }
-
-  after = sample.dictionary().exercise_on(0, it => is_chosen(it, seed), seed)
-  expect after?.choices == before?.choices
-}
-
-test "matches are the plain ones" (seed: u32, allow_mistake: Bool) {
-  var rng = random.new(seed)
-  sample = any_sample(edit rng, 20)
-  dictionary = sample.dictionary()
-  gap_chance = [0.1, 0.6][rng.below(2)]
-  var description = List<Phase>()
-  for _ in 0..5 {
-    expect dictionary.find(description, allow_mistake)
-      == plain.find(sample.signs, description, Int(allow_mistake), sample.names())
-    description.push(samples.random_phase(edit rng, gap_chance, sample.hands, sample.face))
-  }
-}
-
-test "empty phases at the end of a description change nothing" (seed: u32, allow_mistake: Bool) {
-  var rng = random.new(seed)
-  sample = any_sample(edit rng, 20)
-  dictionary = sample.dictionary()
-  var description = List<Phase>()
-  for _ in 0..4 {
-    padded = description + List.filled(1 + rng.below(3), Phase {})
-    expect dictionary.find(padded, allow_mistake) == dictionary.find(description, allow_mistake)
-    description.push(
-      if rng.chance(0.3) {
-        Phase {}
-      } else {
-        samples.random_phase(edit rng, 0.6, sample.hands, sample.face)
-      }
-    )
-  }
+  dictionary = Dictionary.new(Scheme.new([Feature { name: "handshape", codes }]), signs)
+  expect dictionary.pairs().size == 6
 }
