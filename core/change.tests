@@ -1,11 +1,9 @@
 import ./form { resting, unrecorded }
-import ./samples { small }
+import ./samples { hands, small }
 
 // A phase has the right hand's two features, the left's two and then the face's one. Codes 10 and
 // 11 are a mirror pair, and so are 14 and 15.
 const face = 2
-
-fn hands(right: Code, left: Code) -> List<Code> { [right, 8, left, 8, 8] }
 
 test "signs with no recorded difference have none to count" {
   expect count(small, 0, hands(8, 8), hands(8, each(Code(8), unrecorded))) == 0

@@ -1,12 +1,10 @@
 import ./form { resting, unrecorded }
-import ./samples { forms_of, small }
+import ./samples { forms_of, hands, small }
 
 // The topic is the hands' first feature. Their second is number 1, and the face's is number 2.
 fn focus_on(signs: [List<Code>], is_face_aside: Bool = false) -> Focus {
   Focus.new(forms_of(small, signs), 0, [false, false, is_face_aside], List.filled(signs.size, true))
 }
-
-fn hands(right: Code, left: Code) -> List<Code> { [right, 8, left, 8, 8] }
 
 test "a feature that's set aside is never a difference" {
   signs = [hands(8, 8), [12, 8, 12, 8, 12]]

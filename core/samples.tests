@@ -5,6 +5,9 @@ import ./forms { Forms, Shape }
 
 pub const small = Shape { hand: 2, face: 1 }
 
+// A phase in that shape, with these codes for the hands' first feature.
+pub fn hands(right: Code, left: Code) -> List<Code> { [right, 8, left, 8, 8] }
+
 // With few codes, many signs are near each other. Codes 10 and 11 are a mirror pair.
 const some_codes: [Code] = [form.unrecorded, form.resting, 8, 8, 10, 11, 12]
 

@@ -1,27 +1,20 @@
 import random
-import signpairs { Comparison, Difference, Neighbors, Phase, Sign, SignError }
+import signpairs { Comparison, Dictionary, Neighbors, Phase, Sign, SignError }
 import ./drawn { Sample }
 import ./plain
-import ./samples { dictionary_of, faceless_dictionary, faceless_phase, hand, one_handed, phase }
+import ./samples { dictionary_of, differs, expression, hand, numbered, one_handed, phase, refusal }
 
 test "a difference is given in the teachers' words" {
   dictionary = dictionary_of([one_handed("ONE", "A", "chin"), one_handed("TWO", "B", "chin")])
-  shape = Difference {
-    phase: 0,
-    part: :right_hand,
-    feature: "shape",
-    first: :code("A"),
-    second: :code("B"),
-  }
-
+  shape = differs(:right_hand, 0, "handshape", "A", "B")
   expect dictionary.compare(0, 1)
     == Comparison { differences: [shape], gaps: 0, is_mirrored: false }
 }
 
 test "a left-handed sign is compared as its mirror image" {
   dictionary = dictionary_of([
-    Sign { entry: "ONE", phases: [phase(hand("A", "right ear"), head: "tilted right")] },
-    Sign { entry: "TWO", phases: [phase(:resting, hand("A", "left ear"), "tilted left")] },
+    Sign { entry: "ONE", phases: [phase(hand("A", "right ear"), face: "right wink")] },
+    Sign { entry: "TWO", phases: [phase(:resting, hand("A", "left ear"), "left wink")] },
   ])
 
   expect dictionary.compare(0, 1) == Comparison { differences: [], gaps: 0, is_mirrored: true }
@@ -34,21 +27,15 @@ test "a sign with nothing recorded agrees with nothing, not even itself" {
 }
 
 test "two signs that each record one hand could be each other's mirror image" {
-  dictionary = faceless_dictionary([
-    Sign { entry: "ONE", phases: [Phase { right: faceless_phase("A", "chin").right }] },
-    Sign { entry: "TWO", phases: [Phase { right: faceless_phase("B", "chest").right }] },
-  ])
-
+  signs = [hand("A", "chin"), hand("B", "chest")].map(right => [Phase { right }].list())
+  dictionary = numbered(signs, without: [expression])
   expect dictionary.compare(0, 1) == Comparison { differences: [], gaps: 4, is_mirrored: true }
   expect dictionary.pairs() == [] and dictionary.neighbors(0) == Neighbors { undecided: [1] }
 }
 
 test "phases are lined up from the first, and differences are listed a hand at a time" {
-  dictionary = faceless_dictionary([
-    Sign { entry: "ONE", phases: [faceless_phase("A", "chin")] },
-    Sign { entry: "TWO", phases: [faceless_phase("B", "chest"), faceless_phase("A", "chin")] },
-  ])
-
+  (first, added) = (phase(hand("A", "chin")), phase(hand("B", "chest")))
+  dictionary = numbered([[first], [added, first]], without: [expression])
   compared = dictionary.compare(0, 1)
   expect compared.gaps == 0 and not compared.is_mirrored
   expect compared.differences.map(it => (it.phase, it.part, it.feature, it.first, it.second)) == [
@@ -86,15 +73,14 @@ test "an entry's variants are grouped however its name was typed" {
   expect not dictionary.are_variants(0, 3)
 }
 
-fn refusal(take sign: Sign) -> Text {
-  _ = dictionary_of([one_handed("ONE", "A", "chin"), sign]) catch SignError(e) { return "{e}" }
-  "accepted"
-}
+fn with_second(take sign: Sign) -> Dictionary { dictionary_of([one_handed("ONE", "A"), sign]) }
 
 test "a bad sign is refused, with where to find the mistake" {
-  expect refusal(one_handed(" ", "A", "chin")) == "the sign at position 1 has no entry"
-  expect refusal(Sign { entry: "TWO", phases: [] }) == "TWO, at position 1, has no phases"
-  expect refusal(one_handed("TWO", "A", "chn"))
+  expect refusal(() => with_second(one_handed(" ", "A", "chin")))
+    == "the sign at position 1 has no entry"
+  expect refusal(() => with_second(Sign { entry: "TWO", phases: [] }))
+    == "TWO, at position 1, has no phases"
+  expect refusal(() => with_second(one_handed("TWO", "A", "chn")))
     == `TWO, at position 1, phase 1, right hand: "chn" isn't a code for place`
 }
 

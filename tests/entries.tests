@@ -1,24 +1,10 @@
 import random
-import signpairs { Difference, Neighbors, Pair, Sign, SignError }
+import signpairs { Difference, Neighbors, SignError }
 import ./drawn { typed_any_way }
 import ./plain
-import ./samples { faceless_dictionary, faceless_phase }
+import ./samples { dictionary_of, differs, one_handed, pair }
 
-fn sign(entry: Str, handshape: Str, place: Str = "chin") -> Sign {
-  Sign { entry, phases: [faceless_phase(handshape, place)] }
-}
-
-fn pair(first: Size, second: Size, feature: Str, ours: Str, theirs: Str) -> Pair {
-  difference = Difference {
-    phase: 0,
-    part: :right_hand,
-    feature,
-    first: :code(ours),
-    second: :code(theirs),
-  }
-
-  Pair { first, second, difference, is_mirrored: false }
-}
+fn a_to_b() -> Difference { differs(:right_hand, 0, "handshape", "A", "B") }
 
 test "a name is the same with other spaces, hyphens or invisible characters" {
   name = each(
@@ -32,7 +18,7 @@ test "a name is the same with other spaces, hyphens or invisible characters" {
     "-BOM \u{200b} DIA_",
   )
 
-  dictionary = faceless_dictionary([sign("BOM DIA", "A"), sign(name, "B")])
+  dictionary = dictionary_of([one_handed("BOM DIA", "A"), one_handed(name, "B")])
   expect dictionary.are_variants(0, 1) and dictionary.pairs() == []
   for at in 0..2 {
     expect dictionary.neighbors(at) == Neighbors {} and dictionary.exercise(at, 1) is none
@@ -41,35 +27,36 @@ test "a name is the same with other spaces, hyphens or invisible characters" {
 
 test "nothing else about a name is guessed" {
   name = each("BOMDIA", "BOM\u{200b}DIA", "BOM DÍA", "BOM DIA 2")
-  dictionary = faceless_dictionary([sign("BOM DIA", "A"), sign(name, "B")])
+  dictionary = dictionary_of([one_handed("BOM DIA", "A"), one_handed(name, "B")])
   expect not dictionary.are_variants(0, 1)
-  expect dictionary.pairs() == [pair(0, 1, "handshape", "A", "B")]
+  expect dictionary.pairs() == [pair(0, 1, a_to_b())]
 }
 
 test "a straight and a curly apostrophe make two names" (seed: u64) {
-  dictionary = faceless_dictionary([sign("COPO D'ÁGUA", "A"), sign("COPO D\u{2019}ÁGUA", "B")])
+  dictionary =
+    dictionary_of([one_handed("COPO D'ÁGUA", "A"), one_handed("COPO D\u{2019}ÁGUA", "B")])
   expect not dictionary.are_variants(0, 1)
-  expect dictionary.pairs() == [pair(0, 1, "handshape", "A", "B")]
+  expect dictionary.pairs() == [pair(0, 1, a_to_b())]
   expect dictionary.exercise(0, seed)?.choices.sorted() == [0, 1]
 }
 
 test "a variant that's typed another way isn't a wrong answer, and nor is its homonym" (seed: u64) {
-  dictionary = faceless_dictionary([
-    sign("BOM DIA", "A"),
-    sign("BOM-DIA", "B"),
-    sign("TARDE", "B"),
-    sign("NOITE", "A", "chest"),
+  dictionary = dictionary_of([
+    one_handed("BOM DIA", "A"),
+    one_handed("BOM-DIA", "B"),
+    one_handed("TARDE", "B"),
+    one_handed("NOITE", "A", "chest"),
   ])
 
   expect dictionary.pairs()
-    == [pair(0, 2, "handshape", "A", "B"), pair(0, 3, "place", "chin", "chest")]
+    == [pair(0, 2, a_to_b()), pair(0, 3, differs(:right_hand, 0, "place", "chin", "chest"))]
   expect dictionary.exercise(0, seed)?.choices.sorted() == [0, 3]
   expect dictionary.signs[1].entry == "BOM-DIA"
 }
 
 test "a name with nothing left is blank" {
   name = each("\u{200b}", " - ", "_\u{a0}")
-  expect faceless_dictionary([sign("NOITE", "A"), sign(name, "B")]) fails SignError {
+  expect dictionary_of([one_handed("NOITE", "A"), one_handed(name, "B")]) fails SignError {
     position: 1,
     problem: :blank_entry,
     ..,
@@ -86,8 +73,8 @@ fn any_words(edit rng: random.Rng) -> List<Text> {
 test "signs are of one entry exactly when the same words were meant" (seed: u32) {
   var rng = random.new(seed)
   meant = List.filled_by(30, _ => any_words(edit rng))
-  signs = meant.map(words => sign(typed_any_way(edit rng, words), ["A", "B"][rng.below(2)]))
-  dictionary = faceless_dictionary(signs)
+  signs = meant.map(words => one_handed(typed_any_way(edit rng, words), ["A", "B"][rng.below(2)]))
+  dictionary = dictionary_of(signs)
   expect dictionary.signs == signs
   for a in 0..signs.size {
     for b in 0..signs.size {
@@ -98,7 +85,7 @@ test "signs are of one entry exactly when the same words were meant" (seed: u32)
 
 test "a name with no words is blank, however it's typed" (seed: u32) {
   var rng = random.new(seed)
-  expect faceless_dictionary([sign(typed_any_way(edit rng, []), "A")]) fails SignError {
+  expect dictionary_of([one_handed(typed_any_way(edit rng, []), "A")]) fails SignError {
     problem: :blank_entry,
     ..,
   }
@@ -108,7 +95,7 @@ test "any other name is accepted, and matches just the names with its words" (na
   names = ["{name}", "{name}{c}", "{c}{name}", "{name}{c}a", "{name} a", "{name}a"].filter(
     each => not plain.words_of(each).is_empty()
   )
-  dictionary = faceless_dictionary(names.map(each => sign(each, "A")))
+  dictionary = dictionary_of(names.map(each => one_handed(each, "A")))
   for i, a in names {
     for j, b in names {
       expect dictionary.are_variants(i, j) == plain.is_one_entry(a, b)

@@ -1,8 +1,11 @@
 import random
-import signpairs { Dictionary, Difference, Feature, Pair, Part, Phase, Scheme, Sign }
+import signpairs { Dictionary, Difference, Feature, Pair, Phase, Scheme, Sign }
 import ./drawn { Sample }
 import ./plain
-import ./samples { dictionary_of, faceless_dictionary, faceless_phase, hand, one_handed, phase }
+import ./samples {
+  dictionary_of, differs, expression, hand, handshape, numbered, one_handed, pair, phase, place,
+  positions,
+}
 
 // The choices of an exercise on the first sign, in the dictionary's order.
 fn choices(take signs: List<Sign>) -> List<Size>? {
@@ -41,30 +44,34 @@ test "two wrong answers are never homonyms, or variants of each other" {
 }
 
 test "an uncoded variant, from any region, takes away its entry's exercises" (seed: u64) {
-  from_sp = [("VERDE", "A"), ("AZUL", "B"), ("ROXO", "C")].map(((entry, shape)) => {
-    Sign { entry, region: "SP", phases: [faceless_phase(shape, "chin")] }
-  })
+  dictionary = dictionary_of(
+    [
+      one_handed("VERDE", "A", region: "SP"),
+      one_handed("AZUL", "B", region: "SP"),
+      one_handed("ROXO", "C", region: "SP"),
+      Sign { entry: "VERDE", region: "RS", phases: [Phase {}] },
+    ],
+    without: [expression],
+  )
 
-  uncoded = Sign { entry: "VERDE", region: "RS", phases: [Phase {}] }
-  dictionary = faceless_dictionary(from_sp + [uncoded])
-  expect dictionary.pairs().map(each => (each.first, each.second)) == [(0, 1), (0, 2), (1, 2)]
+  expect positions(dictionary.pairs()) == [(0, 1), (0, 2), (1, 2)]
   expect dictionary.exercise(0, seed) is none
   expect dictionary.exercise(1, seed)?.choices.sorted() == [1, 2]
 
-  lesson = dictionary.lesson_for("SP", :hand("handshape"))
-  expect lesson.minimal_pairs().map(each => (each.first, each.second)) == [(0, 1), (0, 2), (1, 2)]
+  lesson = dictionary.lesson_for("SP", handshape)
+  expect positions(lesson.minimal_pairs()) == [(0, 1), (0, 2), (1, 2)]
   expect lesson.exercise(0, seed) is none
   expect lesson.exercise(1, seed)?.choices.sorted() == [1, 2]
   expect lesson.to_record() == []
 }
 
 fn crowded() -> List<Sign> {
-  places = ["chest", "left ear", "right ear"].map(place => one_handed(place, "A", place))
+  places = ["chest", "left ear", "right ear"].map(at => one_handed(at, "A", at))
   [answer(), one_handed("TWO", "B", "chin"), one_handed("THREE", "C", "chin")] + places
 }
 
 test "a lesson can keep to one feature" {
-  exercise = dictionary_of(crowded()).exercise_on(0, it => it.feature == "shape", 1)
+  exercise = dictionary_of(crowded()).exercise_on(0, it => it.feature == "handshape", 1)
   expect exercise?.choices.sorted() == [0, 1, 2]
 }
 
@@ -77,17 +84,15 @@ test "a feature is wanted by the scheme's spelling" (seed: u64) {
 
   dictionary =
     Dictionary.new(Scheme.new([Feature { name: apart, codes: ["chin", "chest"] }]), signs)
-  expect dictionary.pairs() == [pair_in(:right_hand, apart, "chin", "chest", false)]
+  expect dictionary.pairs() == [pair(0, 1, differs(:right_hand, 0, apart, "chin", "chest"))]
   expect dictionary.exercise_on(0, it => it.feature == apart, seed)?.choices.sorted() == [0, 1]
   expect dictionary.exercise_on(0, it => it.feature == usual, seed) is none
 }
 
-fn both_hands(right: Str, left: Str) -> Phase {
-  Phase { right: samples.shaped(right), left: samples.shaped(left) }
-}
+fn both_hands(right: Str, left: Str) -> Phase { phase(hand(right), hand(left)) }
 
-fn two_signs(take first: Phase, take second: Phase, face: [Feature] = []) -> Dictionary {
-  samples.handshape_dictionary([[first], [second]], face)
+fn two_signs(take first: Phase, take second: Phase) -> Dictionary {
+  numbered([[first], [second]], without: [place, expression])
 }
 
 // How the second sign is contrasted with the first, if it's offered.
@@ -97,24 +102,19 @@ fn contrast(dictionary: Dictionary, is_wanted: fn(Difference) -> Bool, seed: u64
   exercise.contrasts[0]
 }
 
-fn pair_in(part: Part, feature: Str, first: Str, second: Str, is_mirrored: Bool) -> Pair {
-  difference = Difference { phase: 0, part, feature, first: :code(first), second: :code(second) }
-  Pair { first: 0, second: 1, difference, is_mirrored }
-}
-
 test "a difference that could be in either hand is offered for either" (seed: u64) {
   dictionary = two_signs(both_hands("A", "A"), both_hands("A", "B"))
-  as_written = pair_in(:left_hand, "handshape", "A", "B", false)
+  as_written = pair(0, 1, differs(:left_hand, 0, "handshape", "A", "B"))
   expect contrast(dictionary, it => it.part is :right_hand, seed)
-    == pair_in(:right_hand, "handshape", "A", "B", true)
+    == pair(0, 1, differs(:right_hand, 0, "handshape", "A", "B"), is_mirrored: true)
   expect contrast(dictionary, it => it.part is :left_hand, seed) == as_written
   expect contrast(dictionary, it => it.feature == "handshape", seed) == as_written
 
   swapped = two_signs(both_hands("A", "A"), both_hands("B", "A"))
   expect contrast(swapped, it => it.part is :right_hand, seed)
-    == pair_in(:right_hand, "handshape", "A", "B", false)
+    == pair(0, 1, differs(:right_hand, 0, "handshape", "A", "B"))
   expect contrast(swapped, it => it.part is :left_hand, seed)
-    == pair_in(:left_hand, "handshape", "A", "B", true)
+    == pair(0, 1, differs(:left_hand, 0, "handshape", "A", "B"), is_mirrored: true)
 }
 
 test "with no tie, only the closer way round counts" (seed: u64, is_swapped: Bool) {
@@ -122,22 +122,24 @@ test "with no tie, only the closer way round counts" (seed: u64, is_swapped: Boo
   dictionary = two_signs(both_hands("A", "C"), second)
   expect contrast(dictionary, it => it.part is :right_hand, seed) is none
   expect contrast(dictionary, it => it.part is :left_hand, seed)
-    == pair_in(:left_hand, "handshape", "C", "B", is_swapped)
+    == pair(0, 1, differs(:left_hand, 0, "handshape", "C", "B"), is_mirrored: is_swapped)
 }
 
 test "a difference that could be in either feature is offered for either" (seed: u64) {
   face =
     ["gaze", "mouth"].map(name => Feature { name, codes: [], mirror_pairs: [("left", "right")] })
-  dictionary = two_signs(
-    Phase { ..both_hands("A", "A"), face: [("gaze", "left"), ("mouth", "left")] },
-    Phase { ..both_hands("A", "A"), face: [("gaze", "left"), ("mouth", "right")] },
-    face,
-  )
+  both = hand("A", "?")
+  signs = ["left", "right"].map(mouth => Sign {
+    entry: mouth,
+    phases: [Phase { right: both, left: both, face: [("gaze", "left"), ("mouth", mouth)] }],
+  })
 
-  as_written = pair_in(:face, "mouth", "left", "right", false)
+  dictionary =
+    Dictionary.new(Scheme.new([Feature { name: "handshape", codes: ["A"] }], face), signs)
+  as_written = pair(0, 1, differs(:face, 0, "mouth", "left", "right"))
   expect contrast(dictionary, it => it.feature == "mouth", seed) == as_written
   expect contrast(dictionary, it => it.feature == "gaze", seed)
-    == pair_in(:face, "gaze", "left", "right", true)
+    == pair(0, 1, differs(:face, 0, "gaze", "left", "right"), is_mirrored: true)
   expect dictionary.pairs() == [as_written]
 }
 
@@ -168,16 +170,15 @@ test "every exercise has one right answer, and is short only when no fair choice
   for sign in 0..sample.signs.size {
     pairs = plain.neighbors(sample.signs, sign, sample.names()).pairs
     exercise = dictionary.exercise(sign, seed, 3) else {
-      expect pairs.all(pair => not is_fair(sample, sign, pair.second))
+      expect pairs.all(it => not is_fair(sample, sign, it.second))
       continue
     }
 
     offered = exercise.choices[..]
-    expect exercise.contrasts.all(pair => pairs.has(pair))
-    expect offered.sorted() == (exercise.contrasts.map(pair => pair.second) + [sign]).sorted()
+    expect exercise.contrasts.all(it => pairs.has(it))
+    expect offered.sorted() == (exercise.contrasts.map(it => it.second) + [sign]).sorted()
     for at, a in offered { expect offered[..at].all(b => is_fair(sample, a, b)) }
-    expect offered.size == 3
-      or pairs.all(pair => offered.any(a => not is_fair(sample, a, pair.second)))
+    expect offered.size == 3 or pairs.all(it => offered.any(a => not is_fair(sample, a, it.second)))
   }
 }
 

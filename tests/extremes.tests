@@ -1,5 +1,5 @@
 import signpairs { Dictionary, Difference, Feature, Phase, Scheme, Sign }
-import ./samples { dictionary_of, hand, one_handed, phase }
+import ./samples { dictionary_of, hand, one_handed, phase, positions }
 
 test "a scheme needs no features for the face, or for the hands" {
   brows = Feature { name: "brows", codes: ["up", "down"] }
@@ -15,7 +15,7 @@ test "a whole phase can be the single difference, if it has a single feature" {
   up = Phase { face: [("brows", "up")] }
   signs = [1, 2, 3].map(count => Sign { entry: "{count}", phases: List.filled(count, up) })
   pairs = Dictionary.new(Scheme.new([], [Feature { name: "brows", codes: ["up"] }]), signs).pairs()
-  expect pairs.map(pair => (pair.first, pair.second)) == [(0, 1), (1, 2)]
+  expect positions(pairs) == [(0, 1), (1, 2)]
   expect pairs[0].difference
     == Difference { phase: 1, part: :face, feature: "brows", first: :ended, second: :code("up") }
 }

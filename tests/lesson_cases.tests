@@ -1,52 +1,8 @@
-// The teachers' own examples of lessons, and the scheme that they're written in.
-import signpairs {
-  Codes, Dictionary, Difference, Feature, FeatureName, Hand, Lesson, MinimalPair, Part, Phase,
-  Scheme, Sign, Unfinished,
-}
-
-const handshape: FeatureName = :hand("handshape")
-const place: FeatureName = :hand("place")
-const expression: FeatureName = :face("expression")
-
-fn dictionary_of(take signs: List<Sign>) -> Dictionary {
-  sides: List<(Text, Text)> = [("left cheek", "right cheek"), ("left ear", "right ear")]
-  hands = [
-    Feature { name: "handshape", codes: ["A", "B", "C"] },
-    Feature { name: "place", codes: ["forehead", "chin", "chest"], mirror_pairs: sides },
-  ]
-
-  Dictionary.new(
-    Scheme.new(hands, [Feature { name: "expression", codes: ["neutral", "sad"] }]),
-    signs,
-  )
-}
-
-// Each sign has its own entry.
-fn numbered(signs: [List<Phase>]) -> Dictionary {
-  dictionary_of(List.filled_by(signs.size, at => Sign { entry: "{at}", phases: signs[at] }))
-}
-
-// A code of "?" is left unrecorded.
-fn recorded(codes: Codes) -> Codes { codes.filter(((_, code)) => code != "?") }
-
-fn hand(shape: Str, at: Str) -> Hand { :active(recorded([("handshape", shape), ("place", at)])) }
-
-fn phase(take right: Hand, take left: Hand = :resting, face: Str = "neutral") -> Phase {
-  Phase { right, left, face: recorded([("expression", face)]) }
-}
-
-fn differs(part: Part, at: Size, feature: Str, first: Str, second: Str) -> Difference {
-  Difference { phase: at, part, feature, first: :code(first), second: :code(second) }
-}
-
-fn pair(first: Size, second: Size, take differences: List<Difference>) -> MinimalPair {
-  MinimalPair { first, second, differences, is_mirrored: false }
-}
-
-fn mirrored(take found: MinimalPair) -> MinimalPair { MinimalPair { ..found, is_mirrored: true } }
-
-fn positions(lesson: Lesson) -> List<(Size, Size)> {
-  lesson.minimal_pairs().map(each => (each.first, each.second))
+// The teachers' own examples of lessons.
+import signpairs { Dictionary, FeatureName, Part, Phase, Sign, Unfinished }
+import ./samples {
+  dictionary_of, differs, expression, hand, handshape, minimal_pair, numbered, phase, place,
+  positions, refusal,
 }
 
 test "a handshape can change in both hands" {
@@ -54,15 +10,14 @@ test "a handshape can change in both hands" {
   dictionary = numbered([[phase(a, a)], [phase(b, b)], [phase(b, a)], [phase(b, c)], [phase(a)]])
   right = differs(:right_hand, 0, "handshape", "A", "B")
   expect dictionary.lesson(handshape).minimal_pairs() == [
-    pair(0, 1, [right, differs(:left_hand, 0, "handshape", "A", "B")]),
-    pair(0, 2, [right]),
-    pair(1, 2, [differs(:left_hand, 0, "handshape", "B", "A")]),
-    pair(1, 3, [differs(:left_hand, 0, "handshape", "B", "C")]),
-    pair(2, 3, [differs(:left_hand, 0, "handshape", "A", "C")]),
+    minimal_pair(0, 1, [right, differs(:left_hand, 0, "handshape", "A", "B")]),
+    minimal_pair(0, 2, [right]),
+    minimal_pair(1, 2, [differs(:left_hand, 0, "handshape", "B", "A")]),
+    minimal_pair(1, 3, [differs(:left_hand, 0, "handshape", "B", "C")]),
+    minimal_pair(2, 3, [differs(:left_hand, 0, "handshape", "A", "C")]),
   ]
 
-  expect dictionary.pairs().map(each => (each.first, each.second))
-    == [(0, 2), (1, 2), (1, 3), (2, 3)]
+  expect positions(dictionary.pairs()) == [(0, 2), (1, 2), (1, 3), (2, 3)]
 }
 
 fn downward(start: Str, end: Str) -> List<Phase> {
@@ -80,16 +35,20 @@ test "a handshape can be held through phases" {
 
   a_to_b = [0, 1].map(at => differs(:right_hand, at, "handshape", "A", "B"))
   b_to_a = [0, 1].map(at => differs(:left_hand, at, "handshape", "B", "A"))
-  (with_two, with_three) = (mirrored(pair(1, 2, [b_to_a[0]])), mirrored(pair(1, 3, [b_to_a[1]])))
+  (with_two, with_three) = (
+    minimal_pair(1, 2, [b_to_a[0]], is_mirrored: true),
+    minimal_pair(1, 3, [b_to_a[1]], is_mirrored: true),
+  )
   expect lesson.minimal_pairs() == [
-    mirrored(pair(0, 1, a_to_b)),
-    pair(0, 2, [a_to_b[1]]),
-    pair(0, 3, [a_to_b[0]]),
+    minimal_pair(0, 1, a_to_b, is_mirrored: true),
+    minimal_pair(0, 2, [a_to_b[1]]),
+    minimal_pair(0, 3, [a_to_b[0]]),
     with_two,
     with_three,
   ]
 
-  expect lesson.minimal_pairs_of(1) == [mirrored(pair(1, 0, b_to_a)), with_two, with_three]
+  expect lesson.minimal_pairs_of(1)
+    == [minimal_pair(1, 0, b_to_a, is_mirrored: true), with_two, with_three]
 }
 
 fn both_at(right: Str, left: Str) -> Phase { phase(hand("A", right), hand("A", left)) }
@@ -114,7 +73,11 @@ test "one change needn't be the closer way round" {
     numbered(["left cheek", "right cheek"].map(at => [both_at(at, at), both_at(at, at), last]))
   moves: List<(Part, Size)> = [(:right_hand, 0), (:right_hand, 1), (:left_hand, 0), (:left_hand, 1)]
   expect dictionary.lesson(place).minimal_pairs() == [
-    pair(0, 1, moves.map(((part, at)) => differs(part, at, "place", "left cheek", "right cheek"))),
+    minimal_pair(
+      0,
+      1,
+      moves.map(((part, at)) => differs(part, at, "place", "left cheek", "right cheek")),
+    ),
   ]
 
   compared = dictionary.compare(0, 1)
@@ -134,8 +97,9 @@ fn with_gaps() -> Dictionary {
 }
 
 test "a gap leaves a sign out, unless its feature is set aside" {
-  expect positions(with_gaps().lesson(handshape)) == []
-  expect positions(with_gaps().lesson(handshape, [expression])) == [(0, 1), (0, 2), (1, 2)]
+  expect positions(with_gaps().lesson(handshape).minimal_pairs()) == []
+  expect positions(with_gaps().lesson(handshape, [expression]).minimal_pairs())
+    == [(0, 1), (0, 2), (1, 2)]
 }
 
 test "the signs that are worth finishing have gaps in one feature, which isn't the topic" {
@@ -175,7 +139,7 @@ fn greetings() -> List<Sign> {
 
 test "variants are never a minimal pair" {
   lesson = dictionary_of(greetings()).lesson(handshape, [expression])
-  expect positions(lesson) == [(0, 2), (0, 3), (1, 3), (2, 3)]
+  expect positions(lesson.minimal_pairs()) == [(0, 2), (0, 3), (1, 3), (2, 3)]
 }
 
 test "a feature that's set aside never makes a choice fair" (seed: u64) {
@@ -211,21 +175,20 @@ test "the topic can be the face's" {
   ])
 
   saddens = [0, 1].map(at => differs(:face, at, "expression", "neutral", "sad"))
-  expect dictionary.lesson(expression).minimal_pairs() == [pair(0, 1, saddens)]
+  expect dictionary.lesson(expression).minimal_pairs() == [minimal_pair(0, 1, saddens)]
   expect dictionary.lesson(expression, [handshape, place]).minimal_pairs()
-    == [pair(0, 1, saddens), pair(0, 2, saddens)]
-}
-
-fn refusal(topic: FeatureName, set_aside: [FeatureName]) -> Text? {
-  _ = with_gaps().lesson(topic, set_aside) catch error { return "{error}" }
-  none
+    == [minimal_pair(0, 1, saddens), minimal_pair(0, 2, saddens)]
 }
 
 test "an unknown feature, or a topic that's set aside, is refused by name" {
-  expect refusal(:hand("palm"), []) == "the hands have no feature named \"palm\""
-  expect refusal(handshape, [place, :face("palm")]) == "the face has no feature named \"palm\""
-  expect refusal(:face("place"), []) == "the face has no feature named \"place\""
-  expect refusal(place, [place]) == "\"place\" is the topic, and can't be set aside"
+  expect refusal(() => with_gaps().lesson(:hand("palm")))
+    == "the hands have no feature named \"palm\""
+  expect refusal(() => with_gaps().lesson(handshape, [place, :face("palm")]))
+    == "the face has no feature named \"palm\""
+  expect refusal(() => with_gaps().lesson(:face("place")))
+    == "the face has no feature named \"place\""
+  expect refusal(() => with_gaps().lesson(place, [place]))
+    == "\"place\" is the topic, and can't be set aside"
 }
 
 // A caller's code like this stops compiling if `lesson` gains a way to fail.

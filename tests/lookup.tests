@@ -2,7 +2,7 @@ import random
 import signpairs { Codes, CodingError, Dictionary, Hand, Match, Phase, Sign }
 import ./drawn
 import ./plain
-import ./samples { dictionary_of, faceless_dictionary, faceless_phase, hand, one_handed, phase }
+import ./samples { dictionary_of, expression, hand, numbered, one_handed, phase, place }
 
 fn five_signs() -> Dictionary {
   dictionary_of([
@@ -14,7 +14,7 @@ fn five_signs() -> Dictionary {
   ])
 }
 
-fn seen(shape: Str, place: Str) -> Phase { Phase { right: hand(shape, place) } }
+fn seen(shape: Str, at: Str) -> Phase { Phase { right: hand(shape, at) } }
 
 fn found(description: [Phase], allow_mistake: Bool = false) -> List<Size> {
   five_signs().find(description, allow_mistake).map(each => each.sign)
@@ -52,12 +52,8 @@ test "phases have to be in the sign's order" {
 }
 
 test "a skipped phase isn't forgiven, but an empty one can stand for it" {
-  phases = [
-    faceless_phase("A", "forehead"),
-    faceless_phase("A", "chin"),
-    faceless_phase("B", "chest"),
-  ]
-  dictionary = faceless_dictionary([Sign { entry: "ONE", phases }])
+  phases = [hand("A", "forehead"), hand("A", "chin"), hand("B", "chest")].map(right => phase(right))
+  dictionary = numbered([phases], without: [expression])
   first = Phase { right: :active([("place", "forehead")]) }
   last = Phase { right: :active([("place", "chest")]) }
   expect dictionary.find([first, last]) == []
@@ -66,21 +62,16 @@ test "a skipped phase isn't forgiven, but an empty one can stand for it" {
 }
 
 test "a hand that's wrongly taken to be resting is a mistake in each of its recorded features" {
-  both = faceless_phase("A", "chin").right
-  dictionary = faceless_dictionary([
-    Sign { entry: "ONE", phases: [Phase { right: both, left: both }] },
-    Sign { entry: "TWO", phases: [Phase { right: both, left: samples.shaped("A") }] },
-  ])
-
-  description = [faceless_phase("A", "chin")]
+  both = hand("A", "chin")
+  dictionary = numbered([[phase(both, both)], [phase(both, hand("A", "?"))]], without: [expression])
+  description = [Phase { right: both, left: :resting }]
   expect dictionary.find(description) == []
   expect dictionary.find(description, allow_mistake: true)
     == [Match { sign: 1, confirmed: 2, unconfirmed: 1, mistakes: 1 }]
 }
 
 test "a stray phase is only forgiven after a whole sign" {
-  phases = [faceless_phase("A", "chin"), faceless_phase("B", "chin")]
-  dictionary = faceless_dictionary([Sign { entry: "ONE", phases }])
+  dictionary = numbered([[phase(hand("A")), phase(hand("B"))]], without: [expression])
   expect dictionary.find(described("A B C"), allow_mistake: true)
     == [Match { sign: 0, confirmed: 2, unconfirmed: 0, mistakes: 1 }]
   expect dictionary.find(described(each("B C", "C A B")), allow_mistake: true) == []
@@ -89,16 +80,13 @@ test "a stray phase is only forgiven after a whole sign" {
 
 // The right hand has these handshapes in turn, while the left rests.
 fn four_signs() -> Dictionary {
-  samples.handshape_dictionary(["A B", "B", "B A", "A C B"].map(shapes => {
-    shapes.words().map(shape => Phase { right: samples.shaped(shape), left: :resting })
-  }))
+  signs =
+    ["A B", "B", "B A", "A C B"].map(shapes => shapes.words().map(shape => phase(hand(shape))))
+  numbered(signs, without: [place, expression])
 }
 
 // The right hand's handshapes in turn, with "?" for an empty phase.
-fn described(shapes: Str) -> List<Phase> {
-  shapes.words()
-    .map(shape => if shape == "?" { Phase {} } else { Phase { right: samples.shaped(shape) } })
-}
+fn described(shapes: Str) -> List<Phase> { shapes.words().map(shape => seen(shape, "?")) }
 
 fn exact_matches(signs: [Size], confirmed: Size) -> List<Match> {
   signs.map(sign => Match { sign, confirmed, unconfirmed: 0, mistakes: 0 })

@@ -2,9 +2,7 @@ import random
 import signpairs { Neighbors, Pair, Sign }
 import ./drawn
 import ./plain
-import ./samples { dictionary_of, hand, one_handed, phase }
-
-fn positions(pairs: [Pair]) -> List<(Size, Size)> { pairs.map(pair => (pair.first, pair.second)) }
+import ./samples { dictionary_of, hand, one_handed, phase, positions }
 
 test "an empty dictionary has no pairs" { expect dictionary_of([]).pairs() == [] }
 
@@ -39,8 +37,8 @@ test "a sign with a hand left out has no pairs or exercises" {
 
 test "signs that have one difference as written, and none in a mirror, aren't a pair" {
   both = hand("A", "chin")
-  dictionary = dictionary_of(["tilted left", "tilted right"].map(head => {
-    Sign { entry: head, phases: [phase(both, both, head)] }
+  dictionary = dictionary_of(["left wink", "right wink"].map(face => {
+    Sign { entry: face, phases: [phase(both, both, face)] }
   }))
 
   expect dictionary.pairs() == [] and dictionary.neighbors(0) == Neighbors { homonyms: [1] }

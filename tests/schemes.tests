@@ -5,7 +5,7 @@ import random
 import signpairs { Dictionary, Feature, Phase, Scheme, Sign }
 import unicode
 import ./drawn
-import ./samples
+import ./samples { refusal }
 
 const names: [Str] = ["", "a", "A", "ã", "a\u{303}", "left", "right"]
 const odd_codes: [Str] = ["-", "_", " a", "a\t", "\u{200b}"]
@@ -75,20 +75,15 @@ test "a code can't be its own mirror pair, or the second of two pairs, however i
   expect Scheme.new([feature]) fails :paired_twice("place", "a\u{303}")
 }
 
-fn refusal(hand: [Feature], face: [Feature] = []) -> Text {
-  _ = Scheme.new(hand, face) catch error { return "{error}" }
-  "none"
-}
-
 test "a blank code is refused, with its feature's name" {
   handshape = Feature { name: "handshape", codes: ["A", each("", " ", "\u{a0}")] }
-  expect refusal([handshape]) == "handshape has a code that's blank"
+  expect refusal(() => Scheme.new([handshape])) == "handshape has a code that's blank"
 
   place = Feature { name: "place", codes: [], mirror_pairs: [("left ear", "")] }
-  expect refusal([place]) == "place has a code that's blank"
+  expect refusal(() => Scheme.new([place])) == "place has a code that's blank"
 
   expression = Feature { name: "expression", codes: ["neutral", "\t"] }
-  expect refusal([], [expression]) == "expression has a code that's blank"
+  expect refusal(() => Scheme.new([], [expression])) == "expression has a code that's blank"
 }
 
 test "a code that's only a zero-width space isn't blank" {
@@ -99,7 +94,7 @@ test "a dash or an underscore is a code, and no code is trimmed" {
   codes: List<Text> = ["-", "_", "A", " A"]
   signs = List.filled_by(4, at => Sign {
     entry: "{at}",
-    phases: [Phase { right: samples.shaped(codes[at]), left: :resting }],
+    phases: [Phase { right: samples.hand(codes[at], "?"), left: :resting }],
   })
 
   dictionary = Dictionary.new(Scheme.new([Feature { name: "handshape", codes }]), signs)
