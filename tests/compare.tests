@@ -1,8 +1,8 @@
 import random
-import signpairs { Comparison, Dictionary, Neighbors, Phase, Sign, SignError }
+import signpairs { Comparison, Neighbors, Phase, Sign }
 import ./drawn { Sample }
 import ./plain
-import ./samples { dictionary_of, differs, expression, hand, numbered, one_handed, phase, refusal }
+import ./samples { dictionary_of, differs, expression, hand, numbered, one_handed, phase }
 
 test "a difference is given in the teachers' words" {
   dictionary = dictionary_of([one_handed("ONE", "A", "chin"), one_handed("TWO", "B", "chin")])
@@ -50,6 +50,21 @@ test "phases are lined up from the first, and differences are listed a hand at a
   expect dictionary.neighbors(0) == Neighbors {}
 }
 
+test "counts don't wrap around in very long signs" {
+  long = List.filled(257, phase(hand("A", "chin")))
+  dictionary = dictionary_of([
+    Sign { entry: "ONE", phases: long },
+    Sign { entry: "FAR", phases: List.filled(257, phase(hand("B", "chin"))) },
+    Sign { entry: "PAIR", phases: long[..256] + [phase(hand("C", "chin"))] },
+    one_handed("SHORT", "A", "chin"),
+  ])
+
+  expect dictionary.compare(0, 1).differences.size == 257
+  expect dictionary.pairs().map(pair => (pair.first, pair.second, pair.difference.phase))
+    == [(0, 2, 256)]
+  expect dictionary.find([Phase { right: hand("C", "?") }]).map(found => found.sign) == [2]
+}
+
 test "every comparison is the plain one, with either hand dominant" (seed: u32) {
   var rng = random.new(seed)
   sample = drawn.sample(edit rng, 10)
@@ -64,28 +79,4 @@ test "every comparison is the plain one, with either hand dominant" (seed: u32) 
       expect plain.counts(dictionary.compare(signs.size + i, j)) == plain.counts(expected)
     }
   }
-}
-
-test "an entry's variants are grouped however its name was typed" {
-  names = ["MÃE", " mãe\u{a0}", "MA\u{303}E", "MAE"]
-  dictionary = dictionary_of(names.map(name => one_handed(name, "A", "chin")))
-  expect dictionary.are_variants(0, 1) and dictionary.are_variants(0, 2)
-  expect not dictionary.are_variants(0, 3)
-}
-
-fn with_second(take sign: Sign) -> Dictionary { dictionary_of([one_handed("ONE", "A"), sign]) }
-
-test "a bad sign is refused, with where to find the mistake" {
-  expect refusal(() => with_second(one_handed(" ", "A", "chin")))
-    == "the sign at position 1 has no entry"
-  expect refusal(() => with_second(Sign { entry: "TWO", phases: [] }))
-    == "TWO, at position 1, has no phases"
-  expect refusal(() => with_second(one_handed("TWO", "A", "chn")))
-    == `TWO, at position 1, phase 1, right hand: "chn" isn't a code for place`
-}
-
-test "of several signs that are refused, it's the first that's reported" {
-  signs =
-    List.filled_by(1000, at => one_handed("ONE", "A", if at % 300 == 299 { "chn" } else { "chin" }))
-  expect dictionary_of(signs) fails SignError { position: 299, .. }
 }

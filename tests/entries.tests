@@ -6,6 +6,13 @@ import ./samples { dictionary_of, differs, one_handed, pair }
 
 fn a_to_b() -> Difference { differs(:right_hand, 0, "handshape", "A", "B") }
 
+test "an entry's variants are grouped however its name was typed" {
+  names = ["MÃE", " mãe\u{a0}", "MA\u{303}E", "MAE"]
+  dictionary = dictionary_of(names.map(name => one_handed(name, "A", "chin")))
+  expect dictionary.are_variants(0, 1) and dictionary.are_variants(0, 2)
+  expect not dictionary.are_variants(0, 3)
+}
+
 test "a name is the same with other spaces, hyphens or invisible characters" {
   name = each(
     "BOM-DIA",

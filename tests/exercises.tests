@@ -43,6 +43,14 @@ test "two wrong answers are never homonyms, or variants of each other" {
   expect choices([answer(), one_handed("TWO", "B", "chin"), other])?.size == 2
 }
 
+test "an entry's variant is noticed however far away it's listed" {
+  filler = List.filled(600, one_handed("FILLER", "C", "chest"))
+  signs = [one_handed("ONE", "A", "chin")] + filler + [one_handed("TWO", "B", "chin")]
+  expect dictionary_of(signs).pairs().any(pair => pair.first == 0 and pair.second == 601)
+  expect dictionary_of(signs).exercise(0, 1) is not none
+  expect dictionary_of(signs + filler + [one_handed("ONE", "B", "chin")]).exercise(0, 1) is none
+}
+
 test "an uncoded variant, from any region, takes away its entry's exercises" (seed: u64) {
   dictionary = dictionary_of(
     [

@@ -1,5 +1,5 @@
 import random
-import signpairs { Neighbors, Pair, Sign }
+import signpairs { Dictionary, Difference, Feature, Neighbors, Pair, Phase, Scheme, Sign }
 import ./drawn
 import ./plain
 import ./samples { dictionary_of, hand, one_handed, phase, positions }
@@ -42,6 +42,15 @@ test "signs that have one difference as written, and none in a mirror, aren't a 
   }))
 
   expect dictionary.pairs() == [] and dictionary.neighbors(0) == Neighbors { homonyms: [1] }
+}
+
+test "a whole phase can be the single difference, if it has a single feature" {
+  up = Phase { face: [("brows", "up")] }
+  signs = [1, 2, 3].map(count => Sign { entry: "{count}", phases: List.filled(count, up) })
+  pairs = Dictionary.new(Scheme.new([], [Feature { name: "brows", codes: ["up"] }]), signs).pairs()
+  expect positions(pairs) == [(0, 1), (1, 2)]
+  expect pairs[0].difference
+    == Difference { phase: 1, part: :face, feature: "brows", first: :ended, second: :code("up") }
 }
 
 test "pairs and neighbors are the plain ones" (seed: u32) {

@@ -1,5 +1,5 @@
-// The proofs only cover calls that return, and don't say just which schemes are accepted. So this
-// tries schemes that no teacher would mean to write, with blank, repeated and differently typed
+// The proofs only cover calls that return, and don't say just which schemes are accepted. So these
+// try schemes that no teacher would mean to write, with blank, repeated and differently typed
 // names.
 import random
 import signpairs { Dictionary, Feature, Phase, Scheme, Sign }
@@ -99,4 +99,14 @@ test "a dash or an underscore is a code, and no code is trimmed" {
 
   dictionary = Dictionary.new(Scheme.new([Feature { name: "handshape", codes }]), signs)
   expect dictionary.pairs().size == 6
+}
+
+test "a scheme needs no features for the face, or for the hands" {
+  brows = Feature { name: "brows", codes: ["up", "down"] }
+  faces =
+    ["up", "down"].map(code => Sign { entry: code, phases: [Phase { face: [("brows", code)] }] })
+  expect Dictionary.new(Scheme.new([], [brows]), faces).pairs().size == 1
+
+  blanks = ["ONE", "TWO"].map(entry => Sign { entry, phases: [Phase {}] })
+  expect Dictionary.new(Scheme.new([]), blanks).neighbors(0).homonyms == [1]
 }

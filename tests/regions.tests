@@ -1,5 +1,7 @@
-// The teachers' own examples of lessons for one region.
-import signpairs { Dictionary, Unfinished }
+// Lessons for one region: the teachers' own examples, and then drawn ones.
+import random
+import signpairs { Dictionary, MinimalPair, Unfinished }
+import ./drawn_lessons { Plan, regional_plan }
 import ./samples {
   dictionary_of, differs, expression, handshape, minimal_pair, one_handed, positions, refusal,
 }
@@ -133,4 +135,32 @@ test "a bad topic, or a bad feature that's set aside, is reported before the reg
     == "the face has no feature named \"gaze\""
   expect refusal(() => four_signs().lesson_for(region, handshape, [handshape]))
     == "\"handshape\" is the topic, and can't be set aside"
+}
+
+test "a region's lesson is the plain one, and so is a lesson that ignores the regions" (seed: u32) {
+  var rng = random.new(seed)
+  regional = regional_plan(edit rng)
+  for plan in [regional, Plan { ..regional, region: none }] {
+    (lesson, model) = (plan.lesson(), plan.plain())
+    var all = List<MinimalPair>()
+    for sign in 0..plan.sample.signs.size {
+      expected = model.minimal_pairs_of(sign)
+      expect lesson.minimal_pairs_of(sign) == expected
+      expect lesson.exercise(sign, seed) == model.exercise(sign, seed, 4)
+      all.append(expected.filter(pair => pair.second > sign))
+    }
+
+    expect lesson.minimal_pairs() == all and lesson.to_record() == model.to_record()
+  }
+}
+
+test "the drawn regions often keep some minimal pairs and lose others" {
+  var rng = random.new(1), thinned = 0
+  for _ in 0..200 {
+    plan = regional_plan(edit rng)
+    whole = Plan { ..plan, region: none }.lesson()
+    thinned += Int(0 < plan.lesson().minimal_pairs().size < whole.minimal_pairs().size)
+  }
+
+  expect thinned > 40
 }
