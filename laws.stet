@@ -1,4 +1,5 @@
-// The dictionary's rules, in the teachers' own words. Nothing here runs.
+// The package's laws, in the teachers' own words. A rule about one call is a claim at the top of
+// that call, and any other that a user relies on goes here. Nothing here runs.
 part of signpairs
 
 // `turned` is the second sign as made with the other hand dominant.
@@ -64,16 +65,27 @@ pub proof fn a_left_handed_sign_is_the_same_sign(
   claim if dictionary.compare(sign, turned) returns compared { compared.differences.is_empty() }
   claim if dictionary.compare(other, sign) returns one
       and dictionary.compare(other, turned) returns two {
-    one.differences.size == two.differences.size
+    one.differences.size == two.differences.size and one.gaps == two.gaps
   }
 
   spec all = dictionary.forms
   coding.image_is_left_handed(scheme, signs[sign].phases, all.at(sign), signs[turned].phases)
   coding.encoding_is_known(scheme, signs[turned].phases, all.at(turned))
   coding.encoding_is_known(scheme, signs[turned].phases, all.shape.image(all.at(sign)))
-  forms.mirroring_twice_changes_nothing(all.shape, all.at(sign))
-  prove all.differences(sign, turned) == 0
-  prove all.differences(other, sign) == all.differences(other, turned)
+  forms.handedness_and_order_are_ignored(all.shape, all.at(sign), all.at(other))
+  forms.handedness_and_order_are_ignored(all.shape, all.at(other), all.at(sign))
+}
+
+pub proof fn either_sign_can_come_first(dictionary: Dictionary, first: Size, second: Size) {
+  require first < dictionary.signs.size, second < dictionary.signs.size
+
+  claim if dictionary.compare(first, second) returns one
+      and dictionary.compare(second, first) returns two {
+    one.differences.size == two.differences.size and one.gaps == two.gaps
+  }
+
+  spec all = dictionary.forms
+  forms.handedness_and_order_are_ignored(all.shape, all.at(first), all.at(second))
 }
 
 // A pair or a contrast gives the phase, the feature and the codes that the teachers wrote.

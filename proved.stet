@@ -1,30 +1,11 @@
-// Laws that compare several calls. This file is only here for its proofs.
-import ./core/form { Code }
-import ./core/forms { Shape }
+// Calls that are only here to be proved. The package's laws are in laws.stet.
+//
+// A function that takes a closure is only proved for the closures that some code passes to it. So
+// this passes one that can stand for any user's, from outside the package's public module.
 import ./signpairs { ChoiceCount, Dictionary, Difference, Exercise }
 
-// Swapping a sign's dominant hand never makes a different sign. Nor does it change how the sign
-// compares with any other, and nor does taking the two in the other order.
-pub proof fn handedness_and_order_are_ignored(shape: Shape, a: [Code], b: [Code]) {
-  require shape.is_whole(a.size), shape.is_whole(b.size)
-  claim shape.differences(a, shape.image(a)) == 0
-  claim shape.differences(a, shape.image(b)) == shape.differences(a, b)
-    and shape.gaps(a, shape.image(b)) == shape.gaps(a, b)
-  claim shape.differences(shape.image(a), b) == shape.differences(a, b)
-    and shape.gaps(shape.image(a), b) == shape.gaps(a, b)
-  claim shape.differences(b, a) == shape.differences(a, b) and shape.gaps(b, a) == shape.gaps(a, b)
-
-  forms.mirroring_twice_changes_nothing(shape, a)
-  forms.mirroring_twice_changes_nothing(shape, b)
-  forms.signs_can_trade_places(shape, a, b)
-  forms.signs_can_trade_places(shape, shape.image(a), b)
-  forms.gaps_can_trade_places(shape, a, b)
-  forms.gaps_can_trade_places(shape, shape.image(a), b)
-}
-
-// `exercise_on` is only proved for the closures that some code here passes to it. A list of the
-// wanted differences can stand for any that only looks at its argument.
-pub fn any_lesson(
+// A list of the wanted differences can stand for any closure that only looks at its argument.
+pub fn exercise_on_any_differences(
   dictionary: Dictionary,
   answer: Size,
   wanted: [Difference],

@@ -99,6 +99,25 @@ pub proof fn signs_can_trade_places(shape: Shape, a: [Code], b: [Code]) {
   either_can_be_mirrored(shape, a, b)
 }
 
+// Swapping a sign's dominant hand never makes a different sign. Nor does it change how the sign
+// compares with any other, and nor does taking the two in the other order.
+pub proof fn handedness_and_order_are_ignored(shape: Shape, a: [Code], b: [Code]) {
+  require shape.is_whole(a.size), shape.is_whole(b.size)
+  claim shape.differences(a, shape.image(a)) == 0
+  claim shape.differences(a, shape.image(b)) == shape.differences(a, b)
+    and shape.gaps(a, shape.image(b)) == shape.gaps(a, b)
+  claim shape.differences(shape.image(a), b) == shape.differences(a, b)
+    and shape.gaps(shape.image(a), b) == shape.gaps(a, b)
+  claim shape.differences(b, a) == shape.differences(a, b) and shape.gaps(b, a) == shape.gaps(a, b)
+
+  mirroring_twice_changes_nothing(shape, a)
+  mirroring_twice_changes_nothing(shape, b)
+  signs_can_trade_places(shape, a, b)
+  signs_can_trade_places(shape, shape.image(a), b)
+  gaps_can_trade_places(shape, a, b)
+  gaps_can_trade_places(shape, shape.image(a), b)
+}
+
 // A mirror keeps each code to its feature, and moves both of a hand's codes to the same hand.
 pub proof fn opposite_has_the_same_feature(shape: Shape, place: Int) {
   require place >= 0
