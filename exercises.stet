@@ -36,8 +36,8 @@ pub fn Dictionary.exercise(
   @exercise_on(answer, _ => true, seed, max_choices)
 }
 
-// The same, for a lesson on some differences only, such as `it => it.feature == "handshape"`. A
-// pair that has a single difference both as written and mirrored can be offered for either.
+// The same, for some differences only, such as `it => it.feature == "handshape"`. A pair that has
+// a single difference both as written and mirrored can be offered for either.
 pub fn Dictionary.exercise_on(
   self,
   answer: Size,
@@ -74,7 +74,7 @@ pub fn Dictionary.exercise_on(
   proof links_are_pairs(self, answer, found.links)
   if found.links.is_empty() { return none }
 
-  // Each answer has its own stream, so that one seed can serve a whole lesson.
+  // Each answer has its own stream, so that one seed can serve a whole set of exercises.
   var rng = random.stream(seed, answer)
   order = shuffled_links(edit rng, found)
   var draw = Draw.new(@entries, @forms, answer, max_choices, order.size), contrasts = List<Pair>()

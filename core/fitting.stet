@@ -355,9 +355,10 @@ simd fn sift(signs: Block, placings: [Placing], steps: [Step], allow_mistake: Bo
   found
 }
 
-type Groups = [[u64; block_words]; group_count]
+// For each group, a bit for each sign of a block.
+type Bitmaps = [[u64; block_words]; group_count]
 
-inline fn store_groups(edit groups: Groups, tile: Size, graded: [Tile; group_count]) {
+inline fn store_groups(edit groups: Bitmaps, tile: Size, graded: [Tile; group_count]) {
   claim every group in 0..group_count {
     is_stored(groups[group], (old groups)[group], tile, graded[group])
   }
@@ -365,7 +366,7 @@ inline fn store_groups(edit groups: Groups, tile: Size, graded: [Tile; group_cou
   for group in 0..group_count { lanes.store(edit groups[group], tile, graded[group]) }
 }
 
-inline fn list_groups(start: u32, groups: Groups, word_count: Size, sign_count: Int) -> Fits {
+inline fn list_groups(start: u32, groups: Bitmaps, word_count: Size, sign_count: Int) -> Fits {
   require word_count <= block_words
   claim result.start == start
   claim every group in 0..group_count {

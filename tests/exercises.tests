@@ -78,7 +78,7 @@ fn crowded() -> List<Sign> {
   [answer(), one_handed("TWO", "B", "chin"), one_handed("THREE", "C", "chin")] + places
 }
 
-test "a lesson can keep to one feature" {
+test "an exercise can keep to one feature" {
   exercise = dictionary_of(crowded()).exercise_on(0, it => it.feature == "handshape", 1)
   expect exercise?.choices.sorted() == [0, 1, 2]
 }

@@ -116,7 +116,7 @@ pub fn could_mean(signs: [Sign], phases: [Phase], entry: Str, names: Names) -> B
   })
 }
 
-// Teachers print their lessons by seed, so a seed has to keep giving the exercise that it did.
+// Teachers print their exercises by seed, so a seed has to keep giving the exercise that it did.
 pub fn exercise(
   signs: [Sign],
   answer: Size,

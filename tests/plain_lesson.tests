@@ -29,7 +29,7 @@ pub fn PlainLesson.minimal_pairs_of(self, first: Size) -> List<MinimalPair> {
   pairs
 }
 
-// Teachers print their lessons by seed, so a seed has to keep giving the exercise that it did.
+// Teachers print their exercises by seed, so a seed has to keep giving the exercise that it did.
 pub fn PlainLesson.exercise(self, answer: Size, seed: u64, max_choices: Int) -> LessonExercise? {
   var rng = random.stream(seed, answer), pairs = @minimal_pairs_of(answer)
   rng.shuffle(edit pairs)

@@ -6,7 +6,7 @@ pub spec fn Sieve.is_of(self, all: Forms, entries: [u32]) -> Bool {
   opaque
 
   claim if result {
-    @sign_count() == all.size() and every sign in 0..all.size() { @has_member(sign) }
+    @kinds.size == all.size() and every sign in 0..all.size() { @has_member(sign) }
   }
 
   @kinds.size == all.size()
@@ -14,8 +14,6 @@ pub spec fn Sieve.is_of(self, all: Forms, entries: [u32]) -> Bool {
     and @families.all_distinct(family => family.kind)
     and every family in @families { family.is_of(all, entries) and family.has_its_kind(@kinds) }
 }
-
-pub spec fn Sieve.sign_count(self) -> Int { @kinds.size }
 
 pub spec fn Sieve.has_member(self, sign: Int) -> Bool {
   any family in @families { includes(family.members, sign) }

@@ -1,10 +1,6 @@
 // Lemmas on a tile's bits.
 part of lanes
 
-pub proof fn no_sign_is_set() {
-  claim every lane in 0..tile_size { not has(no_signs, lane) }
-}
-
 pub proof fn first_words_have_the_same(words: [u64], size: Int) {
   require 0 <= size <= words.size
   claim every lane in 0..64 * size { has(words[..size], lane) == has(words, lane) }
