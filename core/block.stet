@@ -30,6 +30,15 @@ pub type Block {
   claim @signs.size <= tile_size * @tile_count
   claim are_bitmaps_of(@signs, @tiles, @tile_count, @max_phases, @columns)
 
+// A block begins with a *header* of rows that aren't any place's. First come the signs that have at
+// least 0 phases, at least 1, and so on up to `max_phases`. The next count gives a row with nobody,
+// and the last row has the signs with no gaps. These return a row's number, and not its first tile.
+inline fn nobody_row(max_phases: Size) -> Size { max_phases + 1 }
+
+inline fn complete_row(max_phases: Size) -> Size { nobody_row(max_phases) + 1 }
+
+inline fn header_rows(max_phases: Size) -> Size { complete_row(max_phases) + 1 }
+
 // A sign, the way round that a block keeps it.
 pub spec data Kept { codes: List<Code>, phases: Int }
 
@@ -63,9 +72,8 @@ fn Block.new(all: Forms, signs: [u32], start: u32) -> Block {
   spec own = each_kept(all, signs)
   proof kept_signs_fit(all, signs, max_phases)
 
-  // The first rows are those of `with_phases`, `nobody` and `complete`.
-  proof rows.nth_row(max_phases + 3, tile_count)
-  var size: Size = (max_phases + 3) * tile_count
+  proof rows.nth_row(header_rows(max_phases), tile_count)
+  var size: Size = header_rows(max_phases) * tile_count
   var columns = new_columns(codes_used(all, signs, max_phases * width), tile_count, edit size)
 
   // First each code's row gets the signs that have the code.
@@ -231,7 +239,7 @@ inline fn mark_sign(
   }
 
   if not codes.has(form.unrecorded) {
-    rows.set(edit tiles, tile_count, (max_phases + 2) * tile_count, added)
+    rows.set(edit tiles, tile_count, complete_row(max_phases) * tile_count, added)
   }
 
   spec before = tiles
@@ -257,7 +265,7 @@ simd fn turn_inside_out(
   max_phases: Size,
   width: Size,
 ) {
-  spec header = (max_phases + 3) * tile_count
+  spec header = header_end(max_phases, tile_count)
   proved require are_laid_out(columns, tile_count, header, tiles.size),
     header <= tiles.size,
     columns.size == max_phases * width
@@ -330,7 +338,7 @@ fn skip_empty_rows(
   proved require are_bitmaps_of(signs, tiles, tile_count, max_phases, columns)
   claim are_bitmaps_of(signs, tiles, tile_count, max_phases, columns)
 
-  nobody = u32((max_phases + 1) * tile_count)
+  nobody = u32(nobody_row(max_phases) * tile_count)
 
   for place in 0..columns.size { skip_empty(edit columns[place], tiles, tile_count, nobody) }
 }
@@ -350,7 +358,7 @@ pub fn Block.with_phases(self, count: Size) -> Size {
     @has(result, lane) == (lane < @signs.size and @signs[lane].phases >= count)
   }
 
-  min(count, @max_phases + 1) * @tile_count
+  min(count, nobody_row(@max_phases)) * @tile_count
 }
 
 pub fn Block.everybody(self) -> Size {
@@ -362,7 +370,7 @@ pub fn Block.everybody(self) -> Size {
 pub fn Block.nobody(self) -> Size {
   claim every lane in 0..@lane_count() { not @has(result, lane) }
 
-  @with_phases(@max_phases + 1)
+  @with_phases(nobody_row(@max_phases))
 }
 
 // The row of the signs that have no gaps.
@@ -371,7 +379,7 @@ pub fn Block.complete(self) -> Size {
     @has(result, lane) == (lane < @signs.size and not @signs[lane].codes.has(form.unrecorded))
   }
 
-  (@max_phases + 2) * @tile_count
+  complete_row(@max_phases) * @tile_count
 }
 
 // The row of the signs that have a recorded code at this place, other than this one.

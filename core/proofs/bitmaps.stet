@@ -1,6 +1,14 @@
 // What a block's rows hold at each stage of its making.
 part of block
 
+// The number of the header's last row, which has the signs with no gaps.
+spec fn last_in_header(max_phases: Int) -> Int { max_phases + 2 }
+
+// The first tile after the header.
+spec fn header_end(max_phases: Int, tile_count: Int) -> Int {
+  (last_in_header(max_phases) + 1) * tile_count
+}
+
 // The finished rows.
 
 spec fn are_bitmaps_of(
@@ -20,9 +28,9 @@ spec fn are_bitmaps_of(
 }
 
 spec fn has_header(signs: [Kept], tiles: [Tile], tile_count: Int, max_phases: Int) -> Bool {
-  (every count in 0..max_phases + 2 { is_counted(signs, tiles, tile_count, count) })
+  (every count in 0..last_in_header(max_phases) { is_counted(signs, tiles, tile_count, count) })
     and every lane in 0..tile_size * tile_count {
-      bit(tiles, (max_phases + 2) * tile_count, lane)
+      bit(tiles, last_in_header(max_phases) * tile_count, lane)
         == (lane < signs.size and not signs[lane].codes.has(form.unrecorded))
     }
 }
@@ -154,7 +162,7 @@ spec fn picks(columns: [Column], codes: [Code], end: Int, row: Int) -> Bool {
 
 spec fn belongs(sign: Kept, row: Int, tile_count: Int, max_phases: Int, columns: [Column]) -> Bool {
   row < (sign.phases + 1) * tile_count
-    or (row == (max_phases + 2) * tile_count and not sign.codes.has(form.unrecorded))
+    or (row == last_in_header(max_phases) * tile_count and not sign.codes.has(form.unrecorded))
     or picks(columns, sign.codes, sign.codes.size, row)
 }
 
@@ -203,7 +211,7 @@ proof fn marks_are_codes(
   max_phases: Int,
   columns: [Column],
 ) {
-  spec header = (max_phases + 3) * tile_count
+  spec header = header_end(max_phases, tile_count)
 
   require tile_count > 0,
     max_phases >= 0,
@@ -223,11 +231,13 @@ proof fn marks_are_codes(
     column_is_marked(signs, tiles, tile_count, max_phases, columns, place)
   }
 
-  prove every count in 0..max_phases + 2 { is_counted(signs, tiles, tile_count, count) } by {
+  prove every count in 0..last_in_header(max_phases) {
+    is_counted(signs, tiles, tile_count, count)
+  } by {
     header_is_marked(signs, tiles, tile_count, max_phases, columns, count)
   }
 
-  header_is_marked(signs, tiles, tile_count, max_phases, columns, max_phases + 2)
+  header_is_marked(signs, tiles, tile_count, max_phases, columns, last_in_header(max_phases))
 }
 
 proof fn header_is_marked(
@@ -238,10 +248,10 @@ proof fn header_is_marked(
   columns: [Column],
   count: Int,
 ) {
-  spec header = (max_phases + 3) * tile_count
+  spec header = header_end(max_phases, tile_count)
 
   require tile_count > 0,
-    0 <= count <= max_phases + 2,
+    0 <= count <= last_in_header(max_phases),
     header <= tiles.size,
     are_laid_out(columns, tile_count, header, tiles.size)
   require are_marked(signs, tiles, tile_count, max_phases, columns, signs.size)
@@ -252,7 +262,7 @@ proof fn header_is_marked(
   claim every lane in 0..tile_size * tile_count {
     bit(tiles, count * tile_count, lane)
       == (lane < signs.size
-        and if count == max_phases + 2 {
+        and if count == last_in_header(max_phases) {
           not signs[lane].codes.has(form.unrecorded)
         } else {
           signs[lane].phases >= count
@@ -268,7 +278,7 @@ proof fn column_is_marked(
   columns: [Column],
   place: Int,
 ) {
-  spec header = (max_phases + 3) * tile_count
+  spec header = header_end(max_phases, tile_count)
 
   require tile_count > 0,
     max_phases >= 0,
@@ -317,7 +327,7 @@ proof fn long_enough_is_in_the_header(place: Int, width: Int, tile_count: Int, m
     and 0 <= place / width < max_phases
     and long_enough(place, width, tile_count) == (place / width + 1) * tile_count
   claim is_row(long_enough(place, width, tile_count), tile_count) and is_row(0, tile_count)
-  claim 0 < long_enough(place, width, tile_count) < (max_phases + 3) * tile_count
+  claim 0 < long_enough(place, width, tile_count) < header_end(max_phases, tile_count)
 }
 
 spec fn is_turned(
@@ -390,7 +400,7 @@ proof fn turned_rows_differ(
   require tile_count > 0, max_phases >= 0, width >= 0, columns.size == max_phases * width
   require every sign in signs { sign.fits(max_phases, width) }
   require has_header(signs, marked, tile_count, max_phases),
-    are_same(tiles, marked, tile_count, 0, (max_phases + 3) * tile_count)
+    are_same(tiles, marked, tile_count, 0, header_end(max_phases, tile_count))
   require every place, column in columns {
     column.is_laid_out(tile_count)
       and column.is_marked(signs, marked, tile_count, place)
