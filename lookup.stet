@@ -104,8 +104,6 @@ fn stragglers_of(found: [Fits], all: Forms, clues: Clues, allow_mistake: Bool) -
   stragglers
 }
 
-const ungraded = fitting.group_count - 1
-
 fn match_of(sign: Size, clues: Clues, fit: form.Tally) -> Match {
   claim result.sign == sign and has_counts(result, fitting.as_fit(fit), clues.said)
 
@@ -113,8 +111,13 @@ fn match_of(sign: Size, clues: Clues, fit: form.Tally) -> Match {
   Match { sign, confirmed, unconfirmed: fit.gaps, mistakes: fit.differences }
 }
 
-// Lower is better.
-fn rank(found: Match) -> Int { 2 * (found.unconfirmed + found.mistakes) + found.mistakes }
+// Puts `find`'s order in one number, where lower is better. Every match has as many features in
+// all, so the one that confirms the most misses the fewest. Mistakes break a tie, and as a match
+// has at most one, doubling the misses keeps a mistake from outweighing a miss.
+fn rank(found: Match) -> Int {
+  misses = found.unconfirmed + found.mistakes
+  2 * misses + found.mistakes
+}
 
 simd fn add_grade(edit matches: List<Match>, found: [Fits], grade: Size, like: Match) {
   claim are_added(matches, old matches, grouped(found, grade, found.size), like)

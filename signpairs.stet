@@ -25,7 +25,7 @@ import random
 import cpu/simd512
 import ./core/block { Block }
 import ./core/form { Code }
-import ./core/fitting { Clues, Fits }
+import ./core/fitting { Clues, Fits, ungraded }
 import ./core/focus { Focus, Way }
 import ./core/forms { Forms }
 import ./core/groups { Groups, Partner }

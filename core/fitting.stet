@@ -190,6 +190,7 @@ inline fn fit_of(clues: [Clue], codes: [Code], offset: Size) -> Tally {
 pub spec fn as_fit(tally: Tally) -> Fit { Fit { mistakes: tally.differences, gaps: tally.gaps } }
 
 // The fits that the vector code tells apart, best first. A sign with a worse one is left ungraded.
+// A grade can't have more mistakes or gaps than `Counts` keeps track of.
 pub const grades: [Tally; 5] = [
   Tally { differences: 0, gaps: 0 },
   Tally { differences: 0, gaps: 1 },
@@ -198,7 +199,9 @@ pub const grades: [Tally; 5] = [
   Tally { differences: 1, gaps: 1 },
 ]
 
-pub const group_count = 6
+// There's a group for each grade, and then one for the ungraded.
+pub const ungraded = grades.size
+pub const group_count = ungraded + 1
 
 // The group that a fit belongs in: its grade, or the last if it has none. It's -1 if it's ruled
 // out.
@@ -444,15 +447,17 @@ inline fn count_steps(tiles: [Tile], steps: [Step]) -> Counts {
   counts
 }
 
+// A sign reaches a grade if it has no more mistakes than that grade does, and no more gaps.
 inline fn add_fits(edit reached: Reached, among: Tile, counts: Counts, allow_mistake: Bool) {
   exact = lanes.without(among, counts.once)
   allowed = if allow_mistake { lanes.without(among, counts.twice) } else { exact }
-  reached[0] = lanes.either(reached[0], lanes.without(exact, counts.gaps[0]))
-  reached[1] = lanes.either(reached[1], lanes.without(exact, counts.gaps[1]))
-  reached[2] = lanes.either(reached[2], lanes.without(allowed, counts.gaps[0]))
-  reached[3] = lanes.either(reached[3], lanes.without(exact, counts.gaps[2]))
-  reached[4] = lanes.either(reached[4], lanes.without(allowed, counts.gaps[1]))
-  reached[5] = lanes.either(reached[5], allowed)
+  for grade in 0..grades.size {
+    few_mistakes = if grades[grade].differences == 0 { exact } else { allowed }
+    fitting = lanes.without(few_mistakes, counts.gaps[grades[grade].gaps])
+    reached[grade] = lanes.either(reached[grade], fitting)
+  }
+
+  reached[ungraded] = lanes.either(reached[ungraded], allowed)
 }
 
 inline fn into_groups(reached: Reached) -> [Tile; group_count] {
