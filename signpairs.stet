@@ -43,7 +43,7 @@ pub type FeatureName = coding.FeatureName
 pub type Phase = coding.Phase
 pub type Hand = coding.Hand
 pub type Codes = coding.Codes
-pub type Part = coding.Part
+pub type Part = forms.Part
 pub type Value = coding.Value
 pub type Difference = coding.Difference
 pub type CodingError = coding.CodingError

@@ -19,19 +19,19 @@ pub fn count(shape: Shape, topic: Size, a: [Code], b: [Code]) -> Size? {
     invariant every i in 0..place {
       if differ_at(a, b, i) {
         is_in_the_topic(shape, topic, a, b, i)
-          and (if shape.part_of(i) == forms.left_hand { left } else { right }) == change_at(a, b, i)
+          and (if shape.part_of(i) is :left_hand { left } else { right }) == change_at(a, b, i)
       }
     }
 
     invariant if right is some(seen) {
       any i in 0..place {
-        differ_at(a, b, i) and shape.part_of(i) != forms.left_hand and change_at(a, b, i) == seen
+        differ_at(a, b, i) and shape.part_of(i) is not :left_hand and change_at(a, b, i) == seen
       }
     }
 
     invariant if left is some(seen) {
       any i in 0..place {
-        differ_at(a, b, i) and shape.part_of(i) == forms.left_hand and change_at(a, b, i) == seen
+        differ_at(a, b, i) and shape.part_of(i) is :left_hand and change_at(a, b, i) == seen
       }
     }
 
@@ -39,7 +39,7 @@ pub fn count(shape: Shape, topic: Size, a: [Code], b: [Code]) -> Size? {
     if not form.is_difference(change.first, change.second) { continue }
     if shape.feature_at(place) != topic or not change.is_between_codes() { return none }
 
-    edit seen = if shape.part_at(place) == forms.left_hand { left } else { right }
+    edit seen = if shape.part_at(place) is :left_hand { left } else { right }
     if seen is some(earlier) and earlier != change { return none }
     seen = change
     differences += 1

@@ -25,14 +25,22 @@ pub fn Shape.feature_at(self, place: Size) -> Size {
   if slot < @hand { slot } else { slot - @hand }
 }
 
-// The parts of the body are numbered in the order that a phase has them.
-pub const left_hand = 1
+// The parts of the body, in the order that a phase has them.
+pub table Part | label: Str {
+  right_hand   | "right hand"
+  left_hand    | "left hand"
+  face         | "face"
+}
 
-pub fn Shape.part_at(self, place: Size) -> Size {
+pub fn Shape.part_at(self, place: Size) -> Part {
   claim result == @part_of(place)
 
-  slot = place % @width()
-  if slot < @hand { 0 } else if slot < 2 * @hand { left_hand } else { 2 }
+  @part_in(place % @width())
+}
+
+// A *slot* is a code's index in its phase.
+pub fn Shape.part_in(self, slot: Size) -> Part {
+  if slot < @hand { :right_hand } else if slot < 2 * @hand { :left_hand } else { :face }
 }
 
 // Replaces what's in `image` with the same sign, as made with the other hand dominant.
@@ -67,6 +75,7 @@ pub fn Shape.align(self, a: [Code], b: [Code], edit image: List<Code>) -> (Tally
   claim result.0.differences == @differences(a, b) and result.0.gaps == @gaps(a, b)
   claim result.0.differences == differences_in(a, if result.1 { image } else { b })
 
+  image.reserve(b.size)
   @mirror(b, edit image)
   (straight, swapped) = (form.tally(a, b), form.tally(a, image))
   if swapped.is_closer_than(straight) { (swapped, true) } else { (straight, false) }
@@ -97,13 +106,21 @@ pub spec fn Shape.feature_of(self, place: Int) -> Int {
   if slot < @hand { slot } else { slot - @hand }
 }
 
-pub spec fn Shape.part_of(self, place: Int) -> Int {
+pub spec fn Shape.part_of(self, place: Int) -> Part {
   opaque
 
-  claim 0 <= result <= 2 and (result == 2) == (@feature_of(place) >= @hand)
+  claim (result is :face) == (@feature_of(place) >= @hand)
 
   slot = if place < 0 or @width() == 0 { 0 } else { place % @width() }
-  if slot < @hand { 0 } else if slot < 2 * @hand { left_hand } else { 2 }
+  if slot < @hand { :right_hand } else if slot < 2 * @hand { :left_hand } else { :face }
+}
+
+pub spec fn opposite_part(part: Part) -> Part {
+  match part {
+    :right_hand => :left_hand
+    :left_hand => :right_hand
+    :face => :face
+  }
 }
 
 // The same feature of the other hand. A feature of the face is its own opposite.

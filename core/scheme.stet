@@ -4,7 +4,7 @@ part words, proofs/numbering, proofs/encoding, proofs/meaning
 import unicode
 import unicode/forms as normal
 import ./form { Code }
-import ./forms { Shape }
+import ./forms { Part, Shape }
 
 // Something that's recorded about a hand or the face, such as "handshape".
 pub data Feature {
@@ -23,12 +23,6 @@ pub type Hand = active(Codes) | resting
 
 // One stretch of a sign. Right and left are the signer's own.
 pub data Phase { right: Hand = :active([]), left: Hand = :active([]), face: Codes = [] }
-
-pub table Part | label: Str {
-  right_hand   | "right hand"
-  left_hand    | "left hand"
-  face         | "face"
-}
 
 pub type SchemeError =
   | repeated_feature(Text)
@@ -164,30 +158,34 @@ pub data Difference { phase: Size, part: Part, feature: Text, first: Value, seco
 pub fn differences(scheme: Scheme, a: [Code], b: [Code]) -> List<Difference> {
   claim result.size == form.differences_in(a, b)
 
-  var places = List<u32>()
+  var right = List<u32>(), left = List<u32>(), face = List<u32>()
   for place in 0..max(a.size, b.size) {
-    invariant places.size == range_list(0, place).count(i => form.differ_at(a, b, i))
+    invariant right.size + left.size + face.size
+      == range_list(0, place).count(i => form.differ_at(a, b, i))
 
-    if form.is_difference(form.code_at(a, place), form.code_at(b, place)) {
-      places.push(u32(place))
+    if not form.is_difference(form.code_at(a, place), form.code_at(b, place)) { continue }
+    match shape(scheme).part_at(place) {
+      :right_hand => right.push(u32(place))
+      :left_hand => left.push(u32(place))
+      :face => face.push(u32(place))
     }
   }
 
-  places.sort_by(place => shape(scheme).part_at(place))
-  places.map(place => difference_at(scheme, place, form.code_at(a, place), form.code_at(b, place)))
+  (right + left + face).map(
+    place => difference_at(scheme, place, form.code_at(a, place), form.code_at(b, place))
+  )
 }
 
 // Puts the difference at one place in the teachers' words.
 pub fn difference_at(scheme: Scheme, place: u32, first: Code, second: Code) -> Difference {
   claim scheme.names(result, place, first, second)
 
-  hand = shape(scheme).hand
   width = u32(shape(scheme).width())
   phase = place / width
   slot = Int(place - phase * width)
-  part: Part = if slot < hand { :right_hand } else if slot < 2 * hand { :left_hand } else { :face }
+  part = shape(scheme).part_in(slot)
   features = if part is :face { scheme.face.features[..] } else { scheme.hand.features[..] }
-  features[slot - Int(part) * hand].difference(phase, part, first, second)
+  features[slot - Int(part) * shape(scheme).hand].difference(phase, part, first, second)
 }
 
 // The features of one part of the body, and each one's position by its name.

@@ -122,8 +122,7 @@ pub proof fn handedness_and_order_are_ignored(shape: Shape, a: [Code], b: [Code]
 pub proof fn opposite_has_the_same_feature(shape: Shape, place: Int) {
   require place >= 0
   claim shape.feature_of(shape.opposite(place)) == shape.feature_of(place)
-  claim shape.part_of(shape.opposite(place))
-    == if shape.part_of(place) == 2 { 2 } else { 1 - shape.part_of(place) }
+  claim shape.part_of(shape.opposite(place)) == opposite_part(shape.part_of(place))
 }
 
 // Each phase has a place for every feature.

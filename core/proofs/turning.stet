@@ -53,8 +53,7 @@ proof fn a_place_in_a_mirror(shape: Shape, a: [Code], b: [Code], place: Int) {
   spec (here, there) = (change_at(shape.image(a), shape.image(b), place), change_at(a, b, opposite))
   claim 0 <= opposite < max(a.size, b.size)
     and shape.feature_of(opposite) == shape.feature_of(place)
-  claim shape.part_of(opposite)
-    == if shape.part_of(place) == 2 { 2 } else { 1 - shape.part_of(place) }
+  claim shape.part_of(opposite) == forms.opposite_part(shape.part_of(place))
   claim here.first == form.mirrored(there.first) and here.second == form.mirrored(there.second)
   claim differ_at(shape.image(a), shape.image(b), place) == differ_at(a, b, opposite)
 
