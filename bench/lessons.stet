@@ -1,6 +1,7 @@
 // Times lessons on a national dictionary's handshapes. Its argument is the number of signs.
 import signpairs { Dictionary, FeatureName }
 import ./national
+import ./timing { Times }
 
 const sample_size = 1000
 
@@ -17,10 +18,11 @@ fn main() -> u8 {
   whole_lesson("the face set aside", dictionary, hand[0], face)
   whole_lesson("the face set aside, for SP", dictionary, hand[0], face, "SP")
 
-  Console.print("all else set aside, for {sample_size} signs")
+  var times = Times.new()
   broad = dictionary.lesson(hand[0], face + hand[1..])
-  time("minimal pairs", sample_size, sign => broad.minimal_pairs_of(sign).size)
-  time("exercises", sample_size, sign => broad.exercise(sign, 7)?.choices.size else 0)
+  times.run("minimal pairs", sample_size, sign => broad.minimal_pairs_of(sign).size)
+  times.run("exercises", sample_size, sign => broad.exercise(sign, 7)?.choices.size else 0)
+  times.print("all else set aside, for {sample_size} signs")
   0
 }
 
@@ -31,25 +33,18 @@ fn whole_lesson(
   set_aside: [FeatureName],
   region: Str? = none,
 ) {
-  Console.print(title)
+  var times = Times.new()
   start = Clock.monotonic()
   lesson = match region {
     some(name) => dictionary.lesson_for(name, topic, set_aside)
     none => dictionary.lesson(topic, set_aside)
   }
 
-  Console.print("  lesson: {Clock.monotonic() - start}")
-  time("minimal pairs", 1, _ => lesson.minimal_pairs().size)
-  time("to record", 1, _ => lesson.to_record().size)
-  time("exercises", lesson.sign_count(), sign => lesson.exercise(sign, 7)?.choices.size else 0)
-  Console.print("  in all: {Clock.monotonic() - start}")
-}
-
-fn time(job: Str, calls: Size, call: fn(Size) -> Size) {
-  start = Clock.monotonic()
-  var results = 0
-  for at in 0..calls { results += call(at) }
-  Console.print("  {job}: {Clock.monotonic() - start}, {results} results")
+  times.add("lesson", start, lesson.sign_count())
+  times.run("minimal pairs", 1, _ => lesson.minimal_pairs().size)
+  times.run("to record", 1, _ => lesson.to_record().size)
+  times.run("exercises", lesson.sign_count(), sign => lesson.exercise(sign, 7)?.choices.size else 0)
+  times.print(title)
 }
 
 fn usage() -> u8 {

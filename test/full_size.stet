@@ -1,12 +1,13 @@
 // Checks the sieve on a dictionary as large as a national one, by comparing signs one at a time.
 import parallel
+import random
 import signpairs { Dictionary, Exercise, Match, Neighbors, Pair, Phase, Sign }
-import ../bench/synthetic
+import ../bench/national
 
 const sign_count = 30_000
 
 fn main() {
-  dictionary = Dictionary.new(synthetic.scheme(), synthetic.signs(sign_count))
+  dictionary = Dictionary.new(national.scheme(), scattered_signs())
   all_pairs = dictionary.pairs()
   var checked = 0
   for sign in 0..sign_count by 1499 {
@@ -30,6 +31,13 @@ fn main() {
   check_blank_sign()
 }
 
+// An entry's variants needn't be listed together.
+fn scattered_signs() -> List<Sign> {
+  var rng = random.new(4), signs = national.signs(sign_count)
+  rng.shuffle(edit signs)
+  signs
+}
+
 // Callers on several cores get the answers that they would one at a time.
 fn check_sharing(dictionary: Dictionary) {
   expected = List.filled_by(200, sign => answers(dictionary, sign))
@@ -45,8 +53,8 @@ fn answers(dictionary: Dictionary, sign: Size) -> (Neighbors, Exercise?, List<Ma
 
 // A sign with many gaps is counted apart from the rest, and has to keep its position.
 fn check_blank_sign() {
-  signs = synthetic.signs(sign_count) + [Sign { entry: "blank", phases: [Phase {}] }]
-  found = Dictionary.new(synthetic.scheme(), signs).find([Phase { right: :resting }])
+  signs = scattered_signs() + [Sign { entry: "blank", phases: [Phase {}] }]
+  found = Dictionary.new(national.scheme(), signs).find([Phase { right: :resting }])
   if found.last() != Match { sign: sign_count, confirmed: 0, unconfirmed: 4, mistakes: 0 } {
     panic("the blank sign isn't the last match")
   }
