@@ -27,7 +27,7 @@ None.
 ### Comparisons and pairs
 - Even the signs for left and right are one sign if they're mirror images, so they're never each other's wrong answers.
 - Two signs that each record only one hand could be each other's mirror image, so `compare` finds no difference in their hands, however unlike they are.
-- When two signs have as many differences both ways round, the one with fewer gaps counts, and then the one that isn't mirrored.
+- When two signs have as many differences both ways round, the one with fewer gaps counts, and then the one that isn't mirrored. Only `exercise_on` may take the other.
 - A mirrored comparison names the first sign's hand, and gives the second sign's code as its mirror image has it.
 - A resting hand differs from an active one in each recorded feature, and so does a phase that only one of two signs has. Phases are lined up from the first, so signs that differ by a phase at the start aren't near each other.
 - Variants of one entry are never each other's homonyms.
