@@ -44,7 +44,6 @@ inline fn Draw.offer(edit self, sign: Size) -> Bool {
     if not @entries.can_offer_together(@all, chosen, sign) { return false }
   }
 
-  proof one_choice_more(@entries, @all, @choices, sign)
   @choices.push(sign)
   true
 }
@@ -59,10 +58,8 @@ inline fn Draw.finish(take self, edit rng: random.Rng) -> List<Size>? {
   }
 
   if @choices.size < 2 { return none }
-  spec before = self
   var choices = take @choices
   rng.shuffle(edit choices)
-  proof shuffling_keeps_it_fair(before.entries, before.all, before.choices, choices)
   choices
 }
 

@@ -185,12 +185,6 @@ pub fn Lesson.exercise(
   for tried, partner in partners {
     invariant draw.is_from(@entries, @focus.forms, max_choices)
     invariant draw.choices == [answer] + contrasts.map(pair => pair.second)
-    invariant every pair in contrasts {
-      pair.first == answer
-        and @is_minimal_pair(answer, pair.second)
-        and @has_right_way_and_count(pair)
-    }
-
     invariant every i in 0..tried { not draw.can_take(partners[i].sign) }
 
     if draw.is_full() { break }

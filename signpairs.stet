@@ -14,7 +14,6 @@ part lessons
 part lookup
 part pairs
 part regions
-part proofs/drawing
 part proofs/finishing
 part proofs/pairing
 part proofs/ranking

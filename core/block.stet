@@ -72,7 +72,6 @@ fn Block.new(all: Forms, signs: [u32], start: u32) -> Block {
   spec own = each_kept(all, signs)
   proof kept_signs_fit(all, signs, max_phases)
 
-  proof rows.nth_row(header_rows(max_phases), tile_count)
   var size: Size = header_rows(max_phases) * tile_count
   var columns = new_columns(codes_used(all, signs, max_phases * width), tile_count, edit size)
 
@@ -389,7 +388,6 @@ pub fn Block.differing(self, place: Size, code: Code) -> Size {
     @has(result, lane) == (lane < @signs.size and differs(@signs[lane].codes, place, code))
   }
 
-  proof unfold are_bitmaps_of(@signs, @tiles, @tile_count, @max_phases, @columns)
   column = @columns.get(place) else return if code == form.ended { @nobody() } else { @everybody() }
   if code < column.rows.size { column.rows[code] } else { column.first }
 }

@@ -54,8 +54,9 @@ pub fn tally(a: [Code], b: [Code]) -> Tally {
 
   var differences: Size = 0, gaps: Size = 0
   for at in 0..max(a.size, b.size) {
+    // Both counts are the plain ones, for the places so far.
     invariant differences == range_list(0, at).count(i => differ_at(a, b, i))
-    invariant gaps == range_list(0, at).count(i => lacks(a, i) or lacks(b, i))
+      and gaps == range_list(0, at).count(i => lacks(a, i) or lacks(b, i))
 
     (ours, theirs) = (code_at(a, at), code_at(b, at))
     differences += Int(is_difference(ours, theirs))

@@ -95,11 +95,6 @@ pub inline fn is_empty(tiles: [Tile], tile_count: Size, row: Size) -> Bool {
   tiles[row..][..tile_count].all(tile => lanes.is_empty(tile))
 }
 
-pub proof fn nth_row(n: Int, tile_count: Int) {
-  require n >= 0, tile_count > 0
-  claim is_row(n * tile_count, tile_count)
-}
-
 pub proof fn one_row_more(tiles: [Tile], picked: [u32], at: Int) {
   require 0 <= at < picked.size
   claim every lane: Size {

@@ -1,4 +1,4 @@
-// Why the links on the shelves make just the pairs.
+// Why the links on the shelves make just the pairs, and a lesson's partners its minimal pairs.
 part of signpairs
 
 spec fn Dictionary.batch_start(self, batch: Int) -> Int { min(batch * batch_size, @signs.size) }
@@ -107,4 +107,15 @@ proof fn later_links_are_later_pairs(
   }
 
   unfold dictionary.later_pairs(first)
+}
+
+proof fn partners_are_minimal_pairs(lesson: Lesson, sign: Int, partners: [Partner]) {
+  require partners.map(partner => partner.sign)
+    == groups.plain_partners(lesson.focus, lesson.entries.of, none, sign, 0)
+  claim every partner in partners { lesson.is_minimal_pair(sign, partner.sign) }
+  claim every other in 0..lesson.sign_count() {
+    if lesson.is_minimal_pair(sign, other) {
+      any partner in partners { partner.sign == other }
+    }
+  }
 }

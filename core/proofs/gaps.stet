@@ -30,7 +30,6 @@ pub proof fn gaps_can_trade_places(shape: Shape, a: [Code], b: [Code]) {
       and form.lacks(a, place) == form.lacks(shape.image(a), shape.opposite(place))
   } by {
     opposite_is_near(shape, a.size, place)
-    opposite_is_near(shape, b.size, place)
   }
 
   partners_count_alike(

@@ -112,8 +112,6 @@ proof fn an_image_is_ready(shape: Shape, is_aside: [Bool], excused: Size?, codes
     0 <= shape.opposite(place) < codes.size
       and shape.image(codes)[place] == form.mirrored(codes[shape.opposite(place)])
       and shape.feature_of(shape.opposite(place)) == shape.feature_of(place)
-  } by {
-    forms.image_at(shape, codes, place)
   }
 }
 

@@ -67,7 +67,6 @@ pub proof fn difference_in_a_mirror(shape: Shape, a: [Code], b: [Code], place: I
     == form.mirrored(b.get(place) else form.ended)
 
   opposite_is_near(shape, b.size, place)
-  if place < b.size { image_at(shape, b, place) }
 }
 
 pub proof fn either_can_be_mirrored(shape: Shape, a: [Code], b: [Code]) {
@@ -111,9 +110,7 @@ pub proof fn handedness_and_order_are_ignored(shape: Shape, a: [Code], b: [Code]
   claim shape.differences(b, a) == shape.differences(a, b) and shape.gaps(b, a) == shape.gaps(a, b)
 
   mirroring_twice_changes_nothing(shape, a)
-  mirroring_twice_changes_nothing(shape, b)
   signs_can_trade_places(shape, a, b)
-  signs_can_trade_places(shape, shape.image(a), b)
   gaps_can_trade_places(shape, a, b)
   gaps_can_trade_places(shape, shape.image(a), b)
 }

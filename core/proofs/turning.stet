@@ -17,6 +17,7 @@ pub proof fn either_can_be_mirrored(shape: Shape, topic: Int, a: [Code], b: [Cod
     both_can_be_mirrored(shape, topic, shape.image(a), b)
   }
 
+  // And the same the other way.
   if is_one_change(shape, topic, a, shape.image(b)) {
     both_can_be_mirrored(shape, topic, a, shape.image(b))
   }
